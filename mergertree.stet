@@ -1,0 +1,1 @@
+// A family tree of the particle clumps in a simulation's snapshots.
