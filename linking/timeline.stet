@@ -1,0 +1,68 @@
+// The snapshots in time order, and which of them are close enough to be linked.
+
+import ./snapshot { BadSnapshot, Snapshot }
+
+// Identifies a clump. It has its snapshot's step, since an insertion changes positions.
+pub data Place { step: Int, index: Int }
+
+pub type Timeline { pub readonly max_gap: u64, pub readonly snapshots: List<Snapshot> }
+  claim every later in 0..@snapshots.size {
+    every earlier in 0..later { @snapshots[earlier].step < @snapshots[later].step }
+  }
+
+pub fn Timeline.new(max_gap: u64) -> Timeline { Timeline { max_gap, snapshots: [] } }
+
+// Returns the position that the snapshot was given.
+pub fn Timeline.insert(edit self, take snapshot: Snapshot) -> Int fails BadSnapshot {
+  claim fails == (old @snapshots).any(other => other.step == (old snapshot).step)
+  claim if fails { identical(self, old self) }
+
+  if @find(snapshot.step) is not none { fail :repeated_step(snapshot.step) }
+  at = @count_before(snapshot.step)
+  @snapshots.insert(at, snapshot)
+  at
+}
+
+fn Timeline.count_before(self, step: Int) -> Int {
+  @snapshots.partition_point(other => other.step < step)
+}
+
+// Returns the position of the snapshot that was taken at a step.
+pub fn Timeline.find(self, step: Int) -> Int? {
+  at = @count_before(step)
+  if @snapshots.get(at)?.step == step { at } else { none }
+}
+
+pub fn Timeline.position(self, place: Place) -> Int {
+  @find(place.step) else panic("a place is in a snapshot that was added")
+}
+
+// Steps may be any Ints, so their difference needs more room.
+fn Timeline.steps_between(self, earlier: Int, later: Int) -> i128 {
+  i128(@snapshots[later].step) - i128(@snapshots[earlier].step)
+}
+
+// A link can always go to the next snapshot. One that skips a snapshot has to fit in the gap.
+fn Timeline.reaches(self, earlier: Int, later: Int) -> Bool {
+  later == earlier + 1 or @steps_between(earlier, later) <= i128(@max_gap)
+}
+
+// The snapshots that can link to `at` are those in `reach_start(at)..at`.
+pub fn Timeline.reach_start(self, at: Int) -> Int {
+  var start = at
+  while start > 0 and @reaches(start - 1, at) { start -= 1 }
+  start
+}
+
+// The snapshots that `at` can link to are those in `at + 1..reach_end(at)`.
+pub fn Timeline.reach_end(self, at: Int) -> Int {
+  var end = at + 1
+  while end < @snapshots.size and @reaches(at, end) { end += 1 }
+  end
+}
+
+// Whether a snapshot that's appended from now on could still be in reach of this one.
+pub fn Timeline.is_gap_open(self, at: Int) -> Bool {
+  last = @snapshots.size - 1
+  at == last or @steps_between(at, last) < i128(@max_gap)
+}
