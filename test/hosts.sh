@@ -1,0 +1,13 @@
+#!/bin/sh
+set -e
+# Builds the library for C, and runs the C programs against it.
+
+stet build --lib c mergertree.stet -o dist/c
+
+compile() {
+  cc -O2 -Wall -Wextra -Werror -iquote dist/c "hosts/c/$1.c" \
+    dist/c/mergertree_rt.c dist/c/libmergertree.a -pthread -lm -o "dist/$1"
+}
+
+compile tests
+dist/tests
