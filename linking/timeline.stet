@@ -37,6 +37,8 @@ pub fn Timeline.position(self, place: Place) -> Int {
   @find(place.step) else panic("a place is in a snapshot that was added")
 }
 
+pub fn Timeline.snapshot_of(self, place: Place) -> read Snapshot { @snapshots[@position(place)] }
+
 // Steps may be any Ints, so their difference needs more room.
 fn Timeline.steps_between(self, earlier: Int, later: Int) -> i128 {
   i128(@snapshots[later].step) - i128(@snapshots[earlier].step)

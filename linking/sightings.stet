@@ -1,0 +1,63 @@
+// Keeps the matches of all snapshots, which chain the sightings of each galaxy together.
+
+import ./matching { Match, Seeker, match_clumps }
+import ./timeline { Place, Timeline }
+
+// Has a row for each snapshot of the timeline, with an entry for each of its clumps.
+pub type Sightings { rows: List<List<Match?>> }
+
+pub fn Sightings.new() -> Sightings { Sightings { rows: [] } }
+
+// Catches up with a snapshot that the timeline has gained at `at`. Returns the position of the last
+// row that changed.
+pub fn Sightings.insert(edit self, timeline: Timeline, at: Int) -> Int {
+  @rows.insert(at, @match_row(timeline, at))
+
+  // A row depends only on the snapshots and rows that reach it. So a change can be passed on well
+  // beyond the gap, but it dies out once all that it reaches has stayed the same.
+  var last_changed = at, later = at + 1
+  while later < timeline.reach_end(last_changed) {
+    row = @match_row(timeline, later)
+    if row != @rows[later] {
+      @rows[later] = row
+      last_changed = later
+    }
+
+    later += 1
+  }
+
+  last_changed
+}
+
+fn Sightings.match_row(self, timeline: Timeline, at: Int) -> List<Match?> {
+  var seekers = List<Seeker>()
+  for earlier in timeline.reach_start(at)..at {
+    snapshot = timeline.snapshots[earlier]
+    for index, next in @next_sightings(timeline, earlier, at) {
+      if next is not none { continue }
+      place = Place { step: snapshot.step, index }
+      seekers.push(Seeker { place, particles: snapshot.members[index] })
+    }
+  }
+
+  match_clumps(timeline, at, seekers)
+}
+
+// Returns where each clump of the snapshot at `at` is seen again, in the snapshots before `end`.
+pub fn Sightings.next_sightings(self, timeline: Timeline, at: Int, end: Int) -> List<Place?> {
+  snapshot = timeline.snapshots[at]
+  var next = List<Place?>.filled(snapshot.members.size, none)
+  for later in at + 1..end {
+    for index, entry in @rows[later] {
+      if entry is some(found) and found.from.step == snapshot.step {
+        next[found.from.index] = Place { step: timeline.snapshots[later].step, index }
+      }
+    }
+  }
+
+  next
+}
+
+pub fn Sightings.previous(self, timeline: Timeline, place: Place) -> Place? {
+  @rows[timeline.position(place)][place.index]?.from
+}

@@ -1,0 +1,37 @@
+// A short way to write histories. The snapshot "A:0-9,20 B:10-19" has two clumps, which are labeled
+// by letters, and "B30" is the clump B at step 30.
+
+import /linking/snapshot { Clump }
+import /mergertree { ClumpId, History }
+
+// Takes the snapshots to be at steps 0, 10, 20 and so on.
+pub fn history_of(max_gap: u64, snapshots: [Str]) -> History {
+  var history = History(max_gap)
+  for at, snapshot in snapshots { add(edit history, 10 * at, snapshot) }
+  history
+}
+
+pub fn add(edit history: History, step: Int, snapshot: Str) {
+  clumps = snapshot.words().map(word => (Int(word[0]), parse_particles(word[2..])))
+  history.add_snapshot(step, clumps.map(clump => Clump { label: clump.0, particles: clump.1 }))
+}
+
+fn parse_particles(ranges: Str) -> List<u64> {
+  var particles = List<u64>()
+  for range in ranges.split(',') {
+    (first, last) = range.cut('-')
+    for particle in number(first)..=number(last else first) { particles.push(u64(particle)) }
+  }
+
+  particles
+}
+
+fn number(text: Str) -> Int { text.to_int() else panic("a scene has a bad number") }
+
+pub fn id(text: Str) -> ClumpId { ClumpId { step: number(text[1..]), label: Int(text[0]) } }
+
+pub fn name(clump: ClumpId) -> Text { "{Char(u8(clump.label))}{clump.step}" }
+
+pub fn line(history: History, clump: Str) -> Text {
+  history.main_line(id(clump)).map(name).join(" ")
+}
