@@ -3,30 +3,44 @@
 import ./snapshot { Holding, Snapshot }
 import ./timeline { Place, Timeline }
 
-// An earlier clump that hasn't been seen again yet.
-pub data Seeker { place: Place, particles: [u64] }
+// An earlier clump that hasn't been seen again yet, with the particles that count as its own.
+pub data Seeker { place: Place, particles: List<u64> }
 
-pub data Match { from: Place }
+// If a match skips snapshots, `carried` has the particles that its two ends share. They were only
+// visiting whichever clumps held them in between.
+pub data Match { from: Place, carried: List<u64> }
 
 // A seeker's attempt to be matched with a clump.
-data Bid { index: Int, shared: Int, proposal: Match }
+data Bid { has_reemerged: Bool, shared: Int, proposal: Match }
 
 // Returns an entry for each clump of the snapshot at `at`. Each seeker bids for one clump, and each
-// clump takes its best bid.
+// clump takes its best bid. The seekers have to be oldest first, so that one that reemerges has
+// taken its particles back before its host bids.
 pub fn match_clumps(timeline: Timeline, at: Int, seekers: [Seeker]) -> List<Match?> {
   snapshot = timeline.snapshots[at]
-  var best = List<Bid?>.filled(snapshot.members.size, none)
+  var best = List<Bid?>.filled(snapshot.members.size, none), taken_back = Set<u64>()
   for seeker in seekers {
-    found = find_continuation(snapshot, seeker.particles) else continue
-    bid = Bid { index: found.index, shared: found.shared, proposal: Match { from: seeker.place } }
-    if best[bid.index] is some(rival) and rival.rank() > bid.rank() { continue }
-    best[bid.index] = bid
+    own = without(seeker.particles, taken_back)
+    skipped = timeline.snapshots[timeline.position(seeker.place) + 1..at]
+    found = find_continuation(snapshot, own) else continue
+    carried = if skipped.is_empty() { List<u64>() } else { snapshot.held(found.index, own) }
+    has_reemerged = is_reemergence(own, skipped, snapshot, found)
+    if has_reemerged { taken_back.extend(carried) }
+
+    proposal = Match { from: seeker.place, carried }
+    bid = Bid { has_reemerged, shared: found.shared, proposal }
+    if best[found.index] is some(rival) and rival.beats(bid) { continue }
+    best[found.index] = bid
   }
 
   best.map(bid => bid?.proposal)
 }
 
-fn Bid.rank(self) -> (Int, Int, Int) { rank(@proposal.from, @shared) }
+// A reemergence takes back most of the clump's particles, so a clump never gets two of them.
+fn Bid.beats(self, other: Bid) -> Bool {
+  if @has_reemerged != other.has_reemerged { return @has_reemerged }
+  rank(@proposal.from, @shared) > rank(other.proposal.from, other.shared)
+}
 
 // Of several clumps that lead to the same one, the highest in rank carries on its galaxy's line.
 // That's the one that shares the most, then the one seen last, then the one with the lowest
@@ -41,4 +55,29 @@ fn find_continuation(snapshot: Snapshot, particles: [u64]) -> Holding? {
   if is_most(top.shared, smaller) { top } else { none }
 }
 
+// A missing clump has reemerged if most of it makes up most of the clump that was found, and that
+// has come apart from every host that it was in. Without the last test, the remnant of a merger of
+// equals would pass for either of them as soon as it shed a particle of the other.
+fn is_reemergence(own: [u64], skipped: [Snapshot], snapshot: Snapshot, found: Holding) -> Bool {
+  members = snapshot.members[found.index]
+  not skipped.is_empty()
+    and is_most_of_both(found.shared, own, members)
+    and not skipped.any(between => brings_host_along(own, between, members))
+}
+
+// Whether `members` has most of the other particles of the clump that `own` was in.
+fn brings_host_along(own: [u64], between: Snapshot, members: [u64]) -> Bool {
+  host = between.top_holder(own) else return false
+  brought = between.count_held(host.index, without(members, Set.of(own)))
+  is_most(brought, between.members[host.index].size - host.shared)
+}
+
+fn is_most_of_both(shared: Int, first: [u64], second: [u64]) -> Bool {
+  is_most(shared, max(first.size, second.size))
+}
+
 pub fn is_most(part: Int, whole: Int) -> Bool { part > whole / 2 }
+
+pub fn without(particles: [u64], excluded: Set<u64>) -> List<u64> {
+  particles.filter(particle => not excluded.has(particle))
+}

@@ -1,6 +1,6 @@
 // Keeps the matches of all snapshots, which chain the sightings of each galaxy together.
 
-import ./matching { Match, Seeker, match_clumps }
+import ./matching { Match, Seeker, match_clumps, without }
 import ./timeline { Place, Timeline }
 
 // Has a row for each snapshot of the timeline, with an entry for each of its clumps.
@@ -33,10 +33,11 @@ fn Sightings.match_row(self, timeline: Timeline, at: Int) -> List<Match?> {
   var seekers = List<Seeker>()
   for earlier in timeline.reach_start(at)..at {
     snapshot = timeline.snapshots[earlier]
+    visitors = @visitors(timeline, earlier, at)
     for index, next in @next_sightings(timeline, earlier, at) {
       if next is not none { continue }
       place = Place { step: snapshot.step, index }
-      seekers.push(Seeker { place, particles: snapshot.members[index] })
+      seekers.push(Seeker { place, particles: without(snapshot.members[index], visitors) })
     }
   }
 
@@ -56,6 +57,19 @@ pub fn Sightings.next_sightings(self, timeline: Timeline, at: Int, end: Int) -> 
   }
 
   next
+}
+
+// Returns the particles that are carried over the snapshot at `at`, to the snapshots before `end`.
+pub fn Sightings.visitors(self, timeline: Timeline, at: Int, end: Int) -> Set<u64> {
+  step = timeline.snapshots[at].step
+  var visitors = Set<u64>()
+  for row in @rows[at + 1..end] {
+    for entry in row {
+      if entry is some(found) and found.from.step < step { visitors.extend(found.carried) }
+    }
+  }
+
+  visitors
 }
 
 pub fn Sightings.previous(self, timeline: Timeline, place: Place) -> Place? {

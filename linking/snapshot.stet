@@ -54,6 +54,11 @@ pub fn Snapshot.find_label(self, label: Int) -> Int? { @index_by_label.get(label
 // Returns the index of the clump that a particle is in.
 pub fn Snapshot.holder(self, particle: u64) -> Int? { @index_by_particle.get(particle) }
 
+// Returns those of the particles that are in one clump.
+pub fn Snapshot.held(self, index: Int, particles: [u64]) -> List<u64> {
+  particles.filter(particle => @holder(particle) == index)
+}
+
 // Counts how many of the particles are in one clump.
 pub fn Snapshot.count_held(self, index: Int, particles: [u64]) -> Int {
   particles.count(particle => @holder(particle) == index)

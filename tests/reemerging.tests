@@ -1,0 +1,32 @@
+import ./scenes { history_of, line }
+
+test "a galaxy that passes through another keeps its own line" {
+  history = history_of(30, ["A:0-99 B:100-129", "X:0-129", "X:0-129", "A:0-101 B:102-129"])
+  expect line(history, "A30") == "A0 X10 X20 A30" and line(history, "B30") == "B0 B30"
+}
+
+test "galaxies don't swap lines when the smaller comes out as the larger" {
+  history = history_of(20, ["A:0-99 B:100-189", "X:0-189", "A:0-79 B:98-189"])
+  expect line(history, "A20") == "A0 X10 A20" and line(history, "B20") == "B0 B20"
+}
+
+test "a galaxy reemerges even if its host is missing just then" {
+  history = history_of(20, ["A:0-99 B:100-129", "X:0-129", "B:99-129", "A:0-98 B:99-129"])
+  expect line(history, "A30") == "A0 X10 A30" and line(history, "B30") == "B0 B20 B30"
+}
+
+test "the remnant of a merger of equals isn't either of them reemerging" {
+  history = history_of(30, ["A:0-99 B:100-199", "X:0-199", "X:9-199", "X:20-199"])
+  expect line(history, "X30") == "A0 X10 X20 X30"
+}
+
+test "a remnant stays whole as it passes through a third galaxy" {
+  history = history_of(30, [
+    "A:0-99 B:100-199 C:200-999",
+    "X:0-199 C:200-999",
+    "C:0-999",
+    "X:9-199 C:200-999",
+  ])
+
+  expect line(history, "X30") == "A0 X10 X30"
+}
