@@ -18,11 +18,15 @@ data Bid { has_reemerged: Bool, shared: Int, proposal: Match }
 // taken its particles back before its host bids.
 pub fn match_clumps(timeline: Timeline, at: Int, seekers: [Seeker]) -> List<Match?> {
   snapshot = timeline.snapshots[at]
-  var best = List<Bid?>.filled(snapshot.members.size, none), taken_back = Set<u64>()
+  var best = List<Bid?>.filled(snapshot.members.size, none)
+  var taken_back = Set<u64>(), of_older_seekers = Set<u64>()
   for seeker in seekers {
     own = without(seeker.particles, taken_back)
     skipped = timeline.snapshots[timeline.position(seeker.place) + 1..at]
-    found = find_continuation(snapshot, own) else continue
+    core = without(own, of_older_seekers)
+    if not skipped.is_empty() { of_older_seekers.extend(own) }
+
+    found = find_core(snapshot, core, own) else find_continuation(snapshot, own) else continue
     carried = if skipped.is_empty() { List<u64>() } else { snapshot.held(found.index, own) }
     has_reemerged = is_reemergence(own, skipped, snapshot, found)
     if has_reemerged { taken_back.extend(carried) }
@@ -46,6 +50,14 @@ fn Bid.beats(self, other: Bid) -> Bool {
 // That's the one that shares the most, then the one seen last, then the one with the lowest
 // particle.
 pub fn rank(from: Place, shared: Int) -> (Int, Int, Int) { (shared, from.step, -from.index) }
+
+// A host's core is what's left without the missing clumps that are still inside it. If that turns
+// up as a clump by itself, the host has come out, even if those that it left behind outweigh it.
+fn find_core(snapshot: Snapshot, core: [u64], own: [u64]) -> Holding? {
+  if core.size == own.size { return none }
+  top = try snapshot.top_holder(core)
+  if is_most_of_both(top.shared, core, snapshot.members[top.index]) { top } else { none }
+}
 
 // A few stray particles aren't a sighting. If they were, they'd end the search for a clump that's
 // about to come back whole.

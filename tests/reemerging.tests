@@ -30,3 +30,16 @@ test "a remnant stays whole as it passes through a third galaxy" {
 
   expect line(history, "X30") == "A0 X10 X30"
 }
+
+test "a host that leaves a pile-up first keeps its line, though the rest outweigh it" {
+  history = history_of(30, [
+    "A:0-99 B:100-189 C:200-279",
+    "X:0-189,200-279",
+    "A:0-99 Y:100-189,200-279",
+    "A:0-99 B:100-189 C:200-279",
+  ])
+
+  expect line(history, "A30") == "A0 X10 A20 A30"
+  expect line(history, "B30") == "B0 Y20 B30"
+  expect line(history, "C30") == "C0 C30"
+}
