@@ -56,7 +56,8 @@ pub fn rank(from: Place, shared: Int) -> (Int, Int, Int) { (shared, from.step, -
 fn find_core(snapshot: Snapshot, core: [u64], own: [u64]) -> Holding? {
   if core.size == own.size { return none }
   top = try snapshot.top_holder(core)
-  if is_most_of_both(top.shared, core, snapshot.members[top.index]) { top } else { none }
+  if not is_most_of_both(top.shared, core, snapshot.members[top.index]) { return none }
+  Holding { index: top.index, shared: snapshot.count_held(top.index, own) }
 }
 
 // A few stray particles aren't a sighting. If they were, they'd end the search for a clump that's

@@ -43,3 +43,14 @@ test "a host that leaves a pile-up first keeps its line, though the rest outweig
   expect line(history, "B30") == "B0 Y20 B30"
   expect line(history, "C30") == "C0 C30"
 }
+
+test "satellites that a galaxy has just swallowed count toward its reemergence" {
+  history = history_of(30, [
+    "A:0-99 B:100-129 S:130-149 T:150-169",
+    "A:0-99 B:100-169",
+    "X:0-169",
+    "B:99-139",
+  ])
+
+  expect line(history, "B30") == "B0 B10 B30"
+}
