@@ -75,3 +75,9 @@ pub fn Sightings.visitors(self, timeline: Timeline, at: Int, end: Int) -> Set<u6
 pub fn Sightings.previous(self, timeline: Timeline, place: Place) -> Place? {
   @rows[timeline.position(place)][place.index]?.from
 }
+
+pub fn Sightings.is_same_galaxy(self, timeline: Timeline, earlier: Place, later: Place) -> Bool {
+  var place = later
+  while place.step > earlier.step { place = @previous(timeline, place) else return false }
+  place == earlier
+}

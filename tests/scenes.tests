@@ -35,3 +35,9 @@ pub fn name(clump: ClumpId) -> Text { "{Char(u8(clump.label))}{clump.step}" }
 pub fn line(history: History, clump: Str) -> Text {
   history.main_line(id(clump)).map(name).join(" ")
 }
+
+// Describes a clump's fate and descendant, as in "merged A10".
+pub fn fate(history: History, clump: Str) -> Text {
+  word = history.fate(id(clump)).name
+  if history.descendant(id(clump)) is some(descendant) { "{word} {name(descendant)}" } else { word }
+}

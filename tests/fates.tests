@@ -1,0 +1,60 @@
+import ./scenes { add, fate, history_of }
+
+test "a clump isn't called merged until the gap has run out" {
+  var history = history_of(30, ["A:0-99 B:100-129", "X:0-129", "X:0-129"])
+  expect fate(history, "A0") == "continued X10" and fate(history, "B0") == "merging X10"
+
+  does_return = each(false, true)
+  add(edit history, 30, if does_return { "A:0-99 B:100-129" } else { "X:0-129" })
+  expect fate(history, "B0") == if does_return { "continued B30" } else { "merged X10" }
+}
+
+test "a clump that comes back too late, or as a scrap, has merged" {
+  late = history_of(19, ["A:0-99 B:100-129", "X:0-129", "A:0-99 B:100-129"])
+  scrap = history_of(20, ["A:0-99 B:100-129", "X:0-129", "A:0-120 B:121-129"])
+  expect fate(late, "B0") == "merged X10" and fate(scrap, "B0") == "merged X10"
+}
+
+test "a clump whose particles scatter has dissolved, once the gap has run out" {
+  expect fate(history_of(0, ["A:0-9"]), "A0") == "undecided"
+  expect fate(history_of(20, ["A:0-9", ""]), "A0") == "undecided"
+  expect fate(history_of(20, ["A:0-9", "", "B:10-19"]), "A0") == "dissolved"
+}
+
+test "a weak link is a continuation if there's no other galaxy to merge with" {
+  history = history_of(0, ["A:0-9 B:10-19", "X:9-11,50-59"])
+  expect fate(history, "B0") == "continued X10" and fate(history, "A0") == "merged X10"
+}
+
+test "a missing clump merges where most of it turns up, and not where a stray did" {
+  var history =
+    history_of(20, ["A:0-99 B:100-129 C:200-299", "A:0-99 C:129,200-299", "A:0-128 C:129,200-299"])
+
+  // The gap after B0 has run out, but not yet the one after A10.
+  expect fate(history, "B0") == "merging A20"
+  add(edit history, 30, "A:0-128 C:129,200-299")
+  expect fate(history, "B0") == "merged A20"
+}
+
+test "a satellite merges with the galaxy that keeps it, and not one that they both crossed" {
+  history = history_of(20, ["A:0-99 B:100-129 S:130-134", "X:0-134", "A:0-99 B:100-134"])
+  expect fate(history, "S0") == "merged B20"
+}
+
+test "a host doesn't merge with the galaxy that passed through it" {
+  history = history_of(20, ["A:0-99 B:100-129", "X:0-129", "B:100-129", "B:100-129"])
+  expect fate(history, "B0") == "continued B20" and fate(history, "X10") == "dissolved"
+}
+
+test "an inserted snapshot can show that a merger was a flyby, and a later merger" {
+  var history = history_of(20, ["A:0-99 B:100-129", "X:0-129", "X:0-129", "X:0-129", "X:0-129"])
+  expect fate(history, "B0") == "merged X10"
+  add(edit history, 15, "A:0-99 B:100-129")
+  expect fate(history, "B0") == "continued B15" and fate(history, "B15") == "merged X20"
+}
+
+test "more snapshots of a flyby don't make it a merger" {
+  var history = history_of(20, ["A:0-99 B:100-129", "X:0-129", "A:0-99 B:100-129"])
+  for step in 1..10 { add(edit history, step, "X:0-129") }
+  expect fate(history, "B0") == "continued B20"
+}
