@@ -3,9 +3,7 @@
 import ./linking/snapshot { BadSnapshot, Clump, Snapshot }
 import ./linking/timeline { Place }
 import ./linking/tree { Fate, Tree }
-
-// A clump, by its snapshot's time step and the label that the simulation gave it there.
-pub data ClumpId { step: Int, label: Int }
+import ./reports { ClumpId, Growth, Merger, id_of }
 
 // Why an id doesn't name a clump.
 pub type Unknown = step | label
@@ -30,12 +28,27 @@ export fn History.fate(self, id: ClumpId) -> Fate fails Unknown { @tree.fate(@lo
 
 // Returns the later clump that this one continued as, or fell into.
 export fn History.descendant(self, id: ClumpId) -> ClumpId? fails Unknown {
-  @tree.descendant(@locate(id)).map(place => @id_of(place))
+  @tree.descendant(@locate(id)).map(place => id_of(@tree, place))
 }
 
 // Returns a galaxy's main line of ancestors, oldest first, ending with the clump itself.
 export fn History.main_line(self, id: ClumpId) -> List<ClumpId> fails Unknown {
-  @tree.main_line(@locate(id)).map(place => @id_of(place))
+  @tree.main_line(@locate(id)).map(place => id_of(@tree, place))
+}
+
+// Returns the galaxy's mass at each clump of its main line, oldest first.
+export fn History.growth(self, id: ClumpId) -> List<Growth> fails Unknown {
+  reports.growth(@tree, @locate(id))
+}
+
+// Returns the galaxies that have merged into the main line, in order of their remnants' steps.
+export fn History.mergers(self, id: ClumpId) -> List<Merger> fails Unknown {
+  reports.mergers(@tree, @locate(id), :merged)
+}
+
+// Returns the galaxies that fell into the main line too recently to be counted as merged.
+export fn History.pending_mergers(self, id: ClumpId) -> List<Merger> fails Unknown {
+  reports.mergers(@tree, @locate(id), :merging)
 }
 
 // Labels stop here. The linking works on places, which renumbering can't change.
@@ -43,8 +56,4 @@ fn History.locate(self, id: ClumpId) -> Place fails Unknown {
   at = @tree.timeline.find(id.step) else fail :step
   index = @tree.timeline.snapshots[at].find_label(id.label) else fail :label
   Place { step: id.step, index }
-}
-
-fn History.id_of(self, place: Place) -> ClumpId {
-  ClumpId { step: place.step, label: @tree.timeline.snapshot_of(place).labels[place.index] }
 }

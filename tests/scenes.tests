@@ -2,7 +2,8 @@
 // by letters, and "B30" is the clump B at step 30.
 
 import /linking/snapshot { Clump }
-import /mergertree { ClumpId, History }
+import /mergertree { History }
+import /reports { ClumpId }
 
 // Takes the snapshots to be at steps 0, 10, 20 and so on.
 pub fn history_of(max_gap: u64, snapshots: [Str]) -> History {

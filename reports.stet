@@ -1,0 +1,76 @@
+// What happened along a galaxy's main line, in terms of the simulation's own labels.
+
+import ./linking/timeline { Place }
+import ./linking/tree { Fate, Tree }
+
+// A clump, by its snapshot's time step and the label that the simulation gave it there.
+pub data ClumpId { step: Int, label: Int }
+
+pub fn id_of(tree: Tree, place: Place) -> ClumpId {
+  ClumpId { step: place.step, label: tree.timeline.snapshot_of(place).labels[place.index] }
+}
+
+// A galaxy's size in one snapshot, in particles.
+pub data Growth {
+  clump: ClumpId,
+  // The clump's particles, apart from those that are visiting.
+  mass: Int,
+  // The particles of other galaxies that are known to have been passing through.
+  visiting: Int,
+  // The mass gained since the previous entry, which is negative for a loss, and 0 in the first.
+  change: Int,
+}
+
+pub fn growth(tree: Tree, galaxy: Place) -> List<Growth> {
+  var entries = List<Growth>()
+  for place in tree.main_line(galaxy) {
+    mass = tree.outcome(place).mass
+    visiting = tree.timeline.snapshot_of(place).members[place.index].size - mass
+    change = if entries.last() is some(previous) { mass - previous.mass } else { 0 }
+    entries.push(Growth { clump: id_of(tree, place), mass, visiting, change })
+  }
+
+  entries
+}
+
+// One galaxy that fell into another.
+pub data Merger {
+  // The clump that the two became.
+  remnant: ClumpId,
+  // The remnant's main progenitor.
+  primary: ClumpId,
+  // The galaxy that fell in, when it was last seen.
+  secondary: ClumpId,
+  primary_mass: Int,
+  secondary_mass: Int,
+  // The smaller mass divided by the larger, so 1 is a merger of equals.
+  mass_ratio: F64,
+}
+
+// Returns the mergers whose secondary has the given fate.
+pub fn mergers(tree: Tree, galaxy: Place, fate: Fate) -> List<Merger> {
+  line = tree.main_line(galaxy)
+  var found = List<Merger>()
+  for at in 1..line.size {
+    for secondary in tree.progenitors(line[at]) {
+      if tree.fate(secondary) == fate {
+        found.push(merger(tree, line[at], line[at - 1], secondary))
+      }
+    }
+  }
+
+  found
+}
+
+fn merger(tree: Tree, remnant: Place, primary: Place, secondary: Place) -> Merger {
+  primary_mass = tree.outcome(primary).mass
+  secondary_mass = tree.outcome(secondary).mass
+  Merger {
+    remnant: id_of(tree, remnant),
+    primary: id_of(tree, primary),
+    secondary: id_of(tree, secondary),
+    primary_mass,
+    secondary_mass,
+    mass_ratio: F64(min(primary_mass, secondary_mass)) / F64(max(primary_mass, secondary_mass)),
+  }
+}
