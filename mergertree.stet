@@ -3,7 +3,7 @@
 import ./linking/snapshot { BadSnapshot, Clump, Snapshot }
 import ./linking/timeline { Place }
 import ./linking/tree { Fate, Tree }
-import ./reports { ClumpId, Growth, Merger, id_of }
+import ./reports { ClumpId, Flyby, Growth, Merger, id_of }
 
 // Why an id doesn't name a clump.
 pub type Unknown = step | label
@@ -49,6 +49,12 @@ export fn History.mergers(self, id: ClumpId) -> List<Merger> fails Unknown {
 // Returns the galaxies that fell into the main line too recently to be counted as merged.
 export fn History.pending_mergers(self, id: ClumpId) -> List<Merger> fails Unknown {
   reports.mergers(@tree, @locate(id), :merging)
+}
+
+// Returns each time that the main line passed through another galaxy, or another passed through it,
+// in order of their hosts' steps.
+export fn History.flybys(self, id: ClumpId) -> List<Flyby> fails Unknown {
+  reports.flybys(@tree, @locate(id))
 }
 
 // Labels stop here. The linking works on places, which renumbering can't change.

@@ -74,3 +74,39 @@ fn merger(tree: Tree, remnant: Place, primary: Place, secondary: Place) -> Merge
     mass_ratio: F64(min(primary_mass, secondary_mass)) / F64(max(primary_mass, secondary_mass)),
   }
 }
+
+// One galaxy that passed through another.
+pub data Flyby {
+  // The other galaxy's first clump to have the visitor inside it.
+  host: ClumpId,
+  // The visitor, when it was last seen before.
+  visitor: ClumpId,
+  // The visitor, when it was first seen afterward.
+  reemerged: ClumpId,
+}
+
+pub fn flybys(tree: Tree, galaxy: Place) -> List<Flyby> {
+  var found = List<Flyby>()
+  for place in tree.main_line(galaxy) {
+    found.append(tree.passing_through(place).filter_map(visitor => flyby(tree, place, visitor)))
+
+    // What the last clump goes on to pass through isn't part of its past.
+    if place != galaxy {
+      found.append(tree.outcome(place).hosts.filter_map(host => flyby(tree, host, place)))
+    }
+  }
+
+  found
+}
+
+// Returns none if the visitor was already inside that galaxy, so a long passage is counted once.
+fn flyby(tree: Tree, host: Place, visitor: Place) -> Flyby? {
+  hosts = tree.outcome(visitor).hosts
+  if tree.main_progenitor(host) is some(previous) and hosts.has(previous) { return none }
+  reemerged = tree.descendant(visitor) else panic("a clump with a host has a descendant")
+  Flyby {
+    host: id_of(tree, host),
+    visitor: id_of(tree, visitor),
+    reemerged: id_of(tree, reemerged),
+  }
+}

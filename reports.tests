@@ -58,3 +58,30 @@ test "a merger is pending until the gap has run out" {
   add(edit history, 20, "X:0-124")
   expect history.mergers(id("X20")) == pending and history.pending_mergers(id("X20")).is_empty()
 }
+
+test "a passage is one flyby, in the past of both galaxies" {
+  history = history_of(30, ["A:0-99 B:100-129", "X:0-129", "X:0-129", "A:0-99 B:100-129"])
+  passage = Flyby { host: id("X10"), visitor: id("B0"), reemerged: id("B30") }
+  expect history.flybys(id(each("A30", "B30", "X10"))) == [passage]
+  expect history.flybys(id(each("A0", "B0"))).is_empty()
+  expect history.mergers(id("A30")).is_empty() and history.pending_mergers(id("A30")).is_empty()
+}
+
+test "a galaxy can cross two others before it's seen again" {
+  history = history_of(30, [
+    "A:0-99 B:100-129 C:130-199",
+    "A:0-129 C:130-199",
+    "A:0-99 C:100-199",
+    "A:0-99 B:100-129 C:130-199",
+  ])
+
+  expect history.flybys(id("B30")).map(passage => name(passage.host)) == ["A10", "C20"]
+}
+
+test "a disappearance isn't a flyby, and nor is a satellite that never comes out by itself" {
+  missed = history_of(20, ["A:0-99 B:100-129", "A:0-102", "A:0-99 B:100-129"])
+  expect missed.flybys(id(each("A20", "B20"))).is_empty()
+
+  crossed = history_of(20, ["A:0-99 B:100-129 S:130-134", "X:0-134", "A:0-99 B:100-134"])
+  expect crossed.flybys(id("A20")).map(passage => name(passage.visitor)) == ["B0"]
+}

@@ -7,8 +7,9 @@ import ./timeline { Place, Timeline }
 // A later clump, and how many of an earlier one's own particles it holds.
 pub data Link { to: Place, shared: Int }
 
-// What became of a clump. Its mass leaves out the particles that were only visiting.
-pub data Outcome { mass: Int, link: Link? }
+// What became of a clump. Its mass leaves out the particles that were only visiting. Its hosts are
+// the clumps that held most of it in the snapshots that its link skips.
+pub data Outcome { mass: Int, link: Link?, hosts: List<Place> }
 
 // Returns an outcome for each clump of the snapshot at `at`.
 pub fn choose_descendants(timeline: Timeline, sightings: Sightings, at: Int) -> List<Outcome> {
@@ -23,7 +24,8 @@ pub fn choose_descendants(timeline: Timeline, sightings: Sightings, at: Int) -> 
       choose_absorber(timeline, sightings, follow(timeline, at, end, own), own.size)
     }
 
-    outcomes.push(Outcome { mass: own.size, link })
+    hosts = link.map(chosen => find_hosts(timeline, at, chosen.to, own)) else []
+    outcomes.push(Outcome { mass: own.size, link, hosts })
   }
 
   outcomes
@@ -44,4 +46,9 @@ fn choose_absorber(timeline: Timeline, sightings: Sightings, trail: [Link], mass
   holders = trail.filter(link => is_most(link.shared, mass))
   last = holders.last() else return trail.max_by(link => (link.shared, -i128(link.to.step)))
   holders.first_where(link => sightings.is_same_galaxy(timeline, link.to, last.to))
+}
+
+fn find_hosts(timeline: Timeline, at: Int, descendant: Place, own: [u64]) -> List<Place> {
+  trail = follow(timeline, at, timeline.position(descendant), own)
+  trail.filter(link => is_most(link.shared, own.size)).map(link => link.to)
 }

@@ -26,16 +26,21 @@ pub type Tree {
   generations: List<Generation>,
 }
 
-type Generation { outcomes: List<Outcome>, by_descendant: Map<Place, List<Place>> }
+type Generation {
+  outcomes: List<Outcome>,
+  by_descendant: Map<Place, List<Place>>,
+  by_host: Map<Place, List<Place>>,
+}
 
 fn Generation.new(step: Int, take outcomes: List<Outcome>) -> Generation {
-  var by_descendant = Map<Place, List<Place>>()
+  var by_descendant = Map<Place, List<Place>>(), by_host = Map<Place, List<Place>>()
   for index, outcome in outcomes {
     place = Place { step, index }
     if outcome.link is some(link) { by_descendant.get_or_insert(link.to, []).push(place) }
+    for host in outcome.hosts { by_host.get_or_insert(host, []).push(place) }
   }
 
-  Generation { outcomes, by_descendant }
+  Generation { outcomes, by_descendant, by_host }
 }
 
 pub fn Tree.new(max_gap: u64) -> Tree {
@@ -64,12 +69,14 @@ pub fn Tree.descendant(self, place: Place) -> Place? { @outcome(place).link?.to 
 
 // Returns the clumps that have this one as their descendant, oldest first.
 pub fn Tree.progenitors(self, place: Place) -> List<Place> {
-  var progenitors = List<Place>()
-  for generation in @generations_reaching(place) {
-    if generation.by_descendant.get(place) is some(places) { progenitors.extend(places) }
-  }
+  @generations_reaching(place).flat_map(generation => generation.by_descendant.get(place) else [])
+}
 
-  progenitors
+// Returns the last sightings of the galaxies that are inside this clump and come out again.
+pub fn Tree.passing_through(self, place: Place) -> List<Place> {
+  guests =
+    @generations_reaching(place).flat_map(generation => generation.by_host.get(place) else [])
+  guests.filter(guest => @fate(guest) is :continued)
 }
 
 fn Tree.generations_reaching(self, place: Place) -> [Generation] {
