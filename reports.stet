@@ -25,7 +25,7 @@ pub fn growth(tree: Tree, galaxy: Place) -> List<Growth> {
   var entries = List<Growth>()
   for place in tree.main_line(galaxy) {
     mass = tree.outcome(place).mass
-    visiting = tree.timeline.snapshot_of(place).members[place.index].size - mass
+    visiting = tree.timeline.members(place).size - mass
     change = if entries.last() is some(previous) { mass - previous.mass } else { 0 }
     entries.push(Growth { clump: id_of(tree, place), mass, visiting, change })
   }

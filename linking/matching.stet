@@ -22,22 +22,40 @@ pub fn match_clumps(timeline: Timeline, at: Int, seekers: [Seeker]) -> List<Matc
   var taken_back = Set<u64>(), of_older_seekers = Set<u64>()
   for seeker in seekers {
     own = without(seeker.particles, taken_back)
-    skipped = timeline.snapshots[timeline.position(seeker.place) + 1..at]
     core = without(own, of_older_seekers)
-    if not skipped.is_empty() { of_older_seekers.extend(own) }
+    if timeline.position(seeker.place) < at - 1 { of_older_seekers.extend(own) }
 
     found = find_core(snapshot, core, own) else find_continuation(snapshot, own) else continue
-    carried = if skipped.is_empty() { List<u64>() } else { snapshot.held(found.index, own) }
-    has_reemerged = is_reemergence(own, skipped, snapshot, found)
-    if has_reemerged { taken_back.extend(carried) }
-
-    proposal = Match { from: seeker.place, carried }
-    bid = Bid { has_reemerged, shared: found.shared, proposal }
+    bid = make_bid(timeline, at, Seeker { place: seeker.place, particles: own }, found, taken_back)
+    if bid.has_reemerged { taken_back.extend(bid.proposal.carried) }
     if best[found.index] is some(rival) and rival.beats(bid) { continue }
     best[found.index] = bid
   }
 
   best.map(bid => bid?.proposal)
+}
+
+fn make_bid(
+  timeline: Timeline,
+  at: Int,
+  seeker: Seeker,
+  found: Holding,
+  taken_back: Set<u64>,
+) -> Bid {
+  snapshot = timeline.snapshots[at]
+  skipped = timeline.snapshots[timeline.position(seeker.place) + 1..at]
+  var proposal = Match { from: seeker.place, carried: [] }, has_reemerged = false
+  if not skipped.is_empty() {
+    // What looked like visitors may belong to the seeker after all, so it can also come back whole.
+    whole = without(timeline.members(seeker.place), taken_back)
+    is_whole = is_reemergence(whole, skipped, snapshot, found.index)
+      and not skipped.any(between => dominates_a_clump(whole, between))
+
+    has_reemerged = is_whole or is_reemergence(seeker.particles, skipped, snapshot, found.index)
+    proposal.carried = snapshot.held(found.index, if is_whole { whole } else { seeker.particles })
+  }
+
+  Bid { has_reemerged, shared: found.shared, proposal }
 }
 
 // A reemergence takes back most of the clump's particles, so a clump never gets two of them.
@@ -68,21 +86,26 @@ fn find_continuation(snapshot: Snapshot, particles: [u64]) -> Holding? {
   if is_most(top.shared, smaller) { top } else { none }
 }
 
-// A missing clump has reemerged if most of it makes up most of the clump that was found, and that
-// has come apart from every host that it was in. Without the last test, the remnant of a merger of
-// equals would pass for either of them as soon as it shed a particle of the other.
-fn is_reemergence(own: [u64], skipped: [Snapshot], snapshot: Snapshot, found: Holding) -> Bool {
-  members = snapshot.members[found.index]
-  not skipped.is_empty()
-    and is_most_of_both(found.shared, own, members)
-    and not skipped.any(between => brings_host_along(own, between, members))
+// A missing clump has reemerged as another if most of it makes up most of that one, which has come
+// apart from every host that it was in. Without the last test, the remnant of a merger of equals
+// would pass for either of them as soon as it shed a particle of the other.
+fn is_reemergence(before: [u64], skipped: [Snapshot], snapshot: Snapshot, index: Int) -> Bool {
+  after = snapshot.members[index]
+  is_most_of_both(snapshot.count_held(index, before), before, after)
+    and not skipped.any(between => brings_host_along(before, between, after))
 }
 
-// Whether `members` has most of the other particles of the clump that `own` was in.
-fn brings_host_along(own: [u64], between: Snapshot, members: [u64]) -> Bool {
-  host = between.top_holder(own) else return false
-  brought = between.count_held(host.index, without(members, Set.of(own)))
+// Whether `after` has most of the other particles of the clump that `before` was in.
+fn brings_host_along(before: [u64], between: Snapshot, after: [u64]) -> Bool {
+  host = between.top_holder(before) else return false
+  brought = between.count_held(host.index, without(after, Set.of(before)))
   is_most(brought, between.members[host.index].size - host.shared)
+}
+
+// That's so of a host once a large visitor has left it, and the visitor isn't the host come back.
+fn dominates_a_clump(particles: [u64], snapshot: Snapshot) -> Bool {
+  top = snapshot.top_holder(particles) else return false
+  is_most(top.shared, snapshot.members[top.index].size)
 }
 
 fn is_most_of_both(shared: Int, first: [u64], second: [u64]) -> Bool {

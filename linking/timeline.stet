@@ -39,6 +39,8 @@ pub fn Timeline.position(self, place: Place) -> Int {
 
 pub fn Timeline.snapshot_of(self, place: Place) -> read Snapshot { @snapshots[@position(place)] }
 
+pub fn Timeline.members(self, place: Place) -> [u64] { @snapshot_of(place).members[place.index] }
+
 // Steps may be any Ints, so their difference needs more room.
 fn Timeline.steps_between(self, earlier: Int, later: Int) -> i128 {
   i128(@snapshots[later].step) - i128(@snapshots[earlier].step)

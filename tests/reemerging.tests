@@ -54,3 +54,15 @@ test "satellites that a galaxy has just swallowed count toward its reemergence" 
 
   expect line(history, "B30") == "B0 B10 B30"
 }
+
+// Random universes found this. Particle 17 seems to be visiting B, since A has it before and after.
+test "a clump that comes back whole has reemerged, even if part of it seemed to be visiting" {
+  history = history_of(20, ["A:0-7,17", "B:8,17", "A:0-8,17", "B:8,17"])
+  expect line(history, "B30") == "B10 B30"
+}
+
+test "a galaxy reemerges from a host that it had come to outweigh" {
+  last = each("A:5-98 B:99-199", "B:99-199")
+  history = history_of(30, ["A:0-99 B:100-199", "X:0-199", "X:5-199", last])
+  expect line(history, "B30") == "B0 B30"
+}

@@ -1,0 +1,122 @@
+// The rules that must always hold, tried on random universes without regard to how links are
+// chosen.
+
+import random
+import ./universes { Group, Universe }
+import /mergertree { History }
+import /reports { ClumpId, Flyby, Growth, Merger }
+
+// Expects every answer about a clump to be the same in both histories, apart from the names.
+fn expect_same(first: History, second: History, id: ClumpId, rename: fn(ClumpId) -> ClumpId) {
+  other = rename(id)
+  expect second.fate(other) == first.fate(id)
+  expect second.descendant(other) == first.descendant(id).map(rename)
+  expect second.main_line(other) == first.main_line(id).map(rename)
+  expect second.growth(other)
+    == first.growth(id).map(entry => Growth { ..entry, clump: rename(entry.clump) })
+  expect second.mergers(other) == renamed_mergers(first.mergers(id), rename)
+  expect second.pending_mergers(other) == renamed_mergers(first.pending_mergers(id), rename)
+  expect second.flybys(other) == first.flybys(id).map(flyby => Flyby {
+    host: rename(flyby.host),
+    visitor: rename(flyby.visitor),
+    reemerged: rename(flyby.reemerged),
+  })
+}
+
+fn renamed_mergers(mergers: [Merger], rename: fn(ClumpId) -> ClumpId) -> List<Merger> {
+  mergers.map(merger => Merger {
+    ..merger,
+    remnant: rename(merger.remnant),
+    primary: rename(merger.primary),
+    secondary: rename(merger.secondary),
+  })
+}
+
+test "renumbering and reordering the clumps changes no answer" (seed: u64) {
+  var rng = random.new(seed)
+  universe = Universe.random(edit rng)
+  var renumbered = copy universe, new_ids = Map<ClumpId, ClumpId>()
+  for edit frame in renumbered.frames {
+    rng.shuffle(edit frame.groups)
+    for at, edit group in frame.groups {
+      new_ids[group.id] = ClumpId { step: frame.step, label: at - 2 }
+      group.id.label = at - 2
+      rng.shuffle(edit group.particles)
+    }
+
+    rng.shuffle(edit frame.groups)
+  }
+
+  (first, second) = (universe.history(), renumbered.history())
+  for id, _ in new_ids {
+    expect_same(first, second, id, old_id => new_ids.get(old_id) else panic("no such clump"))
+  }
+}
+
+test "the order in which snapshots are added changes no answer" (seed: u64) {
+  var rng = random.new(seed)
+  universe = Universe.random(edit rng)
+  var shuffled = copy universe
+  rng.shuffle(edit shuffled.frames)
+  (first, second) = (universe.history(), shuffled.history())
+  for group in universe.groups() { expect_same(first, second, group.id, id => id) }
+}
+
+test "a clump is in the past of its descendant alone, which is later and shares a particle" (
+  seed: u64,
+) {
+  var rng = random.new(seed)
+  universe = Universe.random(edit rng)
+  (history, groups) = (universe.history(), universe.groups())
+  for later in groups {
+    line = history.main_line(later.id)
+    mergers = history.mergers(later.id) + history.pending_mergers(later.id)
+    expect mergers.all(merger => 0.0 < merger.mass_ratio <= 1.0)
+
+    for earlier in groups {
+      mentions = Int(line.ends_with([earlier.id, later.id]))
+        + mergers.count(merger => merger.secondary == earlier.id and merger.remnant == later.id)
+      expect mentions == Int(history.descendant(earlier.id) == later.id)
+      if mentions > 0 {
+        expect earlier.id.step < later.id.step
+        expect earlier.particles.any(particle => later.particles.has(particle))
+      }
+    }
+  }
+}
+
+test "appending a snapshot never takes back a merger or a dissolution" (seed: u64) {
+  var rng = random.new(seed)
+  universe = Universe.random(edit rng)
+  complete = universe.history()
+  var history = History(u64(universe.max_gap)), ids = List<ClumpId>()
+  for frame in universe.frames {
+    frame.add_to(edit history)
+    ids.extend(frame.groups.map(group => group.id))
+    for id in ids.filter(seen => history.fate(seen) is :merged | :dissolved) {
+      expect history.fate(id) == complete.fate(id)
+      expect history.descendant(id) == complete.descendant(id)
+    }
+  }
+}
+
+// Any clump that's mostly made of its particles counts. So a blend that comes apart, and then
+// merges for real, doesn't pass for one that was hidden.
+fn next_seen(group: Group, groups: [Group]) -> Group? {
+  groups.first_where(later => {
+    shared = later.particles.count(particle => group.particles.has(particle))
+    later.id.step > group.id.step and 2 * shared > later.particles.size
+  })
+}
+
+test "a clump that's next seen unchanged, within the gap, hasn't merged" (seed: u64) {
+  var rng = random.new(seed)
+  universe = Universe.random(edit rng)
+  (history, groups) = (universe.history(), universe.groups())
+  for group in groups {
+    next = next_seen(group, groups) else continue
+    if next.particles == group.particles and next.id.step - group.id.step <= universe.max_gap {
+      expect history.fate(group.id) is not :merged | :merging
+    }
+  }
+}
