@@ -11,44 +11,75 @@ pub data Link { to: Place, shared: Int }
 // the clumps that held most of it in the snapshots that its link skips.
 pub data Outcome { mass: Int, link: Link?, hosts: List<Place> }
 
+// The snapshot at `at`, and those that it reaches. Nothing from `end` on may affect its outcomes,
+// since they aren't chosen again when something changes there.
+type Window {
+  timeline: read Timeline,
+  sightings: read Sightings,
+  at: Int,
+  end: Int,
+  // Remembers `falls_into`, which every recent satellite of a large galaxy asks about.
+  falls: Map<(Place, Place), Bool> = Map(),
+}
+
 // Returns an outcome for each clump of the snapshot at `at`.
 pub fn choose_descendants(timeline: Timeline, sightings: Sightings, at: Int) -> List<Outcome> {
   end = timeline.reach_end(at)
   visitors = sightings.visitors(timeline, at, end)
-  var outcomes = List<Outcome>()
+  var window = Window { timeline, sightings, at, end }, outcomes = List<Outcome>()
   for index, next in sightings.next_sightings(timeline, at, end) {
     own = without(timeline.snapshots[at].members[index], visitors)
     link: Link? = if next is some(to) {
       Link { to, shared: timeline.snapshot_of(to).count_held(to.index, own) }
     } else {
-      choose_absorber(timeline, sightings, follow(timeline, at, end, own), own.size)
+      window.choose_absorber(own)
     }
 
-    hosts = link.map(chosen => find_hosts(timeline, at, chosen.to, own)) else []
+    hosts = link.map(chosen => window.find_hosts(own, chosen.to)) else []
     outcomes.push(Outcome { mass: own.size, link, hosts })
   }
 
   outcomes
 }
 
-// Returns the clump that holds the most of the particles, in each snapshot between `at` and `end`.
-fn follow(timeline: Timeline, at: Int, end: Int, particles: [u64]) -> List<Link> {
-  timeline.snapshots[at + 1..end].filter_map(snapshot => {
+// Returns the clump that holds the most of the particles, in each later snapshot before `end`.
+fn Window.follow(self, particles: [u64], end: Int) -> List<Link> {
+  @timeline.snapshots[@at + 1..end].filter_map(snapshot => {
     top = try snapshot.top_holder(particles)
     some(Link { to: Place { step: snapshot.step, index: top.index }, shared: top.shared })
   })
 }
 
-// A clump that isn't seen again went into the last galaxy to hold most of it, at the first time
-// that galaxy did. An earlier holder may be one that it only crossed on the way. If nothing holds
-// most of it, the largest share decides, and the earliest wins a tie.
-fn choose_absorber(timeline: Timeline, sightings: Sightings, trail: [Link], mass: Int) -> Link? {
-  holders = trail.filter(link => is_most(link.shared, mass))
-  last = holders.last() else return trail.max_by(link => (link.shared, -i128(link.to.step)))
-  holders.first_where(link => sightings.is_same_galaxy(timeline, link.to, last.to))
+// A clump that isn't seen again ends up in the last clump to hold most of it. It joined the
+// earliest holder that leads there, and only crossed the others. If nothing holds most of it, the
+// largest share decides, and the earliest wins a tie.
+fn Window.choose_absorber(edit self, own: [u64]) -> Link? {
+  trail = @follow(own, @end)
+  var holders = trail.filter(link => is_most(link.shared, own.size))
+  var chosen = holders.pop() else return trail.max_by(link => (link.shared, -i128(link.to.step)))
+  for holder in reverse holders {
+    if @leads_to(holder.to, chosen.to) { chosen = holder }
+  }
+
+  chosen
 }
 
-fn find_hosts(timeline: Timeline, at: Int, descendant: Place, own: [u64]) -> List<Place> {
-  trail = follow(timeline, at, timeline.position(descendant), own)
+fn Window.leads_to(edit self, earlier: Place, later: Place) -> Bool {
+  if @sightings.is_same_galaxy(@timeline, earlier, later) { return true }
+  does_fall = @falls.get((earlier, later)) else @falls_into(earlier, later)
+  @falls[(earlier, later)] = does_fall
+  does_fall
+}
+
+// Whether a clump isn't seen again, and most of it is in a later one.
+fn Window.falls_into(self, earlier: Place, later: Place) -> Bool {
+  at = @timeline.position(earlier)
+  if @sightings.next_sightings(@timeline, at, @end)[earlier.index] is not none { return false }
+  own = without(@timeline.members(earlier), @sightings.visitors(@timeline, at, @end))
+  is_most(@timeline.snapshot_of(later).count_held(later.index, own), own.size)
+}
+
+fn Window.find_hosts(self, own: [u64], descendant: Place) -> List<Place> {
+  trail = @follow(own, @timeline.position(descendant))
   trail.filter(link => is_most(link.shared, own.size)).map(link => link.to)
 }

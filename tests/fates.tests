@@ -41,6 +41,13 @@ test "a satellite merges with the galaxy that keeps it, and not one that they bo
   expect fate(history, "S0") == "merged B20"
 }
 
+test "a merger stands if its remnant soon falls into a third galaxy, or passes through it" {
+  last = each("C:0-999", "X:0-129 C:130-999")
+  history =
+    history_of(each(20, 30), ["A:0-99 B:100-129 C:130-999", "X:0-129 C:130-999", "C:0-999", last])
+  expect fate(history, "B0") == "merged X10"
+}
+
 test "a host doesn't merge with the galaxy that passed through it" {
   history = history_of(20, ["A:0-99 B:100-129", "X:0-129", "B:100-129", "B:100-129"])
   expect fate(history, "B0") == "continued B20" and fate(history, "X10") == "dissolved"
