@@ -11,7 +11,7 @@ pub data Seeker { place: Place, particles: List<u64> }
 pub data Match { from: Place, carried: List<u64> }
 
 // A seeker's attempt to be matched with a clump.
-data Bid { has_reemerged: Bool, shared: Int, proposal: Match }
+data Bid { has_reemerged: Bool, is_sighting: Bool, shared: Int, proposal: Match }
 
 // Returns an entry for each clump of the snapshot at `at`. Each seeker bids for one clump, and each
 // clump takes its best bid. The seekers have to be oldest first, so that one that reemerges has
@@ -25,14 +25,14 @@ pub fn match_clumps(timeline: Timeline, at: Int, seekers: [Seeker]) -> List<Matc
     core = without(own, of_older_seekers)
     if timeline.position(seeker.place) < at - 1 { of_older_seekers.extend(own) }
 
-    found = find_core(snapshot, core, own) else find_continuation(snapshot, own) else continue
+    found = find_core(snapshot, core, own) else snapshot.top_holder(own) else continue
     bid = make_bid(timeline, at, Seeker { place: seeker.place, particles: own }, found, taken_back)
     if bid.has_reemerged { taken_back.extend(bid.proposal.carried) }
     if best[found.index] is some(rival) and rival.beats(bid) { continue }
     best[found.index] = bid
   }
 
-  best.map(bid => bid?.proposal)
+  best.map(entry => if entry is some(bid) and bid.is_sighting { some(bid.proposal) } else { none })
 }
 
 fn make_bid(
@@ -55,7 +55,10 @@ fn make_bid(
     proposal.carried = snapshot.held(found.index, if is_whole { whole } else { seeker.particles })
   }
 
-  Bid { has_reemerged, shared: found.shared, proposal }
+  // A few stray particles aren't a sighting, even if no other clump sent more. If they were, they'd
+  // end the search for a clump that's about to come back whole.
+  smaller = min(seeker.particles.size, snapshot.members[found.index].size)
+  Bid { has_reemerged, is_sighting: is_most(found.shared, smaller), shared: found.shared, proposal }
 }
 
 // A reemergence takes back most of the clump's particles, so a clump never gets two of them.
@@ -76,14 +79,6 @@ fn find_core(snapshot: Snapshot, core: [u64], own: [u64]) -> Holding? {
   top = try snapshot.top_holder(core)
   if not is_most_of_both(top.shared, core, snapshot.members[top.index]) { return none }
   Holding { index: top.index, shared: snapshot.count_held(top.index, own) }
-}
-
-// A few stray particles aren't a sighting. If they were, they'd end the search for a clump that's
-// about to come back whole.
-fn find_continuation(snapshot: Snapshot, particles: [u64]) -> Holding? {
-  top = try snapshot.top_holder(particles)
-  smaller = min(particles.size, snapshot.members[top.index].size)
-  if is_most(top.shared, smaller) { top } else { none }
 }
 
 // A missing clump has reemerged as another if most of it makes up most of that one, which has come

@@ -26,6 +26,12 @@ test "a weak link is a continuation if there's no other galaxy to merge with" {
   expect fate(history, "B0") == "continued X10" and fate(history, "A0") == "merged X10"
 }
 
+// The plain model found this.
+test "a weak link beats a whole satellite that brings fewer particles" {
+  history = history_of(0, ["A:0-99 S:100-104", "X:80-104,200-219"])
+  expect fate(history, "A0") == "continued X10" and fate(history, "S0") == "merged X10"
+}
+
 test "a missing clump merges where most of it turns up, and not where a stray did" {
   var history =
     history_of(20, ["A:0-99 B:100-129 C:200-299", "A:0-99 C:129,200-299", "A:0-128 C:129,200-299"])
