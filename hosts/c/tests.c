@@ -45,6 +45,79 @@ static void test_a_refusal_says_what_is_wrong(void) {
   mergertree_drop_History(&history);
 }
 
+static mergertree_Fate fate(const mergertree_History *history, int64_t step, int64_t label) {
+  mergertree_ClumpId id = {.step = step, .label = label};
+  mergertree_FateOrUnknown result = mergertree_History_fate(history, &id);
+  CHECK(result.kind == mergertree_FateOrUnknown_ok);
+  return result.ok;
+}
+
+static void test_an_unknown_clump_is_a_failure(void) {
+  mergertree_History history;
+  mergertree_History_new(0, &history);
+  mergertree_ClumpId id = {.step = 3, .label = 1};
+
+  mergertree_FateOrUnknown result = mergertree_History_fate(&history, &id);
+  CHECK(result.kind == mergertree_FateOrUnknown_failed && result.failed == mergertree_Unknown_step);
+
+  CHECK(mergertree_History_add_snapshot(&history, 3, (mergertree_ClumpSlice){NULL, 0}).kind ==
+        mergertree_NothingOrBadSnapshot_ok);
+  result = mergertree_History_fate(&history, &id);
+  CHECK(result.kind == mergertree_FateOrUnknown_failed && result.failed == mergertree_Unknown_label);
+
+  mergertree_drop_History(&history);
+}
+
+static void test_the_caller_can_reuse_its_buffer(void) {
+  mergertree_History history;
+  mergertree_History_new(0, &history);
+
+  uint64_t buffer[] = {1};
+  ADD(&history, 0, {.label = 0, .particles = {buffer, 1}});
+  buffer[0] = 2;
+  ADD(&history, 1, {.label = 0, .particles = {buffer, 1}});
+  CHECK(fate(&history, 0, 0) == mergertree_Fate_dissolved);
+
+  mergertree_drop_History(&history);
+}
+
+static void test_an_insertion_turns_a_merger_into_a_flyby(void) {
+  mergertree_History history;
+  mergertree_History_new(20, &history);
+
+  ADD(&history, 0, CLUMP(1, 1, 2, 3, 4), CLUMP(2, 5, 6));
+  ADD(&history, 10, CLUMP(7, 1, 2, 3, 4, 5, 6));
+  CHECK(fate(&history, 0, 2) == mergertree_Fate_merging);
+
+  mergertree_MergerListOrUnknown pending =
+      mergertree_History_pending_mergers(&history, &(mergertree_ClumpId){.step = 10, .label = 7});
+  CHECK(pending.kind == mergertree_MergerListOrUnknown_ok && pending.ok.size == 1);
+  CHECK(pending.ok.data[0].secondary.label == 2 && pending.ok.data[0].mass_ratio == 0.5);
+  mergertree_drop_MergerList(&pending.ok);
+
+  ADD(&history, 30, CLUMP(1, 6, 5), CLUMP(2, 4, 3, 2, 1));
+  CHECK(fate(&history, 0, 2) == mergertree_Fate_merged);
+
+  ADD(&history, 20, CLUMP(8, 1, 2, 3, 4), CLUMP(9, 5, 6));
+  CHECK(fate(&history, 0, 2) == mergertree_Fate_continued);
+
+  mergertree_ClumpIdOrNoneOrUnknown next =
+      mergertree_History_descendant(&history, &(mergertree_ClumpId){.step = 0, .label = 2});
+  CHECK(next.kind == mergertree_ClumpIdOrNoneOrUnknown_ok && next.ok.is_some);
+  CHECK(next.ok.value.step == 20 && next.ok.value.label == 9);
+
+  mergertree_ClumpIdListOrUnknown line =
+      mergertree_History_main_line(&history, &(mergertree_ClumpId){.step = 30, .label = 1});
+  CHECK(line.kind == mergertree_ClumpIdListOrUnknown_ok && line.ok.size == 3);
+  CHECK(line.ok.data[0].label == 2 && line.ok.data[1].label == 9 && line.ok.data[2].label == 1);
+  mergertree_drop_ClumpIdList(&line.ok);
+
+  mergertree_drop_History(&history);
+}
+
 int main(void) {
   test_a_refusal_says_what_is_wrong();
+  test_an_unknown_clump_is_a_failure();
+  test_the_caller_can_reuse_its_buffer();
+  test_an_insertion_turns_a_merger_into_a_flyby();
 }
