@@ -26,6 +26,7 @@ pub fn Snapshot.new(step: Int, clumps: [Clump]) -> Snapshot fails BadSnapshot {
 
   ordered = clumps.map(clump => (lowest_particle(clump), clump)).sorted_by(pair => pair.0)
   var index_by_label = Map<Int, Int>(), index_by_particle = Map<u64, Int>()
+  index_by_particle.reserve(clumps.sum(clump => clump.particles.size))
   for index, (_, clump) in ordered {
     if index_by_label.has(clump.label) { fail :repeated_label(clump.label) }
     index_by_label[clump.label] = index
