@@ -49,6 +49,18 @@ test "a visitor doesn't count toward a mass ratio" {
   expect describe(history.mergers(id("A30"))) == ["X10 + C10 = A20, 100:50, 0.5"]
 }
 
+// Random universes found this. F is a piece of A, which takes all of it back.
+test "a loose piece of a missing galaxy still has a mass" {
+  history = history_of(30, [
+    "A:0-99 S:200-201 H:300-999",
+    "F:90-99 S:200-201 H:0-89,300-999",
+    "F:90-99,200-201 H:0-89,300-999",
+    "A:0-99 H:300-999",
+  ])
+
+  expect describe(history.pending_mergers(id("F20"))) == ["F10 + S10 = F20, 10:2, 0.2"]
+}
+
 test "a merger is pending until the gap has run out" {
   var history = history_of(20, ["A:0-99 B:100-124", "X:0-124"])
   pending = history.pending_mergers(id("X10"))

@@ -28,15 +28,18 @@ pub fn choose_descendants(timeline: Timeline, sightings: Sightings, at: Int) -> 
   visitors = sightings.visitors(timeline, at, end)
   var window = Window { timeline, sightings, at, end }, outcomes = List<Outcome>()
   for index, next in sightings.next_sightings(timeline, at, end) {
-    own = without(timeline.snapshots[at].members[index], visitors)
+    members = timeline.snapshots[at].members[index]
+    own = without(members, visitors)
     link: Link? = if next is some(to) {
       Link { to, shared: timeline.snapshot_of(to).count_held(to.index, own) }
     } else {
       window.choose_absorber(own)
     }
 
+    // A clump with nothing but visitors is a loose piece of a missing galaxy, and not a host.
+    mass = if own.is_empty() { members.size } else { own.size }
     hosts = link.map(chosen => window.find_hosts(own, chosen.to)) else []
-    outcomes.push(Outcome { mass: own.size, link, hosts })
+    outcomes.push(Outcome { mass, link, hosts })
   }
 
   outcomes

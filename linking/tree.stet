@@ -14,7 +14,7 @@ pub type Fate =
   | merged
   // It's in another galaxy, but the gap hasn't run out, so it may yet come out.
   | merging
-  // No clump within the gap has any of its particles.
+  // No clump within the gap has any of its particles, apart from those that were visiting.
   | dissolved
   // No later clump has any of its particles so far. That includes all of the last snapshot.
   | undecided
