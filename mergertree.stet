@@ -24,10 +24,21 @@ export fn History.add_snapshot(edit self, step: Int, clumps: [Clump]) fails BadS
 }
 
 // Returns what became of a clump, as far as the snapshots so far can tell.
-export fn History.fate(self, id: ClumpId) -> Fate fails Unknown { @tree.fate(@locate(id)) }
+export fn History.fate(self, id: ClumpId) -> Fate fails Unknown {
+  // Nothing is given up as merged or dissolved while there's still time for it to come back.
+  claim if succeeds and result is :merged | :dissolved {
+    any snapshot in @tree.timeline.snapshots {
+      snapshot.step - id.step >= max(1, @tree.timeline.max_gap)
+    }
+  }
+
+  @tree.fate(@locate(id))
+}
 
 // Returns the later clump that this one continued as, or fell into.
 export fn History.descendant(self, id: ClumpId) -> ClumpId? fails Unknown {
+  claim if succeeds and result is some(later) { later.step > id.step }
+
   @tree.descendant(@locate(id)).map(place => id_of(@tree, place))
 }
 

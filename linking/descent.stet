@@ -11,6 +11,12 @@ pub data Link { to: Place, shared: Int }
 // the clumps that held most of it in the snapshots that its link skips.
 pub data Outcome { mass: Int, link: Link?, hosts: List<Place> }
 
+pub spec fn all_lead_past(outcomes: [Outcome], step: Int) -> Bool {
+  every outcome in outcomes {
+    if outcome.link is some(link) { link.to.step > step }
+  }
+}
+
 // The snapshot at `at`, and those that it reaches. Nothing from `end` on may affect its outcomes,
 // since they aren't chosen again when something changes there.
 type Window {
@@ -24,6 +30,8 @@ type Window {
 
 // Returns an outcome for each clump of the snapshot at `at`.
 pub fn choose_descendants(timeline: Timeline, sightings: Sightings, at: Int) -> List<Outcome> {
+  claim all_lead_past(result, timeline.snapshots[at].step)
+
   end = timeline.reach_end(at)
   visitors = sightings.visitors(timeline, at, end)
   var window = Window { timeline, sightings, at, end }, outcomes = List<Outcome>()
@@ -47,6 +55,9 @@ pub fn choose_descendants(timeline: Timeline, sightings: Sightings, at: Int) -> 
 
 // Returns the clump that holds the most of the particles, in each later snapshot before `end`.
 fn Window.follow(self, particles: [u64], end: Int) -> List<Link> {
+  require 0 <= @at < @timeline.snapshots.size
+  claim every link in result { link.to.step > @timeline.snapshots[@at].step }
+
   @timeline.snapshots[@at + 1..end].filter_map(snapshot => {
     top = try snapshot.top_holder(particles)
     some(Link { to: Place { step: snapshot.step, index: top.index }, shared: top.shared })

@@ -46,6 +46,10 @@ fn Sightings.match_row(self, timeline: Timeline, at: Int) -> List<Match?> {
 
 // Returns where each clump of the snapshot at `at` is seen again, in the snapshots before `end`.
 pub fn Sightings.next_sightings(self, timeline: Timeline, at: Int, end: Int) -> List<Place?> {
+  claim every entry in result {
+    if entry is some(place) { place.step > timeline.snapshots[at].step }
+  }
+
   snapshot = timeline.snapshots[at]
   var next = List<Place?>.filled(snapshot.members.size, none)
   for later in at + 1..end {

@@ -1,6 +1,6 @@
 // The family tree, which is kept up to date as snapshots are inserted.
 
-import ./descent { Outcome, choose_descendants }
+import ./descent { Outcome, all_lead_past, choose_descendants }
 import ./matching { rank }
 import ./sightings { Sightings }
 import ./snapshot { BadSnapshot, Snapshot }
@@ -25,6 +25,10 @@ pub type Tree {
   sightings: Sightings,
   generations: List<Generation>,
 }
+  claim @generations.size == @timeline.snapshots.size
+  claim every at, generation in @generations {
+    all_lead_past(generation.outcomes, @timeline.snapshots[at].step)
+  }
 
 type Generation {
   outcomes: List<Outcome>,
