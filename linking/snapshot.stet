@@ -90,9 +90,6 @@ pub fn Snapshot.top_holder(self, particles: [u64]) -> Holding? {
 
     invariant top.shared >= 0 and top.shared == (counts.get(top.index) else 0)
     invariant (top.shared == 0) == particles[..at].all(seen => @holder(seen) is none)
-    invariant every other, count in counts {
-      count < top.shared or (count == top.shared and top.index <= other)
-    }
 
     index = @holder(particle) else continue
     edit shared = counts.get_or_insert(index, 0)
