@@ -18,3 +18,24 @@
 4. Renumbering or reordering my clumps changes no relationship.
 5. Inserting a snapshot late gives the same history as adding them all in order.
 6. A snapshot that's refused leaves my history as it was.
+
+## Other rules that a user would notice
+"Most" means more than half.
+- Neighboring snapshots are always linked, however far apart. A gap of 0 only turns off bridging.
+- There's no minimum for a link, so one shared particle can make a merger.
+- A link that's most of neither clump is only kept if nothing better turns up within the gap.
+- If two progenitors share equally, the one seen later is the main one, and then the one with the
+  lowest particle.
+- A host whose own particles come out as a clump follows them, even if the galaxies that it leaves
+  behind outweigh it.
+- A clump that only crosses a galaxy on its way into another merges with the second, and the
+  crossing isn't a flyby. If no clump ever holds most of it, it goes where its largest share does,
+  and the earliest snapshot wins a tie.
+- A merger stays pending until the gap has run out for both galaxies. Appending a snapshot never
+  takes one back after that, but inserting one can.
+- The smaller part of a split is a new galaxy, so it counts as a merger if it falls back in.
+- A merger's masses are from each galaxy's last sighting before the remnant. When several fall in at
+  once, each is compared with the main progenitor.
+- A clump whose particles all go back to a missing galaxy keeps its full mass, and doesn't merge.
+- A flyby needs the two to be one clump in some snapshot, and is listed once however long it lasts.
+- A snapshot may have no clumps. It can't be replaced or removed.

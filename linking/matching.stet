@@ -97,7 +97,8 @@ fn brings_host_along(before: [u64], between: Snapshot, after: [u64]) -> Bool {
   is_most(brought, between.members[host.index].size - host.shared)
 }
 
-// That's so of a host once a large visitor has left it, and the visitor isn't the host come back.
+// Whether the particles make up most of the clump that holds the most of them. This keeps a large
+// visitor that has already come out from being taken, a snapshot later, for its host coming back.
 fn dominates_a_clump(particles: [u64], snapshot: Snapshot) -> Bool {
   top = snapshot.top_holder(particles) else return false
   is_most(top.shared, snapshot.members[top.index].size)
