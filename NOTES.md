@@ -26,8 +26,10 @@
 - A link that's most of neither clump is only kept if nothing better turns up within the gap.
 - If two progenitors share equally, the one seen later is the main one, and then the one with the
   lowest particle.
-- A host whose own particles come out as a clump follows them, even if the galaxies that it leaves
-  behind outweigh it.
+- A host goes where its core does, which is what's left without the galaxies that are inside it and
+  could still come out. That holds even if they outweigh it, and if it's missing or joins another.
+- If a remnant comes out of a galaxy without its core, it has only reemerged if the galaxies that
+  it's made of have run out of time. Until then, they come out on their own lines.
 - A clump that only crosses a galaxy on its way into another merges with the second, and the
   crossing isn't a flyby. If no clump ever holds most of it, it goes where its largest share does,
   and the earliest snapshot wins a tie.

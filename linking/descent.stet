@@ -1,6 +1,6 @@
 // Chooses the descendants of one snapshot's clumps.
 
-import ./matching { is_most, without }
+import ./matching { core_of, is_most, without }
 import ./sightings { Sightings }
 import ./timeline { Place, Timeline }
 
@@ -38,11 +38,10 @@ pub fn choose_descendants(timeline: Timeline, sightings: Sightings, at: Int) -> 
   for index, next in sightings.next_sightings(timeline, at, end) {
     members = timeline.snapshots[at].members[index]
     own = without(members, visitors)
-    link: Link? = if next is some(to) {
-      Link { to, shared: timeline.snapshot_of(to).count_held(to.index, own) }
-    } else {
-      window.choose_absorber(own)
-    }
+    descendant =
+      next else window.choose_absorber(core_of(own, sightings.guests(timeline, at, index)))
+    link =
+      descendant.map(to => Link { to, shared: timeline.snapshot_of(to).count_held(to.index, own) })
 
     // A clump with nothing but visitors is a loose piece of a missing galaxy, and not a host.
     mass = if own.is_empty() { members.size } else { own.size }
@@ -67,15 +66,16 @@ fn Window.follow(self, particles: [u64], end: Int) -> List<Link> {
 // A clump that isn't seen again ends up in the last clump to hold most of it. It joined the
 // earliest holder that leads there, and only crossed the others. If nothing holds most of it, the
 // largest share decides, and the earliest wins a tie.
-fn Window.choose_absorber(edit self, own: [u64]) -> Link? {
-  trail = @follow(own, @end)
-  var holders = trail.filter(link => is_most(link.shared, own.size))
-  var chosen = holders.pop() else return trail.max_by(link => (link.shared, -i128(link.to.step)))
+fn Window.choose_absorber(edit self, core: [u64]) -> Place? {
+  trail = @follow(core, @end)
+  var holders = trail.filter(link => is_most(link.shared, core.size))
+  var chosen =
+    holders.pop() else return trail.max_by(link => (link.shared, -i128(link.to.step)))?.to
   for holder in reverse holders {
     if @leads_to(holder.to, chosen.to) { chosen = holder }
   }
 
-  chosen
+  chosen.to
 }
 
 fn Window.leads_to(edit self, earlier: Place, later: Place) -> Bool {
@@ -90,7 +90,8 @@ fn Window.falls_into(self, earlier: Place, later: Place) -> Bool {
   at = @timeline.position(earlier)
   if @sightings.next_sightings(@timeline, at, @end)[earlier.index] is not none { return false }
   own = without(@timeline.members(earlier), @sightings.visitors(@timeline, at, @end))
-  is_most(@timeline.snapshot_of(later).count_held(later.index, own), own.size)
+  core = core_of(own, @sightings.guests(@timeline, at, earlier.index))
+  is_most(@timeline.snapshot_of(later).count_held(later.index, core), core.size)
 }
 
 fn Window.find_hosts(self, own: [u64], descendant: Place) -> List<Place> {

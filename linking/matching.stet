@@ -4,14 +4,17 @@ import ./snapshot { Holding, Snapshot }
 import ./timeline { Place, Timeline }
 
 // An earlier clump that hasn't been seen again yet, with the particles that count as its own.
-pub data Seeker { place: Place, particles: List<u64> }
+pub data Seeker { place: Place, particles: List<u64>, guests: List<Guest> }
+
+// A galaxy that was last seen at `step`, and is now inside another. It may come out, or merge.
+pub data Guest { step: Int, core: List<u64> }
 
 // If a match skips snapshots, `carried` has the particles that its two ends share. They were only
-// visiting whichever clumps held them in between.
-pub data Match { from: Place, carried: List<u64> }
+// visiting whichever clumps held them in between. The guests are those of the later clump.
+pub data Match { from: Place, carried: List<u64>, guests: List<Guest> }
 
-// A seeker's attempt to be matched with a clump.
-data Bid { has_reemerged: Bool, is_sighting: Bool, shared: Int, proposal: Match }
+// A seeker's attempt to be matched with the clump at `index`.
+data Bid { index: Int, has_reemerged: Bool, is_sighting: Bool, shared: Int, proposal: Match }
 
 // Returns an entry for each clump of the snapshot at `at`. Each seeker bids for one clump, and each
 // clump takes its best bid. The seekers have to be oldest first, so that one that reemerges has
@@ -19,52 +22,42 @@ data Bid { has_reemerged: Bool, is_sighting: Bool, shared: Int, proposal: Match 
 pub fn match_clumps(timeline: Timeline, at: Int, seekers: [Seeker]) -> List<Match?> {
   snapshot = timeline.snapshots[at]
   var best = List<Bid?>.filled(snapshot.members.size, none)
-  var taken_back = Set<u64>(), of_older_seekers = Set<u64>()
+  var taken_back = Set<u64>(), arrivals = List<Arrival>()
   for seeker in seekers {
-    own = without(seeker.particles, taken_back)
-    core = without(own, of_older_seekers)
-    if timeline.position(seeker.place) < at - 1 { of_older_seekers.extend(own) }
+    search = Search(timeline, at, seeker, taken_back)
+    bid = search.bid() else continue
+    if bid.has_reemerged {
+      taken_back.extend(bid.proposal.carried)
+    } else if search.has_core(bid.index) {
+      arrivals.push(Arrival { from: seeker.place, index: bid.index, core: search.core })
+    }
 
-    found = find_core(snapshot, core, own) else snapshot.top_holder(own) else continue
-    bid = make_bid(timeline, at, Seeker { place: seeker.place, particles: own }, found, taken_back)
-    if bid.has_reemerged { taken_back.extend(bid.proposal.carried) }
-    if best[found.index] is some(rival) and rival.beats(bid) { continue }
-    best[found.index] = bid
+    if best[bid.index] is some(rival) and rival.beats(bid) { continue }
+    best[bid.index] = bid
   }
 
-  best.map(entry => if entry is some(bid) and bid.is_sighting { some(bid.proposal) } else { none })
-}
+  var row = best.map(entry => if entry is some(bid) and bid.is_sighting {
+    some(bid.proposal)
+  } else {
+    none
+  })
 
-fn make_bid(
-  timeline: Timeline,
-  at: Int,
-  seeker: Seeker,
-  found: Holding,
-  taken_back: Set<u64>,
-) -> Bid {
-  snapshot = timeline.snapshots[at]
-  skipped = timeline.snapshots[timeline.position(seeker.place) + 1..at]
-  var proposal = Match { from: seeker.place, carried: [] }, has_reemerged = false
-  if not skipped.is_empty() {
-    // What looked like visitors may belong to the seeker after all, so it can also come back whole.
-    whole = without(timeline.members(seeker.place), taken_back)
-    is_whole = is_reemergence(whole, skipped, snapshot, found.index)
-      and not skipped.any(between => dominates_a_clump(whole, between))
-
-    has_reemerged = is_whole or is_reemergence(seeker.particles, skipped, snapshot, found.index)
-    proposal.carried = snapshot.held(found.index, if is_whole { whole } else { seeker.particles })
+  for arrival in take arrivals {
+    if edit row[arrival.index] is some(host) and host.from != arrival.from {
+      host.guests.push(Guest { step: arrival.from.step, core: arrival.core })
+    }
   }
 
-  // A few stray particles aren't a sighting, even if no other clump sent more. If they were, they'd
-  // end the search for a clump that's about to come back whole.
-  smaller = min(seeker.particles.size, snapshot.members[found.index].size)
-  Bid { has_reemerged, is_sighting: is_most(found.shared, smaller), shared: found.shared, proposal }
+  row
 }
 
-// A reemergence takes back most of the clump's particles, so a clump never gets two of them.
-fn Bid.beats(self, other: Bid) -> Bool {
-  if @has_reemerged != other.has_reemerged { return @has_reemerged }
-  rank(@proposal.from, @shared) > rank(other.proposal.from, other.shared)
+// Most of this seeker's core is in the clump at `index`. If it isn't the host, it's a guest.
+data Arrival { from: Place, index: Int, core: List<u64> }
+
+// The first seeker to reemerge as a clump keeps it.
+fn Bid.beats(self, later: Bid) -> Bool {
+  if @has_reemerged or later.has_reemerged { return @has_reemerged }
+  rank(@proposal.from, @shared) > rank(later.proposal.from, later.shared)
 }
 
 // Of several clumps that lead to the same one, the highest in rank carries on its galaxy's line.
@@ -72,13 +65,103 @@ fn Bid.beats(self, other: Bid) -> Bool {
 // particle.
 pub fn rank(from: Place, shared: Int) -> (Int, Int, Int) { (shared, from.step, -from.index) }
 
-// A host's core is what's left without the missing clumps that are still inside it. If that turns
-// up as a clump by itself, the host has come out, even if those that it left behind outweigh it.
-fn find_core(snapshot: Snapshot, core: [u64], own: [u64]) -> Holding? {
-  if core.size == own.size { return none }
-  top = try snapshot.top_holder(core)
-  if not is_most_of_both(top.shared, core, snapshot.members[top.index]) { return none }
-  Holding { index: top.index, shared: snapshot.count_held(top.index, own) }
+// One seeker, as it's looked for in the snapshot at `at`.
+type Search {
+  timeline: read Timeline,
+  at: Int,
+  seeker: read Seeker,
+  taken_back: read Set<u64>,
+  own: List<u64>,
+  core: List<u64>,
+  // The clump that holds the most of the core.
+  top: Holding?,
+}
+
+fn Search.new(timeline: Timeline, at: Int, seeker: Seeker, taken_back: Set<u64>) -> Search {
+  own = without(seeker.particles, taken_back)
+  core = core_of(own, seeker.guests)
+  Search {
+    timeline,
+    at,
+    seeker,
+    taken_back,
+    top: timeline.snapshots[at].top_holder(core),
+    own,
+    core,
+  }
+}
+
+// A host's core is what's left without its guests, and it goes where that does. If it followed its
+// guests, even when they outweigh it, it would lose its line as soon as they came out.
+pub fn core_of(own: [u64], guests: [Guest]) -> List<u64> {
+  if guests.is_empty() { return own.list() }
+  core = without(own, Set.of(guests.flat_map(guest => guest.core)))
+  if core.is_empty() { own.list() } else { core }
+}
+
+fn Search.has_core(self, index: Int) -> Bool {
+  @top is some(top) and top.index == index and is_most(top.shared, @core.size)
+}
+
+fn Search.skipped(self) -> [Snapshot] {
+  @timeline.snapshots[@timeline.position(@seeker.place) + 1..@at]
+}
+
+fn Search.bid(self) -> Bid? {
+  if @reemergence() is some(index) {
+    proposal = @proposal(index)
+    shared = proposal.carried.size
+    return Bid { index, has_reemerged: true, is_sighting: true, shared, proposal }
+  }
+
+  snapshot = @timeline.snapshots[@at]
+  top = try @top
+  has_core = @has_core(top.index)
+  brought = if @core.size == @own.size { top.shared } else { snapshot.count_held(top.index, @own) }
+
+  // A few stray particles aren't a sighting, even if no other clump sent more. If they were, they'd
+  // end the search for a clump that's about to come back whole.
+  is_sighting = has_core or is_most(brought, min(@own.size, snapshot.members[top.index].size))
+
+  // Guests only add to the bid of a host that came with them.
+  shared = if has_core { brought } else { top.shared }
+  Bid {
+    index: top.index,
+    has_reemerged: false,
+    is_sighting,
+    shared,
+    proposal: @proposal(top.index),
+  }
+}
+
+fn Search.proposal(self, index: Int) -> Match {
+  carried = if @skipped().is_empty() { [] } else { @timeline.snapshots[@at].held(index, @own) }
+  Match { from: @seeker.place, carried, guests: [] }
+}
+
+// Returns the index of the clump that the seeker has reemerged as.
+fn Search.reemergence(self) -> Int? {
+  (snapshot, skipped) = (@timeline.snapshots[@at], @skipped())
+  if skipped.is_empty() { return none }
+
+  // A guest that has run out of time is part of its host. The others can come out by themselves.
+  waiting = @seeker.guests.filter(guest => @timeline.is_within_gap(guest.step, snapshot.step))
+  body = core_of(@own, waiting)
+  if snapshot.top_holder(body) is some(found)
+      and is_reemergence(body, skipped, snapshot, found.index) {
+    return found.index
+  }
+
+  // With its core, it can also come back with those guests.
+  index = try @top?.index
+  if not @has_core(index) { return none }
+  if is_reemergence(@own, skipped, snapshot, index) { return index }
+
+  // What looked like visitors may belong to the seeker after all, so it can also come back whole.
+  whole = without(@timeline.members(@seeker.place), @taken_back)
+  is_whole = is_reemergence(whole, skipped, snapshot, index)
+    and not skipped.any(between => dominates_a_clump(whole, between))
+  if is_whole { index } else { none }
 }
 
 // A missing clump has reemerged as another if most of it makes up most of that one, which has come
@@ -97,11 +180,15 @@ fn brings_host_along(before: [u64], between: Snapshot, after: [u64]) -> Bool {
   is_most(brought, between.members[host.index].size - host.shared)
 }
 
-// Whether the particles make up most of the clump that holds the most of them. This keeps a large
-// visitor that has already come out from being taken, a snapshot later, for its host coming back.
+// Whether the particles make up most of any clump. A blend that has come apart like that isn't
+// coming back whole when its galaxies meet again, or when the largest of them is next seen.
 fn dominates_a_clump(particles: [u64], snapshot: Snapshot) -> Bool {
-  top = snapshot.top_holder(particles) else return false
-  is_most(top.shared, snapshot.members[top.index].size)
+  var counts = Map<Int, Int>()
+  for particle in particles {
+    if snapshot.holder(particle) is some(index) { counts.increment(index) }
+  }
+
+  counts.any((index, shared) => is_most(shared, snapshot.members[index].size))
 }
 
 fn is_most_of_both(shared: Int, first: [u64], second: [u64]) -> Bool {

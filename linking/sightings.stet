@@ -1,6 +1,6 @@
 // Keeps the matches of all snapshots, which chain the sightings of each galaxy together.
 
-import ./matching { Match, Seeker, match_clumps, without }
+import ./matching { Guest, Match, Seeker, match_clumps, without }
 import ./timeline { Place, Timeline }
 
 // Has a row for each snapshot of the timeline, with an entry for each of its clumps.
@@ -37,7 +37,8 @@ fn Sightings.match_row(self, timeline: Timeline, at: Int) -> List<Match?> {
     for index, next in @next_sightings(timeline, earlier, at) {
       if next is not none { continue }
       place = Place { step: snapshot.step, index }
-      seekers.push(Seeker { place, particles: without(snapshot.members[index], visitors) })
+      guests = @guests(timeline, earlier, index)
+      seekers.push(Seeker { place, particles: without(snapshot.members[index], visitors), guests })
     }
   }
 
@@ -74,6 +75,14 @@ pub fn Sightings.visitors(self, timeline: Timeline, at: Int, end: Int) -> Set<u6
   }
 
   visitors
+}
+
+// Returns the galaxies that are inside a clump of the snapshot at `at`, and still have time to come
+// out in the next one.
+pub fn Sightings.guests(self, timeline: Timeline, at: Int, index: Int) -> List<Guest> {
+  found = @rows[at][index] else return []
+  next = timeline.snapshots.get(at + 1) else return []
+  found.guests.filter(guest => timeline.is_within_gap(guest.step, next.step))
 }
 
 pub fn Sightings.previous(self, timeline: Timeline, place: Place) -> Place? {
