@@ -8,6 +8,11 @@
 - **How much of a clump has to come back for it to have reemerged?** Here, more than half. If a
   scrap were enough, any tidal debris would hide a real merger. So a core that comes out, and
   leaves most of its particles in the other galaxy, is a new galaxy.
+- **What if two clumps have come back as the same one?** Here, the older has reemerged, and takes
+  its particles back. The newer was a piece of it, or a blend, and the rest of that can still merge.
+- **Can a galaxy hide in a clump that has no other past?** Here, no. If the rest of that clump was
+  in no galaxy before, it has grown into it. If it then comes out as the smaller part, that's a
+  split, and it starts a new line. It isn't counted as merged.
 - **May clumps be nested?** Here, no. A particle is in at most one clump of a snapshot.
 
 ## Rules that must always hold
@@ -39,5 +44,6 @@
 - A merger's masses are from each galaxy's last sighting before the remnant. When several fall in at
   once, each is compared with the main progenitor.
 - A clump whose particles all go back to a missing galaxy keeps its full mass, and doesn't merge.
+  It's called dissolved, unless it comes back too.
 - A flyby needs the two to be one clump in some snapshot, and is listed once however long it lasts.
 - A snapshot may have no clumps. It can't be replaced or removed.

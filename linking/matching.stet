@@ -44,7 +44,10 @@ pub fn match_clumps(timeline: Timeline, at: Int, seekers: [Seeker]) -> List<Matc
 
   for arrival in take arrivals {
     if edit row[arrival.index] is some(host) and host.from != arrival.from {
-      host.guests.push(Guest { step: arrival.from.step, core: arrival.core })
+      // What the host carried over a newer seeker's snapshot was never that seeker's.
+      var core = arrival.core
+      if host.from.step < arrival.from.step { core = without(core, Set.of(host.carried)) }
+      host.guests.push(Guest { step: arrival.from.step, core })
     }
   }
 
@@ -153,13 +156,18 @@ fn Search.reemergence(self) -> Int? {
   }
 
   // With its core, it can also come back with those guests.
-  index = try @top?.index
-  if not @has_core(index) { return none }
-  if is_reemergence(@own, skipped, snapshot, index) { return index }
+  if @top is some(top)
+      and @has_core(top.index)
+      and is_reemergence(@own, skipped, snapshot, top.index) {
+    return top.index
+  }
 
-  // What looked like visitors may belong to the seeker after all, so it can also come back whole.
+  // What looked like visitors may belong to the seeker after all, even if that's all of it, so it
+  // can also come back whole.
   whole = without(@timeline.members(@seeker.place), @taken_back)
-  is_whole = is_reemergence(whole, skipped, snapshot, index)
+  index = try snapshot.top_holder(whole)?.index
+  is_whole = (@own.is_empty() or @has_core(index))
+    and is_reemergence(whole, skipped, snapshot, index)
     and not skipped.any(between => dominates_a_clump(whole, between))
   if is_whole { index } else { none }
 }

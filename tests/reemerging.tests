@@ -1,4 +1,4 @@
-import ./scenes { history_of, line }
+import ./scenes { fate, history_of, line }
 
 test "a galaxy that passes through another keeps its own line" {
   history = history_of(30, ["A:0-99 B:100-129", "X:0-129", "X:0-129", "A:0-101 B:102-129"])
@@ -65,4 +65,33 @@ test "a galaxy reemerges from a host that it had come to outweigh" {
   last = each("A:5-98 B:99-199", "B:99-199")
   history = history_of(30, ["A:0-99 B:100-199", "X:0-199", "X:5-199", last])
   expect line(history, "B30") == "B0 B30"
+}
+
+// Random universes found this. A takes back all of F, which is then seen again as it was.
+test "a clump that comes back whole has reemerged, even if all of it seemed to be visiting" {
+  history =
+    history_of(30, ["A:0-99 H:200-499", "F:90-99 H:0-89,200-499", "A:0-99 H:200-499", "F:90-99"])
+  expect line(history, "F30") == "F10 F30"
+}
+
+// Random universes found this. A is found again in Y, and that takes back all of F.
+test "a loose piece of a galaxy isn't its guest" {
+  history = history_of(30, [
+    "A:0-99 H:200-499",
+    "F:0-39 H:40-99,200-499",
+    "Y:0-44,600-609 H:90-99,200-499",
+    "A:0-39 H:40-44,200-499,600-609",
+  ])
+
+  expect line(history, "A30") == "A0 Y20 A30"
+}
+
+test "of two clumps that could have reemerged as the same one, the older has" {
+  history = history_of(30, ["A:0-9 H:100-199", "B:0-3 H:4-9,100-199", "", "A:0-5 H:100-199"])
+  expect fate(history, "A0") == "continued A30" and fate(history, "B10") == "undecided"
+}
+
+test "a galaxy that grows on particles that no other had, and then splits, keeps the larger part" {
+  history = history_of(20, ["A:0-9", "X:0-9,20-39", "A:0-9 B:20-39"])
+  expect line(history, "B20") == "A0 X10 B20" and line(history, "A20") == "A20"
 }

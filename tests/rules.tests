@@ -2,7 +2,7 @@
 // chosen.
 
 import random
-import ./universes { Group, Universe }
+import ./universes { Universe }
 import /mergertree { History }
 import /reports { ClumpId, Flyby, Growth, Merger }
 
@@ -96,27 +96,6 @@ test "appending a snapshot never takes back a merger or a dissolution" (seed: u6
     for id in ids.filter(seen => history.fate(seen) is :merged | :dissolved) {
       expect history.fate(id) == complete.fate(id)
       expect history.descendant(id) == complete.descendant(id)
-    }
-  }
-}
-
-// Any clump that's mostly made of its particles counts. So a blend that comes apart, and then
-// merges for real, doesn't pass for one that was hidden.
-fn next_seen(group: Group, groups: [Group]) -> Group? {
-  groups.first_where(later => {
-    shared = later.particles.count(particle => group.particles.has(particle))
-    later.id.step > group.id.step and 2 * shared > later.particles.size
-  })
-}
-
-test "a clump that's next seen unchanged, within the gap, hasn't merged" (seed: u64) {
-  var rng = random.new(seed)
-  universe = Universe.random(edit rng)
-  (history, groups) = (universe.history(), universe.groups())
-  for group in groups {
-    next = next_seen(group, groups) else continue
-    if next.particles == group.particles and next.id.step - group.id.step <= universe.max_gap {
-      expect history.fate(group.id) is not :merged | :merging
     }
   }
 }

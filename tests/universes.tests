@@ -48,6 +48,10 @@ fn observe(step: Int, homes: [Int], edit rng: random.Rng) -> Frame {
   Frame { step, groups }
 }
 
+pub fn Group.shared(self, other: Group) -> Int {
+  @particles.count(particle => other.particles.has(particle))
+}
+
 pub fn Universe.groups(self) -> List<Group> { @frames.flat_map(frame => frame.groups) }
 
 pub fn Universe.history(self) -> History {

@@ -1,0 +1,74 @@
+// Finds the clumps that come back in random universes, by their particles alone, and expects each
+// to keep its line.
+
+import random
+import ./universes { Frame, Group, Universe }
+import /mergertree { History }
+
+// Any clump that's mostly made of its particles counts. So a blend that comes apart, and then
+// merges for real, doesn't pass for one that was hidden.
+fn next_seen(group: Group, universe: Universe) -> Group? {
+  universe.groups().first_where(later => {
+    0 < later.id.step - group.id.step <= universe.max_gap
+      and 2 * later.shared(group) > later.particles.size
+  })
+}
+
+// Whether `after` has most of the rest of any clump that held some of `before`.
+fn brings_a_host(before: Group, between: Frame, after: Group) -> Bool {
+  between.groups.any(host => {
+    rest = host.particles.filter(particle => not before.particles.has(particle))
+    host.shared(before) > 0 and 2 * rest.count(it => after.particles.has(it)) > rest.size
+  })
+}
+
+// Whether some of the clump's particles are those of an older galaxy, which was missing from its
+// snapshot, and either came back or still had time to. Then it isn't one galaxy, but a blend.
+fn is_blend(group: Group, after: Group, universe: Universe, history: History) -> Bool {
+  universe.groups().any(older => {
+    if older.id.step >= group.id.step or older.shared(group) == 0 { return false }
+    if history.fate(older.id) == :continued and history.descendant(older.id) is some(next) {
+      return next.step > group.id.step
+    }
+
+    after.id.step - older.id.step <= universe.max_gap
+  })
+}
+
+// It goes straight to `after`, unless it was never hidden, being a larger clump's main progenitor.
+fn expect_to_keep_its_line(group: Group, after: Group, history: History) {
+  expect history.fate(group.id) == :continued
+  next = history.descendant(group.id) else panic("a clump that continued has a descendant")
+  expect next == after.id or next.step < after.id.step
+  expect history.main_line(next).ends_with([group.id, next])
+}
+
+test "a clump that's next seen unchanged, within the gap, hasn't merged" (seed: u64) {
+  var rng = random.new(seed)
+  universe = Universe.random(edit rng)
+  history = universe.history()
+  for group in universe.groups() {
+    after = next_seen(group, universe) else continue
+    if after.particles != group.particles { continue }
+    expect history.fate(group.id) is not :merged | :merging
+
+    // A line has only one clump before `after`, and an older galaxy has the first claim to be it.
+    line = history.main_line(after.id)
+    if line.size > 1 and line[line.size - 2].step < group.id.step { continue }
+    expect_to_keep_its_line(group, after, history)
+  }
+}
+
+test "a clump that mostly comes back, without its hosts, keeps its line" (seed: u64) {
+  var rng = random.new(seed)
+  universe = Universe.random(edit rng)
+  history = universe.history()
+  for group in universe.groups() {
+    after = next_seen(group, universe) else continue
+    skipped = universe.frames.filter(frame => group.id.step < frame.step < after.id.step)
+    if skipped.is_empty() or 2 * after.shared(group) <= group.particles.size { continue }
+    if skipped.any(between => brings_a_host(group, between, after)) { continue }
+    if is_blend(group, after, universe, history) { continue }
+    expect_to_keep_its_line(group, after, history)
+  }
+}
