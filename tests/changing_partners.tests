@@ -3,7 +3,7 @@
 
 import random
 import ./scenes { fate, history_of, line }
-import ./staging { Galaxy, blend, make_galaxies, observe }
+import ./staging { Finder, Galaxy, blend, make_galaxies }
 import ./universes { Frame, Universe }
 import /reports { ClumpId }
 
@@ -52,7 +52,7 @@ fn Cluster.advance(edit self, largest: Int, edit rng: random.Rng) {
     }
   }
 
-  observe(edit @frames, seen, edit rng)
+  Finder.noisy.observe(edit @frames, seen, edit rng)
 }
 
 test "galaxies that change partners keep their lines, and only real mergers count" (seed: u64) {

@@ -2,16 +2,17 @@
 // recover what really happened.
 
 import random
-import ./staging { Galaxy, blend, make_galaxies, observe }
+import ./staging { Finder, Galaxy, blend, make_galaxies }
 import ./universes { Frame, Universe }
 import /reports { ClumpId }
 
 // The galaxies are apart at `start`, and then look like one clump until `end`.
-data Encounter { start: Int, end: Int, labels: List<Int>, does_merge: Bool }
+data Encounter { start: Int, end: Int, party: List<Galaxy>, does_merge: Bool }
 
 // Sorts the galaxies into encounters of up to three, and observes those. One that's alone may be
 // missed.
 fn stage_round(
+  finder: Finder,
   edit galaxies: List<Galaxy>,
   edit frames: List<Frame>,
   edit rng: random.Rng,
@@ -23,35 +24,38 @@ fn stage_round(
   while not galaxies.is_empty() {
     party = galaxies.split_off(max(0, galaxies.size - rng.between(1, 3)))
     does_merge = party.size > 1 and rng.chance(0.4)
-    encounters.push(Encounter { start, end, labels: party.map(galaxy => galaxy.label), does_merge })
+    encounters.push(Encounter { start, end, party, does_merge })
     if party.size > 1 or rng.chance(0.5) { during.push(blend(party)) }
     if does_merge { after.push(blend(party)) } else { after.extend(party) }
   }
 
-  for _ in start + 1..end { observe(edit frames, during, edit rng) }
-  observe(edit frames, after, edit rng)
+  for _ in start + 1..end { finder.observe(edit frames, during, edit rng) }
+  finder.observe(edit frames, after, edit rng)
   galaxies = after
   encounters
 }
 
-test "every merger is found when it happened, and every other galaxy keeps its line" (seed: u64) {
+fn stage(finder: Finder, seed: u64) -> (Universe, List<Encounter>) {
   var rng = random.new(seed)
   var galaxies = make_galaxies(edit rng), frames = List<Frame>(), encounters = List<Encounter>()
   max_gap = rng.between(4, 8)
-  observe(edit frames, galaxies, edit rng)
+  finder.observe(edit frames, galaxies, edit rng)
   for _ in 0..4 {
-    encounters.append(stage_round(edit galaxies, edit frames, edit rng))
+    encounters.append(stage_round(finder, edit galaxies, edit frames, edit rng))
   }
 
-  for _ in 0..max_gap { observe(edit frames, galaxies, edit rng) }
+  for _ in 0..max_gap { finder.observe(edit frames, galaxies, edit rng) }
+  (Universe { max_gap, frames }, encounters)
+}
 
-  universe = Universe { max_gap, frames }
+test "every merger is found when it happened, and every other galaxy keeps its line" (seed: u64) {
+  (universe, encounters) = stage(:noisy, seed)
   history = universe.history()
   var merger_count = 0
   for encounter in encounters {
-    remnant = ClumpId { step: encounter.start + 1, label: encounter.labels[0] }
-    if encounter.does_merge { merger_count += encounter.labels.size - 1 }
-    for label in encounter.labels {
+    remnant = ClumpId { step: encounter.start + 1, label: encounter.party[0].label }
+    if encounter.does_merge { merger_count += encounter.party.size - 1 }
+    for label in encounter.party.map(galaxy => galaxy.label) {
       before = ClumpId { step: encounter.start, label }
       if encounter.does_merge {
         expect history.descendant(before) == remnant
@@ -62,4 +66,29 @@ test "every merger is found when it happened, and every other galaxy keeps its l
   }
 
   expect universe.groups().count(group => history.fate(group.id) is :merged) == merger_count
+}
+
+test "without noise, a merger has the true masses, and a flyby changes no mass" (seed: u64) {
+  (universe, encounters) = stage(:exact, seed)
+  history = universe.history()
+  for encounter in encounters {
+    if encounter.does_merge {
+      remnant = ClumpId { step: encounter.start + 1, label: encounter.party[0].label }
+      found = history.mergers(remnant).filter(merger => merger.remnant == remnant)
+      var masses = encounter.party.map(galaxy => galaxy.particles.size).sorted()
+      expect history.growth(remnant).last()?.mass == masses.sum()
+      heaviest = masses.pop() else panic("a party isn't empty")
+      expect found.map(merger => merger.secondary_mass).sorted() == masses
+      for merger in found {
+        expect merger.primary_mass == heaviest
+        expect merger.mass_ratio == F64(merger.secondary_mass) / F64(heaviest)
+      }
+    } else {
+      for galaxy in encounter.party {
+        growth = history.growth(ClumpId { step: encounter.end, label: galaxy.label })
+        during = growth.filter(entry => entry.clump.step >= encounter.start)
+        expect during.size >= 2 and during.all(entry => entry.mass == galaxy.particles.size)
+      }
+    }
+  }
 }

@@ -18,15 +18,19 @@ pub fn blend(galaxies: [Galaxy]) -> Galaxy {
   Galaxy { label: galaxies[0].label, particles: galaxies.flat_map(galaxy => galaxy.particles) }
 }
 
-// The clump finder loses about 5% of the particles, and puts up to two of each clump's in another.
-pub fn observe(edit frames: List<Frame>, galaxies: [Galaxy], edit rng: random.Rng) {
+// A noisy clump finder loses about 5% of the particles, and puts up to two of each clump's in
+// another.
+pub type Finder = noisy | exact
+
+pub fn Finder.observe(self, edit frames: List<Frame>, galaxies: [Galaxy], edit rng: random.Rng) {
   step = frames.size
   var groups = galaxies.map(galaxy => Group {
     id: ClumpId { step, label: galaxy.label },
-    particles: galaxy.particles.filter(_ => rng.chance(0.95)),
+    particles: galaxy.particles.filter(_ => self == :exact or rng.chance(0.95)),
   })
 
   for from in 0..groups.size {
+    if self == :exact { break }
     for _ in 0..rng.below(3) {
       stray = groups[from].particles.swap_remove(rng.below(groups[from].particles.size))
       groups[rng.below(groups.size)].particles.push(stray)

@@ -48,6 +48,8 @@ fn observe(step: Int, homes: [Int], edit rng: random.Rng) -> Frame {
   Frame { step, groups }
 }
 
+pub fn Group.set(self) -> Set<u64> { Set.of(@particles) }
+
 pub fn Group.shared(self, other: Group) -> Int {
   @particles.count(particle => other.particles.has(particle))
 }

@@ -1,0 +1,158 @@
+// The second half of the plain model, which works out every answer from the sightings. The test
+// compares the library's answers with those, for any gap.
+
+import random
+import ./plain_sightings { Galaxies, Particles, closest, held, is_most, lowest }
+import ./universes { Group, Universe }
+import /linking/tree { Fate }
+import /reports { ClumpId, Flyby, Growth, Merger }
+
+data Clump { group: Group, own: Particles, descendant: Group?, is_sighting: Bool, is_open: Bool }
+
+fn follow(galaxies: Galaxies, group: Group) -> Clump {
+  step = group.id.step
+  frames = galaxies.universe.frames
+  ahead = frames.filter(frame => galaxies.reaches(step, frame.step))
+  until = ahead.last()?.step else step
+  last = frames[frames.size - 1].step
+  is_open = last == step or last - step < galaxies.universe.max_gap
+  own = galaxies.own(group, until)
+  if galaxies.next(group, until) is some(next) {
+    return Clump { group, own, descendant: next, is_sighting: true, is_open }
+  }
+
+  core = galaxies.core(group, own)
+  trail = ahead.filter_map(frame => closest(core, frame))
+  var descendant: Group? = none
+  for holder in reverse trail {
+    if not is_most(held(holder, core), core.size) { continue }
+    if descendant is some(later) and not leads_to(galaxies, holder, later, until) { continue }
+    descendant = holder
+  }
+
+  largest_share = trail.sorted_by(holder => (-held(holder, core), holder.id.step)).first()
+  Clump { group, own, descendant: descendant else largest_share, is_sighting: false, is_open }
+}
+
+fn leads_to(galaxies: Galaxies, from: Group, to: Group, until: Int) -> Bool {
+  var last = copy from
+  while galaxies.next(last, until) is some(next) {
+    if next == to { return true }
+    last = next
+  }
+
+  core = galaxies.core(from, galaxies.own(from, until))
+  last == from and is_most(held(to, core), core.size)
+}
+
+fn Clump.mass(self) -> Int {
+  if @own.is_empty() { @group.particles.size } else { @own.size }
+}
+
+// Its clumps are in order of step, and then of lowest particle, as the library's lists are.
+type Model { universe: Universe, clumps: List<Clump> }
+
+fn Model.new(universe: Universe) -> Model {
+  galaxies = Galaxies(universe)
+  groups = universe.groups().sorted_by(group => (group.id.step, lowest(group)))
+  Model { universe, clumps: groups.map(group => follow(galaxies, group)) }
+}
+
+fn Model.main_progenitor(self, group: Group) -> Clump? {
+  @clumps.filter(clump => clump.descendant == group).max_by(clump => {
+    (clump.is_sighting, held(group, clump.own), clump.group.id.step, -lowest(clump.group))
+  })
+}
+
+fn Model.line(self, clump: Clump) -> List<Clump> {
+  var line = List.filled(1, clump)
+  while @main_progenitor(line[0].group) is some(main) { line.insert(0, main) }
+  line
+}
+
+fn Model.fate(self, clump: Clump) -> Fate {
+  descendant = clump.descendant else return if clump.is_open { :undecided } else { :dissolved }
+  main = @main_progenitor(descendant) else panic("the clump itself is a progenitor")
+  if main == clump {
+    :continued
+  } else if main.is_open or clump.is_open {
+    :merging
+  } else {
+    :merged
+  }
+}
+
+fn growth(line: [Clump]) -> List<Growth> {
+  List.filled_by(line.size, at => Growth {
+    clump: line[at].group.id,
+    mass: line[at].mass(),
+    visiting: line[at].group.particles.size - line[at].mass(),
+    change: line[at].mass() - line[max(0, at - 1)].mass(),
+  })
+}
+
+fn Model.mergers(self, line: [Clump], fate: Fate) -> List<Merger> {
+  var found = List<Merger>()
+  for at in 1..line.size {
+    for other in @clumps {
+      if other.descendant != line[at].group or @fate(other) != fate { continue }
+      masses = [line[at - 1].mass(), other.mass()]
+      found.push(Merger {
+        remnant: line[at].group.id,
+        primary: line[at - 1].group.id,
+        secondary: other.group.id,
+        primary_mass: masses[0],
+        secondary_mass: masses[1],
+        mass_ratio: F64(masses.sorted()[0]) / F64(masses.sorted()[1]),
+      })
+    }
+  }
+
+  found
+}
+
+// Every passage in the universe, at the first of the host's clumps to have the visitor inside.
+fn Model.flybys(self) -> List<Flyby> {
+  var found = List<Flyby>()
+  for visitor in @clumps {
+    back = visitor.descendant else continue
+    if @fate(visitor) != :continued { continue }
+    hosts = @universe.groups().filter(host => {
+      visitor.group.id.step < host.id.step < back.id.step
+        and is_most(held(host, visitor.own), visitor.own.size)
+    })
+
+    for host in hosts {
+      if @main_progenitor(host) is some(before) and hosts.has(before.group) { continue }
+      found.push(Flyby { host: host.id, visitor: visitor.group.id, reemerged: back.id })
+    }
+  }
+
+  found
+}
+
+fn expect_flybys(listed: [Flyby], all: [Flyby], line: [ClumpId]) {
+  expected = all.filter(flyby => line.has(flyby.host) or line.has(flyby.reemerged))
+  expect listed.size == expected.size and expected.all(flyby => listed.has(flyby))
+  expect listed.map(flyby => flyby.host.step).is_sorted()
+}
+
+test "with any gap, every answer is that of the plain rules" (seed: u64) {
+  var rng = random.new(seed)
+  var universe = Universe.random(edit rng)
+  model = Model(universe)
+  flybys = model.flybys()
+
+  rng.shuffle(edit universe.frames)
+  history = universe.history()
+  for clump in model.clumps {
+    (id, line) = (clump.group.id, model.line(clump))
+    expect history.descendant(id) == clump.descendant?.id
+    expect history.fate(id) == model.fate(clump)
+    expect history.main_line(id) == line.map(ancestor => ancestor.group.id)
+    expect history.growth(id) == growth(line)
+    expect history.mergers(id) == model.mergers(line, :merged)
+    expect history.pending_mergers(id) == model.mergers(line, :merging)
+    expect_flybys(history.flybys(id), flybys, line.map(ancestor => ancestor.group.id))
+  }
+}

@@ -1,0 +1,150 @@
+// The first half of a plain model of the rules in README.md and NOTES.md: which clumps are one
+// galaxy. It shares no code with the library, has no index, and takes all the snapshots at once.
+
+import ./universes { Frame, Group, Universe }
+
+pub type Particles = Set<u64>
+
+pub fn held(group: Group, particles: Particles) -> Int { group.set().intersection(particles).size }
+pub fn is_most(part: Int, whole: Int) -> Bool { 2 * part > whole }
+pub fn lowest(group: Group) -> Int { Int(group.particles.sorted()[0]) }
+
+// The clump that holds the most of the particles, or of those that tie, has the lowest particle.
+pub fn closest(particles: Particles, frame: Frame) -> Group? {
+  sharing = frame.groups.filter(group => held(group, particles) > 0)
+  sharing.sorted_by(group => (-held(group, particles), lowest(group))).first()
+}
+
+pub data Sighting { from: Group, to: Group, carried: Particles, guests: List<Guest> }
+pub data Guest { step: Int, core: Particles }
+data Offer { from: Group, to: Group, own: Particles, core: Particles, has_reemerged: Bool }
+
+pub data Galaxies { universe: Universe, sightings: List<Sighting> }
+
+pub fn Galaxies.new(universe: Universe) -> Galaxies {
+  var galaxies = Galaxies { universe, sightings: [] }
+  for frame in universe.frames {
+    offers = galaxies.offers(frame)
+    for group in frame.groups {
+      if accept(offers.filter(offer => offer.to == group)) is some(sighting) {
+        galaxies.sightings.push(sighting)
+      }
+    }
+  }
+
+  galaxies
+}
+
+pub fn Galaxies.between(self, from: Int, to: Int) -> List<Frame> {
+  @universe.frames.filter(frame => from < frame.step < to)
+}
+
+pub fn Galaxies.reaches(self, from: Int, to: Int) -> Bool {
+  from < to and (to - from <= @universe.max_gap or @between(from, to).is_empty())
+}
+
+// Where the clump is seen again, up to the step `until`.
+pub fn Galaxies.next(self, group: Group, until: Int) -> Group? {
+  @sightings.first_where(seen => seen.from == group and seen.to.id.step <= until)?.to
+}
+
+// Its particles, without those of the galaxies that are known to have come out by `until`.
+pub fn Galaxies.own(self, group: Group, until: Int) -> Particles {
+  var own = group.set()
+  for seen in @sightings {
+    if seen.from.id.step < group.id.step < seen.to.id.step <= until {
+      own = own.difference(seen.carried)
+    }
+  }
+
+  own
+}
+
+// What's left of `own` without the guests that could still come out at a step.
+fn Galaxies.without_guests(self, group: Group, own: Particles, step: Int) -> Particles {
+  var rest = copy own
+  for guest in @sightings.filter(seen => seen.to == group).flat_map(seen => seen.guests) {
+    if step - guest.step <= @universe.max_gap { rest = rest.difference(guest.core) }
+  }
+
+  if rest.is_empty() { own } else { rest }
+}
+
+pub fn Galaxies.core(self, group: Group, own: Particles) -> Particles {
+  next = @universe.frames.first_where(frame => frame.step > group.id.step) else return own
+  @without_guests(group, own, next.step)
+}
+
+fn Galaxies.offers(self, frame: Frame) -> List<Offer> {
+  missing = @universe.groups().filter(group => {
+    @reaches(group.id.step, frame.step) and @next(group, frame.step) is none
+  })
+
+  var offers = List<Offer>(), taken = Particles()
+  for from in missing.sorted_by(group => (group.id.step, lowest(group))) {
+    own = @own(from, frame.step).difference(taken)
+    core = @core(from, own)
+    back = @reemerged_as(from, own, from.set().difference(taken), frame)
+    to = back else closest(core, frame) else continue
+    if back is not none { taken = taken.union(own.intersection(to.set())) }
+    offers.push(Offer { from, to, own, core, has_reemerged: back is not none })
+  }
+
+  offers
+}
+
+fn Galaxies.reemerged_as(
+  self,
+  from: Group,
+  own: Particles,
+  whole: Particles,
+  frame: Frame,
+) -> Group? {
+  skipped = @between(from.id.step, frame.step)
+  if skipped.is_empty() { return none }
+
+  body = @without_guests(from, own, frame.step)
+  if frame.groups.first_where(to => comes_out(body, skipped, to)) is some(to) { return to }
+
+  core = @core(from, own)
+  was_seen = skipped
+    .flat_map(between => between.groups)
+    .any(group => is_most(held(group, whole), group.particles.size))
+
+  frame.groups.first_where(to => {
+    (own.is_empty() or is_most(held(to, core), core.size))
+      and (comes_out(own, skipped, to) or (not was_seen and comes_out(whole, skipped, to)))
+  })
+}
+
+fn comes_out(particles: Particles, skipped: [Frame], to: Group) -> Bool {
+  rests = skipped.filter_map(frame => closest(particles, frame)?.set().difference(particles))
+  is_most(held(to, particles), particles.size)
+    and is_most(held(to, particles), to.particles.size)
+    and rests.all(rest => not is_most(held(to, rest), rest.size))
+}
+
+fn Offer.has_core(self) -> Bool { is_most(held(@to, @core), @core.size) }
+
+// Chooses among the offers for one clump, which are oldest first.
+fn accept(offers: [Offer]) -> Sighting? {
+  ranked = offers.sorted_by(offer => {
+    brought = held(offer.to, if offer.has_core() { offer.own } else { offer.core })
+    (-brought, -offer.from.id.step, lowest(offer.from))
+  })
+
+  best = try (offers.first_where(offer => offer.has_reemerged) else ranked.first())
+  is_much = is_most(held(best.to, best.own), min(best.own.size, best.to.particles.size))
+  if not (best.has_reemerged or best.has_core() or is_much) { return none }
+
+  carried = best.own.intersection(best.to.set())
+  var guests = List<Guest>()
+  for other in offers {
+    if other.from == best.from or other.has_reemerged or not other.has_core() { continue }
+    step = other.from.id.step
+    core = if step > best.from.id.step { other.core.difference(carried) } else { other.core }
+    guests.push(Guest { step, core })
+  }
+
+  Sighting { from: best.from, to: best.to, carried, guests }
+}
