@@ -1,26 +1,26 @@
 // A family tree of the particle clumps in a simulation's snapshots.
 
-import ./linking/snapshot { BadSnapshot, Clump, Snapshot }
-import ./linking/timeline { Place }
+import ./labels { Catalog, Clump, ClumpId, Labels, Unknown, unlabeled }
+import ./linking/snapshot { BadSnapshot }
 import ./linking/tree { Fate, Tree }
-import ./reports { ClumpId, Flyby, Growth, Merger, id_of }
-
-// Why an id doesn't name a clump.
-pub type Unknown = step | label
+import ./reports { Flyby, Growth, Merger }
 
 // The snapshots that have been added, and the links between their clumps.
-pub type History { tree: Tree }
+pub type History { tree: Tree, labels: Labels }
 
 // Starts an empty history. A clump may be missing from some snapshots, as long as it's seen again
 // at most `max_gap` time steps after it was last seen.
-export fn History.new(max_gap: u64) -> History { History { tree: Tree(max_gap) } }
+export fn History.new(max_gap: u64) -> History { History { tree: Tree(max_gap), labels: Labels() } }
 
 // Adds the clumps that were found at a time step, which may be before, between or after the others.
 // They're copied, so the caller can reuse its buffers.
 export fn History.add_snapshot(edit self, step: Int, clumps: [Clump]) fails BadSnapshot {
   claim if fails { identical(self, old self) }
 
-  @tree.insert(Snapshot(step, clumps))
+  snapshot = unlabeled(step, clumps)
+  catalog = Catalog(snapshot, clumps)
+  @tree.insert(snapshot)
+  @labels.add(step, catalog)
 }
 
 // Returns what became of a clump, as far as the snapshots so far can tell.
@@ -32,45 +32,38 @@ export fn History.fate(self, id: ClumpId) -> Fate fails Unknown {
     }
   }
 
-  @tree.fate(@locate(id))
+  @tree.fate(@labels.locate(id))
 }
 
 // Returns the later clump that this one continued as, or fell into.
 export fn History.descendant(self, id: ClumpId) -> ClumpId? fails Unknown {
   claim if succeeds and result is some(later) { later.step > id.step }
 
-  @tree.descendant(@locate(id)).map(place => id_of(@tree, place))
+  @tree.descendant(@labels.locate(id)).map(place => @labels.id_of(place))
 }
 
 // Returns a galaxy's main line of ancestors, oldest first, ending with the clump itself.
 export fn History.main_line(self, id: ClumpId) -> List<ClumpId> fails Unknown {
-  @tree.main_line(@locate(id)).map(place => id_of(@tree, place))
+  @tree.main_line(@labels.locate(id)).map(place => @labels.id_of(place))
 }
 
 // Returns the galaxy's mass at each clump of its main line, oldest first.
 export fn History.growth(self, id: ClumpId) -> List<Growth> fails Unknown {
-  reports.growth(@tree, @locate(id))
+  reports.growth(@tree, @labels, @labels.locate(id))
 }
 
 // Returns the galaxies that have merged into the main line, in order of their remnants' steps.
 export fn History.mergers(self, id: ClumpId) -> List<Merger> fails Unknown {
-  reports.mergers(@tree, @locate(id), :merged)
+  reports.mergers(@tree, @labels, @labels.locate(id), :merged)
 }
 
 // Returns the galaxies that fell into the main line too recently to be counted as merged.
 export fn History.pending_mergers(self, id: ClumpId) -> List<Merger> fails Unknown {
-  reports.mergers(@tree, @locate(id), :merging)
+  reports.mergers(@tree, @labels, @labels.locate(id), :merging)
 }
 
 // Returns each time that the main line passed through another galaxy, or another passed through it,
 // in order of their hosts' steps.
 export fn History.flybys(self, id: ClumpId) -> List<Flyby> fails Unknown {
-  reports.flybys(@tree, @locate(id))
-}
-
-// Labels stop here. The linking works on places, which renumbering can't change.
-fn History.locate(self, id: ClumpId) -> Place fails Unknown {
-  at = @tree.timeline.find(id.step) else fail :step
-  index = @tree.timeline.snapshots[at].find_label(id.label) else fail :label
-  Place { step: id.step, index }
+  reports.flybys(@tree, @labels, @labels.locate(id))
 }

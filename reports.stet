@@ -1,14 +1,8 @@
 // What happened along a galaxy's main line, in terms of the simulation's own labels.
 
+import ./labels { ClumpId, Labels }
 import ./linking/timeline { Place }
 import ./linking/tree { Fate, Tree }
-
-// A clump, by its snapshot's time step and the label that the simulation gave it there.
-pub data ClumpId { step: Int, label: Int }
-
-pub fn id_of(tree: Tree, place: Place) -> ClumpId {
-  ClumpId { step: place.step, label: tree.timeline.snapshot_of(place).labels[place.index] }
-}
 
 // A galaxy's size in one snapshot, in particles.
 pub data Growth {
@@ -21,13 +15,13 @@ pub data Growth {
   change: Int,
 }
 
-pub fn growth(tree: Tree, galaxy: Place) -> List<Growth> {
+pub fn growth(tree: Tree, labels: Labels, galaxy: Place) -> List<Growth> {
   var entries = List<Growth>()
   for place in tree.main_line(galaxy) {
     mass = tree.outcome(place).mass
     visiting = tree.timeline.members(place).size - mass
     change = if entries.last() is some(previous) { mass - previous.mass } else { 0 }
-    entries.push(Growth { clump: id_of(tree, place), mass, visiting, change })
+    entries.push(Growth { clump: labels.id_of(place), mass, visiting, change })
   }
 
   entries
@@ -48,13 +42,13 @@ pub data Merger {
 }
 
 // Returns the mergers whose secondary has the given fate.
-pub fn mergers(tree: Tree, galaxy: Place, fate: Fate) -> List<Merger> {
+pub fn mergers(tree: Tree, labels: Labels, galaxy: Place, fate: Fate) -> List<Merger> {
   line = tree.main_line(galaxy)
   var found = List<Merger>()
   for at in 1..line.size {
     for secondary in tree.progenitors(line[at]) {
       if tree.fate(secondary) == fate {
-        found.push(merger(tree, line[at], line[at - 1], secondary))
+        found.push(merger(tree, labels, line[at], line[at - 1], secondary))
       }
     }
   }
@@ -62,13 +56,13 @@ pub fn mergers(tree: Tree, galaxy: Place, fate: Fate) -> List<Merger> {
   found
 }
 
-fn merger(tree: Tree, remnant: Place, primary: Place, secondary: Place) -> Merger {
+fn merger(tree: Tree, labels: Labels, remnant: Place, primary: Place, secondary: Place) -> Merger {
   primary_mass = tree.outcome(primary).mass
   secondary_mass = tree.outcome(secondary).mass
   Merger {
-    remnant: id_of(tree, remnant),
-    primary: id_of(tree, primary),
-    secondary: id_of(tree, secondary),
+    remnant: labels.id_of(remnant),
+    primary: labels.id_of(primary),
+    secondary: labels.id_of(secondary),
     primary_mass,
     secondary_mass,
     mass_ratio: F64(min(primary_mass, secondary_mass)) / F64(max(primary_mass, secondary_mass)),
@@ -85,14 +79,16 @@ pub data Flyby {
   reemerged: ClumpId,
 }
 
-pub fn flybys(tree: Tree, galaxy: Place) -> List<Flyby> {
+pub fn flybys(tree: Tree, labels: Labels, galaxy: Place) -> List<Flyby> {
   var found = List<Flyby>()
   for place in tree.main_line(galaxy) {
-    found.append(tree.passing_through(place).filter_map(visitor => flyby(tree, place, visitor)))
+    found.append(
+      tree.passing_through(place).filter_map(visitor => flyby(tree, labels, place, visitor))
+    )
 
     // What the last clump goes on to pass through isn't part of its past.
     if place != galaxy {
-      found.append(tree.outcome(place).hosts.filter_map(host => flyby(tree, host, place)))
+      found.append(tree.outcome(place).hosts.filter_map(host => flyby(tree, labels, host, place)))
     }
   }
 
@@ -100,13 +96,13 @@ pub fn flybys(tree: Tree, galaxy: Place) -> List<Flyby> {
 }
 
 // Returns none if the visitor was already inside that galaxy, so a long passage is counted once.
-fn flyby(tree: Tree, host: Place, visitor: Place) -> Flyby? {
+fn flyby(tree: Tree, labels: Labels, host: Place, visitor: Place) -> Flyby? {
   hosts = tree.outcome(visitor).hosts
   if tree.main_progenitor(host) is some(previous) and hosts.has(previous) { return none }
   reemerged = tree.descendant(visitor) else panic("a clump with a host has a descendant")
   Flyby {
-    host: id_of(tree, host),
-    visitor: id_of(tree, visitor),
-    reemerged: id_of(tree, reemerged),
+    host: labels.id_of(host),
+    visitor: labels.id_of(visitor),
+    reemerged: labels.id_of(reemerged),
   }
 }

@@ -1,9 +1,5 @@
 // The clumps that were found at one time step, and which of them holds each particle.
 
-// A clump as the simulation found it. Its label only has to be unique within its snapshot, and its
-// particles can be in any order.
-pub data Clump { label: Int, particles: [u64] }
-
 // Why a snapshot was refused. Each case holds the step, the label or the particle that's at fault.
 pub type BadSnapshot =
   | repeated_step(Int)
@@ -16,41 +12,26 @@ pub type BadSnapshot =
 pub type Snapshot {
   pub readonly step: Int,
   pub readonly members: List<List<u64>>,
-  pub readonly labels: List<Int>,
-  index_by_label: Map<Int, Int>,
   index_by_particle: Map<u64, Int>,
 }
 
-pub fn Snapshot.new(step: Int, clumps: [Clump]) -> Snapshot fails BadSnapshot {
+pub fn Snapshot.new(step: Int, take clumps: List<List<u64>>) -> Snapshot fails BadSnapshot {
   claim if succeeds { result.step == step }
 
-  ordered = clumps.map(clump => (lowest_particle(clump), clump)).sorted_by(pair => pair.0)
-  var index_by_label = Map<Int, Int>(), index_by_particle = Map<u64, Int>()
-  index_by_particle.reserve(clumps.sum(clump => clump.particles.size))
-  for index, (_, clump) in ordered {
-    if index_by_label.has(clump.label) { fail :repeated_label(clump.label) }
-    index_by_label[clump.label] = index
-
-    for particle in clump.particles {
+  var members = clumps, index_by_particle = Map<u64, Int>()
+  members.sort_by(lowest_particle)
+  index_by_particle.reserve(members.sum(clump => clump.size))
+  for index, clump in members {
+    for particle in clump {
       if index_by_particle.has(particle) { fail :repeated_particle(particle) }
       index_by_particle[particle] = index
     }
   }
 
-  Snapshot {
-    step,
-    members: ordered.map(((_, clump)) => clump.particles.list()),
-    labels: ordered.map(((_, clump)) => clump.label),
-    index_by_label,
-    index_by_particle,
-  }
+  Snapshot { step, members, index_by_particle }
 }
 
-fn lowest_particle(clump: Clump) -> u64 fails BadSnapshot {
-  clump.particles.min() else fail :empty_clump(clump.label)
-}
-
-pub fn Snapshot.find_label(self, label: Int) -> Int? { @index_by_label.get(label) }
+fn lowest_particle(clump: List<u64>) -> u64 { clump.min() else panic("a clump isn't empty") }
 
 // Returns the index of the clump that a particle is in.
 pub fn Snapshot.holder(self, particle: u64) -> Int? { @index_by_particle.get(particle) }

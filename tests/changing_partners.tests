@@ -5,7 +5,7 @@ import random
 import ./scenes { fate, history_of, line }
 import ./staging { Finder, Galaxy, blend, make_galaxies }
 import ./universes { Frame, Universe }
-import /reports { ClumpId }
+import /labels { ClumpId }
 
 // A galaxy has to be seen by itself by `deadline`. A remnant hasn't been yet.
 data Member { galaxy: Galaxy, deadline: Int, last_alone: ClumpId? }

@@ -4,8 +4,9 @@
 import random
 import ./plain_sightings { Galaxies, Particles, closest, held, is_most, lowest }
 import ./universes { Group, Universe }
+import /labels { ClumpId }
 import /linking/tree { Fate }
-import /reports { ClumpId, Flyby, Growth, Merger }
+import /reports { Flyby, Growth, Merger }
 
 data Clump { group: Group, own: Particles, descendant: Group?, is_sighting: Bool, is_open: Bool }
 

@@ -4,7 +4,7 @@
 import random
 import ./staging { Finder, Galaxy, blend, make_galaxies }
 import ./universes { Frame, Universe }
-import /reports { ClumpId }
+import /labels { ClumpId }
 
 // The galaxies are apart at `start`, and then look like one clump until `end`.
 data Encounter { start: Int, end: Int, party: List<Galaxy>, does_merge: Bool }

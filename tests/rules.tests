@@ -3,8 +3,9 @@
 
 import random
 import ./universes { Universe }
+import /labels { ClumpId }
 import /mergertree { History }
-import /reports { ClumpId, Flyby, Growth, Merger }
+import /reports { Flyby, Growth, Merger }
 
 // Expects every answer about a clump to be the same in both histories, apart from the names.
 fn expect_same(first: History, second: History, id: ClumpId, rename: fn(ClumpId) -> ClumpId) {

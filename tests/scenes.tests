@@ -1,9 +1,8 @@
 // A short way to write histories. The snapshot "A:0-9,20 B:10-19" has two clumps, which are labeled
 // by letters, and "B30" is the clump B at step 30.
 
-import /linking/snapshot { Clump }
+import /labels { Clump, ClumpId }
 import /mergertree { History }
-import /reports { ClumpId }
 
 // Takes the snapshots to be at steps 0, 10, 20 and so on.
 pub fn history_of(max_gap: u64, snapshots: [Str]) -> History {

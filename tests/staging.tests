@@ -2,7 +2,7 @@
 
 import random
 import ./universes { Frame, Group }
-import /reports { ClumpId }
+import /labels { ClumpId }
 
 pub data Galaxy { label: Int, particles: List<u64> }
 

@@ -1,9 +1,8 @@
 // Small, unruly simulations. With so few particles, ties and near misses are common.
 
 import random
-import /linking/snapshot { Clump }
+import /labels { Clump, ClumpId }
 import /mergertree { History }
-import /reports { ClumpId }
 
 pub data Group { id: ClumpId, particles: List<u64> }
 pub data Frame { step: Int, groups: List<Group> }
