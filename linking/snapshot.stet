@@ -14,21 +14,107 @@ pub type Snapshot {
   pub readonly members: List<List<u64>>,
   index_by_particle: Map<u64, Int>,
 }
+  claim is_index_of(@index_by_particle, @members)
+  claim identical(@index_by_particle, index_particles(@members))
+  claim every clump in @members { clump.size > 0 }
+  claim every particle: u64 { times_listed(@members, particle) <= 1 }
+  claim every later in 0..@members.size {
+    every earlier in 0..later { has_lower_particle(@members[earlier], @members[later]) }
+  }
+
+// Whether the index has each particle under its clump, and has nothing else.
+spec fn is_index_of(index_by_particle: Map<u64, Int>, members: [List<u64>]) -> Bool {
+  (every index, clump in members {
+    every particle in clump { index_by_particle.get(particle) == index }
+  })
+    and every particle: u64 {
+      if index_by_particle.get(particle) is some(index) {
+        0 <= index < members.size and members[index].has(particle)
+      }
+    }
+}
+
+pub spec fn times_listed(clumps: [List<u64>], particle: u64) -> Int {
+  clumps.sum(clump => clump.count_of(particle))
+}
+
+pub spec fn has_lower_particle(first: [u64], second: [u64]) -> Bool {
+  any lowest in first {
+    every particle in second { lowest < particle }
+  }
+}
 
 pub fn Snapshot.new(step: Int, take clumps: List<List<u64>>) -> Snapshot fails BadSnapshot {
-  claim if succeeds { result.step == step }
+  require clumps.all(clump => not clump.is_empty())
+  claim fails == any particle: u64 { times_listed(old clumps, particle) > 1 }
+  claim if succeeds {
+    result.step == step and is_permutation(result.members, old clumps)
+  }
 
-  var members = clumps, index_by_particle = Map<u64, Int>()
+  var members = clumps
   members.sort_by(lowest_particle)
+  index_by_particle = index_particles(members)
+  Snapshot { step, members, index_by_particle }
+}
+
+fn index_particles(members: [List<u64>]) -> Map<u64, Int> fails BadSnapshot {
+  claim fails == any particle: u64 { times_listed(members, particle) > 1 }
+  claim if succeeds { is_index_of(result, members) }
+
+  var index_by_particle = Map<u64, Int>()
   index_by_particle.reserve(members.sum(clump => clump.size))
   for index, clump in members {
-    for particle in clump {
-      if index_by_particle.has(particle) { fail :repeated_particle(particle) }
+    invariant every other: u64 {
+      times_listed(members[..index], other) == Int(index_by_particle.has(other))
+    }
+
+    invariant every other: u64 {
+      if index_by_particle.get(other) is some(at) { 0 <= at < index and members[at].has(other) }
+    }
+
+    invariant every at in 0..index {
+      every other in members[at] { index_by_particle.get(other) == at }
+    }
+
+    for done, particle in clump {
+      invariant every other: u64 {
+        times_listed(members[..index], other) + clump[..done].count_of(other)
+          == Int(index_by_particle.has(other))
+      }
+
+      invariant every other: u64 {
+        if index_by_particle.get(other) is some(at) { 0 <= at <= index and members[at].has(other) }
+      }
+
+      invariant every at in 0..index {
+        every other in members[at] { index_by_particle.get(other) == at }
+      }
+
+      invariant every other in clump[..done] { index_by_particle.get(other) == index }
+
+      if index_by_particle.has(particle) {
+        prove clump.count_of(particle) > clump[..done].count_of(particle)
+        prove times_listed(members, particle)
+          >= times_listed(members[..index], particle) + clump.count_of(particle)
+        fail :repeated_particle(particle)
+      }
+
       index_by_particle[particle] = index
     }
   }
 
-  Snapshot { step, members, index_by_particle }
+  index_by_particle
+}
+
+// Two snapshots that were given the same clumps, in any order, are the same.
+pub proof fn order_is_ignored(first: Snapshot, second: Snapshot) {
+  require first.step == second.step, is_permutation(first.members, second.members)
+  claim identical(first, second)
+
+  prove first.members.strictly_sorted((a, b) => has_lower_particle(a, b))
+  prove second.members.strictly_sorted((a, b) => has_lower_particle(a, b))
+
+  permutation_sorted(first.members, second.members, (a, b) => has_lower_particle(a, b))
 }
 
 fn lowest_particle(clump: List<u64>) -> u64 { clump.min() else panic("a clump isn't empty") }
@@ -43,6 +129,10 @@ pub fn Snapshot.held(self, index: Int, particles: [u64]) -> List<u64> {
 
 // Counts how many of the particles are in one clump.
 pub fn Snapshot.count_held(self, index: Int, particles: [u64]) -> Int {
+  claim if 0 <= index < @members.size {
+    result == particles.count(particle => @members[index].has(particle))
+  }
+
   particles.count(particle => @holder(particle) == index)
 }
 
@@ -51,6 +141,7 @@ pub data Holding { index: Int, shared: Int }
 
 // Returns the clump that holds the most of the particles. A tie goes to the lowest index.
 pub fn Snapshot.top_holder(self, particles: [u64]) -> Holding? {
+  claim if result is some(top) { 0 <= top.index < @members.size }
   claim (result is none) == particles.all(particle => @holder(particle) is none)
   claim if result is some(top) {
     top.shared > 0 and top.shared == @count_held(top.index, particles)
