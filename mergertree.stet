@@ -1,12 +1,37 @@
 // A family tree of the particle clumps in a simulation's snapshots.
 
-import ./labels { Catalog, Clump, ClumpId, Labels, Unknown, unlabeled }
-import ./linking/snapshot { BadSnapshot }
+part renumbering
+
+import ./labels {
+  Catalog, Clump, ClumpId, Labels, Unknown, are_well_formed, particles_of, unlabeled,
+}
+import ./linking/snapshot { BadSnapshot, order_is_ignored }
 import ./linking/tree { Fate, Tree }
 import ./reports { Flyby, Growth, Merger }
 
 // The snapshots that have been added, and the links between their clumps.
 pub type History { tree: Tree, labels: Labels }
+  // Every clump has a label, and there are no others.
+  claim every snapshot in @tree.timeline.snapshots {
+    @labels.count_at(snapshot.step) == snapshot.members.size
+  }
+
+  claim every step: Int { (@labels.count_at(step) is not none) == @has_step(step) }
+
+pub spec fn History.has_step(self, step: Int) -> Bool {
+  @tree.timeline.snapshots.any(snapshot => snapshot.step == step)
+}
+
+pub spec fn History.has(self, id: ClumpId) -> Bool { @labels.index_of(id) is not none }
+
+// Whether the id names a clump with just these particles.
+pub spec fn History.names(self, id: ClumpId, particles: [u64]) -> Bool {
+  @labels.index_of(id) is some(index) and any snapshot in @tree.timeline.snapshots {
+    snapshot.step == id.step
+      and 0 <= index < snapshot.members.size
+      and snapshot.members[index] == particles
+  }
+}
 
 // Starts an empty history. A clump may be missing from some snapshots, as long as it's seen again
 // at most `max_gap` time steps after it was last seen.
@@ -15,7 +40,33 @@ export fn History.new(max_gap: u64) -> History { History { tree: Tree(max_gap), 
 // Adds the clumps that were found at a time step, which may be before, between or after the others.
 // They're copied, so the caller can reuse its buffers.
 export fn History.add_snapshot(edit self, step: Int, clumps: [Clump]) fails BadSnapshot {
+  claim succeeds == (are_well_formed(clumps) and not (old self).has_step(step))
   claim if fails { identical(self, old self) }
+
+  // The history gains just these clumps, each under its own label, and keeps those that it had.
+  claim if succeeds {
+    every other: Int {
+      @has_step(other) == (other == step or (old self).has_step(other))
+    }
+  }
+
+  claim if succeeds {
+    every label: Int {
+      @has(ClumpId { step, label }) == clumps.any(clump => clump.label == label)
+    }
+  }
+
+  claim if succeeds {
+    every clump in clumps {
+      @names(ClumpId { step, label: clump.label }, clump.particles)
+    }
+  }
+
+  claim every id: ClumpId {
+    every particles: List<u64> {
+      id.step == step or @names(id, particles) == (old self).names(id, particles)
+    }
+  }
 
   snapshot = unlabeled(step, clumps)
   catalog = Catalog(snapshot, clumps)
@@ -25,6 +76,8 @@ export fn History.add_snapshot(edit self, step: Int, clumps: [Clump]) fails BadS
 
 // Returns what became of a clump, as far as the snapshots so far can tell.
 export fn History.fate(self, id: ClumpId) -> Fate fails Unknown {
+  claim succeeds == @has(id)
+
   // Nothing is given up as merged or dissolved while there's still time for it to come back.
   claim if succeeds and result is :merged | :dissolved {
     any snapshot in @tree.timeline.snapshots {
@@ -37,6 +90,7 @@ export fn History.fate(self, id: ClumpId) -> Fate fails Unknown {
 
 // Returns the later clump that this one continued as, or fell into.
 export fn History.descendant(self, id: ClumpId) -> ClumpId? fails Unknown {
+  claim succeeds == @has(id)
   claim if succeeds and result is some(later) { later.step > id.step }
 
   @tree.descendant(@labels.locate(id)).map(place => @labels.id_of(place))
@@ -44,26 +98,36 @@ export fn History.descendant(self, id: ClumpId) -> ClumpId? fails Unknown {
 
 // Returns a galaxy's main line of ancestors, oldest first, ending with the clump itself.
 export fn History.main_line(self, id: ClumpId) -> List<ClumpId> fails Unknown {
+  claim succeeds == @has(id)
+
   @tree.main_line(@labels.locate(id)).map(place => @labels.id_of(place))
 }
 
 // Returns the galaxy's mass at each clump of its main line, oldest first.
 export fn History.growth(self, id: ClumpId) -> List<Growth> fails Unknown {
+  claim succeeds == @has(id)
+
   reports.growth(@tree, @labels, @labels.locate(id))
 }
 
 // Returns the galaxies that have merged into the main line, in order of their remnants' steps.
 export fn History.mergers(self, id: ClumpId) -> List<Merger> fails Unknown {
+  claim succeeds == @has(id)
+
   reports.mergers(@tree, @labels, @labels.locate(id), :merged)
 }
 
 // Returns the galaxies that fell into the main line too recently to be counted as merged.
 export fn History.pending_mergers(self, id: ClumpId) -> List<Merger> fails Unknown {
+  claim succeeds == @has(id)
+
   reports.mergers(@tree, @labels, @labels.locate(id), :merging)
 }
 
 // Returns each time that the main line passed through another galaxy, or another passed through it,
 // in order of their hosts' steps.
 export fn History.flybys(self, id: ClumpId) -> List<Flyby> fails Unknown {
+  claim succeeds == @has(id)
+
   reports.flybys(@tree, @labels, @labels.locate(id))
 }

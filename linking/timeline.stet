@@ -16,11 +16,23 @@ pub fn Timeline.new(max_gap: u64) -> Timeline { Timeline { max_gap, snapshots: [
 pub fn Timeline.insert(edit self, take snapshot: Snapshot) -> Int fails BadSnapshot {
   claim fails == (old @snapshots).any(other => other.step == (old snapshot).step)
   claim if fails { identical(self, old self) }
+  claim if succeeds { @is_after_inserting(old self, old snapshot, result) }
 
   if @find(snapshot.step) is not none { fail :repeated_step(snapshot.step) }
   at = @count_before(snapshot.step)
   @snapshots.insert(at, snapshot)
   at
+}
+
+pub spec fn Timeline.is_after_inserting(
+  self,
+  before: Timeline,
+  snapshot: Snapshot,
+  at: Int,
+) -> Bool {
+  @max_gap == before.max_gap
+    and 0 <= at <= before.snapshots.size
+    and identical(@snapshots, before.snapshots[..at] + [snapshot] + before.snapshots[at..])
 }
 
 fn Timeline.count_before(self, step: Int) -> Int {
@@ -29,6 +41,9 @@ fn Timeline.count_before(self, step: Int) -> Int {
 
 // Returns the position of the snapshot that was taken at a step.
 pub fn Timeline.find(self, step: Int) -> Int? {
+  claim (result is none) == @snapshots.all(snapshot => snapshot.step != step)
+  claim if result is some(at) { 0 <= at < @snapshots.size and @snapshots[at].step == step }
+
   at = @count_before(step)
   if @snapshots.get(at)?.step == step { at } else { none }
 }

@@ -52,7 +52,13 @@ pub fn Tree.new(max_gap: u64) -> Tree {
 }
 
 pub fn Tree.insert(edit self, take snapshot: Snapshot) fails BadSnapshot {
+  claim fails == (old @timeline).snapshots.any(other => other.step == (old snapshot).step)
   claim if fails { identical(self, old self) }
+  claim if succeeds {
+    any at in 0..@timeline.snapshots.size {
+      @timeline.is_after_inserting(old @timeline, old snapshot, at)
+    }
+  }
 
   at = @timeline.insert(snapshot)
   last_changed = @sightings.insert(@timeline, at)

@@ -1,0 +1,37 @@
+// Proves that renumbering and reordering the clumps changes no link.
+
+part of mergertree
+
+// Two histories with the same tree still have the same tree after they've been given the same
+// clumps, with any labels and in any order. Every query answers from the tree, and then names its
+// clumps. New histories have the same tree, so this covers any number of snapshots.
+pub fn renumbering_changes_no_link(
+  take first: History,
+  take second: History,
+  step: Int,
+  clumps: [Clump],
+  renumbered: [Clump],
+) -> ProofOnly<Bool> fails BadSnapshot {
+  proved require identical(first.tree, second.tree)
+  proved require is_permutation(particles_of(clumps), particles_of(renumbered))
+  claim if succeeds { result }
+
+  var a = first, b = second
+  proof same_snapshot(step, clumps, renumbered)
+  a.add_snapshot(step, clumps)
+  b.add_snapshot(step, renumbered)
+  proof_only(identical(a.tree, b.tree))
+}
+
+proof fn same_snapshot(step: Int, clumps: [Clump], renumbered: [Clump]) {
+  require is_permutation(particles_of(clumps), particles_of(renumbered))
+  claim if unlabeled(step, clumps) returns a and unlabeled(step, renumbered) returns b {
+    identical(a, b)
+  }
+
+  if unlabeled(step, clumps) returns a and unlabeled(step, renumbered) returns b {
+    permutation_transitive(a.members, particles_of(clumps), particles_of(renumbered))
+    permutation_transitive(a.members, particles_of(renumbered), b.members)
+    order_is_ignored(a, b)
+  }
+}
