@@ -1,10 +1,18 @@
 // Decides which earlier clump, if any, each clump of one snapshot is a new sighting of.
 
 import ./snapshot { Holding, Snapshot }
-import ./timeline { Place, Timeline }
+import ./timeline { Place, is_within_gap }
 
-// An earlier clump that hasn't been seen again yet, with the particles that count as its own.
-pub data Seeker { place: Place, particles: List<u64>, guests: List<Guest> }
+// An earlier clump that hasn't been seen again yet.
+pub data Seeker {
+  place: Place,
+  members: [u64],
+  // Its members, apart from those that are known to have been visiting.
+  particles: List<u64>,
+  guests: List<Guest>,
+  // The snapshots since its own.
+  skipped: [Snapshot],
+}
 
 // A galaxy that was last seen at `step`, and is now inside another. It may come out, or merge.
 pub data Guest { step: Int, core: List<u64> }
@@ -13,18 +21,19 @@ pub data Guest { step: Int, core: List<u64> }
 // visiting whichever clumps held them in between. The guests are those of the later clump.
 pub data Match { from: Place, carried: List<u64>, guests: List<Guest> }
 
+// Has an entry for each clump of a snapshot.
+pub type Row = List<Match?>
+
 // A seeker's attempt to be matched with the clump at `index`.
 data Bid { index: Int, has_reemerged: Bool, is_sighting: Bool, shared: Int, proposal: Match }
 
-// Returns an entry for each clump of the snapshot at `at`. Each seeker bids for one clump, and each
-// clump takes its best bid. The seekers have to be oldest first, so that one that reemerges has
-// taken its particles back before its host bids.
-pub fn match_clumps(timeline: Timeline, at: Int, seekers: [Seeker]) -> List<Match?> {
-  snapshot = timeline.snapshots[at]
+// Each seeker bids for one clump, and each clump takes its best bid. The seekers have to be oldest
+// first, so that one that reemerges has taken its particles back before its host bids.
+pub fn match_clumps(max_gap: u64, snapshot: Snapshot, seekers: [Seeker]) -> Row {
   var best = List<Bid?>.filled(snapshot.members.size, none)
   var taken_back = Set<u64>(), arrivals = List<Arrival>()
   for seeker in seekers {
-    search = Search(timeline, at, seeker, taken_back)
+    search = Search(max_gap, snapshot, seeker, taken_back)
     bid = search.bid() else continue
     if bid.has_reemerged {
       taken_back.extend(bid.proposal.carried)
@@ -68,10 +77,10 @@ fn Bid.beats(self, later: Bid) -> Bool {
 // particle.
 pub fn rank(from: Place, shared: Int) -> (Int, Int, Int) { (shared, from.step, -from.index) }
 
-// One seeker, as it's looked for in the snapshot at `at`.
+// One seeker, as it's looked for in a snapshot.
 type Search {
-  timeline: read Timeline,
-  at: Int,
+  max_gap: u64,
+  snapshot: read Snapshot,
   seeker: read Seeker,
   taken_back: read Set<u64>,
   own: List<u64>,
@@ -80,18 +89,10 @@ type Search {
   top: Holding?,
 }
 
-fn Search.new(timeline: Timeline, at: Int, seeker: Seeker, taken_back: Set<u64>) -> Search {
+fn Search.new(max_gap: u64, snapshot: Snapshot, seeker: Seeker, taken_back: Set<u64>) -> Search {
   own = without(seeker.particles, taken_back)
   core = core_of(own, seeker.guests)
-  Search {
-    timeline,
-    at,
-    seeker,
-    taken_back,
-    top: timeline.snapshots[at].top_holder(core),
-    own,
-    core,
-  }
+  Search { max_gap, snapshot, seeker, taken_back, top: snapshot.top_holder(core), own, core }
 }
 
 // A host's core is what's left without its guests, and it goes where that does. If it followed its
@@ -106,10 +107,6 @@ fn Search.has_core(self, index: Int) -> Bool {
   @top is some(top) and top.index == index and is_most(top.shared, @core.size)
 }
 
-fn Search.skipped(self) -> [Snapshot] {
-  @timeline.snapshots[@timeline.position(@seeker.place) + 1..@at]
-}
-
 fn Search.bid(self) -> Bid? {
   if @reemergence() is some(index) {
     proposal = @proposal(index)
@@ -117,14 +114,13 @@ fn Search.bid(self) -> Bid? {
     return Bid { index, has_reemerged: true, is_sighting: true, shared, proposal }
   }
 
-  snapshot = @timeline.snapshots[@at]
   top = try @top
   has_core = @has_core(top.index)
-  brought = if @core.size == @own.size { top.shared } else { snapshot.count_held(top.index, @own) }
+  brought = if @core.size == @own.size { top.shared } else { @snapshot.count_held(top.index, @own) }
 
   // A few stray particles aren't a sighting, even if no other clump sent more. If they were, they'd
   // end the search for a clump that's about to come back whole.
-  is_sighting = has_core or is_most(brought, min(@own.size, snapshot.members[top.index].size))
+  is_sighting = has_core or is_most(brought, min(@own.size, @snapshot.members[top.index].size))
 
   // Guests only add to the bid of a host that came with them.
   shared = if has_core { brought } else { top.shared }
@@ -138,17 +134,17 @@ fn Search.bid(self) -> Bid? {
 }
 
 fn Search.proposal(self, index: Int) -> Match {
-  carried = if @skipped().is_empty() { [] } else { @timeline.snapshots[@at].held(index, @own) }
+  carried = if @seeker.skipped.is_empty() { [] } else { @snapshot.held(index, @own) }
   Match { from: @seeker.place, carried, guests: [] }
 }
 
 // Returns the index of the clump that the seeker has reemerged as.
 fn Search.reemergence(self) -> Int? {
-  (snapshot, skipped) = (@timeline.snapshots[@at], @skipped())
+  (snapshot, skipped) = (@snapshot, @seeker.skipped)
   if skipped.is_empty() { return none }
 
   // A guest that has run out of time is part of its host. The others can come out by themselves.
-  waiting = @seeker.guests.filter(guest => @timeline.is_within_gap(guest.step, snapshot.step))
+  waiting = @seeker.guests.filter(guest => is_within_gap(@max_gap, guest.step, snapshot.step))
   body = core_of(@own, waiting)
   if snapshot.top_holder(body) is some(found)
       and is_reemergence(body, skipped, snapshot, found.index) {
@@ -164,7 +160,7 @@ fn Search.reemergence(self) -> Int? {
 
   // What looked like visitors may belong to the seeker after all, even if that's all of it, so it
   // can also come back whole.
-  whole = without(@timeline.members(@seeker.place), @taken_back)
+  whole = without(@seeker.members, @taken_back)
   index = try snapshot.top_holder(whole)?.index
   is_whole = (@own.is_empty() or @has_core(index))
     and is_reemergence(whole, skipped, snapshot, index)

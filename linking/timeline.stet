@@ -61,13 +61,13 @@ fn Timeline.steps_between(self, earlier: Int, later: Int) -> i128 {
   i128(@snapshots[later].step) - i128(@snapshots[earlier].step)
 }
 
-pub fn Timeline.is_within_gap(self, earlier_step: Int, later_step: Int) -> Bool {
-  i128(later_step) - i128(earlier_step) <= i128(@max_gap)
+pub fn is_within_gap(max_gap: u64, earlier_step: Int, later_step: Int) -> Bool {
+  i128(later_step) - i128(earlier_step) <= i128(max_gap)
 }
 
 // A link can always go to the next snapshot. One that skips a snapshot has to fit in the gap.
 fn Timeline.reaches(self, earlier: Int, later: Int) -> Bool {
-  later == earlier + 1 or @is_within_gap(@snapshots[earlier].step, @snapshots[later].step)
+  later == earlier + 1 or is_within_gap(@max_gap, @snapshots[earlier].step, @snapshots[later].step)
 }
 
 // The snapshots that can link to `at` are those in `reach_start(at)..at`.

@@ -2,7 +2,7 @@
 
 import ./descent { Outcome, all_lead_past, choose_descendants }
 import ./matching { rank }
-import ./sightings { Sightings }
+import ./sightings { Sightings, span_after }
 import ./snapshot { BadSnapshot, Snapshot }
 import ./timeline { Place, Timeline }
 
@@ -14,7 +14,7 @@ pub type Fate =
   | merged
   // It's in another galaxy, but the gap hasn't run out, so it may yet come out.
   | merging
-  // No clump within the gap has any of its particles, apart from those that were visiting.
+  // No clump within the gap has any of its particles, apart from those of galaxies inside it.
   | dissolved
   // No later clump has any of its particles so far. That includes all of the last snapshot.
   | undecided
@@ -66,7 +66,7 @@ pub fn Tree.insert(edit self, take snapshot: Snapshot) fails BadSnapshot {
   // Descendants are chosen again in each snapshot that reaches one whose matches have changed.
   @generations.insert(at, Generation(@timeline.snapshots[at].step, []))
   for affected in @timeline.reach_start(at)..last_changed + 1 {
-    outcomes = choose_descendants(@timeline, @sightings, affected)
+    outcomes = choose_descendants(span_after(@timeline, @sightings.rows, affected))
     @generations[affected] = Generation(@timeline.snapshots[affected].step, outcomes)
   }
 }
