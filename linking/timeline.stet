@@ -16,7 +16,9 @@ pub fn Timeline.new(max_gap: u64) -> Timeline { Timeline { max_gap, snapshots: [
 pub fn Timeline.insert(edit self, take snapshot: Snapshot) -> Int fails BadSnapshot {
   claim fails == (old @snapshots).any(other => other.step == (old snapshot).step)
   claim if fails { identical(self, old self) }
-  claim if succeeds { @is_after_inserting(old self, old snapshot, result) }
+  claim if succeeds {
+    @has_gained(old self, result) and identical(@snapshots[result], old snapshot)
+  }
 
   if @find(snapshot.step) is not none { fail :repeated_step(snapshot.step) }
   at = @count_before(snapshot.step)
@@ -24,15 +26,15 @@ pub fn Timeline.insert(edit self, take snapshot: Snapshot) -> Int fails BadSnaps
   at
 }
 
-pub spec fn Timeline.is_after_inserting(
-  self,
-  before: Timeline,
-  snapshot: Snapshot,
-  at: Int,
-) -> Bool {
+// Whether this is `before` with one more snapshot, which is at `at`.
+pub spec fn Timeline.has_gained(self, before: Timeline, at: Int) -> Bool {
   @max_gap == before.max_gap
-    and 0 <= at <= before.snapshots.size
-    and identical(@snapshots, before.snapshots[..at] + [snapshot] + before.snapshots[at..])
+    and 0 <= at < @snapshots.size
+    and @snapshots.size == before.snapshots.size + 1
+    and (every kept in 0..at { identical(@snapshots[kept], before.snapshots[kept]) })
+    and every kept in at + 1..@snapshots.size {
+      identical(@snapshots[kept], before.snapshots[kept - 1])
+    }
 }
 
 fn Timeline.count_before(self, step: Int) -> Int {
@@ -66,12 +68,23 @@ pub fn is_within_gap(max_gap: u64, earlier_step: Int, later_step: Int) -> Bool {
 }
 
 // A link can always go to the next snapshot. One that skips a snapshot has to fit in the gap.
+pub spec fn Timeline.is_in_reach(self, earlier: Int, later: Int) -> Bool {
+  0 <= earlier < later < @snapshots.size
+    and (later == earlier + 1 or @snapshots[later].step - @snapshots[earlier].step <= @max_gap)
+}
+
 fn Timeline.reaches(self, earlier: Int, later: Int) -> Bool {
   later == earlier + 1 or is_within_gap(@max_gap, @snapshots[earlier].step, @snapshots[later].step)
 }
 
 // The snapshots that can link to `at` are those in `reach_start(at)..at`.
 pub fn Timeline.reach_start(self, at: Int) -> Int {
+  require 0 <= at < @snapshots.size
+  claim never panics
+  claim terminates
+  claim 0 <= result <= at
+  claim every earlier in 0..at { @is_in_reach(earlier, at) == (result <= earlier) }
+
   var start = at
   while start > 0 and @reaches(start - 1, at) { start -= 1 }
   start
@@ -79,9 +92,24 @@ pub fn Timeline.reach_start(self, at: Int) -> Int {
 
 // The snapshots that `at` can link to are those in `at + 1..reach_end(at)`.
 pub fn Timeline.reach_end(self, at: Int) -> Int {
+  require 0 <= at < @snapshots.size
+  claim never panics
+  claim terminates
+  claim at < result <= @snapshots.size
+  claim every later in at + 1..@snapshots.size { @is_in_reach(at, later) == (later < result) }
+
   var end = at + 1
   while end < @snapshots.size and @reaches(at, end) { end += 1 }
   end
+}
+
+// An insertion only changes what a snapshot reaches, or is reached by, if it's in that reach.
+pub proof fn reach_is_kept(before: Timeline, after: Timeline, added: Int, at: Int) {
+  require after.has_gained(before, added), 0 <= at < after.snapshots.size
+  claim if at < added { after.reach_start(at) == before.reach_start(at) }
+  claim if after.reach_start(at) > added { after.reach_start(at) == before.reach_start(at - 1) + 1 }
+  claim if at > added { after.reach_end(at) == before.reach_end(at - 1) + 1 }
+  claim if after.reach_end(at) <= added { after.reach_end(at) == before.reach_end(at) }
 }
 
 // Whether a snapshot that's appended from now on could still be in reach of this one.

@@ -1,10 +1,13 @@
 // The family tree, which is kept up to date as snapshots are inserted.
 
+part lemmas/relinking
+
 import ./descent { Outcome, all_lead_past, choose_descendants }
-import ./matching { rank }
-import ./sightings { Sightings, span_after }
+import ./matching { Row, rank }
+import ./sightings { Sightings, are_current, rows_are_determined, span_after }
 import ./snapshot { BadSnapshot, Snapshot }
-import ./timeline { Place, Timeline }
+import ./span { Span }
+import ./timeline { Place, Timeline, reach_is_kept }
 
 // What became of a clump.
 pub type Fate =
@@ -25,7 +28,11 @@ pub type Tree {
   sightings: Sightings,
   generations: List<Generation>,
 }
+  claim are_current(@timeline, @sightings.rows)
   claim @generations.size == @timeline.snapshots.size
+  claim every at, generation in @generations {
+    is_chosen(generation, @timeline, @sightings.rows, at)
+  }
   claim every at, generation in @generations {
     all_lead_past(generation.outcomes, @timeline.snapshots[at].step)
   }
@@ -36,7 +43,19 @@ type Generation {
   by_host: Map<Place, List<Place>>,
 }
 
-fn Generation.new(step: Int, take outcomes: List<Outcome>) -> Generation {
+// Whether a generation is what choosing its descendants would give now.
+spec fn is_chosen(generation: Generation, timeline: Timeline, rows: List<Row>, at: Int) -> Bool {
+  opaque
+  0 <= at < rows.size == timeline.snapshots.size
+    and identical(generation_for(span_after(timeline, rows, at)), some(generation))
+}
+
+// To a proof, this is none if the choosing panics.
+fn generation_for(span: Span) -> Generation? { Generation(span) }
+
+// Chooses the descendants of the span's first snapshot.
+fn Generation.new(span: Span) -> Generation {
+  (step, outcomes) = (span.snapshots[0].step, choose_descendants(span))
   var by_descendant = Map<Place, List<Place>>(), by_host = Map<Place, List<Place>>()
   for index, outcome in outcomes {
     place = Place { step, index }
@@ -56,18 +75,48 @@ pub fn Tree.insert(edit self, take snapshot: Snapshot) fails BadSnapshot {
   claim if fails { identical(self, old self) }
   claim if succeeds {
     any at in 0..@timeline.snapshots.size {
-      @timeline.is_after_inserting(old @timeline, old snapshot, at)
+      @timeline.has_gained(old @timeline, at) and identical(@timeline.snapshots[at], old snapshot)
     }
   }
 
+  spec before = @timeline
+  spec old_rows = @sightings.rows
   at = @timeline.insert(snapshot)
-  last_changed = @sightings.insert(@timeline, at)
+  last_changed = @sightings.insert(@timeline, at, proof_only(before))
 
   // Descendants are chosen again in each snapshot that reaches one whose matches have changed.
-  @generations.insert(at, Generation(@timeline.snapshots[at].step, []))
-  for affected in @timeline.reach_start(at)..last_changed + 1 {
-    outcomes = choose_descendants(span_after(@timeline, @sightings.rows, affected))
-    @generations[affected] = Generation(@timeline.snapshots[affected].step, outcomes)
+  @generations.insert(at, Generation { outcomes: [], by_descendant: Map(), by_host: Map() })
+  first = @timeline.reach_start(at)
+  prove every kept in 0..first {
+    is_chosen(@generations[kept], @timeline, @sightings.rows, kept)
+  } by {
+    prove not @timeline.is_in_reach(kept, at)
+    reach_is_kept(before, @timeline, at, kept)
+    same_span(@generations[kept], before, old_rows, kept, @timeline, @sightings.rows, kept)
+  }
+
+  prove every kept in last_changed + 1..@generations.size {
+    is_chosen(@generations[kept], @timeline, @sightings.rows, kept)
+  } by {
+    reach_is_kept(before, @timeline, at, kept)
+    same_span(@generations[kept], before, old_rows, kept - 1, @timeline, @sightings.rows, kept)
+  }
+
+  for affected in first..last_changed + 1 {
+    invariant @generations.size == @timeline.snapshots.size
+    invariant every done, generation in @generations {
+      affected <= done <= last_changed or is_chosen(generation, @timeline, @sightings.rows, done)
+    }
+
+    invariant every done, generation in @generations {
+      all_lead_past(generation.outcomes, @timeline.snapshots[done].step)
+    }
+
+    @generations[affected] = Generation(span_after(@timeline, @sightings.rows, affected))
+    prove identical(
+      generation_for(span_after(@timeline, @sightings.rows, affected)),
+      some(@generations[affected]),
+    )
   }
 }
 

@@ -1,0 +1,51 @@
+// Lemmas about rows that are up to date.
+
+part of sightings
+
+// A row stays current if nothing in its span changes, wherever that span has moved to.
+proof fn same_span(
+  before: Timeline,
+  old_rows: List<Row>,
+  was_at: Int,
+  timeline: Timeline,
+  rows: List<Row>,
+  at: Int,
+) {
+  require is_current(before, old_rows, was_at), before.max_gap == timeline.max_gap
+  require 0 <= was_at < old_rows.size == before.snapshots.size,
+    0 <= at < rows.size == timeline.snapshots.size
+  require at - timeline.reach_start(at) == was_at - before.reach_start(was_at)
+  require every i in timeline.reach_start(at)..at + 1 {
+    identical(timeline.snapshots[i], before.snapshots[i - at + was_at])
+      and identical(rows[i], old_rows[i - at + was_at])
+  }
+
+  claim is_current(timeline, rows, at)
+
+  prove identical(
+    timeline.snapshots[timeline.reach_start(at)..at + 1],
+    before.snapshots[before.reach_start(was_at)..was_at + 1],
+  )
+  prove identical(rows[timeline.reach_start(at)..at], old_rows[before.reach_start(was_at)..was_at])
+  prove identical(span_before(timeline, rows, at), span_before(before, old_rows, was_at))
+}
+
+// A timeline has only one list of rows that's current.
+pub proof fn rows_are_determined(
+  timeline: Timeline,
+  first: List<Row>,
+  second: List<Row>,
+  count: Int,
+) {
+  require are_current(timeline, first), are_current(timeline, second), 0 <= count <= first.size
+  claim every at in 0..count { identical(first[at], second[at]) }
+
+  if count > 0 {
+    rows_are_determined(timeline, first, second, count - 1)
+    prove is_current(timeline, first, count - 1) and is_current(timeline, second, count - 1)
+    prove identical(
+      span_before(timeline, first, count - 1),
+      span_before(timeline, second, count - 1),
+    )
+  }
+}
