@@ -1,11 +1,12 @@
 // A family tree of the particle clumps in a simulation's snapshots.
 
-part renumbering
+part rules
 
 import ./labels {
   Catalog, Clump, ClumpId, Labels, Unknown, are_well_formed, particles_of, unlabeled,
 }
 import ./linking/snapshot { BadSnapshot, order_is_ignored }
+import ./linking/timeline { Place }
 import ./linking/tree { Fate, Tree }
 import ./reports { Flyby, Growth, Merger }
 
@@ -23,6 +24,16 @@ pub spec fn History.has_step(self, step: Int) -> Bool {
 }
 
 pub spec fn History.has(self, id: ClumpId) -> Bool { @labels.index_of(id) is not none }
+
+// Where the tree has the clump that an id names.
+pub spec fn History.place_of(self, id: ClumpId) -> Place {
+  Place { step: id.step, index: @labels.index_of(id) else -1 }
+}
+
+// Whether `later` is the descendant of `earlier`.
+pub spec fn History.leads_to(self, earlier: ClumpId, later: ClumpId) -> Bool {
+  @tree.leads_to(@place_of(earlier), @place_of(later))
+}
 
 // Whether the id names a clump with just these particles.
 pub spec fn History.names(self, id: ClumpId, particles: [u64]) -> Bool {
@@ -85,6 +96,25 @@ export fn History.fate(self, id: ClumpId) -> Fate fails Unknown {
     }
   }
 
+  // Nor is anything left undecided after that.
+  claim if succeeds and result is :undecided { not @tree.has_run_out(id.step) }
+
+  // A clump has only gone if it has no descendant, and only merges if another has the same one.
+  claim if succeeds {
+    (result is :dissolved | :undecided) == every to: Place { not @tree.leads_to(@place_of(id), to) }
+  }
+
+  claim if succeeds and result is :merged | :merging {
+    any to: Place {
+      any other: Place {
+        other != @place_of(id)
+          and @tree.leads_to(@place_of(id), to)
+          and @tree.leads_to(other, to)
+          and (result is :merged) == (@tree.has_run_out(id.step) and @tree.has_run_out(other.step))
+      }
+    }
+  }
+
   @tree.fate(@labels.locate(id))
 }
 
@@ -92,6 +122,11 @@ export fn History.fate(self, id: ClumpId) -> Fate fails Unknown {
 export fn History.descendant(self, id: ClumpId) -> ClumpId? fails Unknown {
   claim succeeds == @has(id)
   claim if succeeds and result is some(later) { later.step > id.step }
+  claim if succeeds and result is some(later) {
+    @has(later) and @leads_to(id, later) and @tree.can_link(@place_of(id), @place_of(later))
+  }
+
+  claim if succeeds and result is none { @tree.has_vanished(@place_of(id)) }
 
   @tree.descendant(@labels.locate(id)).map(place => @labels.id_of(place))
 }
@@ -99,6 +134,10 @@ export fn History.descendant(self, id: ClumpId) -> ClumpId? fails Unknown {
 // Returns a galaxy's main line of ancestors, oldest first, ending with the clump itself.
 export fn History.main_line(self, id: ClumpId) -> List<ClumpId> fails Unknown {
   claim succeeds == @has(id)
+  claim if succeeds { result.last() == id }
+  claim if succeeds {
+    every at in 1..result.size { @leads_to(result[at - 1], result[at]) }
+  }
 
   @tree.main_line(@labels.locate(id)).map(place => @labels.id_of(place))
 }

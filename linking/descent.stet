@@ -1,8 +1,9 @@
 // Chooses the descendants of one snapshot's clumps.
 
-import ./matching { core_of, is_most, without }
+import ./matching { Row, core_of, is_most, without }
 import ./snapshot { Snapshot }
 import ./span { Span }
+import ./terms { is_guest, is_seen, is_seen_as, is_visitor }
 import ./timeline { Place }
 
 // A later clump, and how many of an earlier one's own particles it holds.
@@ -12,10 +13,47 @@ pub data Link { to: Place, shared: Int }
 // the clumps that held most of it in the snapshots that its link skips.
 pub data Outcome { mass: Int, link: Link?, hosts: List<Place> }
 
-pub spec fn all_lead_past(outcomes: [Outcome], step: Int) -> Bool {
-  every outcome in outcomes {
-    if outcome.link is some(link) { link.to.step > step }
+// Whether a link is one that this clump may have, given the snapshots before the position `end`.
+// It goes to the clump's next sighting, or if there's none, to a clump that has some of it. It's
+// only missing if all that later clumps have of it are visitors and guests.
+pub spec fn is_allowed(
+  snapshots: [Snapshot],
+  rows: [Row],
+  at: Int,
+  index: Int,
+  end: Int,
+  link: Link?,
+) -> Bool {
+  if not (0 <= at < end <= min(snapshots.size, rows.size)
+      and 0 <= index < min(snapshots[at].members.size, rows[at].size)) {
+    return false
   }
+
+  members = snapshots[at].members[index]
+  if is_seen(snapshots, rows, at, index, end) {
+    link is some(chosen) and is_seen_as(snapshots, rows, at, index, end, chosen.to)
+  } else if link is some(chosen) {
+    any later in at + 1..end {
+      snapshots[later].step == chosen.to.step and snapshots[later].shares(chosen.to.index, members)
+    }
+  } else {
+    every particle in members {
+      is_visitor(snapshots, rows, at, end, particle)
+        or is_guest(rows[at][index], particle)
+        or every later in at + 1..end { snapshots[later].holder(particle) is none }
+    }
+  }
+}
+
+// Whether there's an outcome for each clump of the span's first snapshot, with a link that's
+// allowed.
+pub spec fn are_allowed(span: Span, outcomes: [Outcome]) -> Bool {
+  outcomes.size == span.snapshots[0].members.size
+    and if span.rows.size == span.snapshots.size and span.rows[0].size == outcomes.size {
+      every index, outcome in outcomes {
+        is_allowed(span.snapshots, span.rows, 0, index, span.rows.size, outcome.link)
+      }
+    }
 }
 
 // Remembers `falls_into`, which every recent satellite of a large galaxy asks about.
@@ -23,17 +61,27 @@ type Falls = Map<(Place, Place), Bool>
 
 // Returns an outcome for each clump of the span's first snapshot.
 pub fn choose_descendants(span: Span) -> List<Outcome> {
-  claim if span.snapshots[1..].all(later => later.step > span.snapshots[0].step) {
-    all_lead_past(result, span.snapshots[0].step)
-  }
+  claim are_allowed(span, result)
 
+  spec is_whole =
+    span.rows.size == span.snapshots.size and span.rows[0].size == span.snapshots[0].members.size
   visitors = span.visitors(0)
   var falls = Falls(), outcomes = List<Outcome>()
   for index, next in span.next_sightings(0) {
+    invariant outcomes.size == index
+    invariant if is_whole {
+      every done, outcome in outcomes {
+        is_allowed(span.snapshots, span.rows, 0, done, span.rows.size, outcome.link)
+      }
+    }
+
     members = span.snapshots[0].members[index]
     own = without(members, visitors)
     descendant = next else choose_absorber(span, core_of(own, span.guests(0, index)), edit falls)
     link = descendant.map(to => Link { to, shared: span.count_held(to, own) })
+    prove if is_whole {
+      is_allowed(span.snapshots, span.rows, 0, index, span.rows.size, link)
+    }
 
     // A clump with nothing but visitors is a loose piece of a missing galaxy, and not a host.
     mass = if own.is_empty() { members.size } else { own.size }
@@ -44,11 +92,22 @@ pub fn choose_descendants(span: Span) -> List<Outcome> {
   outcomes
 }
 
+spec fn is_holder(snapshots: [Snapshot], place: Place, particles: [u64]) -> Bool {
+  any snapshot in snapshots {
+    snapshot.step == place.step and snapshot.shares(place.index, particles)
+  }
+}
+
+spec fn are_lost(snapshots: [Snapshot], particles: [u64]) -> Bool {
+  every snapshot in snapshots {
+    every particle in particles { snapshot.holder(particle) is none }
+  }
+}
+
 // Returns the clump that holds the most of the particles, in each of the snapshots.
 fn follow(particles: [u64], snapshots: [Snapshot]) -> List<Link> {
-  claim every link in result {
-    any snapshot in snapshots { snapshot.step == link.to.step }
-  }
+  claim every link in result { is_holder(snapshots, link.to, particles) }
+  claim if result.size == 0 { are_lost(snapshots, particles) }
 
   snapshots.filter_map(snapshot => {
     top = try snapshot.top_holder(particles)
@@ -60,11 +119,19 @@ fn follow(particles: [u64], snapshots: [Snapshot]) -> List<Link> {
 // earliest holder that leads there, and only crossed the others. If nothing holds most of it, the
 // largest share decides, and the earliest wins a tie.
 fn choose_absorber(span: Span, core: [u64], edit falls: Falls) -> Place? {
+  claim if result is some(to) {
+    is_holder(span.snapshots[1..], to, core)
+  } else {
+    are_lost(span.snapshots[1..], core)
+  }
+
   trail = follow(core, span.snapshots[1..])
   var holders = trail.filter(link => is_most(link.shared, core.size))
   var chosen =
     holders.pop() else return trail.max_by(link => (link.shared, -i128(link.to.step)))?.to
   for holder in reverse holders {
+    invariant is_holder(span.snapshots[1..], chosen.to, core)
+
     if leads_to(span, holder.to, chosen.to, edit falls) { chosen = holder }
   }
 

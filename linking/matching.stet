@@ -4,14 +4,33 @@ import ./snapshot { Holding, Snapshot }
 import ./timeline { Place, is_within_gap }
 
 // An earlier clump that hasn't been seen again yet.
-pub data Seeker {
-  place: Place,
-  members: [u64],
+pub type Seeker {
+  pub readonly place: Place,
+  pub readonly members: [u64],
   // Its members, apart from those that are known to have been visiting.
-  particles: List<u64>,
-  guests: List<Guest>,
+  pub readonly particles: List<u64>,
+  pub readonly guests: List<Guest>,
   // The snapshots since its own.
+  pub readonly skipped: [Snapshot],
+}
+  claim is_part_of(@particles, @members)
+
+pub spec fn is_part_of(part: [u64], whole: [u64]) -> Bool {
+  every particle in part { whole.has(particle) }
+}
+
+pub fn Seeker.new(
+  snapshot: Snapshot,
+  index: Int,
+  visitors: Set<u64>,
+  take guests: List<Guest>,
   skipped: [Snapshot],
+) -> Seeker {
+  from snapshot, skipped
+
+  place = Place { step: snapshot.step, index }
+  members = snapshot.members[index][..]
+  Seeker { place, members, particles: without(members, visitors), guests, skipped }
 }
 
 // A galaxy that was last seen at `step`, and is now inside another. It may come out, or merge.
@@ -24,15 +43,71 @@ pub data Match { from: Place, carried: List<u64>, guests: List<Guest> }
 // Has an entry for each clump of a snapshot.
 pub type Row = List<Match?>
 
+pub spec fn has_match(row: Row, from: Place) -> Bool {
+  any entry in row { entry is some(found) and found.from == from }
+}
+
+// Whether no earlier clump is matched twice.
+pub spec fn is_one_to_one(row: Row) -> Bool {
+  every later in 0..row.size {
+    every earlier in 0..later {
+      if row[earlier] is some(first) and row[later] is some(second) { first.from != second.from }
+    }
+  }
+}
+
+// Whether a match with the clump at `index` is one that the seeker could make.
+pub spec fn Seeker.could_make(self, found: Match, snapshot: Snapshot, index: Int) -> Bool {
+  found.from == @place and snapshot.shares(index, @members) and is_part_of(found.carried, @members)
+}
+
 // A seeker's attempt to be matched with the clump at `index`.
 data Bid { index: Int, has_reemerged: Bool, is_sighting: Bool, shared: Int, proposal: Match }
 
 // Each seeker bids for one clump, and each clump takes its best bid. The seekers have to be oldest
 // first, so that one that reemerges has taken its particles back before its host bids.
 pub fn match_clumps(max_gap: u64, snapshot: Snapshot, seekers: [Seeker]) -> Row {
+  proved require seekers.all_distinct(seeker => seeker.place)
+  claim result.size == snapshot.members.size and is_one_to_one(result)
+  claim every index, entry in result {
+    if entry is some(found) {
+      any seeker in seekers { seeker.could_make(found, snapshot, index) }
+    }
+  }
+
+  claim has_guests_among(result, seekers)
+
   var best = List<Bid?>.filled(snapshot.members.size, none)
   var taken_back = Set<u64>(), arrivals = List<Arrival>()
-  for seeker in seekers {
+  for done, seeker in seekers {
+    invariant best.size == snapshot.members.size
+    invariant every index, entry in best {
+      if entry is some(bid) {
+        bid.proposal.guests.size == 0
+          and any at in 0..done { seekers[at].could_make(bid.proposal, snapshot, index) }
+      }
+    }
+
+    invariant every later in 0..best.size {
+      every earlier in 0..later {
+        if best[earlier] is some(first) and best[later] is some(second) {
+          first.proposal.from != second.proposal.from
+        }
+      }
+    }
+
+    invariant every arrival in arrivals {
+      any at in 0..done {
+        seekers[at].place == arrival.from and is_part_of(arrival.core, seekers[at].members)
+      }
+    }
+
+    invariant every arrival in arrivals {
+      every index, entry in best {
+        if entry is some(bid) and bid.proposal.from == arrival.from { index == arrival.index }
+      }
+    }
+
     search = Search(max_gap, snapshot, seeker, taken_back)
     bid = search.bid() else continue
     if bid.has_reemerged {
@@ -51,16 +126,72 @@ pub fn match_clumps(max_gap: u64, snapshot: Snapshot, seekers: [Seeker]) -> Row 
     none
   })
 
-  for arrival in take arrivals {
+  add_guests(edit row, arrivals, proof_only(seekers))
+  row
+}
+
+// Whether each guest has only the particles of a seeker that wasn't matched.
+pub spec fn has_guests_among(row: Row, seekers: [Seeker]) -> Bool {
+  every entry in row {
+    if entry is some(found) {
+      every guest in found.guests {
+        any seeker in seekers {
+          is_part_of(guest.core, seeker.members) and not has_match(row, seeker.place)
+        }
+      }
+    }
+  }
+}
+
+spec fn has_same_matches(row: Row, other: Row) -> Bool {
+  row.size == other.size and every index in 0..row.size {
+    if row[index] is some(found) {
+      other[index] is some(same) and same.from == found.from and same.carried == found.carried
+    } else {
+      other[index] is none
+    }
+  }
+}
+
+fn add_guests(edit row: Row, arrivals: [Arrival], seekers: ProofOnly<[Seeker]>) {
+  proved require every entry in row {
+    if entry is some(found) { found.guests.size == 0 }
+  }
+
+  proved require every arrival in arrivals {
+    any seeker in seekers {
+      seeker.place == arrival.from and is_part_of(arrival.core, seeker.members)
+    }
+  }
+
+  proved require every arrival in arrivals {
+    every index, entry in row {
+      if entry is some(found) and found.from == arrival.from { index == arrival.index }
+    }
+  }
+
+  claim has_same_matches(row, old row) and has_guests_among(row, seekers)
+
+  for arrival in arrivals {
+    invariant has_same_matches(row, old row)
+    invariant every entry in row {
+      if entry is some(found) {
+        every guest in found.guests {
+          any seeker in seekers {
+            is_part_of(guest.core, seeker.members) and not has_match(old row, seeker.place)
+          }
+        }
+      }
+    }
+
     if edit row[arrival.index] is some(host) and host.from != arrival.from {
       // What the host carried over a newer seeker's snapshot was never that seeker's.
       var core = arrival.core
       if host.from.step < arrival.from.step { core = without(core, Set.of(host.carried)) }
+      prove is_part_of(core, arrival.core) and not has_match(old row, arrival.from)
       host.guests.push(Guest { step: arrival.from.step, core })
     }
   }
-
-  row
 }
 
 // Most of this seeker's core is in the clump at `index`. If it isn't the host, it's a guest.
@@ -88,6 +219,8 @@ type Search {
   // The clump that holds the most of the core.
   top: Holding?,
 }
+  claim is_part_of(@own, @seeker.members) and is_part_of(@core, @own)
+  claim if @top is some(top) { @snapshot.shares(top.index, @core) }
 
 fn Search.new(max_gap: u64, snapshot: Snapshot, seeker: Seeker, taken_back: Set<u64>) -> Search {
   own = without(seeker.particles, taken_back)
@@ -98,6 +231,11 @@ fn Search.new(max_gap: u64, snapshot: Snapshot, seeker: Seeker, taken_back: Set<
 // A host's core is what's left without its guests, and it goes where that does. If it followed its
 // guests, even when they outweigh it, it would lose its line as soon as they came out.
 pub fn core_of(own: [u64], guests: [Guest]) -> List<u64> {
+  claim is_part_of(result, own)
+  claim every particle in own {
+    result.has(particle) or any guest in guests { guest.core.has(particle) }
+  }
+
   if guests.is_empty() { return own.list() }
   core = without(own, Set.of(guests.flat_map(guest => guest.core)))
   if core.is_empty() { own.list() } else { core }
@@ -108,6 +246,10 @@ fn Search.has_core(self, index: Int) -> Bool {
 }
 
 fn Search.bid(self) -> Bid? {
+  claim if result is some(bid) {
+    @seeker.could_make(bid.proposal, @snapshot, bid.index) and bid.proposal.guests.size == 0
+  }
+
   if @reemergence() is some(index) {
     proposal = @proposal(index)
     shared = proposal.carried.size
@@ -140,6 +282,8 @@ fn Search.proposal(self, index: Int) -> Match {
 
 // Returns the index of the clump that the seeker has reemerged as.
 fn Search.reemergence(self) -> Int? {
+  claim if result is some(index) { @snapshot.shares(index, @seeker.members) }
+
   (snapshot, skipped) = (@snapshot, @seeker.skipped)
   if skipped.is_empty() { return none }
 
@@ -202,5 +346,9 @@ fn is_most_of_both(shared: Int, first: [u64], second: [u64]) -> Bool {
 pub fn is_most(part: Int, whole: Int) -> Bool { part > whole / 2 }
 
 pub fn without(particles: [u64], excluded: Set<u64>) -> List<u64> {
+  claim every particle: u64 {
+    result.has(particle) == (particles.has(particle) and not excluded.has(particle))
+  }
+
   particles.filter(particle => not excluded.has(particle))
 }

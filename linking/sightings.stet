@@ -3,7 +3,7 @@
 part lemmas/current_rows
 
 import ./matching { Row }
-import ./span { Span }
+import ./span { Span, span_before }
 import ./timeline { Place, Timeline, reach_is_kept }
 
 // Has a row for each snapshot of the timeline.
@@ -84,30 +84,6 @@ pub fn Sightings.insert(
   }
 
   last_changed
-}
-
-// The snapshot at `at`, after those that reach it.
-pub fn span_before(timeline: Timeline, rows: [Row], at: Int) -> Span {
-  require 0 <= at < timeline.snapshots.size, at <= rows.size
-  claim never panics
-  claim terminates
-
-  start = timeline.reach_start(at)
-  Span {
-    max_gap: timeline.max_gap,
-    snapshots: timeline.snapshots[start..at + 1],
-    rows: rows[start..at],
-  }
-}
-
-// The snapshot at `at`, and those that it reaches.
-pub fn span_after(timeline: Timeline, rows: [Row], at: Int) -> Span {
-  require 0 <= at < timeline.snapshots.size, rows.size == timeline.snapshots.size
-  claim never panics
-  claim terminates
-
-  end = timeline.reach_end(at)
-  Span { max_gap: timeline.max_gap, snapshots: timeline.snapshots[at..end], rows: rows[at..end] }
 }
 
 pub fn Sightings.previous(self, timeline: Timeline, place: Place) -> Place? {

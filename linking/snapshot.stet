@@ -122,6 +122,11 @@ fn lowest_particle(clump: List<u64>) -> u64 { clump.min() else panic("a clump is
 // Returns the index of the clump that a particle is in.
 pub fn Snapshot.holder(self, particle: u64) -> Int? { @index_by_particle.get(particle) }
 
+// Whether there's a clump at `index`, and it has any of the particles.
+pub spec fn Snapshot.shares(self, index: Int, particles: [u64]) -> Bool {
+  0 <= index < @members.size and any particle in particles { @members[index].has(particle) }
+}
+
 // Returns those of the particles that are in one clump.
 pub fn Snapshot.held(self, index: Int, particles: [u64]) -> List<u64> {
   particles.filter(particle => @holder(particle) == index)
@@ -141,7 +146,7 @@ pub data Holding { index: Int, shared: Int }
 
 // Returns the clump that holds the most of the particles. A tie goes to the lowest index.
 pub fn Snapshot.top_holder(self, particles: [u64]) -> Holding? {
-  claim if result is some(top) { 0 <= top.index < @members.size }
+  claim if result is some(top) { @shares(top.index, particles) }
   claim (result is none) == particles.all(particle => @holder(particle) is none)
   claim if result is some(top) {
     top.shared > 0 and top.shared == @count_held(top.index, particles)

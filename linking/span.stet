@@ -1,30 +1,107 @@
 // A run of snapshots with their matches. Each decision is given just the span that it may depend
 // on, so it only has to be made again when something in that span changes.
 
-import ./matching { Guest, Row, Seeker, match_clumps, without }
+import ./matching { Guest, Row, Seeker, has_match, match_clumps }
 import ./snapshot { Snapshot }
-import ./timeline { Place, is_within_gap }
+import ./terms { is_clump, is_guest, is_seen, is_seen_as, is_sighting_in, is_sound, is_visitor }
+import ./timeline { Place, Timeline, is_within_gap }
 
 // Has a row for each snapshot, apart from a last one that's still to be matched.
-pub data Span { max_gap: u64, snapshots: [Snapshot], rows: [Row] }
+pub type Span { max_gap: u64, pub readonly snapshots: [Snapshot], pub readonly rows: [Row] }
+  claim @snapshots.size > 0 and @rows.size <= @snapshots.size
+  claim every later in 0..@snapshots.size {
+    every earlier in 0..later { @snapshots[earlier].step < @snapshots[later].step }
+  }
+
+// The snapshot at `at`, after those that reach it.
+pub fn span_before(timeline: Timeline, rows: [Row], at: Int) -> Span {
+  require 0 <= at < timeline.snapshots.size, at <= rows.size
+  claim never panics
+  claim terminates
+
+  start = timeline.reach_start(at)
+  Span {
+    max_gap: timeline.max_gap,
+    snapshots: timeline.snapshots[start..at + 1],
+    rows: rows[start..at],
+  }
+}
+
+// The snapshot at `at`, and those that it reaches.
+pub fn span_after(timeline: Timeline, rows: [Row], at: Int) -> Span {
+  require 0 <= at < timeline.snapshots.size, rows.size == timeline.snapshots.size
+  claim never panics
+  claim terminates
+
+  end = timeline.reach_end(at)
+  Span { max_gap: timeline.max_gap, snapshots: timeline.snapshots[at..end], rows: rows[at..end] }
+}
 
 // Matches the last snapshot's clumps with those that haven't been seen again in the others.
-pub fn Span.match_last(self) -> Row { match_clumps(@max_gap, @snapshots[@rows.size], @seekers()) }
+pub fn Span.match_last(self) -> Row {
+  claim is_sound(@snapshots, @rows, 0, @rows.size, result)
+
+  seekers = @seekers()
+  row = match_clumps(@max_gap, @snapshots[@rows.size], seekers)
+  prove every seeker in seekers {
+    every at in 0..@rows.size {
+      if @is_seeker(seeker, at, seeker.place.index) {
+        has_match(row, seeker.place) == is_sighting_in(row, @snapshots[at], seeker.place.index)
+      }
+    }
+  }
+
+  row
+}
+
+// Whether a seeker stands for this clump, which is missing.
+spec fn Span.is_seeker(self, seeker: Seeker, at: Int, index: Int) -> Bool {
+  0 <= at < @rows.size
+    and is_clump(seeker.place, @snapshots[at], index)
+    and seeker.members == @snapshots[at].members[index]
+    and not is_seen(@snapshots, @rows, at, index, @rows.size)
+}
+
+spec fn is_before(first: Place, step: Int, index: Int) -> Bool {
+  first.step < step or (first.step == step and first.index < index)
+}
+
+spec fn are_oldest_first(seekers: [Seeker]) -> Bool {
+  every later in 0..seekers.size {
+    every earlier in 0..later {
+      is_before(seekers[earlier].place, seekers[later].place.step, seekers[later].place.index)
+    }
+  }
+}
 
 fn Span.seekers(self) -> List<Seeker> {
+  claim are_oldest_first(result)
+  claim every seeker in result {
+    any at in 0..@rows.size { @is_seeker(seeker, at, seeker.place.index) }
+  }
+
   var seekers = List<Seeker>()
   for at in 0..@rows.size {
+    invariant are_oldest_first(seekers)
+    invariant every seeker in seekers {
+      any done in 0..at { @is_seeker(seeker, done, seeker.place.index) }
+    }
+
     snapshot = @snapshots[at]
     visitors = @visitors(at)
     for index, next in @next_sightings(at) {
+      invariant are_oldest_first(seekers)
+      invariant every seeker in seekers {
+        any done in 0..at + 1 { @is_seeker(seeker, done, seeker.place.index) }
+      }
+
+      invariant every seeker in seekers { is_before(seeker.place, snapshot.step, index) }
+
       if next is not none { continue }
-      seekers.push(Seeker {
-        place: Place { step: snapshot.step, index },
-        members: snapshot.members[index],
-        particles: without(snapshot.members[index], visitors),
-        guests: @guests(at, index),
-        skipped: @snapshots[at + 1..@rows.size],
-      })
+      skipped = @snapshots[at + 1..@rows.size]
+      missing = Seeker(snapshot, index, visitors, @guests(at, index), skipped)
+      prove @is_seeker(missing, at, index)
+      seekers.push(missing)
     }
   }
 
@@ -33,16 +110,40 @@ fn Span.seekers(self) -> List<Seeker> {
 
 // Returns where each clump of the snapshot at `at` is seen again.
 pub fn Span.next_sightings(self, at: Int) -> List<Place?> {
-  claim every entry in result {
-    if entry is some(place) {
-      any later in at + 1..@snapshots.size { @snapshots[later].step == place.step }
+  require 0 <= at < @snapshots.size
+  claim result.size == @snapshots[at].members.size
+  claim every index, entry in result {
+    if entry is some(to) {
+      is_seen_as(@snapshots, @rows, at, index, @rows.size, to)
+    } else {
+      not is_seen(@snapshots, @rows, at, index, @rows.size)
     }
   }
 
   snapshot = @snapshots[at]
   var next = List<Place?>.filled(snapshot.members.size, none)
   for later in at + 1..@rows.size {
+    invariant next.size == snapshot.members.size
+    invariant every from, known in next {
+      if known is some(to) {
+        is_seen_as(@snapshots, @rows, at, from, @rows.size, to)
+      } else {
+        not is_seen(@snapshots, @rows, at, from, later)
+      }
+    }
+
     for index, entry in @rows[later] {
+      invariant next.size == snapshot.members.size
+      invariant every from, known in next {
+        if known is some(to) {
+          is_seen_as(@snapshots, @rows, at, from, @rows.size, to)
+        } else {
+          not is_seen(@snapshots, @rows, at, from, later) and every done in 0..index {
+            not (@rows[later][done] is some(found) and is_clump(found.from, snapshot, from))
+          }
+        }
+      }
+
       if entry is some(found) and found.from.step == snapshot.step {
         next[found.from.index] = Place { step: @snapshots[later].step, index }
       }
@@ -54,10 +155,22 @@ pub fn Span.next_sightings(self, at: Int) -> List<Place?> {
 
 // Returns the particles that are carried over the snapshot at `at`.
 pub fn Span.visitors(self, at: Int) -> Set<u64> {
+  claim every particle: u64 {
+    if result.has(particle) { is_visitor(@snapshots, @rows, at, @rows.size, particle) }
+  }
+
   step = @snapshots[at].step
   var visitors = Set<u64>()
-  for row in @rows[at + 1..] {
-    for entry in row {
+  for later in at + 1..@rows.size {
+    invariant every particle: u64 {
+      if visitors.has(particle) { is_visitor(@snapshots, @rows, at, @rows.size, particle) }
+    }
+
+    for entry in @rows[later] {
+      invariant every particle: u64 {
+        if visitors.has(particle) { is_visitor(@snapshots, @rows, at, @rows.size, particle) }
+      }
+
       if entry is some(found) and found.from.step < step { visitors.extend(found.carried) }
     }
   }
@@ -68,6 +181,10 @@ pub fn Span.visitors(self, at: Int) -> Set<u64> {
 // Returns the galaxies that are inside a clump of the snapshot at `at`, and still have time to come
 // out in the next one.
 pub fn Span.guests(self, at: Int, index: Int) -> List<Guest> {
+  claim every guest in result {
+    every particle in guest.core { is_guest(@rows[at][index], particle) }
+  }
+
   found = @rows[at][index] else return []
   next = @snapshots.get(at + 1) else return []
   found.guests.filter(guest => is_within_gap(@max_gap, guest.step, next.step))

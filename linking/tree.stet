@@ -1,12 +1,13 @@
 // The family tree, which is kept up to date as snapshots are inserted.
 
-part lemmas/relinking
+part lemmas/links, lemmas/relinking
 
-import ./descent { Outcome, all_lead_past, choose_descendants }
+import ./descent { Outcome, are_allowed, choose_descendants, is_allowed }
 import ./matching { Row, rank }
-import ./sightings { Sightings, are_current, rows_are_determined, span_after }
+import ./sightings { Sightings, are_current, is_current, rows_are_determined }
 import ./snapshot { BadSnapshot, Snapshot }
-import ./span { Span }
+import ./span { Span, span_after, span_before }
+import ./terms { is_clump, is_guest, is_seen, is_sighting_in, is_sound, is_visitor }
 import ./timeline { Place, Timeline, reach_is_kept }
 
 // What became of a clump.
@@ -33,14 +34,69 @@ pub type Tree {
   claim every at, generation in @generations {
     is_chosen(generation, @timeline, @sightings.rows, at)
   }
-  claim every at, generation in @generations {
-    all_lead_past(generation.outcomes, @timeline.snapshots[at].step)
+
+// Whether `to` is the descendant of `from`.
+pub spec fn Tree.leads_to(self, from: Place, to: Place) -> Bool {
+  any at, snapshot in @timeline.snapshots {
+    snapshot.step == from.step and @generations[at].leads_to(from.index, to)
   }
+}
+
+// Whether `to` is in reach of `from`, and has some of its particles.
+pub spec fn Tree.can_link(self, from: Place, to: Place) -> Bool {
+  any earlier, first in @timeline.snapshots {
+    any later, second in @timeline.snapshots {
+      @timeline.is_in_reach(earlier, later)
+        and is_clump(from, first, from.index)
+        and second.step == to.step
+        and second.shares(to.index, first.members[from.index])
+    }
+  }
+}
+
+// Whether a particle is that of an older clump in reach, which is missing from the snapshot at
+// `at`.
+pub spec fn Tree.is_lent(self, at: Int, particle: u64) -> Bool {
+  any earlier, snapshot in @timeline.snapshots {
+    @timeline.is_in_reach(earlier, at) and any index, clump in snapshot.members {
+      clump.has(particle)
+        and not is_seen(@timeline.snapshots, @sightings.rows, earlier, index, at + 1)
+    }
+  }
+}
+
+// Whether no clump in reach has any of this one's particles, apart from those that were lent to it.
+pub spec fn Tree.has_vanished(self, place: Place) -> Bool {
+  any at, snapshot in @timeline.snapshots {
+    is_clump(place, snapshot, place.index) and every particle in snapshot.members[place.index] {
+      @is_lent(at, particle) or every later, other in @timeline.snapshots {
+        not @timeline.is_in_reach(at, later) or other.members.all(clump => not clump.has(particle))
+      }
+    }
+  }
+}
+
+// Whether there's a snapshot at least the whole gap after this step.
+pub spec fn Tree.has_run_out(self, step: Int) -> Bool {
+  any snapshot in @timeline.snapshots { snapshot.step - step >= max(1, @timeline.max_gap) }
+}
 
 type Generation {
   outcomes: List<Outcome>,
   by_descendant: Map<Place, List<Place>>,
   by_host: Map<Place, List<Place>>,
+}
+
+spec fn Generation.leads_to(self, index: Int, to: Place) -> Bool {
+  0 <= index < @outcomes.size and @outcomes[index].link is some(link) and link.to == to
+}
+
+spec fn Generation.is_indexed(self, step: Int) -> Bool {
+  every to: Place {
+    if @by_descendant.get(to) is some(listed) {
+      every from in listed { from.step == step and @leads_to(from.index, to) }
+    }
+  }
 }
 
 // Whether a generation is what choosing its descendants would give now.
@@ -55,9 +111,22 @@ fn generation_for(span: Span) -> Generation? { Generation(span) }
 
 // Chooses the descendants of the span's first snapshot.
 fn Generation.new(span: Span) -> Generation {
+  claim result.is_indexed(span.snapshots[0].step)
+  claim are_allowed(span, result.outcomes)
+
   (step, outcomes) = (span.snapshots[0].step, choose_descendants(span))
   var by_descendant = Map<Place, List<Place>>(), by_host = Map<Place, List<Place>>()
   for index, outcome in outcomes {
+    invariant every to: Place {
+      if by_descendant.get(to) is some(listed) {
+        every from in listed {
+          from.step == step
+            and 0 <= from.index < outcomes.size
+            and outcomes[from.index].link?.to == to
+        }
+      }
+    }
+
     place = Place { step, index }
     if outcome.link is some(link) { by_descendant.get_or_insert(link.to, []).push(place) }
     for host in outcome.hosts { by_host.get_or_insert(host, []).push(place) }
@@ -108,10 +177,6 @@ pub fn Tree.insert(edit self, take snapshot: Snapshot) fails BadSnapshot {
       affected <= done <= last_changed or is_chosen(generation, @timeline, @sightings.rows, done)
     }
 
-    invariant every done, generation in @generations {
-      all_lead_past(generation.outcomes, @timeline.snapshots[done].step)
-    }
-
     @generations[affected] = Generation(span_after(@timeline, @sightings.rows, affected))
     prove identical(
       generation_for(span_after(@timeline, @sightings.rows, affected)),
@@ -124,10 +189,27 @@ pub fn Tree.outcome(self, place: Place) -> read Outcome {
   @generations[@timeline.position(place)].outcomes[place.index]
 }
 
-pub fn Tree.descendant(self, place: Place) -> Place? { @outcome(place).link?.to }
+pub fn Tree.descendant(self, place: Place) -> Place? {
+  claim every to: Place { (result == to) == @leads_to(place, to) }
+  claim if result is some(to) { @can_link(place, to) } else { @has_vanished(place) }
+
+  link = @outcome(place).link
+  proof link_is_right(self, @timeline.position(place), place)
+  link?.to
+}
 
 // Returns the clumps that have this one as their descendant, oldest first.
 pub fn Tree.progenitors(self, place: Place) -> List<Place> {
+  claim every from in result { @leads_to(from, place) }
+
+  prove every at, generation in @generations {
+    if generation.by_descendant.get(place) is some(listed) {
+      every from in listed { @leads_to(from, place) }
+    }
+  } by {
+    listed_progenitors_lead_there(self, at, place)
+  }
+
   @generations_reaching(place).flat_map(generation => generation.by_descendant.get(place) else [])
 }
 
@@ -146,7 +228,13 @@ fn Tree.generations_reaching(self, place: Place) -> [Generation] {
 // If no progenitor shares enough to be matched, the best of them still carries on the line, since
 // there was no other galaxy for it to merge with.
 pub fn Tree.main_progenitor(self, place: Place) -> Place? {
-  if @sightings.previous(@timeline, place) is some(previous) { return previous }
+  claim if result is some(main) { @leads_to(main, place) }
+
+  if @sightings.previous(@timeline, place) is some(previous) {
+    proof match_is_a_link(self, @timeline.position(place), place.index, previous)
+    return previous
+  }
+
   @progenitors(place).max_by(from => {
     link = @outcome(from).link else panic("a progenitor has a descendant")
     rank(from, link.shared)
@@ -155,13 +243,37 @@ pub fn Tree.main_progenitor(self, place: Place) -> Place? {
 
 // Returns a clump's main progenitors, oldest first, and then the clump.
 pub fn Tree.main_line(self, place: Place) -> List<Place> {
+  claim result.last() == place and @main_progenitor(result[0]) is none
+  claim every at in 1..result.size { @leads_to(result[at - 1], result[at]) }
+
   var line: List<Place> = [place]
-  while @main_progenitor(line[line.size - 1]) is some(previous) { line.push(previous) }
+  while @main_progenitor(line[line.size - 1]) is some(previous) {
+    invariant line.first() == place
+      and every at in 1..line.size { @leads_to(line[at], line[at - 1]) }
+
+    line.push(previous)
+  }
+
   line.reverse()
   line
 }
 
 pub fn Tree.fate(self, place: Place) -> Fate {
+  claim if @descendant(place) is some(to) {
+    @main_progenitor(to) is some(main)
+      and @leads_to(main, to)
+      and result
+        == if main == place {
+          :continued
+        } else if @has_run_out(place.step) and @has_run_out(main.step) {
+          :merged
+        } else {
+          :merging
+        }
+  } else {
+    result == if @has_run_out(place.step) { :dissolved } else { :undecided }
+  }
+
   descendant = @descendant(place) else {
     return if @is_gap_open(place) { :undecided } else { :dissolved }
   }
@@ -173,4 +285,8 @@ pub fn Tree.fate(self, place: Place) -> Fate {
   if @is_gap_open(place) or @is_gap_open(main) { :merging } else { :merged }
 }
 
-fn Tree.is_gap_open(self, place: Place) -> Bool { @timeline.is_gap_open(@timeline.position(place)) }
+fn Tree.is_gap_open(self, place: Place) -> Bool {
+  claim result == not @has_run_out(place.step)
+
+  @timeline.is_gap_open(@timeline.position(place))
+}

@@ -1,4 +1,4 @@
-// Proves that renumbering and reordering the clumps changes no link.
+// Proves the rules that compare several calls.
 
 part of mergertree
 
@@ -33,5 +33,13 @@ proof fn same_snapshot(step: Int, clumps: [Clump], renumbered: [Clump]) {
     permutation_transitive(a.members, particles_of(clumps), particles_of(renumbered))
     permutation_transitive(a.members, particles_of(renumbered), b.members)
     order_is_ignored(a, b)
+  }
+}
+
+// Of the clumps that have the same descendant, only one continues.
+pub proof fn only_one_continues(history: History, first: ClumpId, second: ClumpId, later: ClumpId) {
+  require history.leads_to(first, later), history.leads_to(second, later)
+  claim if history.fate(first) returns :continued and history.fate(second) returns :continued {
+    first == second
   }
 }

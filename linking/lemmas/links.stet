@@ -1,0 +1,200 @@
+// Carries what's proved of one span over to the whole tree.
+
+part of tree
+
+proof fn row_is_sound(tree: Tree, at: Int) {
+  require 0 <= at < tree.timeline.snapshots.size
+  claim is_sound(
+    tree.timeline.snapshots,
+    tree.sightings.rows,
+    tree.timeline.reach_start(at),
+    at,
+    tree.sightings.rows[at],
+  )
+
+  (snapshots, rows) = (tree.timeline.snapshots, tree.sightings.rows)
+  start = tree.timeline.reach_start(at)
+  span = span_before(tree.timeline, rows, at)
+  prove is_current(tree.timeline, rows, at)
+  prove is_sound(span.snapshots, span.rows, 0, at - start, rows[at])
+  prove every earlier in 0..at - start {
+    every index in 0..span.snapshots[earlier].members.size {
+      is_seen(span.snapshots, span.rows, earlier, index, at - start)
+        == is_seen(snapshots, rows, start + earlier, index, at)
+    }
+  } by {
+    seen_in_span(snapshots, rows, span, start, earlier, index, at - start)
+  }
+}
+
+spec fn starts_at(span: Span, snapshots: [Snapshot], rows: [Row], start: Int) -> Bool {
+  0 <= start
+    and start + span.snapshots.size <= snapshots.size
+    and start + span.rows.size <= rows.size
+    and identical(span.snapshots, snapshots[start..start + span.snapshots.size])
+    and identical(span.rows, rows[start..start + span.rows.size])
+}
+
+proof fn seen_in_span(
+  snapshots: [Snapshot],
+  rows: [Row],
+  span: Span,
+  start: Int,
+  at: Int,
+  index: Int,
+  end: Int,
+) {
+  require starts_at(span, snapshots, rows, start), 0 <= at < end <= span.rows.size
+  claim is_seen(span.snapshots, span.rows, at, index, end)
+    == is_seen(snapshots, rows, start + at, index, start + end)
+
+  prove every later in start + at + 1..start + end {
+    identical(rows[later], span.rows[later - start])
+  }
+
+  prove every later in at + 1..end { identical(rows[start + later], span.rows[later]) }
+}
+
+proof fn link_is_allowed(tree: Tree, at: Int, index: Int) {
+  require 0 <= at < tree.timeline.snapshots.size,
+    0 <= index < tree.generations[at].outcomes.size
+      or 0 <= index < tree.timeline.snapshots[at].members.size
+  claim tree.generations[at].outcomes.size == tree.timeline.snapshots[at].members.size
+  claim is_allowed(
+    tree.timeline.snapshots,
+    tree.sightings.rows,
+    at,
+    index,
+    tree.timeline.reach_end(at),
+    tree.generations[at].outcomes[index].link,
+  )
+
+  (snapshots, rows) = (tree.timeline.snapshots, tree.sightings.rows)
+  end = tree.timeline.reach_end(at)
+  span = span_after(tree.timeline, rows, at)
+  row_is_sound(tree, at)
+  prove is_chosen(tree.generations[at], tree.timeline, rows, at)
+  prove tree.generations[at].outcomes.size == snapshots[at].members.size
+  prove is_allowed(
+    span.snapshots,
+    span.rows,
+    0,
+    index,
+    end - at,
+    tree.generations[at].outcomes[index].link,
+  )
+  seen_in_span(snapshots, rows, span, at, 0, index, end - at)
+  prove every later in at..end {
+    identical(rows[later], span.rows[later - at])
+      and identical(snapshots[later], span.snapshots[later - at])
+  }
+
+  prove every later in 0..end - at {
+    identical(rows[at + later], span.rows[later])
+      and identical(snapshots[at + later], span.snapshots[later])
+  }
+}
+
+// A match leads from a clump in reach, and is that clump's link.
+proof fn match_is_a_link(tree: Tree, at: Int, index: Int, from: Place) {
+  require 0 <= at < tree.timeline.snapshots.size, 0 <= index < tree.sightings.rows[at].size
+  require tree.sightings.rows[at][index] is some(found) and found.from == from
+  claim tree.leads_to(from, Place { step: tree.timeline.snapshots[at].step, index })
+
+  (snapshots, rows) = (tree.timeline.snapshots, tree.sightings.rows)
+  row_is_sound(tree, at)
+  prove every earlier in tree.timeline.reach_start(at)..at {
+    if is_clump(from, snapshots[earlier], from.index) {
+      tree.leads_to(from, Place { step: snapshots[at].step, index })
+    }
+  } by {
+    end = tree.timeline.reach_end(earlier)
+    link_is_allowed(tree, earlier, from.index)
+    prove tree.timeline.is_in_reach(earlier, at)
+      and is_sighting_in(rows[at], snapshots[earlier], from.index)
+    prove is_seen(snapshots, rows, earlier, from.index, end)
+    prove every later in earlier + 1..end {
+      if is_sighting_in(rows[later], snapshots[earlier], from.index) { later == at }
+    } by {
+      is_seen_once(tree, earlier, from.index, min(at, later), max(at, later))
+    }
+  }
+}
+
+proof fn is_seen_once(tree: Tree, at: Int, index: Int, first: Int, second: Int) {
+  require 0 <= at < first <= second < tree.timeline.snapshots.size
+  require is_sighting_in(tree.sightings.rows[first], tree.timeline.snapshots[at], index)
+  require is_sighting_in(tree.sightings.rows[second], tree.timeline.snapshots[at], index)
+  claim first == second
+
+  row_is_sound(tree, second)
+  prove not is_seen(tree.timeline.snapshots, tree.sightings.rows, at, index, second)
+}
+
+// Visitors and guests are only ever the particles of older clumps that are missing.
+proof fn others_are_lent(tree: Tree, at: Int, index: Int, end: Int, particle: u64) {
+  require 0 <= at < end <= tree.timeline.snapshots.size, 0 <= index < tree.sightings.rows[at].size
+  claim if is_guest(tree.sightings.rows[at][index], particle) { tree.is_lent(at, particle) }
+  claim if is_visitor(tree.timeline.snapshots, tree.sightings.rows, at, end, particle) {
+    tree.is_lent(at, particle)
+  }
+
+  row_is_sound(tree, at)
+  prove every later in at + 1..end {
+    every entry in tree.sightings.rows[later] {
+      if entry is some(found)
+          and found.from.step < tree.timeline.snapshots[at].step
+          and found.carried.has(particle) {
+        tree.is_lent(at, particle)
+      }
+    }
+  } by {
+    row_is_sound(tree, later)
+    prove every earlier in tree.timeline.reach_start(later)..at {
+      tree.timeline.is_in_reach(earlier, later) and tree.timeline.is_in_reach(earlier, at)
+    }
+  }
+}
+
+proof fn link_is_right(tree: Tree, at: Int, place: Place) {
+  require 0 <= at < tree.timeline.snapshots.size, tree.timeline.snapshots[at].step == place.step
+  require 0 <= place.index < tree.generations[at].outcomes.size
+  claim is_clump(place, tree.timeline.snapshots[at], place.index)
+  claim if tree.generations[at].outcomes[place.index].link is some(link) {
+    tree.can_link(place, link.to)
+  } else {
+    tree.has_vanished(place)
+  }
+
+  (snapshots, rows) = (tree.timeline.snapshots, tree.sightings.rows)
+  end = tree.timeline.reach_end(at)
+  link_is_allowed(tree, at, place.index)
+  if tree.generations[at].outcomes[place.index].link is some(link) {
+    prove every later in at + 1..end {
+      if snapshots[later].step == link.to.step {
+        snapshots[later].shares(link.to.index, snapshots[at].members[place.index])
+          and tree.timeline.is_in_reach(at, later)
+      }
+    } by {
+      row_is_sound(tree, later)
+    }
+  } else {
+    row_is_sound(tree, at)
+    prove every particle in snapshots[at].members[place.index] {
+      tree.is_lent(at, particle)
+        or every later in at + 1..end { snapshots[later].holder(particle) is none }
+    } by {
+      others_are_lent(tree, at, place.index, end, particle)
+    }
+  }
+}
+
+proof fn listed_progenitors_lead_there(tree: Tree, at: Int, to: Place) {
+  require 0 <= at < tree.timeline.snapshots.size
+  claim if tree.generations[at].by_descendant.get(to) is some(listed) {
+    every from in listed { tree.leads_to(from, to) }
+  }
+
+  prove is_chosen(tree.generations[at], tree.timeline, tree.sightings.rows, at)
+  prove tree.generations[at].is_indexed(tree.timeline.snapshots[at].step)
+}

@@ -1,0 +1,96 @@
+// The terms in which claims describe matches. They take a run of snapshots and its rows, which may
+// be a span or the whole timeline, and name a clump by a position in that run and an index.
+
+import ./matching { Match, Row, is_one_to_one, is_part_of }
+import ./snapshot { Snapshot }
+import ./timeline { Place }
+
+// Whether a clump has been seen again before the position `end`.
+pub spec fn is_seen(snapshots: [Snapshot], rows: [Row], at: Int, index: Int, end: Int) -> Bool {
+  any later in at + 1..end {
+    0 <= at
+      and later < rows.size
+      and at < snapshots.size
+      and is_sighting_in(rows[later], snapshots[at], index)
+  }
+}
+
+pub spec fn is_sighting_in(row: Row, snapshot: Snapshot, index: Int) -> Bool {
+  any entry in row {
+    entry is some(found) and is_clump(found.from, snapshot, index)
+  }
+}
+
+pub spec fn is_clump(place: Place, snapshot: Snapshot, index: Int) -> Bool {
+  place.step == snapshot.step and place.index == index and 0 <= index < snapshot.members.size
+}
+
+// Whether the row for the snapshot at `at` only matches clumps from `start` on that were missing,
+// each at most once, and only takes their particles to be visitors or guests.
+pub spec fn is_sound(snapshots: [Snapshot], rows: [Row], start: Int, at: Int, row: Row) -> Bool {
+  0 <= start <= at < snapshots.size
+    and row.size == snapshots[at].members.size
+    and is_one_to_one(row)
+    and (every index, entry in row {
+      if entry is some(found) {
+        any earlier in start..at {
+          is_clump(found.from, snapshots[earlier], found.from.index)
+            and not is_seen(snapshots, rows, earlier, found.from.index, at)
+            and snapshots[at].shares(index, snapshots[earlier].members[found.from.index])
+            and is_part_of(found.carried, snapshots[earlier].members[found.from.index])
+        }
+      }
+    })
+    and every entry in row {
+      if entry is some(found) {
+        every guest in found.guests {
+          any earlier in start..at {
+            any index, clump in snapshots[earlier].members {
+              is_part_of(guest.core, clump)
+                and not is_seen(snapshots, rows, earlier, index, at)
+                and not is_sighting_in(row, snapshots[earlier], index)
+            }
+          }
+        }
+      }
+    }
+}
+
+// Whether a match carries the particle over the snapshot at `at`, to a position before `end`.
+pub spec fn is_visitor(
+  snapshots: [Snapshot],
+  rows: [Row],
+  at: Int,
+  end: Int,
+  particle: u64,
+) -> Bool {
+  any later in at + 1..end {
+    0 <= at and later < rows.size and at < snapshots.size and any entry in rows[later] {
+      entry is some(found) and found.from.step < snapshots[at].step and found.carried.has(particle)
+    }
+  }
+}
+
+pub spec fn is_guest(entry: Match?, particle: u64) -> Bool {
+  entry is some(found) and any guest in found.guests { guest.core.has(particle) }
+}
+
+// Whether the clump at `to`, which is before the position `end`, is a new sighting of this one.
+pub spec fn is_seen_as(
+  snapshots: [Snapshot],
+  rows: [Row],
+  at: Int,
+  index: Int,
+  end: Int,
+  to: Place,
+) -> Bool {
+  any later in at + 1..end {
+    0 <= at
+      and later < rows.size
+      and later < snapshots.size
+      and snapshots[later].step == to.step
+      and 0 <= to.index < rows[later].size
+      and rows[later][to.index] is some(found)
+      and is_clump(found.from, snapshots[at], index)
+  }
+}
