@@ -43,3 +43,21 @@ pub proof fn only_one_continues(history: History, first: ClumpId, second: ClumpI
     first == second
   }
 }
+
+// A clump that reemerges within the gap has continued, so it isn't merged, merging or dissolved.
+// Its descendant is the clump that it came back as, unless it had already been seen again.
+pub proof fn reemerging_is_not_merging(history: History, before: ClumpId, after: ClumpId) {
+  require history.tree.reemerges(history.place_of(before), history.place_of(after))
+  claim if history.fate(before) returns fate { fate == :continued }
+  claim if history.descendant(before) returns next {
+    next is some(id) and (id == after or id.step < after.step)
+  }
+
+  from = history.place_of(before)
+  reemerging_keeps_line(history.tree, from, history.place_of(after))
+  prove every to: Place {
+    if history.tree.is_seen_next_as(from, to) { history.tree.leads_to(from, to) }
+  } by {
+    sighting_is_a_link(history.tree, from, to)
+  }
+}

@@ -1,6 +1,8 @@
 // Decides which earlier clump, if any, each clump of one snapshot is a new sighting of.
 
-import ./snapshot { Holding, Snapshot }
+part lemmas/majorities
+
+import ./snapshot { Holding, Snapshot, has_no_repeats }
 import ./timeline { Place, is_within_gap }
 
 // An earlier clump that hasn't been seen again yet.
@@ -13,10 +15,54 @@ pub type Seeker {
   // The snapshots since its own.
   pub readonly skipped: [Snapshot],
 }
-  claim is_part_of(@particles, @members)
+  claim is_part_of(@particles, @members) and has_no_repeats(@particles) and has_no_repeats(@members)
 
 pub spec fn is_part_of(part: [u64], whole: [u64]) -> Bool {
   every particle in part { whole.has(particle) }
+}
+
+pub spec fn are_apart(first: [u64], second: [u64]) -> Bool {
+  every particle in second { not first.has(particle) }
+}
+
+// Whether more than half of a clump is made of these particles.
+spec fn fills(particles: [u64], clump: [u64]) -> Bool {
+  2 * clump.count(particle => particles.has(particle)) > clump.size
+}
+
+// Whether more than half of `before` makes up more than half of `after`, and that has left behind
+// at least half of the rest of each clump that had any of it in between. No code uses this.
+pub spec fn comes_back(before: [u64], skipped: [Snapshot], after: [u64]) -> Bool {
+  shared = before.count(particle => after.has(particle))
+  skipped.size > 0
+    and 2 * shared > before.size
+    and 2 * shared > after.size
+    and every between in skipped {
+      every host in between.members {
+        are_apart(host, before) or leaves_behind(before, host, after)
+      }
+    }
+}
+
+pub spec fn leaves_behind(before: [u64], host: [u64], after: [u64]) -> Bool {
+  brought = after.count(particle => host.has(particle) and not before.has(particle))
+  2 * brought <= host.size - before.count(particle => host.has(particle))
+}
+
+// Whether the seeker has no visitors or guests, and comes back as the clump at `index`.
+pub spec fn Seeker.is_back(self, snapshot: Snapshot, index: Int) -> Bool {
+  0 <= index < snapshot.members.size
+    and @particles == @members
+    and (every guest in @guests { are_apart(guest.core, @members) })
+    and comes_back(@members, @skipped, snapshot.members[index])
+}
+
+// The same, if no seeker ahead of it has any of its particles.
+pub spec fn is_first_back(seekers: [Seeker], at: Int, snapshot: Snapshot, index: Int) -> Bool {
+  opaque
+  0 <= at < seekers.size
+    and seekers[at].is_back(snapshot, index)
+    and every ahead in 0..at { are_apart(seekers[ahead].members, seekers[at].members) }
 }
 
 pub fn Seeker.new(
@@ -76,6 +122,11 @@ pub fn match_clumps(max_gap: u64, snapshot: Snapshot, seekers: [Seeker]) -> Row 
   }
 
   claim has_guests_among(result, seekers)
+  claim every at, seeker in seekers {
+    every index, entry in result {
+      if is_first_back(seekers, at, snapshot, index) { entry?.from == seeker.place }
+    }
+  }
 
   var best = List<Bid?>.filled(snapshot.members.size, none)
   var taken_back = Set<u64>(), arrivals = List<Arrival>()
@@ -108,7 +159,44 @@ pub fn match_clumps(max_gap: u64, snapshot: Snapshot, seekers: [Seeker]) -> Row 
       }
     }
 
+    // A clump that's back finds its particles and its place untaken, and then keeps that place.
+    invariant every particle: u64 {
+      if taken_back.has(particle) {
+        any at in 0..done { seekers[at].members.has(particle) }
+      }
+    }
+
+    invariant every index, entry in best {
+      if entry is some(bid) and bid.has_reemerged {
+        any at in 0..done { fills(seekers[at].members, snapshot.members[index]) }
+      }
+    }
+
+    invariant every at in 0..done {
+      every index, entry in best {
+        if is_first_back(seekers, at, snapshot, index) {
+          entry is some(bid)
+            and bid.has_reemerged
+            and bid.is_sighting
+            and bid.proposal.from == seekers[at].place
+        }
+      }
+    }
+
     search = Search(max_gap, snapshot, seeker, taken_back)
+    prove every index, entry in best {
+      if is_first_back(seekers, done, snapshot, index) {
+        search.is_back(index) and not (entry is some(rival) and rival.has_reemerged)
+      }
+    } by {
+      prove every particle in seeker.members { not taken_back.has(particle) }
+      prove search.own == seeker.members
+      shared_both_ways(seeker.members, snapshot.members[index])
+      prove every at in 0..done { not fills(seekers[at].members, snapshot.members[index]) } by {
+        only_one_fills(seekers[at].members, seeker.members, snapshot.members[index])
+      }
+    }
+
     bid = search.bid() else continue
     if bid.has_reemerged {
       taken_back.extend(bid.proposal.carried)
@@ -219,8 +307,13 @@ type Search {
   // The clump that holds the most of the core.
   top: Holding?,
 }
-  claim is_part_of(@own, @seeker.members) and is_part_of(@core, @own)
+  claim is_part_of(@own, @seeker.members) and is_part_of(@core, @own) and has_no_repeats(@own)
   claim if @top is some(top) { @snapshot.shares(top.index, @core) }
+
+spec fn Search.is_back(self, index: Int) -> Bool {
+  opaque
+  @own == @seeker.members and @seeker.is_back(@snapshot, index)
+}
 
 fn Search.new(max_gap: u64, snapshot: Snapshot, seeker: Seeker, taken_back: Set<u64>) -> Search {
   own = without(seeker.particles, taken_back)
@@ -232,6 +325,8 @@ fn Search.new(max_gap: u64, snapshot: Snapshot, seeker: Seeker, taken_back: Set<
 // guests, even when they outweigh it, it would lose its line as soon as they came out.
 pub fn core_of(own: [u64], guests: [Guest]) -> List<u64> {
   claim is_part_of(result, own)
+  claim if has_no_repeats(own) { has_no_repeats(result) }
+  claim if every guest in guests { are_apart(guest.core, own) } { result == own }
   claim every particle in own {
     result.has(particle) or any guest in guests { guest.core.has(particle) }
   }
@@ -248,6 +343,16 @@ fn Search.has_core(self, index: Int) -> Bool {
 fn Search.bid(self) -> Bid? {
   claim if result is some(bid) {
     @seeker.could_make(bid.proposal, @snapshot, bid.index) and bid.proposal.guests.size == 0
+  }
+
+  claim if result is some(bid) and bid.has_reemerged {
+    bid.is_sighting and fills(@seeker.members, @snapshot.members[bid.index])
+  }
+
+  claim every index: Int {
+    if @is_back(index) {
+      result is some(bid) and bid.index == index and bid.has_reemerged
+    }
   }
 
   if @reemergence() is some(index) {
@@ -283,6 +388,10 @@ fn Search.proposal(self, index: Int) -> Match {
 // Returns the index of the clump that the seeker has reemerged as.
 fn Search.reemergence(self) -> Int? {
   claim if result is some(index) { @snapshot.shares(index, @seeker.members) }
+  claim if result is some(index) { fills(@seeker.members, @snapshot.members[index]) }
+  claim every index: Int {
+    if @is_back(index) { result == index }
+  }
 
   (snapshot, skipped) = (@snapshot, @seeker.skipped)
   if skipped.is_empty() { return none }
@@ -290,8 +399,17 @@ fn Search.reemergence(self) -> Int? {
   // A guest that has run out of time is part of its host. The others can come out by themselves.
   waiting = @seeker.guests.filter(guest => is_within_gap(@max_gap, guest.step, snapshot.step))
   body = core_of(@own, waiting)
-  if snapshot.top_holder(body) is some(found)
-      and is_reemergence(body, skipped, snapshot, found.index) {
+  most = snapshot.top_holder(body)
+  prove every index: Int {
+    if @is_back(index) { body == @seeker.members and most?.index == index }
+  } by {
+    prove every guest in waiting { are_apart(guest.core, @own) }
+    prove body == @seeker.members
+    majority_is_top(snapshot, body, index)
+  }
+
+  if most is some(found) and is_reemergence(body, skipped, snapshot, found.index) {
+    proof whole_fills(body, @seeker.members, snapshot.members[found.index])
     return found.index
   }
 
@@ -299,6 +417,7 @@ fn Search.reemergence(self) -> Int? {
   if @top is some(top)
       and @has_core(top.index)
       and is_reemergence(@own, skipped, snapshot, top.index) {
+    proof whole_fills(@own, @seeker.members, snapshot.members[top.index])
     return top.index
   }
 
@@ -309,22 +428,44 @@ fn Search.reemergence(self) -> Int? {
   is_whole = (@own.is_empty() or @has_core(index))
     and is_reemergence(whole, skipped, snapshot, index)
     and not skipped.any(between => dominates_a_clump(whole, between))
-  if is_whole { index } else { none }
+  if not is_whole { return none }
+  proof whole_fills(whole, @seeker.members, snapshot.members[index])
+  index
 }
 
 // A missing clump has reemerged as another if most of it makes up most of that one, which has come
 // apart from every host that it was in. Without the last test, the remnant of a merger of equals
 // would pass for either of them as soon as it shed a particle of the other.
 fn is_reemergence(before: [u64], skipped: [Snapshot], snapshot: Snapshot, index: Int) -> Bool {
+  claim if result and has_no_repeats(before) { fills(before, snapshot.members[index]) }
+  claim if comes_back(before, skipped, snapshot.members[index]) { result }
+
   after = snapshot.members[index]
+  prove if has_no_repeats(before) {
+    snapshot.count_held(index, before) <= after.count(particle => before.has(particle))
+  } by {
+    shared_both_ways(before, after)
+  }
+
   is_most_of_both(snapshot.count_held(index, before), before, after)
     and not skipped.any(between => brings_host_along(before, between, after))
 }
 
 // Whether `after` has most of the other particles of the clump that `before` was in.
 fn brings_host_along(before: [u64], between: Snapshot, after: [u64]) -> Bool {
+  claim if result {
+    any host in between.members {
+      not are_apart(host, before) and not leaves_behind(before, host, after)
+    }
+  }
+
   host = between.top_holder(before) else return false
   brought = between.count_held(host.index, without(after, Set.of(before)))
+  prove brought == after.count(
+    particle => between.members[host.index].has(particle) and not before.has(particle)
+  )
+  prove host.shared == before.count(particle => between.members[host.index].has(particle))
+  prove not are_apart(between.members[host.index], before)
   is_most(brought, between.members[host.index].size - host.shared)
 }
 
@@ -349,6 +490,9 @@ pub fn without(particles: [u64], excluded: Set<u64>) -> List<u64> {
   claim every particle: u64 {
     result.has(particle) == (particles.has(particle) and not excluded.has(particle))
   }
+
+  claim if has_no_repeats(particles) { has_no_repeats(result) }
+  claim if particles.all(particle => not excluded.has(particle)) { result == particles }
 
   particles.filter(particle => not excluded.has(particle))
 }

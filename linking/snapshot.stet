@@ -16,7 +16,7 @@ pub type Snapshot {
 }
   claim is_index_of(@index_by_particle, @members)
   claim identical(@index_by_particle, index_particles(@members))
-  claim every clump in @members { clump.size > 0 }
+  claim every clump in @members { clump.size > 0 and has_no_repeats(clump) }
   claim every particle: u64 { times_listed(@members, particle) <= 1 }
   claim every later in 0..@members.size {
     every earlier in 0..later { has_lower_particle(@members[earlier], @members[later]) }
@@ -38,6 +38,10 @@ pub spec fn times_listed(clumps: [List<u64>], particle: u64) -> Int {
   clumps.sum(clump => clump.count_of(particle))
 }
 
+pub spec fn has_no_repeats(particles: [u64]) -> Bool {
+  particles.all_distinct(particle => particle)
+}
+
 pub spec fn has_lower_particle(first: [u64], second: [u64]) -> Bool {
   any lowest in first {
     every particle in second { lowest < particle }
@@ -54,6 +58,7 @@ pub fn Snapshot.new(step: Int, take clumps: List<List<u64>>) -> Snapshot fails B
   var members = clumps
   members.sort_by(lowest_particle)
   index_by_particle = index_particles(members)
+  prove every at, clump in members { has_no_repeats(clump) } by { is_listed_once(members, at) }
   Snapshot { step, members, index_by_particle }
 }
 
@@ -104,6 +109,22 @@ fn index_particles(members: [List<u64>]) -> Map<u64, Int> fails BadSnapshot {
   }
 
   index_by_particle
+}
+
+proof fn is_listed_once(members: [List<u64>], at: Int) {
+  require 0 <= at < members.size, every particle: u64 { times_listed(members, particle) <= 1 }
+  claim has_no_repeats(members[at])
+
+  clump = members[at]
+  prove every later in 0..clump.size {
+    every earlier in 0..later { clump[earlier] != clump[later] }
+  } by {
+    prove clump.count_of(clump[later]) <= times_listed(members, clump[later])
+    prove clump.count_of(clump[later])
+      == clump[..later].count_of(clump[later]) + clump[later..].count_of(clump[later])
+    prove clump[later..].count_of(clump[later]) >= 1
+    prove not clump[..later].has(clump[later])
+  }
 }
 
 // Two snapshots that were given the same clumps, in any order, are the same.

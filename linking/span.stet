@@ -1,7 +1,9 @@
 // A run of snapshots with their matches. Each decision is given just the span that it may depend
 // on, so it only has to be made again when something in that span changes.
 
-import ./matching { Guest, Row, Seeker, has_match, match_clumps }
+import ./matching {
+  Guest, Row, Seeker, are_apart, comes_back, has_match, is_first_back, match_clumps,
+}
 import ./snapshot { Snapshot }
 import ./terms { is_clump, is_guest, is_seen, is_seen_as, is_sighting_in, is_sound, is_visitor }
 import ./timeline { Place, Timeline, is_within_gap }
@@ -40,6 +42,15 @@ pub fn span_after(timeline: Timeline, rows: [Row], at: Int) -> Span {
 // Matches the last snapshot's clumps with those that haven't been seen again in the others.
 pub fn Span.match_last(self) -> Row {
   claim is_sound(@snapshots, @rows, 0, @rows.size, result)
+  claim every at, snapshot in @snapshots {
+    every index in 0..snapshot.members.size {
+      every to, entry in result {
+        if @has_return(at, index, to) {
+          entry is some(found) and is_clump(found.from, snapshot, index)
+        }
+      }
+    }
+  }
 
   seekers = @seekers()
   row = match_clumps(@max_gap, @snapshots[@rows.size], seekers)
@@ -51,7 +62,64 @@ pub fn Span.match_last(self) -> Row {
     }
   }
 
+  prove every turn, seeker in seekers {
+    every at in 0..@rows.size {
+      every to in 0..row.size {
+        if @is_seeker(seeker, at, seeker.place.index) and @has_return(at, seeker.place.index, to) {
+          is_first_back(seekers, turn, @snapshots[@rows.size], to)
+        }
+      }
+    }
+  } by {
+    returner_is_first(self, seekers, turn, at, to)
+  }
+
   row
+}
+
+// Whether a missing clump comes back as the last snapshot's clump at `to`. It has no visitors or
+// guests, and no older clump that's missing has any of its particles.
+pub spec fn Span.has_return(self, at: Int, index: Int, to: Int) -> Bool {
+  last = @rows.size
+  if not (0 <= at < last < @snapshots.size and 0 <= to < @snapshots[last].members.size) {
+    return false
+  }
+
+  if not (0 <= index < min(@snapshots[at].members.size, @rows[at].size)) { return false }
+  members = @snapshots[at].members[index]
+  not is_seen(@snapshots, @rows, at, index, last)
+    and comes_back(members, @snapshots[at + 1..last], @snapshots[last].members[to])
+    and (every particle in members {
+      not is_visitor(@snapshots, @rows, at, last, particle)
+        and not is_guest(@rows[at][index], particle)
+    })
+    and every earlier in 0..at {
+      every other, clump in @snapshots[earlier].members {
+        is_seen(@snapshots, @rows, earlier, other, last) or are_apart(clump, members)
+      }
+    }
+}
+
+proof fn returner_is_first(span: Span, seekers: [Seeker], turn: Int, at: Int, to: Int) {
+  require are_oldest_first(seekers), 0 <= turn < seekers.size
+  require every seeker in seekers {
+    any earlier in 0..span.rows.size { span.is_seeker(seeker, earlier, seeker.place.index) }
+  }
+
+  require span.is_seeker(seekers[turn], at, seekers[turn].place.index),
+    span.has_return(at, seekers[turn].place.index, to)
+  claim is_first_back(seekers, turn, span.snapshots[span.rows.size], to)
+
+  prove seekers[turn].is_back(span.snapshots[span.rows.size], to)
+  prove every ahead in 0..turn {
+    every earlier in 0..span.rows.size {
+      if span.is_seeker(seekers[ahead], earlier, seekers[ahead].place.index) {
+        are_apart(seekers[ahead].members, seekers[turn].members)
+      }
+    }
+  } by {
+    prove earlier <= at
+  }
 }
 
 // Whether a seeker stands for this clump, which is missing.
@@ -60,6 +128,19 @@ spec fn Span.is_seeker(self, seeker: Seeker, at: Int, index: Int) -> Bool {
     and is_clump(seeker.place, @snapshots[at], index)
     and seeker.members == @snapshots[at].members[index]
     and not is_seen(@snapshots, @rows, at, index, @rows.size)
+    and identical(seeker.skipped, @snapshots[at + 1..@rows.size])
+    and (seeker.particles == seeker.members
+      or any particle in seeker.members { is_visitor(@snapshots, @rows, at, @rows.size, particle) })
+    and every guest in seeker.guests {
+      every particle in guest.core {
+        index < @rows[at].size and is_guest(@rows[at][index], particle)
+      }
+    }
+}
+
+spec fn Span.is_listed(self, seekers: [Seeker], at: Int, index: Int) -> Bool {
+  is_seen(@snapshots, @rows, at, index, @rows.size)
+    or any seeker in seekers { @is_seeker(seeker, at, index) }
 }
 
 spec fn is_before(first: Place, step: Int, index: Int) -> Bool {
@@ -76,6 +157,10 @@ spec fn are_oldest_first(seekers: [Seeker]) -> Bool {
 
 fn Span.seekers(self) -> List<Seeker> {
   claim are_oldest_first(result)
+  claim every at in 0..@rows.size {
+    every index in 0..@snapshots[at].members.size { @is_listed(result, at, index) }
+  }
+
   claim every seeker in result {
     any at in 0..@rows.size { @is_seeker(seeker, at, seeker.place.index) }
   }
@@ -83,6 +168,10 @@ fn Span.seekers(self) -> List<Seeker> {
   var seekers = List<Seeker>()
   for at in 0..@rows.size {
     invariant are_oldest_first(seekers)
+    invariant every done in 0..at {
+      every other in 0..@snapshots[done].members.size { @is_listed(seekers, done, other) }
+    }
+
     invariant every seeker in seekers {
       any done in 0..at { @is_seeker(seeker, done, seeker.place.index) }
     }
@@ -91,6 +180,11 @@ fn Span.seekers(self) -> List<Seeker> {
     visitors = @visitors(at)
     for index, next in @next_sightings(at) {
       invariant are_oldest_first(seekers)
+      invariant every done in 0..at {
+        every other in 0..@snapshots[done].members.size { @is_listed(seekers, done, other) }
+      }
+
+      invariant every other in 0..index { @is_listed(seekers, at, other) }
       invariant every seeker in seekers {
         any done in 0..at + 1 { @is_seeker(seeker, done, seeker.place.index) }
       }

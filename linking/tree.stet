@@ -1,9 +1,9 @@
 // The family tree, which is kept up to date as snapshots are inserted.
 
-part lemmas/links, lemmas/relinking
+part lemmas/links, lemmas/reemerging, lemmas/relinking
 
 import ./descent { Outcome, are_allowed, choose_descendants, is_allowed }
-import ./matching { Row, rank }
+import ./matching { Row, are_apart, comes_back, rank }
 import ./sightings { Sightings, are_current, is_current, rows_are_determined }
 import ./snapshot { BadSnapshot, Snapshot }
 import ./span { Span, span_after, span_before }
@@ -73,6 +73,35 @@ pub spec fn Tree.has_vanished(self, place: Place) -> Bool {
         not @timeline.is_in_reach(at, later) or other.members.all(clump => not clump.has(particle))
       }
     }
+  }
+}
+
+// Whether `from` comes back as `to` within the gap, and none of its particles were lent to it.
+pub spec fn Tree.reemerges(self, from: Place, to: Place) -> Bool {
+  any at in 0..@timeline.snapshots.size {
+    any later in 0..@timeline.snapshots.size { @reemerges_between(at, later, from, to) }
+  }
+}
+
+spec fn Tree.reemerges_between(self, at: Int, later: Int, from: Place, to: Place) -> Bool {
+  snapshots = @timeline.snapshots
+  @timeline.is_in_reach(at, later)
+    and is_clump(from, snapshots[at], from.index)
+    and is_clump(to, snapshots[later], to.index)
+    and comes_back(
+      snapshots[at].members[from.index],
+      snapshots[at + 1..later],
+      snapshots[later].members[to.index],
+    )
+    and every particle in snapshots[at].members[from.index] { not @is_lent(at, particle) }
+}
+
+// Whether `to` is a new sighting of `from`.
+pub spec fn Tree.is_seen_next_as(self, from: Place, to: Place) -> Bool {
+  any at, row in @sightings.rows {
+    @timeline.snapshots[at].step == to.step
+      and 0 <= to.index < row.size
+      and row[to.index]?.from == from
   }
 }
 
@@ -229,6 +258,9 @@ fn Tree.generations_reaching(self, place: Place) -> [Generation] {
 // there was no other galaxy for it to merge with.
 pub fn Tree.main_progenitor(self, place: Place) -> Place? {
   claim if result is some(main) { @leads_to(main, place) }
+  claim every from: Place {
+    if @is_seen_next_as(from, place) { result == from }
+  }
 
   if @sightings.previous(@timeline, place) is some(previous) {
     proof match_is_a_link(self, @timeline.position(place), place.index, previous)
@@ -259,6 +291,10 @@ pub fn Tree.main_line(self, place: Place) -> List<Place> {
 }
 
 pub fn Tree.fate(self, place: Place) -> Fate {
+  claim every to: Place {
+    if @is_seen_next_as(place, to) { result == :continued and @leads_to(place, to) }
+  }
+
   claim if @descendant(place) is some(to) {
     @main_progenitor(to) is some(main)
       and @leads_to(main, to)
@@ -272,6 +308,12 @@ pub fn Tree.fate(self, place: Place) -> Fate {
         }
   } else {
     result == if @has_run_out(place.step) { :dissolved } else { :undecided }
+  }
+
+  prove every to: Place {
+    if @is_seen_next_as(place, to) { @leads_to(place, to) }
+  } by {
+    sighting_is_a_link(self, place, to)
   }
 
   descendant = @descendant(place) else {

@@ -1,0 +1,42 @@
+// Lemmas about how many particles two clumps share.
+
+part of matching
+
+// The particles that a list without repeats has in a clump are at least as many of the clump's.
+proof fn shared_both_ways(particles: [u64], clump: [u64]) {
+  require has_no_repeats(particles)
+  claim particles.count(particle => clump.has(particle))
+    <= clump.count(particle => particles.has(particle))
+
+  pigeonhole(
+    particles.filter(particle => clump.has(particle)),
+    particle => particle,
+    clump.filter(particle => particles.has(particle)),
+  )
+}
+
+proof fn only_one_fills(first: [u64], second: [u64], clump: [u64]) {
+  require are_apart(first, second)
+  claim not (fills(first, clump) and fills(second, clump))
+
+  prove clump.count(particle => first.has(particle)) + clump.count(particle => second.has(particle))
+    <= clump.size
+}
+
+proof fn whole_fills(part: [u64], whole: [u64], clump: [u64]) {
+  require is_part_of(part, whole), fills(part, clump)
+  claim fills(whole, clump)
+
+  prove clump.count(particle => part.has(particle)) <= clump.count(particle => whole.has(particle))
+}
+
+proof fn majority_is_top(snapshot: Snapshot, particles: [u64], index: Int) {
+  require 2 * snapshot.count_held(index, particles) > particles.size
+  claim if snapshot.top_holder(particles) returns top { top?.index == index }
+
+  if snapshot.top_holder(particles) returns some(top) and top.index != index {
+    prove particles.count(particle => snapshot.holder(particle) == index)
+        + particles.count(particle => snapshot.holder(particle) == top.index)
+      <= particles.size
+  }
+}
