@@ -77,7 +77,7 @@ pub fn choose_descendants(span: Span) -> List<Outcome> {
 
     members = span.snapshots[0].members[index]
     own = without(members, visitors)
-    descendant = next else choose_absorber(span, core_of(own, span.guests(0, index)), edit falls)
+    descendant = next else choose_absorber(span, index, own, edit falls)
     link = descendant.map(to => Link { to, shared: span.count_held(to, own) })
     prove if is_whole {
       is_allowed(span.snapshots, span.rows, 0, index, span.rows.size, link)
@@ -118,14 +118,23 @@ fn follow(particles: [u64], snapshots: [Snapshot]) -> List<Link> {
 // A clump that isn't seen again ends up in the last clump to hold most of it. It joined the
 // earliest holder that leads there, and only crossed the others. If nothing holds most of it, the
 // largest share decides, and the earliest wins a tie.
-fn choose_absorber(span: Span, core: [u64], edit falls: Falls) -> Place? {
-  claim if result is some(to) {
-    is_holder(span.snapshots[1..], to, core)
-  } else {
-    are_lost(span.snapshots[1..], core)
+fn choose_absorber(span: Span, index: Int, own: [u64], edit falls: Falls) -> Place? {
+  claim if result is some(to) { is_holder(span.snapshots[1..], to, own) }
+  claim if result is none {
+    every particle in own {
+      is_guest(span.rows[0][index], particle)
+        or every later in 1..span.snapshots.size { span.snapshots[later].holder(particle) is none }
+    }
   }
 
+  core = core_of(own, span.guests(0, index))
   trail = follow(core, span.snapshots[1..])
+  prove if trail.size == 0 {
+    every later in 1..span.snapshots.size {
+      every particle in core { span.snapshots[1..][later - 1].holder(particle) is none }
+    }
+  }
+
   var holders = trail.filter(link => is_most(link.shared, core.size))
   var chosen =
     holders.pop() else return trail.max_by(link => (link.shared, -i128(link.to.step)))?.to

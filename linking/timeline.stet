@@ -51,6 +51,8 @@ pub fn Timeline.find(self, step: Int) -> Int? {
 }
 
 pub fn Timeline.position(self, place: Place) -> Int {
+  claim 0 <= result < @snapshots.size and @snapshots[result].step == place.step
+
   @find(place.step) else panic("a place is in a snapshot that was added")
 }
 

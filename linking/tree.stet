@@ -222,8 +222,9 @@ pub fn Tree.descendant(self, place: Place) -> Place? {
   claim every to: Place { (result == to) == @leads_to(place, to) }
   claim if result is some(to) { @can_link(place, to) } else { @has_vanished(place) }
 
-  link = @outcome(place).link
-  proof link_is_right(self, @timeline.position(place), place)
+  at = @timeline.position(place)
+  link = @generations[at].outcomes[place.index].link
+  proof link_is_right(self, at, place)
   link?.to
 }
 
