@@ -41,7 +41,6 @@ pub fn unlabeled(step: Int, clumps: [Clump]) -> Snapshot fails BadSnapshot {
     }
 
     invariant clumps[..at].all_distinct(other => other.label)
-    invariant clumps[..at].all(other => other.particles.size > 0)
 
     if clump.particles.is_empty() { fail :empty_clump(clump.label) }
     if seen.has(clump.label) { fail :repeated_label(clump.label) }
@@ -49,9 +48,6 @@ pub fn unlabeled(step: Int, clumps: [Clump]) -> Snapshot fails BadSnapshot {
   }
 
   members = particles_of(clumps)
-  prove every particle: u64 {
-    times_listed(members, particle) == clumps.sum(clump => clump.particles.count_of(particle))
-  }
 
   Snapshot(step, members)
 }

@@ -30,8 +30,6 @@ proof fn same_snapshot(step: Int, clumps: [Clump], renumbered: [Clump]) {
   }
 
   if unlabeled(step, clumps) returns a and unlabeled(step, renumbered) returns b {
-    permutation_transitive(a.members, particles_of(clumps), particles_of(renumbered))
-    permutation_transitive(a.members, particles_of(renumbered), b.members)
     order_is_ignored(a, b)
   }
 }

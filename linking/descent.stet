@@ -129,11 +129,6 @@ fn choose_absorber(span: Span, index: Int, own: [u64], edit falls: Falls) -> Pla
 
   core = core_of(own, span.guests(0, index))
   trail = follow(core, span.snapshots[1..])
-  prove if trail.size == 0 {
-    every later in 1..span.snapshots.size {
-      every particle in core { span.snapshots[1..][later - 1].holder(particle) is none }
-    }
-  }
 
   var holders = trail.filter(link => is_most(link.shared, core.size))
   var chosen =

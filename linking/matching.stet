@@ -276,7 +276,6 @@ fn add_guests(edit row: Row, arrivals: [Arrival], seekers: ProofOnly<[Seeker]>) 
       // What the host carried over a newer seeker's snapshot was never that seeker's.
       var core = arrival.core
       if host.from.step < arrival.from.step { core = without(core, Set.of(host.carried)) }
-      prove is_part_of(core, arrival.core) and not has_match(old row, arrival.from)
       host.guests.push(Guest { step: arrival.from.step, core })
     }
   }
@@ -403,13 +402,10 @@ fn Search.reemergence(self) -> Int? {
   prove every index: Int {
     if @is_back(index) { body == @seeker.members and most?.index == index }
   } by {
-    prove every guest in waiting { are_apart(guest.core, @own) }
-    prove body == @seeker.members
     majority_is_top(snapshot, body, index)
   }
 
   if most is some(found) and is_reemergence(body, skipped, snapshot, found.index) {
-    proof whole_fills(body, @seeker.members, snapshot.members[found.index])
     return found.index
   }
 
@@ -417,7 +413,6 @@ fn Search.reemergence(self) -> Int? {
   if @top is some(top)
       and @has_core(top.index)
       and is_reemergence(@own, skipped, snapshot, top.index) {
-    proof whole_fills(@own, @seeker.members, snapshot.members[top.index])
     return top.index
   }
 

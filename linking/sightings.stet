@@ -44,7 +44,6 @@ pub fn Sightings.insert(
   @rows.insert(at, [])
   prove every kept in 0..at { is_current(timeline, @rows, kept) } by {
     reach_is_kept(before, timeline, at, kept)
-    same_span(before, old_rows, kept, timeline, @rows, kept)
   }
 
   // A row depends only on the snapshots and rows that reach it. So a change can be passed on well
@@ -54,7 +53,6 @@ pub fn Sightings.insert(
     invariant @rows.size == timeline.snapshots.size and at <= last_changed <= later <= @rows.size
     invariant last_changed < @rows.size
     invariant every done in 0..later { is_current(timeline, @rows, done) }
-    invariant every kept in 0..at { identical(@rows[kept], old_rows[kept]) }
     invariant every kept in last_changed + 1..@rows.size {
       identical(@rows[kept], old_rows[kept - 1])
     }
@@ -67,7 +65,6 @@ pub fn Sightings.insert(
       last_changed = later
     }
 
-    prove identical(span_before(timeline, so_far, later), span_before(timeline, @rows, later))
     prove is_current(timeline, @rows, later)
     prove every done in 0..later { is_current(timeline, @rows, done) } by {
       same_span(timeline, so_far, done, timeline, @rows, done)
@@ -77,9 +74,8 @@ pub fn Sightings.insert(
   }
 
   prove every kept in later..@rows.size { is_current(timeline, @rows, kept) } by {
-    prove not timeline.is_in_reach(last_changed, kept)
+    // Nothing that changed is in the span of a row that the loop didn't get to.
     prove timeline.reach_start(kept) > last_changed
-    reach_is_kept(before, timeline, at, kept)
     same_span(before, old_rows, kept - 1, timeline, @rows, kept)
   }
 

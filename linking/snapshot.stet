@@ -73,22 +73,10 @@ fn index_particles(members: [List<u64>]) -> Map<u64, Int> fails BadSnapshot {
       times_listed(members[..index], other) == Int(index_by_particle.has(other))
     }
 
-    invariant every other: u64 {
-      if index_by_particle.get(other) is some(at) { 0 <= at < index and members[at].has(other) }
-    }
-
-    invariant every at in 0..index {
-      every other in members[at] { index_by_particle.get(other) == at }
-    }
-
     for done, particle in clump {
       invariant every other: u64 {
         times_listed(members[..index], other) + clump[..done].count_of(other)
           == Int(index_by_particle.has(other))
-      }
-
-      invariant every other: u64 {
-        if index_by_particle.get(other) is some(at) { 0 <= at <= index and members[at].has(other) }
       }
 
       invariant every at in 0..index {
@@ -120,10 +108,6 @@ proof fn is_listed_once(members: [List<u64>], at: Int) {
     every earlier in 0..later { clump[earlier] != clump[later] }
   } by {
     prove clump.count_of(clump[later]) <= times_listed(members, clump[later])
-    prove clump.count_of(clump[later])
-      == clump[..later].count_of(clump[later]) + clump[later..].count_of(clump[later])
-    prove clump[later..].count_of(clump[later]) >= 1
-    prove not clump[..later].has(clump[later])
   }
 }
 
@@ -131,9 +115,6 @@ proof fn is_listed_once(members: [List<u64>], at: Int) {
 pub proof fn order_is_ignored(first: Snapshot, second: Snapshot) {
   require first.step == second.step, is_permutation(first.members, second.members)
   claim identical(first, second)
-
-  prove first.members.strictly_sorted((a, b) => has_lower_particle(a, b))
-  prove second.members.strictly_sorted((a, b) => has_lower_particle(a, b))
 
   permutation_sorted(first.members, second.members, (a, b) => has_lower_particle(a, b))
 }

@@ -109,17 +109,6 @@ proof fn returner_is_first(span: Span, seekers: [Seeker], turn: Int, at: Int, to
   require span.is_seeker(seekers[turn], at, seekers[turn].place.index),
     span.has_return(at, seekers[turn].place.index, to)
   claim is_first_back(seekers, turn, span.snapshots[span.rows.size], to)
-
-  prove seekers[turn].is_back(span.snapshots[span.rows.size], to)
-  prove every ahead in 0..turn {
-    every earlier in 0..span.rows.size {
-      if span.is_seeker(seekers[ahead], earlier, seekers[ahead].place.index) {
-        are_apart(seekers[ahead].members, seekers[turn].members)
-      }
-    }
-  } by {
-    prove earlier <= at
-  }
 }
 
 // Whether a seeker stands for this clump, which is missing.
@@ -167,24 +156,13 @@ fn Span.seekers(self) -> List<Seeker> {
 
   var seekers = List<Seeker>()
   for at in 0..@rows.size {
-    invariant are_oldest_first(seekers)
-    invariant every done in 0..at {
-      every other in 0..@snapshots[done].members.size { @is_listed(seekers, done, other) }
-    }
-
-    invariant every seeker in seekers {
-      any done in 0..at { @is_seeker(seeker, done, seeker.place.index) }
-    }
-
     snapshot = @snapshots[at]
     visitors = @visitors(at)
     for index, next in @next_sightings(at) {
-      invariant are_oldest_first(seekers)
       invariant every done in 0..at {
         every other in 0..@snapshots[done].members.size { @is_listed(seekers, done, other) }
       }
 
-      invariant every other in 0..index { @is_listed(seekers, at, other) }
       invariant every seeker in seekers {
         any done in 0..at + 1 { @is_seeker(seeker, done, seeker.place.index) }
       }
@@ -217,17 +195,7 @@ pub fn Span.next_sightings(self, at: Int) -> List<Place?> {
   snapshot = @snapshots[at]
   var next = List<Place?>.filled(snapshot.members.size, none)
   for later in at + 1..@rows.size {
-    invariant next.size == snapshot.members.size
-    invariant every from, known in next {
-      if known is some(to) {
-        is_seen_as(@snapshots, @rows, at, from, @rows.size, to)
-      } else {
-        not is_seen(@snapshots, @rows, at, from, later)
-      }
-    }
-
     for index, entry in @rows[later] {
-      invariant next.size == snapshot.members.size
       invariant every from, known in next {
         if known is some(to) {
           is_seen_as(@snapshots, @rows, at, from, @rows.size, to)
@@ -261,10 +229,6 @@ pub fn Span.visitors(self, at: Int) -> Set<u64> {
     }
 
     for entry in @rows[later] {
-      invariant every particle: u64 {
-        if visitors.has(particle) { is_visitor(@snapshots, @rows, at, @rows.size, particle) }
-      }
-
       if entry is some(found) and found.from.step < step { visitors.extend(found.carried) }
     }
   }

@@ -146,16 +146,6 @@ fn Generation.new(span: Span) -> Generation {
   (step, outcomes) = (span.snapshots[0].step, choose_descendants(span))
   var by_descendant = Map<Place, List<Place>>(), by_host = Map<Place, List<Place>>()
   for index, outcome in outcomes {
-    invariant every to: Place {
-      if by_descendant.get(to) is some(listed) {
-        every from in listed {
-          from.step == step
-            and 0 <= from.index < outcomes.size
-            and outcomes[from.index].link?.to == to
-        }
-      }
-    }
-
     place = Place { step, index }
     if outcome.link is some(link) { by_descendant.get_or_insert(link.to, []).push(place) }
     for host in outcome.hosts { by_host.get_or_insert(host, []).push(place) }
@@ -188,6 +178,7 @@ pub fn Tree.insert(edit self, take snapshot: Snapshot) fails BadSnapshot {
   prove every kept in 0..first {
     is_chosen(@generations[kept], @timeline, @sightings.rows, kept)
   } by {
+    // The new snapshot, and every row that changed, is beyond these generations' spans.
     prove not @timeline.is_in_reach(kept, at)
     reach_is_kept(before, @timeline, at, kept)
     same_span(@generations[kept], before, old_rows, kept, @timeline, @sightings.rows, kept)
@@ -197,7 +188,6 @@ pub fn Tree.insert(edit self, take snapshot: Snapshot) fails BadSnapshot {
     is_chosen(@generations[kept], @timeline, @sightings.rows, kept)
   } by {
     reach_is_kept(before, @timeline, at, kept)
-    same_span(@generations[kept], before, old_rows, kept - 1, @timeline, @sightings.rows, kept)
   }
 
   for affected in first..last_changed + 1 {
@@ -280,12 +270,7 @@ pub fn Tree.main_line(self, place: Place) -> List<Place> {
   claim every at in 1..result.size { @leads_to(result[at - 1], result[at]) }
 
   var line: List<Place> = [place]
-  while @main_progenitor(line[line.size - 1]) is some(previous) {
-    invariant line.first() == place
-      and every at in 1..line.size { @leads_to(line[at], line[at - 1]) }
-
-    line.push(previous)
-  }
+  while @main_progenitor(line[line.size - 1]) is some(previous) { line.push(previous) }
 
   line.reverse()
   line

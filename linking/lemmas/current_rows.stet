@@ -21,13 +21,6 @@ proof fn same_span(
   }
 
   claim is_current(timeline, rows, at)
-
-  prove identical(
-    timeline.snapshots[timeline.reach_start(at)..at + 1],
-    before.snapshots[before.reach_start(was_at)..was_at + 1],
-  )
-  prove identical(rows[timeline.reach_start(at)..at], old_rows[before.reach_start(was_at)..was_at])
-  prove identical(span_before(timeline, rows, at), span_before(before, old_rows, was_at))
 }
 
 // A timeline has only one list of rows that's current.
@@ -42,7 +35,6 @@ pub proof fn rows_are_determined(
 
   if count > 0 {
     rows_are_determined(timeline, first, second, count - 1)
-    prove is_current(timeline, first, count - 1) and is_current(timeline, second, count - 1)
     prove identical(
       span_before(timeline, first, count - 1),
       span_before(timeline, second, count - 1),

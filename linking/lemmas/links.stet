@@ -15,16 +15,7 @@ proof fn row_is_sound(tree: Tree, at: Int) {
   (snapshots, rows) = (tree.timeline.snapshots, tree.sightings.rows)
   start = tree.timeline.reach_start(at)
   span = span_before(tree.timeline, rows, at)
-  prove is_current(tree.timeline, rows, at)
   prove is_sound(span.snapshots, span.rows, 0, at - start, rows[at])
-  prove every earlier in 0..at - start {
-    every index in 0..span.snapshots[earlier].members.size {
-      is_seen(span.snapshots, span.rows, earlier, index, at - start)
-        == is_seen(snapshots, rows, start + earlier, index, at)
-    }
-  } by {
-    seen_in_span(snapshots, rows, span, start, earlier, index, at - start)
-  }
 }
 
 spec fn starts_at(span: Span, snapshots: [Snapshot], rows: [Row], start: Int) -> Bool {
@@ -47,12 +38,6 @@ proof fn seen_in_span(
   require starts_at(span, snapshots, rows, start), 0 <= at < end <= span.rows.size
   claim is_seen(span.snapshots, span.rows, at, index, end)
     == is_seen(snapshots, rows, start + at, index, start + end)
-
-  prove every later in start + at + 1..start + end {
-    identical(rows[later], span.rows[later - start])
-  }
-
-  prove every later in at + 1..end { identical(rows[start + later], span.rows[later]) }
 }
 
 proof fn link_is_allowed(tree: Tree, at: Int, index: Int) {
@@ -72,9 +57,6 @@ proof fn link_is_allowed(tree: Tree, at: Int, index: Int) {
   (snapshots, rows) = (tree.timeline.snapshots, tree.sightings.rows)
   end = tree.timeline.reach_end(at)
   span = span_after(tree.timeline, rows, at)
-  row_is_sound(tree, at)
-  prove is_chosen(tree.generations[at], tree.timeline, rows, at)
-  prove tree.generations[at].outcomes.size == snapshots[at].members.size
   prove is_allowed(
     span.snapshots,
     span.rows,
@@ -83,16 +65,6 @@ proof fn link_is_allowed(tree: Tree, at: Int, index: Int) {
     end - at,
     tree.generations[at].outcomes[index].link,
   )
-  seen_in_span(snapshots, rows, span, at, 0, index, end - at)
-  prove every later in at..end {
-    identical(rows[later], span.rows[later - at])
-      and identical(snapshots[later], span.snapshots[later - at])
-  }
-
-  prove every later in 0..end - at {
-    identical(rows[at + later], span.rows[later])
-      and identical(snapshots[at + later], span.snapshots[later])
-  }
 }
 
 // A match leads from a clump in reach, and is that clump's link.
@@ -110,9 +82,6 @@ proof fn match_is_a_link(tree: Tree, at: Int, index: Int, from: Place) {
   } by {
     end = tree.timeline.reach_end(earlier)
     link_is_allowed(tree, earlier, from.index)
-    prove tree.timeline.is_in_reach(earlier, at)
-      and is_sighting_in(rows[at], snapshots[earlier], from.index)
-    prove is_seen(snapshots, rows, earlier, from.index, end)
     prove every later in earlier + 1..end {
       if is_sighting_in(rows[later], snapshots[earlier], from.index) { later == at }
     } by {
@@ -126,9 +95,6 @@ proof fn is_seen_once(tree: Tree, at: Int, index: Int, first: Int, second: Int) 
   require is_sighting_in(tree.sightings.rows[first], tree.timeline.snapshots[at], index)
   require is_sighting_in(tree.sightings.rows[second], tree.timeline.snapshots[at], index)
   claim first == second
-
-  row_is_sound(tree, second)
-  prove not is_seen(tree.timeline.snapshots, tree.sightings.rows, at, index, second)
 }
 
 // Visitors and guests are only ever the particles of older clumps that are missing.
@@ -150,9 +116,6 @@ proof fn others_are_lent(tree: Tree, at: Int, index: Int, end: Int, particle: u6
     }
   } by {
     row_is_sound(tree, later)
-    prove every earlier in tree.timeline.reach_start(later)..at {
-      tree.timeline.is_in_reach(earlier, later) and tree.timeline.is_in_reach(earlier, at)
-    }
   }
 }
 
@@ -179,7 +142,6 @@ proof fn link_is_right(tree: Tree, at: Int, place: Place) {
       row_is_sound(tree, later)
     }
   } else {
-    row_is_sound(tree, at)
     prove every particle in snapshots[at].members[place.index] {
       tree.is_lent(at, particle)
         or every later in at + 1..end { snapshots[later].holder(particle) is none }
@@ -194,7 +156,4 @@ proof fn listed_progenitors_lead_there(tree: Tree, at: Int, to: Place) {
   claim if tree.generations[at].by_descendant.get(to) is some(listed) {
     every from in listed { tree.leads_to(from, to) }
   }
-
-  prove is_chosen(tree.generations[at], tree.timeline, tree.sightings.rows, at)
-  prove tree.generations[at].is_indexed(tree.timeline.snapshots[at].step)
 }

@@ -18,25 +18,14 @@ proof fn shared_both_ways(particles: [u64], clump: [u64]) {
 proof fn only_one_fills(first: [u64], second: [u64], clump: [u64]) {
   require are_apart(first, second)
   claim not (fills(first, clump) and fills(second, clump))
-
-  prove clump.count(particle => first.has(particle)) + clump.count(particle => second.has(particle))
-    <= clump.size
 }
 
 proof fn whole_fills(part: [u64], whole: [u64], clump: [u64]) {
   require is_part_of(part, whole), fills(part, clump)
   claim fills(whole, clump)
-
-  prove clump.count(particle => part.has(particle)) <= clump.count(particle => whole.has(particle))
 }
 
 proof fn majority_is_top(snapshot: Snapshot, particles: [u64], index: Int) {
   require 2 * snapshot.count_held(index, particles) > particles.size
   claim if snapshot.top_holder(particles) returns top { top?.index == index }
-
-  if snapshot.top_holder(particles) returns some(top) and top.index != index {
-    prove particles.count(particle => snapshot.holder(particle) == index)
-        + particles.count(particle => snapshot.holder(particle) == top.index)
-      <= particles.size
-  }
 }

@@ -41,7 +41,6 @@ proof fn is_seen_by_then(tree: Tree, at: Int, later: Int, from: Place, to: Place
     }
   } else {
     is_matched(tree, at, later, from, to)
-    prove tree.is_seen_next_as(from, to)
   }
 }
 
@@ -58,7 +57,6 @@ proof fn is_matched(tree: Tree, at: Int, later: Int, from: Place, to: Place) {
   members = snapshots[at].members[from.index]
   row_is_sound(tree, at)
   row_is_sound(tree, later)
-  prove start <= at
   prove every particle in members {
     not is_visitor(snapshots, rows, at, later, particle)
       and not is_guest(rows[at][from.index], particle)
@@ -66,26 +64,13 @@ proof fn is_matched(tree: Tree, at: Int, later: Int, from: Place, to: Place) {
     others_are_lent(tree, at, from.index, later, particle)
   }
 
-  prove every i in 0..later - start {
-    identical(rows[start + i], span.rows[i]) and identical(snapshots[start + i], span.snapshots[i])
-  }
-
-  prove every particle in members {
-    not is_visitor(span.snapshots, span.rows, at - start, later - start, particle)
-  }
-
   prove every earlier in 0..at - start {
     every index, clump in span.snapshots[earlier].members {
       is_seen(span.snapshots, span.rows, earlier, index, later - start) or are_apart(clump, members)
     }
-  } by {
-    seen_in_span(snapshots, rows, span, start, earlier, index, later - start)
-    prove tree.timeline.is_in_reach(start + earlier, later)
-      and tree.timeline.is_in_reach(start + earlier, at)
   }
 
   seen_in_span(snapshots, rows, span, start, at - start, from.index, later - start)
-  prove identical(span.snapshots[at - start + 1..later - start], snapshots[at + 1..later])
   prove span.has_return(at - start, from.index, to.index)
   prove is_current(tree.timeline, rows, later)
 }

@@ -22,13 +22,6 @@ proof fn same_span(
   }
 
   claim is_chosen(generation, timeline, rows, at)
-
-  prove identical(
-    timeline.snapshots[at..timeline.reach_end(at)],
-    before.snapshots[was_at..before.reach_end(was_at)],
-  )
-  prove identical(rows[at..timeline.reach_end(at)], old_rows[was_at..before.reach_end(was_at)])
-  prove identical(span_after(timeline, rows, at), span_after(before, old_rows, was_at))
 }
 
 // Trees that were given the same snapshots, in any order, are the same.
@@ -38,15 +31,7 @@ pub proof fn insertion_order_is_ignored(first: Tree, second: Tree) {
   claim identical(first, second)
 
   permutation_sorted(first.timeline.snapshots, second.timeline.snapshots, (a, b) => a.step < b.step)
-  prove identical(first.timeline, second.timeline)
   rows_are_determined(
     first.timeline, first.sightings.rows, second.sightings.rows, first.sightings.rows.size,
   )
-  prove identical(first.sightings.rows, second.sightings.rows)
-  prove every at in 0..first.generations.size {
-    identical(first.generations[at], second.generations[at])
-  } by {
-    prove is_chosen(first.generations[at], first.timeline, first.sightings.rows, at)
-    prove is_chosen(second.generations[at], first.timeline, first.sightings.rows, at)
-  }
 }
