@@ -260,6 +260,7 @@ fn add_guests(edit row: Row, arrivals: [Arrival], seekers: ProofOnly<[Seeker]>) 
 
   claim has_same_matches(row, old row) and has_guests_among(row, seekers)
 
+  var carried_by_host = Map<Int, Set<u64>>()
   for arrival in arrivals {
     invariant has_same_matches(row, old row)
     invariant every entry in row {
@@ -275,7 +276,11 @@ fn add_guests(edit row: Row, arrivals: [Arrival], seekers: ProofOnly<[Seeker]>) 
     if edit row[arrival.index] is some(host) and host.from != arrival.from {
       // What the host carried over a newer seeker's snapshot was never that seeker's.
       var core = arrival.core
-      if host.from.step < arrival.from.step { core = without(core, Set.of(host.carried)) }
+      if host.from.step < arrival.from.step {
+        carried = carried_by_host.get_or_insert_by(arrival.index, () => Set.of(host.carried))
+        core = without(core, carried)
+      }
+
       host.guests.push(Guest { step: arrival.from.step, core })
     }
   }
