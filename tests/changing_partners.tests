@@ -78,7 +78,7 @@ test "galaxies that change partners keep their lines, and only real mergers coun
   expect fates.count(it => it == :merged) == cluster.merger_count and not fates.has(:merging)
 }
 
-// The staged cluster found each of these, apart from the last.
+// These are the cases that the staged cluster found, and others like them.
 test "a blend that came apart doesn't take its galaxies back when they meet again" {
   history = history_of(40, [
     "A:0-98 C:100-198 D:200-399",
@@ -158,4 +158,16 @@ test "a remnant can reemerge without the galaxy that it began as, once the other
   ])
 
   expect fate(history, "X10") == "continued Y30"
+}
+
+test "a host doesn't reemerge as a clump that has its guest and only a few of its own particles" {
+  history = history_of(40, [
+    "C:0-99 A:100-198 D:200-298",
+    "X:0-198 D:200-298",
+    "D:200-298",
+    "Y:97-298",
+    "C:0-99 A:100-198 D:200-298",
+  ])
+
+  expect line(history, "C40") == "C0 X10 C40"
 }

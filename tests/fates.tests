@@ -71,3 +71,14 @@ test "more snapshots of a flyby don't make it a merger" {
   for step in 1..10 { add(edit history, step, "X:0-129") }
   expect fate(history, "B0") == "continued B20"
 }
+
+test "a visitor's particles don't help its host to carry on a line by a weak link" {
+  history = history_of(30, [
+    "A:0-19 V:20-29 B:40-49",
+    "A:0-29 B:40-49",
+    "X:0-1,20-22,40-42,100-199",
+    "V:20-29 X:0-1,40-42,100-199",
+  ])
+
+  expect fate(history, "B10") == "continued X20" and fate(history, "A10") == "merging X20"
+}
