@@ -1,5 +1,6 @@
 // Tests what crosses between C and the library.
 #include "mergertree.h"
+#include <pthread.h>
 #include <stdio.h>
 #include <stdlib.h>
 
@@ -115,9 +116,40 @@ static void test_an_insertion_turns_a_merger_into_a_flyby(void) {
   mergertree_drop_History(&history);
 }
 
+static void *query_many_times(void *history) {
+  for (int round = 0; round < 20000; round++) {
+    CHECK(fate(history, 0, 2) == mergertree_Fate_continued);
+    mergertree_FlybyListOrUnknown flybys =
+        mergertree_History_flybys(history, &(mergertree_ClumpId){.step = 20, .label = 8});
+    CHECK(flybys.kind == mergertree_FlybyListOrUnknown_ok && flybys.ok.size == 1);
+    CHECK(flybys.ok.data[0].visitor.label == 2 && flybys.ok.data[0].reemerged.label == 9);
+    mergertree_drop_FlybyList(&flybys.ok);
+  }
+
+  return NULL;
+}
+
+static void test_threads_can_query_at_the_same_time(void) {
+  mergertree_History history;
+  mergertree_History_new(20, &history);
+  ADD(&history, 0, CLUMP(1, 1, 2, 3, 4), CLUMP(2, 5, 6));
+  ADD(&history, 10, CLUMP(7, 1, 2, 3, 4, 5, 6));
+  ADD(&history, 20, CLUMP(8, 1, 2, 3, 4), CLUMP(9, 5, 6));
+
+  enum { THREADS = 4 };
+  pthread_t threads[THREADS];
+  for (int i = 0; i < THREADS; i++) {
+    CHECK(pthread_create(&threads[i], NULL, query_many_times, &history) == 0);
+  }
+
+  for (int i = 0; i < THREADS; i++) CHECK(pthread_join(threads[i], NULL) == 0);
+  mergertree_drop_History(&history);
+}
+
 int main(void) {
   test_a_refusal_says_what_is_wrong();
   test_an_unknown_clump_is_a_failure();
   test_the_caller_can_reuse_its_buffer();
   test_an_insertion_turns_a_merger_into_a_flyby();
+  test_threads_can_query_at_the_same_time();
 }
