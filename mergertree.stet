@@ -46,7 +46,11 @@ pub spec fn History.names(self, id: ClumpId, particles: [u64]) -> Bool {
 
 // Starts an empty history. A clump may be missing from some snapshots, as long as it's seen again
 // at most `max_gap` time steps after it was last seen.
-export fn History.new(max_gap: u64) -> History { History { tree: Tree(max_gap), labels: Labels() } }
+export fn History.new(max_gap: u64) -> History {
+  claim result.tree.timeline.max_gap == max_gap and result.tree.timeline.snapshots.is_empty()
+
+  History { tree: Tree(max_gap), labels: Labels() }
+}
 
 // Adds the clumps that were found at a time step, which may be before, between or after the others.
 // They're copied, so the caller can reuse its buffers.
