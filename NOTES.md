@@ -33,11 +33,12 @@
   lowest particle.
 - A host goes where its core does, which is what's left without the galaxies that are inside it and
   could still come out. That holds even if they outweigh it, and if it's missing or joins another.
+  If none of its core is seen again, it has dissolved, whatever becomes of them.
 - If a remnant comes out of a galaxy without its core, it has only reemerged if the galaxies that
   it's made of have run out of time. Until then, they come out on their own lines.
 - A clump that only crosses a galaxy on its way into another merges with the second, and the
-  crossing isn't a flyby. If no clump ever holds most of it, it goes where its largest share does,
-  and the earliest snapshot wins a tie.
+  crossing isn't a flyby, so it counts toward the mass of the first. If no clump ever holds most of
+  it, it goes where its largest share does, and the earliest snapshot wins a tie.
 - A merger stays pending until the gap has run out for both galaxies. Appending a snapshot never
   takes one back after that, but inserting one can.
 - The smaller part of a split is a new galaxy, so it counts as a merger if it falls back in.

@@ -74,27 +74,54 @@ history, but not while one adds to it. Running out of memory aborts the process.
   *reemerged* if more than half of it makes up more than half of a clump, and that clump has left
   behind at least half of the rest of each clump that hid it. It then gets that clump ahead of any
   rival, and its particles don't count toward the mass of the galaxy that it passed through.
+- While other galaxies are inside a clump and could still come out, it's followed by its *core*,
+  which is the rest of its particles.
 
 A million particles in 10,000 galaxies, over 100 snapshots with a gap of 4 snapshots, take about 30
 seconds and 4.2 GB, or 42 bytes for each particle of each snapshot. A longer gap is slower.
 
 ## What's proved, and what's tested
 
-Proved, for every call that returns:
-- A clump's descendant, if it has one, is in a later snapshot. (The types allow it only one.)
-- No clump is called merged or dissolved until there's a snapshot at least the whole gap after it.
-- The search for the clump that holds the most of some particles counts exactly, by the snapshot's
-  index of particles, and gives a tie to the first clump in that index. Building the index, and
-  choosing links from the counts, are only tested.
-- Snapshots stay in time order, and one that's refused changes nothing.
+The proofs are about calls that return. That no call panics is only tested, and the indexes and
+arithmetic that aren't proved safe are checked at run time. A snapshot is *in reach* of an earlier
+one if it's the next, or is within the gap. A clump is *missing* until the linking has matched it
+with a later clump, as the same galaxy seen again.
+
+Proved:
+- **Input.** A snapshot is accepted exactly when it has a new step, no empty clump, and no repeated
+  label or particle. Each label then names just the particles that you gave it, and the other
+  snapshots keep theirs. A refused snapshot changes nothing. A query fails exactly when its id names
+  no clump.
+- **Descendants.** A clump's descendant is in a later snapshot in reach, and shares a particle with
+  it. (The types allow it only one.) A clump has none only if no clump in reach has any of its
+  particles, leaving out those that it shares with an older, missing clump in reach.
+- **Counts.** The search for the clump that holds the most of some particles counts exactly, by the
+  particles that you gave. A tie goes to the clump with the lowest particle.
+- **Fates.** A clump is `dissolved` or `undecided` exactly when it has no descendant. Of the clumps
+  with the same descendant, only one has `continued`, and a clump only merges if another has that
+  descendant too. Nothing is called merged or dissolved until there's a snapshot at least the whole
+  gap after it. Nothing stays undecided after that, or merging after that for both galaxies.
+- **Reemerging.** A clump has `continued` if, after skipping a snapshot or more and within the gap,
+  more than half of it makes up more than half of a clump that has left behind at least half of the
+  rest of every clump that had any of it in between. That clump is its descendant, unless an earlier
+  one is. The proof leaves out a clump that shares a particle with an older, missing clump in reach,
+  such as a blend or the remnant of a recent merger.
+- **Main lines.** A main line ends with its clump, and each entry is the descendant of the one
+  before.
+- **Renumbering.** Relabeling or reordering a snapshot's clumps gives the same links and masses.
+- **Inserting.** The links and masses depend only on the gap and on which snapshots there are, and
+  not on the order in which they were added.
+
+The last two are proved of the tree that the queries read, which holds no labels. That the queries'
+lists then agree is only tested, on random histories, as is shuffling the particles within a clump.
 
 Only tested:
-- That a clump that reemerges isn't counted as merged, and that real mergers are found at the right
-  time. The tests stage encounters with known outcomes, and observe them with noise.
-- That renumbering the clumps, or adding the snapshots in another order, changes no answer. Both are
-  tried on random histories.
-- Which clump is the descendant, and the mass ratios. With no gap, they're compared with a plain
-  model, and across a gap with examples.
-- Growth, flybys, which snapshots are refused, and the calls from C.
-
-Indexes and arithmetic that aren't proved safe are checked at run time.
+- That blends and recent remnants keep their lines too, and that real mergers are found. The tests
+  stage encounters with known outcomes, and observe them with noise. Where galaxies change partners
+  they check the lines and the number of mergers, and elsewhere also the time of each merger.
+- Which clumps are matched and which is the descendant, beyond what's proved above, and the masses,
+  ratios, growth and flybys. Every answer is compared with a plain model on random histories, with
+  gaps of up to 7 steps. The masses are also compared with the true ones in staged encounters.
+- That appending a snapshot never takes back a merger.
+- The reason that's given for a refusal or a failed query, and the calls from C, including those
+  from several threads.
