@@ -51,7 +51,8 @@ pub fn Sightings.insert(
   var last_changed = at, later = at
   while later < timeline.reach_end(last_changed) {
     invariant @rows.size == timeline.snapshots.size and at <= last_changed <= later <= @rows.size
-    invariant last_changed < @rows.size
+
+    // The rows so far are up to date, and none after `last_changed` has been touched.
     invariant every done in 0..later { is_current(timeline, @rows, done) }
     invariant every kept in last_changed + 1..@rows.size {
       identical(@rows[kept], old_rows[kept - 1])
@@ -59,7 +60,6 @@ pub fn Sightings.insert(
 
     spec so_far = @rows
     row = span_before(timeline, @rows, later).match_last()
-    prove identical(row_for(span_before(timeline, so_far, later)), some(row))
     if row != @rows[later] {
       @rows[later] = row
       last_changed = later

@@ -33,11 +33,5 @@ pub proof fn rows_are_determined(
   require are_current(timeline, first), are_current(timeline, second), 0 <= count <= first.size
   claim every at in 0..count { identical(first[at], second[at]) }
 
-  if count > 0 {
-    rows_are_determined(timeline, first, second, count - 1)
-    prove identical(
-      span_before(timeline, first, count - 1),
-      span_before(timeline, second, count - 1),
-    )
-  }
+  if count > 0 { rows_are_determined(timeline, first, second, count - 1) }
 }
