@@ -77,8 +77,9 @@ history, but not while one adds to it. Running out of memory aborts the process.
 - While other galaxies are inside a clump and could still come out, it's followed by its *core*,
   which is the rest of its particles.
 
-A million particles in 10,000 galaxies, over 100 snapshots with a gap of 4 snapshots, take about 30
-seconds and 4.2 GB, or 42 bytes for each particle of each snapshot. A longer gap is slower.
+A million particles in 10,000 galaxies, over 100 snapshots with a gap of 4 snapshots, take 30 to 100
+seconds, depending on the machine, and about 4.2 GB, or 42 bytes for each particle of each snapshot.
+A longer gap is slower.
 
 ## What's proved, and what's tested
 
