@@ -18,3 +18,6 @@ diff hosts/c/demo.expected dist/demo.txt
 
 compile scale
 dist/scale 2000 40 4
+
+compile crowds
+dist/crowds

@@ -1,0 +1,78 @@
+// Tests that time grows in proportion to the number of galaxies, by timing a few copies of a small
+// history, and then a great many.
+//
+// A scene has a string for each snapshot, with a character for each particle. A small letter is one
+// of that copy's clumps, a capital is a clump that all the copies share, and a dot is no clump.
+#include "mergertree.h"
+#include <ctype.h>
+#include <stdio.h>
+#include <stdlib.h>
+#include <time.h>
+
+enum { SNAPSHOTS = 5, PARTICLES = 8, MAX_GAP = 3, FEW = 500, MANY = 32000 };
+
+// A large history misses the cache more, which costs up to 3 times as much for each copy. Work that
+// grows with the square of the copies costs up to MANY / FEW times as much.
+static const double MAX_SLOWDOWN = 8;
+
+static const char NAMES[] = "ABabcd";
+
+typedef struct { char snapshots[SNAPSHOTS][PARTICLES + 1]; } Scene;
+
+static void die(const char *why) {
+  fprintf(stderr, "%s\n", why);
+  exit(1);
+}
+
+// Labels the clumps from 0, and returns their count.
+static size_t add(mergertree_History *history, int step, const char *homes, int copies) {
+  static uint64_t ids[MANY * PARTICLES];
+  static mergertree_Clump clumps[MANY * PARTICLES];
+  size_t first = 0, used = 0, count = 0;
+
+  for (const char *name = NAMES; *name; name++) {
+    for (int copy = 0; copy < copies; copy++) {
+      for (int i = 0; i < PARTICLES; i++) {
+        if (homes[i] == *name) ids[used++] = copy * PARTICLES + i;
+      }
+
+      if (used == first || (isupper(*name) && copy < copies - 1)) continue;
+      clumps[count] = (mergertree_Clump){.label = count, .particles = {ids + first, used - first}};
+      count++;
+      first = used;
+    }
+  }
+
+  mergertree_NothingOrBadSnapshot added =
+      mergertree_History_add_snapshot(history, step, (mergertree_ClumpSlice){clumps, count});
+  if (added.kind != mergertree_NothingOrBadSnapshot_ok) die("a snapshot was refused");
+  return count;
+}
+
+static double seconds_per_copy(const Scene *scene, int copies) {
+  clock_t start = clock();
+  mergertree_History history;
+  mergertree_History_new(MAX_GAP, &history);
+  for (int step = 0; step < SNAPSHOTS; step++) add(&history, step, scene->snapshots[step], copies);
+
+  mergertree_drop_History(&history);
+  return (double)(clock() - start) / CLOCKS_PER_SEC / copies;
+}
+
+// A busy machine can spoil one timing, so a scene only fails if it's too slow three times.
+static void expect_linear(Scene scene) {
+  for (int attempt = 0; attempt < 3; attempt++) {
+    double few = seconds_per_copy(&scene, FEW);
+    double slowdown = seconds_per_copy(&scene, MANY) / few;
+    for (int step = 0; step < SNAPSHOTS; step++) printf("%s ", scene.snapshots[step]);
+    printf("takes %.1f times as long for each copy\n", slowdown);
+    if (slowdown <= MAX_SLOWDOWN) return;
+  }
+
+  die("time grows faster than the number of galaxies");
+}
+
+int main(void) {
+  // A remnant soon falls into a third galaxy.
+  expect_linear((Scene){{"aaaaabbc", "aaaaabbb", "aaaaaaaa", "aaaaaaaa", "aaaaaaaa"}});
+}
