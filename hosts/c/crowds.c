@@ -72,7 +72,30 @@ static void expect_linear(Scene scene) {
   die("time grows faster than the number of galaxies");
 }
 
+static int random_below(int limit) {
+  static uint64_t state = 1;
+  state = state * 6364136223846793005u + 1442695040888963407u;
+  return (state >> 33) % limit;
+}
+
+// In each snapshot, one clump joins another or is missed, and some particles go back to their first.
+static Scene random_scene(void) {
+  Scene scene = {{"aaabbbcd"}};
+  for (int step = 1; step < SNAPSHOTS; step++) {
+    const char *before = scene.snapshots[step - 1];
+    char from = before[random_below(PARTICLES)], to = ".ABaabbcd"[random_below(9)];
+    for (int i = 0; i < PARTICLES; i++) {
+      char home = before[i] == from ? to : before[i];
+      scene.snapshots[step][i] = random_below(6) == 0 ? scene.snapshots[0][i] : home;
+    }
+  }
+
+  return scene;
+}
+
 int main(void) {
+  for (int i = 0; i < 16; i++) expect_linear(random_scene());
+
   // A remnant soon falls into a third galaxy.
   expect_linear((Scene){{"aaaaabbc", "aaaaabbb", "aaaaaaaa", "aaaaaaaa", "aaaaaaaa"}});
 }
