@@ -56,8 +56,13 @@ pub spec fn are_allowed(span: Span, outcomes: [Outcome]) -> Bool {
     }
 }
 
-// Remembers `falls_into`, which every recent satellite of a large galaxy asks about.
-type Falls = Map<(Place, Place), Bool>
+// Remembers what many clumps ask about a span, since each answer takes a pass over a large galaxy,
+// or over all of them. The last two are by a snapshot's position.
+type Memo {
+  absorbers: Map<Place, List<Place>> = Map(),
+  next_sightings: Map<Int, List<Place?>> = Map(),
+  visitors: Map<Int, Set<u64>> = Map(),
+}
 
 // Returns an outcome for each clump of the span's first snapshot.
 pub fn choose_descendants(span: Span) -> List<Outcome> {
@@ -66,7 +71,7 @@ pub fn choose_descendants(span: Span) -> List<Outcome> {
   spec is_whole =
     span.rows.size == span.snapshots.size and span.rows[0].size == span.snapshots[0].members.size
   visitors = span.visitors(0)
-  var falls = Falls(), outcomes = List<Outcome>()
+  var memo = Memo {}, outcomes = List<Outcome>()
   for index, next in span.next_sightings(0) {
     invariant outcomes.size == index
     invariant if is_whole {
@@ -77,7 +82,7 @@ pub fn choose_descendants(span: Span) -> List<Outcome> {
 
     members = span.snapshots[0].members[index]
     own = without(members, visitors)
-    descendant = next else choose_absorber(span, index, own, edit falls)
+    descendant = next else choose_absorber(span, index, own, edit memo)
     link = descendant.map(to => Link { to, shared: span.count_held(to, own) })
     prove if is_whole {
       is_allowed(span.snapshots, span.rows, 0, index, span.rows.size, link)
@@ -118,7 +123,7 @@ fn follow(particles: [u64], snapshots: [Snapshot]) -> List<Link> {
 // A clump that isn't seen again ends up in the last clump to hold most of it. It joined the
 // earliest holder that leads there, and only crossed the others. If nothing holds most of it, the
 // largest share decides, and the earliest wins a tie.
-fn choose_absorber(span: Span, index: Int, own: [u64], edit falls: Falls) -> Place? {
+fn choose_absorber(span: Span, index: Int, own: [u64], edit memo: Memo) -> Place? {
   claim if result is some(to) { is_holder(span.snapshots[1..], to, own) }
   claim if result is none {
     every particle in own {
@@ -136,29 +141,38 @@ fn choose_absorber(span: Span, index: Int, own: [u64], edit falls: Falls) -> Pla
   for holder in reverse holders {
     invariant is_holder(span.snapshots[1..], chosen.to, core)
 
-    if leads_to(span, holder.to, chosen.to, edit falls) { chosen = holder }
+    if leads_to(span, holder.to, chosen.to, edit memo) { chosen = holder }
   }
 
   chosen.to
 }
 
-fn leads_to(span: Span, earlier: Place, later: Place, edit falls: Falls) -> Bool {
+fn leads_to(span: Span, earlier: Place, later: Place, edit memo: Memo) -> Bool {
   if span.is_same_galaxy(earlier, later) { return true }
-  does_fall = falls.get((earlier, later)) else falls_into(span, earlier, later)
-  falls[(earlier, later)] = does_fall
-  does_fall
+  if not memo.absorbers.has(earlier) {
+    found = absorbers(span, earlier, edit memo)
+    memo.absorbers[earlier] = found
+  }
+
+  memo.absorbers[earlier].has(later)
 }
 
-// Whether a clump isn't seen again, and most of its core is in a later one.
-fn falls_into(span: Span, earlier: Place, later: Place) -> Bool {
-  at = span.position(earlier)
-  if span.next_sightings(at)[earlier.index] is not none { return false }
-  own = without(span.snapshots[at].members[earlier.index], span.visitors(at))
-  core = core_of(own, span.guests(at, earlier.index))
-  is_most(span.count_held(later, core), core.size)
+// Returns the later clumps that have most of this one's core, unless it's seen again.
+fn absorbers(span: Span, place: Place, edit memo: Memo) -> List<Place> {
+  at = span.position(place)
+  next = memo.next_sightings.get_or_insert_by(at, () => span.next_sightings(at))[place.index]
+  if next is not none { return [] }
+
+  visitors = memo.visitors.get_or_insert_by(at, () => span.visitors(at))
+  own = without(span.snapshots[at].members[place.index], visitors)
+  holders_of_most(core_of(own, span.guests(at, place.index)), span.snapshots[at + 1..])
 }
 
 fn find_hosts(span: Span, own: [u64], descendant: Place) -> List<Place> {
-  trail = follow(own, span.snapshots[1..span.position(descendant)])
-  trail.filter(link => is_most(link.shared, own.size)).map(link => link.to)
+  holders_of_most(own, span.snapshots[1..span.position(descendant)])
+}
+
+fn holders_of_most(particles: [u64], snapshots: [Snapshot]) -> List<Place> {
+  trail = follow(particles, snapshots)
+  trail.filter(link => is_most(link.shared, particles.size)).map(link => link.to)
 }
