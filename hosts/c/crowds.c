@@ -49,11 +49,28 @@ static size_t add(mergertree_History *history, int step, const char *homes, int 
   return count;
 }
 
+static void query(const mergertree_History *history, mergertree_ClumpId id) {
+  mergertree_MergerListOrUnknown mergers = mergertree_History_mergers(history, &id);
+  mergertree_FlybyListOrUnknown flybys = mergertree_History_flybys(history, &id);
+  if (mergers.kind != mergertree_MergerListOrUnknown_ok) die("no such clump");
+  if (flybys.kind != mergertree_FlybyListOrUnknown_ok) die("no such clump");
+
+  mergertree_drop_MergerList(&mergers.ok);
+  mergertree_drop_FlybyList(&flybys.ok);
+}
+
 static double seconds_per_copy(const Scene *scene, int copies) {
   clock_t start = clock();
   mergertree_History history;
   mergertree_History_new(MAX_GAP, &history);
-  for (int step = 0; step < SNAPSHOTS; step++) add(&history, step, scene->snapshots[step], copies);
+  int counts[SNAPSHOTS];
+  for (int step = 0; step < SNAPSHOTS; step++) {
+    counts[step] = add(&history, step, scene->snapshots[step], copies);
+  }
+
+  for (int label = 0; label < counts[SNAPSHOTS - 1]; label++) {
+    query(&history, (mergertree_ClumpId){.step = SNAPSHOTS - 1, .label = label});
+  }
 
   mergertree_drop_History(&history);
   return (double)(clock() - start) / CLOCKS_PER_SEC / copies;
@@ -98,4 +115,7 @@ int main(void) {
 
   // A remnant soon falls into a third galaxy.
   expect_linear((Scene){{"aaaaabbc", "aaaaabbb", "aaaaaaaa", "aaaaaaaa", "aaaaaaaa"}});
+
+  // A cluster's main progenitor has only a weak link to it.
+  expect_linear((Scene){{"AAAAAbbc", "...AAAAA", "...AAAAA", "...AAAAA", "...AAAAA"}});
 }
