@@ -110,8 +110,19 @@ static Scene random_scene(void) {
   return scene;
 }
 
+// Every particle moves in every snapshot, so links are weak, and clusters have many progenitors.
+static Scene chaotic_scene(void) {
+  Scene scene = {0};
+  for (int step = 0; step < SNAPSHOTS; step++) {
+    for (int i = 0; i < PARTICLES; i++) scene.snapshots[step][i] = ".AAABabc"[random_below(8)];
+  }
+
+  return scene;
+}
+
 int main(void) {
   for (int i = 0; i < 16; i++) expect_linear(random_scene());
+  for (int i = 0; i < 16; i++) expect_linear(chaotic_scene());
 
   // A remnant soon falls into a third galaxy.
   expect_linear((Scene){{"aaaaabbc", "aaaaabbb", "aaaaaaaa", "aaaaaaaa", "aaaaaaaa"}});
