@@ -111,9 +111,11 @@ pub spec fn Tree.has_run_out(self, step: Int) -> Bool {
 }
 
 type Generation {
-  outcomes: List<Outcome>,
-  by_descendant: Map<Place, List<Place>>,
-  by_host: Map<Place, List<Place>>,
+  outcomes: List<Outcome> = [],
+  by_descendant: Map<Place, List<Place>> = Map(),
+  // The highest in rank of each of those lists, which a query may need for every clump in it.
+  best_by_descendant: Map<Place, Place> = Map(),
+  by_host: Map<Place, List<Place>> = Map(),
 }
 
 spec fn Generation.leads_to(self, index: Int, to: Place) -> Bool {
@@ -122,9 +124,12 @@ spec fn Generation.leads_to(self, index: Int, to: Place) -> Bool {
 
 spec fn Generation.is_indexed(self, step: Int) -> Bool {
   every to: Place {
-    if @by_descendant.get(to) is some(listed) {
-      every from in listed { from.step == step and @leads_to(from.index, to) }
-    }
+    (if @best_by_descendant.get(to) is some(from) {
+      from.step == step and @leads_to(from.index, to)
+    })
+      and if @by_descendant.get(to) is some(listed) {
+        every from in listed { from.step == step and @leads_to(from.index, to) }
+      }
   }
 }
 
@@ -145,13 +150,27 @@ fn Generation.new(span: Span) -> Generation {
 
   (step, outcomes) = (span.snapshots[0].step, choose_descendants(span))
   var by_descendant = Map<Place, List<Place>>(), by_host = Map<Place, List<Place>>()
+  var best_by_descendant = Map<Place, Place>()
   for index, outcome in outcomes {
     place = Place { step, index }
-    if outcome.link is some(link) { by_descendant.get_or_insert(link.to, []).push(place) }
     for host in outcome.hosts { by_host.get_or_insert(host, []).push(place) }
+
+    link = outcome.link else continue
+    by_descendant.get_or_insert(link.to, []).push(place)
+    if best_by_descendant.get(link.to) is some(rival)
+        and rank_of(rival, outcomes[rival.index]) > rank_of(place, outcome) {
+      continue
+    }
+
+    best_by_descendant[link.to] = place
   }
 
-  Generation { outcomes, by_descendant, by_host }
+  Generation { outcomes, by_descendant, best_by_descendant, by_host }
+}
+
+fn rank_of(progenitor: Place, outcome: Outcome) -> (Int, Int, Int) {
+  link = outcome.link else panic("a progenitor has a descendant")
+  rank(progenitor, link.shared)
 }
 
 pub fn Tree.new(max_gap: u64) -> Tree {
@@ -173,7 +192,7 @@ pub fn Tree.insert(edit self, take snapshot: Snapshot) fails BadSnapshot {
   last_changed = @sightings.insert(@timeline, at, proof_only(before))
 
   // Descendants are chosen again in each snapshot that reaches one whose matches have changed.
-  @generations.insert(at, Generation { outcomes: [], by_descendant: Map(), by_host: Map() })
+  @generations.insert(at, Generation {})
   first = @timeline.reach_start(at)
   prove every kept in 0..first {
     is_chosen(@generations[kept], @timeline, @sightings.rows, kept)
@@ -258,10 +277,15 @@ pub fn Tree.main_progenitor(self, place: Place) -> Place? {
     return previous
   }
 
-  @progenitors(place).max_by(from => {
-    link = @outcome(from).link else panic("a progenitor has a descendant")
-    rank(from, link.shared)
-  })
+  prove every at, generation in @generations {
+    if generation.best_by_descendant.get(place) is some(from) { @leads_to(from, place) }
+  } by {
+    listed_progenitors_lead_there(self, at, place)
+  }
+
+  @generations_reaching(place)
+    .filter_map(generation => generation.best_by_descendant.get(place))
+    .max_by(from => rank_of(from, @outcome(from)))
 }
 
 // Returns a clump's main progenitors, oldest first, and then the clump.

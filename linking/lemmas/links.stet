@@ -156,4 +156,6 @@ proof fn listed_progenitors_lead_there(tree: Tree, at: Int, to: Place) {
   claim if tree.generations[at].by_descendant.get(to) is some(listed) {
     every from in listed { tree.leads_to(from, to) }
   }
+
+  claim if tree.generations[at].best_by_descendant.get(to) is some(from) { tree.leads_to(from, to) }
 }
