@@ -82,3 +82,19 @@ test "a visitor's particles don't help its host to carry on a line by a weak lin
 
   expect fate(history, "B10") == "continued X20" and fate(history, "A10") == "merging X20"
 }
+
+// When V comes back, what's left of R goes to X, and brings it more than P does.
+test "a merger is pending while another clump could still turn out to be the main progenitor" {
+  var history = history_of(30, [
+    "P:0-9 Q:10-19",
+    "V:20-39",
+    "R:20-24,100-119",
+    "X:0-2,10-11,100-103 Y:20-24,200-219",
+  ])
+
+  expect fate(history, "P0") == "continued X30" and fate(history, "Q0") == "merging X30"
+  add(edit history, 40, "V:20-39")
+  expect fate(history, "R20") == "continued X30" and fate(history, "Q0") == "merging X30"
+  add(edit history, 50, "V:20-39")
+  expect fate(history, "Q0") == "merged X30"
+}
