@@ -1,10 +1,10 @@
 // The family tree, which is kept up to date as snapshots are inserted.
 
-part lemmas/links, lemmas/reemerging, lemmas/relinking
+part lemmas/appending, lemmas/links, lemmas/reemerging, lemmas/relinking
 
 import ./descent { Outcome, are_allowed, choose_descendants, is_allowed }
 import ./matching { Row, are_apart, comes_back, rank }
-import ./sightings { Sightings, are_current, is_current, rows_are_determined }
+import ./sightings { Sightings, are_current, is_current, rows_are_determined, rows_are_kept }
 import ./snapshot { BadSnapshot, Snapshot }
 import ./span { Span, span_after, span_before }
 import ./terms { is_clump, is_guest, is_seen, is_sighting_in, is_sound, is_visitor }

@@ -35,3 +35,22 @@ pub proof fn rows_are_determined(
 
   if count > 0 { rows_are_determined(timeline, first, second, count - 1) }
 }
+
+// A snapshot that's appended changes no earlier row.
+pub proof fn rows_are_kept(
+  before: Timeline,
+  old_rows: List<Row>,
+  timeline: Timeline,
+  rows: List<Row>,
+  count: Int,
+) {
+  require are_current(before, old_rows), are_current(timeline, rows)
+  require timeline.has_gained(before, old_rows.size), 0 <= count <= old_rows.size
+  claim every at in 0..count { identical(rows[at], old_rows[at]) }
+
+  if count > 0 {
+    rows_are_kept(before, old_rows, timeline, rows, count - 1)
+    reach_is_kept(before, timeline, old_rows.size, count - 1)
+    same_span(before, old_rows, count - 1, timeline, rows, count - 1)
+  }
+}
