@@ -39,8 +39,7 @@
 - A clump that only crosses a galaxy on its way into another merges with the second, and the
   crossing isn't a flyby, so it counts toward the mass of the first. If no clump ever holds most of
   it, it goes where its largest share does, and the earliest snapshot wins a tie.
-- A merger stays pending until the gap has run out for both galaxies. Appending a snapshot never
-  takes one back after that, but inserting one can.
+- Inserting a snapshot can take back a merger, though appending one can't.
 - The smaller part of a split is a new galaxy, so it counts as a merger if it falls back in.
 - A merger's masses are from each galaxy's last sighting before the remnant. When several fall in at
   once, each is compared with the main progenitor.

@@ -101,7 +101,10 @@ Proved:
 - **Fates.** A clump is `dissolved` or `undecided` exactly when it has no descendant. Of the clumps
   with the same descendant, only one has `continued`, and a clump only merges if another has that
   descendant too. Nothing is called merged or dissolved until there's a snapshot at least the whole
-  gap after it. Nothing stays undecided after that, or merging after that for both galaxies.
+  gap after it. Nothing stays undecided after that. A merger is pending exactly until the gap has
+  run out for both galaxies, or for the snapshot before the remnant if that wasn't matched.
+- **Appending.** Once a clump is merged or dissolved, appending a snapshot doesn't change its fate,
+  its descendant or its mass.
 - **Reemerging.** A clump has `continued` if, after skipping a snapshot or more and within the gap,
   more than half of it makes up more than half of a clump that has left behind at least half of the
   rest of every clump that had any of it in between. That clump is its descendant, unless an earlier
@@ -123,6 +126,5 @@ Only tested:
 - Which clumps are matched and which is the descendant, beyond what's proved above, and the masses,
   ratios, growth and flybys. Every answer is compared with a plain model on random histories, with
   gaps of up to 7 steps. The masses are also compared with the true ones in staged encounters.
-- That appending a snapshot never takes back a merger.
 - The reason that's given for a refusal or a failed query, and the calls from C, including those
   from several threads.

@@ -114,7 +114,7 @@ export fn History.fate(self, id: ClumpId) -> Fate fails Unknown {
         other != @place_of(id)
           and @tree.leads_to(@place_of(id), to)
           and @tree.leads_to(other, to)
-          and (result is :merged) == (@tree.has_run_out(id.step) and @tree.has_run_out(other.step))
+          and (result is :merged) == (@tree.has_run_out(id.step) and @tree.is_settled(other, to))
       }
     }
   }

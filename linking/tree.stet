@@ -16,7 +16,7 @@ pub type Fate =
   | continued
   // It fell into another galaxy, and didn't come out within the gap.
   | merged
-  // It's in another galaxy, but the gap hasn't run out, so it may yet come out.
+  // It's in another galaxy, but so recently that it may yet come out, or be the main progenitor.
   | merging
   // No clump within the gap has any of its particles, apart from those of galaxies inside it.
   | dissolved
@@ -110,13 +110,23 @@ pub spec fn Tree.has_run_out(self, step: Int) -> Bool {
   any snapshot in @timeline.snapshots { snapshot.step - step >= max(1, @timeline.max_gap) }
 }
 
+// Whether the gap has run out for a remnant's main progenitor, and for any that could replace it.
+pub spec fn Tree.is_settled(self, main: Place, remnant: Place) -> Bool {
+  if @is_seen_next_as(main, remnant) { return @has_run_out(main.step) }
+  every snapshot in @timeline.snapshots {
+    snapshot.step >= remnant.step or @has_run_out(snapshot.step)
+  }
+}
+
 type Generation {
   outcomes: List<Outcome> = [],
   by_descendant: Map<Place, List<Place>> = Map(),
   // The highest in rank of each of those lists, which a query may need for every clump in it.
-  best_by_descendant: Map<Place, Place> = Map(),
+  best_by_descendant: Map<Place, Progenitor> = Map(),
   by_host: Map<Place, List<Place>> = Map(),
 }
+
+data Progenitor { from: Place, shared: Int }
 
 spec fn Generation.leads_to(self, index: Int, to: Place) -> Bool {
   0 <= index < @outcomes.size and @outcomes[index].link is some(link) and link.to == to
@@ -124,7 +134,7 @@ spec fn Generation.leads_to(self, index: Int, to: Place) -> Bool {
 
 spec fn Generation.is_indexed(self, step: Int) -> Bool {
   every to: Place {
-    (if @best_by_descendant.get(to) is some(from) {
+    (if @best_by_descendant.get(to)?.from is some(from) {
       from.step == step and @leads_to(from.index, to)
     })
       and if @by_descendant.get(to) is some(listed) {
@@ -150,7 +160,7 @@ fn Generation.new(span: Span) -> Generation {
 
   (step, outcomes) = (span.snapshots[0].step, choose_descendants(span))
   var by_descendant = Map<Place, List<Place>>(), by_host = Map<Place, List<Place>>()
-  var best_by_descendant = Map<Place, Place>()
+  var best_by_descendant = Map<Place, Progenitor>()
   for index, outcome in outcomes {
     place = Place { step, index }
     for host in outcome.hosts { by_host.get_or_insert(host, []).push(place) }
@@ -158,19 +168,14 @@ fn Generation.new(span: Span) -> Generation {
     link = outcome.link else continue
     by_descendant.get_or_insert(link.to, []).push(place)
     if best_by_descendant.get(link.to) is some(rival)
-        and rank_of(rival, outcomes[rival.index]) > rank_of(place, outcome) {
+        and rank(rival.from, rival.shared) > rank(place, link.shared) {
       continue
     }
 
-    best_by_descendant[link.to] = place
+    best_by_descendant[link.to] = Progenitor { from: place, shared: link.shared }
   }
 
   Generation { outcomes, by_descendant, best_by_descendant, by_host }
-}
-
-fn rank_of(progenitor: Place, outcome: Outcome) -> (Int, Int, Int) {
-  link = outcome.link else panic("a progenitor has a descendant")
-  rank(progenitor, link.shared)
 }
 
 pub fn Tree.new(max_gap: u64) -> Tree {
@@ -278,14 +283,18 @@ pub fn Tree.main_progenitor(self, place: Place) -> Place? {
   }
 
   prove every at, generation in @generations {
-    if generation.best_by_descendant.get(place) is some(from) { @leads_to(from, place) }
+    if generation.best_by_descendant.get(place)?.from is some(from) { @leads_to(from, place) }
   } by {
     listed_progenitors_lead_there(self, at, place)
   }
 
-  @generations_reaching(place)
+  best_progenitor(@generations_reaching(place), place)
+}
+
+fn best_progenitor(generations: [Generation], place: Place) -> Place? {
+  generations
     .filter_map(generation => generation.best_by_descendant.get(place))
-    .max_by(from => rank_of(from, @outcome(from)))
+    .max_by(best => rank(best.from, best.shared))?.from
 }
 
 // Returns a clump's main progenitors, oldest first, and then the clump.
@@ -311,7 +320,7 @@ pub fn Tree.fate(self, place: Place) -> Fate {
       and result
         == if main == place {
           :continued
-        } else if @has_run_out(place.step) and @has_run_out(main.step) {
+        } else if @has_run_out(place.step) and @is_settled(main, to) {
           :merged
         } else {
           :merging
@@ -332,9 +341,16 @@ pub fn Tree.fate(self, place: Place) -> Fate {
 
   main = @main_progenitor(descendant) else panic("a descendant has a progenitor")
   if main == place { return :continued }
+  if @is_gap_open(place) or @can_change(main, descendant) { :merging } else { :merged }
+}
 
-  // Until the other galaxy's gap has run out too, its mass and its descendant can still change.
-  if @is_gap_open(place) or @is_gap_open(main) { :merging } else { :merged }
+// Until its gap has run out, a main progenitor's mass and descendant can change. If it wasn't
+// matched with the remnant, any clump that's still being looked for could also take its place.
+fn Tree.can_change(self, main: Place, remnant: Place) -> Bool {
+  claim result == not @is_settled(main, remnant)
+
+  if @sightings.previous(@timeline, remnant) == main { return @is_gap_open(main) }
+  @timeline.is_gap_open(@timeline.position(remnant) - 1)
 }
 
 fn Tree.is_gap_open(self, place: Place) -> Bool {

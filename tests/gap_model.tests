@@ -8,18 +8,15 @@ import /labels { ClumpId }
 import /linking/tree { Fate }
 import /reports { Flyby, Growth, Merger }
 
-data Clump { group: Group, own: Particles, descendant: Group?, is_sighting: Bool, is_open: Bool }
+data Clump { group: Group, own: Particles, descendant: Group?, is_sighting: Bool }
 
 fn follow(galaxies: Galaxies, group: Group) -> Clump {
   step = group.id.step
-  frames = galaxies.universe.frames
-  ahead = frames.filter(frame => galaxies.reaches(step, frame.step))
+  ahead = galaxies.universe.frames.filter(frame => galaxies.reaches(step, frame.step))
   until = ahead.last()?.step else step
-  last = frames[frames.size - 1].step
-  is_open = last == step or last - step < galaxies.universe.max_gap
   own = galaxies.own(group, until)
   if galaxies.next(group, until) is some(next) {
-    return Clump { group, own, descendant: next, is_sighting: true, is_open }
+    return Clump { group, own, descendant: next, is_sighting: true }
   }
 
   core = galaxies.core(group, own)
@@ -32,7 +29,7 @@ fn follow(galaxies: Galaxies, group: Group) -> Clump {
   }
 
   largest_share = trail.sorted_by(holder => (-held(holder, core), holder.id.step)).first()
-  Clump { group, own, descendant: descendant else largest_share, is_sighting: false, is_open }
+  Clump { group, own, descendant: descendant else largest_share, is_sighting: false }
 }
 
 fn leads_to(galaxies: Galaxies, from: Group, to: Group, until: Int) -> Bool {
@@ -71,16 +68,21 @@ fn Model.line(self, clump: Clump) -> List<Clump> {
   line
 }
 
+fn Model.is_open(self, step: Int) -> Bool {
+  @universe.frames.all(frame => frame.step - step < max(1, @universe.max_gap))
+}
+
 fn Model.fate(self, clump: Clump) -> Fate {
-  descendant = clump.descendant else return if clump.is_open { :undecided } else { :dissolved }
-  main = @main_progenitor(descendant) else panic("the clump itself is a progenitor")
-  if main == clump {
-    :continued
-  } else if main.is_open or clump.is_open {
-    :merging
-  } else {
-    :merged
+  descendant = clump.descendant else {
+    return if @is_open(clump.group.id.step) { :undecided } else { :dissolved }
   }
+
+  main = @main_progenitor(descendant) else panic("the clump itself is a progenitor")
+  if main == clump { return :continued }
+  may_be_replaced = not main.is_sighting
+    and @universe.frames.any(frame => frame.step < descendant.id.step and @is_open(frame.step))
+  is_pending = @is_open(clump.group.id.step) or @is_open(main.group.id.step) or may_be_replaced
+  if is_pending { :merging } else { :merged }
 }
 
 fn growth(line: [Clump]) -> List<Growth> {

@@ -28,6 +28,15 @@ pub proof fn appending_takes_nothing_back(before: Tree, after: Tree, place: Plac
     before.timeline, before.sightings.rows, after.timeline, after.sightings.rows,
     before.sightings.rows.size,
   )
+
+  if before.descendant(place) returns link and link is some(to) {
+    at = before.timeline.position(to)
+    start = before.timeline.reach_start(at)
+    reach_is_kept(before.timeline, after.timeline, before.timeline.snapshots.size, at)
+    prove if every i in start..at { before.has_run_out(before.timeline.snapshots[i].step) } {
+      identical(after.generations[start..at], before.generations[start..at])
+    }
+  }
 }
 
 proof fn generation_is_final(before: Tree, after: Tree, at: Int) {

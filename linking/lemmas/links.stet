@@ -157,5 +157,7 @@ proof fn listed_progenitors_lead_there(tree: Tree, at: Int, to: Place) {
     every from in listed { tree.leads_to(from, to) }
   }
 
-  claim if tree.generations[at].best_by_descendant.get(to) is some(from) { tree.leads_to(from, to) }
+  claim if tree.generations[at].best_by_descendant.get(to)?.from is some(from) {
+    tree.leads_to(from, to)
+  }
 }
