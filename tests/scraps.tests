@@ -1,6 +1,53 @@
 // A clump finder may see just a scrap of a galaxy that's hidden.
 
+import random
 import ./scenes { fate, history_of, id, line }
+import ./staging { Finder, Galaxy, blend }
+import ./universes { Frame, Universe }
+import /labels { ClumpId }
+
+fn make_galaxy(label: Int, mass: Size) -> Galaxy {
+  Galaxy { label, particles: List.filled_by(mass, at => u64(8 * at + label)) }
+}
+
+// A traveler is inside a giant for a few snapshots, each of which may show a scrap of it. A
+// satellite may join it on the way, and that's the only merger.
+test "a scrap of a hidden galaxy changes neither its line nor its mergers" (seed: u64) {
+  var rng = random.new(seed)
+  traveler = make_galaxy(0, 200)
+  giant = make_galaxy(1, 600)
+  satellite = make_galaxy(2, rng.between(10, 14))
+  max_gap = rng.between(2, 5)
+  (back, joins) = (rng.between(2, max_gap), rng.between(1, 2 * max_gap))
+  does_merge = joins <= back
+
+  var frames = List<Frame>()
+  for step in 0..=back + max_gap {
+    var seen: List<Galaxy> = [traveler, giant]
+    if 0 < step < back {
+      shown = if rng.chance(0.7) { rng.between(30, 80) } else { 0 }
+      seen = [blend([giant, Galaxy { label: 0, particles: traveler.particles[shown..] }])]
+      if shown > 0 {
+        seen.insert(0, Galaxy { label: 3, particles: traveler.particles[..shown] })
+      }
+    }
+
+    if does_merge and step >= joins {
+      seen[0] = blend([seen[0], satellite])
+    } else {
+      seen.push(satellite)
+    }
+
+    Finder.noisy.observe(edit frames, seen, edit rng)
+  }
+
+  universe = Universe { max_gap, frames }
+  (history, last) = (universe.history(), ClumpId { step: back + max_gap, label: 0 })
+  expect history.main_line(last)[0] == ClumpId { step: 0, label: 0 }
+  merged = universe.groups().map(group => group.id).filter(it => history.fate(it) == :merged)
+  expect merged.size == Int(does_merge)
+  expect history.mergers(last).map(merger => merger.secondary) == merged
+}
 
 test "a galaxy whose center is seen as it passes through another hasn't merged" {
   history = history_of(20, [
