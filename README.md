@@ -74,6 +74,8 @@ history, but not while one adds to it. Running out of memory aborts the process.
   *reemerged* if more than half of it makes up more than half of a clump, and that clump has left
   behind at least half of the rest of each clump that hid it. It then gets that clump ahead of any
   rival, and its particles don't count toward the mass of the galaxy that it passed through.
+- A clump is a *scrap* if more than half of it goes back to galaxies that were hidden before it was
+  first seen. It never merges, and is called dissolved unless it's seen again.
 - While other galaxies are inside a clump and could still come out, it's followed by its *core*,
   which is the rest of its particles.
 
@@ -95,7 +97,8 @@ Proved:
   no clump.
 - **Descendants.** A clump's descendant is in a later snapshot in reach, and shares a particle with
   it. (The types allow it only one.) A clump has none only if no clump in reach has any of its
-  particles, leaving out those that it shares with an older, missing clump in reach.
+  particles, leaving out those that it shares with an older, missing clump in reach, or if it could be a scrap:
+  its galaxy is marked as recent, and more than half of it goes back to older ones.
 - **Counts.** The search for the clump that holds the most of some particles counts exactly, by the
   particles that you gave. A tie goes to the clump with the lowest particle.
 - **Fates.** A clump is `dissolved` or `undecided` exactly when it has no descendant. Of the clumps

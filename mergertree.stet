@@ -130,7 +130,9 @@ export fn History.descendant(self, id: ClumpId) -> ClumpId? fails Unknown {
     @has(later) and @leads_to(id, later) and @tree.can_link(@place_of(id), @place_of(later))
   }
 
-  claim if succeeds and result is none { @tree.has_vanished(@place_of(id)) }
+  claim if succeeds and result is none {
+    @tree.has_vanished(@place_of(id)) or @tree.could_be_scrap(@place_of(id))
+  }
 
   @tree.descendant(@labels.locate(id)).map(place => @labels.id_of(place))
 }

@@ -3,7 +3,7 @@
 import ./matching { Row, core_of, is_most, without }
 import ./snapshot { Snapshot }
 import ./span { Span }
-import ./terms { is_guest, is_seen, is_seen_as, is_visitor }
+import ./terms { could_be_scrap, is_guest, is_seen, is_seen_as, is_visitor }
 import ./timeline { Place }
 
 // A later clump, and how many of an earlier one's own particles it holds.
@@ -15,7 +15,7 @@ pub data Outcome { mass: Int, link: Link?, hosts: List<Place> }
 
 // Whether a link is one that this clump may have, given the snapshots before the position `end`.
 // It goes to the clump's next sighting, or if there's none, to a clump that has some of it. It's
-// only missing if all that later clumps have of it are visitors and guests.
+// only missing if all that later clumps have of it are visitors and guests, or if it's a scrap.
 pub spec fn is_allowed(
   snapshots: [Snapshot],
   rows: [Row],
@@ -37,7 +37,7 @@ pub spec fn is_allowed(
       snapshots[later].step == chosen.to.step and snapshots[later].shares(chosen.to.index, members)
     }
   } else {
-    every particle in members {
+    could_be_scrap(snapshots, rows, at, index, end) or every particle in members {
       is_visitor(snapshots, rows, at, end, particle)
         or is_guest(rows[at][index], particle)
         or every later in at + 1..end { snapshots[later].holder(particle) is none }
@@ -57,11 +57,12 @@ pub spec fn are_allowed(span: Span, outcomes: [Outcome]) -> Bool {
 }
 
 // Remembers what many clumps ask about a span, since each answer takes a pass over a large galaxy,
-// or over all of them. The last two are by a snapshot's position.
+// or over all of them. All but the first are by a snapshot's position.
 type Memo {
   absorbers: Map<Place, List<Place>> = Map(),
   next_sightings: Map<Int, List<Place?>> = Map(),
   visitors: Map<Int, Set<u64>> = Map(),
+  scraps: Map<Int, Set<Int>> = Map(),
 }
 
 // Returns an outcome for each clump of the span's first snapshot.
@@ -70,7 +71,8 @@ pub fn choose_descendants(span: Span) -> List<Outcome> {
 
   spec is_whole =
     span.rows.size == span.snapshots.size and span.rows[0].size == span.snapshots[0].members.size
-  visitors = span.visitors(0)
+  visitors = span.visitors(0, span.snapshots[0].step)
+  scraps = find_scraps(span, 0)
   var memo = Memo {}, outcomes = List<Outcome>()
   for index, next in span.next_sightings(0) {
     invariant outcomes.size == index
@@ -82,7 +84,12 @@ pub fn choose_descendants(span: Span) -> List<Outcome> {
 
     members = span.snapshots[0].members[index]
     own = without(members, visitors)
-    descendant = next else choose_absorber(span, index, own, edit memo)
+    descendant = if next is none and not scraps.has(index) {
+      choose_absorber(span, index, own, edit memo)
+    } else {
+      next
+    }
+
     link = descendant.map(to => Link { to, shared: span.count_held(to, own) })
     prove if is_whole {
       is_allowed(span.snapshots, span.rows, 0, index, span.rows.size, link)
@@ -95,6 +102,36 @@ pub fn choose_descendants(span: Span) -> List<Outcome> {
   }
 
   outcomes
+}
+
+// Returns the clumps of the snapshot at `at` that mostly go back to galaxies that were hidden
+// before they were first seen. Those were never galaxies of their own, so they don't merge,
+// wherever the rest of their particles go.
+fn find_scraps(span: Span, at: Int) -> Set<Int> {
+  claim every index: Int {
+    if result.has(index) {
+      could_be_scrap(span.snapshots, span.rows, at, index, span.rows.size)
+    }
+  }
+
+  var scraps = Set<Int>(), visitors_by_step = Map<Int, Set<u64>>()
+  for index, members in span.snapshots[at].members {
+    invariant every step: Int {
+      every particle: u64 {
+        if visitors_by_step.get(step) is some(known) and known.has(particle) {
+          is_visitor(span.snapshots, span.rows, at, span.rows.size, particle)
+        }
+      }
+    }
+
+    step = span.first_seen(at, index) else continue
+    visitors = visitors_by_step.get_or_insert_by(step, () => span.visitors(at, step))
+    if is_most(members.count(particle => visitors.has(particle)), members.size) {
+      scraps.add(index)
+    }
+  }
+
+  scraps
 }
 
 spec fn is_holder(snapshots: [Snapshot], place: Place, particles: [u64]) -> Bool {
@@ -162,8 +199,9 @@ fn absorbers(span: Span, place: Place, edit memo: Memo) -> List<Place> {
   at = span.position(place)
   next = memo.next_sightings.get_or_insert_by(at, () => span.next_sightings(at))[place.index]
   if next is not none { return [] }
+  if memo.scraps.get_or_insert_by(at, () => find_scraps(span, at)).has(place.index) { return [] }
 
-  visitors = memo.visitors.get_or_insert_by(at, () => span.visitors(at))
+  visitors = memo.visitors.get_or_insert_by(at, () => span.visitors(at, place.step))
   own = without(span.snapshots[at].members[place.index], visitors)
   holders_of_most(core_of(own, span.guests(at, place.index)), span.snapshots[at + 1..])
 }

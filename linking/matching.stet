@@ -12,6 +12,7 @@ pub type Seeker {
   // Its members, apart from those that are known to have been visiting.
   pub readonly particles: List<u64>,
   pub readonly guests: List<Guest>,
+  pub readonly first_seen: Int?,
   // The snapshots since its own.
   pub readonly skipped: [Snapshot],
 }
@@ -70,21 +71,29 @@ pub fn Seeker.new(
   index: Int,
   visitors: Set<u64>,
   take guests: List<Guest>,
+  first_seen: Int?,
   skipped: [Snapshot],
 ) -> Seeker {
   from snapshot, skipped
 
   place = Place { step: snapshot.step, index }
   members = snapshot.members[index][..]
-  Seeker { place, members, particles: without(members, visitors), guests, skipped }
+  Seeker { place, members, particles: without(members, visitors), guests, first_seen, skipped }
 }
 
 // A galaxy that was last seen at `step`, and is now inside another. It may come out, or merge.
 pub data Guest { step: Int, core: List<u64> }
 
-// If a match skips snapshots, `carried` has the particles that its two ends share. They were only
-// visiting whichever clumps held them in between. The guests are those of the later clump.
-pub data Match { from: Place, carried: List<u64>, guests: List<Guest> }
+pub data Match {
+  from: Place,
+  // If the match skips snapshots, the particles that its two ends share. They were only visiting
+  // whichever clumps held them in between.
+  carried: List<u64>,
+  // The guests of the later clump.
+  guests: List<Guest>,
+  // The step at which the galaxy was first seen, for as long as an earlier one is in reach.
+  first_seen: Int?,
+}
 
 // Has an entry for each clump of a snapshot.
 pub type Row = List<Match?>
@@ -386,7 +395,7 @@ fn Search.bid(self) -> Bid? {
 
 fn Search.proposal(self, index: Int) -> Match {
   carried = if @seeker.skipped.is_empty() { [] } else { @snapshot.held(index, @own) }
-  Match { from: @seeker.place, carried, guests: [] }
+  Match { from: @seeker.place, carried, guests: [], first_seen: @seeker.first_seen }
 }
 
 // Returns the index of the clump that the seeker has reemerged as.

@@ -157,7 +157,7 @@ fn Span.seekers(self) -> List<Seeker> {
   var seekers = List<Seeker>()
   for at in 0..@rows.size {
     snapshot = @snapshots[at]
-    visitors = @visitors(at)
+    visitors = @visitors(at, snapshot.step)
     for index, next in @next_sightings(at) {
       invariant every done in 0..at {
         every other in 0..@snapshots[done].members.size { @is_listed(seekers, done, other) }
@@ -171,7 +171,13 @@ fn Span.seekers(self) -> List<Seeker> {
 
       if next is not none { continue }
       skipped = @snapshots[at + 1..@rows.size]
-      missing = Seeker(snapshot, index, visitors, @guests(at, index), skipped)
+      first_seen = if @first_seen(at, index) is some(step) and step > @snapshots[0].step {
+        some(step)
+      } else {
+        none
+      }
+
+      missing = Seeker(snapshot, index, visitors, @guests(at, index), first_seen, skipped)
       prove @is_seeker(missing, at, index)
       seekers.push(missing)
     }
@@ -215,13 +221,13 @@ pub fn Span.next_sightings(self, at: Int) -> List<Place?> {
   next
 }
 
-// Returns the particles that are carried over the snapshot at `at`.
-pub fn Span.visitors(self, at: Int) -> Set<u64> {
+// Returns the particles that are carried over the snapshot at `at`, from before a step.
+pub fn Span.visitors(self, at: Int, step: Int) -> Set<u64> {
+  require step <= @snapshots[at].step
   claim every particle: u64 {
     if result.has(particle) { is_visitor(@snapshots, @rows, at, @rows.size, particle) }
   }
 
-  step = @snapshots[at].step
   var visitors = Set<u64>()
   for later in at + 1..@rows.size {
     invariant every particle: u64 {
@@ -246,6 +252,12 @@ pub fn Span.guests(self, at: Int, index: Int) -> List<Guest> {
   found = @rows[at][index] else return []
   next = @snapshots.get(at + 1) else return []
   found.guests.filter(guest => is_within_gap(@max_gap, guest.step, next.step))
+}
+
+// Returns the step at which a clump's galaxy was first seen, unless that was long ago.
+pub fn Span.first_seen(self, at: Int, index: Int) -> Int? {
+  found = @rows[at][index] else return @snapshots[at].step
+  found.first_seen
 }
 
 pub fn Span.position(self, place: Place) -> Int {

@@ -75,6 +75,26 @@ pub spec fn is_guest(entry: Match?, particle: u64) -> Bool {
   entry is some(found) and any guest in found.guests { guest.core.has(particle) }
 }
 
+// Whether a clump is that of a galaxy that was first seen recently.
+pub spec fn is_young(entry: Match?) -> Bool {
+  if entry is some(found) { found.first_seen is not none }
+}
+
+// Whether a clump is young, and more than half of it is visitors.
+pub spec fn could_be_scrap(
+  snapshots: [Snapshot],
+  rows: [Row],
+  at: Int,
+  index: Int,
+  end: Int,
+) -> Bool {
+  if not (0 <= at < min(snapshots.size, rows.size)) { return false }
+  if not (0 <= index < min(snapshots[at].members.size, rows[at].size)) { return false }
+  members = snapshots[at].members[index]
+  is_young(rows[at][index])
+    and 2 * members.count(particle => is_visitor(snapshots, rows, at, end, particle)) > members.size
+}
+
 // Whether the clump at `to`, which is before the position `end`, is a new sighting of this one.
 pub spec fn is_seen_as(
   snapshots: [Snapshot],

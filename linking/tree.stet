@@ -7,7 +7,7 @@ import ./matching { Row, are_apart, comes_back, rank }
 import ./sightings { Sightings, are_current, is_current, rows_are_determined, rows_are_kept }
 import ./snapshot { BadSnapshot, Snapshot }
 import ./span { Span, span_after, span_before }
-import ./terms { is_clump, is_guest, is_seen, is_sighting_in, is_sound, is_visitor }
+import ./terms { could_be_scrap, is_clump, is_guest, is_seen, is_sighting_in, is_sound, is_visitor }
 import ./timeline { Place, Timeline, reach_is_kept }
 
 // What became of a clump.
@@ -18,7 +18,8 @@ pub type Fate =
   | merged
   // It's in another galaxy, but so recently that it may yet come out, or be the main progenitor.
   | merging
-  // No clump within the gap has any of its particles, apart from those of galaxies inside it.
+  // No clump within the gap has any of its particles, apart from those of galaxies inside it. Or it
+  // was a scrap of a hidden galaxy, which has taken it back.
   | dissolved
   // No later clump has any of its particles so far. That includes all of the last snapshot.
   | undecided
@@ -73,6 +74,20 @@ pub spec fn Tree.has_vanished(self, place: Place) -> Bool {
         not @timeline.is_in_reach(at, later) or other.members.all(clump => not clump.has(particle))
       }
     }
+  }
+}
+
+// Whether a clump's galaxy is young, and most of it goes back to older ones.
+pub spec fn Tree.could_be_scrap(self, place: Place) -> Bool {
+  any at, snapshot in @timeline.snapshots {
+    snapshot.step == place.step
+      and could_be_scrap(
+        @timeline.snapshots,
+        @sightings.rows,
+        at,
+        place.index,
+        @timeline.reach_end(at),
+      )
   }
 }
 
@@ -234,7 +249,11 @@ pub fn Tree.outcome(self, place: Place) -> read Outcome {
 
 pub fn Tree.descendant(self, place: Place) -> Place? {
   claim every to: Place { (result == to) == @leads_to(place, to) }
-  claim if result is some(to) { @can_link(place, to) } else { @has_vanished(place) }
+  claim if result is some(to) {
+    @can_link(place, to)
+  } else {
+    @has_vanished(place) or @could_be_scrap(place)
+  }
 
   at = @timeline.position(place)
   link = @generations[at].outcomes[place.index].link

@@ -19,6 +19,10 @@ fn follow(galaxies: Galaxies, group: Group) -> Clump {
     return Clump { group, own, descendant: next, is_sighting: true }
   }
 
+  if galaxies.is_scrap(group, until) {
+    return Clump { group, own, descendant: none, is_sighting: false }
+  }
+
   core = galaxies.core(group, own)
   trail = ahead.filter_map(frame => closest(core, frame))
   var descendant: Group? = none
@@ -40,7 +44,7 @@ fn leads_to(galaxies: Galaxies, from: Group, to: Group, until: Int) -> Bool {
   }
 
   core = galaxies.core(from, galaxies.own(from, until))
-  last == from and is_most(held(to, core), core.size)
+  last == from and not galaxies.is_scrap(from, until) and is_most(held(to, core), core.size)
 }
 
 fn Clump.mass(self) -> Int {

@@ -60,6 +60,19 @@ pub fn Galaxies.own(self, group: Group, until: Int) -> Particles {
   own
 }
 
+// Whether most of the clump is known by `until` to belong to galaxies that are older than its own.
+pub fn Galaxies.is_scrap(self, group: Group, until: Int) -> Bool {
+  var first = copy group, lent = Particles()
+  while @sightings.first_where(seen => seen.to == first) is some(before) { first = before.from }
+  for seen in @sightings {
+    if seen.from.id.step < first.id.step and group.id.step < seen.to.id.step <= until {
+      lent = lent.union(seen.carried)
+    }
+  }
+
+  is_most(held(group, lent), group.particles.size)
+}
+
 // What's left of `own` without the guests that could still come out at a step.
 fn Galaxies.without_guests(self, group: Group, own: Particles, step: Int) -> Particles {
   var rest = copy own

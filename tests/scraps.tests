@@ -16,7 +16,7 @@ test "a scrap of a hidden galaxy changes neither its line nor its mergers" (seed
   var rng = random.new(seed)
   traveler = make_galaxy(0, 200)
   giant = make_galaxy(1, 600)
-  satellite = make_galaxy(2, rng.between(10, 14))
+  satellite = make_galaxy(2, rng.between(25, 30))
   max_gap = rng.between(2, 5)
   (back, joins) = (rng.between(2, max_gap), rng.between(1, 2 * max_gap))
   does_merge = joins <= back
@@ -25,7 +25,7 @@ test "a scrap of a hidden galaxy changes neither its line nor its mergers" (seed
   for step in 0..=back + max_gap {
     var seen: List<Galaxy> = [traveler, giant]
     if 0 < step < back {
-      shown = if rng.chance(0.7) { rng.between(30, 80) } else { 0 }
+      shown = if rng.chance(0.7) { rng.between(50, 80) } else { 0 }
       seen = [blend([giant, Galaxy { label: 0, particles: traveler.particles[shown..] }])]
       if shown > 0 {
         seen.insert(0, Galaxy { label: 3, particles: traveler.particles[..shown] })
@@ -59,4 +59,11 @@ test "a galaxy whose center is seen as it passes through another hasn't merged" 
 
   expect line(history, "B30") == "B0 B20 B30" and fate(history, "F10") == "dissolved"
   expect history.mergers(id("B30")).is_empty() and history.mergers(id("H30")).is_empty()
+}
+
+test "a galaxy with a past of its own can merge, though most of its clump was a scrap" {
+  last = "B:0-99 H:100-119,200-999"
+  history =
+    history_of(20, ["B:0-99 S:100-119 H:200-999", "S:0-29,100-119 H:30-99,200-999", last, last])
+  expect fate(history, "S10") == "merged H20"
 }

@@ -126,7 +126,7 @@ proof fn link_is_right(tree: Tree, at: Int, place: Place) {
   claim if tree.generations[at].outcomes[place.index].link is some(link) {
     tree.can_link(place, link.to)
   } else {
-    tree.has_vanished(place)
+    tree.has_vanished(place) or tree.could_be_scrap(place)
   }
 
   (snapshots, rows) = (tree.timeline.snapshots, tree.sightings.rows)
@@ -141,7 +141,7 @@ proof fn link_is_right(tree: Tree, at: Int, place: Place) {
     } by {
       row_is_sound(tree, later)
     }
-  } else {
+  } else if not could_be_scrap(snapshots, rows, at, place.index, end) {
     prove every particle in snapshots[at].members[place.index] {
       tree.is_lent(at, particle)
         or every later in at + 1..end { snapshots[later].holder(particle) is none }
