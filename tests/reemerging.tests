@@ -95,3 +95,20 @@ test "a galaxy that grows on particles that no other had, and then splits, keeps
   history = history_of(20, ["A:0-9", "X:0-9,20-39", "A:0-9 B:20-39"])
   expect line(history, "B20") == "A0 X10 B20" and line(history, "A20") == "A20"
 }
+
+test "a galaxy that comes out of a clump with no other past doesn't merge along with that" {
+  last = "A:0-9 H:20-39,100-199"
+  history = history_of(20, ["A:0-9 H:100-199", "X:0-9,20-39 H:100-199", last, last])
+  expect line(history, "A30") == "A0 A20 A30" and line(history, "X10") == "X10"
+}
+
+test "a galaxy that leaves a pile-up in time keeps its line, though the others ran out of time" {
+  history = history_of(20, [
+    "A:0-99 B:100-189 C:200-289 H:300-999",
+    "A:0-99 H:300-999",
+    "X:0-189,200-289 H:300-999",
+    "A:0-99 H:100-189,200-289,300-999",
+  ])
+
+  expect line(history, "A30") == "A0 A10 A30" and line(history, "X20") == "B0 X20"
+}

@@ -67,3 +67,22 @@ test "a galaxy with a past of its own can merge, though most of its clump was a 
     history_of(20, ["B:0-99 S:100-119 H:200-999", "S:0-29,100-119 H:30-99,200-999", last, last])
   expect fate(history, "S10") == "merged H20"
 }
+
+test "a galaxy that comes back doesn't merge along with its scrap" {
+  last = "A:0-97 H:98-99,200-499"
+  history = history_of(20, ["A:0-99 H:200-499", "F:98-99 H:200-499", last, last])
+  expect line(history, "A30") == "A0 A20 A30" and line(history, "F10") == "F10"
+}
+
+test "a galaxy that comes back hasn't merged into a satellite that outweighed its scrap" {
+  last = "A:0-99,200-209"
+  history = history_of(20, ["A:0-99 S:200-209", "F:95-99 S:200-209", last, last])
+  expect line(history, "A30") == "A0 A20 A30" and fate(history, "F10") == "dissolved"
+  expect history.mergers(id("A30")).map(merger => merger.mass_ratio) == [0.1]
+}
+
+test "a dwarf that picks up a scrap of a missing giant doesn't become that giant" {
+  history =
+    history_of(20, ["A:0-999 S:2000-2019", "S:970-999,2000-2019", "A:0-969 S:970-999,2000-2019"])
+  expect line(history, "A20") == "A0 A20" and line(history, "S20") == "S0 S10 S20"
+}
