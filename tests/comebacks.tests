@@ -23,15 +23,15 @@ fn brings_a_host(before: Group, between: Frame, after: Group) -> Bool {
 }
 
 // Whether some of the clump's particles are those of an older galaxy, which was missing from its
-// snapshot, and either came back or still had time to. Then it isn't one galaxy, but a blend.
-fn is_blend(group: Group, after: Group, universe: Universe, history: History) -> Bool {
+// snapshot, and either came back or still had time to at `step`. Then it's a blend.
+fn is_blend(group: Group, step: Int, universe: Universe, history: History) -> Bool {
   universe.groups().any(older => {
     if older.id.step >= group.id.step or older.shared(group) == 0 { return false }
     if history.fate(older.id) == :continued and history.descendant(older.id) is some(next) {
       return next.step > group.id.step
     }
 
-    after.id.step - older.id.step <= universe.max_gap
+    step - older.id.step <= universe.max_gap
   })
 }
 
@@ -68,7 +68,53 @@ test "a clump that mostly comes back, without its hosts, keeps its line" (seed: 
     skipped = universe.frames.filter(frame => group.id.step < frame.step < after.id.step)
     if skipped.is_empty() or 2 * after.shared(group) <= group.particles.size { continue }
     if skipped.any(between => brings_a_host(group, between, after)) { continue }
-    if is_blend(group, after, universe, history) { continue }
+    if is_blend(group, after.id.step, universe, history) { continue }
     expect_to_keep_its_line(group, after, history)
+  }
+}
+
+fn are_alike(first: Group, second: Group) -> Bool {
+  2 * first.shared(second) > max(first.particles.size, second.particles.size)
+}
+
+// Lines can't fork or join, so two comebacks can't both be kept if they end in the same clump, or
+// if one starts from a clump that the other's line goes through.
+fn has_rival(group: Group, after: Group, groups: [Group], history: History) -> Bool {
+  line = history.main_line(after.id)
+  ends_there = groups.any(other => {
+    line.has(other.id)
+      and 2 * after.shared(other) > after.particles.size
+      and other.id.step < after.id.step - 1
+  })
+
+  ends_there or groups.any(later => {
+    past = history.main_line(later.id)
+    group.id.step < later.id.step <= after.id.step and past.has(group.id) and groups.any(older => {
+      older.id.step < group.id.step
+        and past.has(older.id)
+        and not are_alike(older, group)
+        and 2 * later.shared(older) > later.particles.size
+    })
+  })
+}
+
+// Unlike the tests above, this isn't content with a link to some clump in between.
+test "a galaxy that comes back has its own past, whatever was seen of it in between" (seed: u64) {
+  var rng = random.new(seed)
+  universe = Universe.random(edit rng)
+  (history, groups) = (universe.history(), universe.groups())
+  for group in groups {
+    after = groups.first_where(later => {
+      0 < later.id.step - group.id.step <= universe.max_gap and are_alike(group, later)
+    }) else continue
+
+    skipped = universe.frames.filter(frame => group.id.step < frame.step < after.id.step)
+    if skipped.is_empty() or skipped.any(between => brings_a_host(group, between, after)) {
+      continue
+    }
+
+    if is_blend(group, skipped[0].step, universe, history) { continue }
+
+    expect history.main_line(after.id).has(group.id) or has_rival(group, after, groups, history)
   }
 }
