@@ -10,9 +10,6 @@
   leaves most of its particles in the other galaxy, is a new galaxy.
 - **What if two clumps have come back as the same one?** Here, the older has reemerged, and takes
   its particles back. The newer was a piece of it, or a blend, and the rest of that can still merge.
-- **Can a galaxy hide in a clump that has no other past?** Here, no. If the rest of that clump was
-  in no galaxy before, it has grown into it. If it then comes out as the smaller part, that's a
-  split, and it starts a new line. It isn't counted as merged.
 - **May clumps be nested?** Here, no. A particle is in at most one clump of a snapshot.
 
 ## Rules that must always hold
@@ -29,6 +26,8 @@
 - Neighboring snapshots are always linked, however far apart. A gap of 0 only turns off bridging.
 - There's no minimum for a link, so one shared particle can make a merger.
 - A link that's most of neither clump is only kept if nothing better turns up within the gap.
+- A galaxy that more than doubles, and then comes out as it was, has passed through a new galaxy.
+- If a galaxy's line gets from an unlike clump to where it reemerges, that clump stays on the line.
 - If two progenitors share equally, the one seen later is the main one, and then the one with the
   lowest particle.
 - A host goes where its core does, which is what's left without the galaxies that are inside it and

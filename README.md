@@ -74,6 +74,8 @@ history, but not while one adds to it. Running out of memory aborts the process.
   *reemerged* if more than half of it makes up more than half of a clump, and that clump has left
   behind at least half of the rest of each clump that hid it. It then gets that clump ahead of any
   rival, and its particles don't count toward the mass of the galaxy that it passed through.
+- A clump is also looked for if it went to one that's *unlike* it, which means that what they share
+  is at most half of one of them. If its core reemerges off that line, the link moves there.
 - A clump is a *scrap* if more than half of it goes back to galaxies that were hidden before it was
   first seen. It never merges, and is called dissolved unless it's seen again.
 - While other galaxies are inside a clump and could still come out, it's followed by its *core*,
@@ -88,7 +90,7 @@ A longer gap is slower.
 The proofs are about calls that return. That no call panics is only tested, and the indexes and
 arithmetic that aren't proved safe are checked at run time. A snapshot is *in reach* of an earlier
 one if it's the next, or is within the gap. A clump is *missing* until the linking has matched it
-with a later clump, as the same galaxy seen again.
+with a later clump, as the same galaxy seen again. A match that's later moved doesn't count.
 
 Proved:
 - **Input.** A snapshot is accepted exactly when it has a new step, no empty clump, and no repeated
@@ -111,8 +113,8 @@ Proved:
 - **Reemerging.** A clump has `continued` if, after skipping a snapshot or more and within the gap,
   more than half of it makes up more than half of a clump that has left behind at least half of the
   rest of every clump that had any of it in between. That clump is its descendant, unless an earlier
-  one is. The proof leaves out a clump that shares a particle with an older, missing clump in reach,
-  such as a blend or the remnant of a recent merger.
+  one is, and then it's only tested that the line gets there. The proof leaves out a clump that
+  shares a particle with an older, missing clump in reach, such as a blend or a recent remnant.
 - **Main lines.** A main line ends with its clump, and each entry is the descendant of the one
   before.
 - **Renumbering.** Relabeling or reordering a snapshot's clumps gives the same links and masses.

@@ -51,11 +51,5 @@ pub proof fn reemerging_is_not_merging(history: History, before: ClumpId, after:
     next is some(id) and (id == after or id.step < after.step)
   }
 
-  from = history.place_of(before)
-  reemerging_keeps_line(history.tree, from, history.place_of(after))
-  prove every to: Place {
-    if history.tree.is_seen_next_as(from, to) { history.tree.leads_to(from, to) }
-  } by {
-    sighting_is_a_link(history.tree, from, to)
-  }
+  reemerging_keeps_line(history.tree, history.place_of(before), history.place_of(after))
 }

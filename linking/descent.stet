@@ -65,6 +65,11 @@ type Memo {
   scraps: Map<Int, Set<Int>> = Map(),
 }
 
+fn Memo.next_sighting(edit self, span: Span, place: Place) -> Place? {
+  at = span.position(place)
+  @next_sightings.get_or_insert_by(at, () => span.next_sightings(at))[place.index]
+}
+
 // Returns an outcome for each clump of the span's first snapshot.
 pub fn choose_descendants(span: Span) -> List<Outcome> {
   claim are_allowed(span, result)
@@ -114,8 +119,15 @@ fn find_scraps(span: Span, at: Int) -> Set<Int> {
     }
   }
 
+  abandoned = span.abandoned(at)
   var scraps = Set<Int>(), visitors_by_step = Map<Int, Set<u64>>()
   for index, members in span.snapshots[at].members {
+    invariant every done: Int {
+      if scraps.has(done) {
+        could_be_scrap(span.snapshots, span.rows, at, done, span.rows.size)
+      }
+    }
+
     invariant every step: Int {
       every particle: u64 {
         if visitors_by_step.get(step) is some(known) and known.has(particle) {
@@ -124,7 +136,11 @@ fn find_scraps(span: Span, at: Int) -> Set<Int> {
       }
     }
 
-    step = span.first_seen(at, index) else continue
+    // A clump whose galaxy has left it has no past of its own.
+    place = Place { step: span.snapshots[at].step, index }
+    var first_seen = span.first_seen(at, index)
+    if abandoned.has(place) { first_seen = place.step }
+    step = first_seen else continue
     visitors = visitors_by_step.get_or_insert_by(step, () => span.visitors(at, step))
     if is_most(members.count(particle => visitors.has(particle)), members.size) {
       scraps.add(index)
@@ -185,7 +201,7 @@ fn choose_absorber(span: Span, index: Int, own: [u64], edit memo: Memo) -> Place
 }
 
 fn leads_to(span: Span, earlier: Place, later: Place, edit memo: Memo) -> Bool {
-  if span.is_same_galaxy(earlier, later) { return true }
+  if is_same_galaxy(span, earlier, later, edit memo) { return true }
   if not memo.absorbers.has(earlier) {
     found = absorbers(span, earlier, edit memo)
     memo.absorbers[earlier] = found
@@ -194,11 +210,24 @@ fn leads_to(span: Span, earlier: Place, later: Place, edit memo: Memo) -> Bool {
   memo.absorbers[earlier].has(later)
 }
 
+fn is_same_galaxy(span: Span, earlier: Place, later: Place, edit memo: Memo) -> Bool {
+  var place = later
+  while place.step > earlier.step {
+    found = span.rows[span.position(place)][place.index] else return false
+    if found.from.step < earlier.step { return false }
+
+    // Only a match between unlike clumps can have been replaced.
+    if not found.is_alike and memo.next_sighting(span, found.from) != place { return false }
+    place = found.from
+  }
+
+  place == earlier
+}
+
 // Returns the later clumps that have most of this one's core, unless it's seen again.
 fn absorbers(span: Span, place: Place, edit memo: Memo) -> List<Place> {
   at = span.position(place)
-  next = memo.next_sightings.get_or_insert_by(at, () => span.next_sightings(at))[place.index]
-  if next is not none { return [] }
+  if memo.next_sighting(span, place) is not none { return [] }
   if memo.scraps.get_or_insert_by(at, () => find_scraps(span, at)).has(place.index) { return [] }
 
   visitors = memo.visitors.get_or_insert_by(at, () => span.visitors(at, place.step))

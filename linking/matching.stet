@@ -5,7 +5,7 @@ part lemmas/majorities
 import ./snapshot { Holding, Snapshot, has_no_repeats }
 import ./timeline { Place, is_within_gap }
 
-// An earlier clump that hasn't been seen again yet.
+// An earlier clump that's being looked for.
 pub type Seeker {
   pub readonly place: Place,
   pub readonly members: [u64],
@@ -43,6 +43,18 @@ pub spec fn comes_back(before: [u64], skipped: [Snapshot], after: [u64]) -> Bool
         are_apart(host, before) or leaves_behind(before, host, after)
       }
     }
+}
+
+// Whether no clump of the snapshots has more than half of this one, and is more than half made of
+// it.
+pub spec fn has_no_lookalike(clump: [u64], snapshots: [Snapshot]) -> Bool {
+  every snapshot in snapshots {
+    every other in snapshot.members { not are_alike(clump, other) }
+  }
+}
+
+pub spec fn are_alike(first: [u64], second: [u64]) -> Bool {
+  2 * first.count(particle => second.has(particle)) > max(first.size, second.size)
 }
 
 pub spec fn leaves_behind(before: [u64], host: [u64], after: [u64]) -> Bool {
@@ -93,6 +105,12 @@ pub data Match {
   guests: List<Guest>,
   // The step at which the galaxy was first seen, for as long as an earlier one is in reach.
   first_seen: Int?,
+  // Whether the two ends are mostly the same. If not, the earlier one may still reemerge elsewhere.
+  is_alike: Bool,
+  // The step of the clump on this line that has reemerged here, if one has.
+  back_from: Int?,
+  // If this replaces an earlier match, the last clump that that one led to.
+  abandons: Place? = none,
 }
 
 // Has an entry for each clump of a snapshot.
@@ -133,7 +151,9 @@ pub fn match_clumps(max_gap: u64, snapshot: Snapshot, seekers: [Seeker]) -> Row 
   claim has_guests_among(result, seekers)
   claim every at, seeker in seekers {
     every index, entry in result {
-      if is_first_back(seekers, at, snapshot, index) { entry?.from == seeker.place }
+      if is_first_back(seekers, at, snapshot, index) {
+        entry is some(found) and found.from == seeker.place and found.back_from is not none
+      }
     }
   }
 
@@ -187,6 +207,7 @@ pub fn match_clumps(max_gap: u64, snapshot: Snapshot, seekers: [Seeker]) -> Row 
           entry is some(bid)
             and bid.has_reemerged
             and bid.is_sighting
+            and bid.proposal.back_from is not none
             and bid.proposal.from == seekers[at].place
         }
       }
@@ -359,7 +380,9 @@ fn Search.bid(self) -> Bid? {
   }
 
   claim if result is some(bid) and bid.has_reemerged {
-    bid.is_sighting and fills(@seeker.members, @snapshot.members[bid.index])
+    bid.is_sighting
+      and bid.proposal.back_from is not none
+      and fills(@seeker.members, @snapshot.members[bid.index])
   }
 
   claim every index: Int {
@@ -369,33 +392,76 @@ fn Search.bid(self) -> Bid? {
   }
 
   if @reemergence() is some(index) {
-    proposal = @proposal(index)
+    proposal = @seeker.return_as(@snapshot, index, @own)
     shared = proposal.carried.size
     return Bid { index, has_reemerged: true, is_sighting: true, shared, proposal }
   }
 
   top = try @top
+  clump = @snapshot.members[top.index]
   has_core = @has_core(top.index)
   brought = if @core.size == @own.size { top.shared } else { @snapshot.count_held(top.index, @own) }
 
   // A few stray particles aren't a sighting, even if no other clump sent more. If they were, they'd
   // end the search for a clump that's about to come back whole.
-  is_sighting = has_core or is_most(brought, min(@own.size, @snapshot.members[top.index].size))
+  is_sighting = has_core or is_most(brought, min(@own.size, clump.size))
 
   // Guests only add to the bid of a host that came with them.
   shared = if has_core { brought } else { top.shared }
-  Bid {
-    index: top.index,
-    has_reemerged: false,
-    is_sighting,
-    shared,
-    proposal: @proposal(top.index),
+  proposal = Match {
+    from: @seeker.place,
+    carried: if @seeker.skipped.is_empty() { [] } else { @snapshot.held(top.index, @own) },
+    guests: [],
+    first_seen: @seeker.first_seen,
+    is_alike: is_most_of_both(top.shared, @core, clump) or is_most_of_both(brought, @own, clump),
+    back_from: none,
+  }
+
+  Bid { index: top.index, has_reemerged: false, is_sighting, shared, proposal }
+}
+
+fn Seeker.return_as(self, snapshot: Snapshot, index: Int, own: [u64]) -> Match {
+  Match {
+    from: @place,
+    carried: snapshot.held(index, own),
+    guests: [],
+    first_seen: @first_seen,
+    is_alike: true,
+    back_from: @place.step,
   }
 }
 
-fn Search.proposal(self, index: Int) -> Match {
-  carried = if @seeker.skipped.is_empty() { [] } else { @snapshot.held(index, @own) }
-  Match { from: @seeker.place, carried, guests: [], first_seen: @seeker.first_seen }
+// For a clump that already has a match. Returns the index that its core reemerges at, and the match
+// for that, unless something like it has been seen in between.
+pub fn Seeker.comeback(self, snapshot: Snapshot) -> (Int, Match)? {
+  claim if result is some((index, found)) {
+    @could_make(found, snapshot, index)
+      and found.guests.size == 0
+      and has_no_lookalike(@members, @skipped)
+  }
+
+  core = core_of(@particles, @guests)
+  index = try lookalike(core, snapshot)
+  if @skipped.any(between => lookalike(core, between) is not none) { return none }
+  if @skipped.any(between => lookalike(@members, between) is not none) { return none }
+  if not is_reemergence(core, @skipped, snapshot, index) { return none }
+  (index, @return_as(snapshot, index, @particles))
+}
+
+// Returns the clump that has most of the particles, and is mostly made of them.
+fn lookalike(particles: [u64], snapshot: Snapshot) -> Int? {
+  claim every index, clump in snapshot.members { are_alike(particles, clump) == (result == index) }
+
+  prove every index, clump in snapshot.members {
+    if are_alike(particles, clump) and snapshot.top_holder(particles) returns most {
+      most?.index == index
+    }
+  } by {
+    majority_is_top(snapshot, particles, index)
+  }
+
+  top = try snapshot.top_holder(particles)
+  if is_most_of_both(top.shared, particles, snapshot.members[top.index]) { top.index } else { none }
 }
 
 // Returns the index of the clump that the seeker has reemerged as.

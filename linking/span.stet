@@ -1,11 +1,15 @@
 // A run of snapshots with their matches. Each decision is given just the span that it may depend
 // on, so it only has to be made again when something in that span changes.
 
+part reclaiming
+
 import ./matching {
-  Guest, Row, Seeker, are_apart, comes_back, has_match, is_first_back, match_clumps,
+  Guest, Match, Row, Seeker, are_apart, comes_back, has_match, is_first_back, match_clumps,
 }
 import ./snapshot { Snapshot }
-import ./terms { is_clump, is_guest, is_seen, is_seen_as, is_sighting_in, is_sound, is_visitor }
+import ./terms {
+  is_abandoned, is_clump, is_guest, is_seen, is_seen_as, is_sighting_in, is_sound, is_visitor,
+}
 import ./timeline { Place, Timeline, is_within_gap }
 
 // Has a row for each snapshot, apart from a last one that's still to be matched.
@@ -53,7 +57,7 @@ pub fn Span.match_last(self) -> Row {
   }
 
   seekers = @seekers()
-  row = match_clumps(@max_gap, @snapshots[@rows.size], seekers)
+  var row = match_clumps(@max_gap, @snapshots[@rows.size], seekers)
   prove every seeker in seekers {
     every at in 0..@rows.size {
       if @is_seeker(seeker, at, seeker.place.index) {
@@ -74,6 +78,7 @@ pub fn Span.match_last(self) -> Row {
     returner_is_first(self, seekers, turn, at, to)
   }
 
+  @reclaim_lines(edit row)
   row
 }
 
@@ -170,14 +175,7 @@ fn Span.seekers(self) -> List<Seeker> {
       invariant every seeker in seekers { is_before(seeker.place, snapshot.step, index) }
 
       if next is not none { continue }
-      skipped = @snapshots[at + 1..@rows.size]
-      first_seen = if @first_seen(at, index) is some(step) and step > @snapshots[0].step {
-        some(step)
-      } else {
-        none
-      }
-
-      missing = Seeker(snapshot, index, visitors, @guests(at, index), first_seen, skipped)
+      missing = @seeker(at, index, visitors)
       prove @is_seeker(missing, at, index)
       seekers.push(missing)
     }
@@ -186,7 +184,16 @@ fn Span.seekers(self) -> List<Seeker> {
   seekers
 }
 
-// Returns where each clump of the snapshot at `at` is seen again.
+fn Span.seeker(self, at: Int, index: Int, visitors: Set<u64>) -> Seeker {
+  from self
+
+  var first_seen = @first_seen(at, index)
+  if first_seen is some(step) and step <= @snapshots[0].step { first_seen = none }
+  skipped = @snapshots[at + 1..@rows.size]
+  Seeker(@snapshots[at], index, visitors, @guests(at, index), first_seen, skipped)
+}
+
+// Returns where each clump of the snapshot at `at` is seen again, by its latest match.
 pub fn Span.next_sightings(self, at: Int) -> List<Place?> {
   require 0 <= at < @snapshots.size
   claim result.size == @snapshots[at].members.size
@@ -260,6 +267,15 @@ pub fn Span.first_seen(self, at: Int, index: Int) -> Int? {
   found.first_seen
 }
 
+// Returns the ends of the lines that a galaxy has left, by reemerging elsewhere from `at` on.
+pub fn Span.abandoned(self, at: Int) -> Set<Place> {
+  claim every place: Place {
+    if result.has(place) { is_abandoned(@rows[at..], place.step, place.index) }
+  }
+
+  Set.of(@rows[at..].flat_map(row => row.filter_map(entry => entry?.abandons)))
+}
+
 pub fn Span.position(self, place: Place) -> Int {
   at = @snapshots.partition_point(snapshot => snapshot.step < place.step)
   if @snapshots[at].step != place.step { panic("a place is in one of the span's snapshots") }
@@ -268,13 +284,4 @@ pub fn Span.position(self, place: Place) -> Int {
 
 pub fn Span.count_held(self, place: Place, particles: [u64]) -> Int {
   @snapshots[@position(place)].count_held(place.index, particles)
-}
-
-pub fn Span.is_same_galaxy(self, earlier: Place, later: Place) -> Bool {
-  var place = later
-  while place.step > earlier.step {
-    place = @rows[@position(place)][place.index]?.from else return false
-  }
-
-  place == earlier
 }

@@ -1,7 +1,7 @@
 // The terms in which claims describe matches. They take a run of snapshots and its rows, which may
 // be a span or the whole timeline, and name a clump by a position in that run and an index.
 
-import ./matching { Match, Row, is_one_to_one, is_part_of }
+import ./matching { Match, Row, are_alike, has_no_lookalike, is_one_to_one, is_part_of }
 import ./snapshot { Snapshot }
 import ./timeline { Place }
 
@@ -26,7 +26,7 @@ pub spec fn is_clump(place: Place, snapshot: Snapshot, index: Int) -> Bool {
 }
 
 // Whether the row for the snapshot at `at` only matches clumps from `start` on that were missing,
-// each at most once, and only takes their particles to be visitors or guests.
+// or had no lookalike, each at most once, and only takes their particles to be visitors or guests.
 pub spec fn is_sound(snapshots: [Snapshot], rows: [Row], start: Int, at: Int, row: Row) -> Bool {
   0 <= start <= at < snapshots.size
     and row.size == snapshots[at].members.size
@@ -35,7 +35,8 @@ pub spec fn is_sound(snapshots: [Snapshot], rows: [Row], start: Int, at: Int, ro
       if entry is some(found) {
         any earlier in start..at {
           is_clump(found.from, snapshots[earlier], found.from.index)
-            and not is_seen(snapshots, rows, earlier, found.from.index, at)
+            and (not is_seen(snapshots, rows, earlier, found.from.index, at)
+              or may_match_again(snapshots, rows, earlier, found.from.index, at, index))
             and snapshots[at].shares(index, snapshots[earlier].members[found.from.index])
             and is_part_of(found.carried, snapshots[earlier].members[found.from.index])
         }
@@ -54,6 +55,26 @@ pub spec fn is_sound(snapshots: [Snapshot], rows: [Row], start: Int, at: Int, ro
         }
       }
     }
+}
+
+// Whether the clump `to` at `later` is the first to be like this one, apart from any visitors and
+// guests.
+spec fn may_match_again(
+  snapshots: [Snapshot],
+  rows: [Row],
+  at: Int,
+  index: Int,
+  later: Int,
+  to: Int,
+) -> Bool {
+  if not (0 <= at < later < snapshots.size and at < rows.size) { return false }
+  clump = snapshots[at].members.get(index) else return false
+  after = snapshots[later].members.get(to) else return false
+  has_no_lookalike(clump, snapshots[at + 1..later])
+    and (are_alike(clump, after) or any particle in clump {
+      is_visitor(snapshots, rows, at, later, particle)
+        or (index < rows[at].size and is_guest(rows[at][index], particle))
+    })
 }
 
 // Whether a match carries the particle over the snapshot at `at`, to a position before `end`.
@@ -80,7 +101,15 @@ pub spec fn is_young(entry: Match?) -> Bool {
   if entry is some(found) { found.first_seen is not none }
 }
 
-// Whether a clump is young, and more than half of it is visitors.
+pub spec fn is_abandoned(rows: [Row], step: Int, index: Int) -> Bool {
+  any row in rows {
+    any entry in row {
+      entry?.abandons is some(place) and place.step == step and place.index == index
+    }
+  }
+}
+
+// Whether a clump is young or its galaxy has left it, and more than half of it is visitors.
 pub spec fn could_be_scrap(
   snapshots: [Snapshot],
   rows: [Row],
@@ -88,10 +117,10 @@ pub spec fn could_be_scrap(
   index: Int,
   end: Int,
 ) -> Bool {
-  if not (0 <= at < min(snapshots.size, rows.size)) { return false }
+  if not (0 <= at < end <= min(snapshots.size, rows.size)) { return false }
   if not (0 <= index < min(snapshots[at].members.size, rows[at].size)) { return false }
   members = snapshots[at].members[index]
-  is_young(rows[at][index])
+  (is_young(rows[at][index]) or is_abandoned(rows[at..end], snapshots[at].step, index))
     and 2 * members.count(particle => is_visitor(snapshots, rows, at, end, particle)) > members.size
 }
 

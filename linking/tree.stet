@@ -3,7 +3,7 @@
 part lemmas/appending, lemmas/links, lemmas/reemerging, lemmas/relinking
 
 import ./descent { Outcome, are_allowed, choose_descendants, is_allowed }
-import ./matching { Row, are_apart, comes_back, rank }
+import ./matching { Row, are_alike, are_apart, comes_back, rank }
 import ./sightings { Sightings, are_current, is_current, rows_are_determined, rows_are_kept }
 import ./snapshot { BadSnapshot, Snapshot }
 import ./span { Span, span_after, span_before }
@@ -60,9 +60,16 @@ pub spec fn Tree.can_link(self, from: Place, to: Place) -> Bool {
 pub spec fn Tree.is_lent(self, at: Int, particle: u64) -> Bool {
   any earlier, snapshot in @timeline.snapshots {
     @timeline.is_in_reach(earlier, at) and any index, clump in snapshot.members {
-      clump.has(particle)
-        and not is_seen(@timeline.snapshots, @sightings.rows, earlier, index, at + 1)
+      clump.has(particle) and @is_missing(earlier, index, at)
     }
+  }
+}
+
+// Whether an earlier clump has no match by the snapshot at `at`, or only one that's replaced later.
+spec fn Tree.is_missing(self, earlier: Int, index: Int, at: Int) -> Bool {
+  (snapshots, rows) = (@timeline.snapshots, @sightings.rows)
+  not is_seen(snapshots, rows, earlier, index, at + 1) or any later in at + 1..rows.size {
+    0 <= earlier <= at and is_sighting_in(rows[later], snapshots[earlier], index)
   }
 }
 
@@ -111,9 +118,9 @@ spec fn Tree.reemerges_between(self, at: Int, later: Int, from: Place, to: Place
     and every particle in snapshots[at].members[from.index] { not @is_lent(at, particle) }
 }
 
-// Whether `to` is a new sighting of `from`.
+// Whether `to` is a new sighting of `from`, by a match that hasn't been replaced.
 pub spec fn Tree.is_seen_next_as(self, from: Place, to: Place) -> Bool {
-  any at, row in @sightings.rows {
+  @leads_to(from, to) and any at, row in @sightings.rows {
     @timeline.snapshots[at].step == to.step
       and 0 <= to.index < row.size
       and row[to.index]?.from == from
@@ -288,6 +295,14 @@ fn Tree.generations_reaching(self, place: Place) -> [Generation] {
   @generations[@timeline.reach_start(at)..at]
 }
 
+// Returns the clump that was matched with this one, unless it has reemerged as another since.
+fn Tree.previous_sighting(self, place: Place) -> Place? {
+  claim every from: Place { (result == from) == @is_seen_next_as(from, place) }
+
+  previous = try @sightings.previous(@timeline, place)
+  if @descendant(previous) == place { previous } else { none }
+}
+
 // If no progenitor shares enough to be matched, the best of them still carries on the line, since
 // there was no other galaxy for it to merge with.
 pub fn Tree.main_progenitor(self, place: Place) -> Place? {
@@ -296,10 +311,7 @@ pub fn Tree.main_progenitor(self, place: Place) -> Place? {
     if @is_seen_next_as(from, place) { result == from }
   }
 
-  if @sightings.previous(@timeline, place) is some(previous) {
-    proof match_is_a_link(self, @timeline.position(place), place.index, previous)
-    return previous
-  }
+  if @previous_sighting(place) is some(previous) { return previous }
 
   prove every at, generation in @generations {
     if generation.best_by_descendant.get(place)?.from is some(from) { @leads_to(from, place) }
@@ -330,7 +342,7 @@ pub fn Tree.main_line(self, place: Place) -> List<Place> {
 
 pub fn Tree.fate(self, place: Place) -> Fate {
   claim every to: Place {
-    if @is_seen_next_as(place, to) { result == :continued and @leads_to(place, to) }
+    if @is_seen_next_as(place, to) { result == :continued }
   }
 
   claim if @descendant(place) is some(to) {
@@ -348,12 +360,6 @@ pub fn Tree.fate(self, place: Place) -> Fate {
     result == if @has_run_out(place.step) { :dissolved } else { :undecided }
   }
 
-  prove every to: Place {
-    if @is_seen_next_as(place, to) { @leads_to(place, to) }
-  } by {
-    sighting_is_a_link(self, place, to)
-  }
-
   descendant = @descendant(place) else {
     return if @is_gap_open(place) { :undecided } else { :dissolved }
   }
@@ -368,7 +374,7 @@ pub fn Tree.fate(self, place: Place) -> Fate {
 fn Tree.can_change(self, main: Place, remnant: Place) -> Bool {
   claim result == not @is_settled(main, remnant)
 
-  if @sightings.previous(@timeline, remnant) == main { return @is_gap_open(main) }
+  if @previous_sighting(remnant) == main { return @is_gap_open(main) }
   @timeline.is_gap_open(@timeline.position(remnant) - 1)
 }
 

@@ -15,7 +15,17 @@ pub fn closest(particles: Particles, frame: Frame) -> Group? {
   sharing.sorted_by(group => (-held(group, particles), lowest(group))).first()
 }
 
-pub data Sighting { from: Group, to: Group, carried: Particles, guests: List<Guest> }
+pub data Sighting {
+  from: Group,
+  to: Group,
+  carried: Particles,
+  guests: List<Guest> = [],
+  is_alike: Bool = true,
+  abandons: Group? = none,
+  // The clumps that have reemerged as `to`.
+  returners: List<Group>,
+}
+
 pub data Guest { step: Int, core: Particles }
 data Offer { from: Group, to: Group, own: Particles, core: Particles, has_reemerged: Bool }
 
@@ -29,6 +39,10 @@ pub fn Galaxies.new(universe: Universe) -> Galaxies {
       if accept(offers.filter(offer => offer.to == group)) is some(sighting) {
         galaxies.sightings.push(sighting)
       }
+    }
+
+    for group in universe.groups().sorted_by(it => (it.id.step, lowest(it))) {
+      if galaxies.reaches(group.id.step, frame.step) { galaxies.reclaim(group, frame) }
     }
   }
 
@@ -45,7 +59,7 @@ pub fn Galaxies.reaches(self, from: Int, to: Int) -> Bool {
 
 // Where the clump is seen again, up to the step `until`.
 pub fn Galaxies.next(self, group: Group, until: Int) -> Group? {
-  @sightings.first_where(seen => seen.from == group and seen.to.id.step <= until)?.to
+  @sightings.last_where(seen => seen.from == group and seen.to.id.step <= until)?.to
 }
 
 // Its particles, without those of the galaxies that are known to have come out by `until`.
@@ -64,6 +78,8 @@ pub fn Galaxies.own(self, group: Group, until: Int) -> Particles {
 pub fn Galaxies.is_scrap(self, group: Group, until: Int) -> Bool {
   var first = copy group, lent = Particles()
   while @sightings.first_where(seen => seen.to == first) is some(before) { first = before.from }
+  if @sightings.any(seen => seen.abandons == group and seen.to.id.step <= until) { first = group }
+
   for seen in @sightings {
     if seen.from.id.step < first.id.step and group.id.step < seen.to.id.step <= until {
       lent = lent.union(seen.carried)
@@ -130,11 +146,51 @@ fn Galaxies.reemerged_as(
   })
 }
 
+// A clump that was matched with something unlike it can still reemerge, by its core.
+fn Galaxies.reclaim(edit self, from: Group, frame: Frame) {
+  so_far = @sightings.filter(seen => seen.to.id.step < frame.step)
+  var line = List<Sighting>(), end = copy from
+  while so_far.last_where(seen => seen.from == end) is some(next) {
+    line.push(next)
+    end = next.to
+  }
+
+  if line.is_empty() or line[0].is_alike { return }
+  if line.flat_map(seen => seen.returners).any(older => older.id.step < from.id.step) { return }
+  if @sightings.any(
+    seen => seen.from == end and seen.returners.any(it => it.id.step < from.id.step)
+  ) {
+    return
+  }
+
+  own = @own(from, frame.step - 1)
+  (core, skipped) = (@core(from, own), @between(from.id.step, frame.step))
+  in_between = skipped.flat_map(between => between.groups)
+  if in_between.any(group => is_like(core, group) or is_like(from.set(), group)) { return }
+  to = frame.groups.first_where(group => comes_out(core, skipped, group)) else return
+
+  if edit @sightings.first_where(seen => seen.to == to) is some(rival) {
+    if rival.from == end { rival.returners.push(from) }
+    if not rival.returners.is_empty() { return }
+  }
+
+  @sightings.retain(seen => seen.to != to)
+  @sightings.push(Sighting {
+    from,
+    to,
+    carried: own.intersection(to.set()),
+    returners: [from],
+    abandons: end,
+  })
+}
+
+fn is_like(particles: Particles, group: Group) -> Bool {
+  is_most(held(group, particles), max(particles.size, group.particles.size))
+}
+
 fn comes_out(particles: Particles, skipped: [Frame], to: Group) -> Bool {
   rests = skipped.filter_map(frame => closest(particles, frame)?.set().difference(particles))
-  is_most(held(to, particles), particles.size)
-    and is_most(held(to, particles), to.particles.size)
-    and rests.all(rest => not is_most(held(to, rest), rest.size))
+  is_like(particles, to) and rests.all(rest => not is_most(held(to, rest), rest.size))
 }
 
 fn Offer.has_core(self) -> Bool { is_most(held(@to, @core), @core.size) }
@@ -159,5 +215,12 @@ fn accept(offers: [Offer]) -> Sighting? {
     guests.push(Guest { step, core })
   }
 
-  Sighting { from: best.from, to: best.to, carried, guests }
+  Sighting {
+    from: best.from,
+    to: best.to,
+    carried,
+    guests,
+    is_alike: best.has_reemerged or is_like(best.own, best.to) or is_like(best.core, best.to),
+    returners: if best.has_reemerged { [best.from] } else { [] },
+  }
 }

@@ -91,9 +91,9 @@ test "of two clumps that could have reemerged as the same one, the older has" {
   expect fate(history, "A0") == "continued A30" and fate(history, "B10") == "undecided"
 }
 
-test "a galaxy that grows on particles that no other had, and then splits, keeps the larger part" {
+test "a galaxy that grows on particles that no other had, and then sheds them, keeps its line" {
   history = history_of(20, ["A:0-9", "X:0-9,20-39", "A:0-9 B:20-39"])
-  expect line(history, "B20") == "A0 X10 B20" and line(history, "A20") == "A20"
+  expect line(history, "A20") == "A0 A20" and line(history, "B20") == "X10 B20"
 }
 
 test "a galaxy that comes out of a clump with no other past doesn't merge along with that" {
@@ -111,4 +111,9 @@ test "a galaxy that leaves a pile-up in time keeps its line, though the others r
   ])
 
   expect line(history, "A30") == "A0 A10 A30" and line(history, "X20") == "B0 X20"
+}
+
+test "a remnant that has been seen whole again doesn't reemerge once more as its core" {
+  history = history_of(50, ["A:0-9 B:10-19", "R:0-19", "X:0-49", "R:0-19", "A:0-9"])
+  expect line(history, "R30") == "A0 R10 X20 R30"
 }

@@ -25,7 +25,7 @@ test "a scrap of a hidden galaxy changes neither its line nor its mergers" (seed
   for step in 0..=back + max_gap {
     var seen: List<Galaxy> = [traveler, giant]
     if 0 < step < back {
-      shown = if rng.chance(0.7) { rng.between(50, 80) } else { 0 }
+      shown = if rng.chance(0.7) { rng.between(70, 85) } else { 0 }
       seen = [blend([giant, Galaxy { label: 0, particles: traveler.particles[shown..] }])]
       if shown > 0 {
         seen.insert(0, Galaxy { label: 3, particles: traveler.particles[..shown] })
@@ -85,4 +85,22 @@ test "a dwarf that picks up a scrap of a missing giant doesn't become that giant
   history =
     history_of(20, ["A:0-999 S:2000-2019", "S:970-999,2000-2019", "A:0-969 S:970-999,2000-2019"])
   expect line(history, "A20") == "A0 A20" and line(history, "S20") == "S0 S10 S20"
+}
+
+test "a scrap stays on the line if the galaxy comes back around it, or never does" {
+  history = history_of(30, ["A:0-99", "F:0-39", each("A:0-99", "A:0-44")])
+  expect line(history, "A20") == "A0 F10 A20"
+}
+
+test "a scrap that leaves again doesn't take the galaxy's past with it" {
+  history = history_of(each(20, 30), ["A:0-99", "F:0-9", "A:0-99", "A:10-99 F:0-9"])
+  expect line(history, "A30") == "A0 F10 A20 A30"
+}
+
+test "a scrap that its galaxy has left doesn't merge by a stray particle" {
+  last = "A:0-99,200-209 H:300-999"
+  history =
+    history_of(20, ["A:0-99 S:200-209 H:300-999", "F:95-99,300 S:200-209 H:301-999", last, last])
+
+  expect fate(history, "F10") == "dissolved"
 }

@@ -67,36 +67,6 @@ proof fn link_is_allowed(tree: Tree, at: Int, index: Int) {
   )
 }
 
-// A match leads from a clump in reach, and is that clump's link.
-proof fn match_is_a_link(tree: Tree, at: Int, index: Int, from: Place) {
-  require 0 <= at < tree.timeline.snapshots.size, 0 <= index < tree.sightings.rows[at].size
-  require tree.sightings.rows[at][index] is some(found) and found.from == from
-  claim tree.leads_to(from, Place { step: tree.timeline.snapshots[at].step, index })
-
-  (snapshots, rows) = (tree.timeline.snapshots, tree.sightings.rows)
-  row_is_sound(tree, at)
-  prove every earlier in tree.timeline.reach_start(at)..at {
-    if is_clump(from, snapshots[earlier], from.index) {
-      tree.leads_to(from, Place { step: snapshots[at].step, index })
-    }
-  } by {
-    end = tree.timeline.reach_end(earlier)
-    link_is_allowed(tree, earlier, from.index)
-    prove every later in earlier + 1..end {
-      if is_sighting_in(rows[later], snapshots[earlier], from.index) { later == at }
-    } by {
-      is_seen_once(tree, earlier, from.index, min(at, later), max(at, later))
-    }
-  }
-}
-
-proof fn is_seen_once(tree: Tree, at: Int, index: Int, first: Int, second: Int) {
-  require 0 <= at < first <= second < tree.timeline.snapshots.size
-  require is_sighting_in(tree.sightings.rows[first], tree.timeline.snapshots[at], index)
-  require is_sighting_in(tree.sightings.rows[second], tree.timeline.snapshots[at], index)
-  claim first == second
-}
-
 // Visitors and guests are only ever the particles of older clumps that are missing.
 proof fn others_are_lent(tree: Tree, at: Int, index: Int, end: Int, particle: u64) {
   require 0 <= at < end <= tree.timeline.snapshots.size, 0 <= index < tree.sightings.rows[at].size

@@ -29,19 +29,42 @@ proof fn is_seen_by_then(tree: Tree, at: Int, later: Int, from: Place, to: Place
   }
 
   (snapshots, rows) = (tree.timeline.snapshots, tree.sightings.rows)
-  if is_seen(snapshots, rows, at, from.index, later) {
-    prove every between in at + 1..later {
-      every index, entry in rows[between] {
-        if entry is some(found) and found.from == from {
-          any next: Place { tree.is_seen_next_as(from, next) and next.step < to.step }
-        }
-      }
-    } by {
-      prove tree.is_seen_next_as(from, Place { step: snapshots[between].step, index })
-    }
-  } else {
-    is_matched(tree, at, later, from, to)
+  if not is_seen(snapshots, rows, at, from.index, later) { is_matched(tree, at, later, from, to) }
+
+  // Now that it has a lookalike, its match can't be replaced.
+  end = tree.timeline.reach_end(at)
+  prove are_alike(snapshots[at].members[from.index], snapshots[later].members[to.index])
+  prove every beyond in later + 1..end {
+    not is_sighting_in(rows[beyond], snapshots[at], from.index)
+  } by {
+    row_is_sound(tree, beyond)
   }
+
+  row_is_sound(tree, later)
+  has_no_others(tree, at, later, from, to)
+  prove every index, clump in snapshots[later].members {
+    if are_alike(snapshots[at].members[from.index], clump) { index == to.index }
+  }
+
+  link_is_allowed(tree, at, from.index)
+  prove is_seen(snapshots, rows, at, from.index, end)
+  if tree.generations[at].outcomes[from.index].link is some(link) {
+    prove tree.is_seen_next_as(from, link.to)
+    prove link.to == to or link.to.step < to.step
+  }
+}
+
+proof fn has_no_others(tree: Tree, at: Int, later: Int, from: Place, to: Place) {
+  require tree.reemerges_between(at, later, from, to)
+  claim from.index < tree.sightings.rows[at].size
+  claim every particle in tree.timeline.snapshots[at].members[from.index] {
+    not is_visitor(tree.timeline.snapshots, tree.sightings.rows, at, later, particle)
+      and not is_guest(tree.sightings.rows[at][from.index], particle)
+  } by {
+    others_are_lent(tree, at, from.index, later, particle)
+  }
+
+  row_is_sound(tree, at)
 }
 
 proof fn is_matched(tree: Tree, at: Int, later: Int, from: Place, to: Place) {
@@ -55,15 +78,8 @@ proof fn is_matched(tree: Tree, at: Int, later: Int, from: Place, to: Place) {
   start = tree.timeline.reach_start(later)
   span = span_before(tree.timeline, rows, later)
   members = snapshots[at].members[from.index]
-  row_is_sound(tree, at)
   row_is_sound(tree, later)
-  prove every particle in members {
-    not is_visitor(snapshots, rows, at, later, particle)
-      and not is_guest(rows[at][from.index], particle)
-  } by {
-    others_are_lent(tree, at, from.index, later, particle)
-  }
-
+  has_no_others(tree, at, later, from, to)
   prove every earlier in 0..at - start {
     every index, clump in span.snapshots[earlier].members {
       is_seen(span.snapshots, span.rows, earlier, index, later - start) or are_apart(clump, members)
@@ -73,19 +89,4 @@ proof fn is_matched(tree: Tree, at: Int, later: Int, from: Place, to: Place) {
   seen_in_span(snapshots, rows, span, start, at - start, from.index, later - start)
   prove span.has_return(at - start, from.index, to.index)
   prove is_current(tree.timeline, rows, later)
-}
-
-pub proof fn sighting_is_a_link(tree: Tree, from: Place, to: Place) {
-  require tree.is_seen_next_as(from, to)
-  claim tree.leads_to(from, to)
-
-  prove every at, row in tree.sightings.rows {
-    if tree.timeline.snapshots[at].step == to.step
-        and 0 <= to.index < row.size
-        and row[to.index]?.from == from {
-      tree.leads_to(from, to)
-    }
-  } by {
-    match_is_a_link(tree, at, to.index, from)
-  }
 }

@@ -1,0 +1,77 @@
+// Gives a galaxy its line back, if it was matched with something unlike it and then reemerges. That
+// was a scrap of it, or a clump that it was hiding in.
+
+part of span
+
+// Has the last word on the last snapshot's row. A clump's new match replaces its earlier one.
+fn Span.reclaim_lines(self, edit row: Row) {
+  proved require is_sound(@snapshots, @rows, 0, @rows.size, row), @reclaims_only_before(row, 0, 0)
+  claim is_sound(@snapshots, @rows, 0, @rows.size, row) and keeps_returns(old row, row)
+
+  last = @rows.size
+  next = List.filled_by(last, at => @next_sightings(at))
+  visitors = List.filled_by(last, at => @visitors(at, @snapshots[at].step))
+  var confirmed = Set<Place>()
+  for at in 0..last - 1 {
+    invariant is_sound(@snapshots, @rows, 0, last, row) and keeps_returns(old row, row)
+    invariant @reclaims_only_before(row, at, 0)
+
+    for index, seen in next[at] {
+      invariant is_sound(@snapshots, @rows, 0, last, row) and keeps_returns(old row, row)
+      invariant @reclaims_only_before(row, at, index)
+
+      sighting = seen else continue
+      end = @end_of_doubtful_line(next, sighting) else continue
+      if confirmed.has(end) { continue }
+      seeker = @seeker(at, index, visitors[at])
+      (to, comeback) = seeker.comeback(@snapshots[last]) else continue
+
+      if edit row[to] is some(found) and found.from == end {
+        // Its line got here anyway, so the sightings in between stand.
+        found.back_from = seeker.place.step
+        confirmed.add(end)
+      } else if row[to]?.back_from is none {
+        row[to] = Match { ..comeback, abandons: end }
+      }
+    }
+  }
+}
+
+// Whether each clump that had reemerged still has its match.
+spec fn keeps_returns(before: Row, after: Row) -> Bool {
+  before.size == after.size and every index, entry in before {
+    if entry is some(found) and found.back_from is not none {
+      after[index] is some(kept) and kept.from == found.from and kept.back_from is not none
+    }
+  }
+}
+
+// Whether the row has no second match for this clump, or for any after it.
+spec fn Span.reclaims_only_before(self, row: Row, at: Int, index: Int) -> Bool {
+  every entry in row {
+    every earlier in at..@rows.size {
+      if entry is some(found)
+          and found.from.step == @snapshots[earlier].step
+          and is_seen(@snapshots, @rows, earlier, found.from.index, @rows.size) {
+        earlier == at and found.from.index < index
+      }
+    }
+  }
+}
+
+// Returns the latest sighting on a line, if this one's match is in doubt. That ends when an older
+// clump of the line comes back, or else its scrap could later leave with the galaxy's past.
+fn Span.end_of_doubtful_line(self, next: [List<Place?>], sighting: Place) -> Place? {
+  doubted = @match_at(sighting)
+  if doubted.is_alike { return none }
+
+  var end = sighting
+  loop {
+    if @match_at(end).back_from is some(step) and step < doubted.from.step { return none }
+    end = next[@position(end)][end.index] else return end
+  }
+}
+
+fn Span.match_at(self, sighting: Place) -> read Match {
+  @rows[@position(sighting)][sighting.index] else panic("a sighting has a match")
+}
