@@ -116,7 +116,9 @@ Proved:
   one is, and then it's only tested that the line gets there. The proof leaves out a clump that
   shares a particle with an older, missing clump in reach, such as a blend or a recent remnant.
 - **Main lines.** A main line ends with its clump, and each entry is the descendant of the one
-  before.
+  before, which has `continued`. No clump has the first entry as its descendant.
+- **Mergers.** In each one that `mergers` lists, the secondary has `merged`, and both galaxies have
+  the remnant as their descendant. That the list is complete is only tested.
 - **Renumbering.** Relabeling or reordering a snapshot's clumps gives the same links and masses.
 - **Inserting.** The links and masses depend only on the gap and on which snapshots there are, and
   not on the order in which they were added.

@@ -145,6 +145,17 @@ export fn History.main_line(self, id: ClumpId) -> List<ClumpId> fails Unknown {
     every at in 1..result.size { @leads_to(result[at - 1], result[at]) }
   }
 
+  // It doesn't take a side branch, or stop short.
+  claim if succeeds {
+    every at in 1..result.size {
+      if @fate(result[at - 1]) returns fate { fate == :continued }
+    }
+  }
+
+  claim if succeeds {
+    every earlier: ClumpId { not @leads_to(earlier, result[0]) }
+  }
+
   @tree.main_line(@labels.locate(id)).map(place => @labels.id_of(place))
 }
 
@@ -158,6 +169,15 @@ export fn History.growth(self, id: ClumpId) -> List<Growth> fails Unknown {
 // Returns the galaxies that have merged into the main line, in order of their remnants' steps.
 export fn History.mergers(self, id: ClumpId) -> List<Merger> fails Unknown {
   claim succeeds == @has(id)
+
+  // So what's proved of the clumps that are never merged holds of this list too.
+  claim if succeeds {
+    every merger in result {
+      @leads_to(merger.secondary, merger.remnant)
+        and @leads_to(merger.primary, merger.remnant)
+        and if @fate(merger.secondary) returns fate { fate == :merged }
+    }
+  }
 
   reports.mergers(@tree, @labels, @labels.locate(id), :merged)
 }

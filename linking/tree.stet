@@ -158,6 +158,8 @@ spec fn Generation.is_indexed(self, step: Int) -> Bool {
   every to: Place {
     (if @best_by_descendant.get(to)?.from is some(from) {
       from.step == step and @leads_to(from.index, to)
+    } else {
+      every index in 0..@outcomes.size { not @leads_to(index, to) }
     })
       and if @by_descendant.get(to) is some(listed) {
         every from in listed { from.step == step and @leads_to(from.index, to) }
@@ -307,6 +309,10 @@ fn Tree.previous_sighting(self, place: Place) -> Place? {
 // there was no other galaxy for it to merge with.
 pub fn Tree.main_progenitor(self, place: Place) -> Place? {
   claim if result is some(main) { @leads_to(main, place) }
+  claim if result is none {
+    every from: Place { not @leads_to(from, place) }
+  }
+
   claim every from: Place {
     if @is_seen_next_as(from, place) { result == from }
   }
@@ -317,6 +323,14 @@ pub fn Tree.main_progenitor(self, place: Place) -> Place? {
     if generation.best_by_descendant.get(place)?.from is some(from) { @leads_to(from, place) }
   } by {
     listed_progenitors_lead_there(self, at, place)
+  }
+
+  prove every from: Place {
+    if @leads_to(from, place) {
+      @generations_reaching(place).any(generation => generation.best_by_descendant.has(place))
+    }
+  } by {
+    progenitor_is_listed(self, @timeline.position(from), from, place)
   }
 
   best_progenitor(@generations_reaching(place), place)
@@ -332,6 +346,9 @@ fn best_progenitor(generations: [Generation], place: Place) -> Place? {
 pub fn Tree.main_line(self, place: Place) -> List<Place> {
   claim result.last() == place and @main_progenitor(result[0]) is none
   claim every at in 1..result.size { @leads_to(result[at - 1], result[at]) }
+  claim every at in 1..result.size {
+    if @fate(result[at - 1]) returns fate { fate == :continued }
+  }
 
   var line: List<Place> = [place]
   while @main_progenitor(line[line.size - 1]) is some(previous) { line.push(previous) }

@@ -131,3 +131,11 @@ proof fn listed_progenitors_lead_there(tree: Tree, at: Int, to: Place) {
     tree.leads_to(from, to)
   }
 }
+
+proof fn progenitor_is_listed(tree: Tree, at: Int, from: Place, to: Place) {
+  require 0 <= at < tree.timeline.snapshots.size, tree.timeline.snapshots[at].step == from.step
+  require tree.leads_to(from, to)
+  claim tree.generations[at].best_by_descendant.has(to) and tree.can_link(from, to)
+
+  link_is_right(tree, at, from)
+}
