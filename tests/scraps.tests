@@ -104,3 +104,15 @@ test "a scrap that its galaxy has left doesn't merge by a stray particle" {
 
   expect fate(history, "F10") == "dissolved"
 }
+
+test "a galaxy that's stripped doesn't merge into a scrap that it had taken back" {
+  history = history_of(30, [
+    "A:0-99 H:200-999",
+    "F:0-39 H:40-99,200-999",
+    "A:0-99 H:200-999",
+    each("A:0-59 H:60-99,200-999", "H:0-99,200-999"),
+    "A:0-59 H:60-99,200-999",
+  ])
+
+  expect line(history, "A40").starts_with("A0 A20") and fate(history, "F10") == "dissolved"
+}
