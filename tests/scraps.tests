@@ -11,7 +11,7 @@ fn make_galaxy(label: Int, mass: Size) -> Galaxy {
 }
 
 // A traveler is inside a giant for a few snapshots, each of which may show a scrap of it. A
-// satellite may join it on the way, and that's the only merger.
+// satellite may join it on the way, and that's the only merger. Later it may be stripped.
 test "a scrap of a hidden galaxy changes neither its line nor its mergers" (seed: u64) {
   var rng = random.new(seed)
   traveler = make_galaxy(0, 200)
@@ -20,6 +20,8 @@ test "a scrap of a hidden galaxy changes neither its line nor its mergers" (seed
   max_gap = rng.between(2, 5)
   (back, joins) = (rng.between(2, max_gap), rng.between(1, 2 * max_gap))
   does_merge = joins <= back
+  kept = rng.between(125, 200)
+  finder = if rng.chance(0.5) { Finder.noisy } else { :exact }
 
   var frames = List<Frame>()
   for step in 0..=back + max_gap {
@@ -30,6 +32,8 @@ test "a scrap of a hidden galaxy changes neither its line nor its mergers" (seed
       if shown > 0 {
         seen.insert(0, Galaxy { label: 3, particles: traveler.particles[..shown] })
       }
+    } else if step > back {
+      seen[0].particles.truncate(kept)
     }
 
     if does_merge and step >= joins {
@@ -38,13 +42,14 @@ test "a scrap of a hidden galaxy changes neither its line nor its mergers" (seed
       seen.push(satellite)
     }
 
-    Finder.noisy.observe(edit frames, seen, edit rng)
+    finder.observe(edit frames, seen, edit rng)
   }
 
   universe = Universe { max_gap, frames }
   (history, last) = (universe.history(), ClumpId { step: back + max_gap, label: 0 })
-  expect history.main_line(last)[0] == ClumpId { step: 0, label: 0 }
-  merged = universe.groups().map(group => group.id).filter(it => history.fate(it) == :merged)
+  ids = universe.groups().map(group => group.id)
+  expect history.main_line(last) == ids.filter(it => it.label == 0)
+  merged = ids.filter(it => history.fate(it) == :merged)
   expect merged.size == Int(does_merge)
   expect history.mergers(last).map(merger => merger.secondary) == merged
 }
