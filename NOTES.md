@@ -43,6 +43,6 @@
 - A merger's masses are from each galaxy's last sighting before the remnant. When several fall in at
   once, each is compared with the main progenitor.
 - A clump whose particles all go back to a missing galaxy keeps its full mass, and doesn't merge.
-  It's called dissolved, unless it comes back too.
+  It can come back too, but not as a clump that's mostly the same as one seen since.
 - A flyby needs the two to be one clump in some snapshot, and is listed once however long it lasts.
 - A snapshot may have no clumps. It can't be replaced or removed.

@@ -503,9 +503,16 @@ fn Search.reemergence(self) -> Int? {
   is_whole = (@own.is_empty() or @has_core(index))
     and is_reemergence(whole, skipped, snapshot, index)
     and not skipped.any(between => dominates_a_clump(whole, between))
-  if not is_whole { return none }
+  if not is_whole or @belongs_to_another(index) { return none }
   proof whole_fills(whole, @seeker.members, snapshot.members[index])
   index
+}
+
+// Whether most of the seeker has gone back to other galaxies, and the clump at `index` is like one
+// that has been seen since. Then it's that galaxy, even if little is left of it but the seeker.
+fn Search.belongs_to_another(self, index: Int) -> Bool {
+  is_most(@seeker.members.size - @own.size, @seeker.members.size)
+    and @seeker.skipped.any(between => lookalike(@snapshot.members[index], between) is not none)
 }
 
 // A missing clump has reemerged as another if most of it makes up most of that one, which has come

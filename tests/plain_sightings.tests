@@ -140,9 +140,12 @@ fn Galaxies.reemerged_as(
     .flat_map(between => between.groups)
     .any(group => is_most(held(group, whole), group.particles.size))
 
+  was_lent = is_most(from.particles.size - own.size, from.particles.size)
   frame.groups.first_where(to => {
+    is_taken = was_lent and skipped.any(between => between.groups.any(it => is_like(to.set(), it)))
     (own.is_empty() or is_most(held(to, core), core.size))
-      and (comes_out(own, skipped, to) or (not was_seen and comes_out(whole, skipped, to)))
+      and (comes_out(own, skipped, to)
+        or (not was_seen and not is_taken and comes_out(whole, skipped, to)))
   })
 }
 
