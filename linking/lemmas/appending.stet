@@ -48,5 +48,4 @@ proof fn generation_is_final(before: Tree, after: Tree, at: Int) {
   rows_are_kept(before.timeline, old_rows, after.timeline, rows, old_rows.size)
   prove not after.timeline.is_in_reach(at, old_rows.size)
   reach_is_kept(before.timeline, after.timeline, old_rows.size, at)
-  same_span(before.generations[at], before.timeline, old_rows, at, after.timeline, rows, at)
 }

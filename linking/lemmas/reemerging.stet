@@ -63,8 +63,6 @@ proof fn has_no_others(tree: Tree, at: Int, later: Int, from: Place, to: Place) 
   } by {
     others_are_lent(tree, at, from.index, later, particle)
   }
-
-  row_is_sound(tree, at)
 }
 
 proof fn is_matched(tree: Tree, at: Int, later: Int, from: Place, to: Place) {
