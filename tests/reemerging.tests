@@ -117,3 +117,28 @@ test "a remnant that has been seen whole again doesn't reemerge once more as its
   history = history_of(50, ["A:0-9 B:10-19", "R:0-19", "X:0-49", "R:0-19", "A:0-9"])
   expect line(history, "R30") == "A0 R10 X20 R30"
 }
+
+// F only takes back the particles that aren't A's, so A20 can still reemerge as C.
+test "the older of two clumps that reemerge as one keeps it, even if it takes nothing from the other" {
+  history = history_of(30, [
+    "A:0-3,20-23 H:100-199",
+    "F:0-9 H:20-23,100-199",
+    "A:0-3,20-23",
+    "",
+    "C:0-7,20-21",
+  ])
+
+  expect line(history, "C40") == "F10 C40"
+}
+
+// NOTES.md asks whether the remnant should have reemerged instead.
+test "a recent remnant that comes out without its core is taken for its other galaxy" {
+  history = history_of(30, [
+    "A:0-99 B:100-189 H:300-999",
+    "R:0-189 H:300-999",
+    "H:0-189,300-999",
+    "R:55-159 H:0-54,160-189,300-999",
+  ])
+
+  expect line(history, "R30") == "B0 R30" and fate(history, "R10") == "merging H20"
+}

@@ -121,3 +121,8 @@ test "a galaxy that's stripped doesn't merge into a scrap that it had taken back
 
   expect line(history, "A40").starts_with("A0 A20") and fate(history, "F10") == "dissolved"
 }
+
+test "a scrap can't take the galaxy's past in the very snapshot in which that comes back" {
+  history = history_of(30, ["A:0-99", "F:0-9", "X:0-39", "A:10-99 F:0-9"])
+  expect line(history, "A30") == "A0 F10 X20 A30"
+}
