@@ -77,13 +77,15 @@ history, but not while one adds to it. Running out of memory aborts the process.
 - A clump is also looked for if it went to one that's *unlike* it, which means that what they share
   is at most half of one of them. If its core reemerges off that line, the link moves there.
 - A clump is a *scrap* if more than half of it goes back to galaxies that were hidden before it was
-  first seen. It never merges, and is called dissolved unless it's seen again.
+  first seen, or whose link has moved away from it. It never merges, and is called dissolved unless
+  it's seen again.
 - While other galaxies are inside a clump and could still come out, it's followed by its *core*,
   which is the rest of its particles.
 
 A million particles in 10,000 galaxies, over 100 snapshots with a gap of 4 snapshots, take 30 to 100
-seconds, depending on the machine, and about 4.2 GB, or 42 bytes for each particle of each snapshot.
-A longer gap is slower.
+seconds, depending on the machine, and about 4.3 GB, or 43 bytes for each particle of each snapshot.
+Time grows in proportion to the galaxies, but much faster with the gap, so keep that short. With no
+limit on it, 400 galaxies that merge one by one over 400 snapshots take over a minute.
 
 ## What's proved, and what's tested
 
@@ -99,8 +101,9 @@ Proved:
   no clump.
 - **Descendants.** A clump's descendant is in a later snapshot in reach, and shares a particle with
   it. (The types allow it only one.) A clump has none only if no clump in reach has any of its
-  particles, leaving out those that it shares with an older, missing clump in reach, or if it could be a scrap:
-  its galaxy is marked as recent, and more than half of it goes back to older ones.
+  particles, leaving out those that it shares with an older, missing clump in reach. Or else it's
+  taken for a scrap, and more than half of it goes back to older clumps. Telling a scrap from a
+  small galaxy with large visitors is only tested.
 - **Counts.** The search for the clump that holds the most of some particles counts exactly, by the
   particles that you gave. A tie goes to the clump with the lowest particle.
 - **Fates.** A clump is `dissolved` or `undecided` exactly when it has no descendant. Of the clumps
@@ -127,11 +130,14 @@ The last two are proved of the tree that the queries read, which holds no labels
 lists then agree is only tested, on random histories, as is shuffling the particles within a clump.
 
 Only tested:
-- That blends and recent remnants keep their lines too, and that real mergers are found. The tests
-  stage encounters with known outcomes, and observe them with noise. Where galaxies change partners
-  they check the lines and the number of mergers, and elsewhere also the time of each merger.
+- That blends and recent remnants keep their lines too, if their cores come out (NOTES.md has the
+  exception), and that real mergers are found. The tests stage encounters with known outcomes, and
+  observe them with noise. Where galaxies change partners they check the lines and the number of
+  mergers, and elsewhere also the time of each merger.
 - Which clumps are matched and which is the descendant, beyond what's proved above, and the masses,
   ratios, growth and flybys. Every answer is compared with a plain model on random histories, with
   gaps of up to 7 steps. The masses are also compared with the true ones in staged encounters.
+- That a galaxy keeps its line and its mergers when only scraps of it are seen for a while.
+- That time grows in proportion to the galaxies, on random histories at two sizes.
 - The reason that's given for a refusal or a failed query, and the calls from C, including those
   from several threads.
