@@ -81,6 +81,9 @@ history, but not while one adds to it. Running out of memory aborts the process.
   it's seen again.
 - While other galaxies are inside a clump and could still come out, it's followed by its *core*,
   which is the rest of its particles.
+- That makes one exception to reemerging, since identifiers can't tell a recent remnant from a
+  blend. If most of such a remnant comes out of a third galaxy, but most of its core stays behind,
+  it counts as merged, and another of its galaxies carries on.
 
 A million particles in 10,000 galaxies, over 100 snapshots with a gap of 4 snapshots, take 30 to 100
 seconds, depending on the machine, and about 4.3 GB, or 43 bytes for each particle of each snapshot.

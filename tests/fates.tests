@@ -99,7 +99,7 @@ test "a merger is pending while another clump could still turn out to be the mai
   expect fate(history, "Q0") == "merged X30"
 }
 
-// Staged scraps found this. NOTES.md asks whether it should be one merger.
+// Staged scraps found this.
 test "two clumps with only a weak link are two galaxies, if both turn up in a third" {
   last = "H:0-14,100-199"
   history = history_of(20, ["S:0-9 H:100-199", "T:5-14 H:100-199", last, last])

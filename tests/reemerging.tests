@@ -131,7 +131,7 @@ test "the older of two clumps that reemerge as one keeps it, even if it takes no
   expect line(history, "C40") == "F10 C40"
 }
 
-// NOTES.md asks whether the remnant should have reemerged instead.
+// README.md gives this exception.
 test "a recent remnant that comes out without its core is taken for its other galaxy" {
   history = history_of(30, [
     "A:0-99 B:100-189 H:300-999",
