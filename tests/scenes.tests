@@ -11,6 +11,14 @@ pub fn history_of(max_gap: u64, snapshots: [Str]) -> History {
   history
 }
 
+// The same, with the last snapshot repeated three more times.
+pub fn settled_history_of(max_gap: u64, snapshots: [Str]) -> History {
+  var history = history_of(max_gap, snapshots)
+  last = snapshots.size - 1
+  for at in last + 1..=last + 3 { add(edit history, 10 * at, snapshots[last]) }
+  history
+}
+
 pub fn add(edit history: History, step: Int, snapshot: Str) {
   clumps = snapshot.words().map(word => (Int(word[0]), parse_particles(word[2..])))
   history.add_snapshot(step, clumps.map(clump => Clump { label: clump.0, particles: clump.1 }))
@@ -40,4 +48,15 @@ pub fn line(history: History, clump: Str) -> Text {
 pub fn fate(history: History, clump: Str) -> Text {
   word = history.fate(id(clump)).name
   if history.descendant(id(clump)) is some(descendant) { "{word} {name(descendant)}" } else { word }
+}
+
+// Describes a galaxy's mergers, and then its pending ones, as in "B0 into A10 at 100:30".
+pub fn mergers(history: History, clump: Str) -> Text {
+  all = history.mergers(id(clump)) + history.pending_mergers(id(clump))
+  described = all.map(merger => {
+    masses = "{merger.primary_mass}:{merger.secondary_mass}"
+    "{name(merger.secondary)} into {name(merger.remnant)} at {masses}"
+  })
+
+  described.join(", ")
 }

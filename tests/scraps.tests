@@ -1,7 +1,7 @@
 // A clump finder may see just a scrap of a galaxy that's hidden.
 
 import random
-import ./scenes { fate, history_of, id, line }
+import ./scenes { fate, history_of, id, line, mergers, settled_history_of }
 import ./staging { Finder, Galaxy, blend }
 import ./universes { Frame, Universe }
 import /labels { ClumpId }
@@ -71,6 +71,18 @@ test "a galaxy with a past of its own can merge, though most of its clump was a 
   history =
     history_of(20, ["B:0-99 S:100-119 H:200-999", "S:0-29,100-119 H:30-99,200-999", last, last])
   expect fate(history, "S10") == "merged H20"
+}
+
+test "a galaxy isn't a scrap of one that was only hidden after it was first seen" {
+  history = settled_history_of(30, [
+    "B:0-99 H:200-999",
+    "B:0-99 S:100-119 H:200-999",
+    "S:0-29,100-119 H:30-99,200-999",
+    "B:0-99 H:100-119,200-999",
+  ])
+
+  expect fate(history, "S20") == "merged H30"
+    and mergers(history, "H60") == "S20 into H30 at 800:20"
 }
 
 test "a galaxy that comes back doesn't merge along with its scrap" {
