@@ -3,7 +3,7 @@
 import ./matching { Row, core_of, is_most, without }
 import ./snapshot { Snapshot }
 import ./span { Span }
-import ./terms { could_be_scrap, is_guest, is_seen, is_seen_as, is_visitor }
+import ./terms { could_be_scrap, goes_back, is_guest, is_seen, is_seen_as, is_visitor }
 import ./timeline { Place }
 
 // A later clump, and how many of an earlier one's own particles it holds.
@@ -131,7 +131,7 @@ fn find_scraps(span: Span, at: Int) -> Set<Int> {
     invariant every step: Int {
       every particle: u64 {
         if visitors_by_step.get(step) is some(known) and known.has(particle) {
-          is_visitor(span.snapshots, span.rows, at, span.rows.size, particle)
+          goes_back(span.rows, at, span.rows.size, step, particle)
         }
       }
     }

@@ -131,7 +131,10 @@ pub spec fn is_one_to_one(row: Row) -> Bool {
 
 // Whether a match with the clump at `index` is one that the seeker could make.
 pub spec fn Seeker.could_make(self, found: Match, snapshot: Snapshot, index: Int) -> Bool {
-  found.from == @place and snapshot.shares(index, @members) and is_part_of(found.carried, @members)
+  found.from == @place
+    and found.first_seen == @first_seen
+    and snapshot.shares(index, @members)
+    and is_part_of(found.carried, @members)
 }
 
 // A seeker's attempt to be matched with the clump at `index`.
@@ -264,7 +267,10 @@ pub spec fn has_guests_among(row: Row, seekers: [Seeker]) -> Bool {
 spec fn has_same_matches(row: Row, other: Row) -> Bool {
   row.size == other.size and every index in 0..row.size {
     if row[index] is some(found) {
-      other[index] is some(same) and same.from == found.from and same.carried == found.carried
+      other[index] is some(same)
+        and same.from == found.from
+        and same.carried == found.carried
+        and same.first_seen == found.first_seen
     } else {
       other[index] is none
     }

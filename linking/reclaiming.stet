@@ -7,6 +7,7 @@ part of span
 fn Span.reclaim_lines(self, edit row: Row) {
   proved require is_sound(@snapshots, @rows, 0, @rows.size, row), @reclaims_only_before(row, 0, 0)
   claim is_sound(@snapshots, @rows, 0, @rows.size, row) and keeps_returns(old row, row)
+  claim if @keeps_ages(old row) { @keeps_ages(row) }
 
   last = @rows.size
   next = List.filled_by(last, at => @next_sightings(at))

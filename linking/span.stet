@@ -8,7 +8,8 @@ import ./matching {
 }
 import ./snapshot { Snapshot }
 import ./terms {
-  is_abandoned, is_clump, is_guest, is_seen, is_seen_as, is_sighting_in, is_sound, is_visitor,
+  goes_back, is_abandoned, is_clump, is_guest, is_seen, is_seen_as, is_sighting_in, is_sound,
+  is_visitor, keeps_age,
 }
 import ./timeline { Place, Timeline, is_within_gap }
 
@@ -46,6 +47,7 @@ pub fn span_after(timeline: Timeline, rows: [Row], at: Int) -> Span {
 // Matches the last snapshot's clumps with those that haven't been seen again in the others.
 pub fn Span.match_last(self) -> Row {
   claim is_sound(@snapshots, @rows, 0, @rows.size, result)
+  claim @keeps_ages(result)
   claim every at, snapshot in @snapshots {
     every index in 0..snapshot.members.size {
       every to, entry in result {
@@ -80,6 +82,12 @@ pub fn Span.match_last(self) -> Row {
 
   @reclaim_lines(edit row)
   row
+}
+
+spec fn Span.keeps_ages(self, row: Row) -> Bool {
+  every entry in row {
+    if entry is some(found) { keeps_age(@snapshots, @rows, found.from, found.first_seen) }
+  }
 }
 
 // Whether a missing clump comes back as the last snapshot's clump at `to`. It has no visitors or
@@ -122,6 +130,7 @@ spec fn Span.is_seeker(self, seeker: Seeker, at: Int, index: Int) -> Bool {
     and is_clump(seeker.place, @snapshots[at], index)
     and seeker.members == @snapshots[at].members[index]
     and not is_seen(@snapshots, @rows, at, index, @rows.size)
+    and keeps_age(@snapshots, @rows, seeker.place, seeker.first_seen)
     and identical(seeker.skipped, @snapshots[at + 1..@rows.size])
     and (seeker.particles == seeker.members
       or any particle in seeker.members { is_visitor(@snapshots, @rows, at, @rows.size, particle) })
@@ -232,13 +241,13 @@ pub fn Span.next_sightings(self, at: Int) -> List<Place?> {
 pub fn Span.visitors(self, at: Int, step: Int) -> Set<u64> {
   require step <= @snapshots[at].step
   claim every particle: u64 {
-    if result.has(particle) { is_visitor(@snapshots, @rows, at, @rows.size, particle) }
+    if result.has(particle) { goes_back(@rows, at, @rows.size, step, particle) }
   }
 
   var visitors = Set<u64>()
   for later in at + 1..@rows.size {
     invariant every particle: u64 {
-      if visitors.has(particle) { is_visitor(@snapshots, @rows, at, @rows.size, particle) }
+      if visitors.has(particle) { goes_back(@rows, at, @rows.size, step, particle) }
     }
 
     for entry in @rows[later] {

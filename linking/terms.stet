@@ -85,9 +85,14 @@ pub spec fn is_visitor(
   end: Int,
   particle: u64,
 ) -> Bool {
+  0 <= at < snapshots.size and goes_back(rows, at, end, snapshots[at].step, particle)
+}
+
+// The same, for a galaxy that was already hidden at the step `hidden_by`.
+pub spec fn goes_back(rows: [Row], at: Int, end: Int, hidden_by: Int, particle: u64) -> Bool {
   any later in at + 1..end {
-    0 <= at and later < rows.size and at < snapshots.size and any entry in rows[later] {
-      entry is some(found) and found.from.step < snapshots[at].step and found.carried.has(particle)
+    0 <= at and later < rows.size and any entry in rows[later] {
+      entry is some(found) and found.from.step < hidden_by and found.carried.has(particle)
     }
   }
 }
@@ -96,9 +101,22 @@ pub spec fn is_guest(entry: Match?, particle: u64) -> Bool {
   entry is some(found) and any guest in found.guests { guest.core.has(particle) }
 }
 
-// Whether a clump is that of a galaxy that was first seen recently.
-pub spec fn is_young(entry: Match?) -> Bool {
-  if entry is some(found) { found.first_seen is not none }
+// The step at which a clump's galaxy was first seen, unless that was long ago.
+pub spec fn first_step(snapshot: Snapshot, entry: Match?) -> Int? {
+  if entry is some(found) { found.first_seen } else { snapshot.step }
+}
+
+// Whether a match leaves its galaxy as old as it was. If all do, no `first_step` is later than a
+// sighting that leads to its clump.
+pub spec fn keeps_age(snapshots: [Snapshot], rows: [Row], from: Place, first_seen: Int?) -> Bool {
+  if first_seen is some(step) {
+    any at in 0..min(snapshots.size, rows.size) {
+      snapshots[at].step == from.step
+        and 0 <= from.index < rows[at].size
+        and first_step(snapshots[at], rows[at][from.index]) is some(known)
+        and step <= known
+    }
+  }
 }
 
 pub spec fn is_abandoned(rows: [Row], step: Int, index: Int) -> Bool {
@@ -109,7 +127,8 @@ pub spec fn is_abandoned(rows: [Row], step: Int, index: Int) -> Bool {
   }
 }
 
-// Whether a clump is young or its galaxy has left it, and more than half of it is visitors.
+// Whether more than half of a clump goes back to galaxies that were hidden before it was first
+// seen. If its galaxy has left it, that one's sightings don't count.
 pub spec fn could_be_scrap(
   snapshots: [Snapshot],
   rows: [Row],
@@ -120,8 +139,14 @@ pub spec fn could_be_scrap(
   if not (0 <= at < end <= min(snapshots.size, rows.size)) { return false }
   if not (0 <= index < min(snapshots[at].members.size, rows[at].size)) { return false }
   members = snapshots[at].members[index]
-  (is_young(rows[at][index]) or is_abandoned(rows[at..end], snapshots[at].step, index))
-    and 2 * members.count(particle => is_visitor(snapshots, rows, at, end, particle)) > members.size
+  (first_step(snapshots[at], rows[at][index]) is some(step)
+      and mostly_goes_back(rows, at, end, step, members))
+    or (is_abandoned(rows[at..end], snapshots[at].step, index)
+      and mostly_goes_back(rows, at, end, snapshots[at].step, members))
+}
+
+spec fn mostly_goes_back(rows: [Row], at: Int, end: Int, hidden_by: Int, members: [u64]) -> Bool {
+  2 * members.count(particle => goes_back(rows, at, end, hidden_by, particle)) > members.size
 }
 
 // Whether the clump at `to`, which is before the position `end`, is a new sighting of this one.

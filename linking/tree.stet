@@ -84,7 +84,7 @@ pub spec fn Tree.has_vanished(self, place: Place) -> Bool {
   }
 }
 
-// Whether a clump's galaxy is young, and most of it goes back to older ones.
+// Whether most of a clump goes back to galaxies that were hidden before it was first seen.
 pub spec fn Tree.could_be_scrap(self, place: Place) -> Bool {
   any at, snapshot in @timeline.snapshots {
     snapshot.step == place.step
