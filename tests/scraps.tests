@@ -85,6 +85,17 @@ test "a galaxy isn't a scrap of one that was only hidden after it was first seen
     and mergers(history, "H60") == "S20 into H30 at 800:20"
 }
 
+test "nor is it a scrap of that one because a third galaxy has left its line" {
+  history = settled_history_of(30, [
+    "A:0-9 B:100-199 H:300-999",
+    "X:0-9,20-39 B:100-199 H:300-999",
+    "X:0-9,20-39,100-139 H:140-199,300-999",
+    "A:0-9 B:100-199 H:20-39,300-999",
+  ])
+
+  expect mergers(history, "H60") == "X20 into H30 at 700:20"
+}
+
 test "a galaxy that comes back doesn't merge along with its scrap" {
   last = "A:0-97 H:98-99,200-499"
   history = history_of(20, ["A:0-99 H:200-499", "F:98-99 H:200-499", last, last])
