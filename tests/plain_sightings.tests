@@ -77,8 +77,11 @@ pub fn Galaxies.own(self, group: Group, until: Int) -> Particles {
 // Whether most of the clump is known by `until` to belong to galaxies that are older than its own.
 pub fn Galaxies.is_scrap(self, group: Group, until: Int) -> Bool {
   var first = copy group, lent = Particles()
-  while @sightings.first_where(seen => seen.to == first) is some(before) { first = before.from }
-  if @sightings.any(seen => seen.abandons == group and seen.to.id.step <= until) { first = group }
+  leavers = @sightings.filter(seen => seen.abandons == group and seen.to.id.step <= until)
+  while @sightings.first_where(seen => seen.to == first) is some(before) {
+    if leavers.any(leaver => leaver.from == before.from) { break }
+    first = before.from
+  }
 
   for seen in @sightings {
     if seen.from.id.step < first.id.step and group.id.step < seen.to.id.step <= until {

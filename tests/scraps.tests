@@ -1,10 +1,11 @@
 // A clump finder may see just a scrap of a galaxy that's hidden.
 
 import random
-import ./scenes { fate, history_of, id, line, mergers, settled_history_of }
+import ./scenes { add, fate, history_of, id, line, mergers, settled_history_of }
 import ./staging { Finder, Galaxy, blend }
 import ./universes { Frame, Universe }
 import /labels { ClumpId }
+import /mergertree { History }
 
 fn make_galaxy(label: Int, mass: Size) -> Galaxy {
   Galaxy { label, particles: List.filled_by(mass, at => u64(8 * at + label)) }
@@ -52,6 +53,28 @@ test "a scrap of a hidden galaxy changes neither its line nor its mergers" (seed
   merged = ids.filter(it => history.fate(it) == :merged)
   expect merged.size == Int(does_merge)
   expect history.mergers(last).map(merger => merger.secondary) == merged
+}
+
+// A dwarf appears, maybe around a smaller galaxy that hides in it, and later merges with a giant.
+// While a traveler is hidden, the dwarf's clump has a scrap of it that outweighs both.
+test "a clump is a scrap exactly if the galaxy in it was hidden before it was first seen" {
+  (appears, hides, back) = (each(1..4), each(1..4), 4)
+  small = each("A:0-9", "")
+  var history = History(40)
+  for at in 0..=2 * back {
+    var seen = if at < hides { "B:100-199 H:300-999" } else { "H:140-199,300-999" }
+    if at >= back {
+      seen = "{small} B:100-199 H:20-39,300-999"
+    } else if at < appears {
+      seen.add(" {small}")
+    } else {
+      seen.add(if at < hides { " X:0-9,20-39" } else { " X:0-9,20-39,100-139" })
+    }
+
+    add(edit history, 10 * at, seen)
+  }
+
+  expect fate(history, "X30") == if hides <= appears { "dissolved" } else { "merged H40" }
 }
 
 test "a galaxy whose center is seen as it passes through another hasn't merged" {
