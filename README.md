@@ -105,8 +105,9 @@ Proved:
 - **Descendants.** A clump's descendant is in a later snapshot in reach, and shares a particle with
   it. (The types allow it only one.) A clump has none only if no clump in reach has any of its
   particles, leaving out those that it shares with an older, missing clump in reach. Or else it's
-  taken for a scrap, and more than half of it goes back to older clumps. Telling a scrap from a
-  small galaxy with large visitors is only tested.
+  a scrap: more than half of it goes back to galaxies that were hidden before it was first seen. If
+  a link has moved, that counts from the clump that it first went to, and it's only tested that the
+  scrap is on that clump's line.
 - **Counts.** The search for the clump that holds the most of some particles counts exactly, by the
   particles that you gave. A tie goes to the clump with the lowest particle.
 - **Fates.** A clump is `dissolved` or `undecided` exactly when it has no descendant. Of the clumps

@@ -136,11 +136,10 @@ fn find_scraps(span: Span, at: Int) -> Set<Int> {
       }
     }
 
-    // A clump whose galaxy has left it has no past of its own.
+    // A galaxy that has left a clump's line has taken its past along.
     place = Place { step: span.snapshots[at].step, index }
-    var first_seen = span.first_seen(at, index)
-    if abandoned.has(place) { first_seen = place.step }
-    step = first_seen else continue
+    first_seen = span.first_seen(at, index)
+    step = abandoned.get(place) else first_seen else continue
     visitors = visitors_by_step.get_or_insert_by(step, () => span.visitors(at, step))
     if is_most(members.count(particle => visitors.has(particle)), members.size) {
       scraps.add(index)

@@ -109,9 +109,12 @@ pub data Match {
   is_alike: Bool,
   // The step of the clump on this line that has reemerged here, if one has.
   back_from: Int?,
-  // If this replaces an earlier match, the last clump that that one led to.
-  abandons: Place? = none,
+  // If this replaces an earlier match, the sightings that that one led to.
+  abandons: Branch? = none,
 }
+
+// Sightings that their galaxy has left, by the step of the first and the place of the last.
+pub data Branch { first_seen: Int, end: Place }
 
 // Has an entry for each clump of a snapshot.
 pub type Row = List<Match?>
@@ -133,6 +136,7 @@ pub spec fn is_one_to_one(row: Row) -> Bool {
 pub spec fn Seeker.could_make(self, found: Match, snapshot: Snapshot, index: Int) -> Bool {
   found.from == @place
     and found.first_seen == @first_seen
+    and found.abandons is none
     and snapshot.shares(index, @members)
     and is_part_of(found.carried, @members)
 }
@@ -271,6 +275,7 @@ spec fn has_same_matches(row: Row, other: Row) -> Bool {
         and same.from == found.from
         and same.carried == found.carried
         and same.first_seen == found.first_seen
+        and same.abandons == found.abandons
     } else {
       other[index] is none
     }

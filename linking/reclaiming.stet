@@ -32,7 +32,7 @@ fn Span.reclaim_lines(self, edit row: Row) {
         found.back_from = seeker.place.step
         confirmed.add(end)
       } else if row[to]?.back_from is none {
-        row[to] = Match { ..comeback, abandons: end }
+        row[to] = Match { ..comeback, abandons: Branch { first_seen: sighting.step, end } }
       }
     }
   }

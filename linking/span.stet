@@ -4,7 +4,7 @@
 part reclaiming
 
 import ./matching {
-  Guest, Match, Row, Seeker, are_apart, comes_back, has_match, is_first_back, match_clumps,
+  Branch, Guest, Match, Row, Seeker, are_apart, comes_back, has_match, is_first_back, match_clumps,
 }
 import ./snapshot { Snapshot }
 import ./terms {
@@ -84,9 +84,18 @@ pub fn Span.match_last(self) -> Row {
   row
 }
 
+// Whether no match makes a galaxy younger, and each branch begins with a sighting of the clump that
+// left it.
 spec fn Span.keeps_ages(self, row: Row) -> Bool {
   every entry in row {
-    if entry is some(found) { keeps_age(@snapshots, @rows, found.from, found.first_seen) }
+    if entry is some(found) {
+      keeps_age(@snapshots, @rows, found.from, found.first_seen)
+        and if found.abandons is some(branch) {
+          any at, earlier in @rows {
+            @snapshots[at].step == branch.first_seen and has_match(earlier, found.from)
+          }
+        }
+    }
   }
 }
 
@@ -276,13 +285,17 @@ pub fn Span.first_seen(self, at: Int, index: Int) -> Int? {
   found.first_seen
 }
 
-// Returns the ends of the lines that a galaxy has left, by reemerging elsewhere from `at` on.
-pub fn Span.abandoned(self, at: Int) -> Set<Place> {
-  claim every place: Place {
-    if result.has(place) { is_abandoned(@rows[at..], place.step, place.index) }
+// Returns the ends of the branches that a galaxy has left, by reemerging elsewhere from `at` on,
+// with the step at which each now begins.
+pub fn Span.abandoned(self, at: Int) -> Map<Place, Int> {
+  claim every end: Place {
+    if result.get(end) is some(step) { is_abandoned(@rows[at..], end.step, end.index, step) }
   }
 
-  Set.of(@rows[at..].flat_map(row => row.filter_map(entry => entry?.abandons)))
+  branches = @rows[at..].flat_map(row => row.filter_map(entry => entry?.abandons))
+
+  // If several galaxies have left one, the last of them counts.
+  Map.of(branches.sorted_by(branch => branch.first_seen), branch => (branch.end, branch.first_seen))
 }
 
 pub fn Span.position(self, place: Place) -> Int {

@@ -119,10 +119,14 @@ pub spec fn keeps_age(snapshots: [Snapshot], rows: [Row], from: Place, first_see
   }
 }
 
-pub spec fn is_abandoned(rows: [Row], step: Int, index: Int) -> Bool {
+// Whether a clump ends a branch that began at `first_seen`.
+pub spec fn is_abandoned(rows: [Row], step: Int, index: Int, first_seen: Int) -> Bool {
   any row in rows {
     any entry in row {
-      entry?.abandons is some(place) and place.step == step and place.index == index
+      entry?.abandons is some(branch)
+        and branch.end.step == step
+        and branch.end.index == index
+        and branch.first_seen == first_seen
     }
   }
 }
@@ -139,14 +143,11 @@ pub spec fn could_be_scrap(
   if not (0 <= at < end <= min(snapshots.size, rows.size)) { return false }
   if not (0 <= index < min(snapshots[at].members.size, rows[at].size)) { return false }
   members = snapshots[at].members[index]
-  (first_step(snapshots[at], rows[at][index]) is some(step)
-      and mostly_goes_back(rows, at, end, step, members))
-    or (is_abandoned(rows[at..end], snapshots[at].step, index)
-      and mostly_goes_back(rows, at, end, snapshots[at].step, members))
-}
-
-spec fn mostly_goes_back(rows: [Row], at: Int, end: Int, hidden_by: Int, members: [u64]) -> Bool {
-  2 * members.count(particle => goes_back(rows, at, end, hidden_by, particle)) > members.size
+  any step: Int {
+    (first_step(snapshots[at], rows[at][index]) == step
+        or is_abandoned(rows[at..end], snapshots[at].step, index, step))
+      and 2 * members.count(particle => goes_back(rows, at, end, step, particle)) > members.size
+  }
 }
 
 // Whether the clump at `to`, which is before the position `end`, is a new sighting of this one.
