@@ -100,10 +100,19 @@ export fn History.fate(self, id: ClumpId) -> Fate fails Unknown {
     }
   }
 
-  // Nor is anything left undecided after that.
-  claim if succeeds and result is :undecided { not @tree.has_run_out(id.step) }
+  // Nor is anything left undecided after that, but a stray whose merger would have been pending.
+  claim if succeeds and result is :undecided and @tree.has_run_out(id.step) {
+    @tree.is_stray(@place_of(id)) and any to: Place {
+      any main: Place {
+        @tree.links_to(@place_of(id), to)
+          and @tree.leads_to(main, to)
+          and not @tree.is_settled(main, to)
+      }
+    }
+  }
 
-  // A clump has only gone if it has no descendant, and only merges if another has the same one.
+  // A clump has only gone if it has no descendant, and only merges if another has the same one,
+  // and a tenth of it got there.
   claim if succeeds {
     (result is :dissolved | :undecided) == every to: Place { not @tree.leads_to(@place_of(id), to) }
   }
@@ -113,6 +122,7 @@ export fn History.fate(self, id: ClumpId) -> Fate fails Unknown {
       any other: Place {
         other != @place_of(id)
           and @tree.leads_to(@place_of(id), to)
+          and @tree.has_a_tenth(@place_of(id), to)
           and @tree.leads_to(other, to)
           and (result is :merged) == (@tree.has_run_out(id.step) and @tree.is_settled(other, to))
       }
@@ -131,7 +141,9 @@ export fn History.descendant(self, id: ClumpId) -> ClumpId? fails Unknown {
   }
 
   claim if succeeds and result is none {
-    @tree.has_vanished(@place_of(id)) or @tree.could_be_scrap(@place_of(id))
+    @tree.has_vanished(@place_of(id))
+      or @tree.could_be_scrap(@place_of(id))
+      or @tree.is_stray(@place_of(id))
   }
 
   @tree.descendant(@labels.locate(id)).map(place => @labels.id_of(place))

@@ -46,7 +46,7 @@ pub fn mergers(tree: Tree, labels: Labels, galaxy: Place, fate: Fate) -> List<Me
   line = tree.main_line(galaxy)
   var found = List<Merger>()
   for at in 1..line.size {
-    for secondary in tree.progenitors(line[at]) {
+    for secondary in tree.linked_to(line[at]) {
       if tree.fate(secondary) == fate {
         found.push(merger(tree, labels, line[at], line[at - 1], secondary))
       }

@@ -1,13 +1,16 @@
 // Chooses the descendants of one snapshot's clumps.
 
-import ./matching { Row, core_of, is_most, without }
+import ./matching { Row, core_of, is_faint, is_most, without }
 import ./snapshot { Snapshot }
 import ./span { Span }
-import ./terms { could_be_scrap, goes_back, is_guest, is_seen, is_seen_as, is_visitor }
+import ./terms {
+  could_be_scrap, goes_back, is_followed, is_guest, is_scattered, is_seen, is_seen_as, is_visitor,
+}
 import ./timeline { Place }
 
-// A later clump, and how many of an earlier one's own particles it holds.
-pub data Link { to: Place, shared: Int }
+// A later clump, and how many of an earlier one's own particles it holds. A faint link can carry on
+// a line, but can't make a merger.
+pub data Link { to: Place, shared: Int, is_faint: Bool = false }
 
 // What became of a clump. Its mass leaves out the particles that were only visiting. Its hosts are
 // the clumps that held most of it in the snapshots that its link skips.
@@ -16,6 +19,7 @@ pub data Outcome { mass: Int, link: Link?, hosts: List<Place> }
 // Whether a link is one that this clump may have, given the snapshots before the position `end`.
 // It goes to the clump's next sighting, or if there's none, to a clump that has some of it. It's
 // only missing if all that later clumps have of it are visitors and guests, or if it's a scrap.
+// It's faint if it has less than a tenth of the core, and then so would any other link.
 pub spec fn is_allowed(
   snapshots: [Snapshot],
   rows: [Row],
@@ -31,11 +35,17 @@ pub spec fn is_allowed(
 
   members = snapshots[at].members[index]
   if is_seen(snapshots, rows, at, index, end) {
-    link is some(chosen) and is_seen_as(snapshots, rows, at, index, end, chosen.to)
+    link is some(chosen)
+      and not chosen.is_faint
+      and is_seen_as(snapshots, rows, at, index, end, chosen.to)
   } else if link is some(chosen) {
-    any later in at + 1..end {
-      snapshots[later].step == chosen.to.step and snapshots[later].shares(chosen.to.index, members)
-    }
+    (any later in at + 1..end {
+      snapshots[later].step == chosen.to.step
+        and snapshots[later].shares(chosen.to.index, members)
+        and (chosen.is_faint
+          or 10 * members.count(particle => snapshots[later].members[chosen.to.index].has(particle))
+            >= members.count(particle => is_followed(snapshots, rows, at, index, end, particle)))
+    }) and if chosen.is_faint { is_scattered(snapshots, rows, at, index, end) }
   } else {
     could_be_scrap(snapshots, rows, at, index, end) or every particle in members {
       is_visitor(snapshots, rows, at, end, particle)
@@ -89,20 +99,19 @@ pub fn choose_descendants(span: Span) -> List<Outcome> {
 
     members = span.snapshots[0].members[index]
     own = without(members, visitors)
-    descendant = if next is none and not scraps.has(index) {
-      choose_absorber(span, index, own, edit memo)
+    link = if next is none and not scraps.has(index) {
+      link_to_absorber(span, index, own, edit memo)
     } else {
-      next
+      next.map(to => Link { to, shared: span.count_held(to, own) })
     }
 
-    link = descendant.map(to => Link { to, shared: span.count_held(to, own) })
     prove if is_whole {
       is_allowed(span.snapshots, span.rows, 0, index, span.rows.size, link)
     }
 
     // A clump with nothing but visitors is a loose piece of a missing galaxy, and not a host.
     mass = if own.is_empty() { members.size } else { own.size }
-    hosts = descendant.map(to => find_hosts(span, own, to)) else []
+    hosts = link.map(chosen => find_hosts(span, own, chosen.to)) else []
     outcomes.push(Outcome { mass, link, hosts })
   }
 
@@ -149,9 +158,11 @@ fn find_scraps(span: Span, at: Int) -> Set<Int> {
   scraps
 }
 
-spec fn is_holder(snapshots: [Snapshot], place: Place, particles: [u64]) -> Bool {
+spec fn is_share(snapshots: [Snapshot], link: Link, particles: [u64]) -> Bool {
   any snapshot in snapshots {
-    snapshot.step == place.step and snapshot.shares(place.index, particles)
+    snapshot.step == link.to.step
+      and snapshot.shares(link.to.index, particles)
+      and link.shared == particles.count(particle => snapshot.members[link.to.index].has(particle))
   }
 }
 
@@ -163,7 +174,14 @@ spec fn are_lost(snapshots: [Snapshot], particles: [u64]) -> Bool {
 
 // Returns the clump that holds the most of the particles, in each of the snapshots.
 fn follow(particles: [u64], snapshots: [Snapshot]) -> List<Link> {
-  claim every link in result { is_holder(snapshots, link.to, particles) }
+  claim every link in result { is_share(snapshots, link, particles) }
+  claim every snapshot in snapshots {
+    every clump in snapshot.members {
+      shared = particles.count(particle => clump.has(particle))
+      shared == 0 or any link in result { shared <= link.shared }
+    }
+  }
+
   claim if result.size == 0 { are_lost(snapshots, particles) }
 
   snapshots.filter_map(snapshot => {
@@ -172,31 +190,39 @@ fn follow(particles: [u64], snapshots: [Snapshot]) -> List<Link> {
   })
 }
 
+fn link_to_absorber(span: Span, index: Int, own: [u64], edit memo: Memo) -> Link? {
+  core = core_of(own, span.guests(0, index))
+  absorber = try choose_absorber(span, core, edit memo)
+  Link {
+    to: absorber.to,
+    shared: span.count_held(absorber.to, own),
+    is_faint: is_faint(absorber.shared, core),
+  }
+}
+
 // A clump that isn't seen again ends up in the last clump to hold most of it. It joined the
 // earliest holder that leads there, and only crossed the others. If nothing holds most of it, the
 // largest share decides, and the earliest wins a tie.
-fn choose_absorber(span: Span, index: Int, own: [u64], edit memo: Memo) -> Place? {
-  claim if result is some(to) { is_holder(span.snapshots[1..], to, own) }
-  claim if result is none {
-    every particle in own {
-      is_guest(span.rows[0][index], particle)
-        or every later in 1..span.snapshots.size { span.snapshots[later].holder(particle) is none }
+fn choose_absorber(span: Span, core: [u64], edit memo: Memo) -> Link? {
+  claim if result is some(link) { is_share(span.snapshots[1..], link, core) }
+  claim if result is none { are_lost(span.snapshots[1..], core) }
+  claim if result is some(link) and 2 * link.shared <= core.size {
+    every snapshot in span.snapshots[1..] {
+      every clump in snapshot.members { core.count(particle => clump.has(particle)) <= link.shared }
     }
   }
 
-  core = core_of(own, span.guests(0, index))
   trail = follow(core, span.snapshots[1..])
 
   var holders = trail.filter(link => is_most(link.shared, core.size))
-  var chosen =
-    holders.pop() else return trail.max_by(link => (link.shared, -i128(link.to.step)))?.to
+  var chosen = holders.pop() else return trail.max_by(link => (link.shared, -i128(link.to.step)))
   for holder in reverse holders {
-    invariant is_holder(span.snapshots[1..], chosen.to, core)
+    invariant is_share(span.snapshots[1..], chosen, core) and 2 * chosen.shared > core.size
 
     if leads_to(span, holder.to, chosen.to, edit memo) { chosen = holder }
   }
 
-  chosen.to
+  chosen
 }
 
 fn leads_to(span: Span, earlier: Place, later: Place, edit memo: Memo) -> Bool {

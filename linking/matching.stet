@@ -579,6 +579,9 @@ fn is_most_of_both(shared: Int, first: [u64], second: [u64]) -> Bool {
 
 pub fn is_most(part: Int, whole: Int) -> Bool { part > whole / 2 }
 
+// A clump that has less than a tenth of a galaxy's core has only strays of it.
+pub fn is_faint(shared: Int, core: [u64]) -> Bool { 10 * shared < core.size }
+
 pub fn without(particles: [u64], excluded: Set<u64>) -> List<u64> {
   claim every particle: u64 {
     result.has(particle) == (particles.has(particle) and not excluded.has(particle))

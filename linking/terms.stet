@@ -101,6 +101,40 @@ pub spec fn is_guest(entry: Match?, particle: u64) -> Bool {
   entry is some(found) and any guest in found.guests { guest.core.has(particle) }
 }
 
+// Whether a clump's particle is neither a visitor nor a guest's, and so is in its core.
+pub spec fn is_followed(
+  snapshots: [Snapshot],
+  rows: [Row],
+  at: Int,
+  index: Int,
+  end: Int,
+  particle: u64,
+) -> Bool {
+  0 <= at < rows.size
+    and 0 <= index < rows[at].size
+    and not is_visitor(snapshots, rows, at, end, particle)
+    and not is_guest(rows[at][index], particle)
+}
+
+// Whether each later clump has less of this one's core than would make a tenth of this one.
+pub spec fn is_scattered(
+  snapshots: [Snapshot],
+  rows: [Row],
+  at: Int,
+  index: Int,
+  end: Int,
+) -> Bool {
+  if not (0 <= at < end <= snapshots.size) { return false }
+  members = snapshots[at].members.get(index) else return false
+  every later in at + 1..end {
+    every clump in snapshots[later].members {
+      10 * members.count(
+        particle => clump.has(particle) and is_followed(snapshots, rows, at, index, end, particle)
+      ) < members.size
+    }
+  }
+}
+
 // The step at which a clump's galaxy was first seen, unless that was long ago.
 pub spec fn first_step(snapshot: Snapshot, entry: Match?) -> Int? {
   if entry is some(found) { found.first_seen } else { snapshot.step }

@@ -2,12 +2,14 @@
 
 part lemmas/appending, lemmas/links, lemmas/reemerging, lemmas/relinking
 
-import ./descent { Outcome, are_allowed, choose_descendants, is_allowed }
+import ./descent { Link, Outcome, are_allowed, choose_descendants, is_allowed }
 import ./matching { Row, are_alike, are_apart, comes_back, rank }
 import ./sightings { Sightings, are_current, is_current, rows_are_determined, rows_are_kept }
 import ./snapshot { BadSnapshot, Snapshot }
 import ./span { Span, span_after, span_before }
-import ./terms { could_be_scrap, is_clump, is_guest, is_seen, is_sighting_in, is_sound, is_visitor }
+import ./terms {
+  could_be_scrap, is_clump, is_followed, is_guest, is_seen, is_sighting_in, is_sound, is_visitor,
+}
 import ./timeline { Place, Timeline, reach_is_kept }
 
 // What became of a clump.
@@ -19,9 +21,10 @@ pub type Fate =
   // It's in another galaxy, but so recently that it may yet come out, or be the main progenitor.
   | merging
   // No clump within the gap has any of its particles, apart from those of galaxies inside it. Or it
-  // was a scrap of a hidden galaxy, which has taken it back.
+  // was a scrap of a hidden galaxy, which has taken it back. Or it's a stray, which sent less than
+  // a tenth of its core to another galaxy.
   | dissolved
-  // No later clump has any of its particles so far. That includes all of the last snapshot.
+  // It has no descendant so far, but may yet get one. That includes all of the last snapshot.
   | undecided
 
 // Has a generation for each snapshot of the timeline.
@@ -38,8 +41,19 @@ pub type Tree {
 
 // Whether `to` is the descendant of `from`.
 pub spec fn Tree.leads_to(self, from: Place, to: Place) -> Bool {
+  @links_to(from, to) and (not @has_faint_link(from) or @main_progenitor(to) == from)
+}
+
+spec fn Tree.has_faint_link(self, place: Place) -> Bool {
   any at, snapshot in @timeline.snapshots {
-    snapshot.step == from.step and @generations[at].leads_to(from.index, to)
+    snapshot.step == place.step
+      and @generations[at].outcomes.get(place.index)?.link?.is_faint == true
+  }
+}
+
+pub spec fn Tree.links_to(self, from: Place, to: Place) -> Bool {
+  any at, snapshot in @timeline.snapshots {
+    snapshot.step == from.step and @generations[at].links_to(from.index, to)
   }
 }
 
@@ -98,6 +112,40 @@ pub spec fn Tree.could_be_scrap(self, place: Place) -> Bool {
   }
 }
 
+// Whether another clump carries on the line that this one would have joined, and no clump in reach
+// has a tenth of it, leaving out the particles that were lent to it.
+pub spec fn Tree.is_stray(self, place: Place) -> Bool {
+  @is_scattered(place) and any to: Place {
+    any main: Place {
+      main != place and @links_to(place, to) and @leads_to(main, to)
+    }
+  }
+}
+
+spec fn Tree.is_scattered(self, place: Place) -> Bool {
+  any at, snapshot in @timeline.snapshots {
+    is_clump(place, snapshot, place.index) and every later, other in @timeline.snapshots {
+      members = snapshot.members[place.index]
+      not @timeline.is_in_reach(at, later) or every clump in other.members {
+        10 * members.count(particle => clump.has(particle) and not @is_lent(at, particle))
+          < members.size
+      }
+    }
+  }
+}
+
+// Whether `to` has at least a tenth as many of the particles of `from` as weren't lent to it.
+pub spec fn Tree.has_a_tenth(self, from: Place, to: Place) -> Bool {
+  any at, first in @timeline.snapshots {
+    any second in @timeline.snapshots {
+      is_clump(from, first, from.index)
+        and is_clump(to, second, to.index)
+        and 10 * first.members[from.index].count(particle => second.members[to.index].has(particle))
+          >= first.members[from.index].count(particle => not @is_lent(at, particle))
+    }
+  }
+}
+
 // Whether `from` comes back as `to` within the gap, and none of its particles were lent to it.
 pub spec fn Tree.reemerges(self, from: Place, to: Place) -> Bool {
   any at in 0..@timeline.snapshots.size {
@@ -120,7 +168,7 @@ spec fn Tree.reemerges_between(self, at: Int, later: Int, from: Place, to: Place
 
 // Whether `to` is a new sighting of `from`, by a match that hasn't been replaced.
 pub spec fn Tree.is_seen_next_as(self, from: Place, to: Place) -> Bool {
-  @leads_to(from, to) and any at, row in @sightings.rows {
+  @links_to(from, to) and any at, row in @sightings.rows {
     @timeline.snapshots[at].step == to.step
       and 0 <= to.index < row.size
       and row[to.index]?.from == from
@@ -150,19 +198,19 @@ type Generation {
 
 data Progenitor { from: Place, shared: Int }
 
-spec fn Generation.leads_to(self, index: Int, to: Place) -> Bool {
+spec fn Generation.links_to(self, index: Int, to: Place) -> Bool {
   0 <= index < @outcomes.size and @outcomes[index].link is some(link) and link.to == to
 }
 
 spec fn Generation.is_indexed(self, step: Int) -> Bool {
   every to: Place {
     (if @best_by_descendant.get(to)?.from is some(from) {
-      from.step == step and @leads_to(from.index, to)
+      from.step == step and @links_to(from.index, to)
     } else {
-      every index in 0..@outcomes.size { not @leads_to(index, to) }
+      every index in 0..@outcomes.size { not @links_to(index, to) }
     })
       and if @by_descendant.get(to) is some(listed) {
-        every from in listed { from.step == step and @leads_to(from.index, to) }
+        every from in listed { from.step == step and @links_to(from.index, to) }
       }
   }
 }
@@ -256,10 +304,16 @@ pub fn Tree.outcome(self, place: Place) -> read Outcome {
   @generations[@timeline.position(place)].outcomes[place.index]
 }
 
-pub fn Tree.descendant(self, place: Place) -> Place? {
-  claim every to: Place { (result == to) == @leads_to(place, to) }
-  claim if result is some(to) {
-    @can_link(place, to)
+fn Tree.link(self, place: Place) -> Link? {
+  claim every to: Place { (result?.to == to) == @links_to(place, to) }
+  claim if result is some(link) {
+    @can_link(place, link.to)
+      and link.is_faint == @has_faint_link(place)
+      and if link.is_faint {
+        @is_scattered(place)
+      } else {
+        @has_a_tenth(place, link.to) or @is_seen_next_as(place, link.to)
+      }
   } else {
     @has_vanished(place) or @could_be_scrap(place)
   }
@@ -267,16 +321,29 @@ pub fn Tree.descendant(self, place: Place) -> Place? {
   at = @timeline.position(place)
   link = @generations[at].outcomes[place.index].link
   proof link_is_right(self, at, place)
-  link?.to
+  proof faintness_is_right(self, at, place)
+  link
 }
 
-// Returns the clumps that have this one as their descendant, oldest first.
-pub fn Tree.progenitors(self, place: Place) -> List<Place> {
-  claim every from in result { @leads_to(from, place) }
+pub fn Tree.descendant(self, place: Place) -> Place? {
+  claim every to: Place { (result == to) == @leads_to(place, to) }
+  claim if result is some(to) {
+    @can_link(place, to)
+  } else {
+    @has_vanished(place) or @could_be_scrap(place) or @is_stray(place)
+  }
+
+  link = try @link(place)
+  if link.is_faint and @main_progenitor(link.to) != place { none } else { link.to }
+}
+
+// Returns the clumps that are linked to this one, oldest first. All but strays are its progenitors.
+pub fn Tree.linked_to(self, place: Place) -> List<Place> {
+  claim every from in result { @links_to(from, place) }
 
   prove every at, generation in @generations {
     if generation.by_descendant.get(place) is some(listed) {
-      every from in listed { @leads_to(from, place) }
+      every from in listed { @links_to(from, place) }
     }
   } by {
     listed_progenitors_lead_there(self, at, place)
@@ -302,15 +369,15 @@ fn Tree.previous_sighting(self, place: Place) -> Place? {
   claim every from: Place { (result == from) == @is_seen_next_as(from, place) }
 
   previous = try @sightings.previous(@timeline, place)
-  if @descendant(previous) == place { previous } else { none }
+  if @link(previous)?.to == place { previous } else { none }
 }
 
 // If no progenitor shares enough to be matched, the best of them still carries on the line, since
 // there was no other galaxy for it to merge with.
 pub fn Tree.main_progenitor(self, place: Place) -> Place? {
-  claim if result is some(main) { @leads_to(main, place) }
+  claim if result is some(main) { @links_to(main, place) }
   claim if result is none {
-    every from: Place { not @leads_to(from, place) }
+    every from: Place { not @links_to(from, place) }
   }
 
   claim every from: Place {
@@ -320,13 +387,13 @@ pub fn Tree.main_progenitor(self, place: Place) -> Place? {
   if @previous_sighting(place) is some(previous) { return previous }
 
   prove every at, generation in @generations {
-    if generation.best_by_descendant.get(place)?.from is some(from) { @leads_to(from, place) }
+    if generation.best_by_descendant.get(place)?.from is some(from) { @links_to(from, place) }
   } by {
     listed_progenitors_lead_there(self, at, place)
   }
 
   prove every from: Place {
-    if @leads_to(from, place) {
+    if @links_to(from, place) {
       @generations_reaching(place).any(generation => generation.best_by_descendant.has(place))
     }
   } by {
@@ -362,28 +429,31 @@ pub fn Tree.fate(self, place: Place) -> Fate {
     if @is_seen_next_as(place, to) { result == :continued }
   }
 
-  claim if @descendant(place) is some(to) {
-    @main_progenitor(to) is some(main)
-      and @leads_to(main, to)
+  claim if @link(place) is some(link) {
+    @main_progenitor(link.to) is some(main)
+      and @leads_to(main, link.to)
       and result
         == if main == place {
           :continued
-        } else if @has_run_out(place.step) and @is_settled(main, to) {
-          :merged
+        } else if @has_run_out(place.step) and @is_settled(main, link.to) {
+          if link.is_faint { :dissolved } else { :merged }
         } else {
-          :merging
+          if link.is_faint { :undecided } else { :merging }
         }
   } else {
     result == if @has_run_out(place.step) { :dissolved } else { :undecided }
   }
 
-  descendant = @descendant(place) else {
-    return if @is_gap_open(place) { :undecided } else { :dissolved }
+  link = @link(place) else return if @is_gap_open(place) { :undecided } else { :dissolved }
+  main = @main_progenitor(link.to) else panic("a clump that's linked to has a progenitor")
+  if main == place { return :continued }
+
+  is_pending = @is_gap_open(place) or @can_change(main, link.to)
+  if link.is_faint {
+    return if is_pending { :undecided } else { :dissolved }
   }
 
-  main = @main_progenitor(descendant) else panic("a descendant has a progenitor")
-  if main == place { return :continued }
-  if @is_gap_open(place) or @can_change(main, descendant) { :merging } else { :merged }
+  if is_pending { :merging } else { :merged }
 }
 
 // Until its gap has run out, a main progenitor's mass and descendant can change. If it wasn't

@@ -8,7 +8,15 @@ import /labels { ClumpId }
 import /linking/tree { Fate }
 import /reports { Flyby, Growth, Merger }
 
-data Clump { group: Group, own: Particles, descendant: Group?, is_sighting: Bool }
+// If its descendant has less than a tenth of its core, that only stands if it's the main
+// progenitor.
+data Clump {
+  group: Group,
+  own: Particles,
+  descendant: Group?,
+  is_sighting: Bool,
+  is_faint: Bool = false,
+}
 
 fn follow(galaxies: Galaxies, group: Group) -> Clump {
   step = group.id.step
@@ -33,7 +41,9 @@ fn follow(galaxies: Galaxies, group: Group) -> Clump {
   }
 
   largest_share = trail.sorted_by(holder => (-held(holder, core), holder.id.step)).first()
-  Clump { group, own, descendant: descendant else largest_share, is_sighting: false }
+  descendant = descendant else largest_share
+  is_faint = descendant is some(remnant) and 10 * held(remnant, core) < core.size
+  Clump { group, own, descendant, is_sighting: false, is_faint }
 }
 
 fn leads_to(galaxies: Galaxies, from: Group, to: Group, until: Int) -> Bool {
@@ -86,6 +96,10 @@ fn Model.fate(self, clump: Clump) -> Fate {
   may_be_replaced = not main.is_sighting
     and @universe.frames.any(frame => frame.step < descendant.id.step and @is_open(frame.step))
   is_pending = @is_open(clump.group.id.step) or @is_open(main.group.id.step) or may_be_replaced
+  if clump.is_faint {
+    return if is_pending { :undecided } else { :dissolved }
+  }
+
   if is_pending { :merging } else { :merged }
 }
 
@@ -154,8 +168,10 @@ test "with any gap, every answer is that of the plain rules" (seed: u64) {
   history = universe.history()
   for clump in model.clumps {
     (id, line) = (clump.group.id, model.line(clump))
-    expect history.descendant(id) == clump.descendant?.id
-    expect history.fate(id) == model.fate(clump)
+    fate = model.fate(clump)
+    expect history.fate(id) == fate
+    expect history.descendant(id)
+      == if fate is :dissolved | :undecided { none } else { clump.descendant?.id }
     expect history.main_line(id) == line.map(ancestor => ancestor.group.id)
     expect history.growth(id) == growth(line)
     expect history.mergers(id) == model.mergers(line, :merged)

@@ -28,9 +28,14 @@ test "with no gap, links and mergers are those of the plain rules" (seed: u64) {
         continue
       }
 
-      expect history.descendant(group.id) == descendant.id
       rivals = progenitors(descendant, frames[at - 1], frames[at])
       main = closest(descendant, rivals) else panic("the group itself is a progenitor")
+      if main != group and 10 * shared(group, descendant) < group.particles.size {
+        expect history.descendant(group.id) is none and history.fate(group.id) == :dissolved
+        continue
+      }
+
+      expect history.descendant(group.id) == descendant.id
       expect history.fate(group.id) == if main == group { :continued } else { :merged }
       if main == group { continue }
 

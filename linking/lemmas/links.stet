@@ -121,20 +121,41 @@ proof fn link_is_right(tree: Tree, at: Int, place: Place) {
   }
 }
 
+proof fn faintness_is_right(tree: Tree, at: Int, place: Place) {
+  require 0 <= at < tree.timeline.snapshots.size, tree.timeline.snapshots[at].step == place.step
+  require 0 <= place.index < tree.generations[at].outcomes.size
+  claim if tree.generations[at].outcomes[place.index].link is some(link) {
+    if link.is_faint {
+      tree.is_scattered(place)
+    } else {
+      tree.has_a_tenth(place, link.to) or tree.is_seen_next_as(place, link.to)
+    }
+  }
+
+  (snapshots, rows) = (tree.timeline.snapshots, tree.sightings.rows)
+  end = tree.timeline.reach_end(at)
+  link_is_allowed(tree, at, place.index)
+  prove every particle in snapshots[at].members[place.index] {
+    tree.is_lent(at, particle) or is_followed(snapshots, rows, at, place.index, end, particle)
+  } by {
+    others_are_lent(tree, at, place.index, end, particle)
+  }
+}
+
 proof fn listed_progenitors_lead_there(tree: Tree, at: Int, to: Place) {
   require 0 <= at < tree.timeline.snapshots.size
   claim if tree.generations[at].by_descendant.get(to) is some(listed) {
-    every from in listed { tree.leads_to(from, to) }
+    every from in listed { tree.links_to(from, to) }
   }
 
   claim if tree.generations[at].best_by_descendant.get(to)?.from is some(from) {
-    tree.leads_to(from, to)
+    tree.links_to(from, to)
   }
 }
 
 proof fn progenitor_is_listed(tree: Tree, at: Int, from: Place, to: Place) {
   require 0 <= at < tree.timeline.snapshots.size, tree.timeline.snapshots[at].step == from.step
-  require tree.leads_to(from, to)
+  require tree.links_to(from, to)
   claim tree.generations[at].best_by_descendant.has(to) and tree.can_link(from, to)
 
   link_is_right(tree, at, from)
