@@ -4,13 +4,14 @@ part lemmas/appending, lemmas/links, lemmas/reemerging, lemmas/relinking
 
 import ./descent { Link, Outcome, are_allowed, choose_descendants, is_allowed }
 import ./matching { Row, are_alike, are_apart, comes_back, rank }
+import ./pieces { parent_of }
 import ./sightings { Sightings, are_current, is_current, rows_are_determined, rows_are_kept }
 import ./snapshot { BadSnapshot, Snapshot }
 import ./span { Span, span_after, span_before }
 import ./terms {
   could_be_scrap, is_clump, is_followed, is_guest, is_seen, is_sighting_in, is_sound, is_visitor,
 }
-import ./timeline { Place, Timeline, reach_is_kept }
+import ./timeline { Place, Timeline, is_within_gap, reach_is_kept }
 
 // What became of a clump.
 pub type Fate =
@@ -26,6 +27,8 @@ pub type Fate =
   | dissolved
   // It has no descendant so far, but may yet get one. That includes all of the last snapshot.
   | undecided
+  // It was a piece that had split off from a galaxy, and it joined that again within the gap.
+  | rejoined
 
 // Has a generation for each snapshot of the timeline.
 pub type Tree {
@@ -453,7 +456,28 @@ pub fn Tree.fate(self, place: Place) -> Fate {
     return if is_pending { :undecided } else { :dissolved }
   }
 
+  if @is_piece_of(place, link.to) { return :rejoined }
   if is_pending { :merging } else { :merged }
+}
+
+// Whether a clump's galaxy split off from the main line of `joined`, within the gap before that.
+fn Tree.is_piece_of(self, place: Place, joined: Place) -> Bool {
+  line = @recent_line(place, joined.step)
+  parent = parent_of(@timeline.snapshots, @timeline.max_gap, line[line.size - 1], joined.step)
+    else return false
+  @recent_line(joined, joined.step).has(parent)
+}
+
+// Returns a clump and then its main progenitors, as far as one that's more than the gap before
+// `step`.
+fn Tree.recent_line(self, place: Place, step: Int) -> List<Place> {
+  var line: List<Place> = [place]
+  while is_within_gap(@timeline.max_gap, line[line.size - 1].step, step)
+      and @main_progenitor(line[line.size - 1]) is some(previous) {
+    line.push(previous)
+  }
+
+  line
 }
 
 // Until its gap has run out, a main progenitor's mass and descendant can change. If it wasn't

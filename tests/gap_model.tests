@@ -100,6 +100,11 @@ fn Model.fate(self, clump: Clump) -> Fate {
     return if is_pending { :undecided } else { :dissolved }
   }
 
+  if @universe.parent(@line(clump)[0].group, descendant.id.step) is some(parent)
+      and @line(main).any(ancestor => ancestor.group == parent) {
+    return :rejoined
+  }
+
   if is_pending { :merging } else { :merged }
 }
 

@@ -77,6 +77,7 @@ test "a clump is in the past of its descendant alone, which is later and shares 
     for earlier in groups {
       mentions = Int(line.ends_with([earlier.id, later.id]))
         + mergers.count(merger => merger.secondary == earlier.id and merger.remnant == later.id)
+        + Int(history.fate(earlier.id) == :rejoined and history.descendant(earlier.id) == later.id)
       expect mentions == Int(history.descendant(earlier.id) == later.id)
       if mentions > 0 {
         expect earlier.id.step < later.id.step

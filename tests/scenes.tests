@@ -60,3 +60,7 @@ pub fn mergers(history: History, clump: Str) -> Text {
 
   described.join(", ")
 }
+
+pub fn masses(history: History, clump: Str) -> List<Int> {
+  history.growth(id(clump)).map(entry => entry.mass)
+}

@@ -55,6 +55,17 @@ pub fn Group.shared(self, other: Group) -> Int {
 
 pub fn Universe.groups(self) -> List<Group> { @frames.flat_map(frame => frame.groups) }
 
+pub fn Universe.group(self, id: ClumpId) -> Group {
+  @groups().first_where(group => group.id == id) else panic("no such clump")
+}
+
+// The clump of the snapshot before that had most of this one, if it's within the gap before `step`.
+pub fn Universe.parent(self, first: Group, step: Int) -> Group? {
+  before = try @frames.last_where(frame => frame.step < first.id.step)
+  if step - before.step > @max_gap { return none }
+  before.groups.first_where(group => 2 * group.shared(first) > first.particles.size)
+}
+
 pub fn Universe.history(self) -> History {
   var history = History(u64(@max_gap))
   for frame in @frames { frame.add_to(edit history) }

@@ -116,6 +116,21 @@ static void test_an_insertion_turns_a_merger_into_a_flyby(void) {
   mergertree_drop_History(&history);
 }
 
+static void test_rejoined_is_numbered_after_the_other_fates(void) {
+  CHECK(mergertree_Fate_continued == 0 && mergertree_Fate_merged == 1);
+  CHECK(mergertree_Fate_merging == 2 && mergertree_Fate_dissolved == 3);
+  CHECK(mergertree_Fate_undecided == 4 && mergertree_Fate_rejoined == 5);
+
+  mergertree_History history;
+  mergertree_History_new(20, &history);
+  ADD(&history, 0, CLUMP(1, 1, 2, 3, 4, 5));
+  ADD(&history, 10, CLUMP(1, 1, 2, 3), CLUMP(2, 4, 5));
+  ADD(&history, 20, CLUMP(1, 1, 2, 3, 4, 5));
+  CHECK(fate(&history, 10, 2) == mergertree_Fate_rejoined);
+
+  mergertree_drop_History(&history);
+}
+
 static void *query_many_times(void *history) {
   for (int round = 0; round < 20000; round++) {
     CHECK(fate(history, 0, 2) == mergertree_Fate_continued);
@@ -151,5 +166,6 @@ int main(void) {
   test_an_unknown_clump_is_a_failure();
   test_the_caller_can_reuse_its_buffer();
   test_an_insertion_turns_a_merger_into_a_flyby();
+  test_rejoined_is_numbered_after_the_other_fates();
   test_threads_can_query_at_the_same_time();
 }
