@@ -88,8 +88,9 @@ pub fn choose_descendants(span: Span) -> List<Outcome> {
     span.rows.size == span.snapshots.size and span.rows[0].size == span.snapshots[0].members.size
   visitors = span.visitors(0, span.snapshots[0].step)
   scraps = find_scraps(span, 0)
+  returned_pieces = span.returned_pieces()
   var memo = Memo {}, outcomes = List<Outcome>()
-  for index, next in span.next_sightings(0) {
+  for index, sighting in span.next_sightings(0) {
     invariant outcomes.size == index
     invariant if is_whole {
       every done, outcome in outcomes {
@@ -99,6 +100,7 @@ pub fn choose_descendants(span: Span) -> List<Outcome> {
 
     members = span.snapshots[0].members[index]
     own = without(members, visitors)
+    next = sighting else returned_pieces.get(Place { step: span.snapshots[0].step, index })
     link = if next is none and not scraps.has(index) {
       link_to_absorber(span, index, own, edit memo)
     } else {

@@ -1,7 +1,8 @@
 // Decides which earlier clump, if any, each clump of one snapshot is a new sighting of.
 
-part lemmas/majorities
+part lemmas/majorities, rejoining
 
+import ./lines { Lines }
 import ./snapshot { Holding, Snapshot, has_no_repeats }
 import ./timeline { Place, is_within_gap }
 
@@ -111,6 +112,8 @@ pub data Match {
   back_from: Int?,
   // If this replaces an earlier match, the sightings that that one led to.
   abandons: Branch? = none,
+  // A piece of this galaxy that would otherwise have reemerged here.
+  rejoined_by: Place? = none,
 }
 
 // Sightings that their galaxy has left, by the step of the first and the place of the last.
@@ -142,30 +145,32 @@ pub spec fn Seeker.could_make(self, found: Match, snapshot: Snapshot, index: Int
 }
 
 // A seeker's attempt to be matched with the clump at `index`.
-data Bid { index: Int, has_reemerged: Bool, is_sighting: Bool, shared: Int, proposal: Match }
+data Bid {
+  index: Int,
+  has_reemerged: Bool,
+  is_sighting: Bool,
+  // Whether the seeker has joined that clump, even if it loses.
+  has_joined: Bool,
+  shared: Int,
+  proposal: Match,
+}
+
+// The bids for a snapshot's clumps.
+pub type Auction {
+  // The best bid for each clump.
+  best: List<Bid?>,
+  // The bids of the seekers that have joined a clump, whether or not they won it.
+  joiners: List<Bid>,
+  arrivals: List<Arrival>,
+}
 
 // Each seeker bids for one clump, and each clump takes its best bid. The seekers have to be oldest
 // first, so that one that reemerges has taken its particles back before its host bids.
-pub fn match_clumps(max_gap: u64, snapshot: Snapshot, seekers: [Seeker]) -> Row {
+pub fn Auction.new(max_gap: u64, snapshot: Snapshot, seekers: [Seeker]) -> Auction {
   proved require seekers.all_distinct(seeker => seeker.place)
-  claim result.size == snapshot.members.size and is_one_to_one(result)
-  claim every index, entry in result {
-    if entry is some(found) {
-      any seeker in seekers { seeker.could_make(found, snapshot, index) }
-    }
-  }
-
-  claim has_guests_among(result, seekers)
-  claim every at, seeker in seekers {
-    every index, entry in result {
-      if is_first_back(seekers, at, snapshot, index) {
-        entry is some(found) and found.from == seeker.place and found.back_from is not none
-      }
-    }
-  }
 
   var best = List<Bid?>.filled(snapshot.members.size, none)
-  var taken_back = Set<u64>(), arrivals = List<Arrival>()
+  var taken_back = Set<u64>(), arrivals = List<Arrival>(), joiners = List<Bid>()
   for done, seeker in seekers {
     invariant best.size == snapshot.members.size
     invariant every index, entry in best {
@@ -241,18 +246,17 @@ pub fn match_clumps(max_gap: u64, snapshot: Snapshot, seekers: [Seeker]) -> Row 
       arrivals.push(Arrival { from: seeker.place, index: bid.index, core: search.core })
     }
 
+    if bid.has_joined { joiners.push(bid) }
     if best[bid.index] is some(rival) and rival.beats(bid) { continue }
     best[bid.index] = bid
   }
 
-  var row = best.map(entry => if entry is some(bid) and bid.is_sighting {
-    some(bid.proposal)
-  } else {
-    none
-  })
+  Auction { best, joiners, arrivals }
+}
 
-  add_guests(edit row, arrivals, proof_only(seekers))
-  row
+// Returns the matches that the best bids make, without their guests.
+pub fn Auction.winners(self) -> Row {
+  @best.map(entry => if entry is some(bid) and bid.is_sighting { some(bid.proposal) } else { none })
 }
 
 // Whether each guest has only the particles of a seeker that wasn't matched.
@@ -282,18 +286,18 @@ spec fn has_same_matches(row: Row, other: Row) -> Bool {
   }
 }
 
-fn add_guests(edit row: Row, arrivals: [Arrival], seekers: ProofOnly<[Seeker]>) {
+pub fn Auction.add_guests(self, edit row: Row, seekers: ProofOnly<[Seeker]>) {
   proved require every entry in row {
     if entry is some(found) { found.guests.size == 0 }
   }
 
-  proved require every arrival in arrivals {
+  proved require every arrival in @arrivals {
     any seeker in seekers {
       seeker.place == arrival.from and is_part_of(arrival.core, seeker.members)
     }
   }
 
-  proved require every arrival in arrivals {
+  proved require every arrival in @arrivals {
     every index, entry in row {
       if entry is some(found) and found.from == arrival.from { index == arrival.index }
     }
@@ -302,7 +306,7 @@ fn add_guests(edit row: Row, arrivals: [Arrival], seekers: ProofOnly<[Seeker]>) 
   claim has_same_matches(row, old row) and has_guests_among(row, seekers)
 
   var carried_by_host = Map<Int, Set<u64>>()
-  for arrival in arrivals {
+  for arrival in @arrivals {
     invariant has_same_matches(row, old row)
     invariant every entry in row {
       if entry is some(found) {
@@ -314,7 +318,9 @@ fn add_guests(edit row: Row, arrivals: [Arrival], seekers: ProofOnly<[Seeker]>) 
       }
     }
 
-    if edit row[arrival.index] is some(host) and host.from != arrival.from {
+    if edit row[arrival.index] is some(host)
+        and host.from != arrival.from
+        and host.abandons is none {
       // What the host carried over a newer seeker's snapshot was never that seeker's.
       var core = arrival.core
       if host.from.step < arrival.from.step {
@@ -405,7 +411,7 @@ fn Search.bid(self) -> Bid? {
   if @reemergence() is some(index) {
     proposal = @seeker.return_as(@snapshot, index, @own)
     shared = proposal.carried.size
-    return Bid { index, has_reemerged: true, is_sighting: true, shared, proposal }
+    return Bid { index, has_reemerged: true, is_sighting: true, has_joined: true, shared, proposal }
   }
 
   top = try @top
@@ -428,7 +434,14 @@ fn Search.bid(self) -> Bid? {
     back_from: none,
   }
 
-  Bid { index: top.index, has_reemerged: false, is_sighting, shared, proposal }
+  has_joined = has_core or @is_largest_share(top.shared)
+  Bid { index: top.index, has_reemerged: false, is_sighting, has_joined, shared, proposal }
+}
+
+// Whether this much of the core is enough to merge by, and more than any clump has had since.
+fn Search.is_largest_share(self, shared: Int) -> Bool {
+  not is_faint(shared, @core)
+    and @seeker.skipped.all(between => (between.top_holder(@core)?.shared else 0) < shared)
 }
 
 fn Seeker.return_as(self, snapshot: Snapshot, index: Int, own: [u64]) -> Match {

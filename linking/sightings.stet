@@ -85,3 +85,7 @@ pub fn Sightings.insert(
 pub fn Sightings.previous(self, timeline: Timeline, place: Place) -> Place? {
   @rows[timeline.position(place)][place.index]?.from
 }
+
+pub fn Sightings.rejoined_by(self, timeline: Timeline, place: Place) -> Place? {
+  @rows[timeline.position(place)][place.index]?.rejoined_by
+}

@@ -3,8 +3,9 @@
 
 part reclaiming
 
+import ./lines { Lines }
 import ./matching {
-  Branch, Guest, Match, Row, Seeker, are_apart, comes_back, has_match, is_first_back, match_clumps,
+  Auction, Branch, Guest, Match, Row, Seeker, are_apart, comes_back, has_match, is_first_back,
 }
 import ./snapshot { Snapshot }
 import ./terms {
@@ -14,7 +15,11 @@ import ./terms {
 import ./timeline { Place, Timeline, is_within_gap }
 
 // Has a row for each snapshot, apart from a last one that's still to be matched.
-pub type Span { max_gap: u64, pub readonly snapshots: [Snapshot], pub readonly rows: [Row] }
+pub type Span {
+  pub readonly max_gap: u64,
+  pub readonly snapshots: [Snapshot],
+  pub readonly rows: [Row],
+}
   claim @snapshots.size > 0 and @rows.size <= @snapshots.size
   claim every later in 0..@snapshots.size {
     every earlier in 0..later { @snapshots[earlier].step < @snapshots[later].step }
@@ -59,7 +64,8 @@ pub fn Span.match_last(self) -> Row {
   }
 
   seekers = @seekers()
-  var row = match_clumps(@max_gap, @snapshots[@rows.size], seekers)
+  auction = Auction(@max_gap, @snapshots[@rows.size], seekers)
+  var row = auction.winners()
   prove every seeker in seekers {
     every at in 0..@rows.size {
       if @is_seeker(seeker, at, seeker.place.index) {
@@ -81,6 +87,10 @@ pub fn Span.match_last(self) -> Row {
   }
 
   @reclaim_lines(edit row)
+  var lines = Lines(self)
+  lines.see_again(row)
+  auction.yield_to_parents(edit row, lines)
+  auction.add_guests(edit row, proof_only(seekers))
   row
 }
 
@@ -246,6 +256,19 @@ pub fn Span.next_sightings(self, at: Int) -> List<Place?> {
   next
 }
 
+// Returns the pieces that would have reemerged but for their parents' lines, and where.
+pub fn Span.returned_pieces(self) -> Map<Place, Place> {
+  var pieces = Map<Place, Place>()
+  for at in 1..@rows.size {
+    for index, entry in @rows[at] {
+      piece = entry?.rejoined_by else continue
+      _ = pieces.get_or_insert(piece, Place { step: @snapshots[at].step, index })
+    }
+  }
+
+  pieces
+}
+
 // Returns the particles that are carried over the snapshot at `at`, from before a step.
 pub fn Span.visitors(self, at: Int, step: Int) -> Set<u64> {
   require step <= @snapshots[at].step
@@ -302,6 +325,10 @@ pub fn Span.position(self, place: Place) -> Int {
   at = @snapshots.partition_point(snapshot => snapshot.step < place.step)
   if @snapshots[at].step != place.step { panic("a place is in one of the span's snapshots") }
   at
+}
+
+pub fn Span.members(self, place: Place) -> [u64] {
+  @snapshots[@position(place)].members[place.index]
 }
 
 pub fn Span.count_held(self, place: Place, particles: [u64]) -> Int {

@@ -462,6 +462,8 @@ pub fn Tree.fate(self, place: Place) -> Fate {
 
 // Whether a clump's galaxy split off from the main line of `joined`, within the gap before that.
 fn Tree.is_piece_of(self, place: Place, joined: Place) -> Bool {
+  if @sightings.rejoined_by(@timeline, joined) == place { return true }
+
   line = @recent_line(place, joined.step)
   parent = parent_of(@timeline.snapshots, @timeline.max_gap, line[line.size - 1], joined.step)
     else return false

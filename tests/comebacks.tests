@@ -35,6 +35,14 @@ fn is_blend(group: Group, step: Int, universe: Universe, history: History) -> Bo
   })
 }
 
+// Whether it's a piece, and `after` was found to be on its parent's line in time.
+fn rejoins(group: Group, after: Group, universe: Universe) -> Bool {
+  history = universe.until(after.id.step).history()
+  first = universe.group(history.main_line(group.id)[0])
+  universe.parent(first, after.id.step) is some(parent)
+    and history.main_line(after.id).has(parent.id)
+}
+
 // It goes straight to `after`, unless it was never hidden, being a larger clump's main progenitor.
 fn expect_to_keep_its_line(group: Group, after: Group, history: History) {
   expect history.fate(group.id) == :continued
@@ -69,6 +77,10 @@ test "a clump that mostly comes back, without its hosts, keeps its line" (seed: 
     if skipped.is_empty() or 2 * after.shared(group) <= group.particles.size { continue }
     if skipped.any(between => brings_a_host(group, between, after)) { continue }
     if is_blend(group, after.id.step, universe, history) { continue }
+    if rejoins(group, after, universe) and history.fate(group.id) is :rejoined | :continued {
+      continue
+    }
+
     expect_to_keep_its_line(group, after, history)
   }
 }
@@ -115,6 +127,8 @@ test "a galaxy that comes back has its own past, whatever was seen of it in betw
 
     if is_blend(group, skipped[0].step, universe, history) { continue }
 
-    expect history.main_line(after.id).has(group.id) or has_rival(group, after, groups, history)
+    expect history.main_line(after.id).has(group.id)
+      or has_rival(group, after, groups, history)
+      or rejoins(group, after, universe)
   }
 }

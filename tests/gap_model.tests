@@ -16,6 +16,8 @@ data Clump {
   descendant: Group?,
   is_sighting: Bool,
   is_faint: Bool = false,
+  // Whether it's a piece that would have reemerged, but for its parent's line.
+  has_returned: Bool = false,
 }
 
 fn follow(galaxies: Galaxies, group: Group) -> Clump {
@@ -25,6 +27,10 @@ fn follow(galaxies: Galaxies, group: Group) -> Clump {
   own = galaxies.own(group, until)
   if galaxies.next(group, until) is some(next) {
     return Clump { group, own, descendant: next, is_sighting: true }
+  }
+
+  if galaxies.sightings.first_where(seen => seen.rejoined_by == group) is some(seen) {
+    return Clump { group, own, descendant: seen.to, is_sighting: false, has_returned: true }
   }
 
   if galaxies.is_scrap(group, until) {
@@ -93,6 +99,7 @@ fn Model.fate(self, clump: Clump) -> Fate {
 
   main = @main_progenitor(descendant) else panic("the clump itself is a progenitor")
   if main == clump { return :continued }
+  if clump.has_returned { return :rejoined }
   may_be_replaced = not main.is_sighting
     and @universe.frames.any(frame => frame.step < descendant.id.step and @is_open(frame.step))
   is_pending = @is_open(clump.group.id.step) or @is_open(main.group.id.step) or may_be_replaced

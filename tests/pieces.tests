@@ -41,6 +41,67 @@ test "a piece that has rejoined can reemerge" {
   expect line(history, "B30") == "B10 B30" and line(history, "A30") == "A0 A10 A20 A30"
 }
 
+test "the parent's line carries on, whichever brings more" {
+  history = settled_history_of(20, [
+    "A:0-99",
+    "A:0-54 B:55-99",
+    each("A:15-99", "A:49-99", "A:45-74,200-299"),
+  ])
+
+  expect line(history, "A20") == "A0 A10 A20" and mergers(history, "A50") == ""
+  expect fate(history, "B10") == "rejoined A20"
+}
+
+test "a piece that brought more can reemerge too" {
+  history = settled_history_of(20, ["A:0-99", "A:0-54 B:55-99", "A:15-99", "A:15-54 B:55-99"])
+  expect line(history, "B30") == "B10 B30" and line(history, "A30") == "A0 A10 A20 A30"
+}
+
+test "a piece that reemerges from its parent's line keeps its clump, even with some of that line" {
+  history = settled_history_of(30, ["A:0-99", "A:0-59 B:60-99", "A:0-99", "B:50-99"])
+  expect line(history, "B30") == "B10 B30" and fate(history, "A20") == "merged B30"
+}
+
+test "a piece doesn't take over its parent's line by having been hidden" {
+  (between, last_seen) = each(("A:0-54", "B10"), ("A:0-54 B:90-99", "B20"))
+  history = settled_history_of(30, ["A:0-99", "A:0-54 B:55-99", between, "A:15-99"])
+  expect line(history, "A30") == "A0 A10 A20 A30" and mergers(history, "A60") == ""
+  expect fate(history, last_seen) == "rejoined A30"
+}
+
+test "strays of its parent's line don't end a piece" {
+  history = settled_history_of(20, ["A:0-99", "A:0-54 B:55-99", "B:50-99"])
+  expect line(history, "B20") == "B10 B20" and fate(history, "A10") == "dissolved"
+}
+
+test "a parent that has merged doesn't carry on in its debris" {
+  history = settled_history_of(20, ["A:0-99 H:100-999", "F:0-19 H:20-999", "F:0-19 H:100-999"])
+  expect line(history, "F20") == "F10 F20" and fate(history, "A0") == "merged H10"
+}
+
+// Random universes found these. B only turns out to be a piece when Q comes back.
+test "a piece gives way in the very snapshot in which it loses its past" {
+  history = history_of(20, ["A:0-99 Q:200-202", "A:0-54 B:55-99,200-202", "A:15-99 Q:200-202"])
+  expect line(history, "A20") == "A0 A10 A20" and fate(history, "B10") == "rejoined A20"
+}
+
+test "a parent's line that's already inside a piece doesn't take it over later" {
+  history = history_of(40, [
+    "A:0-99 Q:200-202",
+    "A:0-54 B:55-99,200-202",
+    "A:15-99,200-202",
+    "A:15-99 Q:200-202",
+  ])
+  expect fate(history, "A20") == "continued A30"
+}
+
+test "a piece of a piece merges if both join the first galaxy at once" {
+  last = each("A:0-99", "A:40-54,65-99")
+  history = settled_history_of(30, ["A:0-99", "A:0-54 B:55-99", "A:0-54 B:55-79 C:80-99", last])
+  expect line(history, "A30") == "A0 A10 A20 A30"
+  expect fate(history, "B20") == "rejoined A30" and fate(history, "C20") == "merged A30"
+}
+
 test "a piece of which less than a tenth comes back is a stray" {
   history = settled_history_of(20, ["A:0-99", "A:0-59 B:60-99", "A:0-62"])
   expect fate(history, "B10") == "dissolved"

@@ -2,8 +2,10 @@
 // galaxy. It shares no code with the library, has no index, and takes all the snapshots at once.
 
 import ./universes { Frame, Group, Universe }
+import /labels { ClumpId }
 
 pub type Particles = Set<u64>
+pub type Pasts = Map<ClumpId, Group>
 
 pub fn held(group: Group, particles: Particles) -> Int { group.set().intersection(particles).size }
 pub fn is_most(part: Int, whole: Int) -> Bool { 2 * part > whole }
@@ -24,6 +26,7 @@ pub data Sighting {
   abandons: Group? = none,
   // The clumps that have reemerged as `to`.
   returners: List<Group>,
+  rejoined_by: Group? = none,
 }
 
 pub data Guest { step: Int, core: Particles }
@@ -35,14 +38,24 @@ pub fn Galaxies.new(universe: Universe) -> Galaxies {
   var galaxies = Galaxies { universe, sightings: [] }
   for frame in universe.frames {
     offers = galaxies.offers(frame)
-    for group in frame.groups {
-      if accept(offers.filter(offer => offer.to == group)) is some(sighting) {
-        galaxies.sightings.push(sighting)
-      }
+    winners = frame.groups.filter_map(group => best_of(offers.filter(offer => offer.to == group)))
+    for winner in winners {
+      if winner.is_sighting() { galaxies.sightings.push(accept(winner, offers)) }
     }
 
     for group in universe.groups().sorted_by(it => (it.id.step, lowest(it))) {
       if galaxies.reaches(group.id.step, frame.step) { galaxies.reclaim(group, frame) }
+    }
+
+    pasts = galaxies.pasts()
+    for winner in winners {
+      piece =
+        galaxies.sightings.first_where(seen => seen.to == winner.to) else accept(winner, offers)
+      var heir = galaxies.heir(piece, offers, pasts)
+      if heir == piece { continue }
+      if not piece.returners.is_empty() { heir.rejoined_by = piece.from }
+      galaxies.sightings.retain(seen => seen.to != heir.to)
+      galaxies.sightings.push(heir)
     }
   }
 
@@ -105,6 +118,48 @@ fn Galaxies.without_guests(self, group: Group, own: Particles, step: Int) -> Par
 pub fn Galaxies.core(self, group: Group, own: Particles) -> Particles {
   next = @universe.frames.first_where(frame => frame.step > group.id.step) else return own
   @without_guests(group, own, next.step)
+}
+
+// Each clump's main progenitor so far.
+fn Galaxies.pasts(self) -> Pasts {
+  standing = @sightings.filter(seen => @next(seen.from, Int.max_value()) == seen.to)
+  Map.of(standing, seen => (seen.to.id, seen.from))
+}
+
+fn line_of(group: Group, pasts: Pasts) -> List<Group> {
+  var line = List.filled(1, group)
+  while pasts.get(line[0].id) is some(before) { line.insert(0, before) }
+  line
+}
+
+fn Galaxies.is_piece_of(self, group: Group, other: Group, step: Int, pasts: Pasts) -> Bool {
+  @universe.parent(line_of(group, pasts)[0], step) is some(parent)
+    and line_of(other, pasts).has(parent)
+}
+
+fn was_inside(group: Group, host: Group) -> Bool {
+  group.id.step < host.id.step and is_most(host.shared(group), group.particles.size)
+}
+
+// A piece gives way to its parent's line, if that would otherwise merge with it.
+fn Galaxies.heir(self, winner: Sighting, offers: [Offer], pasts: Pasts) -> Sighting {
+  step = winner.to.id.step
+  parents = offers.filter(offer => {
+    share = held(offer.to, offer.core)
+    before = @between(offer.from.id.step, step).flat_map(frame => frame.groups)
+    is_largest = 10 * share >= offer.core.size and before.all(it => held(it, offer.core) < share)
+    offer.to == winner.to
+      and (offer.has_reemerged or offer.has_core() or is_largest)
+      and @is_piece_of(winner.from, offer.from, step, pasts)
+      and not was_inside(offer.from, winner.from)
+      and (winner.returners.is_empty() or not was_inside(winner.from, offer.from))
+  })
+
+  if ranked(parents).first() is some(parent) {
+    @heir(accept(parent, offers), offers, pasts)
+  } else {
+    winner
+  }
 }
 
 fn Galaxies.offers(self, frame: Frame) -> List<Offer> {
@@ -201,20 +256,26 @@ fn comes_out(particles: Particles, skipped: [Frame], to: Group) -> Bool {
 
 fn Offer.has_core(self) -> Bool { is_most(held(@to, @core), @core.size) }
 
-// Chooses among the offers for one clump, which are oldest first.
-fn accept(offers: [Offer]) -> Sighting? {
-  ranked = offers.sorted_by(offer => {
+fn Offer.is_sighting(self) -> Bool {
+  @has_reemerged or @has_core() or is_most(held(@to, @own), min(@own.size, @to.particles.size))
+}
+
+fn ranked(offers: [Offer]) -> List<Offer> {
+  offers.sorted_by(offer => {
     brought = held(offer.to, if offer.has_core() { offer.own } else { offer.core })
     (-brought, -offer.from.id.step, lowest(offer.from))
   })
+}
 
-  best = try (offers.first_where(offer => offer.has_reemerged) else ranked.first())
-  is_much = is_most(held(best.to, best.own), min(best.own.size, best.to.particles.size))
-  if not (best.has_reemerged or best.has_core() or is_much) { return none }
+// Chooses among the offers for one clump, which are oldest first.
+fn best_of(offers: [Offer]) -> Offer? {
+  offers.first_where(offer => offer.has_reemerged) else ranked(offers).first()
+}
 
+fn accept(best: Offer, offers: [Offer]) -> Sighting {
   carried = best.own.intersection(best.to.set())
   var guests = List<Guest>()
-  for other in offers {
+  for other in offers.filter(offer => offer.to == best.to) {
     if other.from == best.from or other.has_reemerged or not other.has_core() { continue }
     step = other.from.id.step
     core = if step > best.from.id.step { other.core.difference(carried) } else { other.core }

@@ -66,6 +66,10 @@ pub fn Universe.parent(self, first: Group, step: Int) -> Group? {
   before.groups.first_where(group => 2 * group.shared(first) > first.particles.size)
 }
 
+pub fn Universe.until(self, step: Int) -> Universe {
+  Universe { max_gap: @max_gap, frames: @frames.filter(frame => frame.step <= step) }
+}
+
 pub fn Universe.history(self) -> History {
   var history = History(u64(@max_gap))
   for frame in @frames { frame.add_to(edit history) }

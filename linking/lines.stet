@@ -1,0 +1,69 @@
+// The galaxies' main lines as things stand, while the last snapshot of a span is being linked.
+
+import ./matching { Match, Row, is_most }
+import ./pieces { parent_of }
+import ./span { Span }
+import ./timeline { Place, is_within_gap }
+
+pub type Lines {
+  span: read Span,
+  // The step of a clump's latest match, where that may have replaced another link.
+  rematched_at: Map<Place, Int>,
+}
+
+pub fn Lines.new(span: Span) -> Lines {
+  var rematched_at = Map<Place, Int>()
+  for at, row in span.rows {
+    for entry in row {
+      if entry is some(found) and found.abandons is not none {
+        rematched_at[found.from] = span.snapshots[at].step
+      }
+    }
+  }
+
+  Lines { span, rematched_at }
+}
+
+fn Lines.now(self) -> Int { @span.snapshots[@span.snapshots.size - 1].step }
+
+// Takes the matches of the last snapshot. A clump that's seen again there is no other clump's past.
+pub fn Lines.see_again(edit self, row: Row) {
+  for entry in row {
+    if entry is some(found) { @rematched_at[found.from] = @now() }
+  }
+}
+
+fn Lines.main_progenitor(self, place: Place) -> Place? {
+  from = try @span.rows[@span.position(place)][place.index]?.from
+  if @rematched_at.get(from) is some(step) and step > place.step { none } else { from }
+}
+
+// Returns a clump and then its main progenitors, as far as one that's more than the gap ago.
+fn Lines.recent_line(self, place: Place) -> List<Place> {
+  var line: List<Place> = [place]
+  while is_within_gap(@span.max_gap, line[line.size - 1].step, @now())
+      and @main_progenitor(line[line.size - 1]) is some(previous) {
+    line.push(previous)
+  }
+
+  line
+}
+
+// Returns the parent of a clump's galaxy, if that's a piece which still has time to rejoin.
+pub fn Lines.parent(self, place: Place) -> Place? {
+  line = @recent_line(place)
+  parent_of(@span.snapshots, @span.max_gap, line[line.size - 1], @now())
+}
+
+// Whether a piece's match has to give way to a rival, because that's on its parent's line, and the
+// two are only now joining. A piece that reemerges from the rival is leaving it.
+pub fn Lines.gives_way(self, piece: Match, parent: Place, rival: Place) -> Bool {
+  @recent_line(rival).has(parent)
+    and not @went_into(rival, piece.from)
+    and not (piece.back_from is not none and @went_into(piece.from, rival))
+}
+
+fn Lines.went_into(self, place: Place, host: Place) -> Bool {
+  members = @span.members(place)
+  place.step < host.step and is_most(@span.count_held(host, members), members.size)
+}
