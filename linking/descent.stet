@@ -29,7 +29,7 @@ pub spec fn is_allowed(
   link: Link?,
 ) -> Bool {
   if not (0 <= at < end <= min(snapshots.size, rows.size)
-      and 0 <= index < min(snapshots[at].members.size, rows[at].size)) {
+      and 0 <= index < min(snapshots[at].members.size, rows[at].matches.size)) {
     return false
   }
 
@@ -49,7 +49,7 @@ pub spec fn is_allowed(
   } else {
     could_be_scrap(snapshots, rows, at, index, end) or every particle in members {
       is_visitor(snapshots, rows, at, end, particle)
-        or is_guest(rows[at][index], particle)
+        or is_guest(rows[at].matches[index], particle)
         or every later in at + 1..end { snapshots[later].holder(particle) is none }
     }
   }
@@ -59,7 +59,7 @@ pub spec fn is_allowed(
 // allowed.
 pub spec fn are_allowed(span: Span, outcomes: [Outcome]) -> Bool {
   outcomes.size == span.snapshots[0].members.size
-    and if span.rows.size == span.snapshots.size and span.rows[0].size == outcomes.size {
+    and if span.rows.size == span.snapshots.size and span.rows[0].matches.size == outcomes.size {
       every index, outcome in outcomes {
         is_allowed(span.snapshots, span.rows, 0, index, span.rows.size, outcome.link)
       }
@@ -84,8 +84,8 @@ fn Memo.next_sighting(edit self, span: Span, place: Place) -> Place? {
 pub fn choose_descendants(span: Span) -> List<Outcome> {
   claim are_allowed(span, result)
 
-  spec is_whole =
-    span.rows.size == span.snapshots.size and span.rows[0].size == span.snapshots[0].members.size
+  spec is_whole = span.rows.size == span.snapshots.size
+    and span.rows[0].matches.size == span.snapshots[0].members.size
   visitors = span.visitors(0, span.snapshots[0].step)
   scraps = find_scraps(span, 0)
   returned_pieces = span.returned_pieces()
@@ -240,7 +240,7 @@ fn leads_to(span: Span, earlier: Place, later: Place, edit memo: Memo) -> Bool {
 fn is_same_galaxy(span: Span, earlier: Place, later: Place, edit memo: Memo) -> Bool {
   var place = later
   while place.step > earlier.step {
-    found = span.rows[span.position(place)][place.index] else return false
+    found = span.rows[span.position(place)].matches[place.index] else return false
     if found.from.step < earlier.step { return false }
 
     // Only a match between unlike clumps can have been replaced.

@@ -1,6 +1,6 @@
 // The galaxies' main lines as things stand, while the last snapshot of a span is being linked.
 
-import ./matching { Match, Row, is_most }
+import ./matching { Match, Matches, Row, is_most }
 import ./pieces { parent_of }
 import ./span { Span }
 import ./timeline { Place, is_within_gap }
@@ -14,7 +14,7 @@ pub type Lines {
 pub fn Lines.new(span: Span) -> Lines {
   var rematched_at = Map<Place, Int>()
   for at, row in span.rows {
-    for entry in row {
+    for entry in row.matches {
       if entry is some(found) and found.abandons is not none {
         rematched_at[found.from] = span.snapshots[at].step
       }
@@ -27,14 +27,14 @@ pub fn Lines.new(span: Span) -> Lines {
 fn Lines.now(self) -> Int { @span.snapshots[@span.snapshots.size - 1].step }
 
 // Takes the matches of the last snapshot. A clump that's seen again there is no other clump's past.
-pub fn Lines.see_again(edit self, row: Row) {
+pub fn Lines.see_again(edit self, row: Matches) {
   for entry in row {
     if entry is some(found) { @rematched_at[found.from] = @now() }
   }
 }
 
 fn Lines.main_progenitor(self, place: Place) -> Place? {
-  from = try @span.rows[@span.position(place)][place.index]?.from
+  from = try @span.rows[@span.position(place)].matches[place.index]?.from
   if @rematched_at.get(from) is some(step) and step > place.step { none } else { from }
 }
 

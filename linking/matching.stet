@@ -120,14 +120,17 @@ pub data Match {
 pub data Branch { first_seen: Int, end: Place }
 
 // Has an entry for each clump of a snapshot.
-pub type Row = List<Match?>
+pub type Matches = List<Match?>
 
-pub spec fn has_match(row: Row, from: Place) -> Bool {
+// What's decided on the strength of a snapshot and those before it.
+pub data Row { matches: Matches = [] }
+
+pub spec fn has_match(row: Matches, from: Place) -> Bool {
   any entry in row { entry is some(found) and found.from == from }
 }
 
 // Whether no earlier clump is matched twice.
-pub spec fn is_one_to_one(row: Row) -> Bool {
+pub spec fn is_one_to_one(row: Matches) -> Bool {
   every later in 0..row.size {
     every earlier in 0..later {
       if row[earlier] is some(first) and row[later] is some(second) { first.from != second.from }
@@ -255,12 +258,12 @@ pub fn Auction.new(max_gap: u64, snapshot: Snapshot, seekers: [Seeker]) -> Aucti
 }
 
 // Returns the matches that the best bids make, without their guests.
-pub fn Auction.winners(self) -> Row {
+pub fn Auction.winners(self) -> Matches {
   @best.map(entry => if entry is some(bid) and bid.is_sighting { some(bid.proposal) } else { none })
 }
 
 // Whether each guest has only the particles of a seeker that wasn't matched.
-pub spec fn has_guests_among(row: Row, seekers: [Seeker]) -> Bool {
+pub spec fn has_guests_among(row: Matches, seekers: [Seeker]) -> Bool {
   every entry in row {
     if entry is some(found) {
       every guest in found.guests {
@@ -272,7 +275,7 @@ pub spec fn has_guests_among(row: Row, seekers: [Seeker]) -> Bool {
   }
 }
 
-spec fn has_same_matches(row: Row, other: Row) -> Bool {
+spec fn has_same_matches(row: Matches, other: Matches) -> Bool {
   row.size == other.size and every index in 0..row.size {
     if row[index] is some(found) {
       other[index] is some(same)
@@ -286,7 +289,7 @@ spec fn has_same_matches(row: Row, other: Row) -> Bool {
   }
 }
 
-pub fn Auction.add_guests(self, edit row: Row, seekers: ProofOnly<[Seeker]>) {
+pub fn Auction.add_guests(self, edit row: Matches, seekers: ProofOnly<[Seeker]>) {
   proved require every entry in row {
     if entry is some(found) { found.guests.size == 0 }
   }

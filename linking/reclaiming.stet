@@ -4,7 +4,7 @@
 part of span
 
 // Has the last word on the last snapshot's row. A clump's new match replaces its earlier one.
-fn Span.reclaim_lines(self, edit row: Row) {
+fn Span.reclaim_lines(self, edit row: Matches) {
   proved require is_sound(@snapshots, @rows, 0, @rows.size, row), @reclaims_only_before(row, 0, 0)
   claim is_sound(@snapshots, @rows, 0, @rows.size, row) and keeps_returns(old row, row)
   claim if @keeps_ages(old row) { @keeps_ages(row) }
@@ -39,7 +39,7 @@ fn Span.reclaim_lines(self, edit row: Row) {
 }
 
 // Whether each clump that had reemerged still has its match.
-spec fn keeps_returns(before: Row, after: Row) -> Bool {
+spec fn keeps_returns(before: Matches, after: Matches) -> Bool {
   before.size == after.size and every index, entry in before {
     if entry is some(found) and found.back_from is not none {
       after[index] is some(kept) and kept.from == found.from and kept.back_from is not none
@@ -48,7 +48,7 @@ spec fn keeps_returns(before: Row, after: Row) -> Bool {
 }
 
 // Whether the row has no second match for this clump, or for any after it.
-spec fn Span.reclaims_only_before(self, row: Row, at: Int, index: Int) -> Bool {
+spec fn Span.reclaims_only_before(self, row: Matches, at: Int, index: Int) -> Bool {
   every entry in row {
     every earlier in at..@rows.size {
       if entry is some(found)
@@ -74,5 +74,5 @@ fn Span.end_of_doubtful_line(self, next: [List<Place?>], sighting: Place) -> Pla
 }
 
 fn Span.match_at(self, sighting: Place) -> read Match {
-  @rows[@position(sighting)][sighting.index] else panic("a sighting has a match")
+  @rows[@position(sighting)].matches[sighting.index] else panic("a sighting has a match")
 }

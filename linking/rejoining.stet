@@ -4,7 +4,7 @@ part of matching
 
 // Where a piece has won a clump that its parent's line has joined too, gives the clump to that
 // line, which may be a piece in its turn.
-pub fn Auction.yield_to_parents(self, edit row: Row, lines: Lines) {
+pub fn Auction.yield_to_parents(self, edit row: Matches, lines: Lines) {
   for index, rivals in @joiners.group_by(bid => bid.index) {
     winner = row[index] else @best[index]?.proposal else panic("a clump with bids has a best one")
     if rivals.all(bid => bid.proposal.from == winner.from) { continue }

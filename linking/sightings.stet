@@ -24,7 +24,7 @@ pub spec fn is_current(timeline: Timeline, rows: List<Row>, at: Int) -> Bool {
 }
 
 // To a proof, this is none if the matching panics.
-pub fn row_for(span: Span) -> Row? { span.match_last() }
+pub fn row_for(span: Span) -> Row? { span.last_row() }
 
 // Catches up with a snapshot that the timeline has gained at `at`. Returns the position of the last
 // row that changed.
@@ -41,7 +41,7 @@ pub fn Sightings.insert(
   claim every kept in result + 1..@rows.size { identical(@rows[kept], (old @rows)[kept - 1]) }
 
   spec old_rows = @rows
-  @rows.insert(at, [])
+  @rows.insert(at, Row {})
   prove every kept in 0..at { is_current(timeline, @rows, kept) } by {
     reach_is_kept(before, timeline, at, kept)
   }
@@ -59,7 +59,7 @@ pub fn Sightings.insert(
     }
 
     spec so_far = @rows
-    row = span_before(timeline, @rows, later).match_last()
+    row = span_before(timeline, @rows, later).last_row()
     if row != @rows[later] {
       @rows[later] = row
       last_changed = later
@@ -83,9 +83,9 @@ pub fn Sightings.insert(
 }
 
 pub fn Sightings.previous(self, timeline: Timeline, place: Place) -> Place? {
-  @rows[timeline.position(place)][place.index]?.from
+  @rows[timeline.position(place)].matches[place.index]?.from
 }
 
 pub fn Sightings.rejoined_by(self, timeline: Timeline, place: Place) -> Place? {
-  @rows[timeline.position(place)][place.index]?.rejoined_by
+  @rows[timeline.position(place)].matches[place.index]?.rejoined_by
 }

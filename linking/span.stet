@@ -5,7 +5,8 @@ part reclaiming
 
 import ./lines { Lines }
 import ./matching {
-  Auction, Branch, Guest, Match, Row, Seeker, are_apart, comes_back, has_match, is_first_back,
+  Auction, Branch, Guest, Match, Matches, Row, Seeker, are_apart, comes_back, has_match,
+  is_first_back,
 }
 import ./snapshot { Snapshot }
 import ./terms {
@@ -49,8 +50,10 @@ pub fn span_after(timeline: Timeline, rows: [Row], at: Int) -> Span {
   Span { max_gap: timeline.max_gap, snapshots: timeline.snapshots[at..end], rows: rows[at..end] }
 }
 
+pub fn Span.last_row(self) -> Row { Row { matches: @match_last() } }
+
 // Matches the last snapshot's clumps with those that haven't been seen again in the others.
-pub fn Span.match_last(self) -> Row {
+fn Span.match_last(self) -> Matches {
   claim is_sound(@snapshots, @rows, 0, @rows.size, result)
   claim @keeps_ages(result)
   claim every at, snapshot in @snapshots {
@@ -96,13 +99,13 @@ pub fn Span.match_last(self) -> Row {
 
 // Whether no match makes a galaxy younger, and each branch begins with a sighting of the clump that
 // left it.
-spec fn Span.keeps_ages(self, row: Row) -> Bool {
+spec fn Span.keeps_ages(self, row: Matches) -> Bool {
   every entry in row {
     if entry is some(found) {
       keeps_age(@snapshots, @rows, found.from, found.first_seen)
         and if found.abandons is some(branch) {
           any at, earlier in @rows {
-            @snapshots[at].step == branch.first_seen and has_match(earlier, found.from)
+            @snapshots[at].step == branch.first_seen and has_match(earlier.matches, found.from)
           }
         }
     }
@@ -117,13 +120,13 @@ pub spec fn Span.has_return(self, at: Int, index: Int, to: Int) -> Bool {
     return false
   }
 
-  if not (0 <= index < min(@snapshots[at].members.size, @rows[at].size)) { return false }
+  if not (0 <= index < min(@snapshots[at].members.size, @rows[at].matches.size)) { return false }
   members = @snapshots[at].members[index]
   not is_seen(@snapshots, @rows, at, index, last)
     and comes_back(members, @snapshots[at + 1..last], @snapshots[last].members[to])
     and (every particle in members {
       not is_visitor(@snapshots, @rows, at, last, particle)
-        and not is_guest(@rows[at][index], particle)
+        and not is_guest(@rows[at].matches[index], particle)
     })
     and every earlier in 0..at {
       every other, clump in @snapshots[earlier].members {
@@ -155,7 +158,7 @@ spec fn Span.is_seeker(self, seeker: Seeker, at: Int, index: Int) -> Bool {
       or any particle in seeker.members { is_visitor(@snapshots, @rows, at, @rows.size, particle) })
     and every guest in seeker.guests {
       every particle in guest.core {
-        index < @rows[at].size and is_guest(@rows[at][index], particle)
+        index < @rows[at].matches.size and is_guest(@rows[at].matches[index], particle)
       }
     }
 }
@@ -236,13 +239,13 @@ pub fn Span.next_sightings(self, at: Int) -> List<Place?> {
   snapshot = @snapshots[at]
   var next = List<Place?>.filled(snapshot.members.size, none)
   for later in at + 1..@rows.size {
-    for index, entry in @rows[later] {
+    for index, entry in @rows[later].matches {
       invariant every from, known in next {
         if known is some(to) {
           is_seen_as(@snapshots, @rows, at, from, @rows.size, to)
         } else {
           not is_seen(@snapshots, @rows, at, from, later) and every done in 0..index {
-            not (@rows[later][done] is some(found) and is_clump(found.from, snapshot, from))
+            not (@rows[later].matches[done] is some(found) and is_clump(found.from, snapshot, from))
           }
         }
       }
@@ -260,7 +263,7 @@ pub fn Span.next_sightings(self, at: Int) -> List<Place?> {
 pub fn Span.returned_pieces(self) -> Map<Place, Place> {
   var pieces = Map<Place, Place>()
   for at in 1..@rows.size {
-    for index, entry in @rows[at] {
+    for index, entry in @rows[at].matches {
       piece = entry?.rejoined_by else continue
       _ = pieces.get_or_insert(piece, Place { step: @snapshots[at].step, index })
     }
@@ -282,7 +285,7 @@ pub fn Span.visitors(self, at: Int, step: Int) -> Set<u64> {
       if visitors.has(particle) { goes_back(@rows, at, @rows.size, step, particle) }
     }
 
-    for entry in @rows[later] {
+    for entry in @rows[later].matches {
       if entry is some(found) and found.from.step < step { visitors.extend(found.carried) }
     }
   }
@@ -294,17 +297,17 @@ pub fn Span.visitors(self, at: Int, step: Int) -> Set<u64> {
 // out in the next one.
 pub fn Span.guests(self, at: Int, index: Int) -> List<Guest> {
   claim every guest in result {
-    every particle in guest.core { is_guest(@rows[at][index], particle) }
+    every particle in guest.core { is_guest(@rows[at].matches[index], particle) }
   }
 
-  found = @rows[at][index] else return []
+  found = @rows[at].matches[index] else return []
   next = @snapshots.get(at + 1) else return []
   found.guests.filter(guest => is_within_gap(@max_gap, guest.step, next.step))
 }
 
 // Returns the step at which a clump's galaxy was first seen, unless that was long ago.
 pub fn Span.first_seen(self, at: Int, index: Int) -> Int? {
-  found = @rows[at][index] else return @snapshots[at].step
+  found = @rows[at].matches[index] else return @snapshots[at].step
   found.first_seen
 }
 
@@ -315,7 +318,7 @@ pub fn Span.abandoned(self, at: Int) -> Map<Place, Int> {
     if result.get(end) is some(step) { is_abandoned(@rows[at..], end.step, end.index, step) }
   }
 
-  branches = @rows[at..].flat_map(row => row.filter_map(entry => entry?.abandons))
+  branches = @rows[at..].flat_map(row => row.matches.filter_map(entry => entry?.abandons))
 
   // If several galaxies have left one, the last of them counts.
   Map.of(branches.sorted_by(branch => branch.first_seen), branch => (branch.end, branch.first_seen))

@@ -1,7 +1,7 @@
 // The terms in which claims describe matches. They take a run of snapshots and its rows, which may
 // be a span or the whole timeline, and name a clump by a position in that run and an index.
 
-import ./matching { Match, Row, are_alike, has_no_lookalike, is_one_to_one, is_part_of }
+import ./matching { Match, Matches, Row, are_alike, has_no_lookalike, is_one_to_one, is_part_of }
 import ./snapshot { Snapshot }
 import ./timeline { Place }
 
@@ -11,11 +11,11 @@ pub spec fn is_seen(snapshots: [Snapshot], rows: [Row], at: Int, index: Int, end
     0 <= at
       and later < rows.size
       and at < snapshots.size
-      and is_sighting_in(rows[later], snapshots[at], index)
+      and is_sighting_in(rows[later].matches, snapshots[at], index)
   }
 }
 
-pub spec fn is_sighting_in(row: Row, snapshot: Snapshot, index: Int) -> Bool {
+pub spec fn is_sighting_in(row: Matches, snapshot: Snapshot, index: Int) -> Bool {
   any entry in row {
     entry is some(found) and is_clump(found.from, snapshot, index)
   }
@@ -27,7 +27,13 @@ pub spec fn is_clump(place: Place, snapshot: Snapshot, index: Int) -> Bool {
 
 // Whether the row for the snapshot at `at` only matches clumps from `start` on that were missing,
 // or had no lookalike, each at most once, and only takes their particles to be visitors or guests.
-pub spec fn is_sound(snapshots: [Snapshot], rows: [Row], start: Int, at: Int, row: Row) -> Bool {
+pub spec fn is_sound(
+  snapshots: [Snapshot],
+  rows: [Row],
+  start: Int,
+  at: Int,
+  row: Matches,
+) -> Bool {
   0 <= start <= at < snapshots.size
     and row.size == snapshots[at].members.size
     and is_one_to_one(row)
@@ -73,7 +79,7 @@ spec fn may_match_again(
   has_no_lookalike(clump, snapshots[at + 1..later])
     and (are_alike(clump, after) or any particle in clump {
       is_visitor(snapshots, rows, at, later, particle)
-        or (index < rows[at].size and is_guest(rows[at][index], particle))
+        or (index < rows[at].matches.size and is_guest(rows[at].matches[index], particle))
     })
 }
 
@@ -91,7 +97,7 @@ pub spec fn is_visitor(
 // The same, for a galaxy that was already hidden at the step `hidden_by`.
 pub spec fn goes_back(rows: [Row], at: Int, end: Int, hidden_by: Int, particle: u64) -> Bool {
   any later in at + 1..end {
-    0 <= at and later < rows.size and any entry in rows[later] {
+    0 <= at and later < rows.size and any entry in rows[later].matches {
       entry is some(found) and found.from.step < hidden_by and found.carried.has(particle)
     }
   }
@@ -111,9 +117,9 @@ pub spec fn is_followed(
   particle: u64,
 ) -> Bool {
   0 <= at < rows.size
-    and 0 <= index < rows[at].size
+    and 0 <= index < rows[at].matches.size
     and not is_visitor(snapshots, rows, at, end, particle)
-    and not is_guest(rows[at][index], particle)
+    and not is_guest(rows[at].matches[index], particle)
 }
 
 // Whether each later clump has less of this one's core than would make a tenth of this one.
@@ -146,8 +152,8 @@ pub spec fn keeps_age(snapshots: [Snapshot], rows: [Row], from: Place, first_see
   if first_seen is some(step) {
     any at in 0..min(snapshots.size, rows.size) {
       snapshots[at].step == from.step
-        and 0 <= from.index < rows[at].size
-        and first_step(snapshots[at], rows[at][from.index]) is some(known)
+        and 0 <= from.index < rows[at].matches.size
+        and first_step(snapshots[at], rows[at].matches[from.index]) is some(known)
         and step <= known
     }
   }
@@ -156,7 +162,7 @@ pub spec fn keeps_age(snapshots: [Snapshot], rows: [Row], from: Place, first_see
 // Whether a clump ends a branch that began at `first_seen`.
 pub spec fn is_abandoned(rows: [Row], step: Int, index: Int, first_seen: Int) -> Bool {
   any row in rows {
-    any entry in row {
+    any entry in row.matches {
       entry?.abandons is some(branch)
         and branch.end.step == step
         and branch.end.index == index
@@ -175,10 +181,10 @@ pub spec fn could_be_scrap(
   end: Int,
 ) -> Bool {
   if not (0 <= at < end <= min(snapshots.size, rows.size)) { return false }
-  if not (0 <= index < min(snapshots[at].members.size, rows[at].size)) { return false }
+  if not (0 <= index < min(snapshots[at].members.size, rows[at].matches.size)) { return false }
   members = snapshots[at].members[index]
   any step: Int {
-    (first_step(snapshots[at], rows[at][index]) == step
+    (first_step(snapshots[at], rows[at].matches[index]) == step
         or is_abandoned(rows[at..end], snapshots[at].step, index, step))
       and 2 * members.count(particle => goes_back(rows, at, end, step, particle)) > members.size
   }
@@ -198,8 +204,8 @@ pub spec fn is_seen_as(
       and later < rows.size
       and later < snapshots.size
       and snapshots[later].step == to.step
-      and 0 <= to.index < rows[later].size
-      and rows[later][to.index] is some(found)
+      and 0 <= to.index < rows[later].matches.size
+      and rows[later].matches[to.index] is some(found)
       and is_clump(found.from, snapshots[at], index)
   }
 }

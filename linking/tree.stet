@@ -86,7 +86,7 @@ pub spec fn Tree.is_lent(self, at: Int, particle: u64) -> Bool {
 spec fn Tree.is_missing(self, earlier: Int, index: Int, at: Int) -> Bool {
   (snapshots, rows) = (@timeline.snapshots, @sightings.rows)
   not is_seen(snapshots, rows, earlier, index, at + 1) or any later in at + 1..rows.size {
-    0 <= earlier <= at and is_sighting_in(rows[later], snapshots[earlier], index)
+    0 <= earlier <= at and is_sighting_in(rows[later].matches, snapshots[earlier], index)
   }
 }
 
@@ -173,8 +173,8 @@ spec fn Tree.reemerges_between(self, at: Int, later: Int, from: Place, to: Place
 pub spec fn Tree.is_seen_next_as(self, from: Place, to: Place) -> Bool {
   @links_to(from, to) and any at, row in @sightings.rows {
     @timeline.snapshots[at].step == to.step
-      and 0 <= to.index < row.size
-      and row[to.index]?.from == from
+      and 0 <= to.index < row.matches.size
+      and row.matches[to.index]?.from == from
   }
 }
 

@@ -9,13 +9,13 @@ proof fn row_is_sound(tree: Tree, at: Int) {
     tree.sightings.rows,
     tree.timeline.reach_start(at),
     at,
-    tree.sightings.rows[at],
+    tree.sightings.rows[at].matches,
   )
 
   (snapshots, rows) = (tree.timeline.snapshots, tree.sightings.rows)
   start = tree.timeline.reach_start(at)
   span = span_before(tree.timeline, rows, at)
-  prove is_sound(span.snapshots, span.rows, 0, at - start, rows[at])
+  prove is_sound(span.snapshots, span.rows, 0, at - start, rows[at].matches)
 }
 
 spec fn starts_at(span: Span, snapshots: [Snapshot], rows: [Row], start: Int) -> Bool {
@@ -69,15 +69,16 @@ proof fn link_is_allowed(tree: Tree, at: Int, index: Int) {
 
 // Visitors and guests are only ever the particles of older clumps that are missing.
 proof fn others_are_lent(tree: Tree, at: Int, index: Int, end: Int, particle: u64) {
-  require 0 <= at < end <= tree.timeline.snapshots.size, 0 <= index < tree.sightings.rows[at].size
-  claim if is_guest(tree.sightings.rows[at][index], particle) { tree.is_lent(at, particle) }
+  require 0 <= at < end <= tree.timeline.snapshots.size,
+    0 <= index < tree.sightings.rows[at].matches.size
+  claim if is_guest(tree.sightings.rows[at].matches[index], particle) { tree.is_lent(at, particle) }
   claim if is_visitor(tree.timeline.snapshots, tree.sightings.rows, at, end, particle) {
     tree.is_lent(at, particle)
   }
 
   row_is_sound(tree, at)
   prove every later in at + 1..end {
-    every entry in tree.sightings.rows[later] {
+    every entry in tree.sightings.rows[later].matches {
       if entry is some(found)
           and found.from.step < tree.timeline.snapshots[at].step
           and found.carried.has(particle) {

@@ -35,7 +35,7 @@ proof fn is_seen_by_then(tree: Tree, at: Int, later: Int, from: Place, to: Place
   end = tree.timeline.reach_end(at)
   prove are_alike(snapshots[at].members[from.index], snapshots[later].members[to.index])
   prove every beyond in later + 1..end {
-    not is_sighting_in(rows[beyond], snapshots[at], from.index)
+    not is_sighting_in(rows[beyond].matches, snapshots[at], from.index)
   } by {
     row_is_sound(tree, beyond)
   }
@@ -56,10 +56,10 @@ proof fn is_seen_by_then(tree: Tree, at: Int, later: Int, from: Place, to: Place
 
 proof fn has_no_others(tree: Tree, at: Int, later: Int, from: Place, to: Place) {
   require tree.reemerges_between(at, later, from, to)
-  claim from.index < tree.sightings.rows[at].size
+  claim from.index < tree.sightings.rows[at].matches.size
   claim every particle in tree.timeline.snapshots[at].members[from.index] {
     not is_visitor(tree.timeline.snapshots, tree.sightings.rows, at, later, particle)
-      and not is_guest(tree.sightings.rows[at][from.index], particle)
+      and not is_guest(tree.sightings.rows[at].matches[from.index], particle)
   } by {
     others_are_lent(tree, at, from.index, later, particle)
   }
@@ -68,8 +68,8 @@ proof fn has_no_others(tree: Tree, at: Int, later: Int, from: Place, to: Place) 
 proof fn is_matched(tree: Tree, at: Int, later: Int, from: Place, to: Place) {
   require tree.reemerges_between(at, later, from, to)
   require not is_seen(tree.timeline.snapshots, tree.sightings.rows, at, from.index, later)
-  claim to.index < tree.sightings.rows[later].size
-    and tree.sightings.rows[later][to.index] is some(found)
+  claim to.index < tree.sightings.rows[later].matches.size
+    and tree.sightings.rows[later].matches[to.index] is some(found)
     and found.from == from
 
   (snapshots, rows) = (tree.timeline.snapshots, tree.sightings.rows)
