@@ -1,5 +1,8 @@
 // Chooses the descendants of one snapshot's clumps.
 
+part reprieves
+
+import ./lines { Lines }
 import ./matching { Row, core_of, is_faint, is_most, without }
 import ./snapshot { Snapshot }
 import ./span { Span }
@@ -80,6 +83,19 @@ fn Memo.next_sighting(edit self, span: Span, place: Place) -> Place? {
   @next_sightings.get_or_insert_by(at, () => span.next_sightings(at))[place.index]
 }
 
+// Whether a clump is neither seen again nor a scrap.
+fn Memo.can_merge(edit self, span: Span, place: Place) -> Bool {
+  at = span.position(place)
+  @next_sighting(span, place) is none
+    and not @scraps.get_or_insert_by(at, () => find_scraps(span, at)).has(place.index)
+}
+
+// Returns a clump's particles, apart from its visitors.
+fn Memo.own(edit self, span: Span, place: Place) -> List<u64> {
+  at = span.position(place)
+  without(span.members(place), @visitors.get_or_insert_by(at, () => span.visitors(at, place.step)))
+}
+
 // Returns an outcome for each clump of the span's first snapshot.
 pub fn choose_descendants(span: Span) -> List<Outcome> {
   claim are_allowed(span, result)
@@ -102,7 +118,7 @@ pub fn choose_descendants(span: Span) -> List<Outcome> {
     own = without(members, visitors)
     next = sighting else returned_pieces.get(Place { step: span.snapshots[0].step, index })
     link = if next is none and not scraps.has(index) {
-      link_to_absorber(span, index, own, edit memo)
+      link_to_absorber(span, 0, index, own, edit memo)
     } else {
       next.map(to => Link { to, shared: span.count_held(to, own) })
     }
@@ -192,9 +208,9 @@ fn follow(particles: [u64], snapshots: [Snapshot]) -> List<Link> {
   })
 }
 
-fn link_to_absorber(span: Span, index: Int, own: [u64], edit memo: Memo) -> Link? {
-  core = core_of(own, span.guests(0, index))
-  absorber = try choose_absorber(span, core, edit memo)
+fn link_to_absorber(span: Span, at: Int, index: Int, own: [u64], edit memo: Memo) -> Link? {
+  core = core_of(own, span.guests(at, index))
+  absorber = try choose_absorber(span, at, core, edit memo)
   Link {
     to: absorber.to,
     shared: span.count_held(absorber.to, own),
@@ -205,21 +221,21 @@ fn link_to_absorber(span: Span, index: Int, own: [u64], edit memo: Memo) -> Link
 // A clump that isn't seen again ends up in the last clump to hold most of it. It joined the
 // earliest holder that leads there, and only crossed the others. If nothing holds most of it, the
 // largest share decides, and the earliest wins a tie.
-fn choose_absorber(span: Span, core: [u64], edit memo: Memo) -> Link? {
-  claim if result is some(link) { is_share(span.snapshots[1..], link, core) }
-  claim if result is none { are_lost(span.snapshots[1..], core) }
+fn choose_absorber(span: Span, at: Int, core: [u64], edit memo: Memo) -> Link? {
+  claim if result is some(link) { is_share(span.snapshots[at + 1..], link, core) }
+  claim if result is none { are_lost(span.snapshots[at + 1..], core) }
   claim if result is some(link) and 2 * link.shared <= core.size {
-    every snapshot in span.snapshots[1..] {
+    every snapshot in span.snapshots[at + 1..] {
       every clump in snapshot.members { core.count(particle => clump.has(particle)) <= link.shared }
     }
   }
 
-  trail = follow(core, span.snapshots[1..])
+  trail = follow(core, span.snapshots[at + 1..])
 
   var holders = trail.filter(link => is_most(link.shared, core.size))
   var chosen = holders.pop() else return trail.max_by(link => (link.shared, -i128(link.to.step)))
   for holder in reverse holders {
-    invariant is_share(span.snapshots[1..], chosen, core) and 2 * chosen.shared > core.size
+    invariant is_share(span.snapshots[at + 1..], chosen, core) and 2 * chosen.shared > core.size
 
     if leads_to(span, holder.to, chosen.to, edit memo) { chosen = holder }
   }
@@ -253,12 +269,9 @@ fn is_same_galaxy(span: Span, earlier: Place, later: Place, edit memo: Memo) -> 
 
 // Returns the later clumps that have most of this one's core, unless it's seen again.
 fn absorbers(span: Span, place: Place, edit memo: Memo) -> List<Place> {
-  at = span.position(place)
-  if memo.next_sighting(span, place) is not none { return [] }
-  if memo.scraps.get_or_insert_by(at, () => find_scraps(span, at)).has(place.index) { return [] }
+  if not memo.can_merge(span, place) { return [] }
 
-  visitors = memo.visitors.get_or_insert_by(at, () => span.visitors(at, place.step))
-  own = without(span.snapshots[at].members[place.index], visitors)
+  (at, own) = (span.position(place), memo.own(span, place))
   holders_of_most(core_of(own, span.guests(at, place.index)), span.snapshots[at + 1..])
 }
 

@@ -1,6 +1,7 @@
 // The galaxies' main lines as things stand, while the last snapshot of a span is being linked.
 
-import ./matching { Match, Matches, Row, is_most }
+import ./descent { Link }
+import ./matching { Match, Matches, is_most, rank }
 import ./pieces { parent_of }
 import ./span { Span }
 import ./timeline { Place, is_within_gap }
@@ -9,7 +10,11 @@ pub type Lines {
   span: read Span,
   // The step of a clump's latest match, where that may have replaced another link.
   rematched_at: Map<Place, Int>,
+  // The highest in rank of the unmatched clumps that are linked to each one.
+  best_linked: Map<Place, Progenitor>,
 }
+
+pub data Progenitor { from: Place, shared: Int }
 
 pub fn Lines.new(span: Span) -> Lines {
   var rematched_at = Map<Place, Int>()
@@ -21,7 +26,18 @@ pub fn Lines.new(span: Span) -> Lines {
     }
   }
 
-  Lines { span, rematched_at }
+  var lines = Lines { span, rematched_at, best_linked: Map() }
+  for reprieve in span.reprieves() { lines.add_link(reprieve.from, reprieve.link) }
+  lines
+}
+
+pub fn Lines.add_link(edit self, from: Place, link: Link) {
+  if @best_linked.get(link.to) is some(rival)
+      and rank(rival.from, rival.shared) > rank(from, link.shared) {
+    return
+  }
+
+  @best_linked[link.to] = Progenitor { from, shared: link.shared }
 }
 
 fn Lines.now(self) -> Int { @span.snapshots[@span.snapshots.size - 1].step }
@@ -33,9 +49,13 @@ pub fn Lines.see_again(edit self, row: Matches) {
   }
 }
 
-fn Lines.main_progenitor(self, place: Place) -> Place? {
-  from = try @span.rows[@span.position(place)].matches[place.index]?.from
-  if @rematched_at.get(from) is some(step) and step > place.step { none } else { from }
+pub fn Lines.main_progenitor(self, place: Place) -> Place? {
+  matched = @span.rows[@span.position(place)].matches[place.index]?.from
+  @unless_moved(matched, place) else @unless_moved(@best_linked.get(place)?.from, place)
+}
+
+fn Lines.unless_moved(self, from: Place?, to: Place) -> Place? {
+  if @rematched_at.get(try from) is some(step) and step > to.step { none } else { from }
 }
 
 // Returns a clump and then its main progenitors, as far as one that's more than the gap ago.

@@ -2,6 +2,7 @@
 
 part lemmas/majorities, rejoining
 
+import ./descent { Reprieve }
 import ./lines { Lines }
 import ./snapshot { Holding, Snapshot, has_no_repeats }
 import ./timeline { Place, is_within_gap }
@@ -123,7 +124,7 @@ pub data Branch { first_seen: Int, end: Place }
 pub type Matches = List<Match?>
 
 // What's decided on the strength of a snapshot and those before it.
-pub data Row { matches: Matches = [] }
+pub data Row { matches: Matches = [], reprieves: List<Reprieve> = [] }
 
 pub spec fn has_match(row: Matches, from: Place) -> Bool {
   any entry in row { entry is some(found) and found.from == from }

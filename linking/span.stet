@@ -3,6 +3,7 @@
 
 part reclaiming
 
+import ./descent { Reprieve, grant_reprieves }
 import ./lines { Lines }
 import ./matching {
   Auction, Branch, Guest, Match, Matches, Row, Seeker, are_apart, comes_back, has_match,
@@ -50,7 +51,26 @@ pub fn span_after(timeline: Timeline, rows: [Row], at: Int) -> Span {
   Span { max_gap: timeline.max_gap, snapshots: timeline.snapshots[at..end], rows: rows[at..end] }
 }
 
-pub fn Span.last_row(self) -> Row { Row { matches: @match_last() } }
+pub fn Span.last_row(self) -> Row {
+  var rows = copy @rows
+  rows.push(Row { matches: @match_last(), reprieves: @final_reprieves() })
+  granted = grant_reprieves(Span { max_gap: @max_gap, snapshots: @snapshots, rows })
+
+  var row = rows.remove(@rows.size)
+  row.reprieves.append(granted)
+  row
+}
+
+// Returns the reprieves as they stand at the last row.
+pub fn Span.reprieves(self) -> [Reprieve] {
+  if @rows.is_empty() { [] } else { @rows[@rows.size - 1].reprieves }
+}
+
+// Returns those that the last snapshot can't change, while they still bear on its span.
+fn Span.final_reprieves(self) -> List<Reprieve> {
+  start = @snapshots[0].step
+  @reprieves().filter(reprieve => reprieve.since < start <= reprieve.link.to.step)
+}
 
 // Matches the last snapshot's clumps with those that haven't been seen again in the others.
 fn Span.match_last(self) -> Matches {

@@ -3,6 +3,7 @@
 part lemmas/appending, lemmas/links, lemmas/reemerging, lemmas/relinking
 
 import ./descent { Link, Outcome, are_allowed, choose_descendants, is_allowed }
+import ./lines { Progenitor }
 import ./matching { Row, are_alike, are_apart, comes_back, rank }
 import ./pieces { parent_of }
 import ./sightings { Sightings, are_current, is_current, rows_are_determined, rows_are_kept }
@@ -198,8 +199,6 @@ type Generation {
   best_by_descendant: Map<Place, Progenitor> = Map(),
   by_host: Map<Place, List<Place>> = Map(),
 }
-
-data Progenitor { from: Place, shared: Int }
 
 spec fn Generation.links_to(self, index: Int, to: Place) -> Bool {
   0 <= index < @outcomes.size and @outcomes[index].link is some(link) and link.to == to

@@ -1,71 +1,13 @@
-// The second half of the plain model, which works out every answer from the sightings. The test
+// The last part of the plain model, which works out every answer from the links. The test
 // compares the library's answers with those, for any gap.
 
 import random
-import ./plain_sightings { Galaxies, Particles, closest, held, is_most, lowest }
+import ./plain_links { Clump, follow }
+import ./plain_sightings { Galaxies, held, is_most, lowest }
 import ./universes { Group, Universe }
 import /labels { ClumpId }
 import /linking/tree { Fate }
 import /reports { Flyby, Growth, Merger }
-
-// If its descendant has less than a tenth of its core, that only stands if it's the main
-// progenitor.
-data Clump {
-  group: Group,
-  own: Particles,
-  descendant: Group?,
-  is_sighting: Bool,
-  is_faint: Bool = false,
-  // Whether it's a piece that would have reemerged, but for its parent's line.
-  has_returned: Bool = false,
-}
-
-fn follow(galaxies: Galaxies, group: Group) -> Clump {
-  step = group.id.step
-  ahead = galaxies.universe.frames.filter(frame => galaxies.reaches(step, frame.step))
-  until = ahead.last()?.step else step
-  own = galaxies.own(group, until)
-  if galaxies.next(group, until) is some(next) {
-    return Clump { group, own, descendant: next, is_sighting: true }
-  }
-
-  if galaxies.sightings.first_where(seen => seen.rejoined_by == group) is some(seen) {
-    return Clump { group, own, descendant: seen.to, is_sighting: false, has_returned: true }
-  }
-
-  if galaxies.is_scrap(group, until) {
-    return Clump { group, own, descendant: none, is_sighting: false }
-  }
-
-  core = galaxies.core(group, own)
-  trail = ahead.filter_map(frame => closest(core, frame))
-  var descendant: Group? = none
-  for holder in reverse trail {
-    if not is_most(held(holder, core), core.size) { continue }
-    if descendant is some(later) and not leads_to(galaxies, holder, later, until) { continue }
-    descendant = holder
-  }
-
-  largest_share = trail.sorted_by(holder => (-held(holder, core), holder.id.step)).first()
-  descendant = descendant else largest_share
-  is_faint = descendant is some(remnant) and 10 * held(remnant, core) < core.size
-  Clump { group, own, descendant, is_sighting: false, is_faint }
-}
-
-fn leads_to(galaxies: Galaxies, from: Group, to: Group, until: Int) -> Bool {
-  var last = copy from
-  while galaxies.next(last, until) is some(next) {
-    if next == to { return true }
-    last = next
-  }
-
-  core = galaxies.core(from, galaxies.own(from, until))
-  last == from and not galaxies.is_scrap(from, until) and is_most(held(to, core), core.size)
-}
-
-fn Clump.mass(self) -> Int {
-  if @own.is_empty() { @group.particles.size } else { @own.size }
-}
 
 // Its clumps are in order of step, and then of lowest particle, as the library's lists are.
 type Model { universe: Universe, clumps: List<Clump> }
@@ -73,7 +15,7 @@ type Model { universe: Universe, clumps: List<Clump> }
 fn Model.new(universe: Universe) -> Model {
   galaxies = Galaxies(universe)
   groups = universe.groups().sorted_by(group => (group.id.step, lowest(group)))
-  Model { universe, clumps: groups.map(group => follow(galaxies, group)) }
+  Model { universe, clumps: groups.map(group => follow(galaxies, group, Int.max_value())) }
 }
 
 fn Model.main_progenitor(self, group: Group) -> Clump? {

@@ -79,6 +79,16 @@ test "a parent that has merged doesn't carry on in its debris" {
   expect line(history, "F20") == "F10 F20" and fate(history, "A0") == "merged H10"
 }
 
+test "a galaxy with only a weak link to its past is no piece, so it carries on if it brings more" {
+  history = settled_history_of(20, ["A:0-99 Q:300-399", "A:0-54 B:55-99,300", "A:15-99"])
+  expect line(history, "A20") == "Q0 B10 A20" and fate(history, "A10") == "merged A20"
+}
+
+test "a parent's line carries on, even if it has a weak link" {
+  history = settled_history_of(20, ["A:0-99", "A:0-39,200-249 B:65-99", "A:65-99,220-249"])
+  expect line(history, "A20") == "A0 A10 A20" and fate(history, "B10") == "rejoined A20"
+}
+
 // Random universes found these. B only turns out to be a piece when Q comes back.
 test "a piece gives way in the very snapshot in which it loses its past" {
   history = history_of(20, ["A:0-99 Q:200-202", "A:0-54 B:55-99,200-202", "A:15-99 Q:200-202"])

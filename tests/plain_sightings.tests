@@ -1,6 +1,7 @@
-// The first half of a plain model of the rules in README.md and NOTES.md: which clumps are one
+// The first part of a plain model of the rules in README.md and NOTES.md: which clumps are one
 // galaxy. It shares no code with the library, has no index, and takes all the snapshots at once.
 
+import ./plain_links { Reprieve, with_open_reprieves }
 import ./universes { Frame, Group, Universe }
 import /labels { ClumpId }
 
@@ -32,7 +33,11 @@ pub data Sighting {
 pub data Guest { step: Int, core: Particles }
 data Offer { from: Group, to: Group, own: Particles, core: Particles, has_reemerged: Bool }
 
-pub data Galaxies { universe: Universe, sightings: List<Sighting> }
+pub data Galaxies {
+  universe: Universe,
+  sightings: List<Sighting>,
+  reprieves_by_step: List<(Int, List<Reprieve>)> = [],
+}
 
 pub fn Galaxies.new(universe: Universe) -> Galaxies {
   var galaxies = Galaxies { universe, sightings: [] }
@@ -47,7 +52,7 @@ pub fn Galaxies.new(universe: Universe) -> Galaxies {
       if galaxies.reaches(group.id.step, frame.step) { galaxies.reclaim(group, frame) }
     }
 
-    pasts = galaxies.pasts()
+    pasts = galaxies.pasts(galaxies.reprieves(frame.step))
     for winner in winners {
       piece =
         galaxies.sightings.first_where(seen => seen.to == winner.to) else accept(winner, offers)
@@ -57,6 +62,10 @@ pub fn Galaxies.new(universe: Universe) -> Galaxies {
       galaxies.sightings.retain(seen => seen.to != heir.to)
       galaxies.sightings.push(heir)
     }
+
+    final = galaxies.reprieves(frame.step).filter(it => not galaxies.reaches(it.since, frame.step))
+    galaxies.reprieves_by_step.push((frame.step, final))
+    galaxies.reprieves_by_step.push((frame.step, with_open_reprieves(galaxies, frame.step)))
   }
 
   galaxies
@@ -120,10 +129,22 @@ pub fn Galaxies.core(self, group: Group, own: Particles) -> Particles {
   @without_guests(group, own, next.step)
 }
 
-// Each clump's main progenitor so far.
-fn Galaxies.pasts(self) -> Pasts {
-  standing = @sightings.filter(seen => @next(seen.from, Int.max_value()) == seen.to)
-  Map.of(standing, seen => (seen.to.id, seen.from))
+pub fn Galaxies.reprieves(self, until: Int) -> List<Reprieve> {
+  @reprieves_by_step.last_where(entry => entry.0 <= until)?.1 else []
+}
+
+// Each clump's main progenitor so far, given the links of the unmatched ones.
+pub fn Galaxies.pasts(self, links: [Reprieve]) -> Pasts {
+  var pasts = Pasts()
+  for link in links.sorted_by(it => (it.shared, it.from.id.step, -lowest(it.from))) {
+    if @next(link.from, Int.max_value()) is none { pasts[link.to.id] = link.from }
+  }
+
+  for seen in @sightings {
+    if @next(seen.from, Int.max_value()) == seen.to { pasts[seen.to.id] = seen.from }
+  }
+
+  pasts
 }
 
 fn line_of(group: Group, pasts: Pasts) -> List<Group> {
