@@ -9,7 +9,7 @@ import ./span { Span }
 import ./terms {
   could_be_scrap, goes_back, is_followed, is_guest, is_scattered, is_seen, is_seen_as, is_visitor,
 }
-import ./timeline { Place }
+import ./timeline { Place, is_within_gap }
 
 // A later clump, and how many of an earlier one's own particles it holds. A faint link can carry on
 // a line, but can't make a merger.
@@ -70,12 +70,20 @@ pub spec fn are_allowed(span: Span, outcomes: [Outcome]) -> Bool {
 }
 
 // Remembers what many clumps ask about a span, since each answer takes a pass over a large galaxy,
-// or over all of them. All but the first are by a snapshot's position.
+// or over all of them. The last three are by a snapshot's position.
 type Memo {
+  survivals: Map<Place, Place>,
+  // The same, from the later clump to the earlier.
+  stripped: Map<Place, Place>,
   absorbers: Map<Place, List<Place>> = Map(),
   next_sightings: Map<Int, List<Place?>> = Map(),
   visitors: Map<Int, Set<u64>> = Map(),
   scraps: Map<Int, Set<Int>> = Map(),
+}
+
+fn Memo.new(span: Span) -> Memo {
+  survivals = span.survivals()
+  Memo { stripped: Map.of_pairs(survivals.map((from, to) => (to, from))), survivals }
 }
 
 fn Memo.next_sighting(edit self, span: Span, place: Place) -> Place? {
@@ -105,7 +113,7 @@ pub fn choose_descendants(span: Span) -> List<Outcome> {
   visitors = span.visitors(0, span.snapshots[0].step)
   scraps = find_scraps(span, 0)
   returned_pieces = span.returned_pieces()
-  var memo = Memo {}, outcomes = List<Outcome>()
+  var memo = Memo(span), outcomes = List<Outcome>()
   for index, sighting in span.next_sightings(0) {
     invariant outcomes.size == index
     invariant if is_whole {
@@ -118,7 +126,7 @@ pub fn choose_descendants(span: Span) -> List<Outcome> {
     own = without(members, visitors)
     next = sighting else returned_pieces.get(Place { step: span.snapshots[0].step, index })
     link = if next is none and not scraps.has(index) {
-      link_to_absorber(span, 0, index, own, edit memo)
+      link_unmatched(span, 0, index, own, edit memo)
     } else {
       next.map(to => Link { to, shared: span.count_held(to, own) })
     }
@@ -147,6 +155,7 @@ fn find_scraps(span: Span, at: Int) -> Set<Int> {
   }
 
   abandoned = span.abandoned(at)
+  survivors = Set.of(span.survivals().values())
   var scraps = Set<Int>(), visitors_by_step = Map<Int, Set<u64>>()
   for index, members in span.snapshots[at].members {
     invariant every done: Int {
@@ -163,10 +172,12 @@ fn find_scraps(span: Span, at: Int) -> Set<Int> {
       }
     }
 
-    // A galaxy that has left a clump's line has taken its past along.
+    // A galaxy that has left a clump's line has taken its past along, and a survivor has brought
+    // one.
     place = Place { step: span.snapshots[at].step, index }
-    first_seen = span.first_seen(at, index)
-    step = abandoned.get(place) else first_seen else continue
+    var first_seen = span.first_seen(at, index)
+    if first_seen is some(first) and survivors.has(first) { first_seen = none }
+    step = abandoned.get(place) else first_seen?.step else continue
     visitors = visitors_by_step.get_or_insert_by(step, () => span.visitors(at, step))
     if is_most(members.count(particle => visitors.has(particle)), members.size) {
       scraps.add(index)
@@ -208,8 +219,13 @@ fn follow(particles: [u64], snapshots: [Snapshot]) -> List<Link> {
   })
 }
 
-fn link_to_absorber(span: Span, at: Int, index: Int, own: [u64], edit memo: Memo) -> Link? {
+fn link_unmatched(span: Span, at: Int, index: Int, own: [u64], edit memo: Memo) -> Link? {
   core = core_of(own, span.guests(at, index))
+  if memo.survivals.get(Place { step: span.snapshots[at].step, index }) is some(to)
+      and is_left_of(core, span.count_held(to, core), span.members(to)) {
+    return Link { to, shared: span.count_held(to, own) }
+  }
+
   absorber = try choose_absorber(span, at, core, edit memo)
   Link {
     to: absorber.to,
@@ -256,6 +272,11 @@ fn leads_to(span: Span, earlier: Place, later: Place, edit memo: Memo) -> Bool {
 fn is_same_galaxy(span: Span, earlier: Place, later: Place, edit memo: Memo) -> Bool {
   var place = later
   while place.step > earlier.step {
+    if memo.stripped.get(place) is some(before) {
+      place = before
+      continue
+    }
+
     found = span.rows[span.position(place)].matches[place.index] else return false
     if found.from.step < earlier.step { return false }
 
@@ -269,7 +290,7 @@ fn is_same_galaxy(span: Span, earlier: Place, later: Place, edit memo: Memo) -> 
 
 // Returns the later clumps that have most of this one's core, unless it's seen again.
 fn absorbers(span: Span, place: Place, edit memo: Memo) -> List<Place> {
-  if not memo.can_merge(span, place) { return [] }
+  if not memo.can_merge(span, place) or memo.survivals.has(place) { return [] }
 
   (at, own) = (span.position(place), memo.own(span, place))
   holders_of_most(core_of(own, span.guests(at, place.index)), span.snapshots[at + 1..])

@@ -75,10 +75,14 @@ pub fn Lines.parent(self, place: Place) -> Place? {
   parent_of(@span.snapshots, @span.max_gap, line[line.size - 1], @now())
 }
 
+pub fn Lines.descends_from(self, place: Place, parent: Place) -> Bool {
+  @recent_line(place).has(parent)
+}
+
 // Whether a piece's match has to give way to a rival, because that's on its parent's line, and the
 // two are only now joining. A piece that reemerges from the rival is leaving it.
 pub fn Lines.gives_way(self, piece: Match, parent: Place, rival: Place) -> Bool {
-  @recent_line(rival).has(parent)
+  @descends_from(rival, parent)
     and not @went_into(rival, piece.from)
     and not (piece.back_from is not none and @went_into(piece.from, rival))
 }

@@ -14,7 +14,7 @@ pub type Seeker {
   // Its members, apart from those that are known to have been visiting.
   pub readonly particles: List<u64>,
   pub readonly guests: List<Guest>,
-  pub readonly first_seen: Int?,
+  pub readonly first_seen: Place?,
   // The snapshots since its own.
   pub readonly skipped: [Snapshot],
 }
@@ -85,7 +85,7 @@ pub fn Seeker.new(
   index: Int,
   visitors: Set<u64>,
   take guests: List<Guest>,
-  first_seen: Int?,
+  first_seen: Place?,
   skipped: [Snapshot],
 ) -> Seeker {
   from snapshot, skipped
@@ -105,8 +105,8 @@ pub data Match {
   carried: List<u64>,
   // The guests of the later clump.
   guests: List<Guest>,
-  // The step at which the galaxy was first seen, for as long as an earlier one is in reach.
-  first_seen: Int?,
+  // The galaxy's first sighting, for as long as an earlier snapshot is in reach.
+  first_seen: Place?,
   // Whether the two ends are mostly the same. If not, the earlier one may still reemerge elsewhere.
   is_alike: Bool,
   // The step of the clump on this line that has reemerged here, if one has.
@@ -582,12 +582,8 @@ fn brings_host_along(before: [u64], between: Snapshot, after: [u64]) -> Bool {
 // Whether the particles make up most of any clump. A blend that has come apart like that isn't
 // coming back whole when its galaxies meet again, or when the largest of them is next seen.
 fn dominates_a_clump(particles: [u64], snapshot: Snapshot) -> Bool {
-  var counts = Map<Int, Int>()
-  for particle in particles {
-    if snapshot.holder(particle) is some(index) { counts.increment(index) }
-  }
-
-  counts.any((index, shared) => is_most(shared, snapshot.members[index].size))
+  snapshot.count_by_holder(particles)
+    .any((index, shared) => is_most(shared, snapshot.members[index].size))
 }
 
 fn is_most_of_both(shared: Int, first: [u64], second: [u64]) -> Bool {

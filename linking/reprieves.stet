@@ -4,10 +4,19 @@
 part of descent
 
 // A link that's no merger. It's final once the gap has run out for the step `since`.
-pub data Reprieve { from: Place, link: Link, since: Int }
+pub data Reprieve { from: Place, link: Link, since: Int, reason: Reason }
+
+pub type Reason =
+  // It carries on a line that no match does.
+  | weak_link
+  // It's a piece, and the link is to its parent's line.
+  | rejoining
+  // It carries on as what's left of it, which has these particles. They were only visiting
+  // whichever clumps held them in between.
+  | survival(List<u64>)
 
 // An unmatched clump, and the link by which it would merge.
-data Faller { place: Place, link: Link }
+data Faller { place: Place, own: List<u64>, link: Link }
 
 // Returns the reprieves that aren't final yet. The span's last row has to have just those that are.
 pub fn grant_reprieves(span: Span) -> List<Reprieve> {
@@ -15,28 +24,87 @@ pub fn grant_reprieves(span: Span) -> List<Reprieve> {
   var lines = Lines(span)
   for faller in fallers { lines.add_link(faller.place, faller.link) }
 
-  var granted = List<Reprieve>()
+  // These pieces' parents are no longer in the span.
+  rejoined =
+    Set.of(span.reprieves().filter(it => it.reason is :rejoining).map(it => (it.from, it.link.to)))
+
+  var granted = List<Reprieve>(), visitors_by_step = Map<Int, Set<u64>>()
   for faller in fallers {
     (from, link) = (faller.place, faller.link)
     if lines.main_progenitor(link.to) == from {
-      granted.push(Reprieve { from, link, since: from.step })
+      granted.push(Reprieve { from, link, since: from.step, reason: :weak_link })
+    } else if lines.parent(from) is some(parent) and lines.descends_from(link.to, parent) {
+      granted.push(Reprieve { from, link, since: parent.step, reason: :rejoining })
+    } else if not rejoined.has((from, link.to)) {
+      visitors = visitors_by_step.get_or_insert_by(
+        from.step,
+        () => Set.of(surviving_visitors(granted, from.step, from.step)),
+      )
+      survival = survive(span, lines, from, without(faller.own, visitors)) else continue
+      lines.add_link(from, survival.link)
+      granted.push(survival)
     }
   }
 
   granted
 }
 
+// Looks within the gap for a clump with no past that's what is left of a galaxy. It prefers the one
+// with the most of its core, then the earliest, and then the one with the lowest particle.
+fn survive(span: Span, lines: Lines, from: Place, own: [u64]) -> Reprieve? {
+  at = span.position(from)
+  core = core_of(own, span.guests(at, from.index))
+  var remains = List<Link>()
+  for snapshot in span.snapshots[at + 1..] {
+    if not is_within_gap(span.max_gap, from.step, snapshot.step) { break }
+    for index, shared in snapshot.count_by_holder(core) {
+      to = Place { step: snapshot.step, index }
+      if is_left_of(core, shared, snapshot.members[index]) and lines.main_progenitor(to) is none {
+        remains.push(Link { to, shared })
+      }
+    }
+  }
+
+  to = try remains.max_by(link => (link.shared, -i128(link.to.step), -link.to.index))?.to
+  carried = span.snapshots[span.position(to)].held(to.index, own)
+  Reprieve {
+    from,
+    link: Link { to, shared: carried.size },
+    since: from.step,
+    reason: :survival(carried),
+  }
+}
+
+// Whether at least a quarter of a core makes up most of a clump.
+fn is_left_of(core: [u64], shared: Int, clump: [u64]) -> Bool {
+  4 * shared >= core.size and is_most(shared, clump.size)
+}
+
+// Returns the particles that survivors carry from before the step `hidden_by` to after `step`.
+pub fn surviving_visitors(reprieves: [Reprieve], hidden_by: Int, step: Int) -> List<u64> {
+  var visitors = List<u64>()
+  for reprieve in reprieves {
+    if reprieve.reason is :survival(carried)
+        and reprieve.from.step < hidden_by
+        and step < reprieve.link.to.step {
+      visitors.extend(carried)
+    }
+  }
+
+  visitors
+}
+
 // Returns them oldest first.
 fn find_fallers(span: Span) -> List<Faller> {
   returned_pieces = span.returned_pieces()
-  var memo = Memo {}, fallers = List<Faller>()
+  var memo = Memo(span), fallers = List<Faller>()
   for at in 0..span.snapshots.size - 1 {
     for index in 0..span.snapshots[at].members.size {
       place = Place { step: span.snapshots[at].step, index }
       if not memo.can_merge(span, place) or returned_pieces.has(place) { continue }
       own = memo.own(span, place)
-      link = link_to_absorber(span, at, index, own, edit memo) else continue
-      fallers.push(Faller { place, link })
+      link = link_unmatched(span, at, index, own, edit memo) else continue
+      fallers.push(Faller { place, own, link })
     }
   }
 

@@ -143,6 +143,16 @@ pub fn Snapshot.count_held(self, index: Int, particles: [u64]) -> Int {
   particles.count(particle => @holder(particle) == index)
 }
 
+// Counts the particles in each clump that has any of them, by its index.
+pub fn Snapshot.count_by_holder(self, particles: [u64]) -> Map<Int, Int> {
+  var counts = Map<Int, Int>()
+  for particle in particles {
+    if @holder(particle) is some(index) { counts.increment(index) }
+  }
+
+  counts
+}
+
 // A clump, and how many of some particles it holds.
 pub data Holding { index: Int, shared: Int }
 

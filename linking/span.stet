@@ -3,7 +3,7 @@
 
 part reclaiming
 
-import ./descent { Reprieve, grant_reprieves }
+import ./descent { Reprieve, grant_reprieves, surviving_visitors }
 import ./lines { Lines }
 import ./matching {
   Auction, Branch, Guest, Match, Matches, Row, Seeker, are_apart, comes_back, has_match,
@@ -66,10 +66,13 @@ pub fn Span.reprieves(self) -> [Reprieve] {
   if @rows.is_empty() { [] } else { @rows[@rows.size - 1].reprieves }
 }
 
-// Returns those that the last snapshot can't change, while they still bear on its span.
+// Returns those that the last snapshot can't change. They're kept for a gap after they leave the
+// span, since until then a survivor could be taken for a scrap.
 fn Span.final_reprieves(self) -> List<Reprieve> {
   start = @snapshots[0].step
-  @reprieves().filter(reprieve => reprieve.since < start <= reprieve.link.to.step)
+  @reprieves().filter(
+    reprieve => reprieve.since < start and is_within_gap(@max_gap, reprieve.link.to.step, start)
+  )
 }
 
 // Matches the last snapshot's clumps with those that haven't been seen again in the others.
@@ -122,7 +125,7 @@ fn Span.match_last(self) -> Matches {
 spec fn Span.keeps_ages(self, row: Matches) -> Bool {
   every entry in row {
     if entry is some(found) {
-      keeps_age(@snapshots, @rows, found.from, found.first_seen)
+      keeps_age(@snapshots, @rows, found.from, found.first_seen?.step)
         and if found.abandons is some(branch) {
           any at, earlier in @rows {
             @snapshots[at].step == branch.first_seen and has_match(earlier.matches, found.from)
@@ -172,7 +175,7 @@ spec fn Span.is_seeker(self, seeker: Seeker, at: Int, index: Int) -> Bool {
     and is_clump(seeker.place, @snapshots[at], index)
     and seeker.members == @snapshots[at].members[index]
     and not is_seen(@snapshots, @rows, at, index, @rows.size)
-    and keeps_age(@snapshots, @rows, seeker.place, seeker.first_seen)
+    and keeps_age(@snapshots, @rows, seeker.place, seeker.first_seen?.step)
     and identical(seeker.skipped, @snapshots[at + 1..@rows.size])
     and (seeker.particles == seeker.members
       or any particle in seeker.members { is_visitor(@snapshots, @rows, at, @rows.size, particle) })
@@ -239,7 +242,7 @@ fn Span.seeker(self, at: Int, index: Int, visitors: Set<u64>) -> Seeker {
   from self
 
   var first_seen = @first_seen(at, index)
-  if first_seen is some(step) and step <= @snapshots[0].step { first_seen = none }
+  if first_seen is some(first) and first.step <= @snapshots[0].step { first_seen = none }
   skipped = @snapshots[at + 1..@rows.size]
   Seeker(@snapshots[at], index, visitors, @guests(at, index), first_seen, skipped)
 }
@@ -279,6 +282,11 @@ pub fn Span.next_sightings(self, at: Int) -> List<Place?> {
   next
 }
 
+// Returns the clump that each stripped galaxy carries on as.
+pub fn Span.survivals(self) -> Map<Place, Place> {
+  Map.of(@reprieves().filter(it => it.reason is :survival(_)), it => (it.from, it.link.to))
+}
+
 // Returns the pieces that would have reemerged but for their parents' lines, and where.
 pub fn Span.returned_pieces(self) -> Map<Place, Place> {
   var pieces = Map<Place, Place>()
@@ -299,7 +307,7 @@ pub fn Span.visitors(self, at: Int, step: Int) -> Set<u64> {
     if result.has(particle) { goes_back(@rows, at, @rows.size, step, particle) }
   }
 
-  var visitors = Set<u64>()
+  var visitors = Set.of(surviving_visitors(@reprieves(), step, @snapshots[at].step))
   for later in at + 1..@rows.size {
     invariant every particle: u64 {
       if visitors.has(particle) { goes_back(@rows, at, @rows.size, step, particle) }
@@ -325,9 +333,9 @@ pub fn Span.guests(self, at: Int, index: Int) -> List<Guest> {
   found.guests.filter(guest => is_within_gap(@max_gap, guest.step, next.step))
 }
 
-// Returns the step at which a clump's galaxy was first seen, unless that was long ago.
-pub fn Span.first_seen(self, at: Int, index: Int) -> Int? {
-  found = @rows[at].matches[index] else return @snapshots[at].step
+// Returns the first sighting of a clump's galaxy, unless that was long ago.
+pub fn Span.first_seen(self, at: Int, index: Int) -> Place? {
+  found = @rows[at].matches[index] else return Place { step: @snapshots[at].step, index }
   found.first_seen
 }
 

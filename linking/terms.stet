@@ -143,7 +143,7 @@ pub spec fn is_scattered(
 
 // The step at which a clump's galaxy was first seen, unless that was long ago.
 pub spec fn first_step(snapshot: Snapshot, entry: Match?) -> Int? {
-  if entry is some(found) { found.first_seen } else { snapshot.step }
+  if entry is some(found) { found.first_seen?.step } else { snapshot.step }
 }
 
 // Whether a match leaves its galaxy as old as it was. If all do, no `first_step` is later than a

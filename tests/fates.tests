@@ -11,7 +11,7 @@ test "a clump isn't called merged until the gap has run out" {
 
 test "a clump that comes back too late, or as a scrap, has merged" {
   late = history_of(19, ["A:0-99 B:100-129", "X:0-129", "A:0-99 B:100-129"])
-  scrap = history_of(20, ["A:0-99 B:100-129", "X:0-129", "A:0-120 B:121-129"])
+  scrap = history_of(20, ["A:0-99 B:100-129", "X:0-129", "A:0-122 B:123-129"])
   expect fate(late, "B0") == "merged X10" and fate(scrap, "B0") == "merged X10"
 }
 

@@ -1,6 +1,6 @@
 // The second part of the plain model: where each clump goes, as far as is known by some step.
 
-import ./plain_sightings { Galaxies, Particles, closest, held, is_most, lowest }
+import ./plain_sightings { Galaxies, Particles, Pasts, closest, held, is_most, line_of, lowest }
 import ./universes { Group }
 
 // If its descendant has less than a tenth of its core, that only stands if it's the main
@@ -34,6 +34,10 @@ pub fn follow(galaxies: Galaxies, group: Group, known_by: Int) -> Clump {
     return Clump { group, own, descendant: none, is_sighting: false }
   }
 
+  if survives_as(galaxies, group, until) is some(remains) {
+    return Clump { group, own, descendant: remains, is_sighting: false }
+  }
+
   core = galaxies.core(group, own)
   trail = ahead.filter_map(frame => closest(core, frame))
   var descendant: Group? = none
@@ -49,9 +53,13 @@ pub fn follow(galaxies: Galaxies, group: Group, known_by: Int) -> Clump {
   Clump { group, own, descendant, is_sighting: false, is_faint }
 }
 
+fn survives_as(galaxies: Galaxies, group: Group, until: Int) -> Group? {
+  galaxies.reprieves(until).first_where(it => it.from == group and it.reason == :survival)?.to
+}
+
 fn leads_to(galaxies: Galaxies, from: Group, to: Group, until: Int) -> Bool {
   var last = copy from
-  while galaxies.next(last, until) is some(next) {
+  while (galaxies.next(last, until) else survives_as(galaxies, last, until)) is some(next) {
     if next == to { return true }
     last = next
   }
@@ -65,10 +73,19 @@ pub fn Clump.mass(self) -> Int {
 }
 
 // An unmatched clump that doesn't merge. That's final once `since` is out of reach.
-pub data Reprieve { from: Group, to: Group, shared: Int, since: Int }
+pub data Reprieve {
+  from: Group,
+  to: Group,
+  shared: Int,
+  since: Int,
+  reason: Reason = :weak_link,
+  carried: Particles = Set(),
+}
+
+pub type Reason = weak_link | rejoining | survival
 
 // Adds the reprieves that aren't final at a step to those that are.
-pub fn with_open_reprieves(galaxies: Galaxies, step: Int) -> List<Reprieve> {
+pub fn add_open_reprieves(edit galaxies: Galaxies, step: Int) {
   recent = galaxies.universe.groups().filter(group => galaxies.reaches(group.id.step, step))
   clumps =
     recent.sorted_by(it => (it.id.step, lowest(it))).map(group => follow(galaxies, group, step))
@@ -84,11 +101,37 @@ pub fn with_open_reprieves(galaxies: Galaxies, step: Int) -> List<Reprieve> {
       })
     })
 
-  var reprieves = galaxies.reprieves(step)
-  pasts = galaxies.pasts(reprieves + links)
   for link in links {
-    if pasts.get(link.to.id) == link.from { reprieves.push(link) }
+    so_far = galaxies.reprieves(step)
+    if reprieve(galaxies, link, galaxies.pasts(so_far + links), step) is some(granted) {
+      galaxies.reprieves_by_step.push((step, so_far + [granted]))
+    }
+  }
+}
+
+fn reprieve(galaxies: Galaxies, link: Reprieve, pasts: Pasts, step: Int) -> Reprieve? {
+  (from, universe) = (link.from, galaxies.universe)
+  if pasts.get(link.to.id) == from { return link }
+  if universe.parent(line_of(from, pasts)[0], step) is some(parent)
+      and line_of(link.to, pasts).has(parent) {
+    return Reprieve { ..link, since: parent.id.step, reason: :rejoining }
   }
 
-  reprieves
+  if galaxies.reprieves(step)
+      .any(it => it.reason == :rejoining and it.from == from and it.to == link.to) {
+    return none
+  }
+
+  own = galaxies.own(from, step)
+  core = galaxies.core(from, own)
+  remains = universe.until(step).groups().filter(group => {
+    0 < group.id.step - from.id.step <= universe.max_gap
+      and not pasts.has(group.id)
+      and 4 * held(group, core) >= core.size
+      and is_most(held(group, core), group.particles.size)
+  })
+
+  to = try remains.sorted_by(it => (-held(it, core), it.id.step, lowest(it))).first()
+  carried = own.intersection(to.set())
+  Reprieve { ..link, to, shared: carried.size, reason: :survival, carried }
 }

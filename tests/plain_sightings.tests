@@ -1,7 +1,7 @@
 // The first part of a plain model of the rules in README.md and NOTES.md: which clumps are one
 // galaxy. It shares no code with the library, has no index, and takes all the snapshots at once.
 
-import ./plain_links { Reprieve, with_open_reprieves }
+import ./plain_links { Reprieve, add_open_reprieves }
 import ./universes { Frame, Group, Universe }
 import /labels { ClumpId }
 
@@ -65,7 +65,7 @@ pub fn Galaxies.new(universe: Universe) -> Galaxies {
 
     final = galaxies.reprieves(frame.step).filter(it => not galaxies.reaches(it.since, frame.step))
     galaxies.reprieves_by_step.push((frame.step, final))
-    galaxies.reprieves_by_step.push((frame.step, with_open_reprieves(galaxies, frame.step)))
+    add_open_reprieves(edit galaxies, frame.step)
   }
 
   galaxies
@@ -93,6 +93,10 @@ pub fn Galaxies.own(self, group: Group, until: Int) -> Particles {
     }
   }
 
+  for it in @reprieves(until) {
+    if it.from.id.step < group.id.step < it.to.id.step { own = own.difference(it.carried) }
+  }
+
   own
 }
 
@@ -108,6 +112,13 @@ pub fn Galaxies.is_scrap(self, group: Group, until: Int) -> Bool {
   for seen in @sightings {
     if seen.from.id.step < first.id.step and group.id.step < seen.to.id.step <= until {
       lent = lent.union(seen.carried)
+    }
+  }
+
+  for it in @reprieves(until).filter(it => it.reason == :survival) {
+    if it.to == first and leavers.is_empty() { return false }
+    if it.from.id.step < first.id.step and group.id.step < it.to.id.step {
+      lent = lent.union(it.carried)
     }
   }
 
@@ -147,7 +158,7 @@ pub fn Galaxies.pasts(self, links: [Reprieve]) -> Pasts {
   pasts
 }
 
-fn line_of(group: Group, pasts: Pasts) -> List<Group> {
+pub fn line_of(group: Group, pasts: Pasts) -> List<Group> {
   var line = List.filled(1, group)
   while pasts.get(line[0].id) is some(before) { line.insert(0, before) }
   line
