@@ -28,7 +28,10 @@ fn is_blend(group: Group, step: Int, universe: Universe, history: History) -> Bo
   universe.groups().any(older => {
     if older.id.step >= group.id.step or older.shared(group) == 0 { return false }
     if history.fate(older.id) == :continued and history.descendant(older.id) is some(next) {
-      return next.step > group.id.step
+      if next.step > group.id.step { return true }
+
+      // One that lost most of itself to this clump is still looked for, though it has survived.
+      if 2 * older.shared(group) <= older.particles.size { return false }
     }
 
     step - older.id.step <= universe.max_gap
