@@ -40,15 +40,36 @@ pub proof fn only_one_continues(history: History, first: ClumpId, second: ClumpI
   claim if history.fate(first) returns :continued and history.fate(second) returns :continued {
     first == second
   }
+
+  continued_is_main(history.tree, history.place_of(first), history.place_of(later))
+  continued_is_main(history.tree, history.place_of(second), history.place_of(later))
+  prove if history.has(first)
+      and history.has(second)
+      and history.place_of(first) == history.place_of(second) {
+    first == second
+  }
+
+  prove if history.fate(first) returns :continued and history.fate(second) returns :continued {
+    history.place_of(first) == history.place_of(second)
+  }
 }
 
 // A clump that reemerges within the gap has continued, so it isn't merged, merging or dissolved.
 // Its descendant is the clump that it came back as, unless it had already been seen again.
+// If it's a piece that gave way to its parent's line there, it may have rejoined instead.
 pub proof fn reemerging_is_not_merging(history: History, before: ClumpId, after: ClumpId) {
   require history.tree.reemerges(history.place_of(before), history.place_of(after))
-  claim if history.fate(before) returns fate { fate == :continued }
+  claim if history.fate(before) returns fate {
+    fate == :continued
+      or (fate == :rejoined
+        and history.tree.gave_way(history.place_of(before), history.place_of(after)))
+  }
+
   claim if history.descendant(before) returns next {
-    next is some(id) and (id == after or id.step < after.step)
+    next is some(id)
+      and (id == after
+        or id.step < after.step
+        or history.tree.gave_way(history.place_of(before), history.place_of(after)))
   }
 
   reemerging_keeps_line(history.tree, history.place_of(before), history.place_of(after))

@@ -3,11 +3,12 @@
 part reprieves
 
 import ./lines { Lines }
-import ./matching { Row, core_of, is_faint, is_most, without }
-import ./snapshot { Snapshot }
+import ./matching { Row, core_of, is_faint, is_most, is_part_of, without }
+import ./snapshot { Snapshot, has_no_repeats }
 import ./span { Span }
 import ./terms {
-  could_be_scrap, goes_back, is_followed, is_guest, is_scattered, is_seen, is_seen_as, is_visitor,
+  could_be_scrap, goes_back, has_returned, has_returned_as, is_carried, is_clump, is_guest,
+  is_sound_reprieve, is_unmatched, is_seen, is_seen_as, is_visitor,
 }
 import ./timeline { Place, is_within_gap }
 
@@ -22,7 +23,7 @@ pub data Outcome { mass: Int, link: Link?, hosts: List<Place> }
 // Whether a link is one that this clump may have, given the snapshots before the position `end`.
 // It goes to the clump's next sighting, or if there's none, to a clump that has some of it. It's
 // only missing if all that later clumps have of it are visitors and guests, or if it's a scrap.
-// It's faint if it has less than a tenth of the core, and then so would any other link.
+// A piece that gave way to its parent's line goes where that did.
 pub spec fn is_allowed(
   snapshots: [Snapshot],
   rows: [Row],
@@ -41,19 +42,64 @@ pub spec fn is_allowed(
     link is some(chosen)
       and not chosen.is_faint
       and is_seen_as(snapshots, rows, at, index, end, chosen.to)
+  } else if has_returned(snapshots, rows, at, index, end) {
+    link is some(chosen) and not chosen.is_faint and any piece: Place {
+      is_clump(piece, snapshots[at], index)
+        and has_returned_as(snapshots, rows, at, end, piece, chosen.to)
+    }
   } else if link is some(chosen) {
-    (any later in at + 1..end {
-      snapshots[later].step == chosen.to.step
-        and snapshots[later].shares(chosen.to.index, members)
-        and (chosen.is_faint
-          or 10 * members.count(particle => snapshots[later].members[chosen.to.index].has(particle))
-            >= members.count(particle => is_followed(snapshots, rows, at, index, end, particle)))
-    }) and if chosen.is_faint { is_scattered(snapshots, rows, at, index, end) }
+    any later in at + 1..end {
+      snapshots[later].step == chosen.to.step and snapshots[later].shares(chosen.to.index, members)
+    }
   } else {
     could_be_scrap(snapshots, rows, at, index, end) or every particle in members {
       is_visitor(snapshots, rows, at, end, particle)
         or is_guest(rows[at].matches[index], particle)
         or every later in at + 1..end { snapshots[later].holder(particle) is none }
+    }
+  }
+}
+
+// Whether an unmatched clump's link was judged by a core that lacks only its visitors and guests.
+pub spec fn is_weighed(span: Span, index: Int, link: Link?) -> Bool {
+  opaque
+  (snapshots, rows) = (span.snapshots, span.rows)
+  if rows.size == 0 or not (0 <= index < min(snapshots[0].members.size, rows[0].matches.size)) {
+    return false
+  }
+
+  if is_seen(snapshots, rows, 0, index, rows.size)
+      or has_returned(snapshots, rows, 0, index, rows.size) {
+    return true
+  }
+
+  chosen = link else return true
+  members = snapshots[0].members[index]
+  any core: List<u64> {
+    is_part_of(core, members)
+      and has_no_repeats(core)
+      and is_judged_by(snapshots[1..], chosen, core)
+      and every particle in members {
+        core.has(particle)
+          or is_visitor(snapshots, rows, 0, rows.size, particle)
+          or is_guest(rows[0].matches[index], particle)
+      }
+  }
+}
+
+// Whether a link has a tenth of the core, or else is faint, and no other link would have a tenth.
+pub spec fn is_judged_by(snapshots: [Snapshot], link: Link, core: [u64]) -> Bool {
+  opaque
+  if link.is_faint {
+    every snapshot in snapshots {
+      every clump in snapshot.members {
+        10 * core.count(particle => clump.has(particle)) < core.size
+      }
+    }
+  } else {
+    any snapshot in snapshots {
+      is_clump(link.to, snapshot, link.to.index)
+        and 10 * core.count(particle => snapshot.members[link.to.index].has(particle)) >= core.size
     }
   }
 }
@@ -65,6 +111,7 @@ pub spec fn are_allowed(span: Span, outcomes: [Outcome]) -> Bool {
     and if span.rows.size == span.snapshots.size and span.rows[0].matches.size == outcomes.size {
       every index, outcome in outcomes {
         is_allowed(span.snapshots, span.rows, 0, index, span.rows.size, outcome.link)
+          and is_weighed(span, index, outcome.link)
       }
     }
 }
@@ -91,15 +138,15 @@ fn Memo.next_sighting(edit self, span: Span, place: Place) -> Place? {
   @next_sightings.get_or_insert_by(at, () => span.next_sightings(at))[place.index]
 }
 
-// Whether a clump is neither seen again nor a scrap.
-fn Memo.can_merge(edit self, span: Span, place: Place) -> Bool {
+fn Memo.is_scrap(edit self, span: Span, place: Place) -> Bool {
   at = span.position(place)
-  @next_sighting(span, place) is none
-    and not @scraps.get_or_insert_by(at, () => find_scraps(span, at)).has(place.index)
+  @scraps.get_or_insert_by(at, () => find_scraps(span, at)).has(place.index)
 }
 
 // Returns a clump's particles, apart from its visitors.
 fn Memo.own(edit self, span: Span, place: Place) -> List<u64> {
+  claim is_part_of(result, span.members(place))
+
   at = span.position(place)
   without(span.members(place), @visitors.get_or_insert_by(at, () => span.visitors(at, place.step)))
 }
@@ -122,6 +169,10 @@ pub fn choose_descendants(span: Span) -> List<Outcome> {
       }
     }
 
+    invariant if is_whole {
+      every done, outcome in outcomes { is_weighed(span, done, outcome.link) }
+    }
+
     members = span.snapshots[0].members[index]
     own = without(members, visitors)
     next = sighting else returned_pieces.get(Place { step: span.snapshots[0].step, index })
@@ -134,6 +185,8 @@ pub fn choose_descendants(span: Span) -> List<Outcome> {
     prove if is_whole {
       is_allowed(span.snapshots, span.rows, 0, index, span.rows.size, link)
     }
+
+    prove if is_whole { is_weighed(span, index, link) }
 
     // A clump with nothing but visitors is a loose piece of a missing galaxy, and not a host.
     mass = if own.is_empty() { members.size } else { own.size }
@@ -167,7 +220,7 @@ fn find_scraps(span: Span, at: Int) -> Set<Int> {
     invariant every step: Int {
       every particle: u64 {
         if visitors_by_step.get(step) is some(known) and known.has(particle) {
-          goes_back(span.rows, at, span.rows.size, step, particle)
+          goes_back(span.snapshots, span.rows, at, span.rows.size, step, particle)
         }
       }
     }
@@ -213,15 +266,53 @@ fn follow(particles: [u64], snapshots: [Snapshot]) -> List<Link> {
 
   claim if result.size == 0 { are_lost(snapshots, particles) }
 
-  snapshots.filter_map(snapshot => {
-    top = try snapshot.top_holder(particles)
-    some(Link { to: Place { step: snapshot.step, index: top.index }, shared: top.shared })
-  })
+  var trail = List<Link>()
+  for at, snapshot in snapshots {
+    invariant every link in trail { is_share(snapshots, link, particles) }
+    invariant if trail.size == 0 { are_lost(snapshots[..at], particles) }
+    invariant every done in 0..at {
+      every clump in snapshots[done].members {
+        shared = particles.count(particle => clump.has(particle))
+        shared == 0 or any link in trail { shared <= link.shared }
+      }
+    }
+
+    top = snapshot.top_holder(particles) else continue
+    trail.push(Link { to: Place { step: snapshot.step, index: top.index }, shared: top.shared })
+  }
+
+  trail
 }
 
 fn link_unmatched(span: Span, at: Int, index: Int, own: [u64], edit memo: Memo) -> Link? {
+  claim if result is some(link) {
+    any later in at + 1..span.snapshots.size {
+      span.snapshots[later].step == link.to.step
+        and span.snapshots[later].shares(link.to.index, own)
+    }
+  } else {
+    every particle in own {
+      is_guest(span.rows[at].matches[index], particle)
+        or every later in at + 1..span.snapshots.size {
+          span.snapshots[later].holder(particle) is none
+        }
+    }
+  }
+
+  claim if result is some(link) and has_no_repeats(own) {
+    any core: List<u64> {
+      is_part_of(core, own)
+        and has_no_repeats(core)
+        and is_judged_by(span.snapshots[at + 1..], link, core)
+        and every particle in own {
+          core.has(particle) or is_guest(span.rows[at].matches[index], particle)
+        }
+    }
+  }
+
   core = core_of(own, span.guests(at, index))
   if memo.survivals.get(Place { step: span.snapshots[at].step, index }) is some(to)
+      and to.step > span.snapshots[at].step
       and is_left_of(core, span.count_held(to, core), span.members(to)) {
     return Link { to, shared: span.count_held(to, own) }
   }
@@ -290,7 +381,8 @@ fn is_same_galaxy(span: Span, earlier: Place, later: Place, edit memo: Memo) -> 
 
 // Returns the later clumps that have most of this one's core, unless it's seen again.
 fn absorbers(span: Span, place: Place, edit memo: Memo) -> List<Place> {
-  if not memo.can_merge(span, place) or memo.survivals.has(place) { return [] }
+  if memo.next_sighting(span, place) is not none or memo.survivals.has(place) { return [] }
+  if memo.is_scrap(span, place) { return [] }
 
   (at, own) = (span.position(place), memo.own(span, place))
   holders_of_most(core_of(own, span.guests(at, place.index)), span.snapshots[at + 1..])

@@ -144,6 +144,7 @@ pub spec fn Seeker.could_make(self, found: Match, snapshot: Snapshot, index: Int
   found.from == @place
     and found.first_seen == @first_seen
     and found.abandons is none
+    and found.rejoined_by is none
     and snapshot.shares(index, @members)
     and is_part_of(found.carried, @members)
 }
@@ -166,41 +167,94 @@ pub type Auction {
   // The bids of the seekers that have joined a clump, whether or not they won it.
   joiners: List<Bid>,
   arrivals: List<Arrival>,
+  // The one clump that each seeker bid for.
+  targets: ProofOnly<SpecMap<Place, Int>>,
+}
+
+// Whether a match is one that a seeker proposed for the clump at `index`.
+spec fn is_offer(
+  targets: SpecMap<Place, Int>,
+  snapshot: Snapshot,
+  seekers: [Seeker],
+  found: Match,
+  index: Int,
+) -> Bool {
+  targets.get(found.from) == index
+    and found.guests.size == 0
+    and any seeker in seekers { seeker.could_make(found, snapshot, index) }
+}
+
+pub spec fn Auction.has_offer(
+  self,
+  snapshot: Snapshot,
+  seekers: [Seeker],
+  found: Match,
+  index: Int,
+) -> Bool {
+  is_offer(@targets, snapshot, seekers, found, index)
+}
+
+// Whether all the bids are those of these seekers.
+pub spec fn Auction.is_among(self, snapshot: Snapshot, seekers: [Seeker]) -> Bool {
+  @best.size == snapshot.members.size
+    and (every index, entry in @best {
+      if entry is some(bid) { @has_offer(snapshot, seekers, bid.proposal, index) }
+    })
+    and (every bid in @joiners { @has_offer(snapshot, seekers, bid.proposal, bid.index) })
+    and every arrival in @arrivals {
+      @targets.get(arrival.from) == arrival.index and any seeker in seekers {
+        seeker.place == arrival.from and is_part_of(arrival.core, seeker.members)
+      }
+    }
+}
+
+// Whether no seeker is matched with a clump that it didn't bid for, and there are no guests yet.
+pub spec fn Auction.allows(self, seekers: [Seeker], row: Matches) -> Bool {
+  every index, entry in row {
+    if entry is some(found) {
+      found.guests.size == 0 and every seeker in seekers {
+        if seeker.place == found.from { @targets.get(found.from) == index }
+      }
+    }
+  }
+}
+
+pub spec fn Auction.has_return(self, from: Place, index: Int) -> Bool {
+  0 <= index < @best.size
+    and @best[index] is some(bid)
+    and bid.is_sighting
+    and bid.proposal.back_from is not none
+    and bid.proposal.from == from
 }
 
 // Each seeker bids for one clump, and each clump takes its best bid. The seekers have to be oldest
 // first, so that one that reemerges has taken its particles back before its host bids.
 pub fn Auction.new(max_gap: u64, snapshot: Snapshot, seekers: [Seeker]) -> Auction {
   proved require seekers.all_distinct(seeker => seeker.place)
+  claim result.is_among(snapshot, seekers)
+  claim every at, seeker in seekers {
+    every index in 0..snapshot.members.size {
+      if is_first_back(seekers, at, snapshot, index) { result.has_return(seeker.place, index) }
+    }
+  }
 
+  spec var targets = SpecMap<Place, Int>()
   var best = List<Bid?>.filled(snapshot.members.size, none)
   var taken_back = Set<u64>(), arrivals = List<Arrival>(), joiners = List<Bid>()
   for done, seeker in seekers {
     invariant best.size == snapshot.members.size
+    invariant every at in done..seekers.size { not targets.has(seekers[at].place) }
     invariant every index, entry in best {
-      if entry is some(bid) {
-        bid.proposal.guests.size == 0
-          and any at in 0..done { seekers[at].could_make(bid.proposal, snapshot, index) }
-      }
+      if entry is some(bid) { is_offer(targets, snapshot, seekers, bid.proposal, index) }
     }
 
-    invariant every later in 0..best.size {
-      every earlier in 0..later {
-        if best[earlier] is some(first) and best[later] is some(second) {
-          first.proposal.from != second.proposal.from
-        }
-      }
+    invariant every bid in joiners {
+      is_offer(targets, snapshot, seekers, bid.proposal, bid.index)
     }
 
     invariant every arrival in arrivals {
-      any at in 0..done {
+      targets.get(arrival.from) == arrival.index and any at in 0..done {
         seekers[at].place == arrival.from and is_part_of(arrival.core, seekers[at].members)
-      }
-    }
-
-    invariant every arrival in arrivals {
-      every index, entry in best {
-        if entry is some(bid) and bid.proposal.from == arrival.from { index == arrival.index }
       }
     }
 
@@ -244,6 +298,8 @@ pub fn Auction.new(max_gap: u64, snapshot: Snapshot, seekers: [Seeker]) -> Aucti
     }
 
     bid = search.bid() else continue
+    prove not targets.has(seeker.place)
+    spec targets = targets.with_entry(seeker.place, bid.index)
     if bid.has_reemerged {
       taken_back.extend(bid.proposal.carried)
     } else if search.has_core(bid.index) {
@@ -255,7 +311,7 @@ pub fn Auction.new(max_gap: u64, snapshot: Snapshot, seekers: [Seeker]) -> Aucti
     best[bid.index] = bid
   }
 
-  Auction { best, joiners, arrivals }
+  Auction { best, joiners, arrivals, targets: proof_only(targets) }
 }
 
 // Returns the matches that the best bids make, without their guests.
@@ -276,7 +332,7 @@ pub spec fn has_guests_among(row: Matches, seekers: [Seeker]) -> Bool {
   }
 }
 
-spec fn has_same_matches(row: Matches, other: Matches) -> Bool {
+pub spec fn has_same_matches(row: Matches, other: Matches) -> Bool {
   row.size == other.size and every index in 0..row.size {
     if row[index] is some(found) {
       other[index] is some(same)
@@ -284,6 +340,7 @@ spec fn has_same_matches(row: Matches, other: Matches) -> Bool {
         and same.carried == found.carried
         and same.first_seen == found.first_seen
         and same.abandons == found.abandons
+        and same.rejoined_by == found.rejoined_by
     } else {
       other[index] is none
     }

@@ -7,6 +7,7 @@ part of span
 fn Span.reclaim_lines(self, edit row: Matches) {
   proved require is_sound(@snapshots, @rows, 0, @rows.size, row), @reclaims_only_before(row, 0, 0)
   claim is_sound(@snapshots, @rows, 0, @rows.size, row) and keeps_returns(old row, row)
+  claim @adds_only_rematches(old row, row)
   claim if @keeps_ages(old row) { @keeps_ages(row) }
 
   last = @rows.size
@@ -16,10 +17,12 @@ fn Span.reclaim_lines(self, edit row: Matches) {
   for at in 0..last - 1 {
     invariant is_sound(@snapshots, @rows, 0, last, row) and keeps_returns(old row, row)
     invariant @reclaims_only_before(row, at, 0)
+    invariant @adds_only_rematches(old row, row)
 
     for index, seen in next[at] {
       invariant is_sound(@snapshots, @rows, 0, last, row) and keeps_returns(old row, row)
       invariant @reclaims_only_before(row, at, index)
+      invariant @adds_only_rematches(old row, row)
 
       sighting = seen else continue
       end = @end_of_doubtful_line(next, sighting) else continue
@@ -43,6 +46,21 @@ spec fn keeps_returns(before: Matches, after: Matches) -> Bool {
   before.size == after.size and every index, entry in before {
     if entry is some(found) and found.back_from is not none {
       after[index] is some(kept) and kept.from == found.from and kept.back_from is not none
+    }
+  }
+}
+
+// Whether each new match is of a clump that was already seen again, and has no guests.
+spec fn Span.adds_only_rematches(self, before: Matches, after: Matches) -> Bool {
+  before.size == after.size and every index, entry in after {
+    if entry is some(found) {
+      (before[index] is some(kept)
+          and kept.from == found.from
+          and kept.guests.size == found.guests.size)
+        or (found.guests.size == 0 and any at in 0..@rows.size {
+          found.from.step == @snapshots[at].step
+            and is_seen(@snapshots, @rows, at, found.from.index, @rows.size)
+        })
     }
   }
 }

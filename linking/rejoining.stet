@@ -4,20 +4,51 @@ part of matching
 
 // Where a piece has won a clump that its parent's line has joined too, gives the clump to that
 // line, which may be a piece in its turn.
-pub fn Auction.yield_to_parents(self, edit row: Matches, lines: Lines) {
-  for index, rivals in @joiners.group_by(bid => bid.index) {
-    winner = row[index] else @best[index]?.proposal else panic("a clump with bids has a best one")
-    if rivals.all(bid => bid.proposal.from == winner.from) { continue }
-
-    var heir = best_of_parents_line(winner, rivals, lines) else continue
-    while best_of_parents_line(heir, rivals, lines) is some(older) { heir = older }
-
-    if winner.back_from is not none { heir.rejoined_by = winner.from }
-    row[index] = heir
+pub fn Auction.yield_to_parents(self, row: Matches, lines: Lines) -> Matches {
+  claim result.size == row.size
+  claim every index, entry in result {
+    identical(entry, row[index]) or @is_heir(entry, row[index], index)
   }
+
+  rivals_by_index = @joiners.group_by(bid => bid.index)
+  List.filled_by(row.size, index => {
+    rivals = rivals_by_index.get(index) else return row[index]
+    @heir(row[index], index, rivals, lines) else row[index]
+  })
+}
+
+// Whether a joiner has taken the place of a match, and names it if it had reemerged.
+pub spec fn Auction.is_heir(self, entry: Match?, before: Match?, index: Int) -> Bool {
+  entry is some(heir)
+    and heir.rejoined_by == (if before?.back_from is none { none } else { before?.from })
+    and any bid in @joiners {
+      bid.index == index
+        and identical(heir, Match { ..bid.proposal, rejoined_by: heir.rejoined_by })
+    }
+}
+
+fn Auction.heir(self, entry: Match?, index: Int, rivals: [Bid], lines: Lines) -> Match? {
+  proved require every rival in rivals { rival.index == index and @joiners.has(rival) }
+  claim result is none or @is_heir(result, entry, index)
+
+  winner = entry else @best[index]?.proposal else panic("a clump with bids has a best one")
+  if rivals.all(bid => bid.proposal.from == winner.from) { return none }
+
+  var heir = try best_of_parents_line(winner, rivals, lines)
+  while best_of_parents_line(heir, rivals, lines) is some(older) {
+    invariant any bid in rivals { identical(heir, bid.proposal) }
+
+    heir = older
+  }
+
+  Match { ..heir, rejoined_by: if entry?.back_from is none { none } else { entry?.from } }
 }
 
 fn best_of_parents_line(piece: Match, rivals: [Bid], lines: Lines) -> Match? {
+  claim if result is some(heir) {
+    any bid in rivals { identical(heir, bid.proposal) }
+  }
+
   parent = try lines.parent(piece.from)
   rivals
     .filter(bid => lines.gives_way(piece, parent, bid.proposal.from))

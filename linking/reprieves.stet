@@ -20,6 +20,8 @@ data Faller { place: Place, own: List<u64>, link: Link }
 
 // Returns the reprieves that aren't final yet. The span's last row has to have just those that are.
 pub fn grant_reprieves(span: Span) -> List<Reprieve> {
+  claim every reprieve in result { is_sound_reprieve(span.snapshots, span.rows, reprieve) }
+
   fallers = find_fallers(span)
   var lines = Lines(span)
   for faller in fallers { lines.add_link(faller.place, faller.link) }
@@ -30,6 +32,8 @@ pub fn grant_reprieves(span: Span) -> List<Reprieve> {
 
   var granted = List<Reprieve>(), visitors_by_step = Map<Int, Set<u64>>()
   for faller in fallers {
+    invariant every reprieve in granted { is_sound_reprieve(span.snapshots, span.rows, reprieve) }
+
     (from, link) = (faller.place, faller.link)
     if lines.main_progenitor(link.to) == from {
       granted.push(Reprieve { from, link, since: from.step, reason: :weak_link })
@@ -52,6 +56,9 @@ pub fn grant_reprieves(span: Span) -> List<Reprieve> {
 // Looks within the gap for a clump with no past that's what is left of a galaxy. It prefers the one
 // with the most of its core, then the earliest, and then the one with the lowest particle.
 fn survive(span: Span, lines: Lines, from: Place, own: [u64]) -> Reprieve? {
+  proved require is_unmatched(span.snapshots, span.rows, from, own)
+  claim if result is some(reprieve) { is_sound_reprieve(span.snapshots, span.rows, reprieve) }
+
   at = span.position(from)
   core = core_of(own, span.guests(at, from.index))
   var remains = List<Link>()
@@ -82,6 +89,8 @@ fn is_left_of(core: [u64], shared: Int, clump: [u64]) -> Bool {
 
 // Returns the particles that survivors carry from before the step `hidden_by` to after `step`.
 pub fn surviving_visitors(reprieves: [Reprieve], hidden_by: Int, step: Int) -> List<u64> {
+  claim every particle in result { is_carried(reprieves, hidden_by, step, particle) }
+
   var visitors = List<u64>()
   for reprieve in reprieves {
     if reprieve.reason is :survival(carried)
@@ -96,13 +105,22 @@ pub fn surviving_visitors(reprieves: [Reprieve], hidden_by: Int, step: Int) -> L
 
 // Returns them oldest first.
 fn find_fallers(span: Span) -> List<Faller> {
+  claim every faller in result {
+    is_unmatched(span.snapshots, span.rows, faller.place, faller.own)
+  }
+
   returned_pieces = span.returned_pieces()
   var memo = Memo(span), fallers = List<Faller>()
   for at in 0..span.snapshots.size - 1 {
-    for index in 0..span.snapshots[at].members.size {
+    for index, next in span.next_sightings(at) {
+      invariant every faller in fallers {
+        is_unmatched(span.snapshots, span.rows, faller.place, faller.own)
+      }
+
       place = Place { step: span.snapshots[at].step, index }
-      if not memo.can_merge(span, place) or returned_pieces.has(place) { continue }
+      if next is not none or memo.is_scrap(span, place) or returned_pieces.has(place) { continue }
       own = memo.own(span, place)
+      prove is_unmatched(span.snapshots, span.rows, place, own)
       link = link_unmatched(span, at, index, own, edit memo) else continue
       fallers.push(Faller { place, own, link })
     }

@@ -171,6 +171,12 @@ pub fn Snapshot.top_holder(self, particles: [u64]) -> Holding? {
     }
   }
 
+  claim every index, clump in @members {
+    particles.count(particle => clump.has(particle)) <= (result?.shared else 0)
+  } by {
+    prove @count_held(index, particles) == particles.count(particle => clump.has(particle))
+  }
+
   var counts = Map<Int, Int>(), top = Holding { index: 0, shared: 0 }
   for at, particle in particles {
     invariant every other: Int {

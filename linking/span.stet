@@ -1,18 +1,18 @@
 // A run of snapshots with their matches. Each decision is given just the span that it may depend
 // on, so it only has to be made again when something in that span changes.
 
-part reclaiming
+part lemmas/sound_matches, reclaiming
 
 import ./descent { Reprieve, grant_reprieves, surviving_visitors }
 import ./lines { Lines }
 import ./matching {
-  Auction, Branch, Guest, Match, Matches, Row, Seeker, are_apart, comes_back, has_match,
-  is_first_back,
+  Auction, has_guests_among, has_same_matches, Branch, Guest, Match, Matches, Row, Seeker,
+  are_apart, comes_back, has_match, is_first_back,
 }
 import ./snapshot { Snapshot }
 import ./terms {
-  goes_back, is_abandoned, is_clump, is_guest, is_seen, is_seen_as, is_sighting_in, is_sound,
-  is_visitor, keeps_age,
+  goes_back, is_return_of, is_sound_reprieve, has_returned_as, is_abandoned, is_clump, is_guest,
+  is_seen, is_seen_as, is_sighting_in, is_sound, is_visitor, keeps_age,
 }
 import ./timeline { Place, Timeline, is_within_gap }
 
@@ -52,6 +52,13 @@ pub fn span_after(timeline: Timeline, rows: [Row], at: Int) -> Span {
 }
 
 pub fn Span.last_row(self) -> Row {
+  claim is_sound(@snapshots, @rows, 0, @rows.size, result.matches) and @keeps_ages(result.matches)
+  claim @has_returns(result.matches)
+  claim every reprieve in result.reprieves {
+    is_sound_reprieve(@snapshots, @rows, reprieve)
+      or (@rows.size > 0 and @rows[@rows.size - 1].reprieves.has(reprieve))
+  }
+
   var rows = copy @rows
   rows.push(Row { matches: @match_last(), reprieves: @final_reprieves() })
   granted = grant_reprieves(Span { max_gap: @max_gap, snapshots: @snapshots, rows })
@@ -79,27 +86,12 @@ fn Span.final_reprieves(self) -> List<Reprieve> {
 fn Span.match_last(self) -> Matches {
   claim is_sound(@snapshots, @rows, 0, @rows.size, result)
   claim @keeps_ages(result)
-  claim every at, snapshot in @snapshots {
-    every index in 0..snapshot.members.size {
-      every to, entry in result {
-        if @has_return(at, index, to) {
-          entry is some(found) and is_clump(found.from, snapshot, index)
-        }
-      }
-    }
-  }
+  claim @has_returns(result)
 
   seekers = @seekers()
   auction = Auction(@max_gap, @snapshots[@rows.size], seekers)
   var row = auction.winners()
-  prove every seeker in seekers {
-    every at in 0..@rows.size {
-      if @is_seeker(seeker, at, seeker.place.index) {
-        has_match(row, seeker.place) == is_sighting_in(row, @snapshots[at], seeker.place.index)
-      }
-    }
-  }
-
+  proof winners_are_sound(self, seekers, auction, row)
   prove every turn, seeker in seekers {
     every at in 0..@rows.size {
       every to in 0..row.size {
@@ -112,17 +104,35 @@ fn Span.match_last(self) -> Matches {
     returner_is_first(self, seekers, turn, at, to)
   }
 
+  spec won = row
   @reclaim_lines(edit row)
+  proof reclaimed_are_allowed(self, seekers, auction, won, row)
+
   var lines = Lines(self)
   lines.see_again(row)
-  auction.yield_to_parents(edit row, lines)
-  auction.add_guests(edit row, proof_only(seekers))
-  row
+  var matches = auction.yield_to_parents(row, lines)
+  proof heirs_are_sound(self, seekers, auction, row, matches)
+
+  spec without_guests = matches
+  auction.add_guests(edit matches, proof_only(seekers))
+  proof guests_are_sound(self, seekers, without_guests, matches)
+  matches
+}
+
+// Whether each clump that comes back is matched, or has given way to its parent's line.
+pub spec fn Span.has_returns(self, row: Matches) -> Bool {
+  every at, snapshot in @snapshots {
+    every index in 0..snapshot.members.size {
+      every to, entry in row {
+        if @has_return(at, index, to) { is_return_of(entry, snapshot, index) }
+      }
+    }
+  }
 }
 
 // Whether no match makes a galaxy younger, and each branch begins with a sighting of the clump that
 // left it.
-spec fn Span.keeps_ages(self, row: Matches) -> Bool {
+pub spec fn Span.keeps_ages(self, row: Matches) -> Bool {
   every entry in row {
     if entry is some(found) {
       keeps_age(@snapshots, @rows, found.from, found.first_seen?.step)
@@ -289,11 +299,31 @@ pub fn Span.survivals(self) -> Map<Place, Place> {
 
 // Returns the pieces that would have reemerged but for their parents' lines, and where.
 pub fn Span.returned_pieces(self) -> Map<Place, Place> {
+  claim every piece: Place {
+    if result.get(piece) is some(to) {
+      has_returned_as(@snapshots, @rows, 0, @rows.size, piece, to)
+    } else {
+      every later in 1..@rows.size {
+        every entry in @rows[later].matches { entry?.rejoined_by != piece }
+      }
+    }
+  }
+
   var pieces = Map<Place, Place>()
   for at in 1..@rows.size {
     for index, entry in @rows[at].matches {
+      invariant every known: Place {
+        if pieces.get(known) is some(to) {
+          has_returned_as(@snapshots, @rows, 0, @rows.size, known, to)
+        } else {
+          (every later in 1..at {
+            every done in @rows[later].matches { done?.rejoined_by != known }
+          }) and every done in 0..index { @rows[at].matches[done]?.rejoined_by != known }
+        }
+      }
+
       piece = entry?.rejoined_by else continue
-      _ = pieces.get_or_insert(piece, Place { step: @snapshots[at].step, index })
+      if not pieces.has(piece) { pieces[piece] = Place { step: @snapshots[at].step, index } }
     }
   }
 
@@ -304,13 +334,13 @@ pub fn Span.returned_pieces(self) -> Map<Place, Place> {
 pub fn Span.visitors(self, at: Int, step: Int) -> Set<u64> {
   require step <= @snapshots[at].step
   claim every particle: u64 {
-    if result.has(particle) { goes_back(@rows, at, @rows.size, step, particle) }
+    if result.has(particle) { goes_back(@snapshots, @rows, at, @rows.size, step, particle) }
   }
 
   var visitors = Set.of(surviving_visitors(@reprieves(), step, @snapshots[at].step))
   for later in at + 1..@rows.size {
     invariant every particle: u64 {
-      if visitors.has(particle) { goes_back(@rows, at, @rows.size, step, particle) }
+      if visitors.has(particle) { goes_back(@snapshots, @rows, at, @rows.size, step, particle) }
     }
 
     for entry in @rows[later].matches {

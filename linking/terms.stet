@@ -1,6 +1,7 @@
 // The terms in which claims describe matches. They take a run of snapshots and its rows, which may
 // be a span or the whole timeline, and name a clump by a position in that run and an index.
 
+import ./descent { Reprieve }
 import ./matching { Match, Matches, Row, are_alike, has_no_lookalike, is_one_to_one, is_part_of }
 import ./snapshot { Snapshot }
 import ./timeline { Place }
@@ -48,6 +49,14 @@ pub spec fn is_sound(
         }
       }
     })
+    and (every index, entry in row {
+      if entry?.rejoined_by is some(piece) {
+        any earlier in start..at {
+          is_clump(piece, snapshots[earlier], piece.index)
+            and snapshots[at].shares(index, snapshots[earlier].members[piece.index])
+        }
+      }
+    })
     and every entry in row {
       if entry is some(found) {
         every guest in found.guests {
@@ -83,7 +92,7 @@ spec fn may_match_again(
     })
 }
 
-// Whether a match carries the particle over the snapshot at `at`, to a position before `end`.
+// Whether a link carries the particle over the snapshot at `at`, to a position before `end`.
 pub spec fn is_visitor(
   snapshots: [Snapshot],
   rows: [Row],
@@ -91,54 +100,62 @@ pub spec fn is_visitor(
   end: Int,
   particle: u64,
 ) -> Bool {
-  0 <= at < snapshots.size and goes_back(rows, at, end, snapshots[at].step, particle)
+  0 <= at < snapshots.size and goes_back(snapshots, rows, at, end, snapshots[at].step, particle)
 }
 
 // The same, for a galaxy that was already hidden at the step `hidden_by`.
-pub spec fn goes_back(rows: [Row], at: Int, end: Int, hidden_by: Int, particle: u64) -> Bool {
-  any later in at + 1..end {
-    0 <= at and later < rows.size and any entry in rows[later].matches {
-      entry is some(found) and found.from.step < hidden_by and found.carried.has(particle)
+pub spec fn goes_back(
+  snapshots: [Snapshot],
+  rows: [Row],
+  at: Int,
+  end: Int,
+  hidden_by: Int,
+  particle: u64,
+) -> Bool {
+  (0 <= at < snapshots.size
+      and 0 < end <= rows.size
+      and is_carried(rows[end - 1].reprieves, hidden_by, snapshots[at].step, particle))
+    or any later in at + 1..end {
+      0 <= at and later < rows.size and any entry in rows[later].matches {
+        entry is some(found) and found.from.step < hidden_by and found.carried.has(particle)
+      }
     }
+}
+
+// Whether a survivor carries the particle from before the step `hidden_by` to after `step`.
+pub spec fn is_carried(reprieves: [Reprieve], hidden_by: Int, step: Int, particle: u64) -> Bool {
+  any reprieve in reprieves {
+    reprieve.reason is :survival(carried)
+      and reprieve.from.step < hidden_by
+      and step < reprieve.link.to.step
+      and carried.has(particle)
+  }
+}
+
+// Whether a survivor has no match in these rows, and only carries its own particles.
+pub spec fn is_sound_reprieve(snapshots: [Snapshot], rows: [Row], reprieve: Reprieve) -> Bool {
+  if reprieve.reason is :survival(carried) {
+    is_unmatched(snapshots, rows, reprieve.from, carried)
+      and any snapshot in snapshots { snapshot.step == reprieve.link.to.step }
+  }
+}
+
+// Whether a clump has these particles, and no match in these rows.
+pub spec fn is_unmatched(
+  snapshots: [Snapshot],
+  rows: [Row],
+  place: Place,
+  particles: [u64],
+) -> Bool {
+  any at, snapshot in snapshots {
+    is_clump(place, snapshot, place.index)
+      and not is_seen(snapshots, rows, at, place.index, rows.size)
+      and is_part_of(particles, snapshot.members[place.index])
   }
 }
 
 pub spec fn is_guest(entry: Match?, particle: u64) -> Bool {
   entry is some(found) and any guest in found.guests { guest.core.has(particle) }
-}
-
-// Whether a clump's particle is neither a visitor nor a guest's, and so is in its core.
-pub spec fn is_followed(
-  snapshots: [Snapshot],
-  rows: [Row],
-  at: Int,
-  index: Int,
-  end: Int,
-  particle: u64,
-) -> Bool {
-  0 <= at < rows.size
-    and 0 <= index < rows[at].matches.size
-    and not is_visitor(snapshots, rows, at, end, particle)
-    and not is_guest(rows[at].matches[index], particle)
-}
-
-// Whether each later clump has less of this one's core than would make a tenth of this one.
-pub spec fn is_scattered(
-  snapshots: [Snapshot],
-  rows: [Row],
-  at: Int,
-  index: Int,
-  end: Int,
-) -> Bool {
-  if not (0 <= at < end <= snapshots.size) { return false }
-  members = snapshots[at].members.get(index) else return false
-  every later in at + 1..end {
-    every clump in snapshots[later].members {
-      10 * members.count(
-        particle => clump.has(particle) and is_followed(snapshots, rows, at, index, end, particle)
-      ) < members.size
-    }
-  }
 }
 
 // The step at which a clump's galaxy was first seen, unless that was long ago.
@@ -186,7 +203,8 @@ pub spec fn could_be_scrap(
   any step: Int {
     (first_step(snapshots[at], rows[at].matches[index]) == step
         or is_abandoned(rows[at..end], snapshots[at].step, index, step))
-      and 2 * members.count(particle => goes_back(rows, at, end, step, particle)) > members.size
+      and 2 * members.count(particle => goes_back(snapshots, rows, at, end, step, particle))
+        > members.size
   }
 }
 
@@ -207,5 +225,43 @@ pub spec fn is_seen_as(
       and 0 <= to.index < rows[later].matches.size
       and rows[later].matches[to.index] is some(found)
       and is_clump(found.from, snapshots[at], index)
+  }
+}
+
+// Whether a clump is matched here, or would have been but for its parent's line.
+pub spec fn is_return_of(entry: Match?, snapshot: Snapshot, index: Int) -> Bool {
+  entry is some(found)
+    and (is_clump(found.from, snapshot, index)
+      or (found.rejoined_by is some(piece) and is_clump(piece, snapshot, index)))
+}
+
+// Whether a piece gave way to its parent's line at `to`, which is between the two positions.
+pub spec fn has_returned_as(
+  snapshots: [Snapshot],
+  rows: [Row],
+  at: Int,
+  end: Int,
+  piece: Place,
+  to: Place,
+) -> Bool {
+  any later in at + 1..end {
+    0 <= later < min(rows.size, snapshots.size)
+      and snapshots[later].step == to.step
+      and 0 <= to.index < rows[later].matches.size
+      and rows[later].matches[to.index]?.rejoined_by == piece
+  }
+}
+
+pub spec fn has_returned(
+  snapshots: [Snapshot],
+  rows: [Row],
+  at: Int,
+  index: Int,
+  end: Int,
+) -> Bool {
+  any later in at + 1..end {
+    0 <= at < snapshots.size and later < rows.size and any entry in rows[later].matches {
+      entry?.rejoined_by is some(piece) and is_clump(piece, snapshots[at], index)
+    }
   }
 }

@@ -1,16 +1,26 @@
 // The family tree, which is kept up to date as snapshots are inserted.
 
-part lemmas/appending, lemmas/links, lemmas/reemerging, lemmas/relinking
+part lemmas/appending
+part lemmas/links
+part lemmas/reemerging
+part lemmas/rejoining
+part lemmas/relinking
+part lemmas/strays
 
-import ./descent { Link, Outcome, are_allowed, choose_descendants, is_allowed }
+import ./descent {
+  Link, Outcome, are_allowed, choose_descendants, is_allowed, is_judged_by, is_weighed,
+}
 import ./lines { Progenitor }
-import ./matching { Row, are_alike, are_apart, comes_back, rank }
+import ./matching {
+  Row, are_alike, are_apart, comes_back, is_part_of, majority_is_top, part_is_smaller, rank,
+}
 import ./pieces { parent_of }
 import ./sightings { Sightings, are_current, is_current, rows_are_determined, rows_are_kept }
-import ./snapshot { BadSnapshot, Snapshot }
+import ./snapshot { BadSnapshot, Snapshot, has_no_repeats }
 import ./span { Span, span_after, span_before }
 import ./terms {
-  could_be_scrap, is_clump, is_followed, is_guest, is_seen, is_sighting_in, is_sound, is_visitor,
+  could_be_scrap, is_clump, has_returned, has_returned_as, is_carried, is_return_of,
+  is_sound_reprieve, is_guest, is_seen, is_sighting_in, is_sound, is_visitor,
 }
 import ./timeline { Place, Timeline, is_within_gap, reach_is_kept }
 
@@ -127,25 +137,35 @@ pub spec fn Tree.is_stray(self, place: Place) -> Bool {
 }
 
 spec fn Tree.is_scattered(self, place: Place) -> Bool {
+  opaque
   any at, snapshot in @timeline.snapshots {
     is_clump(place, snapshot, place.index) and every later, other in @timeline.snapshots {
       members = snapshot.members[place.index]
       not @timeline.is_in_reach(at, later) or every clump in other.members {
-        10 * members.count(particle => clump.has(particle) and not @is_lent(at, particle))
-          < members.size
+        10 * @unlent(at, members).count(particle => clump.has(particle)) < members.size
       }
     }
   }
 }
 
+spec fn Tree.unlent(self, at: Int, members: [u64]) -> [u64] {
+  members.filter(particle => not @is_lent(at, particle))
+}
+
+// Whether a piece would have reemerged as `to`, but for its parent's line.
+pub spec fn Tree.gave_way(self, piece: Place, to: Place) -> Bool {
+  has_returned_as(@timeline.snapshots, @sightings.rows, 0, @sightings.rows.size, piece, to)
+}
+
 // Whether `to` has at least a tenth as many of the particles of `from` as weren't lent to it.
 pub spec fn Tree.has_a_tenth(self, from: Place, to: Place) -> Bool {
+  opaque
   any at, first in @timeline.snapshots {
     any second in @timeline.snapshots {
       is_clump(from, first, from.index)
         and is_clump(to, second, to.index)
         and 10 * first.members[from.index].count(particle => second.members[to.index].has(particle))
-          >= first.members[from.index].count(particle => not @is_lent(at, particle))
+          >= @unlent(at, first.members[from.index]).size
     }
   }
 }
@@ -314,7 +334,9 @@ fn Tree.link(self, place: Place) -> Link? {
       and if link.is_faint {
         @is_scattered(place)
       } else {
-        @has_a_tenth(place, link.to) or @is_seen_next_as(place, link.to)
+        @has_a_tenth(place, link.to)
+          or @is_seen_next_as(place, link.to)
+          or @gave_way(place, link.to)
       }
   } else {
     @has_vanished(place) or @could_be_scrap(place)
@@ -437,6 +459,8 @@ pub fn Tree.fate(self, place: Place) -> Fate {
       and result
         == if main == place {
           :continued
+        } else if not link.is_faint and @is_piece_of(place, link.to) {
+          :rejoined
         } else if @has_run_out(place.step) and @is_settled(main, link.to) {
           if link.is_faint { :dissolved } else { :merged }
         } else {
@@ -461,6 +485,8 @@ pub fn Tree.fate(self, place: Place) -> Fate {
 
 // Whether a clump's galaxy split off from the main line of `joined`, within the gap before that.
 fn Tree.is_piece_of(self, place: Place, joined: Place) -> Bool {
+  claim if @gave_way(place, joined) { result }
+
   if @sightings.rejoined_by(@timeline, joined) == place { return true }
 
   line = @recent_line(place, joined.step)
@@ -472,6 +498,8 @@ fn Tree.is_piece_of(self, place: Place, joined: Place) -> Bool {
 // Returns a clump and then its main progenitors, as far as one that's more than the gap before
 // `step`.
 fn Tree.recent_line(self, place: Place, step: Int) -> List<Place> {
+  claim @is_recent_line(result, step) and result[0] == place
+
   var line: List<Place> = [place]
   while is_within_gap(@timeline.max_gap, line[line.size - 1].step, step)
       and @main_progenitor(line[line.size - 1]) is some(previous) {
@@ -479,6 +507,17 @@ fn Tree.recent_line(self, place: Place, step: Int) -> List<Place> {
   }
 
   line
+}
+
+spec fn Tree.is_recent_line(self, line: [Place], step: Int) -> Bool {
+  last = line.last() else return false
+  (every at in 1..line.size {
+    step - line[at - 1].step <= @timeline.max_gap and @has_past(line[at - 1], line[at])
+  }) and (step - last.step > @timeline.max_gap or @has_past(last, none))
+}
+
+pub spec fn Tree.has_past(self, place: Place, past: Place?) -> Bool {
+  @main_progenitor(place) returns _ and @main_progenitor(place) == past
 }
 
 // Until its gap has run out, a main progenitor's mass and descendant can change. If it wasn't

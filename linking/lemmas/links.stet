@@ -77,6 +77,7 @@ proof fn others_are_lent(tree: Tree, at: Int, index: Int, end: Int, particle: u6
   }
 
   row_is_sound(tree, at)
+  survivors_lend(tree, at, end - 1, particle)
   prove every later in at + 1..end {
     every entry in tree.sightings.rows[later].matches {
       if entry is some(found)
@@ -87,6 +88,43 @@ proof fn others_are_lent(tree: Tree, at: Int, index: Int, end: Int, particle: u6
     }
   } by {
     row_is_sound(tree, later)
+  }
+}
+
+proof fn survivors_lend(tree: Tree, at: Int, last: Int, particle: u64) {
+  require 0 <= at < tree.timeline.snapshots.size, 0 <= last < tree.timeline.snapshots.size
+  claim if is_carried(
+    tree.sightings.rows[last].reprieves,
+    tree.timeline.snapshots[at].step,
+    tree.timeline.snapshots[at].step,
+    particle,
+  ) {
+    tree.is_lent(at, particle)
+  }
+
+  if last > 0 { survivors_lend(tree, at, last - 1, particle) }
+
+  (snapshots, rows) = (tree.timeline.snapshots, tree.sightings.rows)
+  start = tree.timeline.reach_start(last)
+  span = span_before(tree.timeline, rows, last)
+  prove is_current(tree.timeline, rows, last)
+  prove every reprieve in rows[last].reprieves {
+    is_sound_reprieve(span.snapshots, span.rows, reprieve)
+      or (last > 0 and rows[last - 1].reprieves.has(reprieve))
+  }
+
+  prove every earlier in 0..span.rows.size {
+    every index, clump in span.snapshots[earlier].members {
+      if start + earlier < at < last
+          and clump.has(particle)
+          and not is_seen(span.snapshots, span.rows, earlier, index, span.rows.size) {
+        tree.is_lent(at, particle)
+      }
+    }
+  } by {
+    seen_in_span(snapshots, rows, span, start, earlier, index, span.rows.size)
+    prove tree.timeline.is_in_reach(start + earlier, last)
+    prove tree.timeline.is_in_reach(start + earlier, at)
   }
 }
 
@@ -122,27 +160,6 @@ proof fn link_is_right(tree: Tree, at: Int, place: Place) {
   }
 }
 
-proof fn faintness_is_right(tree: Tree, at: Int, place: Place) {
-  require 0 <= at < tree.timeline.snapshots.size, tree.timeline.snapshots[at].step == place.step
-  require 0 <= place.index < tree.generations[at].outcomes.size
-  claim if tree.generations[at].outcomes[place.index].link is some(link) {
-    if link.is_faint {
-      tree.is_scattered(place)
-    } else {
-      tree.has_a_tenth(place, link.to) or tree.is_seen_next_as(place, link.to)
-    }
-  }
-
-  (snapshots, rows) = (tree.timeline.snapshots, tree.sightings.rows)
-  end = tree.timeline.reach_end(at)
-  link_is_allowed(tree, at, place.index)
-  prove every particle in snapshots[at].members[place.index] {
-    tree.is_lent(at, particle) or is_followed(snapshots, rows, at, place.index, end, particle)
-  } by {
-    others_are_lent(tree, at, place.index, end, particle)
-  }
-}
-
 proof fn listed_progenitors_lead_there(tree: Tree, at: Int, to: Place) {
   require 0 <= at < tree.timeline.snapshots.size
   claim if tree.generations[at].by_descendant.get(to) is some(listed) {
@@ -160,4 +177,20 @@ proof fn progenitor_is_listed(tree: Tree, at: Int, from: Place, to: Place) {
   claim tree.generations[at].best_by_descendant.has(to) and tree.can_link(from, to)
 
   link_is_right(tree, at, from)
+}
+
+pub proof fn continued_is_main(tree: Tree, from: Place, to: Place) {
+  require tree.links_to(from, to)
+  claim if tree.fate(from) returns fate and fate == :continued { tree.has_past(to, from) }
+}
+
+proof fn link_goes_forward(tree: Tree, from: Place, to: Place) {
+  require tree.links_to(from, to)
+  claim from.step < to.step
+
+  prove every at, snapshot in tree.timeline.snapshots {
+    if snapshot.step == from.step { tree.can_link(from, to) }
+  } by {
+    progenitor_is_listed(tree, at, from, to)
+  }
 }

@@ -15,6 +15,14 @@ proof fn shared_both_ways(particles: [u64], clump: [u64]) {
   )
 }
 
+// A list without repeats is no longer than one that has all of it.
+pub proof fn part_is_smaller(part: [u64], whole: [u64]) {
+  require has_no_repeats(part), is_part_of(part, whole)
+  claim part.size <= whole.size
+
+  pigeonhole(part, particle => particle, whole)
+}
+
 proof fn only_one_fills(first: [u64], second: [u64], clump: [u64]) {
   require are_apart(first, second)
   claim not (fills(first, clump) and fills(second, clump))
@@ -25,7 +33,7 @@ proof fn whole_fills(part: [u64], whole: [u64], clump: [u64]) {
   claim fills(whole, clump)
 }
 
-proof fn majority_is_top(snapshot: Snapshot, particles: [u64], index: Int) {
+pub proof fn majority_is_top(snapshot: Snapshot, particles: [u64], index: Int) {
   require 2 * snapshot.count_held(index, particles) > particles.size
   claim if snapshot.top_holder(particles) returns top { top?.index == index }
 }

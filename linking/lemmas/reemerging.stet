@@ -2,20 +2,25 @@
 
 part of tree
 
-// It goes to the clump that it came back as, unless it had already been seen again.
+// Whether a clump goes to the one that it came back as, unless it had already been seen again. Or
+// else it gave way to its parent's line there, and has joined that unless it's seen again.
+pub spec fn Tree.has_come_back(self, from: Place, to: Place) -> Bool {
+  any next: Place {
+    (@is_seen_next_as(from, next) and (next == to or next.step < to.step or @gave_way(from, to)))
+      or (@gave_way(from, to)
+        and @gave_way(from, next)
+        and @links_to(from, next)
+        and not @has_faint_link(from))
+  }
+}
+
 pub proof fn reemerging_keeps_line(tree: Tree, from: Place, to: Place) {
   require tree.reemerges(from, to)
-  claim any next: Place {
-    tree.is_seen_next_as(from, next) and (next == to or next.step < to.step)
-  }
+  claim tree.has_come_back(from, to)
 
   prove every at in 0..tree.timeline.snapshots.size {
     every later in 0..tree.timeline.snapshots.size {
-      if tree.reemerges_between(at, later, from, to) {
-        any next: Place {
-          tree.is_seen_next_as(from, next) and (next == to or next.step < to.step)
-        }
-      }
+      if tree.reemerges_between(at, later, from, to) { tree.has_come_back(from, to) }
     }
   } by {
     is_seen_by_then(tree, at, later, from, to)
@@ -24,15 +29,19 @@ pub proof fn reemerging_keeps_line(tree: Tree, from: Place, to: Place) {
 
 proof fn is_seen_by_then(tree: Tree, at: Int, later: Int, from: Place, to: Place) {
   require tree.reemerges_between(at, later, from, to)
-  claim any next: Place {
-    tree.is_seen_next_as(from, next) and (next == to or next.step < to.step)
-  }
+  claim tree.has_come_back(from, to)
 
   (snapshots, rows) = (tree.timeline.snapshots, tree.sightings.rows)
   if not is_seen(snapshots, rows, at, from.index, later) { is_matched(tree, at, later, from, to) }
 
-  // Now that it has a lookalike, its match can't be replaced.
   end = tree.timeline.reach_end(at)
+  if tree.gave_way(from, to) {
+    link_is_allowed(tree, at, from.index)
+    prove has_returned(snapshots, rows, at, from.index, end)
+    return
+  }
+
+  // Now that it has a lookalike, its match can't be replaced.
   prove are_alike(snapshots[at].members[from.index], snapshots[later].members[to.index])
   prove every beyond in later + 1..end {
     not is_sighting_in(rows[beyond].matches, snapshots[at], from.index)
@@ -70,7 +79,7 @@ proof fn is_matched(tree: Tree, at: Int, later: Int, from: Place, to: Place) {
   require not is_seen(tree.timeline.snapshots, tree.sightings.rows, at, from.index, later)
   claim to.index < tree.sightings.rows[later].matches.size
     and tree.sightings.rows[later].matches[to.index] is some(found)
-    and found.from == from
+    and (found.from == from or found.rejoined_by == from)
 
   (snapshots, rows) = (tree.timeline.snapshots, tree.sightings.rows)
   start = tree.timeline.reach_start(later)

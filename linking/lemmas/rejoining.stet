@@ -1,0 +1,67 @@
+// Proves that a piece that rejoins in time is never counted as merged.
+
+part of tree
+
+// Each list has a clump and then its main progenitors. The piece's ends with its first clump, and
+// the other goes from the joined clump back to the parent.
+pub proof fn rejoining_is_not_merging(tree: Tree, piece: [Place], line: [Place]) {
+  require tree.is_ancestry(piece), tree.is_ancestry(line)
+  require tree.has_past(piece[piece.size - 1], none),
+    tree.is_parent(line[line.size - 1], piece[piece.size - 1])
+  require tree.links_to(piece[0], line[0]),
+    line[0].step - line[line.size - 1].step <= tree.timeline.max_gap
+  claim if tree.fate(piece[0]) returns fate { fate is not :merged | :merging }
+
+  (first, parent, step) = (piece[piece.size - 1], line[line.size - 1], line[0].step)
+  if tree.recent_line(piece[0], step) returns recent {
+    recent_line_follows(tree, piece, recent, step, piece.size - 1)
+    prove recent.size == piece.size
+  }
+
+  if tree.recent_line(line[0], step) returns recent {
+    recent_line_follows(tree, line, recent, step, line.size - 1)
+  }
+
+  prove every at in 1..tree.timeline.snapshots.size {
+    if tree.is_parent_at(at, parent, first)
+        and parent_of(tree.timeline.snapshots, tree.timeline.max_gap, first, step) returns found {
+      found == parent
+    }
+  } by {
+    majority_is_top(
+      tree.timeline.snapshots[at - 1],
+      tree.timeline.snapshots[at].members[first.index],
+      parent.index,
+    )
+  }
+
+  prove if tree.is_piece_of(piece[0], line[0]) returns is_piece { is_piece }
+}
+
+spec fn Tree.is_ancestry(self, line: [Place]) -> Bool {
+  line.size > 0
+    and (every at in 1..line.size { @has_past(line[at - 1], line[at]) })
+    and every place in line { place.step >= line[line.size - 1].step }
+}
+
+// Whether `parent` is in the snapshot just before `first`, and had more than half of it.
+spec fn Tree.is_parent(self, parent: Place, first: Place) -> Bool {
+  any at in 1..@timeline.snapshots.size { @is_parent_at(at, parent, first) }
+}
+
+spec fn Tree.is_parent_at(self, at: Int, parent: Place, first: Place) -> Bool {
+  if not (0 < at < @timeline.snapshots.size) { return false }
+  (before, after) = (@timeline.snapshots[at - 1], @timeline.snapshots[at])
+  is_clump(parent, before, parent.index)
+    and is_clump(first, after, first.index)
+    and 2 * after.members[first.index].count(particle => before.members[parent.index].has(particle))
+      > after.members[first.index].size
+}
+
+proof fn recent_line_follows(tree: Tree, line: [Place], recent: [Place], step: Int, at: Int) {
+  require tree.is_ancestry(line), tree.is_recent_line(recent, step), recent[0] == line[0]
+  require 0 <= at < line.size, step - line[line.size - 1].step <= tree.timeline.max_gap
+  claim at < recent.size and recent[at] == line[at]
+
+  if at > 0 { recent_line_follows(tree, line, recent, step, at - 1) }
+}

@@ -1,0 +1,71 @@
+// Lemmas that each step of matching a snapshot leaves its matches sound.
+
+part of span
+
+spec fn Span.are_seekers(self, seekers: [Seeker]) -> Bool {
+  @rows.size < @snapshots.size and every seeker in seekers {
+    any at in 0..@rows.size { @is_seeker(seeker, at, seeker.place.index) }
+  }
+}
+
+spec fn Span.accepts(self, row: Matches) -> Bool {
+  is_sound(@snapshots, @rows, 0, @rows.size, row) and @keeps_ages(row)
+}
+
+proof fn winners_are_sound(span: Span, seekers: [Seeker], auction: Auction, row: Matches) {
+  require span.are_seekers(seekers), row.size == span.snapshots[span.rows.size].members.size
+  require every index, entry in row {
+    if entry is some(found) {
+      auction.has_offer(span.snapshots[span.rows.size], seekers, found, index)
+    }
+  }
+
+  claim span.accepts(row) and auction.allows(seekers, row) and span.reclaims_only_before(row, 0, 0)
+}
+
+proof fn reclaimed_are_allowed(
+  span: Span,
+  seekers: [Seeker],
+  auction: Auction,
+  before: Matches,
+  after: Matches,
+) {
+  require span.are_seekers(seekers),
+    auction.allows(seekers, before),
+    span.adds_only_rematches(before, after)
+  claim auction.allows(seekers, after)
+}
+
+proof fn heirs_are_sound(
+  span: Span,
+  seekers: [Seeker],
+  auction: Auction,
+  before: Matches,
+  after: Matches,
+) {
+  require span.are_seekers(seekers), auction.is_among(span.snapshots[span.rows.size], seekers)
+  require span.accepts(before), auction.allows(seekers, before), after.size == before.size
+  require every index, entry in after {
+    identical(entry, before[index]) or auction.is_heir(entry, before[index], index)
+  }
+
+  claim auction.allows(seekers, after)
+  claim span.accepts(after)
+
+  prove auction.allows(seekers, after)
+}
+
+proof fn guests_are_sound(span: Span, seekers: [Seeker], before: Matches, after: Matches) {
+  require span.are_seekers(seekers), span.accepts(before)
+  require has_same_matches(after, before), has_guests_among(after, seekers)
+  claim span.accepts(after)
+
+  prove every seeker in seekers {
+    every at in 0..span.rows.size {
+      if span.is_seeker(seeker, at, seeker.place.index) {
+        has_match(after, seeker.place)
+          == is_sighting_in(after, span.snapshots[at], seeker.place.index)
+      }
+    }
+  }
+}
