@@ -1,7 +1,11 @@
 # Notes
 
 ## Open questions about the spec
-None.
+- **Should a merger stay pending while a weak link stands in a survivor's way?** Here, no. If a
+  newer galaxy's weak link still gives the clump a past when the stripped galaxy's gap runs out, that
+  has merged. If the link moves later, rules 7 and 8 clash, and rule 8 wins.
+- **Is the next snapshot always "within the gap" for a survivor?** Here, no, as for a piece. So with
+  a gap shorter than the snapshots' spacing, a stripped galaxy still merges twice.
 
 ## Rules that must always hold
 1. A clump has at most one descendant, and that is in a later snapshot.
@@ -26,10 +30,14 @@ None.
   but a scrap that was seen before, merges into that scrap, if that's a tenth of it.
 - Two sightings of a small galaxy that share at most half of each are two galaxies, and two mergers,
   if both turn up in a third.
-- A piece that joins its parent's line again within the gap has rejoined, and that line carries on.
-- A galaxy that would merge carries on as a clump with no past, if a quarter of it is most of that.
-- A galaxy only merges if the remnant has a tenth of its core. Otherwise it has no descendant.
-- Neighboring snapshots are always linked, however far apart. A gap of 0 only turns off bridging.
+- A weak link is a past, so its clump is no piece, and no stripped galaxy survives as it.
+- A parent's line takes a clump from its piece if it would otherwise merge with that, so a tenth of
+  its core can be enough. If a third galaxy brings more than either, both merge with it.
+- A hidden piece that comes back as its parent's line joins it has rejoined, and not reemerged.
+- A piece that has rejoined doesn't survive as a later clump, since it wouldn't have merged.
+- If two galaxies could survive as the same clump, the older does. A survivor is never a scrap,
+  unless its link moves.
+- Neighboring snapshots are always linked, however far apart.
 - A link that's most of neither clump is only kept if nothing better turns up within the gap.
 - A galaxy that more than doubles, and then comes out as it was, has passed through a new galaxy.
 - If a galaxy's line gets from an unlike clump to where it reemerges, that clump stays on the line.

@@ -54,7 +54,7 @@ its snapshot's time step and your label for it.
 |-|-|
 | `new` | Starts a history, with the allowed gap in time steps |
 | `add_snapshot` | Adds a snapshot at any step, and relinks around it. It refuses an empty clump, and a repeated step, label or particle |
-| `fate` | Says whether a clump `continued`, `merged` or `dissolved`, or is still `merging` or `undecided` |
+| `fate` | Says whether a clump `continued`, `merged`, `rejoined` or `dissolved`, or is still `merging` or `undecided` |
 | `descendant` | Returns the later clump that it became, if there is one |
 | `main_line` | Lists its main ancestors, oldest first, and then the clump itself |
 | `growth` | Lists its mass along that line |
@@ -85,6 +85,37 @@ history, but not while one adds to it. Running out of memory aborts the process.
   blend. If most of such a remnant comes out of a third galaxy, but most of its core stays behind,
   it counts as merged, and another of its galaxies carries on.
 
+## What isn't a merger
+
+Identifiers can't always settle these cases, so each has one simple rule, and a limit.
+
+- **A brief split.** A galaxy with no past is a *piece* if more than half of its first clump was in
+  one clump of the snapshot before, its *parent*. If it joins the parent's line no later than the gap
+  after the parent, it has `rejoined`, and that line carries on, whichever brings more. Growth shows
+  the dip, and the piece may still reemerge.
+
+  *The limit:* a split that outlasts the gap is a merger, even if the piece keeps rejoining and
+  reemerging. So are two pieces that join each other, a piece of a piece that joins the first
+  galaxy, and a parent of which nothing is left but what a reemerging piece takes along.
+- **A stripped galaxy.** A galaxy that would otherwise merge *survives* as a clump within the gap
+  that would otherwise have no past, if at least a quarter of its core makes up more than half of
+  that clump. Of several, it takes the one with the most of its core, then the earliest, then the
+  one with the lowest particle. That clump is no piece, and flybys and visitors are as for
+  reemerging, which comes first.
+
+  *The limit:* a remainder of less than a quarter is a new galaxy, and debris of a quarter or more
+  hides a real merger. Even the next snapshot has to be within the gap, so a gap of 0 turns this
+  rule off, as it does the first.
+- **A stray.** A galaxy only merges if the remnant has at least a tenth of its core. Otherwise it has
+  no descendant. It's `undecided` for as long as the merger would have been pending, and then
+  `dissolved`. This holds with any gap.
+
+  *The limit:* a real merger is lost if over nine tenths of the galaxy are. One particle still makes
+  a merger for a galaxy of ten, and still carries on a line that no other galaxy does.
+
+Who has a past is judged from the snapshots up to the end of a stripped galaxy's gap, and which line
+carries on from those up to the joined clump. A link that moves later doesn't reopen either choice.
+
 A million particles in 10,000 galaxies, over 100 snapshots with a gap of 4 snapshots, take 30 to 100
 seconds, depending on the machine, and about 4.3 GB, or 43 bytes for each particle of each snapshot.
 Time grows in proportion to the galaxies, but much faster with the gap, so keep that short. With no
@@ -107,14 +138,21 @@ Proved:
   particles, leaving out those that it shares with an older, missing clump in reach. Or else it's
   a scrap: more than half of it goes back to galaxies that were hidden before it was first seen. If
   a link has moved, that counts from the clump that it first went to, and it's only tested that the
-  scrap is on that clump's line.
+  scrap is on that clump's line. Or it's a stray: another clump carries on where it would have gone,
+  and no clump in reach has a tenth of it, leaving out the same particles.
 - **Counts.** The search for the clump that holds the most of some particles counts exactly, by the
   particles that you gave. A tie goes to the clump with the lowest particle.
 - **Fates.** A clump is `dissolved` or `undecided` exactly when it has no descendant. Of the clumps
   with the same descendant, only one has `continued`, and a clump only merges if another has that
   descendant too. Nothing is called merged or dissolved until there's a snapshot at least the whole
-  gap after it. Nothing stays undecided after that. A merger is pending exactly until the gap has
-  run out for both galaxies, or for the snapshot before the remnant if that wasn't matched.
+  gap after it. Nothing stays undecided after that, but a stray whose merger would be pending. A
+  merger is pending exactly until the gap has run out for both galaxies, or for the snapshot before
+  the remnant if that wasn't matched.
+- **Pieces.** A piece whose descendant is on its parent's line, within the gap after the parent, is
+  neither merged nor merging. That nothing else is called `rejoined` is only tested.
+- **Strays.** A clump that's merged or merging has at least a tenth of its particles in the remnant.
+  That tenth leaves out those that it shares with an older, missing clump in reach, so the exact
+  limit for a host is only tested.
 - **Appending.** Once a clump is merged or dissolved, appending a snapshot doesn't change its fate,
   its descendant or its mass.
 - **Reemerging.** A clump has `continued` if, after skipping a snapshot or more and within the gap,
@@ -122,6 +160,8 @@ Proved:
   rest of every clump that had any of it in between. That clump is its descendant, unless an earlier
   one is, and then it's only tested that the line gets there. The proof leaves out a clump that
   shares a particle with an older, missing clump in reach, such as a blend or a recent remnant.
+  If the linking takes it for a piece, and gives that clump to its parent's line, all that's proved
+  is that it has `rejoined` or `continued`.
 - **Main lines.** A main line ends with its clump, and each entry is the descendant of the one
   before, which has `continued`. No clump has the first entry as its descendant.
 - **Mergers.** In each one that `mergers` lists, the secondary has `merged`, and both galaxies have
@@ -142,6 +182,7 @@ Only tested:
   ratios, growth and flybys. Every answer is compared with a plain model on random histories, with
   gaps of up to 7 steps. The masses are also compared with the true ones in staged encounters.
 - That a galaxy keeps its line and its mergers when only scraps of it are seen for a while.
+- That a parent's line carries on, and that a galaxy that survives stripping isn't merged.
 - That time grows in proportion to the galaxies, on random histories at two sizes.
 - The reason that's given for a refusal or a failed query, and the calls from C, including those
   from several threads.
