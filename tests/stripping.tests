@@ -1,6 +1,8 @@
 // A galaxy may lose most of its particles to another, and still be in sight.
 
+import random
 import ./scenes { fate, id, line, masses, mergers, settled_history_of }
+import ./universes { Universe }
 import /reports { Flyby }
 
 const apart = "A:0-999 B:1000-1099"
@@ -136,4 +138,29 @@ test "a satellite that's stripped from a survivor at once has only crossed it" {
     "A:0-1059,2000-2009 B:1060-1099",
   ])
   expect fate(history, "B10") == "continued B20" and fate(history, "S0") == "merged A20"
+}
+
+// This leaves out hosts, whose cores can't be told from the answers.
+test "when its gap runs out, no merged galaxy is in sight as a clump with no past" (seed: u64) {
+  var rng = random.new(seed)
+  whole = Universe.random(edit rng)
+  for frame in whole.frames {
+    universe = whole.until(frame.step + whole.max_gap)
+    (history, groups) = (universe.history(), universe.groups())
+    for group in frame.groups.filter(it => history.fate(it.id) is :merged | :merging) {
+      line = history.main_line(group.id)
+      is_host = groups.any(older => {
+        0 < frame.step - older.id.step <= whole.max_gap
+          and older.shared(group) > 0
+          and not line.has(older.id)
+      })
+
+      if is_host { continue }
+      for later in groups.filter(it => it.id.step > frame.step) {
+        shared = later.shared(group)
+        is_in_sight = 4 * shared >= group.particles.size and 2 * shared > later.particles.size
+        expect not is_in_sight or history.main_line(later.id).size > 1
+      }
+    }
+  }
 }

@@ -129,4 +129,13 @@ int main(void) {
 
   // A cluster's main progenitor has only a weak link to it.
   expect_linear((Scene){{"AAAAAbbc", "...AAAAA", "...AAAAA", "...AAAAA", "...AAAAA"}});
+
+  // A cluster sheds many pieces, which rejoin it.
+  expect_linear((Scene){{"AAAAAAAA", "AAAAAbbc", "AAAAAAAA", "AAAAAAAA", "AAAAAAAA"}});
+
+  // One large piece brings more than its parent, as many satellites fall in.
+  expect_linear((Scene){{"AAAAAAAc", "AAAABBBc", "..AAAAAA", "..AAAAAA", "..AAAAAA"}});
+
+  // Many galaxies survive being stripped by one cluster.
+  expect_linear((Scene){{"AAAAbbbb", "AAAAAAAA", "AAAAAAAb", "AAAAAAAb", "AAAAAAAA"}});
 }
