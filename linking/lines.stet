@@ -69,6 +69,25 @@ fn Lines.recent_line(self, place: Place) -> List<Place> {
   line
 }
 
+// Whether a clump's line begins after the span does.
+pub fn Lines.is_new(self, place: Place) -> Bool {
+  @recent_line(place).all(ancestor => ancestor.step > @span.snapshots[0].step)
+}
+
+// Returns the particles of the clumps at which those lines begin.
+pub fn Lines.particles_with_no_past(self) -> Set<u64> {
+  var particles = Set<u64>()
+  for snapshot in @span.snapshots[1..] {
+    for index, members in snapshot.members {
+      if @main_progenitor(Place { step: snapshot.step, index }) is none {
+        particles.extend(members)
+      }
+    }
+  }
+
+  particles
+}
+
 // Returns the parent of a clump's galaxy, if that's a piece which still has time to rejoin.
 pub fn Lines.parent(self, place: Place) -> Place? {
   line = @recent_line(place)

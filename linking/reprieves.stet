@@ -22,8 +22,8 @@ data Faller { place: Place, own: List<u64>, link: Link }
 pub fn grant_reprieves(span: Span) -> List<Reprieve> {
   claim every reprieve in result { is_sound_reprieve(span.snapshots, span.rows, reprieve) }
 
-  fallers = find_fallers(span)
   var lines = Lines(span)
+  fallers = find_fallers(span, lines)
   for faller in fallers { lines.add_link(faller.place, faller.link) }
 
   // These pieces' parents are no longer in the span.
@@ -103,13 +103,15 @@ pub fn surviving_visitors(reprieves: [Reprieve], hidden_by: Int, step: Int) -> L
   visitors
 }
 
-// Returns them oldest first.
-fn find_fallers(span: Span) -> List<Faller> {
+// Returns them oldest first. Following one is slow, so this leaves out those that can't be
+// reprieved, since they aren't new, and share no particle with a clump that has no past.
+fn find_fallers(span: Span, lines: Lines) -> List<Faller> {
   claim every faller in result {
     is_unmatched(span.snapshots, span.rows, faller.place, faller.own)
   }
 
   returned_pieces = span.returned_pieces()
+  unclaimed = lines.particles_with_no_past()
   var memo = Memo(span), fallers = List<Faller>()
   for at in 0..span.snapshots.size - 1 {
     for index, next in span.next_sightings(at) {
@@ -118,7 +120,13 @@ fn find_fallers(span: Span) -> List<Faller> {
       }
 
       place = Place { step: span.snapshots[at].step, index }
-      if next is not none or memo.is_scrap(span, place) or returned_pieces.has(place) { continue }
+      if next is not none or returned_pieces.has(place) { continue }
+      if not (span.members(place).any(particle => unclaimed.has(particle)) or lines.is_new(place)) {
+        continue
+      }
+
+      if memo.is_scrap(span, place) { continue }
+
       own = memo.own(span, place)
       prove is_unmatched(span.snapshots, span.rows, place, own)
       link = link_unmatched(span, at, index, own, edit memo) else continue
