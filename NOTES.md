@@ -6,6 +6,10 @@
   has merged. If the link moves later, rules 7 and 8 clash, and rule 8 wins.
 - **Is the next snapshot always "within the gap" for a survivor?** Here, no, as for a piece. So with
   a gap shorter than the snapshots' spacing, a stripped galaxy still merges twice.
+- **When was a clump first seen, if its galaxy's link has moved away?** Here, at the first clump that
+  the link went to, so a galaxy that's hidden later can't make it a scrap. That keeps a real dwarf's
+  merger, but lets a few more blends merge. Of 24,000 staged, crowded clusters, 32 get a wrong line
+  or count of mergers. If the last clump counted as new, 19 would.
 
 ## Rules that must always hold
 1. A clump has at most one descendant, and that is in a later snapshot.

@@ -284,6 +284,8 @@ fn follow(particles: [u64], snapshots: [Snapshot]) -> List<Link> {
   trail
 }
 
+// Links a clump to what it survives as, or else to where it ends up. A survival is checked again,
+// so that the claims needn't trust the rows.
 fn link_unmatched(span: Span, at: Int, index: Int, own: [u64], edit memo: Memo) -> Link? {
   claim if result is some(link) {
     any later in at + 1..span.snapshots.size {

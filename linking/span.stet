@@ -51,6 +51,7 @@ pub fn span_after(timeline: Timeline, rows: [Row], at: Int) -> Span {
   Span { max_gap: timeline.max_gap, snapshots: timeline.snapshots[at..end], rows: rows[at..end] }
 }
 
+// Works out the row of the last snapshot. Its reprieves depend on its matches.
 pub fn Span.last_row(self) -> Row {
   claim is_sound(@snapshots, @rows, 0, @rows.size, result.matches) and @keeps_ages(result.matches)
   claim @has_returns(result.matches)

@@ -65,6 +65,7 @@ spec fn Tree.has_faint_link(self, place: Place) -> Bool {
   }
 }
 
+// The same as `leads_to`, but for a stray it's the clump that it would have merged into.
 pub spec fn Tree.links_to(self, from: Place, to: Place) -> Bool {
   any at, snapshot in @timeline.snapshots {
     snapshot.step == from.step and @generations[at].links_to(from.index, to)
