@@ -132,6 +132,10 @@ pub spec fn Labels.index_of(self, id: ClumpId) -> Int? {
   catalog.index_by_label.get(id.label)
 }
 
+pub spec fn Labels.place_of(self, id: ClumpId) -> Place {
+  Place { step: id.step, index: @index_of(id) else -1 }
+}
+
 pub fn Labels.locate(self, id: ClumpId) -> Place fails Unknown {
   claim fails == (@index_of(id) is none)
   claim if succeeds { result.step == id.step and result.index == @index_of(id) }

@@ -26,9 +26,7 @@ pub spec fn History.has_step(self, step: Int) -> Bool {
 pub spec fn History.has(self, id: ClumpId) -> Bool { @labels.index_of(id) is not none }
 
 // Where the tree has the clump that an id names.
-pub spec fn History.place_of(self, id: ClumpId) -> Place {
-  Place { step: id.step, index: @labels.index_of(id) else -1 }
-}
+pub spec fn History.place_of(self, id: ClumpId) -> Place { @labels.place_of(id) }
 
 // Whether `later` is the descendant of `earlier`.
 pub spec fn History.leads_to(self, earlier: ClumpId, later: ClumpId) -> Bool {

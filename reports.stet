@@ -41,14 +41,33 @@ pub data Merger {
   mass_ratio: F64,
 }
 
+// Whether both galaxies have the remnant as their descendant, and the secondary has this fate.
+pub spec fn is_merger(tree: Tree, labels: Labels, event: Merger, fate: Fate) -> Bool {
+  (secondary, remnant) = (labels.place_of(event.secondary), labels.place_of(event.remnant))
+  tree.leads_to(secondary, remnant)
+    and tree.leads_to(labels.place_of(event.primary), remnant)
+    and if tree.fate(secondary) returns found { found == fate }
+}
+
 // Returns the mergers whose secondary has the given fate.
 pub fn mergers(tree: Tree, labels: Labels, galaxy: Place, fate: Fate) -> List<Merger> {
+  claim if fate is :merged | :merging {
+    every listed in result { is_merger(tree, labels, listed, fate) }
+  }
+
   line = tree.main_line(galaxy)
   var found = List<Merger>()
   for at in 1..line.size {
     for secondary in tree.linked_to(line[at]) {
+      invariant if fate is :merged | :merging {
+        every listed in found { is_merger(tree, labels, listed, fate) }
+      }
+
       if tree.fate(secondary) == fate {
-        found.push(merger(tree, labels, line[at], line[at - 1], secondary))
+        event = merger(tree, labels, line[at], line[at - 1], secondary)
+        prove if fate is :merged | :merging { tree.leads_to(secondary, line[at]) }
+        prove if fate is :merged | :merging { is_merger(tree, labels, event, fate) }
+        found.push(event)
       }
     }
   }

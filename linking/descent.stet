@@ -233,6 +233,11 @@ fn find_scraps(span: Span, at: Int) -> Set<Int> {
     step = abandoned.get(place) else first_seen?.step else continue
     visitors = visitors_by_step.get_or_insert_by(step, () => span.visitors(at, step))
     if is_most(members.count(particle => visitors.has(particle)), members.size) {
+      prove members.size
+        < 2 * members.count(
+          particle => goes_back(span.snapshots, span.rows, at, span.rows.size, step, particle)
+        )
+      prove could_be_scrap(span.snapshots, span.rows, at, index, span.rows.size)
       scraps.add(index)
     }
   }
