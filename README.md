@@ -68,12 +68,14 @@ history, but not while one adds to it. Running out of memory aborts the process.
 ## How clumps are linked
 
 - A clump goes to the later clump that shares the most of its particles. Of several that go to the
-  same one, the one that brings the most carries on the main line. A tie between clumps of a
-  snapshot goes to the one with the lowest particle identifier, and never by label.
+  same one, the one that brings the most carries on the main line, unless it's a piece (see below).
+  A tie between clumps of a snapshot goes to the one with the lowest particle identifier, and never
+  by label.
 - A clump that has vanished, or fallen into another, is looked for until the gap runs out. It has
   *reemerged* if more than half of it makes up more than half of a clump, and that clump has left
   behind at least half of the rest of each clump that hid it. It then gets that clump ahead of any
-  rival, and its particles don't count toward the mass of the galaxy that it passed through.
+  rival, but for a parent's line that it's rejoining. Its particles don't count toward the mass of
+  the galaxy that it passed through.
 - A clump is also looked for if it went to one that's *unlike* it, which means that what they share
   is at most half of one of them. If its core reemerges off that line, the link moves there.
 - A clump is a *scrap* if more than half of it goes back to galaxies that were hidden before it was
@@ -110,8 +112,8 @@ Identifiers can't always settle these cases, so each has one simple rule, and a 
   no descendant. It's `undecided` for as long as the merger would have been pending, and then
   `dissolved`. This holds with any gap.
 
-  *The limit:* a real merger is lost if over nine tenths of the galaxy are. One particle still makes
-  a merger for a galaxy of ten, and still carries on a line that no other galaxy does.
+  *The limit:* a real merger is missed if the clump finder loses over nine tenths of the galaxy. One
+  particle still makes a merger for a galaxy of ten, and still carries on a line that no other does.
 
 Who has a past is judged from the snapshots up to the end of a stripped galaxy's gap, and which line
 carries on from those up to the joined clump. A link that moves later doesn't reopen either choice.
@@ -182,7 +184,8 @@ Only tested:
   ratios, growth and flybys. Every answer is compared with a plain model on random histories, with
   gaps of up to 7 steps. The masses are also compared with the true ones in staged encounters.
 - That a galaxy keeps its line and its mergers when only scraps of it are seen for a while.
-- That a parent's line carries on, and that a galaxy that survives stripping isn't merged.
+- That a parent's line carries on, and that a galaxy that survives stripping isn't merged. Nor is
+  it later taken for a scrap: in the proof, a galaxy is first seen where its matches begin.
 - That time grows in proportion to the galaxies, on random histories at two sizes.
 - The reason that's given for a refusal or a failed query, and the calls from C, including those
   from several threads.
