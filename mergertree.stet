@@ -7,7 +7,7 @@ import ./labels {
 }
 import ./linking/snapshot { BadSnapshot, order_is_ignored }
 import ./linking/timeline { Place }
-import ./linking/tree { Fate, Tree, continued_is_main, reemerging_keeps_line }
+import ./linking/tree { Fate, Tree, reemerging_keeps_line }
 import ./reports { Flyby, Growth, Merger }
 
 // The snapshots that have been added, and the links between their clumps.

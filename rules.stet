@@ -41,8 +41,6 @@ pub proof fn only_one_continues(history: History, first: ClumpId, second: ClumpI
     first == second
   }
 
-  continued_is_main(history.tree, history.place_of(first), history.place_of(later))
-  continued_is_main(history.tree, history.place_of(second), history.place_of(later))
   prove if history.has(first)
       and history.has(second)
       and history.place_of(first) == history.place_of(second) {

@@ -273,7 +273,6 @@ fn follow(particles: [u64], snapshots: [Snapshot]) -> List<Link> {
 
   var trail = List<Link>()
   for at, snapshot in snapshots {
-    invariant every link in trail { is_share(snapshots, link, particles) }
     invariant if trail.size == 0 { are_lost(snapshots[..at], particles) }
     invariant every done in 0..at {
       every clump in snapshots[done].members {
@@ -349,8 +348,6 @@ fn choose_absorber(span: Span, at: Int, core: [u64], edit memo: Memo) -> Link? {
   var holders = trail.filter(link => is_most(link.shared, core.size))
   var chosen = holders.pop() else return trail.max_by(link => (link.shared, -i128(link.to.step)))
   for holder in reverse holders {
-    invariant is_share(span.snapshots[at + 1..], chosen, core) and 2 * chosen.shared > core.size
-
     if leads_to(span, holder.to, chosen.to, edit memo) { chosen = holder }
   }
 

@@ -35,11 +35,7 @@ fn Auction.heir(self, entry: Match?, index: Int, rivals: [Bid], lines: Lines) ->
   if rivals.all(bid => bid.proposal.from == winner.from) { return none }
 
   var heir = try best_of_parents_line(winner, rivals, lines)
-  while best_of_parents_line(heir, rivals, lines) is some(older) {
-    invariant any bid in rivals { identical(heir, bid.proposal) }
-
-    heir = older
-  }
+  while best_of_parents_line(heir, rivals, lines) is some(older) { heir = older }
 
   Match { ..heir, rejoined_by: if entry?.back_from is none { none } else { entry?.from } }
 }

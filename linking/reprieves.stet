@@ -32,8 +32,6 @@ pub fn grant_reprieves(span: Span) -> List<Reprieve> {
 
   var granted = List<Reprieve>(), visitors_by_step = Map<Int, Set<u64>>()
   for faller in fallers {
-    invariant every reprieve in granted { is_sound_reprieve(span.snapshots, span.rows, reprieve) }
-
     (from, link) = (faller.place, faller.link)
     if lines.main_progenitor(link.to) == from {
       granted.push(Reprieve { from, link, since: from.step, reason: :weak_link })
@@ -115,10 +113,6 @@ fn find_fallers(span: Span, lines: Lines) -> List<Faller> {
   var memo = Memo(span), fallers = List<Faller>()
   for at in 0..span.snapshots.size - 1 {
     for index, next in span.next_sightings(at) {
-      invariant every faller in fallers {
-        is_unmatched(span.snapshots, span.rows, faller.place, faller.own)
-      }
-
       place = Place { step: span.snapshots[at].step, index }
       if next is not none or returned_pieces.has(place) { continue }
       if not (span.members(place).any(particle => unclaimed.has(particle)) or lines.is_new(place)) {

@@ -517,7 +517,7 @@ spec fn Tree.is_recent_line(self, line: [Place], step: Int) -> Bool {
   }) and (step - last.step > @timeline.max_gap or @has_past(last, none))
 }
 
-pub spec fn Tree.has_past(self, place: Place, past: Place?) -> Bool {
+spec fn Tree.has_past(self, place: Place, past: Place?) -> Bool {
   @main_progenitor(place) returns _ and @main_progenitor(place) == past
 }
 

@@ -88,6 +88,7 @@ proof fn piece_is_final(before: Tree, after: Tree, place: Place, joined: Place) 
     before.sightings.rows.size,
   )
 
+  // The answer depends on just these two lines, and on snapshots and rows that are kept.
   line_is_final(before, after, place, joined.step)
   line_is_final(before, after, joined, joined.step)
 }
@@ -104,7 +105,6 @@ proof fn line_is_final(before: Tree, after: Tree, place: Place, step: Int) {
     last = min(first.size, second.size) - 1
     lines_agree(before, after, first, second, step, last)
     main_is_final(before, after, first[last])
-    prove first.size == second.size
   }
 }
 

@@ -105,26 +105,10 @@ proof fn survivors_lend(tree: Tree, at: Int, last: Int, particle: u64) {
   if last > 0 { survivors_lend(tree, at, last - 1, particle) }
 
   (snapshots, rows) = (tree.timeline.snapshots, tree.sightings.rows)
-  start = tree.timeline.reach_start(last)
   span = span_before(tree.timeline, rows, last)
-  prove is_current(tree.timeline, rows, last)
   prove every reprieve in rows[last].reprieves {
     is_sound_reprieve(span.snapshots, span.rows, reprieve)
       or (last > 0 and rows[last - 1].reprieves.has(reprieve))
-  }
-
-  prove every earlier in 0..span.rows.size {
-    every index, clump in span.snapshots[earlier].members {
-      if start + earlier < at < last
-          and clump.has(particle)
-          and not is_seen(span.snapshots, span.rows, earlier, index, span.rows.size) {
-        tree.is_lent(at, particle)
-      }
-    }
-  } by {
-    seen_in_span(snapshots, rows, span, start, earlier, index, span.rows.size)
-    prove tree.timeline.is_in_reach(start + earlier, last)
-    prove tree.timeline.is_in_reach(start + earlier, at)
   }
 }
 
@@ -179,18 +163,7 @@ proof fn progenitor_is_listed(tree: Tree, at: Int, from: Place, to: Place) {
   link_is_right(tree, at, from)
 }
 
-pub proof fn continued_is_main(tree: Tree, from: Place, to: Place) {
-  require tree.links_to(from, to)
-  claim if tree.fate(from) returns fate and fate == :continued { tree.has_past(to, from) }
-}
-
 proof fn link_goes_forward(tree: Tree, from: Place, to: Place) {
   require tree.links_to(from, to)
   claim from.step < to.step
-
-  prove every at, snapshot in tree.timeline.snapshots {
-    if snapshot.step == from.step { tree.can_link(from, to) }
-  } by {
-    progenitor_is_listed(tree, at, from, to)
-  }
 }

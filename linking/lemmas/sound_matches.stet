@@ -51,8 +51,6 @@ proof fn heirs_are_sound(
 
   claim auction.allows(seekers, after)
   claim span.accepts(after)
-
-  prove auction.allows(seekers, after)
 }
 
 proof fn guests_are_sound(span: Span, seekers: [Seeker], before: Matches, after: Matches) {

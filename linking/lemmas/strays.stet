@@ -72,6 +72,7 @@ proof fn core_decides(tree: Tree, at: Int, place: Place, link: Link, core: [u64]
         <= members.count(particle => clump.has(particle))
     }
   } by {
+    // The core has all that wasn't lent, and nothing but members.
     part_shares_less(unlent, core, clump)
     part_shares_less(core, members, clump)
   }
