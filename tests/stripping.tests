@@ -140,6 +140,17 @@ test "a satellite that's stripped from a survivor at once has only crossed it" {
   expect fate(history, "B10") == "continued B20" and fate(history, "S0") == "merged A20"
 }
 
+test "a satellite that ends up in a survivor merged when it first fell in" {
+  history = settled_history_of(30, [
+    "{apart} S:2000-2009",
+    "A:0-999 B:1000-1099,2000-2009",
+    "A:0-1059 B:1060-1099",
+    "A:0-1059 B:1060-1099,2000-2009",
+  ])
+
+  expect fate(history, "S0") == "merged B10"
+}
+
 // This leaves out hosts, whose cores can't be told from the answers.
 test "when its gap runs out, no merged galaxy is in sight as a clump with no past" (seed: u64) {
   var rng = random.new(seed)
