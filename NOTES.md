@@ -1,15 +1,7 @@
 # Notes
 
 ## Open questions about the spec
-- **Should a merger stay pending while a weak link stands in a survivor's way?** Here, no. If a
-  newer galaxy's weak link still gives the clump a past when the stripped galaxy's gap runs out, that
-  has merged. If the link moves later, rules 7 and 8 clash, and rule 8 wins.
-- **Is the next snapshot always "within the gap" for a survivor?** Here, no, as for a piece. So with
-  a gap shorter than the snapshots' spacing, a stripped galaxy still merges twice.
-- **When was a clump first seen, if its galaxy's link has moved away?** Here, at the first clump that
-  the link went to, so a galaxy that's hidden later can't make it a scrap. That keeps a real dwarf's
-  merger, but lets a few more blends merge. Of 24,000 staged, crowded clusters, 32 get a wrong line
-  or count of mergers. If the last clump counted as new, 19 would.
+None.
 
 ## Rules that must always hold
 1. A clump has at most one descendant, and that is in a later snapshot.
@@ -23,6 +15,10 @@
 7. A piece that rejoins in time, a galaxy that survives stripping, and a stray are never counted as
    merged.
 8. Appending a snapshot never takes back a merger or a dissolution.
+9. With everything selected, every clump that has merged is the secondary of exactly one entry of the
+   catalog, and no other clump is.
+10. The catalog, the table for rates and each galaxy's own list of mergers agree.
+11. Appending a snapshot never changes or removes a catalog entry or a final row.
 
 ## Other rules that a user would notice
 "Most" means more than half.
@@ -41,7 +37,13 @@
 - A piece that has rejoined doesn't survive as a later clump, since it wouldn't have merged.
 - If two galaxies could survive as the same clump, the older does. A survivor is never a scrap,
   unless its link moves.
-- Neighboring snapshots are always linked, however far apart.
+- A merger doesn't stay pending while a weak link stands in a survivor's way. If a newer galaxy's
+  weak link still gives the clump a past when the stripped galaxy's gap runs out, that has merged,
+  even if the link moves later. There rule 8 outranks rule 7.
+- If a galaxy's link has moved away, the clumps that it left were first seen at the first clump that
+  the link went to, so a galaxy that's hidden later can't make them scraps.
+- Neighboring snapshots are always linked, however far apart. But for a survivor, as for a piece,
+  even the next snapshot has to be within the gap, or else a stripped galaxy merges twice.
 - A link that's most of neither clump is only kept if nothing better turns up within the gap.
 - A galaxy that more than doubles, and then comes out as it was, has passed through a new galaxy.
 - If a galaxy's line gets from an unlike clump to where it reemerges, that clump stays on the line.
@@ -57,6 +59,9 @@
 - Inserting a snapshot can take back a merger.
 - A merger's masses are from each galaxy's last sighting before the remnant. When several fall in at
   once, each is compared with the main progenitor.
+- A peak ratio compares the secondary at its greatest mass with the primary at its greatest until
+  then. A selection goes by that ratio, and by the remnant's step and mass.
+- The table counts a galaxy that's hidden or missing, but never a scrap, or a piece that rejoined.
 - A clump whose particles all go back to a missing galaxy keeps its full mass, and doesn't merge.
   It can come back too, but not as a clump that's mostly the same as one seen since.
 - A flyby needs the two to be one clump in some snapshot, and is listed once however long it lasts.
