@@ -3,6 +3,7 @@
 import ./labels { ClumpId, Labels }
 import ./linking/timeline { Place }
 import ./linking/tree { Fate, Tree }
+import ./peaks { Peaks }
 
 // A galaxy's size in one snapshot, in particles.
 pub data Growth {
@@ -39,6 +40,15 @@ pub data Merger {
   secondary_mass: Int,
   // The smaller mass divided by the larger, so 1 is a merger of equals.
   mass_ratio: F64,
+  // The heaviest clump of the primary's main line that's no later than the secondary's peak, or if
+  // there's none, its first.
+  primary_peak: ClumpId,
+  // The heaviest clump of the secondary's main line. For both peaks, the latest wins a tie.
+  secondary_peak: ClumpId,
+  primary_peak_mass: Int,
+  secondary_peak_mass: Int,
+  // The smaller of those two masses divided by the larger.
+  peak_ratio: F64,
 }
 
 // Whether both galaxies have the remnant as their descendant, and the secondary has this fate.
@@ -56,7 +66,7 @@ pub fn mergers(tree: Tree, labels: Labels, galaxy: Place, fate: Fate) -> List<Me
   }
 
   line = tree.main_line(galaxy)
-  var found = List<Merger>()
+  var found = List<Merger>(), peaks = Peaks(tree)
   for at in 1..line.size {
     for secondary in tree.linked_to(line[at]) {
       invariant if fate is :merged | :merging {
@@ -64,7 +74,7 @@ pub fn mergers(tree: Tree, labels: Labels, galaxy: Place, fate: Fate) -> List<Me
       }
 
       if tree.fate(secondary) == fate {
-        event = merger(tree, labels, line[at], line[at - 1], secondary)
+        event = merger(tree, labels, line[at], line[at - 1], secondary, edit peaks)
         prove if fate is :merged | :merging { tree.leads_to(secondary, line[at]) }
         prove if fate is :merged | :merging { is_merger(tree, labels, event, fate) }
         found.push(event)
@@ -75,18 +85,36 @@ pub fn mergers(tree: Tree, labels: Labels, galaxy: Place, fate: Fate) -> List<Me
   found
 }
 
-fn merger(tree: Tree, labels: Labels, remnant: Place, primary: Place, secondary: Place) -> Merger {
+fn merger(
+  tree: Tree,
+  labels: Labels,
+  remnant: Place,
+  primary: Place,
+  secondary: Place,
+  edit peaks: Peaks,
+) -> Merger {
   primary_mass = tree.outcome(primary).mass
   secondary_mass = tree.outcome(secondary).mass
+  secondary_peak = peaks.of(secondary)
+  primary_peak = peaks.until(primary, secondary_peak.step)
+  primary_peak_mass = tree.outcome(primary_peak).mass
+  secondary_peak_mass = tree.outcome(secondary_peak).mass
   Merger {
     remnant: labels.id_of(remnant),
     primary: labels.id_of(primary),
     secondary: labels.id_of(secondary),
     primary_mass,
     secondary_mass,
-    mass_ratio: F64(min(primary_mass, secondary_mass)) / F64(max(primary_mass, secondary_mass)),
+    mass_ratio: ratio(primary_mass, secondary_mass),
+    primary_peak: labels.id_of(primary_peak),
+    secondary_peak: labels.id_of(secondary_peak),
+    primary_peak_mass,
+    secondary_peak_mass,
+    peak_ratio: ratio(primary_peak_mass, secondary_peak_mass),
   }
 }
+
+fn ratio(first: Int, second: Int) -> F64 { F64(min(first, second)) / F64(max(first, second)) }
 
 // One galaxy that passed through another.
 pub data Flyby {

@@ -66,12 +66,20 @@ fn growth(line: [Clump]) -> List<Growth> {
   })
 }
 
+fn heaviest(clumps: [Clump]) -> Clump? {
+  clumps.sorted_by(clump => (clump.mass(), clump.group.id.step)).last()
+}
+
 fn Model.mergers(self, line: [Clump], fate: Fate) -> List<Merger> {
   var found = List<Merger>()
   for at in 1..line.size {
     for other in @clumps {
       if other.descendant != line[at].group or @fate(other) != fate { continue }
       masses = [line[at - 1].mass(), other.mass()]
+      secondary_peak = heaviest(@line(other)) else panic("a line has its own clump")
+      until_then = line[..at].filter(it => it.group.id.step <= secondary_peak.group.id.step)
+      primary_peak = heaviest(until_then) else line[0]
+      peak_masses = [primary_peak.mass(), secondary_peak.mass()]
       found.push(Merger {
         remnant: line[at].group.id,
         primary: line[at - 1].group.id,
@@ -79,6 +87,11 @@ fn Model.mergers(self, line: [Clump], fate: Fate) -> List<Merger> {
         primary_mass: masses[0],
         secondary_mass: masses[1],
         mass_ratio: F64(masses.sorted()[0]) / F64(masses.sorted()[1]),
+        primary_peak: primary_peak.group.id,
+        secondary_peak: secondary_peak.group.id,
+        primary_peak_mass: peak_masses[0],
+        secondary_peak_mass: peak_masses[1],
+        peak_ratio: F64(peak_masses.sorted()[0]) / F64(peak_masses.sorted()[1]),
       })
     }
   }

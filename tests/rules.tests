@@ -30,6 +30,8 @@ fn renamed_mergers(mergers: [Merger], rename: fn(ClumpId) -> ClumpId) -> List<Me
     remnant: rename(merger.remnant),
     primary: rename(merger.primary),
     secondary: rename(merger.secondary),
+    primary_peak: rename(merger.primary_peak),
+    secondary_peak: rename(merger.secondary_peak),
   })
 }
 
