@@ -8,7 +8,9 @@ import ./labels {
 import ./linking/snapshot { BadSnapshot, order_is_ignored }
 import ./linking/timeline { Place }
 import ./linking/tree { Fate, Tree, reemerging_keeps_line }
+import ./rates
 import ./reports { Flyby, Growth, Merger }
+import ./selection { BadSelection, Selection }
 
 // The snapshots that have been added, and the links between their clumps.
 pub type History { tree: Tree, labels: Labels }
@@ -205,4 +207,11 @@ export fn History.flybys(self, id: ClumpId) -> List<Flyby> fails Unknown {
   claim succeeds == @has(id)
 
   reports.flybys(@tree, @labels, @labels.locate(id))
+}
+
+// Returns the selected mergers of the whole history, but no pending ones. They're in order of the
+// remnant's step and lowest particle, and then of the secondary's.
+export fn History.merger_catalog(self, selection: Selection) -> List<Merger> fails BadSelection {
+  selection.check()
+  rates.catalog(@tree, @labels, selection)
 }

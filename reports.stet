@@ -65,20 +65,38 @@ pub fn mergers(tree: Tree, labels: Labels, galaxy: Place, fate: Fate) -> List<Me
     every listed in result { is_merger(tree, labels, listed, fate) }
   }
 
-  line = tree.main_line(galaxy)
   var found = List<Merger>(), peaks = Peaks(tree)
-  for at in 1..line.size {
-    for secondary in tree.linked_to(line[at]) {
-      invariant if fate is :merged | :merging {
-        every listed in found { is_merger(tree, labels, listed, fate) }
-      }
+  for remnant in tree.main_line(galaxy) {
+    found.append(mergers_into(tree, labels, remnant, fate, edit peaks))
+  }
 
-      if tree.fate(secondary) == fate {
-        event = merger(tree, labels, line[at], line[at - 1], secondary, edit peaks)
-        prove if fate is :merged | :merging { tree.leads_to(secondary, line[at]) }
-        prove if fate is :merged | :merging { is_merger(tree, labels, event, fate) }
-        found.push(event)
-      }
+  found
+}
+
+// The same for one remnant, in order of the secondary's step, and then of its lowest particle.
+pub fn mergers_into(
+  tree: Tree,
+  labels: Labels,
+  remnant: Place,
+  fate: Fate,
+  edit peaks: Peaks,
+) -> List<Merger> {
+  claim if fate is :merged | :merging {
+    every listed in result { is_merger(tree, labels, listed, fate) }
+  }
+
+  var found = List<Merger>()
+  for secondary in tree.linked_to(remnant) {
+    invariant if fate is :merged | :merging {
+      every listed in found { is_merger(tree, labels, listed, fate) }
+    }
+
+    if tree.fate(secondary) == fate {
+      primary = tree.main_progenitor(remnant) else panic("a remnant has a main progenitor")
+      event = merger(tree, labels, remnant, primary, secondary, edit peaks)
+      prove if fate is :merged | :merging { tree.leads_to(secondary, remnant) }
+      prove if fate is :merged | :merging { is_merger(tree, labels, event, fate) }
+      found.push(event)
     }
   }
 

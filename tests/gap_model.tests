@@ -4,10 +4,11 @@
 import random
 import ./plain_links { Clump, follow }
 import ./plain_sightings { Galaxies, held, is_most, lowest }
-import ./universes { Group, Universe }
+import ./universes { Group, Universe, random_selection }
 import /labels { ClumpId }
 import /linking/tree { Fate }
 import /reports { Flyby, Growth, Merger }
+import /selection { Selection }
 
 // Its clumps are in order of step, and then of lowest particle, as the library's lists are.
 type Model { universe: Universe, clumps: List<Clump> }
@@ -99,6 +100,17 @@ fn Model.mergers(self, line: [Clump], fate: Fate) -> List<Merger> {
   found
 }
 
+fn Model.catalog(self, selection: Selection, fate: Fate) -> List<Merger> {
+  @clumps.flat_map(remnant => {
+    @mergers(@line(remnant), fate).filter(merger => {
+      merger.remnant == remnant.group.id
+        and selection.first_step <= merger.remnant.step <= selection.last_step
+        and remnant.mass() >= selection.min_mass
+        and merger.peak_ratio >= selection.min_ratio
+    })
+  })
+}
+
 // Every passage in the universe, at the first of the host's clumps to have the visitor inside.
 fn Model.flybys(self) -> List<Flyby> {
   var found = List<Flyby>()
@@ -145,4 +157,7 @@ test "with any gap, every answer is that of the plain rules" (seed: u64) {
     expect history.pending_mergers(id) == model.mergers(line, :merging)
     expect_flybys(history.flybys(id), flybys, line.map(ancestor => ancestor.group.id))
   }
+
+  selection = random_selection(edit rng)
+  expect history.merger_catalog(selection) == model.catalog(selection, :merged)
 }

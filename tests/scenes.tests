@@ -3,6 +3,15 @@
 
 import /labels { Clump, ClumpId }
 import /mergertree { History }
+import /reports { Merger }
+import /selection { Selection }
+
+pub const everything = Selection {
+  first_step: Int.min_value(),
+  last_step: Int.max_value(),
+  min_mass: 0,
+  min_ratio: 0.0,
+}
 
 // Takes the snapshots to be at steps 0, 10, 20 and so on.
 pub fn history_of(max_gap: u64, snapshots: [Str]) -> History {
@@ -52,7 +61,14 @@ pub fn fate(history: History, clump: Str) -> Text {
 
 // Describes a galaxy's mergers, and then its pending ones, as in "B0 into A10 at 100:30".
 pub fn mergers(history: History, clump: Str) -> Text {
-  all = history.mergers(id(clump)) + history.pending_mergers(id(clump))
+  describe(history.mergers(id(clump)) + history.pending_mergers(id(clump)))
+}
+
+pub fn catalog(history: History, selection: Selection = everything) -> Text {
+  describe(history.merger_catalog(selection))
+}
+
+fn describe(all: [Merger]) -> Text {
   described = all.map(merger => {
     masses = "{merger.primary_mass}:{merger.secondary_mass}"
     "{name(merger.secondary)} into {name(merger.remnant)} at {masses}"

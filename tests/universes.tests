@@ -3,6 +3,7 @@
 import random
 import /labels { Clump, ClumpId }
 import /mergertree { History }
+import /selection { Selection }
 
 pub data Group { id: ClumpId, particles: List<u64> }
 pub data Frame { step: Int, groups: List<Group> }
@@ -45,6 +46,17 @@ fn observe(step: Int, homes: [Int], edit rng: random.Rng) -> Frame {
   }
 
   Frame { step, groups }
+}
+
+// Its limits are often met exactly in a random universe, and each of them is often no limit at all.
+pub fn random_selection(edit rng: random.Rng) -> Selection {
+  first_step = rng.between(-12, 6)
+  Selection {
+    first_step,
+    last_step: first_step + rng.below(40),
+    min_mass: rng.below(2) * rng.below(16),
+    min_ratio: F64(rng.below(2) * rng.below(13)) / 12.0,
+  }
 }
 
 pub fn Group.set(self) -> Set<u64> { Set.of(@particles) }
