@@ -1,7 +1,10 @@
 # Notes
 
 ## Open questions about the spec
-None.
+- **Is all of a rejoined piece's line left out of the table, if it's longer than the gap?** Here, only
+  in the rows within the gap before it rejoins. A piece that gives way to its parent's line can then
+  gain an old galaxy's whole past by a weak link. Leaving that out, as the ticket's words would,
+  changes final rows, so rule 11 wins. They clashed in 1 of 300,000 random histories.
 
 ## Rules that must always hold
 1. A clump has at most one descendant, and that is in a later snapshot.

@@ -8,7 +8,7 @@ import ./labels {
 import ./linking/snapshot { BadSnapshot, order_is_ignored }
 import ./linking/timeline { Place }
 import ./linking/tree { Fate, Tree, reemerging_keeps_line }
-import ./rates
+import ./rates { RateRow }
 import ./reports { Flyby, Growth, Merger }
 import ./selection { BadSelection, Selection }
 
@@ -214,4 +214,10 @@ export fn History.flybys(self, id: ClumpId) -> List<Flyby> fails Unknown {
 export fn History.merger_catalog(self, selection: Selection) -> List<Merger> fails BadSelection {
   selection.check()
   rates.catalog(@tree, @labels, selection)
+}
+
+// Counts the selected mergers and galaxies of each snapshot in the selection's range, oldest first.
+export fn History.rate_table(self, selection: Selection) -> List<RateRow> fails BadSelection {
+  selection.check()
+  rates.rows(@tree, @labels, selection)
 }

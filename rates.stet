@@ -2,7 +2,7 @@
 
 import ./labels { Labels }
 import ./linking/snapshot { Snapshot }
-import ./linking/timeline { Place }
+import ./linking/timeline { Place, Timeline, is_within_gap }
 import ./linking/tree { Fate, Tree }
 import ./peaks { Peaks }
 import ./reports { Merger, mergers_into }
@@ -18,7 +18,38 @@ pub fn catalog(tree: Tree, labels: Labels, selection: Selection) -> List<Merger>
   found
 }
 
-// Returns those whose remnant is in one snapshot, and whose secondary has the given fate.
+// What a merger rate needs from one snapshot.
+pub data RateRow {
+  step: Int,
+  // The selected mergers whose remnant is in this snapshot.
+  mergers: Int,
+  pending_mergers: Int,
+  // The galaxies that have at least the least mass, including those that are hidden or missing.
+  galaxies: Int,
+  // Whether there's a snapshot at least twice the gap later. Then appending can't change this row.
+  is_final: Bool,
+}
+
+pub fn rows(tree: Tree, labels: Labels, selection: Selection) -> List<RateRow> {
+  (start, end) = selection.range(tree.timeline)
+  var found = List<RateRow>(), peaks = Peaks(tree)
+  for at in start..end {
+    snapshot = tree.timeline.snapshots[at]
+    merged = selected_mergers(tree, labels, selection, snapshot, :merged, edit peaks)
+    pending = selected_mergers(tree, labels, selection, snapshot, :merging, edit peaks)
+    found.push(RateRow {
+      step: snapshot.step,
+      mergers: merged.size,
+      pending_mergers: pending.size,
+      galaxies: count_galaxies(tree, at, selection.min_mass),
+      is_final: is_final(tree.timeline, snapshot.step),
+    })
+  }
+
+  found
+}
+
+// Returns the mergers whose remnant is in one snapshot, and whose secondary has the given fate.
 fn selected_mergers(
   tree: Tree,
   labels: Labels,
@@ -36,4 +67,46 @@ fn selected_mergers(
   }
 
   found
+}
+
+// Counts those in the snapshot at `at`, and the earlier ones whose links skip it.
+fn count_galaxies(tree: Tree, at: Int, min_mass: Int) -> Int {
+  step = tree.timeline.snapshots[at].step
+  var count = 0
+  for snapshot in tree.timeline.snapshots[tree.timeline.reach_start(at)..at + 1] {
+    for index in 0..snapshot.members.size {
+      place = Place { step: snapshot.step, index }
+      if tree.outcome(place).mass >= min_mass and is_galaxy(tree, place, step) { count += 1 }
+    }
+  }
+
+  count
+}
+
+// Whether a clump stands for a galaxy at a step, which is its own or a later one.
+fn is_galaxy(tree: Tree, place: Place, step: Int) -> Bool {
+  (place.step == step or (tree.descendant(place) is some(later) and later.step > step))
+    and not tree.outcome(place).is_scrap
+    and not goes_on_to_rejoin(tree, place, step)
+}
+
+// Whether a clump is on the main line of a piece that has rejoined within the gap after a step.
+// A piece's line is only longer than that if it gained a past after it gave way to its parent's.
+// Leaving out that past would change rows that are final.
+fn goes_on_to_rejoin(tree: Tree, place: Place, step: Int) -> Bool {
+  var last = place
+  while tree.descendant(last) is some(next)
+      and is_within_gap(tree.timeline.max_gap, step, next.step) {
+    fate = tree.fate(last)
+    if fate != :continued { return fate == :rejoined }
+    last = next
+  }
+
+  false
+}
+
+// A piece has a gap in which to rejoin, and then another in which to reemerge.
+fn is_final(timeline: Timeline, step: Int) -> Bool {
+  timeline.snapshots.last() is some(last)
+    and i128(last.step) - i128(step) >= 2 * i128(timeline.max_gap)
 }

@@ -18,7 +18,7 @@ pub data Link { to: Place, shared: Int, is_faint: Bool = false }
 
 // What became of a clump. Its mass leaves out the particles that were only visiting. Its hosts are
 // the clumps that held most of it in the snapshots that its link skips.
-pub data Outcome { mass: Int, link: Link?, hosts: List<Place> }
+pub data Outcome { mass: Int, link: Link?, hosts: List<Place>, is_scrap: Bool }
 
 // Whether a link is one that this clump may have, given the snapshots before the position `end`.
 // It goes to the clump's next sighting, or if there's none, to a clump that has some of it. It's
@@ -191,7 +191,7 @@ pub fn choose_descendants(span: Span) -> List<Outcome> {
     // A clump with nothing but visitors is a loose piece of a missing galaxy, and not a host.
     mass = if own.is_empty() { members.size } else { own.size }
     hosts = link.map(chosen => find_hosts(span, own, chosen.to)) else []
-    outcomes.push(Outcome { mass, link, hosts })
+    outcomes.push(Outcome { mass, link, hosts, is_scrap: scraps.has(index) })
   }
 
   outcomes
