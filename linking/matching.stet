@@ -117,8 +117,8 @@ pub data Match {
   rejoined_by: Place? = none,
 }
 
-// Sightings that their galaxy has left, by the step of the first and the place of the last.
-pub data Branch { first_seen: Int, end: Place }
+// Sightings that their galaxy has left, and the step of the first.
+pub data Branch { first_seen: Int, sightings: List<Place> }
 
 // Has an entry for each clump of a snapshot.
 pub type Matches = List<Match?>

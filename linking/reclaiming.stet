@@ -25,7 +25,8 @@ fn Span.reclaim_lines(self, edit row: Matches) {
       invariant @adds_only_rematches(old row, row)
 
       sighting = seen else continue
-      end = @end_of_doubtful_line(next, sighting) else continue
+      sightings = @doubtful_line(next, sighting)
+      end = sightings.last() else continue
       if confirmed.has(end) { continue }
       seeker = @seeker(at, index, visitors[at])
       (to, comeback) = seeker.comeback(@snapshots[last]) else continue
@@ -35,7 +36,7 @@ fn Span.reclaim_lines(self, edit row: Matches) {
         found.back_from = seeker.place.step
         confirmed.add(end)
       } else if row[to]?.back_from is none {
-        row[to] = Match { ..comeback, abandons: Branch { first_seen: sighting.step, end } }
+        row[to] = Match { ..comeback, abandons: Branch { first_seen: sighting.step, sightings } }
       }
     }
   }
@@ -78,16 +79,17 @@ spec fn Span.reclaims_only_before(self, row: Matches, at: Int, index: Int) -> Bo
   }
 }
 
-// Returns the latest sighting on a line, if this one's match is in doubt. That ends when an older
+// Returns a sighting and those that follow it, if its match is in doubt. That ends when an older
 // clump of the line comes back, or else its scrap could later leave with the galaxy's past.
-fn Span.end_of_doubtful_line(self, next: [List<Place?>], sighting: Place) -> Place? {
+fn Span.doubtful_line(self, next: [List<Place?>], sighting: Place) -> List<Place> {
   doubted = @match_at(sighting)
-  if doubted.is_alike { return none }
+  if doubted.is_alike { return [] }
 
-  var end = sighting
+  var line = List<Place>(), end = sighting
   loop {
-    if @match_at(end).back_from is some(step) and step < doubted.from.step { return none }
-    end = next[@position(end)][end.index] else return end
+    if @match_at(end).back_from is some(step) and step < doubted.from.step { return [] }
+    line.push(end)
+    end = next[@position(end)][end.index] else return line
   }
 }
 

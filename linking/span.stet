@@ -370,17 +370,22 @@ pub fn Span.first_seen(self, at: Int, index: Int) -> Place? {
   found.first_seen
 }
 
-// Returns the ends of the branches that a galaxy has left, by reemerging elsewhere from `at` on,
-// with the step at which each now begins.
+// Returns the clumps that a galaxy has left, by reemerging elsewhere from `at` on, with the step at
+// which each one's line now begins.
 pub fn Span.abandoned(self, at: Int) -> Map<Place, Int> {
-  claim every end: Place {
-    if result.get(end) is some(step) { is_abandoned(@rows[at..], end.step, end.index, step) }
+  claim every left: Place {
+    if result.get(left) is some(step) { is_abandoned(@rows[at..], left.step, left.index, step) }
   }
 
   branches = @rows[at..].flat_map(row => row.matches.filter_map(entry => entry?.abandons))
 
   // If several galaxies have left one, the last of them counts.
-  Map.of(branches.sorted_by(branch => branch.first_seen), branch => (branch.end, branch.first_seen))
+  var first_steps = Map<Place, Int>()
+  for branch in branches.sorted_by(it => it.first_seen) {
+    for place in branch.sightings { first_steps[place] = branch.first_seen }
+  }
+
+  first_steps
 }
 
 pub fn Span.position(self, place: Place) -> Int {

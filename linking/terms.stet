@@ -176,13 +176,12 @@ pub spec fn keeps_age(snapshots: [Snapshot], rows: [Row], from: Place, first_see
   }
 }
 
-// Whether a clump ends a branch that began at `first_seen`.
+// Whether a clump is on a branch that began at `first_seen`.
 pub spec fn is_abandoned(rows: [Row], step: Int, index: Int, first_seen: Int) -> Bool {
   any row in rows {
     any entry in row.matches {
       entry?.abandons is some(branch)
-        and branch.end.step == step
-        and branch.end.index == index
+        and branch.sightings.any(place => place.step == step and place.index == index)
         and branch.first_seen == first_seen
     }
   }

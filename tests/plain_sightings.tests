@@ -24,7 +24,7 @@ pub data Sighting {
   carried: Particles,
   guests: List<Guest> = [],
   is_alike: Bool = true,
-  abandons: Group? = none,
+  abandons: List<Group> = [],
   // The clumps that have reemerged as `to`.
   returners: List<Group>,
   rejoined_by: Group? = none,
@@ -103,7 +103,7 @@ pub fn Galaxies.own(self, group: Group, until: Int) -> Particles {
 // Whether most of the clump is known by `until` to belong to galaxies that are older than its own.
 pub fn Galaxies.is_scrap(self, group: Group, until: Int) -> Bool {
   var first = copy group, lent = Particles()
-  leavers = @sightings.filter(seen => seen.abandons == group and seen.to.id.step <= until)
+  leavers = @sightings.filter(seen => seen.abandons.has(group) and seen.to.id.step <= until)
   while @sightings.first_where(seen => seen.to == first) is some(before) {
     if leavers.any(leaver => leaver.from == before.from) { break }
     first = before.from
@@ -273,7 +273,7 @@ fn Galaxies.reclaim(edit self, from: Group, frame: Frame) {
     to,
     carried: own.intersection(to.set()),
     returners: [from],
-    abandons: end,
+    abandons: line.map(seen => seen.to),
   })
 }
 

@@ -110,6 +110,20 @@ test "nor is a scrap that's seen again, even while it's missing" {
   expect galaxies(history) == [2; 6]
 }
 
+test "nor is any of the scraps that a galaxy's link has moved away from" {
+  (whole, scrap) = ("A:0-99 S:200-209", "F:95-99 S:200-209")
+  history =
+    settled_history_of(40, [whole, scrap, each(scrap, "S:200-209"), scrap, "A:0-99,200-209"])
+  expect line(history, "A40") == "A0 A40" and fate(history, "F30") == "dissolved"
+  expect galaxies(history) == [2, 2, 2, 2, 1, 1, 1, 1]
+}
+
+test "a dwarf that a galaxy's link has moved away from is still a galaxy" {
+  blend = "X:0-9,20-39"
+  history = history_of(30, ["A:0-9", blend, blend, "A:0-9 X:20-39"])
+  expect line(history, "A30") == "A0 A30" and galaxies(history) == [1, 2, 2, 2]
+}
+
 test "the table has a row for each snapshot in the range, with any gap" {
   scene = ["A:0-999 B:1000-1499", "A:0-1199 B:1200-1499", "A:0-1339 B:1340-1499", "A:0-1499"]
   history = settled_history_of(20, scene)
