@@ -7,6 +7,7 @@ import ./plain_sightings { Galaxies, held, is_most, lowest }
 import ./universes { Group, Universe, random_selection }
 import /labels { ClumpId }
 import /linking/tree { Fate }
+import /rates { RateRow }
 import /reports { Flyby, Growth, Merger }
 import /selection { Selection }
 
@@ -111,6 +112,36 @@ fn Model.catalog(self, selection: Selection, fate: Fate) -> List<Merger> {
   })
 }
 
+fn Model.galaxies(self, step: Int) -> List<Clump> {
+  pieces = @clumps.filter(clump => {
+    @fate(clump) == :rejoined
+      and clump.descendant is some(joined)
+      and joined.id.step - step <= @universe.max_gap
+  })
+
+  on_their_lines = pieces.flat_map(piece => @line(piece))
+  seen = @clumps.filter(clump => clump.group.id.step == step)
+  unseen = @clumps.filter(clump => {
+    clump.descendant is some(later)
+      and clump.group.id.step < step < later.id.step
+      and @fate(clump) is not :dissolved | :undecided
+  })
+
+  (seen + unseen).filter(clump => not clump.is_scrap and not on_their_lines.has(clump))
+}
+
+fn Model.rows(self, selection: Selection) -> List<RateRow> {
+  steps = @universe.frames.map(frame => frame.step)
+  (merged, pending) = (@catalog(selection, :merged), @catalog(selection, :merging))
+  steps.filter(step => selection.first_step <= step <= selection.last_step).map(step => RateRow {
+    step,
+    mergers: merged.count(merger => merger.remnant.step == step),
+    pending_mergers: pending.count(merger => merger.remnant.step == step),
+    galaxies: @galaxies(step).count(galaxy => galaxy.mass() >= selection.min_mass),
+    is_final: steps.any(later => later >= step + 2 * @universe.max_gap),
+  })
+}
+
 // Every passage in the universe, at the first of the host's clumps to have the visitor inside.
 fn Model.flybys(self) -> List<Flyby> {
   var found = List<Flyby>()
@@ -160,4 +191,5 @@ test "with any gap, every answer is that of the plain rules" (seed: u64) {
 
   selection = random_selection(edit rng)
   expect history.merger_catalog(selection) == model.catalog(selection, :merged)
+  expect history.rate_table(selection) == model.rows(selection)
 }

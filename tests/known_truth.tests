@@ -2,6 +2,7 @@
 // recover what really happened.
 
 import random
+import ./scenes { everything }
 import ./staging { Finder, Galaxy, blend, make_galaxies }
 import ./universes { Frame, Universe }
 import /labels { ClumpId }
@@ -90,5 +91,17 @@ test "without noise, a merger has the true masses, and a flyby changes no mass" 
         expect during.size >= 2 and during.all(entry => entry.mass == galaxy.particles.size)
       }
     }
+  }
+}
+
+test "the table has the true numbers of galaxies and mergers, whatever was hidden" (seed: u64) {
+  (universe, encounters) = stage(:noisy, seed)
+  rows = universe.history().rate_table(everything)
+  var galaxies = universe.frames[0].groups.size
+  for step in 0..universe.frames.size {
+    mergers =
+      encounters.filter(it => it.does_merge and it.start + 1 == step).sum(it => it.party.size - 1)
+    galaxies -= mergers
+    expect (rows[step].galaxies, rows[step].mergers) == (galaxies, mergers)
   }
 }

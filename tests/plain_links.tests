@@ -10,6 +10,7 @@ pub data Clump {
   own: Particles,
   descendant: Group?,
   is_sighting: Bool,
+  is_scrap: Bool = false,
   is_faint: Bool = false,
   // Whether it's a piece that would have reemerged, but for its parent's line.
   has_returned: Bool = false,
@@ -22,16 +23,24 @@ pub fn follow(galaxies: Galaxies, group: Group, known_by: Int) -> Clump {
   )
   until = ahead.last()?.step else step
   own = galaxies.own(group, until)
+  is_scrap = galaxies.is_scrap(group, until)
   if galaxies.next(group, until) is some(next) {
-    return Clump { group, own, descendant: next, is_sighting: true }
+    return Clump { group, own, descendant: next, is_sighting: true, is_scrap }
   }
 
   if galaxies.sightings.first_where(seen => seen.rejoined_by == group) is some(seen) {
-    return Clump { group, own, descendant: seen.to, is_sighting: false, has_returned: true }
+    return Clump {
+      group,
+      own,
+      descendant: seen.to,
+      is_sighting: false,
+      is_scrap,
+      has_returned: true,
+    }
   }
 
-  if galaxies.is_scrap(group, until) {
-    return Clump { group, own, descendant: none, is_sighting: false }
+  if is_scrap {
+    return Clump { group, own, descendant: none, is_sighting: false, is_scrap }
   }
 
   if survives_as(galaxies, group, until) is some(remains) {

@@ -2,12 +2,14 @@
 // chosen.
 
 import random
+import ./scenes { everything }
 import ./universes { Universe }
 import /labels { ClumpId }
 import /mergertree { History }
 import /reports { Flyby, Growth, Merger }
 
-// Expects every answer about a clump to be the same in both histories, apart from the names.
+// Expects every answer about a clump, or about the whole, to be the same in both histories, apart
+// from the names.
 fn expect_same(first: History, second: History, id: ClumpId, rename: fn(ClumpId) -> ClumpId) {
   other = rename(id)
   expect second.fate(other) == first.fate(id)
@@ -22,6 +24,10 @@ fn expect_same(first: History, second: History, id: ClumpId, rename: fn(ClumpId)
     visitor: rename(flyby.visitor),
     reemerged: rename(flyby.reemerged),
   })
+
+  expect second.merger_catalog(everything)
+    == renamed_mergers(first.merger_catalog(everything), rename)
+  expect second.rate_table(everything) == first.rate_table(everything)
 }
 
 fn renamed_mergers(mergers: [Merger], rename: fn(ClumpId) -> ClumpId) -> List<Merger> {
