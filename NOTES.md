@@ -1,6 +1,11 @@
 # Notes
 
 ## Open questions about the spec
+- **Does a merger stay in the catalog if its remnant's mass then falls below the least mass?** Here,
+  yes. If both galaxies were missing just before the remnant, their merger can be settled before a
+  visitor comes out of it. Going by the new mass would remove an entry, so rule 11 wins, and that
+  visitor counts toward the least mass, in the table too. They clashed in 54 of 300,000 random
+  histories. To go by growth's mass alone, delete `was_heavy_enough` in rates.stet.
 - **Is all of a rejoined piece's line left out of the table, if it's longer than the gap?** Here, only
   in the rows within the gap before it rejoins. A piece that gives way to its parent's line can then
   gain an old galaxy's whole past by a weak link. Leaving that out, as the ticket's words would,

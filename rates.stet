@@ -58,15 +58,46 @@ fn selected_mergers(
   fate: Fate,
   edit peaks: Peaks,
 ) -> List<Merger> {
-  var found = List<Merger>()
+  var found = List<Merger>(), past_masses = Map<Int, List<Int>>()
   for index in 0..snapshot.members.size {
     remnant = Place { step: snapshot.step, index }
-    if tree.outcome(remnant).mass < selection.min_mass { continue }
-    mergers = mergers_into(tree, labels, remnant, fate, edit peaks)
-    found.append(mergers.filter(merger => merger.peak_ratio >= selection.min_ratio))
+    for merger in mergers_into(tree, labels, remnant, fate, edit peaks) {
+      if merger.peak_ratio < selection.min_ratio { continue }
+      if tree.outcome(remnant).mass >= selection.min_mass
+          or was_heavy_enough(tree, merger, remnant, selection.min_mass, edit past_masses) {
+        found.push(merger)
+      }
+    }
   }
 
   found
+}
+
+// Whether a remnant has had this mass at any time since its merger was settled. If both galaxies
+// were missing just before it, a visitor can still come out after that, which mustn't remove an
+// entry. `past_masses` remembers its snapshot's masses, by the position of the last snapshot.
+fn was_heavy_enough(
+  tree: Tree,
+  merger: Merger,
+  remnant: Place,
+  min_mass: Int,
+  edit past_masses: Map<Int, List<Int>>,
+) -> Bool {
+  // An unmatched remnant's mergers are pending until its mass is final.
+  if tree.previous_sighting(remnant) is none { return false }
+
+  timeline = tree.timeline
+  last_seen = max(merger.primary.step, merger.secondary.step)
+  at = timeline.position(remnant)
+
+  // Only a snapshot that's in reach of the one before the remnant can have changed its mass.
+  for last in at..timeline.reach_end(at - 1) - 1 {
+    if i128(timeline.snapshots[last].step) - i128(last_seen) < i128(timeline.max_gap) { continue }
+    masses = past_masses.get_or_insert_by(last, () => tree.masses_as_of(at, last))
+    if masses[remnant.index] >= min_mass { return true }
+  }
+
+  false
 }
 
 // Counts those in the snapshot at `at`, and the earlier ones whose links skip it.

@@ -188,13 +188,23 @@ pub fn choose_descendants(span: Span) -> List<Outcome> {
 
     prove if is_whole { is_weighed(span, index, link) }
 
-    // A clump with nothing but visitors is a loose piece of a missing galaxy, and not a host.
-    mass = if own.is_empty() { members.size } else { own.size }
+    mass = mass_of(members, own)
     hosts = link.map(chosen => find_hosts(span, own, chosen.to)) else []
     outcomes.push(Outcome { mass, link, hosts, is_scrap: scraps.has(index) })
   }
 
   outcomes
+}
+
+// A clump with nothing but visitors is a loose piece of a missing galaxy, and not a host.
+fn mass_of(members: [u64], own: [u64]) -> Int {
+  if own.is_empty() { members.size } else { own.size }
+}
+
+// Returns just the masses that `choose_descendants` would give.
+pub fn find_masses(span: Span) -> List<Int> {
+  visitors = span.visitors(0, span.snapshots[0].step)
+  span.snapshots[0].members.map(members => mass_of(members, without(members, visitors)))
 }
 
 // Returns the clumps of the snapshot at `at` that mostly go back to galaxies that were hidden

@@ -51,6 +51,13 @@ pub fn span_after(timeline: Timeline, rows: [Row], at: Int) -> Span {
   Span { max_gap: timeline.max_gap, snapshots: timeline.snapshots[at..end], rows: rows[at..end] }
 }
 
+// Returns the span as it was when it had only this many snapshots.
+pub fn Span.cut_to(self, size: Int) -> Span {
+  require 0 < size <= @rows.size
+
+  Span { max_gap: @max_gap, snapshots: @snapshots[..size], rows: @rows[..size] }
+}
+
 // Works out the row of the last snapshot. Its reprieves depend on its matches.
 pub fn Span.last_row(self) -> Row {
   claim is_sound(@snapshots, @rows, 0, @rows.size, result.matches) and @keeps_ages(result.matches)

@@ -8,7 +8,7 @@ part lemmas/relinking
 part lemmas/strays
 
 import ./descent {
-  Link, Outcome, are_allowed, choose_descendants, is_allowed, is_judged_by, is_weighed,
+  Link, Outcome, are_allowed, choose_descendants, find_masses, is_allowed, is_judged_by, is_weighed,
 }
 import ./lines { Progenitor }
 import ./matching {
@@ -327,6 +327,12 @@ pub fn Tree.outcome(self, place: Place) -> read Outcome {
   @generations[@timeline.position(place)].outcomes[place.index]
 }
 
+// Returns the masses that the clumps of the snapshot at `at` had when the one at `last` was the
+// last.
+pub fn Tree.masses_as_of(self, at: Int, last: Int) -> List<Int> {
+  find_masses(span_after(@timeline, @sightings.rows, at).cut_to(last + 1 - at))
+}
+
 fn Tree.link(self, place: Place) -> Link? {
   claim every to: Place { (result?.to == to) == @links_to(place, to) }
   claim if result is some(link) {
@@ -390,7 +396,7 @@ fn Tree.generations_reaching(self, place: Place) -> [Generation] {
 }
 
 // Returns the clump that was matched with this one, unless it has reemerged as another since.
-fn Tree.previous_sighting(self, place: Place) -> Place? {
+pub fn Tree.previous_sighting(self, place: Place) -> Place? {
   claim every from: Place { (result == from) == @is_seen_next_as(from, place) }
 
   previous = try @sightings.previous(@timeline, place)

@@ -1,6 +1,6 @@
 // The list of a whole history's mergers.
 
-import ./scenes { add, catalog, everything, history_of, id, settled_history_of }
+import ./scenes { add, catalog, everything, history_of, id, masses, settled_history_of }
 import /mergertree { History }
 import /selection { Selection }
 
@@ -87,6 +87,24 @@ test "a pending merger isn't in the catalog" {
 
   add(edit history, 20, "A:0-149")
   expect catalog(history) == "B0 into A10 at 100:50"
+}
+
+// Random universes found this. V was seen after A and B, so its gap runs out after theirs.
+test "an entry stays selected when a visitor comes out of its remnant" {
+  (first, blend, parted) = ("A:0-99 B:100-149 V:200-229", "A:0-149,200-229", "A:0-149 V:200-229")
+  heavy = Selection { ..everything, min_mass: 180 }
+  var history = history_of(30, [first, "V:200-229", blend, blend])
+  expect catalog(history, heavy) == "B0 into A20 at 100:50"
+
+  add(edit history, 40, parted)
+  expect masses(history, "A20") == [100, 150]
+  expect catalog(history, heavy) == "B0 into A20 at 100:50"
+  expect history.rate_table(heavy)[2].mergers == 1
+  expect catalog(history, Selection { ..everything, min_mass: 181 }) == ""
+
+  // If it's out by the time the merger is settled, it never counts.
+  sooner = settled_history_of(30, [first, "V:200-229", blend, parted])
+  expect catalog(sooner, Selection { ..everything, min_mass: 151 }) == ""
 }
 
 test "the catalog refuses a bad selection, for the first reason that applies" {

@@ -106,10 +106,20 @@ fn Model.catalog(self, selection: Selection, fate: Fate) -> List<Merger> {
     @mergers(@line(remnant), fate).filter(merger => {
       merger.remnant == remnant.group.id
         and selection.first_step <= merger.remnant.step <= selection.last_step
-        and remnant.mass() >= selection.min_mass
+        and (remnant.mass() >= selection.min_mass
+          or (fate == :merged and @was_listed(merger, selection)))
         and merger.peak_ratio >= selection.min_ratio
     })
   })
+}
+
+// An entry stays selected, even if a later snapshot lowers its remnant's mass.
+fn Model.was_listed(self, merger: Merger, selection: Selection) -> Bool {
+  if @universe.group(merger.remnant).particles.size < selection.min_mass { return false }
+  before = Model(@universe.until(@universe.frames[@universe.frames.size - 1].step - 1))
+  remnant = before.clumps.first_where(clump => clump.group.id == merger.remnant) else return false
+  before.mergers(before.line(remnant), :merged).has(merger)
+    and (remnant.mass() >= selection.min_mass or before.was_listed(merger, selection))
 }
 
 fn Model.galaxies(self, step: Int) -> List<Clump> {
