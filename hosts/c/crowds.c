@@ -59,6 +59,17 @@ static void query(const mergertree_History *history, mergertree_ClumpId id) {
   mergertree_drop_FlybyList(&flybys.ok);
 }
 
+static void query_rates(const mergertree_History *history, int min_mass) {
+  mergertree_Selection wanted = {.last_step = SNAPSHOTS, .min_mass = min_mass};
+  mergertree_MergerListOrBadSelection catalog = mergertree_History_merger_catalog(history, &wanted);
+  mergertree_RateRowListOrBadSelection table = mergertree_History_rate_table(history, &wanted);
+  if (catalog.kind != mergertree_MergerListOrBadSelection_ok) die("a selection was refused");
+  if (table.kind != mergertree_RateRowListOrBadSelection_ok) die("a selection was refused");
+
+  mergertree_drop_MergerList(&catalog.ok);
+  mergertree_drop_RateRowList(&table.ok);
+}
+
 static double seconds_per_copy(const Scene *scene, int copies) {
   clock_t start = clock();
   mergertree_History history;
@@ -72,6 +83,8 @@ static double seconds_per_copy(const Scene *scene, int copies) {
     query(&history, (mergertree_ClumpId){.step = SNAPSHOTS - 1, .label = label});
   }
 
+  query_rates(&history, 0);
+  query_rates(&history, PARTICLES + 1);
   mergertree_drop_History(&history);
   return (double)(clock() - start) / CLOCKS_PER_SEC / copies;
 }
@@ -138,4 +151,7 @@ int main(void) {
 
   // Many galaxies survive being stripped by one cluster.
   expect_linear((Scene){{"AAAAbbbb", "AAAAAAAA", "AAAAAAAb", "AAAAAAAb", "AAAAAAAA"}});
+
+  // Many visitors come out of remnants whose mergers are already settled.
+  expect_linear((Scene){{"aaaabbcc", "......cc", "aaaaaaaa", "aaaaaaaa", "aaaaaacc"}});
 }

@@ -107,6 +107,35 @@ static void print_flybys(const mergertree_History *history, const mergertree_Clu
   mergertree_drop_FlybyList(&flybys.ok);
 }
 
+static void print_catalog(const mergertree_History *history, const mergertree_Selection *wanted) {
+  mergertree_MergerListOrBadSelection catalog = mergertree_History_merger_catalog(history, wanted);
+  if (catalog.kind != mergertree_MergerListOrBadSelection_ok) die("a selection was refused");
+
+  for (size_t i = 0; i < catalog.ok.size; i++) {
+    mergertree_Merger merger = catalog.ok.data[i];
+    printf("  into clump %" PRId64 " at step %" PRId64, merger.remnant.label, merger.remnant.step);
+    printf(", peak masses %" PRId64 " and %" PRId64 ", peak ratio %.2f\n", merger.primary_peak_mass,
+           merger.secondary_peak_mass, merger.peak_ratio);
+  }
+
+  mergertree_drop_MergerList(&catalog.ok);
+}
+
+static void print_rates(const mergertree_History *history, const mergertree_Selection *wanted) {
+  mergertree_RateRowListOrBadSelection table = mergertree_History_rate_table(history, wanted);
+  if (table.kind != mergertree_RateRowListOrBadSelection_ok) die("a selection was refused");
+
+  for (size_t i = 0; i < table.ok.size; i++) {
+    mergertree_RateRow row = table.ok.data[i];
+    printf("  step %3" PRId64 ": %" PRId64 " / %" PRId64, row.step, row.mergers, row.galaxies);
+    if (row.galaxies > 0) printf(" = %.2f", (double)row.mergers / row.galaxies);
+    if (!row.is_final) printf(" so far, with %" PRId64 " pending", row.pending_mergers);
+    putchar('\n');
+  }
+
+  mergertree_drop_RateRowList(&table.ok);
+}
+
 int main(void) {
   mergertree_History history;
   mergertree_History_new(MAX_GAP, &history);
@@ -124,6 +153,12 @@ int main(void) {
     print_mergers(&history, &galaxy);
     print_flybys(&history, &galaxy);
   }
+
+  mergertree_Selection major = {.first_step = 0, .last_step = LAST_STEP, .min_ratio = 0.25};
+  puts("Major mergers");
+  print_catalog(&history, &major);
+  puts("Major mergers per galaxy");
+  print_rates(&history, &major);
 
   mergertree_drop_History(&history);
 }

@@ -16,3 +16,13 @@ Clump 1 at step 100
   step 100: clump 1, mass 250
   merger at step 40, mass ratio 0.25
   flyby at step 70, apart again by step 80
+Major mergers
+  into clump 0 at step 40, peak masses 200 and 50, peak ratio 0.25
+Major mergers per galaxy
+  step   0: 0 / 3 = 0.00
+  step  20: 0 / 3 = 0.00
+  step  40: 1 / 2 = 0.50
+  step  60: 0 / 2 = 0.00 so far, with 0 pending
+  step  70: 0 / 2 = 0.00 so far, with 0 pending
+  step  80: 0 / 2 = 0.00 so far, with 0 pending
+  step 100: 0 / 2 = 0.00 so far, with 0 pending

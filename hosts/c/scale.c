@@ -46,6 +46,30 @@ static void check(const mergertree_History *history, int pair, int step) {
   mergertree_drop_FlybyList(&flybys.ok);
 }
 
+static const mergertree_Selection EVERYTHING = {.first_step = INT64_MIN, .last_step = INT64_MAX};
+
+static void check_catalog(const mergertree_History *history, int pairs) {
+  mergertree_MergerListOrBadSelection all = mergertree_History_merger_catalog(history, &EVERYTHING);
+  if (all.kind != mergertree_MergerListOrBadSelection_ok) die("a selection was refused");
+  if (all.ok.size != (size_t)(pairs + 1) / 2) die("wrong catalog");
+
+  mergertree_drop_MergerList(&all.ok);
+}
+
+static void check_table(const mergertree_History *history, int pairs, int snapshots) {
+  mergertree_RateRowListOrBadSelection table = mergertree_History_rate_table(history, &EVERYTHING);
+  if (table.kind != mergertree_RateRowListOrBadSelection_ok) die("a selection was refused");
+
+  int64_t mergers = 0;
+  for (size_t i = 0; i < table.ok.size; i++) {
+    mergers += table.ok.data[i].mergers;
+    if (table.ok.data[i].galaxies != 2 * pairs - mergers) die("wrong number of galaxies");
+  }
+
+  if (table.ok.size != (size_t)snapshots || mergers != (pairs + 1) / 2) die("wrong table");
+  mergertree_drop_RateRowList(&table.ok);
+}
+
 static void report(const char *done) {
   printf("%s after %.1f s\n", done, (double)clock() / CLOCKS_PER_SEC);
 }
@@ -68,6 +92,10 @@ int main(int argc, char **argv) {
   report("inserted");
   for (int pair = 0; pair < pairs; pair++) check(&history, pair, snapshots - 1);
   report("queried");
+  check_catalog(&history, pairs);
+  report("listed the catalog");
+  check_table(&history, pairs, snapshots);
+  report("made the table");
 
   mergertree_drop_History(&history);
   free(ids);

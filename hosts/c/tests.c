@@ -1,5 +1,6 @@
 // Tests what crosses between C and the library.
 #include "mergertree.h"
+#include <math.h>
 #include <pthread.h>
 #include <stdio.h>
 #include <stdlib.h>
@@ -131,6 +132,32 @@ static void test_rejoined_is_numbered_after_the_other_fates(void) {
   mergertree_drop_History(&history);
 }
 
+static const mergertree_Selection EVERYTHING = {.first_step = INT64_MIN, .last_step = INT64_MAX};
+
+static void expect_refusal(mergertree_Selection bad, mergertree_BadSelection why) {
+  mergertree_History history;
+  mergertree_History_new(0, &history);
+
+  mergertree_MergerListOrBadSelection catalog = mergertree_History_merger_catalog(&history, &bad);
+  CHECK(catalog.kind == mergertree_MergerListOrBadSelection_failed && catalog.failed == why);
+  mergertree_RateRowListOrBadSelection table = mergertree_History_rate_table(&history, &bad);
+  CHECK(table.kind == mergertree_RateRowListOrBadSelection_failed && table.failed == why);
+
+  mergertree_drop_History(&history);
+}
+
+static void test_a_bad_selection_is_refused(void) {
+  expect_refusal((mergertree_Selection){.first_step = 10, .last_step = 9},
+                 mergertree_BadSelection_reversed_steps);
+  expect_refusal((mergertree_Selection){.min_mass = -1}, mergertree_BadSelection_negative_mass);
+
+  double ratios[] = {-0.1, 1.5, NAN};
+  for (int i = 0; i < 3; i++) {
+    expect_refusal((mergertree_Selection){.min_ratio = ratios[i]},
+                   mergertree_BadSelection_ratio_out_of_range);
+  }
+}
+
 static void *query_many_times(void *history) {
   for (int round = 0; round < 20000; round++) {
     CHECK(fate(history, 0, 2) == mergertree_Fate_continued);
@@ -139,6 +166,18 @@ static void *query_many_times(void *history) {
     CHECK(flybys.kind == mergertree_FlybyListOrUnknown_ok && flybys.ok.size == 1);
     CHECK(flybys.ok.data[0].visitor.label == 2 && flybys.ok.data[0].reemerged.label == 9);
     mergertree_drop_FlybyList(&flybys.ok);
+
+    mergertree_MergerListOrBadSelection all =
+        mergertree_History_merger_catalog(history, &EVERYTHING);
+    CHECK(all.kind == mergertree_MergerListOrBadSelection_ok && all.ok.size == 1);
+    CHECK(all.ok.data[0].secondary_peak.label == 9 && all.ok.data[0].peak_ratio == 0.5);
+    mergertree_drop_MergerList(&all.ok);
+
+    mergertree_RateRowListOrBadSelection rows = mergertree_History_rate_table(history, &EVERYTHING);
+    CHECK(rows.kind == mergertree_RateRowListOrBadSelection_ok && rows.ok.size == 4);
+    CHECK(rows.ok.data[1].galaxies == 2 && rows.ok.data[1].is_final);
+    CHECK(rows.ok.data[3].mergers == 1 && !rows.ok.data[3].is_final);
+    mergertree_drop_RateRowList(&rows.ok);
   }
 
   return NULL;
@@ -150,6 +189,7 @@ static void test_threads_can_query_at_the_same_time(void) {
   ADD(&history, 0, CLUMP(1, 1, 2, 3, 4), CLUMP(2, 5, 6));
   ADD(&history, 10, CLUMP(7, 1, 2, 3, 4, 5, 6));
   ADD(&history, 20, CLUMP(8, 1, 2, 3, 4), CLUMP(9, 5, 6));
+  ADD(&history, 50, CLUMP(1, 1, 2, 3, 4, 5, 6));
 
   enum { THREADS = 4 };
   pthread_t threads[THREADS];
@@ -167,5 +207,6 @@ int main(void) {
   test_the_caller_can_reuse_its_buffer();
   test_an_insertion_turns_a_merger_into_a_flyby();
   test_rejoined_is_numbered_after_the_other_fates();
+  test_a_bad_selection_is_refused();
   test_threads_can_query_at_the_same_time();
 }
