@@ -212,12 +212,33 @@ export fn History.flybys(self, id: ClumpId) -> List<Flyby> fails Unknown {
 // Returns the selected mergers of the whole history, but no pending ones. They're in order of the
 // remnant's step and lowest particle, and then of the secondary's.
 export fn History.merger_catalog(self, selection: Selection) -> List<Merger> fails BadSelection {
+  claim succeeds == selection.is_valid()
+
   selection.check()
   rates.catalog(@tree, @labels, selection)
 }
 
 // Counts the selected mergers and galaxies of each snapshot in the selection's range, oldest first.
 export fn History.rate_table(self, selection: Selection) -> List<RateRow> fails BadSelection {
+  claim succeeds == selection.is_valid()
+  claim if succeeds {
+    every step: Int {
+      result.any(row => row.step == step) == (@has_step(step) and selection.has_step(step))
+    }
+  }
+
+  claim if succeeds {
+    every at in 1..result.size { result[at - 1].step < result[at].step }
+  }
+
+  claim if succeeds {
+    every row in result {
+      row.is_final == any snapshot in @tree.timeline.snapshots {
+        snapshot.step - row.step >= 2 * @tree.timeline.max_gap
+      }
+    }
+  }
+
   selection.check()
   rates.rows(@tree, @labels, selection)
 }

@@ -34,6 +34,9 @@ pub fn rows(tree: Tree, labels: Labels, selection: Selection) -> List<RateRow> {
   (start, end) = selection.range(tree.timeline)
   var found = List<RateRow>(), peaks = Peaks(tree)
   for at in start..end {
+    invariant found.size == at - start
+    invariant every done, row in found { row.step == tree.timeline.snapshots[start + done].step }
+
     snapshot = tree.timeline.snapshots[at]
     merged = selected_mergers(tree, labels, selection, snapshot, :merged, edit peaks)
     pending = selected_mergers(tree, labels, selection, snapshot, :merging, edit peaks)

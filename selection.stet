@@ -20,6 +20,12 @@ pub type BadSelection =
   // The least ratio isn't a number from 0 to 1.
   | ratio_out_of_range
 
+pub spec fn Selection.is_valid(self) -> Bool {
+  @first_step <= @last_step and @min_mass >= 0 and 0.0 <= @min_ratio <= 1.0
+}
+
+pub spec fn Selection.has_step(self, step: Int) -> Bool { @first_step <= step <= @last_step }
+
 pub fn Selection.check(self) fails BadSelection {
   if @first_step > @last_step { fail :reversed_steps }
   if @min_mass < 0 { fail :negative_mass }
@@ -28,6 +34,10 @@ pub fn Selection.check(self) fails BadSelection {
 
 // Returns the positions at which the snapshots in its range start and end.
 pub fn Selection.range(self, timeline: Timeline) -> (Int, Int) {
+  claim every at, snapshot in timeline.snapshots {
+    @has_step(snapshot.step) == (result.0 <= at < result.1)
+  }
+
   start = timeline.snapshots.partition_point(snapshot => snapshot.step < @first_step)
   end = timeline.snapshots.partition_point(snapshot => snapshot.step <= @last_step)
   (start, end)
