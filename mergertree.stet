@@ -9,7 +9,7 @@ import ./linking/snapshot { BadSnapshot, order_is_ignored }
 import ./linking/timeline { Place }
 import ./linking/tree { Fate, Tree, reemerging_keeps_line }
 import ./rates { RateRow }
-import ./reports { Flyby, Growth, Merger }
+import ./reports { Flyby, Growth, Merger, are_ordered }
 import ./selection { BadSelection, Selection }
 
 // The snapshots that have been added, and the links between their clumps.
@@ -213,6 +213,30 @@ export fn History.flybys(self, id: ClumpId) -> List<Flyby> fails Unknown {
 // remnant's step and lowest particle, and then of the secondary's.
 export fn History.merger_catalog(self, selection: Selection) -> List<Merger> fails BadSelection {
   claim succeeds == selection.is_valid()
+  claim if succeeds { are_ordered(@labels, result) }
+  claim if succeeds {
+    every merger in result {
+      selection.has_step(merger.remnant.step)
+        and merger.peak_ratio >= selection.min_ratio
+        and @leads_to(merger.secondary, merger.remnant)
+        and @leads_to(merger.primary, merger.remnant)
+        and if @fate(merger.secondary) returns fate { fate == :merged }
+    }
+  }
+
+  // No merger is counted twice, and none is lost.
+  claim if succeeds { result.all_distinct(merger => merger.secondary) }
+  claim if succeeds and selection.has_no_minimum() {
+    every id: ClumpId {
+      every remnant: Place {
+        if @tree.leads_to(@place_of(id), remnant)
+            and selection.has_step(remnant.step)
+            and @fate(id) returns :merged {
+          any merger in result { merger.secondary == id }
+        }
+      }
+    }
+  }
 
   selection.check()
   rates.catalog(@tree, @labels, selection)

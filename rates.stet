@@ -2,16 +2,50 @@
 
 import ./labels { Labels }
 import ./linking/snapshot { Snapshot }
+import ./linking/terms { is_clump }
 import ./linking/timeline { Place, Timeline, is_within_gap }
 import ./linking/tree { Fate, Tree }
 import ./peaks { Peaks }
-import ./reports { Merger, mergers_into }
+import ./reports { Merger, are_ordered, cover, is_merger, mergers_into }
 import ./selection { Selection }
 
 pub fn catalog(tree: Tree, labels: Labels, selection: Selection) -> List<Merger> {
+  claim every listed in result {
+    selection.has_step(listed.remnant.step)
+      and listed.peak_ratio >= selection.min_ratio
+      and is_merger(tree, labels, listed, :merged)
+  }
+
+  claim are_ordered(labels, result)
+  claim if selection.has_no_minimum() {
+    every snapshot in tree.timeline.snapshots {
+      every remnant: Place {
+        if selection.has_step(remnant.step) and is_clump(remnant, snapshot, remnant.index) {
+          cover(tree, labels, result, remnant, :merged)
+        }
+      }
+    }
+  }
+
   (start, end) = selection.range(tree.timeline)
   var found = List<Merger>(), peaks = Peaks(tree)
-  for snapshot in tree.timeline.snapshots[start..end] {
+  for at in start..end {
+    invariant are_ordered(labels, found)
+    invariant every listed in found {
+      any done in start..at { listed.remnant.step == tree.timeline.snapshots[done].step }
+    }
+
+    invariant if selection.has_no_minimum() {
+      every done in start..at {
+        every remnant: Place {
+          if is_clump(remnant, tree.timeline.snapshots[done], remnant.index) {
+            cover(tree, labels, found, remnant, :merged)
+          }
+        }
+      }
+    }
+
+    snapshot = tree.timeline.snapshots[at]
     found.append(selected_mergers(tree, labels, selection, snapshot, :merged, edit peaks))
   }
 
@@ -61,16 +95,72 @@ fn selected_mergers(
   fate: Fate,
   edit peaks: Peaks,
 ) -> List<Merger> {
+  claim every listed in result {
+    listed.remnant.step == snapshot.step
+      and listed.peak_ratio >= selection.min_ratio
+      and if fate == :merged { is_merger(tree, labels, listed, fate) }
+  }
+
+  claim are_ordered(labels, result)
+  claim if selection.has_no_minimum() {
+    every remnant: Place {
+      if is_clump(remnant, snapshot, remnant.index) { cover(tree, labels, result, remnant, fate) }
+    }
+  }
+
   var found = List<Merger>(), past_masses = Map<Int, List<Int>>()
   for index in 0..snapshot.members.size {
-    remnant = Place { step: snapshot.step, index }
-    for merger in mergers_into(tree, labels, remnant, fate, edit peaks) {
-      if merger.peak_ratio < selection.min_ratio { continue }
-      if tree.outcome(remnant).mass >= selection.min_mass
-          or was_heavy_enough(tree, merger, remnant, selection.min_mass, edit past_masses) {
-        found.push(merger)
+    invariant are_ordered(labels, found)
+    invariant every listed in found {
+      listed.remnant.step == snapshot.step and labels.place_of(listed.remnant).index < index
+    }
+
+    invariant if selection.has_no_minimum() {
+      every done: Place {
+        if done.step == snapshot.step and 0 <= done.index < index {
+          cover(tree, labels, found, done, fate)
+        }
       }
     }
+
+    remnant = Place { step: snapshot.step, index }
+    mergers = mergers_into(tree, labels, remnant, fate, edit peaks)
+    found.append(select(tree, proof_only(labels), selection, remnant, mergers, edit past_masses))
+  }
+
+  found
+}
+
+// Returns those of one remnant's mergers that have the least mass and ratio.
+fn select(
+  tree: Tree,
+  labels: ProofOnly<Labels>,
+  selection: Selection,
+  remnant: Place,
+  mergers: [Merger],
+  edit past_masses: Map<Int, List<Int>>,
+) -> List<Merger> {
+  proved require are_ordered(labels, mergers), every merger in mergers { merger.peak_ratio >= 0.0 }
+  claim are_ordered(labels, result)
+  claim every listed in result {
+    listed.peak_ratio >= selection.min_ratio and any merger in mergers { identical(listed, merger) }
+  }
+
+  claim if selection.has_no_minimum() { identical(result[..], mergers) }
+
+  var found = List<Merger>()
+  for at, merger in mergers {
+    invariant are_ordered(labels, found)
+    invariant every listed in found {
+      listed.peak_ratio >= selection.min_ratio
+        and any done in 0..at { identical(listed, mergers[done]) }
+    }
+
+    invariant if selection.has_no_minimum() { identical(found[..], mergers[..at]) }
+
+    is_heavy_enough = tree.outcome(remnant).mass >= selection.min_mass
+      or was_heavy_enough(tree, merger, remnant, selection.min_mass, edit past_masses)
+    if is_heavy_enough and merger.peak_ratio >= selection.min_ratio { found.push(merger) }
   }
 
   found

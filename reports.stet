@@ -59,6 +59,35 @@ pub spec fn is_merger(tree: Tree, labels: Labels, event: Merger, fate: Fate) -> 
     and if tree.fate(secondary) returns found { found == fate }
 }
 
+// Whether they're in order of their remnants, and then of their secondaries, with no repeats.
+pub spec fn are_ordered(labels: Labels, events: [Merger]) -> Bool {
+  every later in 0..events.size {
+    every earlier in 0..later { precedes(labels, events[earlier], events[later]) }
+  }
+}
+
+spec fn precedes(labels: Labels, first: Merger, second: Merger) -> Bool {
+  (remnant, next) = (labels.place_of(first.remnant), labels.place_of(second.remnant))
+  remnant.precedes(next)
+    or (remnant == next
+      and labels.place_of(first.secondary).precedes(labels.place_of(second.secondary)))
+}
+
+// Whether each clump that fell into a remnant, and has this fate, is the secondary of one of them.
+pub spec fn cover(
+  tree: Tree,
+  labels: Labels,
+  events: [Merger],
+  remnant: Place,
+  fate: Fate,
+) -> Bool {
+  every from: Place {
+    if tree.links_to(from, remnant) and tree.fate(from) returns found and found == fate {
+      any event in events { labels.place_of(event.secondary) == from }
+    }
+  }
+}
+
 // Returns the mergers whose secondary has the given fate.
 pub fn mergers(tree: Tree, labels: Labels, galaxy: Place, fate: Fate) -> List<Merger> {
   claim if fate is :merged | :merging {
@@ -85,8 +114,29 @@ pub fn mergers_into(
     every listed in result { is_merger(tree, labels, listed, fate) }
   }
 
+  claim every listed in result {
+    labels.place_of(listed.remnant) == remnant and listed.peak_ratio >= 0.0
+  }
+
+  claim cover(tree, labels, result, remnant, fate)
+  claim are_ordered(labels, result)
+
+  linked = tree.linked_to(remnant)
   var found = List<Merger>()
-  for secondary in tree.linked_to(remnant) {
+  for at, secondary in linked {
+    invariant are_ordered(labels, found)
+    invariant every listed in found {
+      labels.place_of(listed.remnant) == remnant
+        and listed.peak_ratio >= 0.0
+        and any done in 0..at { labels.place_of(listed.secondary) == linked[done] }
+    }
+
+    invariant every done in 0..at {
+      if tree.fate(linked[done]) returns was and was == fate {
+        any listed in found { labels.place_of(listed.secondary) == linked[done] }
+      }
+    }
+
     invariant if fate is :merged | :merging {
       every listed in found { is_merger(tree, labels, listed, fate) }
     }
@@ -132,7 +182,11 @@ fn merger(
   }
 }
 
-fn ratio(first: Int, second: Int) -> F64 { F64(min(first, second)) / F64(max(first, second)) }
+fn ratio(first: Int, second: Int) -> F64 {
+  claim if first > 0 and second > 0 { result > 0.0 }
+
+  F64(min(first, second)) / F64(max(first, second))
+}
 
 // One galaxy that passed through another.
 pub data Flyby {

@@ -26,6 +26,8 @@ pub spec fn Selection.is_valid(self) -> Bool {
 
 pub spec fn Selection.has_step(self, step: Int) -> Bool { @first_step <= step <= @last_step }
 
+pub spec fn Selection.has_no_minimum(self) -> Bool { @min_mass == 0 and @min_ratio == 0.0 }
+
 pub fn Selection.check(self) fails BadSelection {
   if @first_step > @last_step { fail :reversed_steps }
   if @min_mass < 0 { fail :negative_mass }

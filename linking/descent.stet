@@ -18,7 +18,7 @@ pub data Link { to: Place, shared: Int, is_faint: Bool = false }
 
 // What became of a clump. Its mass leaves out the particles that were only visiting. Its hosts are
 // the clumps that held most of it in the snapshots that its link skips.
-pub data Outcome { mass: Int, link: Link?, hosts: List<Place>, is_scrap: Bool }
+pub data Outcome { mass: Int, link: Link?, hosts: List<Place>, is_scrap: Bool } where mass > 0
 
 // Whether a link is one that this clump may have, given the snapshots before the position `end`.
 // It goes to the clump's next sighting, or if there's none, to a clump that has some of it. It's

@@ -5,6 +5,17 @@ import ./snapshot { BadSnapshot, Snapshot }
 // Identifies a clump. It has its snapshot's step, since an insertion changes positions.
 pub data Place { step: Int, index: Int }
 
+// Whether this clump has the earlier step, or else the lower index, and so the lower particle.
+pub spec fn Place.precedes(self, other: Place) -> Bool {
+  @step < other.step or (@step == other.step and @index < other.index)
+}
+
+pub spec fn are_in_order(places: [Place]) -> Bool {
+  every later in 0..places.size {
+    every earlier in 0..later { places[earlier].precedes(places[later]) }
+  }
+}
+
 pub type Timeline { pub readonly max_gap: u64, pub readonly snapshots: List<Snapshot> }
   claim every later in 0..@snapshots.size {
     every earlier in 0..later { @snapshots[earlier].step < @snapshots[later].step }

@@ -22,7 +22,7 @@ import ./terms {
   could_be_scrap, is_clump, has_returned, has_returned_as, is_carried, is_return_of,
   is_sound_reprieve, is_guest, is_seen, is_sighting_in, is_sound, is_visitor,
 }
-import ./timeline { Place, Timeline, is_within_gap, reach_is_kept }
+import ./timeline { Place, Timeline, are_in_order, is_within_gap, reach_is_kept }
 
 // What became of a clump.
 pub type Fate =
@@ -238,6 +238,19 @@ spec fn Generation.is_indexed(self, step: Int) -> Bool {
   }
 }
 
+// Whether each clump that has a link is listed under it, in order.
+spec fn Generation.lists_all(self) -> Bool {
+  opaque
+  (every to: Place {
+    if @by_descendant.get(to) is some(listed) { are_in_order(listed) }
+  })
+    and every index, outcome in @outcomes {
+      if outcome.link is some(link) {
+        @by_descendant.get(link.to) is some(listed) and any from in listed { from.index == index }
+      }
+    }
+}
+
 // Whether a generation is what choosing its descendants would give now.
 spec fn is_chosen(generation: Generation, timeline: Timeline, rows: List<Row>, at: Int) -> Bool {
   opaque
@@ -251,12 +264,25 @@ fn generation_for(span: Span) -> Generation? { Generation(span) }
 // Chooses the descendants of the span's first snapshot.
 fn Generation.new(span: Span) -> Generation {
   claim result.is_indexed(span.snapshots[0].step)
+  claim result.lists_all()
   claim are_allowed(span, result.outcomes)
 
   (step, outcomes) = (span.snapshots[0].step, choose_descendants(span))
   var by_descendant = Map<Place, List<Place>>(), by_host = Map<Place, List<Place>>()
   var best_by_descendant = Map<Place, Progenitor>()
   for index, outcome in outcomes {
+    invariant every to: Place {
+      if by_descendant.get(to) is some(listed) {
+        are_in_order(listed) and every from in listed { from.step == step and from.index < index }
+      }
+    }
+
+    invariant every done in 0..index {
+      if outcomes[done].link is some(chosen) {
+        by_descendant.get(chosen.to) is some(listed) and any from in listed { from.index == done }
+      }
+    }
+
     place = Place { step, index }
     for host in outcome.hosts { by_host.get_or_insert(host, []).push(place) }
 
@@ -371,16 +397,43 @@ pub fn Tree.descendant(self, place: Place) -> Place? {
 // Returns the clumps that are linked to this one, oldest first. All but strays are its progenitors.
 pub fn Tree.linked_to(self, place: Place) -> List<Place> {
   claim every from in result { @links_to(from, place) }
+  claim every from: Place {
+    if @links_to(from, place) { result.has(from) }
+  } by {
+    progenitor_is_listed(self, @timeline.position(from), from, place)
+  }
+
+  claim are_in_order(result)
 
   prove every at, generation in @generations {
     if generation.by_descendant.get(place) is some(listed) {
-      every from in listed { @links_to(from, place) }
+      are_in_order(listed) and every from in listed {
+        @links_to(from, place) and from.step == @timeline.snapshots[at].step
+      }
     }
   } by {
     listed_progenitors_lead_there(self, at, place)
   }
 
-  @generations_reaching(place).flat_map(generation => generation.by_descendant.get(place) else [])
+  end = @timeline.position(place)
+  start = @timeline.reach_start(end)
+  var linked = List<Place>()
+  for at in start..end {
+    invariant are_in_order(linked)
+    invariant every from in linked {
+      @links_to(from, place) and from.step < @timeline.snapshots[at].step
+    }
+
+    invariant every done in start..at {
+      if @generations[done].by_descendant.get(place) is some(listed) {
+        every from in listed { linked.has(from) }
+      }
+    }
+
+    if @generations[at].by_descendant.get(place) is some(listed) { linked.extend(listed) }
+  }
+
+  linked
 }
 
 // Returns the last sightings of the galaxies that are inside this clump and come out again.

@@ -147,7 +147,9 @@ proof fn link_is_right(tree: Tree, at: Int, place: Place) {
 proof fn listed_progenitors_lead_there(tree: Tree, at: Int, to: Place) {
   require 0 <= at < tree.timeline.snapshots.size
   claim if tree.generations[at].by_descendant.get(to) is some(listed) {
-    every from in listed { tree.links_to(from, to) }
+    are_in_order(listed) and every from in listed {
+      tree.links_to(from, to) and from.step == tree.timeline.snapshots[at].step
+    }
   }
 
   claim if tree.generations[at].best_by_descendant.get(to)?.from is some(from) {
@@ -159,8 +161,13 @@ proof fn progenitor_is_listed(tree: Tree, at: Int, from: Place, to: Place) {
   require 0 <= at < tree.timeline.snapshots.size, tree.timeline.snapshots[at].step == from.step
   require tree.links_to(from, to)
   claim tree.generations[at].best_by_descendant.has(to) and tree.can_link(from, to)
+  claim tree.generations[at].by_descendant.get(to) is some(listed) and listed.has(from)
 
   link_is_right(tree, at, from)
+  prove tree.generations[at].lists_all()
+  prove tree.generations[at].is_indexed(from.step)
+  prove tree.generations[at].by_descendant.get(to) is some(listed)
+    and any other in listed { other.index == from.index and other.step == from.step }
 }
 
 proof fn link_goes_forward(tree: Tree, from: Place, to: Place) {
