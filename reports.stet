@@ -94,8 +94,15 @@ pub fn mergers(tree: Tree, labels: Labels, galaxy: Place, fate: Fate) -> List<Me
     every listed in result { is_merger(tree, labels, listed, fate) }
   }
 
+  claim if tree.main_line(galaxy) returns ancestors {
+    every remnant in ancestors { cover(tree, labels, result, remnant, fate) }
+  }
+
+  line = tree.main_line(galaxy)
   var found = List<Merger>(), peaks = Peaks(tree)
-  for remnant in tree.main_line(galaxy) {
+  for at, remnant in line {
+    invariant every done in 0..at { cover(tree, labels, found, line[done], fate) }
+
     found.append(mergers_into(tree, labels, remnant, fate, edit peaks))
   }
 

@@ -72,3 +72,30 @@ pub proof fn reemerging_is_not_merging(history: History, before: ClumpId, after:
 
   reemerging_keeps_line(history.tree, history.place_of(before), history.place_of(after))
 }
+
+// A galaxy's own list has each clump that has merged into its main line, as the catalog does.
+pub proof fn no_merger_is_left_out(
+  history: History,
+  galaxy: ClumpId,
+  secondary: ClumpId,
+  remnant: ClumpId,
+) {
+  require history.leads_to(secondary, remnant), history.fate(secondary) returns :merged
+  require history.main_line(galaxy) returns line and line.has(remnant)
+  claim if history.mergers(galaxy) returns mergers {
+    any merger in mergers { merger.secondary == secondary }
+  }
+
+  (tree, from, to) = (history.tree, history.place_of(secondary), history.place_of(remnant))
+  if history.mergers(galaxy) returns mergers {
+    prove history.labels.locate(galaxy) returns place
+      and tree.main_line(place) returns _
+      and tree.main_line(place).has(to)
+    prove cover(tree, history.labels, mergers, to, :merged)
+    prove history.labels.locate(secondary) returns place
+      and place == from
+      and tree.fate(place) returns _
+      and tree.fate(place) == :merged
+    prove any merger in mergers { history.place_of(merger.secondary) == from }
+  }
+}
