@@ -9,7 +9,7 @@ import ./linking/snapshot { BadSnapshot, order_is_ignored }
 import ./linking/timeline { Place }
 import ./linking/tree { Fate, Tree, reemerging_keeps_line }
 import ./rates { RateRow }
-import ./reports { Flyby, Growth, Merger, are_ordered, cover }
+import ./reports { Flyby, Growth, Merger, are_ordered, are_complete }
 import ./selection { BadSelection, Selection }
 
 // The snapshots that have been added, and the links between their clumps.

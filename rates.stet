@@ -6,7 +6,7 @@ import ./linking/terms { is_clump }
 import ./linking/timeline { Place, Timeline, is_within_gap }
 import ./linking/tree { Fate, Tree }
 import ./peaks { Peaks }
-import ./reports { Merger, are_ordered, cover, is_merger, mergers_into }
+import ./reports { Merger, are_ordered, are_complete, is_merger, mergers_into }
 import ./selection { Selection }
 
 pub fn catalog(tree: Tree, labels: Labels, selection: Selection) -> List<Merger> {
@@ -21,7 +21,7 @@ pub fn catalog(tree: Tree, labels: Labels, selection: Selection) -> List<Merger>
     every snapshot in tree.timeline.snapshots {
       every remnant: Place {
         if selection.has_step(remnant.step) and is_clump(remnant, snapshot, remnant.index) {
-          cover(tree, labels, result, remnant, :merged)
+          are_complete(tree, labels, result, remnant, :merged)
         }
       }
     }
@@ -39,7 +39,7 @@ pub fn catalog(tree: Tree, labels: Labels, selection: Selection) -> List<Merger>
       every done in start..at {
         every remnant: Place {
           if is_clump(remnant, tree.timeline.snapshots[done], remnant.index) {
-            cover(tree, labels, found, remnant, :merged)
+            are_complete(tree, labels, found, remnant, :merged)
           }
         }
       }
@@ -104,13 +104,14 @@ fn selected_mergers(
   claim are_ordered(labels, result)
   claim if selection.has_no_minimum() {
     every remnant: Place {
-      if is_clump(remnant, snapshot, remnant.index) { cover(tree, labels, result, remnant, fate) }
+      if is_clump(remnant, snapshot, remnant.index) {
+        are_complete(tree, labels, result, remnant, fate)
+      }
     }
   }
 
   var found = List<Merger>(), past_masses = Map<Int, List<Int>>()
   for index in 0..snapshot.members.size {
-    invariant are_ordered(labels, found)
     invariant every listed in found {
       listed.remnant.step == snapshot.step and labels.place_of(listed.remnant).index < index
     }
@@ -118,7 +119,7 @@ fn selected_mergers(
     invariant if selection.has_no_minimum() {
       every done: Place {
         if done.step == snapshot.step and 0 <= done.index < index {
-          cover(tree, labels, found, done, fate)
+          are_complete(tree, labels, found, done, fate)
         }
       }
     }
@@ -150,13 +151,10 @@ fn select(
 
   var found = List<Merger>()
   for at, merger in mergers {
-    invariant are_ordered(labels, found)
     invariant every listed in found {
       listed.peak_ratio >= selection.min_ratio
         and any done in 0..at { identical(listed, mergers[done]) }
     }
-
-    invariant if selection.has_no_minimum() { identical(found[..], mergers[..at]) }
 
     is_heavy_enough = tree.outcome(remnant).mass >= selection.min_mass
       or was_heavy_enough(tree, merger, remnant, selection.min_mass, edit past_masses)

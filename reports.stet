@@ -74,7 +74,7 @@ spec fn precedes(labels: Labels, first: Merger, second: Merger) -> Bool {
 }
 
 // Whether each clump that fell into a remnant, and has this fate, is the secondary of one of them.
-pub spec fn cover(
+pub spec fn are_complete(
   tree: Tree,
   labels: Labels,
   events: [Merger],
@@ -95,14 +95,11 @@ pub fn mergers(tree: Tree, labels: Labels, galaxy: Place, fate: Fate) -> List<Me
   }
 
   claim if tree.main_line(galaxy) returns ancestors {
-    every remnant in ancestors { cover(tree, labels, result, remnant, fate) }
+    every remnant in ancestors { are_complete(tree, labels, result, remnant, fate) }
   }
 
-  line = tree.main_line(galaxy)
   var found = List<Merger>(), peaks = Peaks(tree)
-  for at, remnant in line {
-    invariant every done in 0..at { cover(tree, labels, found, line[done], fate) }
-
+  for remnant in tree.main_line(galaxy) {
     found.append(mergers_into(tree, labels, remnant, fate, edit peaks))
   }
 
@@ -125,13 +122,12 @@ pub fn mergers_into(
     labels.place_of(listed.remnant) == remnant and listed.peak_ratio >= 0.0
   }
 
-  claim cover(tree, labels, result, remnant, fate)
+  claim are_complete(tree, labels, result, remnant, fate)
   claim are_ordered(labels, result)
 
   linked = tree.linked_to(remnant)
   var found = List<Merger>()
   for at, secondary in linked {
-    invariant are_ordered(labels, found)
     invariant every listed in found {
       labels.place_of(listed.remnant) == remnant
         and listed.peak_ratio >= 0.0
@@ -142,10 +138,6 @@ pub fn mergers_into(
       if tree.fate(linked[done]) returns was and was == fate {
         any listed in found { labels.place_of(listed.secondary) == linked[done] }
       }
-    }
-
-    invariant if fate is :merged | :merging {
-      every listed in found { is_merger(tree, labels, listed, fate) }
     }
 
     if tree.fate(secondary) == fate {

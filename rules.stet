@@ -91,7 +91,7 @@ pub proof fn no_merger_is_left_out(
     prove history.labels.locate(galaxy) returns place
       and tree.main_line(place) returns _
       and tree.main_line(place).has(to)
-    prove cover(tree, history.labels, mergers, to, :merged)
+    prove are_complete(tree, history.labels, mergers, to, :merged)
     prove history.labels.locate(secondary) returns place
       and place == from
       and tree.fate(place) returns _

@@ -567,6 +567,7 @@ fn Search.reemergence(self) -> Int? {
   prove every index: Int {
     if @is_back(index) { body == @seeker.members and most?.index == index }
   } by {
+    // No other clump can hold more than the one that holds most of it.
     majority_is_top(snapshot, body, index)
   }
 

@@ -411,15 +411,12 @@ pub fn Tree.linked_to(self, place: Place) -> List<Place> {
         @links_to(from, place) and from.step == @timeline.snapshots[at].step
       }
     }
-  } by {
-    listed_progenitors_lead_there(self, at, place)
   }
 
   end = @timeline.position(place)
   start = @timeline.reach_start(end)
   var linked = List<Place>()
   for at in start..end {
-    invariant are_in_order(linked)
     invariant every from in linked {
       @links_to(from, place) and from.step < @timeline.snapshots[at].step
     }

@@ -50,7 +50,11 @@ pub proof fn rows_are_kept(
 
   if count > 0 {
     rows_are_kept(before, old_rows, timeline, rows, count - 1)
+
+    // The last of these rows is reached by the same snapshots as before.
     reach_is_kept(before, timeline, old_rows.size, count - 1)
+
+    // Their rows are kept, so it's worked out from the same span.
     same_span(before, old_rows, count - 1, timeline, rows, count - 1)
   }
 }

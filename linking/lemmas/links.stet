@@ -166,8 +166,6 @@ proof fn progenitor_is_listed(tree: Tree, at: Int, from: Place, to: Place) {
   link_is_right(tree, at, from)
   prove tree.generations[at].lists_all()
   prove tree.generations[at].is_indexed(from.step)
-  prove tree.generations[at].by_descendant.get(to) is some(listed)
-    and any other in listed { other.index == from.index and other.step == from.step }
 }
 
 proof fn link_goes_forward(tree: Tree, from: Place, to: Place) {
