@@ -67,9 +67,8 @@
 - Inserting a snapshot can take back a merger.
 - A merger's masses are from each galaxy's last sighting before the remnant. When several fall in at
   once, each is compared with the main progenitor.
-- A peak ratio compares the secondary at its greatest mass with the primary at its greatest until
-  then. A selection goes by that ratio, and by the remnant's step and mass.
-- The table counts a galaxy that's hidden or missing, but never a scrap, or a piece that rejoined.
+- In the table, a galaxy that goes missing and then merges counts until its remnant, but a stray
+  doesn't count once it's missing. A scrap doesn't count even if it's seen again.
 - A clump whose particles all go back to a missing galaxy keeps its full mass, and doesn't merge.
   It can come back too, but not as a clump that's mostly the same as one seen since.
 - A flyby needs the two to be one clump in some snapshot, and is listed once however long it lasts.

@@ -58,12 +58,54 @@ its snapshot's time step and your label for it.
 | `descendant` | Returns the later clump that it became, if there is one |
 | `main_line` | Lists its main ancestors, oldest first, and then the clump itself |
 | `growth` | Lists its mass along that line |
-| `mergers` | Lists the galaxies that joined that line, with their mass ratios |
+| `mergers` | Lists the galaxies that joined that line, with their mass ratios and peak ratios |
 | `pending_mergers` | Lists those that fell in so recently that they may yet come out |
 | `flybys` | Lists the times that it passed through a galaxy, or one passed through it |
+| `merger_catalog` | Lists the selected mergers of the whole history, on any line, but no pending ones |
+| `rate_table` | Counts the selected mergers, pending mergers and galaxies of each snapshot |
 
 Free each list, and the history, with its `mergertree_drop_` function. Several threads may query a
 history, but not while one adds to it. Running out of memory aborts the process.
+
+## Merger rates
+
+A satellite is stripped before it merges, so each merger also has a *peak ratio*. The secondary's
+peak is the heaviest clump of its main line. The primary's is the heaviest of its own line up to that
+step, or its first clump if it begins later. The latest wins a tie, visitors don't count, and the
+ratio is the smaller mass divided by the larger.
+
+A *selection* picks the mergers whose remnant is in a range of steps, ends included, and has a least
+mass, and whose peak ratio is at least a least ratio. This prints the major mergers per galaxy:
+
+```c
+mergertree_Selection major = {
+    .first_step = INT64_MIN, .last_step = INT64_MAX, .min_mass = 100, .min_ratio = 0.25};
+mergertree_RateRowListOrBadSelection table = mergertree_History_rate_table(&history, &major);
+if (table.kind != mergertree_RateRowListOrBadSelection_ok) return 1;
+for (size_t i = 0; i < table.ok.size; i++) {
+  mergertree_RateRow row = table.ok.data[i];
+  if (!row.is_final || row.galaxies == 0) continue;
+  printf("step %lld: %g\n", (long long)row.step, (double)row.mergers / row.galaxies);
+}
+
+mergertree_drop_RateRowList(&table.ok);
+```
+
+For a rate, divide that by the time since the snapshot before.
+
+- The table has a row for each snapshot in the range, oldest first. A row is *final* once there's a
+  snapshot at least twice the gap after it, and then appending doesn't change it.
+- A row's galaxies are those with the least mass, among its clumps and the earlier ones whose
+  descendant comes after it, which count at the mass that they had. It leaves out scraps, and the main
+  line of a piece that has rejoined, as far back as the gap.
+- The catalog is in order of the remnant's step and lowest particle, and then of the secondary's.
+  Appending never changes or removes an entry. So in the rare case that a visitor comes out of a
+  remnant after its merger is listed, the merger stays selected at the remnant's earlier mass.
+- A selection is refused for `reversed_steps`, or else a `negative_mass`, or else a
+  `ratio_out_of_range`, which is anything but a number from 0 to 1.
+
+*The limits:* one wrongly large clump raises a peak. And a split just after a galaxy was hidden or
+missing still counts as a merger, since a piece's parent has to be in the snapshot before.
 
 ## How clumps are linked
 
@@ -120,6 +162,7 @@ carries on from those up to the joined clump. A link that moves later doesn't re
 
 A million particles in 10,000 galaxies, over 100 snapshots with a gap of 4 snapshots, take 30 to 100
 seconds, depending on the machine, and about 4.3 GB, or 43 bytes for each particle of each snapshot.
+The catalog of that history takes about half a second, and the table about a second.
 Time grows in proportion to the galaxies, but much faster with the gap, so keep that short. With no
 limit on it, 400 galaxies that merge one by one over 400 snapshots take over a minute.
 
@@ -167,7 +210,14 @@ Proved:
 - **Main lines.** A main line ends with its clump, and each entry is the descendant of the one
   before, which has `continued`. No clump has the first entry as its descendant.
 - **Mergers.** In each one that `mergers` lists, the secondary has `merged`, and both galaxies have
-  the remnant as their descendant. That the list is complete is only tested.
+  the remnant as their descendant. Every clump that has merged into the main line is listed.
+- **The catalog.** The same holds of each entry, whose remnant's step and peak ratio also meet the
+  selection. The entries are in order, and no clump is the secondary of two. With a least mass and
+  ratio of 0, every clump that has merged in the range is the secondary of one. Which entries a
+  greater least mass or ratio leaves out is only tested.
+- **The table.** It has one row for each snapshot in the range, oldest first, which is called final
+  exactly when there's a snapshot at least twice the gap after it. Its counts are only tested.
+- **Selections.** Both calls refuse exactly the selections that are described above.
 - **Renumbering.** Relabeling or reordering a snapshot's clumps gives the same links and masses.
 - **Inserting.** The links and masses depend only on the gap and on which snapshots there are, and
   not on the order in which they were added.
@@ -181,8 +231,11 @@ Only tested:
   observe them with noise. Where galaxies change partners they check the lines and the number of
   mergers, and elsewhere also the time of each merger.
 - Which clumps are matched and which is the descendant, beyond what's proved above, and the masses,
-  ratios, growth and flybys. Every answer is compared with a plain model on random histories, with
-  gaps of up to 7 steps. The masses are also compared with the true ones in staged encounters.
+  peaks, ratios, growth and flybys. Every answer is compared with a plain model on random histories,
+  with gaps of up to 7 steps. The masses and the table's counts are also compared with the true ones
+  in staged encounters.
+- That appending never changes a catalog entry or a final row, and that the catalog, the table and
+  each galaxy's own mergers agree in every field.
 - That a galaxy keeps its line and its mergers when only scraps of it are seen for a while.
 - That a parent's line carries on, and that a galaxy that survives stripping isn't merged. Nor is
   it later taken for a scrap: in the proof, a galaxy is first seen where its matches begin.

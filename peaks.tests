@@ -55,3 +55,16 @@ test "each merger of a line has the primary's peak of its own time" {
   expect describe(history.mergers(id("A30")))
     == ["A0 (100), B0 (50), 0.5", "A0 (100), C0 (20), 0.2", "A20 (160), D20 (40), 0.25"]
 }
+
+// README.md gives this and the next as limits.
+test "one wrongly large clump raises a peak" {
+  apart = "A:0-99 B:100-109"
+  history = settled_history_of(20, [apart, "A:0-99 B:100-118", apart, "A:0-109"])
+  expect describe(history.mergers(id("A30"))) == ["A10 (100), B10 (19), 0.19"]
+}
+
+test "a split just after a galaxy was hidden or missing still counts as a merger" {
+  (whole, unseen) = ("A:0-99 H:200-999", each("H:0-99,200-999", "H:200-999"))
+  history = settled_history_of(30, [whole, unseen, "A:0-59 B:60-99 H:200-999", whole])
+  expect describe(history.mergers(id("A30"))) == ["A0 (100), B20 (40), 0.4"]
+}
