@@ -239,6 +239,7 @@ Only tested:
 - That a galaxy keeps its line and its mergers when only scraps of it are seen for a while.
 - That a parent's line carries on, and that a galaxy that survives stripping isn't merged. Nor is
   it later taken for a scrap: in the proof, a galaxy is first seen where its matches begin.
-- That time grows in proportion to the galaxies, on random histories at two sizes.
+- That time grows in proportion to the galaxies, on random histories at two sizes. slow/crowds.sh
+  tries more of them than `stet test --scripts` does.
 - The reason that's given for a refusal or a failed query, and the calls from C, including those
   from several threads.

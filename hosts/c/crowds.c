@@ -1,5 +1,5 @@
 // Tests that time grows in proportion to the number of galaxies, by timing a few copies of a small
-// history, and then a great many.
+// history, and then a great many. Usage: crowds RANDOM_SCENES
 //
 // A scene has a string for each snapshot, with a character for each particle. A small letter is one
 // of that copy's clumps, a capital is a clump that all the copies share, and a dot is no clump.
@@ -133,9 +133,11 @@ static Scene chaotic_scene(void) {
   return scene;
 }
 
-int main(void) {
-  for (int i = 0; i < 16; i++) expect_linear(random_scene());
-  for (int i = 0; i < 16; i++) expect_linear(chaotic_scene());
+int main(int argc, char **argv) {
+  if (argc != 2) die("usage: crowds RANDOM_SCENES");
+  int of_each_kind = atoi(argv[1]) / 2;
+  for (int i = 0; i < of_each_kind; i++) expect_linear(random_scene());
+  for (int i = 0; i < of_each_kind; i++) expect_linear(chaotic_scene());
 
   // A remnant soon falls into a third galaxy.
   expect_linear((Scene){{"aaaaabbc", "aaaaabbb", "aaaaaaaa", "aaaaaaaa", "aaaaaaaa"}});
