@@ -1,22 +1,18 @@
 # Notes
 
 ## Open questions about the spec
-- **Does a merger stay in the catalog if its remnant's mass then falls below the least mass?** Here,
-  yes. If both galaxies were missing just before the remnant, their merger can be settled before a
-  visitor comes out of it. Going by the new mass would remove an entry, so rule 11 wins, and that
-  visitor counts toward the least mass, in the table too. They clashed in 54 of 300,000 random
-  histories. To go by growth's mass alone, delete `was_heavy_enough` in rates.stet.
-- **Is all of a rejoined piece's line left out of the table, if it's longer than the gap?** Here, only
-  in the rows within the gap before it rejoins. A piece that gives way to its parent's line can then
-  gain an old galaxy's whole past by a weak link. Leaving that out, as the ticket's words would,
-  changes final rows, so rule 11 wins. They clashed in 1 of 300,000 random histories.
+- **May a snapshot that's appended after the end take back what the end settled?** Here, no. The
+  ticket says that adding a snapshot must still work, but one that's later than the last could undo a
+  merger or a dissolution, or change an entry or a final row. Rules 8 and 11 win, so just those
+  snapshots are refused, as `changes_ended_run`. An insertion is never refused for that. To accept
+  them all and give up those rules for an ended run, have `add_snapshot` always call `Tree.insert`.
 
 ## Rules that must always hold
 1. A clump has at most one descendant, and that is in a later snapshot.
 2. Links follow exact counts of shared particles, and a tie always goes the same way.
 3. A clump that reemerges within the allowed gap is never counted as merged, not even while the
-   snapshot in which it comes back is still to be appended. README.md gives the one exception, for
-   a recent remnant.
+   snapshot in which it comes back is still to be appended, unless I've ended the run without that
+   snapshot. README.md gives the one other exception, for a recent remnant.
 4. Renumbering or reordering my clumps changes no answer.
 5. Inserting a snapshot late gives the same history as adding them all in order.
 6. A snapshot that's refused leaves my history as it was.
@@ -27,6 +23,10 @@
    catalog, and no other clump is.
 10. The catalog, the table for rates and each galaxy's own list of mergers agree.
 11. Appending a snapshot never changes or removes a catalog entry or a final row.
+12. Once the run has ended, no merger is pending, and only the last snapshot's clumps are undecided.
+13. Ending changes no descendant, main line, mass or flyby. The only fates that it changes are merging
+    to merged, and undecided to dissolved before the last snapshot.
+14. A history that I haven't ended waits for the gap, as if there were no call to end it.
 
 ## Other rules that a user would notice
 "Most" means more than half.
@@ -73,3 +73,7 @@
   It can come back too, but not as a clump that's mostly the same as one seen since.
 - A flyby needs the two to be one clump in some snapshot, and is listed once however long it lasts.
 - A snapshot may have no clumps. It can't be replaced or removed.
+- A merger stays in the catalog and the table if a visitor then comes out of its remnant, and takes
+  that below the least mass. That can happen if both galaxies were missing just before the remnant.
+- A rejoined piece's line is only left out of the table in the rows within the gap before it rejoins,
+  even if it has gained an old galaxy's whole past by a weak link.
