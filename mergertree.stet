@@ -7,7 +7,7 @@ import ./labels {
 }
 import ./linking/snapshot { BadSnapshot, order_is_ignored }
 import ./linking/timeline { Place }
-import ./linking/tree { Fate, Tree, reemerging_keeps_line }
+import ./linking/tree { BadEnd, Fate, Tree, reemerging_keeps_line }
 import ./rates { RateRow }
 import ./reports { Flyby, Growth, Merger, are_ordered, are_complete }
 import ./selection { BadSelection, Selection }
@@ -48,6 +48,7 @@ pub spec fn History.names(self, id: ClumpId, particles: [u64]) -> Bool {
 // at most `max_gap` time steps after it was last seen.
 export fn History.new(max_gap: u64) -> History {
   claim result.tree.timeline.max_gap == max_gap and result.tree.timeline.snapshots.is_empty()
+  claim not result.tree.has_ended
 
   History { tree: Tree(max_gap), labels: Labels() }
 }
@@ -57,6 +58,7 @@ export fn History.new(max_gap: u64) -> History {
 export fn History.add_snapshot(edit self, step: Int, clumps: [Clump]) fails BadSnapshot {
   claim succeeds == (are_well_formed(clumps) and not (old self).has_step(step))
   claim if fails { identical(self, old self) }
+  claim @tree.has_ended == (old self).tree.has_ended
 
   // The history gains just these clumps, each under its own label, and keeps those that it had.
   claim if succeeds {
@@ -89,13 +91,24 @@ export fn History.add_snapshot(edit self, step: Int, clumps: [Clump]) fails BadS
   @labels.add(step, catalog)
 }
 
+// Says that the simulation has stopped, so that nothing waits for the gap any more. What's merging
+// has merged, what's undecided has dissolved unless it's in the last snapshot, and every row is
+// final.
+export fn History.end_run(edit self) fails BadEnd {
+  claim fails == (old self).tree.timeline.snapshots.is_empty()
+  claim if succeeds { @tree.has_ended }
+  claim if fails or (old self).tree.has_ended { identical(self, old self) }
+
+  @tree.end_run()
+}
+
 // Returns what became of a clump, as far as the snapshots so far can tell.
 export fn History.fate(self, id: ClumpId) -> Fate fails Unknown {
   claim succeeds == @has(id)
 
   // Nothing is given up as merged or dissolved while there's still time for it to come back.
   claim if succeeds and result is :merged | :dissolved {
-    any snapshot in @tree.timeline.snapshots {
+    @tree.has_ended_after(id.step) or any snapshot in @tree.timeline.snapshots {
       snapshot.step - id.step >= max(1, @tree.timeline.max_gap)
     }
   }
@@ -111,6 +124,13 @@ export fn History.fate(self, id: ClumpId) -> Fate fails Unknown {
     }
   }
 
+  // Once the run has ended, nothing is merging, and just the last snapshot's clumps are undecided.
+  claim if succeeds and @tree.has_ended {
+    result != :merging
+      and (result == :undecided)
+        == @tree.timeline.snapshots.all(snapshot => snapshot.step <= id.step)
+  }
+
   // A clump has only gone if it has no descendant, and only merges if another has the same one,
   // and a tenth of it got there.
   claim if succeeds {
@@ -124,7 +144,8 @@ export fn History.fate(self, id: ClumpId) -> Fate fails Unknown {
           and @tree.leads_to(@place_of(id), to)
           and @tree.has_a_tenth(@place_of(id), to)
           and @tree.leads_to(other, to)
-          and (result is :merged) == (@tree.has_run_out(id.step) and @tree.is_settled(other, to))
+          and (result is :merged)
+            == (@tree.has_ended or (@tree.has_run_out(id.step) and @tree.is_settled(other, to)))
       }
     }
   }
@@ -197,6 +218,7 @@ export fn History.mergers(self, id: ClumpId) -> List<Merger> fails Unknown {
 // Returns the galaxies that fell into the main line too recently to be counted as merged.
 export fn History.pending_mergers(self, id: ClumpId) -> List<Merger> fails Unknown {
   claim succeeds == @has(id)
+  claim if succeeds and @tree.has_ended { result.is_empty() }
 
   reports.mergers(@tree, @labels, @labels.locate(id), :merging)
 }
@@ -257,9 +279,10 @@ export fn History.rate_table(self, selection: Selection) -> List<RateRow> fails 
 
   claim if succeeds {
     every row in result {
-      row.is_final == any snapshot in @tree.timeline.snapshots {
-        snapshot.step - row.step >= 2 * @tree.timeline.max_gap
-      }
+      row.is_final
+        == (@tree.has_ended or any snapshot in @tree.timeline.snapshots {
+          snapshot.step - row.step >= 2 * @tree.timeline.max_gap
+        })
     }
   }
 

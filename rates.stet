@@ -60,7 +60,8 @@ pub data RateRow {
   pending_mergers: Int,
   // The galaxies that have at least the least mass, including those that are hidden or missing.
   galaxies: Int,
-  // Whether there's a snapshot at least twice the gap later. Then appending can't change this row.
+  // Whether the run has ended, or there's a snapshot at least twice the gap later. Then appending
+  // can't change this row.
   is_final: Bool,
 }
 
@@ -79,7 +80,7 @@ pub fn rows(tree: Tree, labels: Labels, selection: Selection) -> List<RateRow> {
       mergers: merged.size,
       pending_mergers: pending.size,
       galaxies: count_galaxies(tree, at, selection.min_mass),
-      is_final: is_final(tree.timeline, snapshot.step),
+      is_final: tree.has_ended or is_final(tree.timeline, snapshot.step),
     })
   }
 

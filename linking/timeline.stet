@@ -130,3 +130,10 @@ pub fn Timeline.is_gap_open(self, at: Int) -> Bool {
   last = @snapshots.size - 1
   at == last or @steps_between(at, last) < i128(@max_gap)
 }
+
+// Whether there's a snapshot after this step.
+pub fn Timeline.goes_beyond(self, step: Int) -> Bool {
+  claim result == any snapshot in @snapshots { snapshot.step > step }
+
+  @snapshots.last() is some(last) and last.step > step
+}

@@ -28,7 +28,7 @@ import ./timeline { Place, Timeline, are_in_order, is_within_gap, reach_is_kept 
 pub type Fate =
   // It's its descendant's main progenitor, so the two are the same galaxy.
   | continued
-  // It fell into another galaxy, and didn't come out within the gap.
+  // It fell into another galaxy, and didn't come out within the gap, or before the run ended.
   | merged
   // It's in another galaxy, but so recently that it may yet come out, or be the main progenitor.
   | merging
@@ -41,11 +41,16 @@ pub type Fate =
   // It was a piece that had split off from a galaxy, and it joined that again within the gap.
   | rejoined
 
+// Why a run can't be ended.
+pub type BadEnd = | no_snapshots
+
 // Has a generation for each snapshot of the timeline.
 pub type Tree {
   pub readonly timeline: Timeline,
   sightings: Sightings,
   generations: List<Generation>,
+  // The linking never sees this. It only stops fates and rows from waiting for the gap.
+  pub readonly has_ended: Bool = false,
 }
   claim are_current(@timeline, @sightings.rows)
   claim @generations.size == @timeline.snapshots.size
@@ -205,6 +210,11 @@ pub spec fn Tree.has_run_out(self, step: Int) -> Bool {
   any snapshot in @timeline.snapshots { snapshot.step - step >= max(1, @timeline.max_gap) }
 }
 
+// Whether the run has ended, and its last snapshot is after this step.
+pub spec fn Tree.has_ended_after(self, step: Int) -> Bool {
+  @has_ended and any snapshot in @timeline.snapshots { snapshot.step > step }
+}
+
 // Whether the gap has run out for a remnant's main progenitor, and for any that could replace it.
 pub spec fn Tree.is_settled(self, main: Place, remnant: Place) -> Bool {
   if @is_seen_next_as(main, remnant) { return @has_run_out(main.step) }
@@ -306,6 +316,7 @@ pub fn Tree.new(max_gap: u64) -> Tree {
 pub fn Tree.insert(edit self, take snapshot: Snapshot) fails BadSnapshot {
   claim fails == (old @timeline).snapshots.any(other => other.step == (old snapshot).step)
   claim if fails { identical(self, old self) }
+  claim @has_ended == old @has_ended
   claim if succeeds {
     any at in 0..@timeline.snapshots.size {
       @timeline.has_gained(old @timeline, at) and identical(@timeline.snapshots[at], old snapshot)
@@ -347,6 +358,11 @@ pub fn Tree.insert(edit self, take snapshot: Snapshot) fails BadSnapshot {
       some(@generations[affected]),
     )
   }
+}
+
+pub fn Tree.end_run(edit self) fails BadEnd {
+  if @timeline.snapshots.is_empty() { fail :no_snapshots }
+  @has_ended = true
 }
 
 pub fn Tree.outcome(self, place: Place) -> read Outcome {
@@ -518,20 +534,25 @@ pub fn Tree.fate(self, place: Place) -> Fate {
           :continued
         } else if not link.is_faint and @is_piece_of(place, link.to) {
           :rejoined
-        } else if @has_run_out(place.step) and @is_settled(main, link.to) {
+        } else if @has_ended or (@has_run_out(place.step) and @is_settled(main, link.to)) {
           if link.is_faint { :dissolved } else { :merged }
         } else {
           if link.is_faint { :undecided } else { :merging }
         }
   } else {
-    result == if @has_run_out(place.step) { :dissolved } else { :undecided }
+    result
+      == if @has_run_out(place.step) or @has_ended_after(place.step) {
+        :dissolved
+      } else {
+        :undecided
+      }
   }
 
-  link = @link(place) else return if @is_gap_open(place) { :undecided } else { :dissolved }
+  link = @link(place) else return if @is_awaited(place) { :undecided } else { :dissolved }
   main = @main_progenitor(link.to) else panic("a clump that's linked to has a progenitor")
   if main == place { return :continued }
 
-  is_pending = @is_gap_open(place) or @can_change(main, link.to)
+  is_pending = not @has_ended and (@is_gap_open(place) or @can_change(main, link.to))
   if link.is_faint {
     return if is_pending { :undecided } else { :dissolved }
   }
@@ -584,6 +605,13 @@ fn Tree.can_change(self, main: Place, remnant: Place) -> Bool {
 
   if @previous_sighting(remnant) == main { return @is_gap_open(main) }
   @timeline.is_gap_open(@timeline.position(remnant) - 1)
+}
+
+// Whether a clump with no link is still undecided, as a run's final galaxies always are.
+fn Tree.is_awaited(self, place: Place) -> Bool {
+  claim result == not (@has_run_out(place.step) or @has_ended_after(place.step))
+
+  if @has_ended { not @timeline.goes_beyond(place.step) } else { @is_gap_open(place) }
 }
 
 fn Tree.is_gap_open(self, place: Place) -> Bool {

@@ -28,6 +28,13 @@ pub fn settled_history_of(max_gap: u64, snapshots: [Str]) -> History {
   history
 }
 
+// The same as `history_of`, with the run ended.
+pub fn ended_history_of(max_gap: u64, snapshots: [Str]) -> History {
+  var history = history_of(max_gap, snapshots)
+  history.end_run()
+  history
+}
+
 pub fn add(edit history: History, step: Int, snapshot: Str) {
   clumps = snapshot.words().map(word => (Int(word[0]), parse_particles(word[2..])))
   history.add_snapshot(step, clumps.map(clump => Clump { label: clump.0, particles: clump.1 }))
