@@ -7,12 +7,13 @@ import ./plain_sightings { Galaxies, held, is_most, lowest }
 import ./universes { Group, Universe, random_selection }
 import /labels { ClumpId }
 import /linking/tree { Fate }
+import /mergertree { History }
 import /rates { RateRow }
 import /reports { Flyby, Growth, Merger }
 import /selection { Selection }
 
 // Its clumps are in order of step, and then of lowest particle, as the library's lists are.
-type Model { universe: Universe, clumps: List<Clump> }
+type Model { universe: Universe, clumps: List<Clump>, has_ended: Bool = false }
 
 fn Model.new(universe: Universe) -> Model {
   galaxies = Galaxies(universe)
@@ -37,6 +38,15 @@ fn Model.is_open(self, step: Int) -> Bool {
 }
 
 fn Model.fate(self, clump: Clump) -> Fate {
+  is_last = @universe.frames.last()?.step == clump.group.id.step
+  match @fate_while_running(clump) {
+    :merging if @has_ended => :merged
+    :undecided if @has_ended and not is_last => :dissolved
+    other => other
+  }
+}
+
+fn Model.fate_while_running(self, clump: Clump) -> Fate {
   descendant = clump.descendant else {
     return if @is_open(clump.group.id.step) { :undecided } else { :dissolved }
   }
@@ -148,7 +158,7 @@ fn Model.rows(self, selection: Selection) -> List<RateRow> {
     mergers: merged.count(merger => merger.remnant.step == step),
     pending_mergers: pending.count(merger => merger.remnant.step == step),
     galaxies: @galaxies(step).count(galaxy => galaxy.mass() >= selection.min_mass),
-    is_final: steps.any(later => later >= step + 2 * @universe.max_gap),
+    is_final: @has_ended or steps.any(later => later >= step + 2 * @universe.max_gap),
   })
 }
 
@@ -178,14 +188,8 @@ fn expect_flybys(listed: [Flyby], all: [Flyby], line: [ClumpId]) {
   expect listed.map(flyby => flyby.host.step).is_sorted()
 }
 
-test "with any gap, every answer is that of the plain rules" (seed: u64) {
-  var rng = random.new(seed)
-  var universe = Universe.random(edit rng)
-  model = Model(universe)
+fn expect_answers(history: History, model: Model, selection: Selection) {
   flybys = model.flybys()
-
-  rng.shuffle(edit universe.frames)
-  history = universe.history()
   for clump in model.clumps {
     (id, line) = (clump.group.id, model.line(clump))
     fate = model.fate(clump)
@@ -199,7 +203,31 @@ test "with any gap, every answer is that of the plain rules" (seed: u64) {
     expect_flybys(history.flybys(id), flybys, line.map(ancestor => ancestor.group.id))
   }
 
-  selection = random_selection(edit rng)
   expect history.merger_catalog(selection) == model.catalog(selection, :merged)
   expect history.rate_table(selection) == model.rows(selection)
+}
+
+test "with any gap, every answer is that of the plain rules" (seed: u64) {
+  var rng = random.new(seed)
+  var universe = Universe.random(edit rng)
+  model = Model(universe)
+
+  rng.shuffle(edit universe.frames)
+  expect_answers(universe.history(), model, random_selection(edit rng))
+}
+
+test "so is every answer of an ended run, whichever snapshots are inserted afterward" (seed: u64) {
+  var rng = random.new(seed)
+  var universe = Universe.random(edit rng)
+  model = Model { ..Model(universe), has_ended: true }
+
+  last = universe.frames.remove(universe.frames.size - 1)
+  rng.shuffle(edit universe.frames)
+  skipped = universe.frames.split_off(rng.between(0, universe.frames.size))
+  var history = universe.history()
+  last.add_to(edit history)
+  history.end_run()
+  for frame in skipped { frame.add_to(edit history) }
+
+  expect_answers(history, model, random_selection(edit rng))
 }

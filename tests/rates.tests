@@ -4,12 +4,13 @@ import random
 import ./scenes { everything }
 import ./universes { Universe, random_selection }
 import /mergertree { History }
+import /rates { RateRow }
 import /selection { Selection }
 
 test "the catalog has each merged clump once as a secondary, and no other" (seed: u64) {
   var rng = random.new(seed)
   universe = Universe.random(edit rng)
-  history = universe.history()
+  history = if each(false, true) { universe.ended_history() } else { universe.history() }
   catalog = history.merger_catalog(everything)
   for group in universe.groups() {
     expect catalog.count(it => it.secondary == group.id) == Int(history.fate(group.id) == :merged)
@@ -19,7 +20,7 @@ test "the catalog has each merged clump once as a secondary, and no other" (seed
 test "the catalog, the table and each galaxy's own mergers agree" (seed: u64) {
   var rng = random.new(seed)
   universe = Universe.random(edit rng)
-  history = universe.history()
+  history = if each(false, true) { universe.ended_history() } else { universe.history() }
   catalog = history.merger_catalog(everything)
   for group in universe.groups() {
     line = history.main_line(group.id)
@@ -36,6 +37,21 @@ test "the catalog, the table and each galaxy's own mergers agree" (seed: u64) {
     steps = history.rate_table(selection).flat_map(row => List.filled(row.mergers, row.step))
     expect history.merger_catalog(selection).map(merger => merger.remnant.step) == steps
   }
+}
+
+test "ending a run adds each row's pending mergers to its mergers, and makes it final" (seed: u64) {
+  var rng = random.new(seed)
+  (universe, selection) = (Universe.random(edit rng), random_selection(edit rng))
+  expected = universe.history().rate_table(selection).map(row => {
+    RateRow {
+      ..row,
+      mergers: row.mergers + row.pending_mergers,
+      pending_mergers: 0,
+      is_final: true,
+    }
+  })
+
+  expect universe.ended_history().rate_table(selection) == expected
 }
 
 test "appending a snapshot never changes or removes a catalog entry or a final row" (seed: u64) {

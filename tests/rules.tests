@@ -109,3 +109,23 @@ test "appending a snapshot never takes back a merger or a dissolution" (seed: u6
     }
   }
 }
+
+test "ending a run settles all but its final galaxies, and changes nothing else" (seed: u64) {
+  var rng = random.new(seed)
+  universe = Universe.random(edit rng)
+  (running, ended) = (universe.history(), universe.ended_history())
+  for id in universe.groups().map(group => group.id) {
+    (was, now) = (running.fate(id), ended.fate(id))
+    expect now != :merging and ended.pending_mergers(id).is_empty()
+    expect (now == :undecided) == (universe.frames.last()?.step == id.step)
+    expect now == was or (was, now) is (:merging, :merged) | (:undecided, :dissolved)
+
+    expect ended.descendant(id) == running.descendant(id)
+    expect ended.main_line(id) == running.main_line(id)
+    expect ended.growth(id) == running.growth(id)
+    expect ended.flybys(id) == running.flybys(id)
+
+    (before, after) = (running.mergers(id) + running.pending_mergers(id), ended.mergers(id))
+    expect after.size == before.size and before.all(merger => after.has(merger))
+  }
+}

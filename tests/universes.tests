@@ -88,6 +88,12 @@ pub fn Universe.history(self) -> History {
   history
 }
 
+pub fn Universe.ended_history(self) -> History {
+  var history = @history()
+  history.end_run()
+  history
+}
+
 pub fn Frame.add_to(self, edit history: History) {
   clumps = @groups.map(group => Clump { label: group.id.label, particles: group.particles })
   history.add_snapshot(@step, clumps)
