@@ -2,6 +2,7 @@
 
 part rules
 
+import ./ending
 import ./labels {
   Catalog, Clump, ClumpId, Labels, Unknown, are_well_formed, particles_of, unlabeled,
 }
@@ -54,9 +55,13 @@ export fn History.new(max_gap: u64) -> History {
 }
 
 // Adds the clumps that were found at a time step, which may be before, between or after the others.
-// They're copied, so the caller can reuse its buffers.
+// They're copied, so the caller can reuse its buffers. If the run has ended, it stays so, and a
+// snapshot after its last is refused if it would change a merger, a dissolution or a row.
 export fn History.add_snapshot(edit self, step: Int, clumps: [Clump]) fails BadSnapshot {
-  claim succeeds == (are_well_formed(clumps) and not (old self).has_step(step))
+  spec is_valid = are_well_formed(clumps) and not (old self).has_step(step)
+
+  claim if succeeds { is_valid }
+  claim if fails and is_valid { (old self).tree.is_past_end(step) }
   claim if fails { identical(self, old self) }
   claim @tree.has_ended == (old self).tree.has_ended
 
@@ -87,7 +92,12 @@ export fn History.add_snapshot(edit self, step: Int, clumps: [Clump]) fails BadS
 
   snapshot = unlabeled(step, clumps)
   catalog = Catalog(snapshot, clumps)
-  @tree.insert(snapshot)
+  if @tree.is_past_end(step) {
+    ending.append(edit @tree, @labels, snapshot)
+  } else {
+    @tree.insert(snapshot)
+  }
+
   @labels.add(step, catalog)
 }
 

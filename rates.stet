@@ -79,9 +79,36 @@ pub fn rows(tree: Tree, labels: Labels, selection: Selection) -> List<RateRow> {
       step: snapshot.step,
       mergers: merged.size,
       pending_mergers: pending.size,
-      galaxies: count_galaxies(tree, at, selection.min_mass),
-      is_final: tree.has_ended or is_final(tree.timeline, snapshot.step),
+      galaxies: galaxy_masses(tree, at, selection.min_mass).size,
+      is_final: tree.has_ended or is_final_by_gap(tree.timeline, snapshot.step),
     })
+  }
+
+  found
+}
+
+// All that any selection can show of one snapshot, in its row and in the catalog.
+pub data Census {
+  // In increasing order, since a row doesn't say which galaxy is which.
+  galaxy_masses: List<Int>,
+  // Each with the greatest least mass that selects it.
+  mergers: List<(Merger, Int)>,
+}
+
+// Returns one for each snapshot in `start..end`.
+pub fn censuses(tree: Tree, labels: Labels, start: Int, end: Int) -> List<Census> {
+  var found = List<Census>(), peaks = Peaks(tree)
+  for at in start..end {
+    snapshot = tree.timeline.snapshots[at]
+    var mergers = List<(Merger, Int)>(), past_masses = Map<Int, List<Int>>()
+    for index in 0..snapshot.members.size {
+      remnant = Place { step: snapshot.step, index }
+      for merger in mergers_into(tree, labels, remnant, :merged, edit peaks) {
+        mergers.push((merger, greatest_mass(tree, merger, remnant, edit past_masses)))
+      }
+    }
+
+    found.push(Census { galaxy_masses: galaxy_masses(tree, at, min_mass: 0).sorted(), mergers })
   }
 
   found
@@ -158,25 +185,26 @@ fn select(
     }
 
     is_heavy_enough = tree.outcome(remnant).mass >= selection.min_mass
-      or was_heavy_enough(tree, merger, remnant, selection.min_mass, edit past_masses)
+      or greatest_mass(tree, merger, remnant, edit past_masses) >= selection.min_mass
     if is_heavy_enough and merger.peak_ratio >= selection.min_ratio { found.push(merger) }
   }
 
   found
 }
 
-// Whether a remnant has had this mass at any time since its merger was settled. If both galaxies
-// were missing just before it, a visitor can still come out after that, which mustn't remove an
+// Returns the greatest mass that a remnant has had since the gap settled its merger. If both
+// galaxies were missing just before it, a visitor can still come out then, which mustn't remove an
 // entry. `past_masses` remembers its snapshot's masses, by the position of the last snapshot.
-fn was_heavy_enough(
+fn greatest_mass(
   tree: Tree,
   merger: Merger,
   remnant: Place,
-  min_mass: Int,
   edit past_masses: Map<Int, List<Int>>,
-) -> Bool {
+) -> Int {
+  var greatest = tree.outcome(remnant).mass
+
   // An unmatched remnant's mergers are pending until its mass is final.
-  if tree.previous_sighting(remnant) is none { return false }
+  if tree.previous_sighting(remnant) is none { return greatest }
 
   timeline = tree.timeline
   last_seen = max(merger.primary.step, merger.secondary.step)
@@ -186,24 +214,25 @@ fn was_heavy_enough(
   for last in at..timeline.reach_end(at - 1) - 1 {
     if i128(timeline.snapshots[last].step) - i128(last_seen) < i128(timeline.max_gap) { continue }
     masses = past_masses.get_or_insert_by(last, () => tree.masses_as_of(at, last))
-    if masses[remnant.index] >= min_mass { return true }
+    greatest = max(greatest, masses[remnant.index])
   }
 
-  false
+  greatest
 }
 
-// Counts those in the snapshot at `at`, and the earlier ones whose links skip it.
-fn count_galaxies(tree: Tree, at: Int, min_mass: Int) -> Int {
+// Covers those in the snapshot at `at`, and the earlier ones whose links skip it.
+fn galaxy_masses(tree: Tree, at: Int, min_mass: Int) -> List<Int> {
   step = tree.timeline.snapshots[at].step
-  var count = 0
+  var masses = List<Int>()
   for snapshot in tree.timeline.snapshots[tree.timeline.reach_start(at)..at + 1] {
     for index in 0..snapshot.members.size {
       place = Place { step: snapshot.step, index }
-      if tree.outcome(place).mass >= min_mass and is_galaxy(tree, place, step) { count += 1 }
+      mass = tree.outcome(place).mass
+      if mass >= min_mass and is_galaxy(tree, place, step) { masses.push(mass) }
     }
   }
 
-  count
+  masses
 }
 
 // Whether a clump stands for a galaxy at a step, which is its own or a later one.
@@ -229,7 +258,7 @@ fn goes_on_to_rejoin(tree: Tree, place: Place, step: Int) -> Bool {
 }
 
 // A piece has a gap in which to rejoin, and then another in which to reemerge.
-fn is_final(timeline: Timeline, step: Int) -> Bool {
+pub fn is_final_by_gap(timeline: Timeline, step: Int) -> Bool {
   timeline.snapshots.last() is some(last)
     and i128(last.step) - i128(step) >= 2 * i128(timeline.max_gap)
 }

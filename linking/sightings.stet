@@ -82,6 +82,8 @@ pub fn Sightings.insert(
   last_changed
 }
 
+pub fn Sightings.truncate(edit self, size: Size) { @rows.truncate(size) }
+
 pub fn Sightings.previous(self, timeline: Timeline, place: Place) -> Place? {
   @rows[timeline.position(place)].matches[place.index]?.from
 }

@@ -6,6 +6,9 @@ pub type BadSnapshot =
   | repeated_label(Int)
   | empty_clump(Int)
   | repeated_particle(u64)
+  // It comes after the last snapshot of a run that has ended, and would change a merger, a
+  // dissolution or a row.
+  | changes_ended_run(Int)
 
 // A clump is known by its index here. Clumps are in order of their lowest particle, so an index
 // doesn't depend on how the simulation labeled or ordered them, and is safe for breaking ties.

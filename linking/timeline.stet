@@ -37,6 +37,8 @@ pub fn Timeline.insert(edit self, take snapshot: Snapshot) -> Int fails BadSnaps
   at
 }
 
+pub fn Timeline.truncate(edit self, size: Size) { @snapshots.truncate(size) }
+
 // Whether this is `before` with one more snapshot, which is at `at`.
 pub spec fn Timeline.has_gained(self, before: Timeline, at: Int) -> Bool {
   @max_gap == before.max_gap

@@ -360,9 +360,34 @@ pub fn Tree.insert(edit self, take snapshot: Snapshot) fails BadSnapshot {
   }
 }
 
+// Takes out the snapshot that was just appended. Keeping a copy to go back to would double the
+// memory.
+pub fn Tree.undo_append(edit self, before: ProofOnly<Tree>) {
+  proved require @has_appended(before)
+  claim identical(self, before)
+
+  last = @timeline.snapshots.size - 1
+  first = @timeline.reach_start(last)
+  @timeline.truncate(last)
+  @sightings.truncate(last)
+  @generations.truncate(last)
+  for affected in first..last {
+    @generations[affected] = Generation(span_after(@timeline, @sightings.rows, affected))
+  }
+}
+
 pub fn Tree.end_run(edit self) fails BadEnd {
   if @timeline.snapshots.is_empty() { fail :no_snapshots }
   @has_ended = true
+}
+
+// Whether the run has ended, and its last snapshot is before this step.
+pub fn Tree.is_past_end(self, step: Int) -> Bool {
+  claim if result {
+    @has_ended and every snapshot in @timeline.snapshots { snapshot.step < step }
+  }
+
+  @has_ended and @timeline.snapshots.last() is some(last) and last.step < step
 }
 
 pub fn Tree.outcome(self, place: Place) -> read Outcome {

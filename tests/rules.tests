@@ -10,7 +10,7 @@ import /reports { Flyby, Growth, Merger }
 
 // Expects every answer about a clump, or about the whole, to be the same in both histories, apart
 // from the names.
-fn expect_same(first: History, second: History, id: ClumpId, rename: fn(ClumpId) -> ClumpId) {
+pub fn expect_same(first: History, second: History, id: ClumpId, rename: fn(ClumpId) -> ClumpId) {
   other = rename(id)
   expect second.fate(other) == first.fate(id)
   expect second.descendant(other) == first.descendant(id).map(rename)

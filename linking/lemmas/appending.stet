@@ -4,6 +4,7 @@ part of tree
 
 pub spec fn Tree.has_appended(self, before: Tree) -> Bool {
   @timeline.has_gained(before.timeline, before.timeline.snapshots.size)
+    and @has_ended == before.has_ended
 }
 
 // The clump keeps its fate, its descendant and its mass.

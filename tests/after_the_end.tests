@@ -1,0 +1,94 @@
+// A snapshot can be appended to an ended run, unless it would change what's final.
+
+import random
+import ./rules { expect_same }
+import ./scenes { add, catalog, ended_history_of, everything, fate, id }
+import ./universes { Frame, Group, Universe }
+import /labels { ClumpId }
+import /mergertree { History }
+import /selection { Selection }
+
+test "a snapshot that takes nothing back is appended, and the run stays ended" {
+  var history = ended_history_of(30, ["A:0-99 B:100-149 C:200-219", "A:0-149 C:200-219 D:300-309"])
+  add(edit history, 20, "A:0-149,200-219")
+  expect catalog(history) == "B0 into A10 at 100:50, C10 into A20 at 150:20"
+  expect fate(history, "A10") == "continued A20" and fate(history, "D10") == "dissolved"
+  expect fate(history, "A20") == "undecided"
+  expect history.rate_table(everything).map(row => row.is_final) == [true; 3]
+}
+
+test "one in which a merged or dissolved galaxy comes back is refused, and changes nothing" {
+  (last, expected) = each(("A:0-149", "merged A10"), ("A:0-99", "dissolved"))
+  apart = "A:0-99 B:100-149"
+  var history = ended_history_of(20, [apart, last])
+  (entries, rows) = (catalog(history), history.rate_table(everything))
+
+  expect add(edit history, 20, apart) fails :changes_ended_run(20)
+  expect fate(history, "B0") == expected and fate(history, "A10") == "undecided"
+  expect catalog(history) == entries and history.rate_table(everything) == rows
+  expect history.fate(id("A20")) fails :step
+
+  // Beyond the gap, it's a new galaxy.
+  add(edit history, 21, apart)
+  expect fate(history, "B0") == expected
+}
+
+test "so is one in which a piece rejoins that a row has counted as a galaxy" {
+  var history = ended_history_of(20, ["A:0-99", "A:0-59 B:60-99"])
+  expect add(edit history, 20, "A:0-99") fails :changes_ended_run(20)
+  expect history.rate_table(everything).map(row => row.galaxies) == [1, 2]
+}
+
+test "a dissolved galaxy may turn out to be a stray, since that changes no answer" {
+  var history = ended_history_of(20, ["A:0-99 B:100-149", "A:0-99"])
+  add(edit history, 20, "A:0-103")
+  expect fate(history, "B0") == "dissolved"
+}
+
+test "a snapshot that's badly formed is refused for that first" {
+  var history = ended_history_of(20, ["A:0-99 B:100-149", "A:0-149"])
+  expect add(edit history, 20, "A:0-99 B:99-149") fails :repeated_particle(99)
+}
+
+// Whether the rules about appending hold between two histories, for every least mass.
+fn takes_nothing_back(before: History, after: History, groups: [Group]) -> Bool {
+  gone = groups.map(group => group.id).filter(clump => before.fate(clump) is :merged | :dissolved)
+  for clump in gone {
+    if after.fate(clump) != before.fate(clump)
+        or after.descendant(clump) != before.descendant(clump)
+        or after.growth(clump).last()?.mass != before.growth(clump).last()?.mass {
+      return false
+    }
+  }
+
+  for min_mass in 0..=(groups.map(group => group.particles.size).max() else 0) {
+    selection = Selection { ..everything, min_mass }
+    if not after.merger_catalog(selection).starts_with(before.merger_catalog(selection))
+        or not after.rate_table(selection).starts_with(before.rate_table(selection)) {
+      return false
+    }
+  }
+
+  true
+}
+
+test "just the snapshots that would take something back are refused" (seed: u64) {
+  var rng = random.new(seed)
+  var universe = Universe.random(edit rng)
+  later = universe.frames.split_off(rng.between(1, universe.frames.size - 1))
+  var history = universe.ended_history()
+  for frame in later {
+    longer = Universe { ..universe, frames: universe.frames + [frame] }
+    if takes_nothing_back(history, longer.ended_history(), universe.groups()) {
+      frame.add_to(edit history)
+      universe = longer
+    } else {
+      expect frame.add_to(edit history) fails :changes_ended_run(_)
+    }
+
+    // Either way, it's as if the run had been ended after the snapshots that were accepted.
+    expected = universe.ended_history()
+    expect history.rate_table(everything) == expected.rate_table(everything)
+    for group in universe.groups() { expect_same(expected, history, group.id, clump => clump) }
+  }
+}
