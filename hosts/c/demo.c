@@ -129,7 +129,7 @@ static void print_rates(const mergertree_History *history, const mergertree_Sele
     mergertree_RateRow row = table.ok.data[i];
     printf("  step %3" PRId64 ": %" PRId64 " / %" PRId64, row.step, row.mergers, row.galaxies);
     if (row.galaxies > 0) printf(" = %.2f", (double)row.mergers / row.galaxies);
-    if (!row.is_final) printf(" so far, with %" PRId64 " pending", row.pending_mergers);
+    if (row.is_final) printf(", final");
     putchar('\n');
   }
 
@@ -142,6 +142,9 @@ int main(void) {
 
   size_t survivors = 0;
   for (int step = 0; step <= LAST_STEP; step += 20) survivors = take_snapshot(&history, step);
+
+  mergertree_NothingOrBadEnd ended = mergertree_History_end_run(&history);
+  if (ended.kind != mergertree_NothingOrBadEnd_ok) die("the run has no snapshots");
 
   // The flyby fell between two snapshots, so go back for a closer look.
   take_snapshot(&history, 70);

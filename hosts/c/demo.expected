@@ -19,10 +19,10 @@ Clump 1 at step 100
 Major mergers
   into clump 0 at step 40, peak masses 200 and 50, peak ratio 0.25
 Major mergers per galaxy
-  step   0: 0 / 3 = 0.00
-  step  20: 0 / 3 = 0.00
-  step  40: 1 / 2 = 0.50
-  step  60: 0 / 2 = 0.00 so far, with 0 pending
-  step  70: 0 / 2 = 0.00 so far, with 0 pending
-  step  80: 0 / 2 = 0.00 so far, with 0 pending
-  step 100: 0 / 2 = 0.00 so far, with 0 pending
+  step   0: 0 / 3 = 0.00, final
+  step  20: 0 / 3 = 0.00, final
+  step  40: 1 / 2 = 0.50, final
+  step  60: 0 / 2 = 0.00, final
+  step  70: 0 / 2 = 0.00, final
+  step  80: 0 / 2 = 0.00, final
+  step 100: 0 / 2 = 0.00, final

@@ -1,7 +1,7 @@
 // Builds a large history, and checks its answers. Usage: scale GALAXIES SNAPSHOTS GAP
 //
 // Galaxies come in pairs. In every other pair the two merge, and in the rest they pass through each
-// other. The odd snapshots are all inserted afterward.
+// other. The odd snapshots are all inserted afterward. Then the run is ended, and more are appended.
 #include "mergertree.h"
 #include <stdio.h>
 #include <stdlib.h>
@@ -14,7 +14,8 @@ static void die(const char *why) {
   exit(1);
 }
 
-static void add(mergertree_History *history, const uint64_t *ids, int pairs, int step, int spread) {
+static bool try_add(mergertree_History *history, const uint64_t *ids, int pairs, int step,
+                    int spread) {
   mergertree_Clump *clumps = malloc(2 * pairs * sizeof *clumps);
   if (!clumps) die("out of memory");
 
@@ -30,8 +31,12 @@ static void add(mergertree_History *history, const uint64_t *ids, int pairs, int
 
   mergertree_NothingOrBadSnapshot added =
       mergertree_History_add_snapshot(history, step, (mergertree_ClumpSlice){clumps, count});
-  if (added.kind != mergertree_NothingOrBadSnapshot_ok) die("a snapshot was refused");
   free(clumps);
+  return added.kind == mergertree_NothingOrBadSnapshot_ok;
+}
+
+static void add(mergertree_History *history, const uint64_t *ids, int pairs, int step, int spread) {
+  if (!try_add(history, ids, pairs, step, spread)) die("a snapshot was refused");
 }
 
 static void check(const mergertree_History *history, int pair, int step) {
@@ -77,7 +82,7 @@ static void report(const char *done) {
 int main(int argc, char **argv) {
   if (argc != 4) die("usage: scale GALAXIES SNAPSHOTS GAP");
   int pairs = atoi(argv[1]) / 2, snapshots = atoi(argv[2]), gap = atoi(argv[3]);
-  if (pairs < 1 || gap < 2 || snapshots <= gap) die("needs GALAXIES >= 2 and SNAPSHOTS > GAP >= 2");
+  if (pairs < 2 || gap < 2 || snapshots <= gap) die("needs GALAXIES >= 4 and SNAPSHOTS > GAP >= 2");
 
   // Multiplying by an odd number scatters the identifiers without repeating any.
   uint64_t *ids = malloc((size_t)pairs * PAIR * sizeof *ids);
@@ -96,6 +101,17 @@ int main(int argc, char **argv) {
   report("listed the catalog");
   check_table(&history, pairs, snapshots);
   report("made the table");
+
+  if (mergertree_History_end_run(&history).kind != mergertree_NothingOrBadEnd_ok) die("can't end");
+  check_catalog(&history, pairs);
+  check_table(&history, pairs, snapshots);
+  report("ended, and made both again");
+
+  // The last pair goes missing, so it has dissolved, and mustn't come back.
+  add(&history, ids, pairs - 1, snapshots, snapshots - gap);
+  report("appended one more");
+  if (try_add(&history, ids, pairs, snapshots + 1, snapshots - gap)) die("a pair came back");
+  report("refused another");
 
   mergertree_drop_History(&history);
   free(ids);

@@ -158,6 +158,30 @@ static void test_a_bad_selection_is_refused(void) {
   }
 }
 
+static void test_a_run_can_be_ended(void) {
+  mergertree_History history;
+  mergertree_History_new(UINT64_MAX, &history);
+
+  mergertree_NothingOrBadEnd ended = mergertree_History_end_run(&history);
+  CHECK(ended.kind == mergertree_NothingOrBadEnd_failed);
+  CHECK(ended.failed == mergertree_BadEnd_no_snapshots);
+
+  ADD(&history, 0, CLUMP(1, 1, 2, 3, 4), CLUMP(2, 5, 6));
+  ADD(&history, 20, CLUMP(7, 1, 2, 3, 4, 5, 6));
+  CHECK(fate(&history, 0, 2) == mergertree_Fate_merging);
+  CHECK(mergertree_History_end_run(&history).kind == mergertree_NothingOrBadEnd_ok);
+  CHECK(fate(&history, 0, 2) == mergertree_Fate_merged);
+
+  mergertree_BadSnapshot bad = refusal(TRY_ADD(&history, 30, CLUMP(1, 1, 2, 3, 4), CLUMP(2, 5, 6)));
+  CHECK(bad.kind == mergertree_BadSnapshot_changes_ended_run && bad.changes_ended_run == 30);
+
+  ADD(&history, 10, CLUMP(1, 1, 2, 3, 4), CLUMP(2, 5, 6));
+  CHECK(fate(&history, 0, 2) == mergertree_Fate_continued);
+  CHECK(fate(&history, 10, 2) == mergertree_Fate_merged);
+
+  mergertree_drop_History(&history);
+}
+
 static void *query_many_times(void *history) {
   for (int round = 0; round < 20000; round++) {
     CHECK(fate(history, 0, 2) == mergertree_Fate_continued);
@@ -208,5 +232,6 @@ int main(void) {
   test_an_insertion_turns_a_merger_into_a_flyby();
   test_rejoined_is_numbered_after_the_other_fates();
   test_a_bad_selection_is_refused();
+  test_a_run_can_be_ended();
   test_threads_can_query_at_the_same_time();
 }
