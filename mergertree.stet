@@ -90,6 +90,11 @@ export fn History.add_snapshot(edit self, step: Int, clumps: [Clump]) fails BadS
     }
   }
 
+  // Appending to an ended run takes back no merger or dissolution.
+  claim if succeeds and (old self).tree.is_past_end(step) {
+    every place: Place { @tree.upholds((old self).tree, place) }
+  }
+
   snapshot = unlabeled(step, clumps)
   catalog = Catalog(snapshot, clumps)
   if @tree.is_past_end(step) {
@@ -106,7 +111,10 @@ export fn History.add_snapshot(edit self, step: Int, clumps: [Clump]) fails BadS
 // final.
 export fn History.end_run(edit self) fails BadEnd {
   claim fails == (old self).tree.timeline.snapshots.is_empty()
-  claim if succeeds { @tree.has_ended }
+  claim if succeeds {
+    @tree.is_end_of((old self).tree) and identical(@labels, (old self).labels)
+  }
+
   claim if fails or (old self).tree.has_ended { identical(self, old self) }
 
   @tree.end_run()

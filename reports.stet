@@ -94,6 +94,7 @@ pub fn mergers(tree: Tree, labels: Labels, galaxy: Place, fate: Fate) -> List<Me
     every listed in result { is_merger(tree, labels, listed, fate) }
   }
 
+  claim if tree.has_ended and fate == :merging { result.is_empty() }
   claim if tree.main_line(galaxy) returns ancestors {
     every remnant in ancestors { are_complete(tree, labels, result, remnant, fate) }
   }
@@ -124,6 +125,7 @@ pub fn mergers_into(
 
   claim are_complete(tree, labels, result, remnant, fate)
   claim are_ordered(labels, result)
+  claim if tree.has_ended and fate == :merging { result.is_empty() }
 
   linked = tree.linked_to(remnant)
   var found = List<Merger>()

@@ -1,6 +1,7 @@
 // The family tree, which is kept up to date as snapshots are inserted.
 
 part lemmas/appending
+part lemmas/ending
 part lemmas/links
 part lemmas/reemerging
 part lemmas/rejoining
@@ -368,10 +369,19 @@ pub fn Tree.undo_append(edit self, before: ProofOnly<Tree>) {
 
   last = @timeline.snapshots.size - 1
   first = @timeline.reach_start(last)
+  proof rows_are_kept(before.timeline, before.sightings.rows, @timeline, @sightings.rows, last)
+  prove every kept in 0..first { identical(@generations[kept], before.generations[kept]) } by {
+    generation_is_final(before, self, kept)
+  }
+
   @timeline.truncate(last)
   @sightings.truncate(last)
   @generations.truncate(last)
+  prove identical(@timeline, before.timeline) and identical(@sightings, before.sightings)
   for affected in first..last {
+    invariant @generations.size == last
+    invariant every done in 0..affected { identical(@generations[done], before.generations[done]) }
+
     @generations[affected] = Generation(span_after(@timeline, @sightings.rows, affected))
   }
 }

@@ -7,9 +7,15 @@ pub spec fn Tree.has_appended(self, before: Tree) -> Bool {
     and @has_ended == before.has_ended
 }
 
-// The clump keeps its fate, its descendant and its mass.
+// Whether there's a snapshot at least twice the gap after this step.
+pub spec fn Tree.is_long_past(self, step: Int) -> Bool {
+  any snapshot in @timeline.snapshots { snapshot.step - step >= 2 * @timeline.max_gap }
+}
+
+// The clump keeps its fate, its descendant and its mass. An ended run's recent clumps are left to
+// `ending.append`.
 pub proof fn appending_takes_nothing_back(before: Tree, after: Tree, place: Place) {
-  require after.has_appended(before)
+  require after.has_appended(before), not before.has_ended or before.is_long_past(place.step)
   claim if before.fate(place) returns was and was is :merged | :dissolved {
     (if after.fate(place) returns now { now == was })
       and if before.outcome(place) returns first and after.outcome(place) returns second {
@@ -29,6 +35,19 @@ pub proof fn appending_takes_nothing_back(before: Tree, after: Tree, place: Plac
     main_is_final(before, after, link.to)
     prove after.has_run_out(place.step) and after.is_settled(main, link.to)
     piece_is_final(before, after, place, link.to)
+  }
+}
+
+// Whether a clump that had merged or dissolved has the same fate, descendant and mass here.
+pub spec fn Tree.upholds(self, before: Tree, place: Place) -> Bool {
+  if before.fate(place) returns was and was is :merged | :dissolved and @fate(place) returns now {
+    now == was
+      and (if before.descendant(place) returns first and @descendant(place) returns second {
+        first == second
+      })
+      and if before.outcome(place) returns first and @outcome(place) returns second {
+        first.mass == second.mass
+      }
   }
 }
 
@@ -130,11 +149,10 @@ proof fn lines_agree(
 
 proof fn generation_is_final(before: Tree, after: Tree, at: Int) {
   require after.has_appended(before), 0 <= at < before.timeline.snapshots.size
-  require before.has_run_out(before.timeline.snapshots[at].step)
+  require not after.timeline.is_in_reach(at, before.timeline.snapshots.size)
   claim identical(after.generations[at], before.generations[at])
 
   (old_rows, rows) = (before.sightings.rows, after.sightings.rows)
   rows_are_kept(before.timeline, old_rows, after.timeline, rows, old_rows.size)
-  prove not after.timeline.is_in_reach(at, old_rows.size)
   reach_is_kept(before.timeline, after.timeline, old_rows.size, at)
 }

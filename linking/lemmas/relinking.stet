@@ -24,9 +24,9 @@ proof fn same_span(
   claim is_chosen(generation, timeline, rows, at)
 }
 
-// Trees that were given the same snapshots, in any order, are the same.
+// Trees that were given the same snapshots, in any order, are the same, whenever they were ended.
 pub proof fn insertion_order_is_ignored(first: Tree, second: Tree) {
-  require first.timeline.max_gap == second.timeline.max_gap
+  require first.timeline.max_gap == second.timeline.max_gap, first.has_ended == second.has_ended
   require is_permutation(first.timeline.snapshots, second.timeline.snapshots)
   claim identical(first, second)
 

@@ -1,0 +1,66 @@
+// Proves that ending a run only settles the fates that were waiting for the gap.
+
+part of tree
+
+pub spec fn Tree.is_end_of(self, running: Tree) -> Bool {
+  @has_ended
+    and identical(@timeline, running.timeline)
+    and identical(@sightings, running.sightings)
+    and identical(@generations, running.generations)
+}
+
+// A clump keeps its mass, its hosts, its main progenitor and its descendant.
+pub proof fn ending_changes_no_link(running: Tree, ended: Tree, place: Place) {
+  require ended.is_end_of(running)
+  claim ended.outcome(place) == running.outcome(place)
+  claim ended.main_progenitor(place) == running.main_progenitor(place)
+  claim ended.descendant(place) == running.descendant(place)
+
+  main_is_kept(running, ended, place)
+  if running.link(place) returns found and found is some(link) {
+    main_is_kept(running, ended, link.to)
+  }
+}
+
+pub proof fn ending_settles_fates(running: Tree, ended: Tree, place: Place) {
+  require ended.is_end_of(running)
+  claim if running.fate(place) returns was and ended.fate(place) returns now {
+    now == match was {
+      :merging => :merged
+      :undecided if ended.has_ended_after(place.step) => :dissolved
+      else => was
+    }
+  }
+
+  if running.link(place) returns found and found is some(link) {
+    main_is_kept(running, ended, link.to)
+    piece_is_kept(running, ended, place, link.to)
+  }
+}
+
+proof fn main_is_kept(running: Tree, ended: Tree, place: Place) {
+  require ended.is_end_of(running)
+  claim if running.main_progenitor(place) returns first
+      and ended.main_progenitor(place) returns second {
+    first == second
+  }
+}
+
+proof fn piece_is_kept(running: Tree, ended: Tree, place: Place, joined: Place) {
+  require ended.is_end_of(running)
+  claim if running.is_piece_of(place, joined) returns first
+      and ended.is_piece_of(place, joined) returns second {
+    first == second
+  }
+
+  line_is_kept(running, ended, place, joined.step)
+  line_is_kept(running, ended, joined, joined.step)
+}
+
+proof fn line_is_kept(running: Tree, ended: Tree, place: Place, step: Int) {
+  require ended.is_end_of(running)
+  claim if running.recent_line(place, step) returns first
+      and ended.recent_line(place, step) returns second {
+    first == second
+  }
+}
