@@ -71,14 +71,6 @@ fn verdicts_from(tree: Tree, start: Size) -> List<Verdict> {
 
   var found = List<Verdict>()
   for at in start..tree.timeline.snapshots.size {
-    invariant every done in start..at {
-      every place: Place {
-        if is_clump(place, tree.timeline.snapshots[done], place.index) {
-          is_listed(tree, place, found)
-        }
-      }
-    }
-
     snapshot = tree.timeline.snapshots[at]
     for index in 0..snapshot.members.size {
       invariant every done in start..at {

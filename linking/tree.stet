@@ -379,7 +379,6 @@ pub fn Tree.undo_append(edit self, before: ProofOnly<Tree>) {
   @generations.truncate(last)
   prove identical(@timeline, before.timeline) and identical(@sightings, before.sightings)
   for affected in first..last {
-    invariant @generations.size == last
     invariant every done in 0..affected { identical(@generations[done], before.generations[done]) }
 
     @generations[affected] = Generation(span_after(@timeline, @sightings.rows, affected))

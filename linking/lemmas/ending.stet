@@ -15,11 +15,6 @@ pub proof fn ending_changes_no_link(running: Tree, ended: Tree, place: Place) {
   claim ended.outcome(place) == running.outcome(place)
   claim ended.main_progenitor(place) == running.main_progenitor(place)
   claim ended.descendant(place) == running.descendant(place)
-
-  main_is_kept(running, ended, place)
-  if running.link(place) returns found and found is some(link) {
-    main_is_kept(running, ended, link.to)
-  }
 }
 
 pub proof fn ending_settles_fates(running: Tree, ended: Tree, place: Place) {
@@ -33,16 +28,7 @@ pub proof fn ending_settles_fates(running: Tree, ended: Tree, place: Place) {
   }
 
   if running.link(place) returns found and found is some(link) {
-    main_is_kept(running, ended, link.to)
     piece_is_kept(running, ended, place, link.to)
-  }
-}
-
-proof fn main_is_kept(running: Tree, ended: Tree, place: Place) {
-  require ended.is_end_of(running)
-  claim if running.main_progenitor(place) returns first
-      and ended.main_progenitor(place) returns second {
-    first == second
   }
 }
 
@@ -50,17 +36,6 @@ proof fn piece_is_kept(running: Tree, ended: Tree, place: Place, joined: Place) 
   require ended.is_end_of(running)
   claim if running.is_piece_of(place, joined) returns first
       and ended.is_piece_of(place, joined) returns second {
-    first == second
-  }
-
-  line_is_kept(running, ended, place, joined.step)
-  line_is_kept(running, ended, joined, joined.step)
-}
-
-proof fn line_is_kept(running: Tree, ended: Tree, place: Place, step: Int) {
-  require ended.is_end_of(running)
-  claim if running.recent_line(place, step) returns first
-      and ended.recent_line(place, step) returns second {
     first == second
   }
 }
