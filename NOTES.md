@@ -4,8 +4,9 @@
 - **May a snapshot that's appended after the end take back what the end settled?** Here, no. The
   ticket says that adding a snapshot must still work, but one that's later than the last could undo a
   merger or a dissolution, or change an entry or a final row. Rules 8 and 11 win, so just those
-  snapshots are refused, as `changes_ended_run`. An insertion is never refused for that. To accept
-  them all and give up those rules for an ended run, have `add_snapshot` always call `Tree.insert`.
+  snapshots are refused, as `changes_ended_run`. In a busy run that may be most of those within the
+  gap. An insertion is never refused for that. To accept them all, and give up those two rules for an
+  ended run, delete the top folder's ending.stet, and its call and claim in `add_snapshot`.
 
 ## Rules that must always hold
 1. A clump has at most one descendant, and that is in a later snapshot.

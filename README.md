@@ -53,7 +53,8 @@ its snapshot's time step and your label for it.
 | Call | What it does |
 |-|-|
 | `new` | Starts a history, with the allowed gap in time steps |
-| `add_snapshot` | Adds a snapshot at any step, and relinks around it. It refuses an empty clump, and a repeated step, label or particle |
+| `add_snapshot` | Adds a snapshot at any step, and relinks around it. It refuses an empty clump, and a repeated step, label or particle. See also [Ending a run](#ending-a-run) |
+| `end_run` | Says that the simulation has stopped, so that nothing waits for the gap |
 | `fate` | Says whether a clump `continued`, `merged`, `rejoined` or `dissolved`, or is still `merging` or `undecided` |
 | `descendant` | Returns the later clump that it became, if there is one |
 | `main_line` | Lists its main ancestors, oldest first, and then the clump itself |
@@ -65,7 +66,28 @@ its snapshot's time step and your label for it.
 | `rate_table` | Counts the selected mergers, pending mergers and galaxies of each snapshot |
 
 Free each list, and the history, with its `mergertree_drop_` function. Several threads may query a
-history, but not while one adds to it. Running out of memory aborts the process.
+history, but not while one adds to it or ends it. Running out of memory aborts the process.
+
+## Ending a run
+
+Call `end_run` when your simulation stops. From then on nothing waits for the gap, however large:
+
+- A clump that was `merging` has `merged`. Its merger leaves the pending list, and is listed, selected
+  and counted like any other.
+- A clump that was `undecided` has `dissolved`, unless it's in the last snapshot. Those are the run's
+  final galaxies, and stay undecided.
+- Every row of the table is final.
+
+No descendant, main line, mass or flyby changes, and ending again does nothing. A history with no
+snapshots refuses, with `no_snapshots`, and goes on as before.
+
+*The limit:* a galaxy that's only passing through another at the end counts as merged.
+
+You can still add snapshots. The history relinks as usual, and the run stays ended. But appending
+never takes anything back, so a snapshot that's *later than the last* is refused, with
+`changes_ended_run`, if it would change a merged or dissolved clump's fate, descendant or mass, or an
+entry or a row under any selection. One galaxy that comes out again is enough, so if you may carry
+the simulation on, don't end the run yet. A snapshot before the last is never refused for that.
 
 ## Merger rates
 
@@ -94,7 +116,7 @@ mergertree_drop_RateRowList(&table.ok);
 For a rate, divide that by the time since the snapshot before.
 
 - The table has a row for each snapshot in the range, oldest first. A row is *final* once there's a
-  snapshot at least twice the gap after it, and then appending doesn't change it.
+  snapshot at least twice the gap after it, or the run has ended. Then appending doesn't change it.
 - A row's galaxies are those with the least mass, among its clumps and the earlier ones whose
   descendant comes after it, which count at the mass that they had. It leaves out scraps, and the main
   line of a piece that has rejoined, as far back as the gap.
@@ -175,9 +197,10 @@ with a later clump, as the same galaxy seen again. A match that's later moved do
 
 Proved:
 - **Input.** A snapshot is accepted exactly when it has a new step, no empty clump, and no repeated
-  label or particle. Each label then names just the particles that you gave it, and the other
-  snapshots keep theirs. A refused snapshot changes nothing. A query fails exactly when its id names
-  no clump.
+  label or particle, except that one after the last of an ended run may still be refused. Which of
+  those are is only tested. Each label of an accepted snapshot names just the particles that you gave
+  it, and the other snapshots keep theirs. A refused snapshot changes nothing. A query fails exactly
+  when its id names no clump.
 - **Descendants.** A clump's descendant is in a later snapshot in reach, and shares a particle with
   it. (The types allow it only one.) A clump has none only if no clump in reach has any of its
   particles, leaving out those that it shares with an older, missing clump in reach. Or else it's
@@ -190,16 +213,23 @@ Proved:
 - **Fates.** A clump is `dissolved` or `undecided` exactly when it has no descendant. Of the clumps
   with the same descendant, only one has `continued`, and a clump only merges if another has that
   descendant too. Nothing is called merged or dissolved until there's a snapshot at least the whole
-  gap after it. Nothing stays undecided after that, but a stray whose merger would be pending. A
-  merger is pending exactly until the gap has run out for both galaxies, or for the snapshot before
-  the remnant if that wasn't matched.
+  gap after it, unless the run has ended. Nothing stays undecided after that gap, but a stray whose
+  merger would be pending. A merger is pending exactly until the run has ended, or the gap has run
+  out for both galaxies, or for the snapshot before the remnant if that wasn't matched.
+- **Ending.** It's refused exactly when there are no snapshots. A refusal or a second ending changes
+  nothing, and adding a snapshot neither ends a run nor reopens it. In an ended run, no clump is
+  merging, `pending_mergers` is empty, and exactly the last snapshot's clumps are undecided. Ending
+  changes fates exactly as described above, and changes no clump's descendant, main progenitor or
+  mass. That the lists of ancestors, growth and flybys then stay the same, and each merger keeps its
+  fields, is only tested.
 - **Pieces.** A piece whose descendant is on its parent's line, within the gap after the parent, is
   neither merged nor merging. That nothing else is called `rejoined` is only tested.
 - **Strays.** A clump that's merged or merging has at least a tenth of its particles in the remnant.
   That tenth leaves out those that it shares with an older, missing clump in reach, so the exact
   limit for a host is only tested.
 - **Appending.** Once a clump is merged or dissolved, appending a snapshot doesn't change its fate,
-  its descendant or its mass.
+  its descendant or its mass. For the last two gaps of an ended run, that's because it's checked on
+  every call, and the snapshot is refused if it would.
 - **Reemerging.** A clump has `continued` if, after skipping a snapshot or more and within the gap,
   more than half of it makes up more than half of a clump that has left behind at least half of the
   rest of every clump that had any of it in between. That clump is its descendant, unless an earlier
@@ -216,7 +246,8 @@ Proved:
   ratio of 0, every clump that has merged in the range is the secondary of one. Which entries a
   greater least mass or ratio leaves out is only tested.
 - **The table.** It has one row for each snapshot in the range, oldest first, which is called final
-  exactly when there's a snapshot at least twice the gap after it. Its counts are only tested.
+  exactly when the run has ended, or there's a snapshot at least twice the gap after it. Its counts
+  are only tested.
 - **Selections.** Both calls refuse exactly the selections that are described above.
 - **Renumbering.** Relabeling or reordering a snapshot's clumps gives the same links and masses.
 - **Inserting.** The links and masses depend only on the gap and on which snapshots there are, and
@@ -232,8 +263,8 @@ Only tested:
   mergers, and elsewhere also the time of each merger.
 - Which clumps are matched and which is the descendant, beyond what's proved above, and the masses,
   peaks, ratios, growth and flybys. Every answer is compared with a plain model on random histories,
-  with gaps of up to 7 steps. The masses and the table's counts are also compared with the true ones
-  in staged encounters.
+  ended or not, with gaps of up to 7 steps. The masses and the table's counts are also compared with
+  the true ones in staged encounters.
 - That appending never changes a catalog entry or a final row, and that the catalog, the table and
   each galaxy's own mergers agree in every field.
 - That a galaxy keeps its line and its mergers when only scraps of it are seen for a while.
