@@ -191,31 +191,42 @@ limit on it, 400 galaxies that merge one by one over 400 snapshots take over a m
 ## What's proved, and what's tested
 
 The proofs are about calls that return. That no call panics is only tested, and the indexes and
-arithmetic that aren't proved safe are checked at run time. A snapshot is *in reach* of an earlier
-one if it's the next, or is within the gap. A clump is *missing* until the linking has matched it
-with a later clump, as the same galaxy seen again. A match that's later moved doesn't count.
+arithmetic that aren't proved safe are checked at run time.
+
+**It isn't proved that a flyby or a brief split never makes a merger.** The rules below for
+reemerging and for pieces each cover one clump's fate, and another clump of the same galaxy can still
+be called merged. [REVIEWS.md](REVIEWS.md) has cases where that happens.
+
+The rules use three terms:
+- A snapshot is *in reach* of an earlier one if it's the next, or is within the gap.
+- Two clumps are *matched* if the linking takes them for the same galaxy, and doesn't later move that
+  link. The proofs mostly take its word for which clumps those are.
+- A clump's particle is *borrowed* if an older clump in reach had it, and that one isn't matched by
+  then. So a blend or a recent remnant has borrowed particles.
 
 Proved:
 - **Input.** A snapshot is accepted exactly when it has a new step, no empty clump, and no repeated
   label or particle, except that one after the last of an ended run may still be refused. Which of
-  those are is only tested. Each label of an accepted snapshot names just the particles that you gave
-  it, and the other snapshots keep theirs. A refused snapshot changes nothing. A query fails exactly
-  when its id names no clump.
-- **Descendants.** A clump's descendant is in a later snapshot in reach, and shares a particle with
-  it. (The types allow it only one.) A clump has none only if no clump in reach has any of its
-  particles, leaving out those that it shares with an older, missing clump in reach. Or else it's
-  a scrap: more than half of it goes back to galaxies that were hidden before it was first seen. If
-  a link has moved, that counts from the clump that it first went to, and it's only tested that the
-  scrap is on that clump's line. Or it's a stray: another clump carries on where it would have gone,
-  and no clump in reach has a tenth of it, leaving out the same particles.
-- **Counts.** The search for the clump that holds the most of some particles counts exactly, by the
-  particles that you gave. A tie goes to the clump with the lowest particle.
+  those are refused is only tested. Each label of an accepted snapshot names just the particles that
+  you gave it, and the other snapshots keep theirs. A refused snapshot changes nothing. A query fails
+  exactly when its id names no clump.
+- **Descendants.** A clump has at most one descendant, which is in a later snapshot in reach, and
+  shares a particle with it. If it has none, then one of these holds:
+  - No later clump in reach has any of its particles, apart from borrowed ones.
+  - It's a stray: another clump carries on where it would have gone, and no later clump in reach has
+    a tenth of it, apart from borrowed particles.
+  - The linking took it for a scrap, and more than half of it was in older clumps. That those
+    particles really go back to hidden galaxies is only tested.
+- **Counts.** The search for the clump that holds the most of some particles counts exactly, and a
+  tie goes to the clump with the lowest particle. That descendants and main progenitors are then
+  chosen by those counts is only tested.
 - **Fates.** A clump is `dissolved` or `undecided` exactly when it has no descendant. Of the clumps
   with the same descendant, only one has `continued`, and a clump only merges if another has that
-  descendant too. Nothing is called merged or dissolved until there's a snapshot at least the whole
-  gap after it, unless the run has ended. Nothing stays undecided after that gap, but a stray whose
-  merger would be pending. A merger is pending exactly until the run has ended, or the gap has run
-  out for both galaxies, or for the snapshot before the remnant if that wasn't matched.
+  descendant too.
+- **Waiting.** Until the run has ended, nothing is called merged or dissolved before its gap has run
+  out, which takes a snapshot at least the whole gap after it. Nothing stays undecided after that,
+  but a stray whose merger would be pending. A merger is pending exactly until the gap has run out
+  for both galaxies, or for the snapshot before the remnant if the remnant wasn't matched.
 - **Ending.** It's refused exactly when there are no snapshots. A refusal or a second ending changes
   nothing, and adding a snapshot neither ends a run nor reopens it. In an ended run, no clump is
   merging, `pending_mergers` is empty, and exactly the last snapshot's clumps are undecided. Ending
@@ -223,28 +234,28 @@ Proved:
   mass. That the lists of ancestors, growth and flybys then stay the same, and each merger keeps its
   fields, is only tested.
 - **Pieces.** A piece whose descendant is on its parent's line, within the gap after the parent, is
-  neither merged nor merging. That nothing else is called `rejoined` is only tested.
+  neither merged nor merging. That the parent's line carries on when the two join, and that nothing
+  else is called `rejoined`, is only tested.
 - **Strays.** A clump that's merged or merging has at least a tenth of its particles in the remnant.
-  That tenth leaves out those that it shares with an older, missing clump in reach, so the exact
-  limit for a host is only tested.
+  That's a tenth of those that it hasn't borrowed, so the exact limit for a host is only tested.
 - **Appending.** Once a clump is merged or dissolved, appending a snapshot doesn't change its fate,
   its descendant or its mass. For the last two gaps of an ended run, that's because it's checked on
   every call, and the snapshot is refused if it would.
-- **Reemerging.** A clump has `continued` if, after skipping a snapshot or more and within the gap,
-  more than half of it makes up more than half of a clump that has left behind at least half of the
-  rest of every clump that had any of it in between. That clump is its descendant, unless an earlier
-  one is, and then it's only tested that the line gets there. The proof leaves out a clump that
-  shares a particle with an older, missing clump in reach, such as a blend or a recent remnant.
-  If the linking takes it for a piece, and gives that clump to its parent's line, all that's proved
-  is that it has `rejoined` or `continued`.
+- **Reemerging.** A clump with no borrowed particle has `continued` if it reemerges within the gap,
+  as [described above](#how-clumps-are-linked), with at least one snapshot in between. Its descendant
+  is the clump that it came back as, or an earlier one. If it's an earlier one, nothing is proved of
+  where the line goes next. A piece that comes back as its parent's line joins it is only proved to
+  have `rejoined` or `continued`.
 - **Main lines.** A main line ends with its clump, and each entry is the descendant of the one
   before, which has `continued`. No clump has the first entry as its descendant.
-- **Mergers.** In each one that `mergers` lists, the secondary has `merged`, and both galaxies have
-  the remnant as their descendant. Every clump that has merged into the main line is listed.
-- **The catalog.** The same holds of each entry, whose remnant's step and peak ratio also meet the
-  selection. The entries are in order, and no clump is the secondary of two. With a least mass and
-  ratio of 0, every clump that has merged in the range is the secondary of one. Which entries a
-  greater least mass or ratio leaves out is only tested.
+- **Mergers.** In each one that `mergers` or the catalog lists, the secondary has `merged`, and it
+  and the primary have the remnant as their descendant. That the primary is the one that continued is
+  only tested. `mergers` lists every clump that has merged into the main line. That it lists no
+  others, and none twice, is only tested.
+- **The catalog.** Each entry's step and peak ratio meet the selection. The entries are in order, and
+  no clump is the secondary of two. With a least mass and ratio of 0, every clump that has merged in
+  the range is the secondary of one. Which entries a greater least mass or ratio leaves out is only
+  tested.
 - **The table.** It has one row for each snapshot in the range, oldest first, which is called final
   exactly when the run has ended, or there's a snapshot at least twice the gap after it. Its counts
   are only tested.
@@ -267,9 +278,9 @@ Only tested:
   the true ones in staged encounters.
 - That appending never changes a catalog entry or a final row, and that the catalog, the table and
   each galaxy's own mergers agree in every field.
-- That a galaxy keeps its line and its mergers when only scraps of it are seen for a while.
-- That a parent's line carries on, and that a galaxy that survives stripping isn't merged. Nor is
-  it later taken for a scrap: in the proof, a galaxy is first seen where its matches begin.
+- That a galaxy keeps its line and its mergers when only scraps of it are seen for a while, as it
+  passes through a larger one.
+- That a galaxy that survives stripping isn't merged, or later taken for a scrap.
 - That time grows in proportion to the galaxies, on random histories at two sizes. slow/crowds.sh
   tries more of them than `stet test --scripts` does.
 - The reason that's given for a refusal or a failed query, and the calls from C, including those
