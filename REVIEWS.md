@@ -85,3 +85,73 @@ README.md or NOTES.md gives each of these, and I saw each happen.
   - `A:0-99 B:100-139 | A:0-139 | A:0-129 D:130-139` has no merger, because of the debris.
 - **The greatest gap is very slow.** 400 galaxies of 100 particles that merge one by one over 400
   snapshots took 243 s, against 2.3 s with a gap of 4 snapshots.
+
+## 2027-01-08, second review, of debb71a
+
+The code is the same as in the review above, so I looked where that didn't, again through the C
+release. These showed nothing wrong:
+- Leaks and memory errors under AddressSanitizer, null pointers for empty lists, histories that are
+  built, queried and freed on different threads, and README.md's two examples.
+- 40,000 random histories with uneven steps. No answer changed with unrelated galaxies beside them,
+  and only the scale did with the steps stretched and each particle tripled.
+- Flybys in 300,000 random histories, which were in order, and listed by both galaxies.
+- Times for identifiers that differ only in their high bits, a clump of 2.4 million particles (6 s),
+  32,000 snapshots (1 s), and a noisy cluster with 16,000 satellites (18 s).
+
+I also made 300 small N-body runs with a friends-of-friends finder, and spoiled one snapshot at a time
+in staged mergers and flybys. Inputs are written as above, and the gap is 30. The answers are after
+`end_run`, and repeating the last snapshot ten times instead gives the same.
+
+### Bugs, worst first
+
+1. **A brief split makes major mergers if a dwarf fell in shortly before, and is in the piece.**
+   `H:0-189 S:190-199 | H:0-199 | H:0-119 P:120-199 | H:0-199`.
+   - Right: one minor merger, of S0 into H10 at 190:10, no flyby, and P20 has `rejoined`. That's the
+     answer if S's particles are in H20, or if the split comes after S's gap. S is an eighth of P20, so
+     by README.md it has neither reemerged nor survived. (NOTES.md lets a weak link be a past, but
+     H10 holds all of S too, and no limit in README.md gives this case.)
+   - Seen: S0 has `continued` as P20, with a flyby through H10. P20 has `merged` at 120:80, with a
+     peak ratio of 0.42.
+   - With two dwarfs, `H:0-179 S:180-189 T:190-199` at step 0, there's also a merger of equals: T0
+     into P20 at 10:10. So two minor mergers are listed as two major ones.
+   - It can cost the host its past. With `H:0-104 P:105-199 | H:20-199` at steps 20 and 30, H30's line
+     is S0, P20, H30, and the host has `merged` into its dwarf.
+   - With a gap of 40, a piece got a past in this way, and so a merger, in 24 of the N-body runs.
+
+2. **A merger is lost if just a scrap of the satellite is seen on its way in.**
+   `A:0-99 H:200-399 | S:0-19 H:200-399 | H:20-99,200-399`.
+   - Right: A merges into H20, with a peak ratio of 0.5, as it does if S10 isn't found at all. H20 has
+     80 of its particles within the gap, and S10 has 20. SPEC.md has the counts choose the descendant,
+     and README.md only warns of a missed merger if over nine tenths of the galaxy are lost.
+   - Seen: A0 has `continued` as S10, which has `dissolved`, and the catalog is empty.
+   - If the scrap falls into a third galaxy, that one gets the major merger. With `G:500-699` at steps
+     0 and 10, and `G:0-19,500-699` at step 20, G20 has a merger with a peak ratio of 0.5, and H20 has
+     none.
+   - With a gap of 40, a galaxy dissolved in this way in 3 of the N-body runs.
+
+### For the owner to decide
+
+Each of these follows from a rule in README.md or NOTES.md, and isn't in the list above.
+
+- **A satellite that falls in just as its host briefly splits can take the main line.**
+  `H:0-199 S:200-219 | H:0-104 P:105-219 | H:0-219` gives H20 the line S0, P10, H20. With
+  `H:0-159 P:160-219` at step 10 the line is right, but the peak ratio is 0.3, and not 0.1.
+- **A merger into a piece is missing from its galaxy's list, and is measured against the piece.**
+  `H:0-99 S:200-219 | H:0-59 P:60-99 S:200-219 | H:0-59 P:60-99,200-219 | H:0-99,200-219` gives H30
+  no merger, and the catalog one with a peak ratio of 0.5, and not 0.2.
+- **One merger can be counted twice.**
+  - The satellite splits just before: `A:0-99 B:100-179 | A:0-99 B:100-139 C:140-179 | A:0-179` has
+    peak ratios of 0.8 and 0.4.
+  - Under a quarter of it is left: `A:0-99 B:100-199 | A:0-175 B:176-199 | A:0-199` has 1 and 0.14.
+  - It changes half of its particles: `H:0-199 S:200-239 | H:0-199 S:220-259 | H:0-259` has 0.2 twice.
+- **A remnant that's partly missed once goes to the smaller galaxy.** In
+  `A:0-99 B:100-179 | X:0-179 | X:50-179 | X:0-179`, B0 has reemerged as X20, though there's only ever
+  one clump after step 0. X30's line begins at B0, it has a flyby, and the merger is at step 30, and
+  not 10. With `X:49-179`, all of that is right.
+- **A galaxy can merge with itself, though it comes back whole.**
+  - Part of it is missed, and is then found apart: `A:0-99 | A:0-59 | A:0-59 B:60-99 | A:0-99` has a
+    merger at 60:40.
+  - It splits, and then passes through another: `H:0-199 V:200-259 | H:0-199 V:200-232 W:233-259 |
+    H:0-259 | H:0-259 | H:0-199 V:200-259` has one at 33:27.
+- **One wrongly large clump makes a minor merger major.** `H:0-199 S:200-219 | H:0-199
+  S:200-219,300-379 | H:0-199 S:200-219 | H:0-219` has a peak ratio of 0.5, and not 0.1.
