@@ -1,12 +1,7 @@
 # Notes
 
 ## Open questions about the spec
-- **May a snapshot that's appended after the end take back what the end settled?** Here, no. The
-  ticket says that adding a snapshot must still work, but one that's later than the last could undo a
-  merger or a dissolution, or change an entry or a final row. Rules 8 and 11 win, so just those
-  snapshots are refused, as `changes_ended_run`. In a busy run that may be most of those within the
-  gap. An insertion is never refused for that. To accept them all, and give up those two rules for an
-  ended run, delete the top folder's ending.stet, and its call and claim in `add_snapshot`.
+None.
 
 ## Rules that must always hold
 1. A clump has at most one descendant, and that is in a later snapshot.
@@ -73,6 +68,8 @@
 - A clump whose particles all go back to a missing galaxy keeps its full mass, and doesn't merge.
   It can come back too, but not as a clump that's mostly the same as one seen since.
 - A flyby needs the two to be one clump in some snapshot, and is listed once however long it lasts.
+- A snapshot that's appended after the end is refused if it would change what the end settled, since
+  rules 8 and 11 hold for an ended run too. In a busy run that may be most of those within the gap.
 - A snapshot may have no clumps. It can't be replaced or removed.
 - A merger stays in the catalog and the table if a visitor then comes out of its remnant, and takes
   that below the least mass. That can happen if both galaxies were missing just before the remnant.
