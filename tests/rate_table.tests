@@ -1,13 +1,9 @@
 // The counts of mergers and galaxies in each snapshot.
 
-import ./scenes { add, catalog, everything, fate, history_of, line, settled_history_of }
+import ./scenes { add, catalog, everything, fate, galaxies, history_of, line, settled_history_of }
 import /mergertree { History }
 import /rates { RateRow }
 import /selection { Selection }
-
-fn galaxies(history: History, selection: Selection = everything) -> List<Int> {
-  history.rate_table(selection).map(row => row.galaxies)
-}
 
 fn mergers(history: History, selection: Selection = everything) -> List<Int> {
   history.rate_table(selection).map(row => row.mergers)

@@ -35,6 +35,14 @@ pub fn ended_history_of(max_gap: u64, snapshots: [Str]) -> History {
   history
 }
 
+// Takes snapshots with "|" between them. It tries both ways to settle them, which are to end the
+// run, and to repeat the last one ten more times.
+pub fn finished(max_gap: Int, scene: Str) -> History {
+  snapshots = scene.split('|').list()
+  if each(true, false) { return ended_history_of(u64(max_gap), snapshots) }
+  history_of(u64(max_gap), snapshots + List.filled(10, snapshots[snapshots.size - 1]))
+}
+
 pub fn add(edit history: History, step: Int, snapshot: Str) {
   clumps = snapshot.words().map(word => (Int(word[0]), parse_particles(word[2..])))
   history.add_snapshot(step, clumps.map(clump => Clump { label: clump.0, particles: clump.1 }))
@@ -86,4 +94,13 @@ fn describe(all: [Merger]) -> Text {
 
 pub fn masses(history: History, clump: Str) -> List<Int> {
   history.growth(id(clump)).map(entry => entry.mass)
+}
+
+// Describes a galaxy's flybys, as in "B0 through A10".
+pub fn flybys(history: History, clump: Str) -> Text {
+  history.flybys(id(clump)).map(it => "{name(it.visitor)} through {name(it.host)}").join(", ")
+}
+
+pub fn galaxies(history: History, selection: Selection = everything) -> List<Int> {
+  history.rate_table(selection).map(row => row.galaxies)
 }
