@@ -1,6 +1,8 @@
 // A galaxy may briefly split while a dwarf or a visitor is inside it.
 
-import ./scenes { catalog, fate, finished, flybys, galaxies, line }
+import random
+import ./scenes { catalog, everything, fate, finished, flybys, galaxies, id, line }
+import /mergertree { History }
 
 test "a dwarf in a piece has merged where it fell in, and the piece rejoins" {
   (first, expected, count) = each(
@@ -21,4 +23,52 @@ test "a host doesn't lose its past to a dwarf in its piece" {
 test "a dwarf that's most of the piece has reemerged" {
   history = finished(30, "H:0-189 S:190-199 | H:0-199 | H:0-184 S:185-199")
   expect line(history, "S20") == "S0 S20" and catalog(history) == ""
+}
+
+// A host of particles 0 to 299 has others inside it, up to `last`. It's whole for `waits`
+// snapshots, and in two for `lasts`. Then it's one again, though it may have lost so much that P
+// brings more.
+data Split { waits: Int, lasts: Int, scene: Text }
+
+fn Split.random(last: Int, waits: Int, edit rng: random.Rng) -> Split {
+  (cut, end, lasts) = (rng.between(200, 259), rng.between(300, last), rng.between(1, 2))
+  parts = if end == last or rng.chance(0.5) {
+    "H:0-{cut - 1} P:{cut}-{last} | "
+  } else {
+    "H:0-{cut - 1},{end + 1}-{last} P:{cut}-{end} | "
+  }
+
+  lost = rng.below(2) * rng.below(140)
+  Split {
+    waits,
+    lasts,
+    scene: "H:0-{last} | ".repeat(waits) + parts.repeat(lasts) + "H:{lost}-{last}",
+  }
+}
+
+fn Split.joined_step(self) -> Int { 10 * (1 + @waits + @lasts) }
+
+fn Split.expect_to_rejoin(self, history: History) {
+  step = @joined_step()
+  expect fate(history, "P{step - 10}") == "rejoined H{step}"
+  expect line(history, "H{step}") == List.filled_by(step / 10 + 1, at => "H{10 * at}").join(" ")
+}
+
+test "wherever its dwarfs are, a host's brief split changes none of its mergers" (seed: u64) {
+  var rng = random.new(seed)
+  var first = "H:0-299", last = 299
+  dwarfs = ["S", "T", "U"][..rng.between(1, 3)].list()
+  for dwarf in dwarfs {
+    size = rng.between(1, 30)
+    first.add(" {dwarf}:{last + 1}-{last + size}")
+    last += size
+  }
+
+  split = Split.random(last, rng.between(1, 3), edit rng)
+  history = finished(10 * rng.between(split.lasts + 1, 6), "{first} | {split.scene}")
+  split.expect_to_rejoin(history)
+  expect history.merger_catalog(everything).map(it => (it.secondary, it.remnant))
+    == dwarfs.map(dwarf => (id("{dwarf}0"), id("H10")))
+  expect flybys(history, "H{split.joined_step()}") == ""
+  expect galaxies(history)[1..].all(count => count == 1)
 }
