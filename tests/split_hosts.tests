@@ -72,3 +72,11 @@ test "wherever its dwarfs are, a host's brief split changes none of its mergers"
   expect flybys(history, "H{split.joined_step()}") == ""
   expect galaxies(history)[1..].all(count => count == 1)
 }
+
+test "a piece with a visitor in it rejoins, and its parent's line carries on" {
+  (apart, blend) = ("H:0-99 V:200-229", "H:0-99,200-229")
+  history = finished(40, "{apart} | {blend} | H:0-59 P:60-99,200-229 | {blend} | {apart}")
+  expect catalog(history) == "" and fate(history, "P20") == "rejoined H30"
+  expect line(history, "H40") == "H0 H10 H20 H30 H40" and line(history, "V40") == "V0 V40"
+  expect galaxies(history).all(count => count == 2)
+}
