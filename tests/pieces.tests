@@ -117,15 +117,20 @@ test "a piece of which less than a tenth comes back is a stray" {
   expect fate(history, "B10") == "dissolved"
 }
 
-test "no list of mergers has a piece that joined its parent's line in time" (seed: u64) {
+test "no list of mergers has a piece and its parent's line, if they joined in time" (seed: u64) {
   var rng = random.new(seed)
   universe = Universe.random(edit rng)
   history = universe.history()
   for group in universe.groups() {
     for merger in history.mergers(group.id) + history.pending_mergers(group.id) {
-      first = universe.group(history.main_line(merger.secondary)[0])
-      parent = universe.parent(first, merger.remnant.step) else continue
-      expect not history.main_line(merger.primary).has(parent.id)
+      for (piece, other) in [
+        (merger.secondary, merger.primary),
+        (merger.primary, merger.secondary),
+      ] {
+        first = universe.group(history.main_line(piece)[0])
+        parent = universe.parent(first, merger.remnant.step) else continue
+        expect not history.main_line(other).has(parent.id)
+      }
     }
   }
 }

@@ -80,3 +80,17 @@ test "a piece with a visitor in it rejoins, and its parent's line carries on" {
   expect line(history, "H40") == "H0 H10 H20 H30 H40" and line(history, "V40") == "V0 V40"
   expect galaxies(history).all(count => count == 2)
 }
+
+// The visitor may arrive just as the host splits. Each leaves a particle behind.
+test "wherever its visitor is, a host's brief split is no merger" (seed: u64) {
+  var rng = random.new(seed)
+  last = rng.between(303, 339)
+  split = Split.random(last, rng.below(3), edit rng)
+  back = split.joined_step() + 10
+  scene = "H:0-299 V:300-{last} | {split.scene} | H:1-299 V:301-{last}"
+  history = finished(back + 10 * rng.below(3), scene)
+
+  split.expect_to_rejoin(history)
+  expect catalog(history) == "" and galaxies(history).all(count => count == 2)
+  expect line(history, "H{back}").starts_with("H0 ") and line(history, "V{back}") == "V0 V{back}"
+}
