@@ -34,7 +34,8 @@ None.
   but a scrap that was seen before, merges into that scrap, if that's a tenth of it.
 - Two sightings of a small galaxy that share at most half of each are two galaxies, and two mergers,
   if both turn up in a third.
-- A weak link is a past, so its clump is no piece, and no stripped galaxy survives as it.
+- A weak link is a past, so its clump is no piece, and no stripped galaxy survives as it. But a galaxy
+  that's inside a host has no such link to that host's piece.
 - A parent's line takes a clump from its piece if it would otherwise merge with that, so a tenth of
   its core can be enough. If a third galaxy brings more than either, both merge with it.
 - A hidden piece that comes back as its parent's line joins it has rejoined, and not reemerged.

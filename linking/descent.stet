@@ -4,6 +4,7 @@ part reprieves
 
 import ./lines { Lines }
 import ./matching { Row, core_of, is_faint, is_most, is_part_of, without }
+import ./pieces { hosts_by_part }
 import ./snapshot { Snapshot, has_no_repeats }
 import ./span { Span }
 import ./terms {
@@ -117,7 +118,7 @@ pub spec fn are_allowed(span: Span, outcomes: [Outcome]) -> Bool {
 }
 
 // Remembers what many clumps ask about a span, since each answer takes a pass over a large galaxy,
-// or over all of them. The last three are by a snapshot's position.
+// or over all of them. The last four are by a snapshot's position.
 type Memo {
   survivals: Map<Place, Place>,
   // The same, from the later clump to the earlier.
@@ -126,6 +127,7 @@ type Memo {
   next_sightings: Map<Int, List<Place?>> = Map(),
   visitors: Map<Int, Set<u64>> = Map(),
   scraps: Map<Int, Set<Int>> = Map(),
+  hosts_by_part: Map<Int, Map<Int, Place>> = Map(),
 }
 
 fn Memo.new(span: Span) -> Memo {
@@ -141,6 +143,11 @@ fn Memo.next_sighting(edit self, span: Span, place: Place) -> Place? {
 fn Memo.is_scrap(edit self, span: Span, place: Place) -> Bool {
   at = span.position(place)
   @scraps.get_or_insert_by(at, () => find_scraps(span, at)).has(place.index)
+}
+
+fn Memo.host_of_part(edit self, span: Span, place: Place) -> Place? {
+  at = span.position(place)
+  @hosts_by_part.get_or_insert_by(at, () => hosts_by_part(span, at)).get(place.index)
 }
 
 // Returns a clump's particles, apart from its visitors.
@@ -374,6 +381,7 @@ fn leads_to(span: Span, earlier: Place, later: Place, edit memo: Memo) -> Bool {
   memo.absorbers[earlier].has(later)
 }
 
+// To a galaxy that's inside a host, a piece of that host is the same galaxy.
 fn is_same_galaxy(span: Span, earlier: Place, later: Place, edit memo: Memo) -> Bool {
   var place = later
   while place.step > earlier.step {
@@ -382,7 +390,11 @@ fn is_same_galaxy(span: Span, earlier: Place, later: Place, edit memo: Memo) -> 
       continue
     }
 
-    found = span.rows[span.position(place)].matches[place.index] else return false
+    found = span.rows[span.position(place)].matches[place.index] else {
+      place = memo.host_of_part(span, place) else return false
+      continue
+    }
+
     if found.from.step < earlier.step { return false }
 
     // Only a match between unlike clumps can have been replaced.

@@ -229,7 +229,12 @@ pub spec fn Auction.has_return(self, from: Place, index: Int) -> Bool {
 
 // Each seeker bids for one clump, and each clump takes its best bid. The seekers have to be oldest
 // first, so that one that reemerges has taken its particles back before its host bids.
-pub fn Auction.new(max_gap: u64, snapshot: Snapshot, seekers: [Seeker]) -> Auction {
+pub fn Auction.new(
+  max_gap: u64,
+  snapshot: Snapshot,
+  seekers: [Seeker],
+  hosts_by_part: Map<Int, Place>,
+) -> Auction {
   proved require seekers.all_distinct(seeker => seeker.place)
   claim result.is_among(snapshot, seekers)
   claim every at, seeker in seekers {
@@ -298,6 +303,7 @@ pub fn Auction.new(max_gap: u64, snapshot: Snapshot, seekers: [Seeker]) -> Aucti
     }
 
     bid = search.bid() else continue
+    has_to_reemerge = search.is_still_inside(bid.index, hosts_by_part)
     prove not targets.has(seeker.place)
     spec targets = targets.with_entry(seeker.place, bid.index)
     if bid.has_reemerged {
@@ -306,6 +312,7 @@ pub fn Auction.new(max_gap: u64, snapshot: Snapshot, seekers: [Seeker]) -> Aucti
       arrivals.push(Arrival { from: seeker.place, index: bid.index, core: search.core })
     }
 
+    if has_to_reemerge and not bid.has_reemerged { continue }
     if bid.has_joined { joiners.push(bid) }
     if best[bid.index] is some(rival) and rival.beats(bid) { continue }
     best[bid.index] = bid
@@ -497,6 +504,15 @@ fn Search.bid(self) -> Bid? {
 
   has_joined = has_core or @is_largest_share(top.shared)
   Bid { index: top.index, has_reemerged: false, is_sighting, has_joined, shared, proposal }
+}
+
+// Whether the clump at `index` is a part of the seeker's host, and isn't mostly the seeker. Then
+// it's no sighting of the seeker, even if the host itself goes elsewhere.
+fn Search.is_still_inside(self, index: Int, hosts_by_part: Map<Int, Place>) -> Bool {
+  hosts_by_part.get(index) is some(host)
+    and @seeker.skipped.last() is some(before)
+    and is_most(before.count_held(host.index, @core), @core.size)
+    and not is_most(@snapshot.count_held(index, @own), @snapshot.members[index].size)
 }
 
 // Whether this much of the core is enough to merge by, and more than any clump has had since.

@@ -9,6 +9,7 @@ import ./matching {
   Auction, has_guests_among, has_same_matches, Branch, Guest, Match, Matches, Row, Seeker,
   are_apart, comes_back, has_match, is_first_back,
 }
+import ./pieces { hosts_by_part }
 import ./snapshot { Snapshot }
 import ./terms {
   goes_back, is_return_of, is_sound_reprieve, has_returned_as, is_abandoned, is_clump, is_guest,
@@ -97,7 +98,7 @@ fn Span.match_last(self) -> Matches {
   claim @has_returns(result)
 
   seekers = @seekers()
-  auction = Auction(@max_gap, @snapshots[@rows.size], seekers)
+  auction = Auction(@max_gap, @snapshots[@rows.size], seekers, hosts_by_part(self, @rows.size))
   var row = auction.winners()
   proof winners_are_sound(self, seekers, auction, row)
   prove every turn, seeker in seekers {

@@ -66,15 +66,23 @@ fn survives_as(galaxies: Galaxies, group: Group, until: Int) -> Group? {
   galaxies.reprieves(until).first_where(it => it.from == group and it.reason == :survival)?.to
 }
 
+// The clump that survives as this one, or is next seen as it.
+fn previous(galaxies: Galaxies, group: Group, until: Int) -> Group? {
+  galaxies.reprieves(until).first_where(it => it.to == group and it.reason == :survival)?.from
+    else galaxies.previous(group, until)
+}
+
 fn leads_to(galaxies: Galaxies, from: Group, to: Group, until: Int) -> Bool {
-  var last = copy from
-  while (galaxies.next(last, until) else survives_as(galaxies, last, until)) is some(next) {
-    if next == to { return true }
-    last = next
+  var first = copy to
+  while (previous(galaxies, first, until) else galaxies.host_of_part(first)) is some(before) {
+    if before == from { return true }
+    first = before
   }
 
   core = galaxies.core(from, galaxies.own(from, until))
-  last == from and not galaxies.is_scrap(from, until) and is_most(held(to, core), core.size)
+  (galaxies.next(from, until) else survives_as(galaxies, from, until)) is none
+    and not galaxies.is_scrap(from, until)
+    and is_most(held(to, core), core.size)
 }
 
 pub fn Clump.mass(self) -> Int {

@@ -31,7 +31,15 @@ pub data Sighting {
 }
 
 pub data Guest { step: Int, core: Particles }
-data Offer { from: Group, to: Group, own: Particles, core: Particles, has_reemerged: Bool }
+
+data Offer {
+  from: Group,
+  to: Group,
+  own: Particles,
+  core: Particles,
+  has_reemerged: Bool,
+  can_win: Bool,
+}
 
 pub data Galaxies {
   universe: Universe,
@@ -43,7 +51,8 @@ pub fn Galaxies.new(universe: Universe) -> Galaxies {
   var galaxies = Galaxies { universe, sightings: [] }
   for frame in universe.frames {
     offers = galaxies.offers(frame)
-    winners = frame.groups.filter_map(group => best_of(offers.filter(offer => offer.to == group)))
+    rivals = offers.filter(offer => offer.can_win)
+    winners = frame.groups.filter_map(group => best_of(rivals.filter(offer => offer.to == group)))
     for winner in winners {
       if winner.is_sighting() { galaxies.sightings.push(accept(winner, offers)) }
     }
@@ -82,6 +91,10 @@ pub fn Galaxies.reaches(self, from: Int, to: Int) -> Bool {
 // Where the clump is seen again, up to the step `until`.
 pub fn Galaxies.next(self, group: Group, until: Int) -> Group? {
   @sightings.last_where(seen => seen.from == group and seen.to.id.step <= until)?.to
+}
+
+pub fn Galaxies.previous(self, group: Group, until: Int) -> Group? {
+  @sightings.first_where(seen => seen.to == group and @next(seen.from, until) == group)?.from
 }
 
 // Its particles, without those of the galaxies that are known to have come out by `until`.
@@ -125,19 +138,31 @@ pub fn Galaxies.is_scrap(self, group: Group, until: Int) -> Bool {
   is_most(held(group, lent), group.particles.size)
 }
 
-// What's left of `own` without the guests that could still come out at a step.
+// The guests that could still come out at a step.
+fn Galaxies.guests(self, group: Group, step: Int) -> List<Guest> {
+  all = @sightings.filter(seen => seen.to == group).flat_map(seen => seen.guests)
+  all.filter(guest => step - guest.step <= @universe.max_gap)
+}
+
 fn Galaxies.without_guests(self, group: Group, own: Particles, step: Int) -> Particles {
   var rest = copy own
-  for guest in @sightings.filter(seen => seen.to == group).flat_map(seen => seen.guests) {
-    if step - guest.step <= @universe.max_gap { rest = rest.difference(guest.core) }
-  }
-
+  for guest in @guests(group, step) { rest = rest.difference(guest.core) }
   if rest.is_empty() { own } else { rest }
 }
 
 pub fn Galaxies.core(self, group: Group, own: Particles) -> Particles {
   next = @universe.frames.first_where(frame => frame.step > group.id.step) else return own
   @without_guests(group, own, next.step)
+}
+
+// The host that had most of a clump just before, if a tenth of the clump is that host's core.
+pub fn Galaxies.host_of_part(self, part: Group) -> Group? {
+  before = try @universe.frames.last_where(frame => frame.step < part.id.step)
+  before.groups.first_where(host => {
+    is_most(host.shared(part), part.particles.size)
+      and not @guests(host, part.id.step).is_empty()
+      and 10 * held(part, @core(host, host.set())) >= part.particles.size
+  })
 }
 
 pub fn Galaxies.reprieves(self, until: Int) -> List<Reprieve> {
@@ -181,6 +206,7 @@ fn Galaxies.heir(self, winner: Sighting, offers: [Offer], pasts: Pasts) -> Sight
     before = @between(offer.from.id.step, step).flat_map(frame => frame.groups)
     is_largest = 10 * share >= offer.core.size and before.all(it => held(it, offer.core) < share)
     offer.to == winner.to
+      and offer.can_win
       and (offer.has_reemerged or offer.has_core() or is_largest)
       and @is_piece_of(winner.from, offer.from, step, pasts)
       and not was_inside(offer.from, winner.from)
@@ -206,7 +232,12 @@ fn Galaxies.offers(self, frame: Frame) -> List<Offer> {
     back = @reemerged_as(from, own, from.set().difference(taken), frame)
     to = back else closest(core, frame) else continue
     if back is not none { taken = taken.union(own.intersection(to.set())) }
-    offers.push(Offer { from, to, own, core, has_reemerged: back is not none })
+    is_inside = @host_of_part(to) is some(host)
+      and host != from
+      and is_most(held(host, core), core.size)
+      and not is_most(held(to, own), to.particles.size)
+    can_win = back is not none or not is_inside
+    offers.push(Offer { from, to, own, core, has_reemerged: back is not none, can_win })
   }
 
   offers

@@ -25,6 +25,19 @@ test "a dwarf that's most of the piece has reemerged" {
   expect line(history, "S20") == "S0 S20" and catalog(history) == ""
 }
 
+// README.md gives these two limits.
+test "a dwarf has merged where it fell in, even if the piece never rejoins" {
+  history = finished(30, "H:0-189 S:190-199 | H:0-199 | H:0-179 P:180-199")
+  expect catalog(history) == "S0 into H10 at 190:10" and line(history, "P20") == "P20"
+}
+
+test "dwarfs have left together if less than a tenth of their clump is the host's core" {
+  (cut, expected) =
+    each((178, "T0 into P20 at 10:10"), (177, "S0 into H10 at 180:10, T0 into H10 at 180:10"))
+  history = finished(30, "H:0-179 S:180-189 T:190-199 | H:0-199 | H:0-{cut - 1} P:{cut}-199")
+  expect catalog(history) == expected
+}
+
 // A host of particles 0 to 299 has others inside it, up to `last`. It's whole for `waits`
 // snapshots, and in two for `lasts`. Then it's one again, though it may have lost so much that P
 // brings more.
