@@ -38,6 +38,8 @@ None.
   that's inside a host has no such link to that host's piece.
 - A parent's line takes a clump from its piece if it would otherwise merge with that, so a tenth of
   its core can be enough. If a third galaxy brings more than either, both merge with it.
+- If a lone galaxy falls into a piece just as that splits off, and could still come out, the parent's
+  line carries on when the two join. If it never comes out, the piece is on its line, and has merged.
 - A hidden piece that comes back as its parent's line joins it has rejoined, and not reemerged.
 - A piece that has rejoined doesn't survive as a later clump, since it wouldn't have merged.
 - If two galaxies could survive as the same clump, the older does. A survivor is never a scrap,

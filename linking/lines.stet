@@ -94,6 +94,28 @@ pub fn Lines.parent(self, place: Place) -> Place? {
   parent_of(@span.snapshots, @span.max_gap, line[line.size - 1], @now())
 }
 
+// Returns the parent that a match's galaxy would have, but for an unlike galaxy that fell into it
+// as it split off. That one may be a visitor, and take its past away again.
+pub fn Lines.possible_parent(self, latest: Match) -> Place? {
+  if latest.back_from is not none { return none }
+  line = @recent_line(latest.from)
+  for place in line[..line.size - 1] {
+    found = try @span.rows[@span.position(place)].matches[place.index]
+    if found.back_from is not none { return none }
+    if not is_within_gap(@span.max_gap, found.from.step, @now()) { return none }
+
+    members = @span.members(place)
+    if not found.is_alike
+        and found.guests.is_empty()
+        and not is_most(@span.count_held(found.from, members), members.size)
+        and parent_of(@span.snapshots, @span.max_gap, place, @now()) is some(parent) {
+      return parent
+    }
+  }
+
+  none
+}
+
 pub fn Lines.descends_from(self, place: Place, parent: Place) -> Bool {
   @recent_line(place).has(parent)
 }

@@ -34,18 +34,21 @@ fn Auction.heir(self, entry: Match?, index: Int, rivals: [Bid], lines: Lines) ->
   winner = entry else @best[index]?.proposal else panic("a clump with bids has a best one")
   if rivals.all(bid => bid.proposal.from == winner.from) { return none }
 
-  var heir = try best_of_parents_line(winner, rivals, lines)
-  while best_of_parents_line(heir, rivals, lines) is some(older) { heir = older }
+  parent = try (lines.parent(winner.from) else lines.possible_parent(winner))
+  var heir = try best_of_line(parent, winner, rivals, lines)
+  while lines.parent(heir.from) is some(grandparent)
+      and best_of_line(grandparent, heir, rivals, lines) is some(older) {
+    heir = older
+  }
 
   Match { ..heir, rejoined_by: if entry?.back_from is none { none } else { entry?.from } }
 }
 
-fn best_of_parents_line(piece: Match, rivals: [Bid], lines: Lines) -> Match? {
+fn best_of_line(parent: Place, piece: Match, rivals: [Bid], lines: Lines) -> Match? {
   claim if result is some(heir) {
     any bid in rivals { identical(heir, bid.proposal) }
   }
 
-  parent = try lines.parent(piece.from)
   rivals
     .filter(bid => lines.gives_way(piece, parent, bid.proposal.from))
     .max_by(bid => rank(bid.proposal.from, bid.shared))?.proposal

@@ -65,7 +65,8 @@ pub fn Galaxies.new(universe: Universe) -> Galaxies {
     for winner in winners {
       piece =
         galaxies.sightings.first_where(seen => seen.to == winner.to) else accept(winner, offers)
-      var heir = galaxies.heir(piece, offers, pasts)
+      parent = galaxies.parent(piece, pasts) else galaxies.possible_parent(piece, pasts)
+      var heir = galaxies.heir(piece, parent, offers, pasts)
       if heir == piece { continue }
       if not piece.returners.is_empty() { heir.rejoined_by = piece.from }
       galaxies.sightings.retain(seen => seen.to != heir.to)
@@ -189,9 +190,23 @@ pub fn line_of(group: Group, pasts: Pasts) -> List<Group> {
   line
 }
 
-fn Galaxies.is_piece_of(self, group: Group, other: Group, step: Int, pasts: Pasts) -> Bool {
-  @universe.parent(line_of(group, pasts)[0], step) is some(parent)
-    and line_of(other, pasts).has(parent)
+fn Galaxies.parent(self, seen: Sighting, pasts: Pasts) -> Group? {
+  @universe.parent(line_of(seen.from, pasts)[0], seen.to.id.step)
+}
+
+// The parent that a galaxy would have, but for a lone galaxy that fell into it as it split off.
+fn Galaxies.possible_parent(self, latest: Sighting, pasts: Pasts) -> Group? {
+  if not latest.returners.is_empty() { return none }
+  line = line_of(latest.from, pasts)
+  for group in reverse line[1..] {
+    seen = try @sightings.first_where(it => it.to == group and it.returners.is_empty())
+    if latest.to.id.step - seen.from.id.step > @universe.max_gap { return none }
+    if seen.is_alike or not seen.guests.is_empty() { continue }
+    if is_most(group.shared(seen.from), group.particles.size) { continue }
+    if @universe.parent(group, latest.to.id.step) is some(parent) { return parent }
+  }
+
+  none
 }
 
 fn was_inside(group: Group, host: Group) -> Bool {
@@ -199,7 +214,13 @@ fn was_inside(group: Group, host: Group) -> Bool {
 }
 
 // A piece gives way to its parent's line, if that would otherwise merge with it.
-fn Galaxies.heir(self, winner: Sighting, offers: [Offer], pasts: Pasts) -> Sighting {
+fn Galaxies.heir(
+  self,
+  winner: Sighting,
+  parent: Group?,
+  offers: [Offer],
+  pasts: Pasts,
+) -> Sighting {
   step = winner.to.id.step
   parents = offers.filter(offer => {
     share = held(offer.to, offer.core)
@@ -208,16 +229,14 @@ fn Galaxies.heir(self, winner: Sighting, offers: [Offer], pasts: Pasts) -> Sight
     offer.to == winner.to
       and offer.can_win
       and (offer.has_reemerged or offer.has_core() or is_largest)
-      and @is_piece_of(winner.from, offer.from, step, pasts)
+      and line_of(offer.from, pasts).any(it => it == parent)
       and not was_inside(offer.from, winner.from)
       and (winner.returners.is_empty() or not was_inside(winner.from, offer.from))
   })
 
-  if ranked(parents).first() is some(parent) {
-    @heir(accept(parent, offers), offers, pasts)
-  } else {
-    winner
-  }
+  best = ranked(parents).first() else return winner
+  heir = accept(best, offers)
+  @heir(heir, @parent(heir, pasts), offers, pasts)
 }
 
 fn Galaxies.offers(self, frame: Frame) -> List<Offer> {

@@ -94,6 +94,11 @@ test "a piece with a visitor in it rejoins, and its parent's line carries on" {
   expect galaxies(history).all(count => count == 2)
 }
 
+test "the parent's line also carries on if what fell in as it split turns out to stay" {
+  history = finished(30, "H:0-199 S:200-219 | H:0-104 P:105-219 | H:0-219")
+  expect line(history, "H20") == "H0 H10 H20" and catalog(history) == "P10 into H20 at 105:115"
+}
+
 // The visitor may arrive just as the host splits. Each leaves a particle behind.
 test "wherever its visitor is, a host's brief split is no merger" (seed: u64) {
   var rng = random.new(seed)
