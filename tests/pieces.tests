@@ -1,7 +1,9 @@
 // A clump finder may briefly cut a galaxy in two.
 
 import random
-import ./scenes { fate, history_of, line, masses, mergers, settled_history_of }
+import ./scenes {
+  catalog, fate, finished, galaxies, history_of, line, masses, mergers, settled_history_of,
+}
 import ./universes { Universe }
 
 test "a brief split is no merger, not even a pending one, but growth shows the dip" {
@@ -103,6 +105,12 @@ test "a parent's line that's already inside a piece doesn't take it over later" 
     "A:15-99 Q:200-202",
   ])
   expect fate(history, "A20") == "continued A30"
+}
+
+test "a parent has rejoined its piece, if that carried on by a past that it has lost since" {
+  history = finished(30, "A:0-99 Q:300-399 | A:0-54 B:55-99,300 | A:15-99 | A:15-99 Q:301-399")
+  expect catalog(history) == "" and fate(history, "A10") == "rejoined A20"
+  expect line(history, "A30") == "B10 A20 A30" and galaxies(history).all(count => count == 2)
 }
 
 test "a piece of a piece merges if both join the first galaxy at once" {
