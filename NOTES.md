@@ -13,7 +13,7 @@ None.
 5. Inserting a snapshot late gives the same history as adding them all in order.
 6. A snapshot that's refused leaves my history as it was.
 7. A piece that rejoins in time, a galaxy that survives stripping, and a stray are never counted as
-   merged.
+   merged. Nor is such a piece's parent, for joining it.
 8. Appending a snapshot never takes back a merger or a dissolution.
 9. With everything selected, every clump that has merged is the secondary of exactly one entry of the
    catalog, and no other clump is.

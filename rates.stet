@@ -250,7 +250,11 @@ fn goes_on_to_rejoin(tree: Tree, place: Place, step: Int) -> Bool {
   while tree.descendant(last) is some(next)
       and is_within_gap(tree.timeline.max_gap, step, next.step) {
     fate = tree.fate(last)
-    if fate != :continued { return fate == :rejoined }
+    if fate != :continued {
+      // A parent that rejoins its own piece is still the galaxy until that piece's line begins.
+      return fate == :rejoined and tree.ancestor_by(next, step) is not none
+    }
+
     last = next
   }
 

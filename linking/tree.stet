@@ -13,9 +13,9 @@ import ./descent {
 }
 import ./lines { Progenitor }
 import ./matching {
-  Row, are_alike, are_apart, comes_back, is_part_of, majority_is_top, part_is_smaller, rank,
+  Row, are_alike, are_apart, comes_back, is_most, is_part_of, majority_is_top, part_is_smaller,
+  rank,
 }
-import ./pieces { parent_of }
 import ./sightings { Sightings, are_current, is_current, rows_are_determined, rows_are_kept }
 import ./snapshot { BadSnapshot, Snapshot, has_no_repeats }
 import ./span { Span, span_after, span_before }
@@ -555,6 +555,13 @@ pub fn Tree.main_line(self, place: Place) -> List<Place> {
   line
 }
 
+// Returns the last clump of a main line that's no later than `step`.
+pub fn Tree.ancestor_by(self, place: Place, step: Int) -> Place? {
+  var ancestor = place
+  while ancestor.step > step { ancestor = try @main_progenitor(ancestor) }
+  ancestor
+}
+
 pub fn Tree.fate(self, place: Place) -> Fate {
   claim every to: Place {
     if @is_seen_next_as(place, to) { result == :continued }
@@ -596,15 +603,35 @@ pub fn Tree.fate(self, place: Place) -> Fate {
 }
 
 // Whether a clump's galaxy split off from the main line of `joined`, within the gap before that.
+// It can also be the other way around, if the piece carried on while it seemed to have a past.
 fn Tree.is_piece_of(self, place: Place, joined: Place) -> Bool {
   claim if @gave_way(place, joined) { result }
 
   if @sightings.rejoined_by(@timeline, joined) == place { return true }
 
-  line = @recent_line(place, joined.step)
-  parent = parent_of(@timeline.snapshots, @timeline.max_gap, line[line.size - 1], joined.step)
-    else return false
-  @recent_line(joined, joined.step).has(parent)
+  (side, main) = (@recent_line(place, joined.step), @recent_line(joined, joined.step))
+  @split_from(side, main, joined.step) or @split_from(main, side, joined.step)
+}
+
+// Whether one recent line began as a piece of another, and still has time to rejoin it at `step`.
+fn Tree.split_from(self, piece: [Place], line: [Place], step: Int) -> Bool {
+  first = piece[piece.size - 1]
+  for place in line {
+    if is_within_gap(@timeline.max_gap, place.step, step) and @had_most(place, first) {
+      return true
+    }
+  }
+
+  false
+}
+
+// Whether `parent` is in the snapshot just before `first`, and had most of it. Comparing their
+// sizes saves a pass over a large galaxy for each small one that joins it.
+fn Tree.had_most(self, parent: Place, first: Place) -> Bool {
+  members = @timeline.members(first)
+  @timeline.position(parent) + 1 == @timeline.position(first)
+    and is_most(@timeline.members(parent).size, members.size)
+    and is_most(@timeline.snapshot_of(parent).count_held(parent.index, members), members.size)
 }
 
 // Returns a clump and then its main progenitors, as far as one that's more than the gap before

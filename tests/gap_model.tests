@@ -61,12 +61,14 @@ fn Model.fate_while_running(self, clump: Clump) -> Fate {
     return if is_pending { :undecided } else { :dissolved }
   }
 
-  if @universe.parent(@line(clump)[0].group, descendant.id.step) is some(parent)
-      and @line(main).any(ancestor => ancestor.group == parent) {
-    return :rejoined
-  }
-
+  step = descendant.id.step
+  if @is_piece_of(clump, main, step) or @is_piece_of(main, clump, step) { return :rejoined }
   if is_pending { :merging } else { :merged }
+}
+
+fn Model.is_piece_of(self, piece: Clump, other: Clump, step: Int) -> Bool {
+  @universe.parent(@line(piece)[0].group, step) is some(parent)
+    and @line(other).any(ancestor => ancestor.group == parent)
 }
 
 fn growth(line: [Clump]) -> List<Growth> {
@@ -137,6 +139,8 @@ fn Model.galaxies(self, step: Int) -> List<Clump> {
     @fate(clump) == :rejoined
       and clump.descendant is some(joined)
       and joined.id.step - step <= @universe.max_gap
+      and @main_progenitor(joined) is some(main)
+      and @line(main)[0].group.id.step <= step
   })
 
   on_their_lines = pieces.flat_map(piece => @line(piece))

@@ -61,7 +61,7 @@ test "a piece that brought more can reemerge too" {
 
 test "a piece that reemerges from its parent's line keeps its clump, even with some of that line" {
   history = settled_history_of(30, ["A:0-99", "A:0-59 B:60-99", "A:0-99", "B:50-99"])
-  expect line(history, "B30") == "B10 B30" and fate(history, "A20") == "merged B30"
+  expect line(history, "B30") == "B10 B30" and fate(history, "A20") == "rejoined B30"
 }
 
 test "a piece doesn't take over its parent's line by having been hidden" {

@@ -12,7 +12,7 @@ pub proof fn rejoining_is_not_merging(tree: Tree, piece: [Place], line: [Place])
     line[0].step - line[line.size - 1].step <= tree.timeline.max_gap
   claim if tree.fate(piece[0]) returns fate { fate is not :merged | :merging }
 
-  (first, parent, step) = (piece[piece.size - 1], line[line.size - 1], line[0].step)
+  step = line[0].step
   if tree.recent_line(piece[0], step) returns recent {
     recent_line_follows(tree, piece, recent, step, piece.size - 1)
     prove recent.size == piece.size
@@ -20,19 +20,6 @@ pub proof fn rejoining_is_not_merging(tree: Tree, piece: [Place], line: [Place])
 
   if tree.recent_line(line[0], step) returns recent {
     recent_line_follows(tree, line, recent, step, line.size - 1)
-  }
-
-  prove every at in 1..tree.timeline.snapshots.size {
-    if tree.is_parent_at(at, parent, first)
-        and parent_of(tree.timeline.snapshots, tree.timeline.max_gap, first, step) returns found {
-      found == parent
-    }
-  } by {
-    majority_is_top(
-      tree.timeline.snapshots[at - 1],
-      tree.timeline.snapshots[at].members[first.index],
-      parent.index,
-    )
   }
 
   prove if tree.is_piece_of(piece[0], line[0]) returns is_piece { is_piece }
