@@ -41,7 +41,8 @@ None.
 - If a lone galaxy falls into a piece just as that splits off, and could still come out, the parent's
   line carries on when the two join. If it never comes out, the piece is on its line, and has merged.
 - A hidden piece that comes back as its parent's line joins it has rejoined, and not reemerged.
-- A piece that has rejoined doesn't survive as a later clump, since it wouldn't have merged.
+- A piece that has rejoined doesn't survive as a later clump, since it wouldn't have merged. It stays
+  rejoined even if other links move, unless it turns out to be a scrap.
 - If two galaxies could survive as the same clump, the older does. A survivor is never a scrap,
   unless its link moves.
 - A merger doesn't stay pending while a weak link stands in a survivor's way. If a newer galaxy's
@@ -59,7 +60,7 @@ None.
 - A host goes where its core does, which is what's left without the galaxies that are inside it and
   could still come out. That holds even if they outweigh it, and if it's missing or joins another.
   If none of its core is seen again, it has dissolved, whatever becomes of them. A recent remnant is
-  a host too.
+  a host too, but a galaxy isn't the host of a piece that has rejoined it.
 - A clump that only crosses a galaxy on its way into another merges with the second. If no clump
   ever holds most of it, it goes where its largest share does, and the earliest snapshot wins a tie.
   It's no flyby, so it counts toward the mass of the first, and toward that one's mass ratios.

@@ -19,7 +19,14 @@ pub data Link { to: Place, shared: Int, is_faint: Bool = false }
 
 // What became of a clump. Its mass leaves out the particles that were only visiting. Its hosts are
 // the clumps that held most of it in the snapshots that its link skips.
-pub data Outcome { mass: Int, link: Link?, hosts: List<Place>, is_scrap: Bool } where mass > 0
+pub data Outcome {
+  mass: Int,
+  link: Link?,
+  hosts: List<Place>,
+  is_scrap: Bool,
+  // Whether it has rejoined for good, even if other links have moved since.
+  has_rejoined: Bool,
+} where mass > 0
 
 // Whether a link is one that this clump may have, given the snapshots before the position `end`.
 // It goes to the clump's next sighting, or if there's none, to a clump that has some of it. It's
@@ -123,6 +130,7 @@ type Memo {
   survivals: Map<Place, Place>,
   // The same, from the later clump to the earlier.
   stripped: Map<Place, Place>,
+  rejoined: Map<Place, Place>,
   absorbers: Map<Place, List<Place>> = Map(),
   next_sightings: Map<Int, List<Place?>> = Map(),
   visitors: Map<Int, Set<u64>> = Map(),
@@ -132,7 +140,8 @@ type Memo {
 
 fn Memo.new(span: Span) -> Memo {
   survivals = span.survivals()
-  Memo { stripped: Map.of_pairs(survivals.map((from, to) => (to, from))), survivals }
+  stripped = Map.of_pairs(survivals.map((from, to) => (to, from)))
+  Memo { survivals, stripped, rejoined: span.rejoined() }
 }
 
 fn Memo.next_sighting(edit self, span: Span, place: Place) -> Place? {
@@ -143,6 +152,14 @@ fn Memo.next_sighting(edit self, span: Span, place: Place) -> Place? {
 fn Memo.is_scrap(edit self, span: Span, place: Place) -> Bool {
   at = span.position(place)
   @scraps.get_or_insert_by(at, () => find_scraps(span, at)).has(place.index)
+}
+
+// Returns the clump that a piece has rejoined, unless too little of what it brought was its own.
+fn Memo.rejoined_as(self, span: Span, piece: Place, own: [u64]) -> Place? {
+  to = try @rejoined.get(piece)
+  core = core_of(own, span.guests(span.position(piece), piece.index))
+  shared = span.count_held(to, core)
+  if to.step > piece.step and shared > 0 and not is_faint(shared, core) { to } else { none }
 }
 
 fn Memo.host_of_part(edit self, span: Span, place: Place) -> Place? {
@@ -180,9 +197,10 @@ pub fn choose_descendants(span: Span) -> List<Outcome> {
       every done, outcome in outcomes { is_weighed(span, done, outcome.link) }
     }
 
+    place = Place { step: span.snapshots[0].step, index }
     members = span.snapshots[0].members[index]
     own = without(members, visitors)
-    next = sighting else returned_pieces.get(Place { step: span.snapshots[0].step, index })
+    next = sighting else returned_pieces.get(place)
     link = if next is none and not scraps.has(index) {
       link_unmatched(span, 0, index, own, edit memo)
     } else {
@@ -197,7 +215,9 @@ pub fn choose_descendants(span: Span) -> List<Outcome> {
 
     mass = mass_of(members, own)
     hosts = link.map(chosen => find_hosts(span, own, chosen.to)) else []
-    outcomes.push(Outcome { mass, link, hosts, is_scrap: scraps.has(index) })
+    has_rejoined = link is some(chosen)
+      and (memo.rejoined.get(place) == chosen.to or returned_pieces.get(place) == chosen.to)
+    outcomes.push(Outcome { mass, link, hosts, is_scrap: scraps.has(index), has_rejoined })
   }
 
   outcomes
@@ -305,8 +325,8 @@ fn follow(particles: [u64], snapshots: [Snapshot]) -> List<Link> {
   trail
 }
 
-// Links a clump to what it survives as, or else to where it ends up. A survival is checked again,
-// so that the claims needn't trust the rows.
+// Links a clump to what it has rejoined or survives as, or else to where it ends up. The first two
+// are checked again, so that the claims needn't trust the rows.
 fn link_unmatched(span: Span, at: Int, index: Int, own: [u64], edit memo: Memo) -> Link? {
   claim if result is some(link) {
     any later in at + 1..span.snapshots.size {
@@ -333,9 +353,14 @@ fn link_unmatched(span: Span, at: Int, index: Int, own: [u64], edit memo: Memo) 
     }
   }
 
+  place = Place { step: span.snapshots[at].step, index }
   core = core_of(own, span.guests(at, index))
-  if memo.survivals.get(Place { step: span.snapshots[at].step, index }) is some(to)
-      and to.step > span.snapshots[at].step
+  if memo.rejoined_as(span, place, own) is some(to) {
+    return Link { to, shared: span.count_held(to, own) }
+  }
+
+  if memo.survivals.get(place) is some(to)
+      and to.step > place.step
       and is_left_of(core, span.count_held(to, core), span.members(to)) {
     return Link { to, shared: span.count_held(to, own) }
   }
@@ -409,6 +434,7 @@ fn is_same_galaxy(span: Span, earlier: Place, later: Place, edit memo: Memo) -> 
 fn absorbers(span: Span, place: Place, edit memo: Memo) -> List<Place> {
   if memo.next_sighting(span, place) is not none or memo.survivals.has(place) { return [] }
   if memo.is_scrap(span, place) { return [] }
+  if memo.rejoined.get(place) is some(joined) { return [joined] }
 
   (at, own) = (span.position(place), memo.own(span, place))
   holders_of_most(core_of(own, span.guests(at, place.index)), span.snapshots[at + 1..])

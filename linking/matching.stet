@@ -234,6 +234,7 @@ pub fn Auction.new(
   snapshot: Snapshot,
   seekers: [Seeker],
   hosts_by_part: Map<Int, Place>,
+  rejoined: Set<Place>,
 ) -> Auction {
   proved require seekers.all_distinct(seeker => seeker.place)
   claim result.is_among(snapshot, seekers)
@@ -303,7 +304,7 @@ pub fn Auction.new(
     }
 
     bid = search.bid() else continue
-    has_to_reemerge = search.is_still_inside(bid.index, hosts_by_part)
+    has_to_reemerge = rejoined.has(seeker.place) or search.is_still_inside(bid.index, hosts_by_part)
     prove not targets.has(seeker.place)
     spec targets = targets.with_entry(seeker.place, bid.index)
     if bid.has_reemerged {
@@ -354,7 +355,13 @@ pub spec fn has_same_matches(row: Matches, other: Matches) -> Bool {
   }
 }
 
-pub fn Auction.add_guests(self, edit row: Matches, seekers: ProofOnly<[Seeker]>) {
+// A piece that has rejoined isn't a guest, so that its parent is followed as if it had never split.
+pub fn Auction.add_guests(
+  self,
+  edit row: Matches,
+  rejoined: Set<Place>,
+  seekers: ProofOnly<[Seeker]>,
+) {
   proved require every entry in row {
     if entry is some(found) { found.guests.size == 0 }
   }
@@ -388,7 +395,8 @@ pub fn Auction.add_guests(self, edit row: Matches, seekers: ProofOnly<[Seeker]>)
 
     if edit row[arrival.index] is some(host)
         and host.from != arrival.from
-        and host.abandons is none {
+        and host.abandons is none
+        and not rejoined.has(arrival.from) {
       // What the host carried over a newer seeker's snapshot was never that seeker's.
       var core = arrival.core
       if host.from.step < arrival.from.step {

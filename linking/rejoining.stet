@@ -53,3 +53,15 @@ fn best_of_line(parent: Place, piece: Match, rivals: [Bid], lines: Lines) -> Mat
     .filter(bid => lines.gives_way(piece, parent, bid.proposal.from))
     .max_by(bid => rank(bid.proposal.from, bid.shared))?.proposal
 }
+
+// Returns the arrivals that are joining their parents' lines.
+pub fn Auction.rejoining(self, row: Matches, lines: Lines) -> List<Place> {
+  @arrivals
+    .filter(arrival => {
+      row[arrival.index] is some(host)
+        and host.from != arrival.from
+        and lines.parent(arrival.from) is some(parent)
+        and lines.descends_from(host.from, parent)
+    })
+    .map(arrival => arrival.from)
+}

@@ -11,6 +11,9 @@ pub type Reason =
   | weak_link
   // It's a piece, and the link is to its parent's line.
   | rejoining
+  // The same, with at least a quarter of its core. That's final at once, since whatever becomes of
+  // those particles afterward happens to the parent.
+  | rejoined
   // It carries on as what's left of it, which has these particles. They were only visiting
   // whichever clumps held them in between.
   | survival(List<u64>)
@@ -36,7 +39,10 @@ pub fn grant_reprieves(span: Span) -> List<Reprieve> {
     if lines.main_progenitor(link.to) == from {
       granted.push(Reprieve { from, link, since: from.step, reason: :weak_link })
     } else if lines.parent(from) is some(parent) and lines.descends_from(link.to, parent) {
-      granted.push(Reprieve { from, link, since: parent.step, reason: :rejoining })
+      core = core_of(faller.own, span.guests(span.position(from), from.index))
+      is_final = is_a_quarter(span.count_held(link.to, core), core)
+      reason = if is_final { Reason.rejoined } else { :rejoining }
+      granted.push(Reprieve { from, link, since: parent.step, reason })
     } else if not rejoined.has((from, link.to)) {
       visitors = visitors_by_step.get_or_insert_by(
         from.step,
@@ -82,8 +88,10 @@ fn survive(span: Span, lines: Lines, from: Place, own: [u64]) -> Reprieve? {
 
 // Whether at least a quarter of a core makes up most of a clump.
 fn is_left_of(core: [u64], shared: Int, clump: [u64]) -> Bool {
-  4 * shared >= core.size and is_most(shared, clump.size)
+  is_a_quarter(shared, core) and is_most(shared, clump.size)
 }
+
+fn is_a_quarter(shared: Int, core: [u64]) -> Bool { 4 * shared >= core.size }
 
 // Returns the particles that survivors carry from before the step `hidden_by` to after `step`.
 pub fn surviving_visitors(reprieves: [Reprieve], hidden_by: Int, step: Int) -> List<u64> {
@@ -114,7 +122,7 @@ fn find_fallers(span: Span, lines: Lines) -> List<Faller> {
   for at in 0..span.snapshots.size - 1 {
     for index, next in span.next_sightings(at) {
       place = Place { step: span.snapshots[at].step, index }
-      if next is not none or returned_pieces.has(place) { continue }
+      if next is not none or returned_pieces.has(place) or memo.rejoined.has(place) { continue }
       if not (span.members(place).any(particle => unclaimed.has(particle)) or lines.is_new(place)) {
         continue
       }

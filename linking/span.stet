@@ -68,8 +68,9 @@ pub fn Span.last_row(self) -> Row {
       or (@rows.size > 0 and @rows[@rows.size - 1].reprieves.has(reprieve))
   }
 
+  matches = @match_last()
   var rows = copy @rows
-  rows.push(Row { matches: @match_last(), reprieves: @final_reprieves() })
+  rows.push(Row { matches, reprieves: @final_reprieves(matches) })
   granted = grant_reprieves(Span { max_gap: @max_gap, snapshots: @snapshots, rows })
 
   var row = rows.remove(@rows.size)
@@ -82,13 +83,15 @@ pub fn Span.reprieves(self) -> [Reprieve] {
   if @rows.is_empty() { [] } else { @rows[@rows.size - 1].reprieves }
 }
 
-// Returns those that the last snapshot can't change. They're kept for a gap after they leave the
+// Returns those that the last snapshot doesn't reopen. They're kept for a gap after they leave the
 // span, since until then a survivor could be taken for a scrap.
-fn Span.final_reprieves(self) -> List<Reprieve> {
+fn Span.final_reprieves(self, matches: Matches) -> List<Reprieve> {
+  seen_again = Set.of(matches.filter_map(entry => entry?.from))
   start = @snapshots[0].step
-  @reprieves().filter(
-    reprieve => reprieve.since < start and is_within_gap(@max_gap, reprieve.link.to.step, start)
-  )
+  @reprieves().filter(it => {
+    stands = if it.reason is :rejoined { not seen_again.has(it.from) } else { it.since < start }
+    stands and is_within_gap(@max_gap, it.link.to.step, start)
+  })
 }
 
 // Matches the last snapshot's clumps with those that haven't been seen again in the others.
@@ -98,7 +101,9 @@ fn Span.match_last(self) -> Matches {
   claim @has_returns(result)
 
   seekers = @seekers()
-  auction = Auction(@max_gap, @snapshots[@rows.size], seekers, hosts_by_part(self, @rows.size))
+  hosts = hosts_by_part(self, @rows.size)
+  var rejoined = Set.of(@rejoined().keys() + @returned_pieces().keys())
+  auction = Auction(@max_gap, @snapshots[@rows.size], seekers, hosts, rejoined)
   var row = auction.winners()
   proof winners_are_sound(self, seekers, auction, row)
   prove every turn, seeker in seekers {
@@ -123,7 +128,8 @@ fn Span.match_last(self) -> Matches {
   proof heirs_are_sound(self, seekers, auction, row, matches)
 
   spec without_guests = matches
-  auction.add_guests(edit matches, proof_only(seekers))
+  rejoined.extend(auction.rejoining(matches, lines))
+  auction.add_guests(edit matches, rejoined, proof_only(seekers))
   proof guests_are_sound(self, seekers, without_guests, matches)
   matches
 }
@@ -304,6 +310,11 @@ pub fn Span.next_sightings(self, at: Int) -> List<Place?> {
 // Returns the clump that each stripped galaxy carries on as.
 pub fn Span.survivals(self) -> Map<Place, Place> {
   Map.of(@reprieves().filter(it => it.reason is :survival(_)), it => (it.from, it.link.to))
+}
+
+// Returns the clump that each piece has rejoined for good, unless it reemerges.
+pub fn Span.rejoined(self) -> Map<Place, Place> {
+  Map.of(@reprieves().filter(it => it.reason is :rejoined), it => (it.from, it.link.to))
 }
 
 // Returns the pieces that would have reemerged but for their parents' lines, and where.

@@ -608,6 +608,7 @@ fn Tree.is_piece_of(self, place: Place, joined: Place) -> Bool {
   claim if @gave_way(place, joined) { result }
 
   if @sightings.rejoined_by(@timeline, joined) == place { return true }
+  if @outcome(place).has_rejoined { return true }
 
   (side, main) = (@recent_line(place, joined.step), @recent_line(joined, joined.step))
   @split_from(side, main, joined.step) or @split_from(main, side, joined.step)

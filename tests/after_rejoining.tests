@@ -18,6 +18,13 @@ test "a piece that goes straight to another galaxy merges" {
   expect catalog(finished(40, "{split} | A:0-59 Z:60-99,200-699")) == "B10 into Z20 at 500:40"
 }
 
+// README.md gives this limit.
+test "a piece has only rejoined for good if a quarter of it did" {
+  (last, expected) = each((69, "rejoined A20"), (68, "merged Z30"))
+  history = finished(40, "{split} | A:0-{last} Z:200-699 | A:0-59 Z:60-99,200-699")
+  expect fate(history, "B10") == expected
+}
+
 // Afterward the galaxy is cut up at random, and a neighbor gets one of the parts each time.
 test "unless the piece reemerges, all is as if there had been no split" (seed: u64) {
   var rng = random.new(seed)

@@ -12,8 +12,8 @@ pub data Clump {
   is_sighting: Bool,
   is_scrap: Bool = false,
   is_faint: Bool = false,
-  // Whether it's a piece that would have reemerged, but for its parent's line.
-  has_returned: Bool = false,
+  // Whether it's a piece that has rejoined for good.
+  has_rejoined: Bool = false,
 }
 
 pub fn follow(galaxies: Galaxies, group: Group, known_by: Int) -> Clump {
@@ -35,7 +35,7 @@ pub fn follow(galaxies: Galaxies, group: Group, known_by: Int) -> Clump {
       descendant: seen.to,
       is_sighting: false,
       is_scrap,
-      has_returned: true,
+      has_rejoined: true,
     }
   }
 
@@ -43,11 +43,16 @@ pub fn follow(galaxies: Galaxies, group: Group, known_by: Int) -> Clump {
     return Clump { group, own, descendant: none, is_sighting: false, is_scrap }
   }
 
+  core = galaxies.core(group, own)
+  if galaxies.rejoined(group, until) is some(joined)
+      and 10 * held(joined, core) >= max(1, core.size) {
+    return Clump { group, own, descendant: joined, is_sighting: false, has_rejoined: true }
+  }
+
   if survives_as(galaxies, group, until) is some(remains) {
     return Clump { group, own, descendant: remains, is_sighting: false }
   }
 
-  core = galaxies.core(group, own)
   trail = ahead.filter_map(frame => closest(core, frame))
   var descendant: Group? = none
   for holder in reverse trail {
@@ -82,7 +87,7 @@ fn leads_to(galaxies: Galaxies, from: Group, to: Group, until: Int) -> Bool {
   core = galaxies.core(from, galaxies.own(from, until))
   (galaxies.next(from, until) else survives_as(galaxies, from, until)) is none
     and not galaxies.is_scrap(from, until)
-    and is_most(held(to, core), core.size)
+    and (galaxies.rejoined(from, until).map(it => it == to) else is_most(held(to, core), core.size))
 }
 
 pub fn Clump.mass(self) -> Int {
@@ -94,12 +99,13 @@ pub data Reprieve {
   from: Group,
   to: Group,
   shared: Int,
+  has_a_quarter: Bool,
   since: Int,
   reason: Reason = :weak_link,
   carried: Particles = Set(),
 }
 
-pub type Reason = weak_link | rejoining | survival
+pub type Reason = weak_link | rejoining | rejoined | survival
 
 // Adds the reprieves that aren't final at a step to those that are.
 pub fn add_open_reprieves(edit galaxies: Galaxies, step: Int) {
@@ -107,13 +113,16 @@ pub fn add_open_reprieves(edit galaxies: Galaxies, step: Int) {
   clumps =
     recent.sorted_by(it => (it.id.step, lowest(it))).map(group => follow(galaxies, group, step))
   links = clumps
-    .filter(clump => not clump.is_sighting and not clump.has_returned)
+    .filter(clump => not clump.is_sighting and not clump.has_rejoined)
+    .filter(clump => galaxies.rejoined(clump.group, step) is none)
     .filter_map(clump => {
       to = try clump.descendant
+      core = galaxies.core(clump.group, clump.own)
       some(Reprieve {
         from: clump.group,
         to,
         shared: held(to, clump.own),
+        has_a_quarter: 4 * held(to, core) >= core.size,
         since: clump.group.id.step,
       })
     })
@@ -131,7 +140,8 @@ fn reprieve(galaxies: Galaxies, link: Reprieve, pasts: Pasts, step: Int) -> Repr
   if pasts.get(link.to.id) == from { return link }
   if universe.parent(line_of(from, pasts)[0], step) is some(parent)
       and line_of(link.to, pasts).has(parent) {
-    return Reprieve { ..link, since: parent.id.step, reason: :rejoining }
+    reason = if link.has_a_quarter { Reason.rejoined } else { :rejoining }
+    return Reprieve { ..link, since: parent.id.step, reason }
   }
 
   if galaxies.reprieves(step)

@@ -30,7 +30,7 @@ pub data Sighting {
   rejoined_by: Group? = none,
 }
 
-pub data Guest { step: Int, core: Particles }
+pub data Guest { from: Group, core: Particles }
 
 data Offer {
   from: Group,
@@ -73,7 +73,12 @@ pub fn Galaxies.new(universe: Universe) -> Galaxies {
       galaxies.sightings.push(heir)
     }
 
-    final = galaxies.reprieves(frame.step).filter(it => not galaxies.reaches(it.since, frame.step))
+    galaxies.absorb_pieces(frame.step, pasts)
+    final = galaxies.reprieves(frame.step).filter(it => match it.reason {
+      :rejoined => galaxies.next(it.from, frame.step) is none
+      else => not galaxies.reaches(it.since, frame.step)
+    })
+
     galaxies.reprieves_by_step.push((frame.step, final))
     add_open_reprieves(edit galaxies, frame.step)
   }
@@ -142,7 +147,7 @@ pub fn Galaxies.is_scrap(self, group: Group, until: Int) -> Bool {
 // The guests that could still come out at a step.
 fn Galaxies.guests(self, group: Group, step: Int) -> List<Guest> {
   all = @sightings.filter(seen => seen.to == group).flat_map(seen => seen.guests)
-  all.filter(guest => step - guest.step <= @universe.max_gap)
+  all.filter(guest => step - guest.from.id.step <= @universe.max_gap)
 }
 
 fn Galaxies.without_guests(self, group: Group, own: Particles, step: Int) -> Particles {
@@ -168,6 +173,11 @@ pub fn Galaxies.host_of_part(self, part: Group) -> Group? {
 
 pub fn Galaxies.reprieves(self, until: Int) -> List<Reprieve> {
   @reprieves_by_step.last_where(entry => entry.0 <= until)?.1 else []
+}
+
+// The clump that a piece has brought a quarter of its core back to.
+pub fn Galaxies.rejoined(self, piece: Group, until: Int) -> Group? {
+  @reprieves(until).first_where(it => it.from == piece and it.reason == :rejoined)?.to
 }
 
 // Each clump's main progenitor so far, given the links of the unmatched ones.
@@ -239,6 +249,23 @@ fn Galaxies.heir(
   @heir(heir, @parent(heir, pasts), offers, pasts)
 }
 
+fn Galaxies.had_rejoined(self, piece: Group, step: Int) -> Bool {
+  @rejoined(piece, step - 1) is not none
+    or @sightings.any(seen => seen.rejoined_by == piece and seen.to.id.step < step)
+}
+
+// A piece that has rejoined, or is doing so at this step, isn't a guest.
+fn Galaxies.absorb_pieces(edit self, step: Int, pasts: Pasts) {
+  for at in 0..@sightings.size {
+    seen = @sightings[at]
+    if seen.to.id.step != step { continue }
+    @sightings[at].guests = seen.guests.filter(guest => {
+      parent = @universe.parent(line_of(guest.from, pasts)[0], step)
+      not @had_rejoined(guest.from, step) and line_of(seen.from, pasts).all(it => it != parent)
+    })
+  }
+}
+
 fn Galaxies.offers(self, frame: Frame) -> List<Offer> {
   missing = @universe.groups().filter(group => {
     @reaches(group.id.step, frame.step) and @next(group, frame.step) is none
@@ -255,7 +282,7 @@ fn Galaxies.offers(self, frame: Frame) -> List<Offer> {
       and host != from
       and is_most(held(host, core), core.size)
       and not is_most(held(to, own), to.particles.size)
-    can_win = back is not none or not is_inside
+    can_win = back is not none or not (is_inside or @had_rejoined(from, frame.step))
     offers.push(Offer { from, to, own, core, has_reemerged: back is not none, can_win })
   }
 
@@ -361,7 +388,7 @@ fn accept(best: Offer, offers: [Offer]) -> Sighting {
     if other.from == best.from or other.has_reemerged or not other.has_core() { continue }
     step = other.from.id.step
     core = if step > best.from.id.step { other.core.difference(carried) } else { other.core }
-    guests.push(Guest { step, core })
+    guests.push(Guest { from: other.from, core })
   }
 
   Sighting {
