@@ -72,6 +72,7 @@ None.
 - A clump whose particles all go back to a missing galaxy keeps its full mass, and doesn't merge.
   It can come back too, but not as a clump that's mostly the same as one seen since.
 - A flyby needs the two to be one clump in some snapshot, and is listed once however long it lasts.
+  Its host is only a scrap, or a piece that rejoins, if the visitor was in nothing else.
 - A snapshot that's appended after the end is refused if it would change what the end settled, since
   rules 8 and 11 hold for an ended run too. In a busy run that may be most of those within the gap.
 - A snapshot may have no clumps. It can't be replaced or removed.

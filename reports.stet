@@ -1,7 +1,7 @@
 // What happened along a galaxy's main line, in terms of the simulation's own labels.
 
 import ./labels { ClumpId, Labels }
-import ./linking/timeline { Place }
+import ./linking/timeline { Place, is_within_gap }
 import ./linking/tree { Fate, Tree }
 import ./peaks { Peaks }
 
@@ -217,12 +217,36 @@ pub fn flybys(tree: Tree, labels: Labels, galaxy: Place) -> List<Flyby> {
 
 // Returns none if the visitor was already inside that galaxy, so a long passage is counted once.
 fn flyby(tree: Tree, labels: Labels, host: Place, visitor: Place) -> Flyby? {
-  hosts = tree.outcome(visitor).hosts
+  hosts = real_hosts(tree, visitor)
+  at = try hosts.find(host)
   if tree.main_progenitor(host) is some(previous) and hosts.has(previous) { return none }
+  if at > 0 and tree.ancestor_by(host, hosts[at - 1].step) == hosts[at - 1] { return none }
+
   reemerged = tree.descendant(visitor) else panic("a clump with a host has a descendant")
   Flyby {
     host: labels.id_of(host),
     visitor: labels.id_of(visitor),
     reemerged: labels.id_of(reemerged),
   }
+}
+
+// Leaves out scraps, and pieces that rejoin. If there's nothing else, the first stands for them
+// all.
+fn real_hosts(tree: Tree, visitor: Place) -> List<Place> {
+  hosts = tree.outcome(visitor).hosts
+  galaxies = hosts.filter(host => not tree.outcome(host).is_scrap and not will_rejoin(tree, host))
+  if galaxies.is_empty() { hosts.first_items(1).list() } else { galaxies }
+}
+
+// This doesn't ask for a fate, which would take a pass over a large piece for each of its visitors.
+fn will_rejoin(tree: Tree, place: Place) -> Bool {
+  var last = place
+  while not tree.outcome(last).has_rejoined {
+    next = tree.descendant(last) else return false
+    if tree.main_progenitor(next) != last { return false }
+    if not is_within_gap(tree.timeline.max_gap, place.step, next.step) { return false }
+    last = next
+  }
+
+  true
 }

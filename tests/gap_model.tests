@@ -166,20 +166,31 @@ fn Model.rows(self, selection: Selection) -> List<RateRow> {
   })
 }
 
+fn Model.will_rejoin(self, clump: Clump) -> Bool {
+  @clumps.any(last => {
+    last.has_rejoined
+      and last.group.id.step - clump.group.id.step <= @universe.max_gap
+      and @line(last).has(clump)
+  })
+}
+
 // Every passage in the universe, at the first of the host's clumps to have the visitor inside.
 fn Model.flybys(self) -> List<Flyby> {
   var found = List<Flyby>()
   for visitor in @clumps {
     back = visitor.descendant else continue
     if @fate(visitor) != :continued { continue }
-    hosts = @universe.groups().filter(host => {
-      visitor.group.id.step < host.id.step < back.id.step
-        and is_most(held(host, visitor.own), visitor.own.size)
+    holders = @clumps.filter(host => {
+      visitor.group.id.step < host.group.id.step < back.id.step
+        and is_most(held(host.group, visitor.own), visitor.own.size)
     })
 
-    for host in hosts {
-      if @main_progenitor(host) is some(before) and hosts.has(before.group) { continue }
-      found.push(Flyby { host: host.id, visitor: visitor.group.id, reemerged: back.id })
+    var hosts = holders.filter(host => not host.is_scrap and not @will_rejoin(host))
+    if hosts.is_empty() { hosts.extend(holders.first_items(1)) }
+    for at, host in hosts {
+      if @main_progenitor(host.group) is some(before) and hosts.has(before) { continue }
+      if at > 0 and @line(host).has(hosts[at - 1]) { continue }
+      found.push(Flyby { host: host.group.id, visitor: visitor.group.id, reemerged: back.id })
     }
   }
 

@@ -91,6 +91,7 @@ test "a piece with a visitor in it rejoins, and its parent's line carries on" {
   history = finished(40, "{apart} | {blend} | H:0-59 P:60-99,200-229 | {blend} | {apart}")
   expect catalog(history) == "" and fate(history, "P20") == "rejoined H30"
   expect line(history, "H40") == "H0 H10 H20 H30 H40" and line(history, "V40") == "V0 V40"
+  expect flybys(history, each("H40", "V40")) == "V0 through H10"
   expect galaxies(history).all(count => count == 2)
 }
 
@@ -111,4 +112,12 @@ test "wherever its visitor is, a host's brief split is no merger" (seed: u64) {
   split.expect_to_rejoin(history)
   expect catalog(history) == "" and galaxies(history).all(count => count == 2)
   expect line(history, "H{back}").starts_with("H0 ") and line(history, "V{back}") == "V0 V{back}"
+  expect history.flybys(id("V{back}")).size == 1
+  expect flybys(history, "V{back}") == flybys(history, "H{back}")
+}
+
+test "a flyby is listed once, even if the visitor's particles are missed on the way" {
+  (apart, blend) = ("H:0-99 V:200-229", "H:0-99,200-229")
+  history = finished(40, "{apart} | {blend} | H:0-99 | {blend} | {apart}")
+  expect flybys(history, each("H40", "V40")) == "V0 through H10"
 }
