@@ -1,6 +1,10 @@
 // Galaxies that come out exactly as they went in, however they were divided in between.
 
+import random
 import ./scenes { catalog, finished, flybys, galaxies, line }
+import ./staging { Galaxy, blend, observe_all }
+import ./universes { Universe }
+import /labels { ClumpId }
 
 test "a flyby is no merger if the boundary between the two was drawn wrongly" {
   history = finished(
@@ -21,4 +25,41 @@ test "a galaxy that's partly seen on its way through a smaller one keeps its own
   expect catalog(history) == "" and galaxies(history).all(count => count == 2)
   expect line(history, "A40").starts_with("A0 ") and line(history, "B40").starts_with("B0 ")
   expect flybys(history, each("A40", "B40")) != ""
+}
+
+// Two galaxies meet once or twice. Each time they're divided at random for a few snapshots.
+fn stage(seed: u64) -> Universe {
+  var rng = random.new(seed)
+  size = rng.between(4, 100)
+  (boundary, max_gap) = (rng.between(1, size - 1), rng.between(2, 6))
+  pair: List<Galaxy> = [Galaxy.of(0, 0, boundary), Galaxy.of(1, boundary, size)]
+
+  var snapshots = List.filled(rng.between(1, 2), pair), meetings = rng.between(1, 2)
+  while meetings > 0 {
+    during = List.filled_by(rng.between(1, max_gap - 1), _ => blend(pair).divide_wrongly(edit rng))
+    if not during.any(seen => seen.any(clump => has_some_of_each(clump, pair))) { continue }
+    snapshots += during + List.filled(rng.between(1, 3), pair)
+    meetings -= 1
+  }
+
+  observe_all(max_gap, snapshots, edit rng)
+}
+
+fn has_some_of_each(clump: Galaxy, pair: [Galaxy]) -> Bool {
+  pair.all(galaxy => galaxy.particles.any(particle => clump.particles.has(particle)))
+}
+
+test "however they're divided in between, both keep their own lines" (seed: u64) {
+  universe = stage(seed)
+  history = universe.history()
+  for label in 0..2 {
+    sightings = universe.groups().map(group => group.id).filter(id => id.label == label)
+    ancestors = history.main_line(ClumpId { step: universe.frames.size - 1, label })
+    expect sightings.all(id => ancestors.has(id))
+  }
+}
+
+test "however they're divided in between, there are two galaxies and no merger" (seed: u64) {
+  history = stage(seed).ended_history()
+  expect catalog(history) == "" and galaxies(history).all(count => count == 2)
 }
