@@ -23,6 +23,8 @@ None.
 13. Ending changes no descendant, main line, mass or flyby. The only fates that it changes are merging
     to merged, and undecided to dissolved before the last snapshot.
 14. A history that I haven't ended waits for the gap, as if there were no call to end it.
+15. Two galaxies that come out within the gap exactly as they went in keep their own lines, and don't
+    merge with each other. README.md says which clumps don't count as such a galaxy.
 
 ## Other rules that a user would notice
 "Most" means more than half.
@@ -55,6 +57,8 @@ None.
 - A link that's most of neither clump is only kept if nothing better turns up within the gap.
 - A galaxy that more than doubles, and then comes out as it was, has passed through a new galaxy.
 - If a galaxy's line gets from an unlike clump to where it reemerges, that clump stays on the line.
+- A galaxy that comes back exactly goes straight there from its last such clump, unless its line gets
+  there anyway.
 - If two progenitors share equally, the one seen later is the main one, and then the one with the
   lowest particle.
 - A host goes where its core does, which is what's left without the galaxies that are inside it and

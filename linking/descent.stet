@@ -131,6 +131,7 @@ type Memo {
   // The same, from the later clump to the earlier.
   stripped: Map<Place, Place>,
   rejoined: Map<Place, Place>,
+  abandoned: Map<Place, Int>,
   absorbers: Map<Place, List<Place>> = Map(),
   next_sightings: Map<Int, List<Place?>> = Map(),
   visitors: Map<Int, Set<u64>> = Map(),
@@ -141,12 +142,18 @@ type Memo {
 fn Memo.new(span: Span) -> Memo {
   survivals = span.survivals()
   stripped = Map.of_pairs(survivals.map((from, to) => (to, from)))
-  Memo { survivals, stripped, rejoined: span.rejoined() }
+  Memo { survivals, stripped, rejoined: span.rejoined(), abandoned: span.abandoned(0) }
 }
 
 fn Memo.next_sighting(edit self, span: Span, place: Place) -> Place? {
   at = span.position(place)
   @next_sightings.get_or_insert_by(at, () => span.next_sightings(at))[place.index]
+}
+
+// Returns the clump that was matched with this one, unless that has reemerged as another since.
+fn Memo.previous_sighting(self, span: Span, place: Place) -> Place? {
+  if @abandoned.get(place) == place.step { return none }
+  span.rows[span.position(place)].matches[place.index]?.from
 }
 
 fn Memo.is_scrap(edit self, span: Span, place: Place) -> Bool {
@@ -410,21 +417,8 @@ fn leads_to(span: Span, earlier: Place, later: Place, edit memo: Memo) -> Bool {
 fn is_same_galaxy(span: Span, earlier: Place, later: Place, edit memo: Memo) -> Bool {
   var place = later
   while place.step > earlier.step {
-    if memo.stripped.get(place) is some(before) {
-      place = before
-      continue
-    }
-
-    found = span.rows[span.position(place)].matches[place.index] else {
-      place = memo.host_of_part(span, place) else return false
-      continue
-    }
-
-    if found.from.step < earlier.step { return false }
-
-    // Only a match between unlike clumps can have been replaced.
-    if not found.is_alike and memo.next_sighting(span, found.from) != place { return false }
-    place = found.from
+    previous = memo.stripped.get(place) else memo.previous_sighting(span, place)
+    place = previous else memo.host_of_part(span, place) else return false
   }
 
   place == earlier
@@ -440,8 +434,10 @@ fn absorbers(span: Span, place: Place, edit memo: Memo) -> List<Place> {
   holders_of_most(core_of(own, span.guests(at, place.index)), span.snapshots[at + 1..])
 }
 
+// A clump that has nothing else isn't a host.
 fn find_hosts(span: Span, own: [u64], descendant: Place) -> List<Place> {
   holders_of_most(own, span.snapshots[1..span.position(descendant)])
+    .filter(host => span.count_held(host, own) < span.members(host).size)
 }
 
 fn holders_of_most(particles: [u64], snapshots: [Snapshot]) -> List<Place> {

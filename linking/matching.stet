@@ -4,6 +4,7 @@ part lemmas/majorities, rejoining
 
 import ./descent { Reprieve }
 import ./lines { Lines }
+import ./returns { ExactReturn }
 import ./snapshot { Holding, Snapshot, has_no_repeats }
 import ./timeline { Place, is_within_gap }
 
@@ -124,7 +125,11 @@ pub data Branch { first_seen: Int, sightings: List<Place> }
 pub type Matches = List<Match?>
 
 // What's decided on the strength of a snapshot and those before it.
-pub data Row { matches: Matches = [], reprieves: List<Reprieve> = [] }
+pub data Row {
+  exact_returns: List<ExactReturn> = [],
+  matches: Matches = [],
+  reprieves: List<Reprieve> = [],
+}
 
 pub spec fn has_match(row: Matches, from: Place) -> Bool {
   any entry in row { entry is some(found) and found.from == from }
@@ -529,7 +534,7 @@ fn Search.is_largest_share(self, shared: Int) -> Bool {
     and @seeker.skipped.all(between => (between.top_holder(@core)?.shared else 0) < shared)
 }
 
-fn Seeker.return_as(self, snapshot: Snapshot, index: Int, own: [u64]) -> Match {
+pub fn Seeker.return_as(self, snapshot: Snapshot, index: Int, own: [u64]) -> Match {
   Match {
     from: @place,
     carried: snapshot.held(index, own),

@@ -3,7 +3,7 @@
 
 part of span
 
-// Has the last word on the last snapshot's row. A clump's new match replaces its earlier one.
+// A clump's new match replaces its earlier one.
 fn Span.reclaim_lines(self, edit row: Matches) {
   proved require is_sound(@snapshots, @rows, 0, @rows.size, row), @reclaims_only_before(row, 0, 0)
   claim is_sound(@snapshots, @rows, 0, @rows.size, row) and keeps_returns(old row, row)
@@ -25,7 +25,8 @@ fn Span.reclaim_lines(self, edit row: Matches) {
       invariant @adds_only_rematches(old row, row)
 
       sighting = seen else continue
-      sightings = @doubtful_line(next, sighting)
+      if @match_at(sighting).is_alike { continue }
+      sightings = @unconfirmed_line(next, sighting)
       end = sightings.last() else continue
       if confirmed.has(end) { continue }
       seeker = @seeker(at, index, visitors[at])
@@ -79,12 +80,10 @@ spec fn Span.reclaims_only_before(self, row: Matches, at: Int, index: Int) -> Bo
   }
 }
 
-// Returns a sighting and those that follow it, if its match is in doubt. That ends when an older
-// clump of the line comes back, or else its scrap could later leave with the galaxy's past.
-fn Span.doubtful_line(self, next: [List<Place?>], sighting: Place) -> List<Place> {
+// Returns a sighting and those that follow it, unless an older clump of the line has come back
+// since. Otherwise that one's scrap could later leave with the galaxy's past.
+fn Span.unconfirmed_line(self, next: [List<Place?>], sighting: Place) -> List<Place> {
   doubted = @match_at(sighting)
-  if doubted.is_alike { return [] }
-
   var line = List<Place>(), end = sighting
   loop {
     if @match_at(end).back_from is some(step) and step < doubted.from.step { return [] }

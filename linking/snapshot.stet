@@ -146,6 +146,15 @@ pub fn Snapshot.count_held(self, index: Int, particles: [u64]) -> Int {
   particles.count(particle => @holder(particle) == index)
 }
 
+// Returns the index of the clump that has just these particles, which mustn't repeat.
+pub fn Snapshot.find(self, particles: [u64]) -> Int? {
+  index = try @holder(try particles.first())
+  clump = @members[index]
+  is_same = clump == particles
+    or (clump.size == particles.size and particles.all(particle => @holder(particle) == index))
+  if is_same { index } else { none }
+}
+
 // Counts the particles in each clump that has any of them, by its index.
 pub fn Snapshot.count_by_holder(self, particles: [u64]) -> Map<Int, Int> {
   var counts = Map<Int, Int>()

@@ -1,7 +1,7 @@
 // A run of snapshots with their matches. Each decision is given just the span that it may depend
 // on, so it only has to be made again when something in that span changes.
 
-part lemmas/sound_matches, reclaiming
+part lemmas/sound_matches, reclaiming, restoring
 
 import ./descent { Reprieve, grant_reprieves, surviving_visitors }
 import ./lines { Lines }
@@ -10,6 +10,7 @@ import ./matching {
   are_apart, comes_back, has_match, is_first_back,
 }
 import ./pieces { hosts_by_part }
+import ./returns { ExactReturn, find_exact_returns }
 import ./snapshot { Snapshot }
 import ./terms {
   goes_back, is_return_of, is_sound_reprieve, has_returned_as, is_abandoned, is_clump, is_guest,
@@ -68,15 +69,18 @@ pub fn Span.last_row(self) -> Row {
       or (@rows.size > 0 and @rows[@rows.size - 1].reprieves.has(reprieve))
   }
 
-  matches = @match_last()
+  exact_returns = find_exact_returns(self)
+  matches = @match_last(exact_returns)
   var rows = copy @rows
-  rows.push(Row { matches, reprieves: @final_reprieves(matches) })
+  rows.push(Row { exact_returns, matches, reprieves: @final_reprieves(matches) })
   granted = grant_reprieves(Span { max_gap: @max_gap, snapshots: @snapshots, rows })
 
   var row = rows.remove(@rows.size)
   row.reprieves.append(granted)
   row
 }
+
+pub fn Span.exact_returns(self) -> List<ExactReturn> { @rows.flat_map(row => row.exact_returns) }
 
 // Returns the reprieves as they stand at the last row.
 pub fn Span.reprieves(self) -> [Reprieve] {
@@ -95,12 +99,12 @@ fn Span.final_reprieves(self, matches: Matches) -> List<Reprieve> {
 }
 
 // Matches the last snapshot's clumps with those that haven't been seen again in the others.
-fn Span.match_last(self) -> Matches {
+fn Span.match_last(self, exact_returns: [ExactReturn]) -> Matches {
   claim is_sound(@snapshots, @rows, 0, @rows.size, result)
   claim @keeps_ages(result)
   claim @has_returns(result)
 
-  seekers = @seekers()
+  seekers = @seekers(Set.of(exact_returns.map(back => back.from)))
   hosts = hosts_by_part(self, @rows.size)
   var rejoined = Set.of(@rejoined().keys() + @returned_pieces().keys())
   auction = Auction(@max_gap, @snapshots[@rows.size], seekers, hosts, rejoined)
@@ -126,6 +130,8 @@ fn Span.match_last(self) -> Matches {
   lines.see_again(row)
   var matches = auction.yield_to_parents(row, lines)
   proof heirs_are_sound(self, seekers, auction, row, matches)
+
+  @restore_lines(edit matches, exact_returns)
 
   spec without_guests = matches
   rejoined.extend(auction.rejoining(matches, lines))
@@ -228,7 +234,8 @@ spec fn are_oldest_first(seekers: [Seeker]) -> Bool {
   }
 }
 
-fn Span.seekers(self) -> List<Seeker> {
+// A clump that's back exactly is looked for whole.
+fn Span.seekers(self, exactly_back: Set<Place>) -> List<Seeker> {
   claim are_oldest_first(result)
   claim every at in 0..@rows.size {
     every index in 0..@snapshots[at].members.size { @is_listed(result, at, index) }
@@ -254,7 +261,8 @@ fn Span.seekers(self) -> List<Seeker> {
       invariant every seeker in seekers { is_before(seeker.place, snapshot.step, index) }
 
       if next is not none { continue }
-      missing = @seeker(at, index, visitors)
+      is_back = exactly_back.has(Place { step: snapshot.step, index })
+      missing = if is_back { @seeker(at, index, Set()) } else { @seeker(at, index, visitors) }
       prove @is_seeker(missing, at, index)
       seekers.push(missing)
     }

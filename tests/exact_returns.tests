@@ -27,6 +27,12 @@ test "a galaxy that's partly seen on its way through a smaller one keeps its own
   expect flybys(history, each("A40", "B40")) != ""
 }
 
+// README.md gives this limit.
+test "a blend that has come apart isn't back exactly when its galaxies merge" {
+  history = finished(30, "A:0-49 B:50-89 | X:0-89 | A:0-39 B:45-89 | X:0-89")
+  expect catalog(history) == "A20 into X30 at 45:40"
+}
+
 // Two galaxies meet once or twice. Each time they're divided at random for a few snapshots.
 fn stage(seed: u64) -> Universe {
   var rng = random.new(seed)

@@ -183,6 +183,7 @@ fn Model.flybys(self) -> List<Flyby> {
     holders = @clumps.filter(host => {
       visitor.group.id.step < host.group.id.step < back.id.step
         and is_most(held(host.group, visitor.own), visitor.own.size)
+        and not visitor.own.has_all(host.group.set())
     })
 
     var hosts = holders.filter(host => not host.is_scrap and not @will_rejoin(host))

@@ -45,11 +45,15 @@ pub data Galaxies {
   universe: Universe,
   sightings: List<Sighting>,
   reprieves_by_step: List<(Int, List<Reprieve>)> = [],
+  // The clumps that came back exactly, each with what it came back as.
+  exact_returns: List<(Group, Group)> = [],
 }
 
 pub fn Galaxies.new(universe: Universe) -> Galaxies {
   var galaxies = Galaxies { universe, sightings: [] }
   for frame in universe.frames {
+    exact_returns = frame.groups.filter_map(to => galaxies.original(to).map(from => (from, to)))
+    galaxies.exact_returns.extend(exact_returns)
     offers = galaxies.offers(frame)
     rivals = offers.filter(offer => offer.can_win)
     winners = frame.groups.filter_map(group => best_of(rivals.filter(offer => offer.to == group)))
@@ -71,6 +75,10 @@ pub fn Galaxies.new(universe: Universe) -> Galaxies {
       if not piece.returners.is_empty() { heir.rejoined_by = piece.from }
       galaxies.sightings.retain(seen => seen.to != heir.to)
       galaxies.sightings.push(heir)
+    }
+
+    for (from, to) in exact_returns.sorted_by(it => (it.0.id.step, lowest(it.0))) {
+      galaxies.restore(from, to)
     }
 
     galaxies.absorb_pieces(frame.step, pasts)
@@ -273,7 +281,8 @@ fn Galaxies.offers(self, frame: Frame) -> List<Offer> {
 
   var offers = List<Offer>(), taken = Particles()
   for from in missing.sorted_by(group => (group.id.step, lowest(group))) {
-    own = @own(from, frame.step).difference(taken)
+    is_back = @exact_returns.any(it => it.0 == from and it.1.id.step == frame.step)
+    own = (if is_back { from.set() } else { @own(from, frame.step) }).difference(taken)
     core = @core(from, own)
     back = @reemerged_as(from, own, from.set().difference(taken), frame)
     to = back else closest(core, frame) else continue
@@ -316,16 +325,23 @@ fn Galaxies.reemerged_as(
   })
 }
 
-// A clump that was matched with something unlike it can still reemerge, by its core.
-fn Galaxies.reclaim(edit self, from: Group, frame: Frame) {
-  so_far = @sightings.filter(seen => seen.to.id.step < frame.step)
+// The sightings that follow a clump, before a step.
+pub fn Galaxies.onward(self, from: Group, step: Int) -> List<Sighting> {
+  so_far = @sightings.filter(seen => seen.to.id.step < step)
   var line = List<Sighting>(), end = copy from
   while so_far.last_where(seen => seen.from == end) is some(next) {
     line.push(next)
     end = next.to
   }
 
-  if line.is_empty() or line[0].is_alike { return }
+  line
+}
+
+// A clump that was matched with something unlike it can still reemerge, by its core.
+fn Galaxies.reclaim(edit self, from: Group, frame: Frame) {
+  line = @onward(from, frame.step)
+  end = line.last()?.to else return
+  if line[0].is_alike { return }
   if line.flat_map(seen => seen.returners).any(older => older.id.step < from.id.step) { return }
   if @sightings.any(
     seen => seen.from == end and seen.returners.any(it => it.id.step < from.id.step)
@@ -352,6 +368,36 @@ fn Galaxies.reclaim(edit self, from: Group, frame: Frame) {
     returners: [from],
     abandons: line.map(seen => seen.to),
   })
+}
+
+// The clump that has come back exactly as this one, unless an older galaxy took some of it back.
+fn Galaxies.original(self, to: Group) -> Group? {
+  earlier = @universe.groups().filter(group => @reaches(group.id.step, to.id.step))
+  from = try earlier.last_where(group => group.set() == to.set())
+  step = from.id.step
+  was_taken = @own(from, to.id.step) != from.set()
+    or @exact_returns.any(it => it.0.id.step < step < it.1.id.step and it.0.shared(from) > 0)
+  if was_taken or @between(step, to.id.step).is_empty() { none } else { from }
+}
+
+// A clump that comes back exactly gets its line, unless an older one of that line has come back.
+fn Galaxies.restore(edit self, from: Group, to: Group) {
+  (before, now) = (@onward(from, to.id.step), @onward(from, to.id.step + 1))
+  returners = (before + now).flat_map(seen => seen.returners)
+  if before.is_empty() or returners.any(older => older.id.step < from.id.step) { return }
+
+  if edit @sightings.first_where(seen => seen.to == to) is some(rival) {
+    if not rival.returners.is_empty() and rival.from.id.step <= from.id.step { return }
+    if rival.rejoined_by is some(piece) and piece.id.step <= from.id.step { return }
+    if now.any(seen => seen.to == to) {
+      rival.returners.push(from)
+      return
+    }
+  }
+
+  @sightings.retain(seen => seen.to != to)
+  abandons = before.map(seen => seen.to)
+  @sightings.push(Sighting { from, to, carried: to.set(), returners: [from], abandons })
 }
 
 fn is_like(particles: Particles, group: Group) -> Bool {

@@ -1,0 +1,50 @@
+// Gives a galaxy its line back if it comes out exactly as it was, whatever it was matched with.
+
+part of span
+
+// Has the last word on the last snapshot's row. The returns have to be oldest first.
+fn Span.restore_lines(self, edit row: Matches, exact_returns: [ExactReturn]) {
+  if exact_returns.is_empty() { return }
+
+  next = List.filled_by(@rows.size, at => @next_sightings(at))
+  var index_by_past = Map<Place, Int>()
+  for index, entry in row {
+    if entry is some(found) { index_by_past[found.from] = index }
+  }
+
+  for back in exact_returns {
+    (from, to) = (back.from, back.to.index)
+    sighting = next[@position(from)][from.index] else continue
+    sightings = @unconfirmed_line(next, sighting)
+    if sightings.is_empty() or has_come_back_from(row[to], from.step) { continue }
+
+    if arrival(sightings, row, index_by_past) is some(index) and edit row[index] is some(found) {
+      if found.back_from is some(step) and step < from.step { continue }
+      if index == to {
+        // Its line got here anyway, so the sightings in between stand.
+        found.back_from = from.step
+        continue
+      }
+    }
+
+    seeker = @seeker(@position(from), from.index, visitors: Set())
+    comeback = seeker.return_as(@snapshots[@rows.size], to, seeker.members)
+    row[to] = Match { ..comeback, abandons: Branch { first_seen: sighting.step, sightings } }
+  }
+}
+
+// Whether a clump that's no later than `step` has reemerged here.
+fn has_come_back_from(entry: Match?, step: Int) -> Bool {
+  found = entry else return false
+  (found.back_from is not none and found.from.step <= step)
+    or (found.rejoined_by is some(piece) and piece.step <= step)
+}
+
+// Returns the index at which a line of sightings reaches the row, if it still does.
+fn arrival(sightings: [Place], row: Matches, index_by_past: Map<Place, Int>) -> Int? {
+  for place in sightings {
+    if index_by_past.get(place) is some(index) and row[index]?.from == place { return index }
+  }
+
+  none
+}

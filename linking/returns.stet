@@ -1,0 +1,46 @@
+// Finds the galaxies that come back with exactly the particles that they had.
+
+import ./span { Span }
+import ./timeline { Place }
+
+// Two clumps with the same particles. No snapshot in between has such a clump, and there's at
+// least one of those snapshots.
+pub data ExactReturn { from: Place, to: Place }
+
+pub fn ExactReturn.skips(self, step: Int) -> Bool { @from.step < step < @to.step }
+
+// Returns those that end in the span's last snapshot. It leaves out a clump if an older galaxy has
+// taken some of it back, since that was a blend or a wrong division, which has only been repeated.
+pub fn find_exact_returns(span: Span) -> List<ExactReturn> {
+  last = span.snapshots[span.rows.size]
+  var found = List<ExactReturn>(), borrowed_by_step = Map<Int, Set<u64>>()
+  for index, members in last.members {
+    from = latest_copy(span, members) else continue
+    if span.position(from) == span.rows.size - 1 { continue }
+
+    borrowed = borrowed_by_step.get_or_insert_by(from.step, () => borrowed_at(span, from))
+    if not members.any(particle => borrowed.has(particle)) {
+      found.push(ExactReturn { from, to: Place { step: last.step, index } })
+    }
+  }
+
+  found.sorted_by(back => back.from.step)
+}
+
+fn latest_copy(span: Span, members: [u64]) -> Place? {
+  for snapshot in reverse span.snapshots[..span.rows.size] {
+    if snapshot.find(members) is some(index) { return Place { step: snapshot.step, index } }
+  }
+
+  none
+}
+
+// Returns the particles of a clump's snapshot that older galaxies have taken back.
+fn borrowed_at(span: Span, place: Place) -> Set<u64> {
+  var borrowed = span.visitors(span.position(place), place.step)
+  for back in span.exact_returns() {
+    if back.skips(place.step) { borrowed.extend(span.members(back.to)) }
+  }
+
+  borrowed
+}
