@@ -64,7 +64,10 @@ test "one wrongly large clump raises a peak" {
 }
 
 test "a split just after a galaxy was hidden or missing still counts as a merger" {
-  (whole, unseen) = ("A:0-99 H:200-999", each("H:0-99,200-999", "H:200-999"))
-  history = settled_history_of(30, [whole, unseen, "A:0-59 B:60-99 H:200-999", whole])
+  whole = "A:0-99 H:200-999"
+
+  // If both came out of a flyby exactly, there would be no merger.
+  (unseen, host) = each(("H:0-99,200-999", "H:201-999"), ("H:200-999", "H:200-999"))
+  history = settled_history_of(30, [whole, unseen, "A:0-59 B:60-99 {host}", "A:0-99 {host}"])
   expect describe(history.mergers(id("A30"))) == ["A0 (100), B20 (40), 0.4"]
 }

@@ -189,7 +189,7 @@ pub fn choose_descendants(span: Span) -> List<Outcome> {
   spec is_whole = span.rows.size == span.snapshots.size
     and span.rows[0].matches.size == span.snapshots[0].members.size
   visitors = span.visitors(0, span.snapshots[0].step)
-  scraps = find_scraps(span, 0)
+  (scraps, debris) = (find_scraps(span, 0), span.debris())
   returned_pieces = span.returned_pieces()
   var memo = Memo(span), outcomes = List<Outcome>()
   for index, sighting in span.next_sightings(0) {
@@ -208,7 +208,13 @@ pub fn choose_descendants(span: Span) -> List<Outcome> {
     members = span.snapshots[0].members[index]
     own = without(members, visitors)
     next = sighting else returned_pieces.get(place)
-    link = if next is none and not scraps.has(index) {
+    is_scrap = scraps.has(index) or debris.has(place)
+
+    // Debris may rejoin, but it can't merge.
+    is_followed = not scraps.has(index)
+      and (not debris.has(place)
+        or (next is none and memo.rejoined_as(span, place, own) is not none))
+    link = if next is none and is_followed {
       link_unmatched(span, 0, index, own, edit memo)
     } else {
       next.map(to => Link { to, shared: span.count_held(to, own) })
@@ -224,7 +230,7 @@ pub fn choose_descendants(span: Span) -> List<Outcome> {
     hosts = link.map(chosen => find_hosts(span, own, chosen.to)) else []
     has_rejoined = link is some(chosen)
       and (memo.rejoined.get(place) == chosen.to or returned_pieces.get(place) == chosen.to)
-    outcomes.push(Outcome { mass, link, hosts, is_scrap: scraps.has(index), has_rejoined })
+    outcomes.push(Outcome { mass, link, hosts, is_scrap, has_rejoined })
   }
 
   outcomes

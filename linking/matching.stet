@@ -2,6 +2,7 @@
 
 part lemmas/majorities, rejoining
 
+import ./debris { Debris }
 import ./descent { Reprieve }
 import ./lines { Lines }
 import ./returns { ExactReturn }
@@ -129,6 +130,7 @@ pub data Row {
   exact_returns: List<ExactReturn> = [],
   matches: Matches = [],
   reprieves: List<Reprieve> = [],
+  debris: List<Debris> = [],
 }
 
 pub spec fn has_match(row: Matches, from: Place) -> Bool {

@@ -22,10 +22,10 @@ pub type Reason =
 data Faller { place: Place, own: List<u64>, link: Link }
 
 // Returns the reprieves that aren't final yet. The span's last row has to have just those that are.
-pub fn grant_reprieves(span: Span) -> List<Reprieve> {
+// The lines gain the links of the unmatched clumps.
+pub fn grant_reprieves(span: Span, edit lines: Lines) -> List<Reprieve> {
   claim every reprieve in result { is_sound_reprieve(span.snapshots, span.rows, reprieve) }
 
-  var lines = Lines(span)
   fallers = find_fallers(span, lines)
   for faller in fallers { lines.add_link(faller.place, faller.link) }
 
@@ -94,14 +94,20 @@ fn is_left_of(core: [u64], shared: Int, clump: [u64]) -> Bool {
 fn is_a_quarter(shared: Int, core: [u64]) -> Bool { 4 * shared >= core.size }
 
 // Returns the particles that survivors carry from before the step `hidden_by` to after `step`.
-pub fn surviving_visitors(reprieves: [Reprieve], hidden_by: Int, step: Int) -> List<u64> {
+pub fn surviving_visitors(
+  reprieves: [Reprieve],
+  hidden_by: Int,
+  step: Int,
+  apart_from: Set<Place> = Set(),
+) -> List<u64> {
   claim every particle in result { is_carried(reprieves, hidden_by, step, particle) }
 
   var visitors = List<u64>()
   for reprieve in reprieves {
     if reprieve.reason is :survival(carried)
         and reprieve.from.step < hidden_by
-        and step < reprieve.link.to.step {
+        and step < reprieve.link.to.step
+        and not apart_from.has(reprieve.from) {
       visitors.extend(carried)
     }
   }

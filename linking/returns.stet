@@ -37,7 +37,7 @@ fn latest_copy(span: Span, members: [u64]) -> Place? {
 
 // Returns the particles of a clump's snapshot that older galaxies have taken back.
 fn borrowed_at(span: Span, place: Place) -> Set<u64> {
-  var borrowed = span.visitors(span.position(place), place.step)
+  var borrowed = span.visitors(span.position(place), place.step, apart_from: span.debris())
   for back in span.exact_returns() {
     if back.skips(place.step) { borrowed.extend(span.members(back.to)) }
   }

@@ -3,6 +3,7 @@
 
 part lemmas/sound_matches, reclaiming, restoring
 
+import ./debris { Debris, find_debris, passers_by }
 import ./descent { Reprieve, grant_reprieves, surviving_visitors }
 import ./lines { Lines }
 import ./matching {
@@ -60,7 +61,7 @@ pub fn Span.cut_to(self, size: Int) -> Span {
   Span { max_gap: @max_gap, snapshots: @snapshots[..size], rows: @rows[..size] }
 }
 
-// Works out the row of the last snapshot. Its reprieves depend on its matches.
+// Works out the row of the last snapshot. Each of its fields depends on those before it.
 pub fn Span.last_row(self) -> Row {
   claim is_sound(@snapshots, @rows, 0, @rows.size, result.matches) and @keeps_ages(result.matches)
   claim @has_returns(result.matches)
@@ -72,11 +73,21 @@ pub fn Span.last_row(self) -> Row {
   exact_returns = find_exact_returns(self)
   matches = @match_last(exact_returns)
   var rows = copy @rows
-  rows.push(Row { exact_returns, matches, reprieves: @final_reprieves(matches) })
-  granted = grant_reprieves(Span { max_gap: @max_gap, snapshots: @snapshots, rows })
+  rows.push(Row {
+    exact_returns,
+    matches,
+    reprieves: @final_reprieves(matches),
+    debris: @final_debris(),
+  })
+
+  matched = Span { max_gap: @max_gap, snapshots: @snapshots, rows }
+  var lines = Lines(matched)
+  granted = grant_reprieves(matched, edit lines)
+  debris = find_debris(matched, lines, passers_by(matched))
 
   var row = rows.remove(@rows.size)
   row.reprieves.append(granted)
+  row.debris.append(debris)
   row
 }
 
@@ -96,6 +107,19 @@ fn Span.final_reprieves(self, matches: Matches) -> List<Reprieve> {
     stands = if it.reason is :rejoined { not seen_again.has(it.from) } else { it.since < start }
     stands and is_within_gap(@max_gap, it.link.to.step, start)
   })
+}
+
+// Returns the debris as it stands at the last row.
+pub fn Span.debris(self) -> Set<Place> {
+  row = @rows.last() else return Set()
+  Set.of(row.debris.map(debris => debris.place))
+}
+
+// It's kept for a gap after it leaves the span, since until then it can be a clump's past.
+fn Span.final_debris(self) -> List<Debris> {
+  row = @rows.last() else return []
+  start = @snapshots[0].step
+  row.debris.filter(it => it.since < start and is_within_gap(@max_gap, it.place.step, start))
 }
 
 // Matches the last snapshot's clumps with those that haven't been seen again in the others.
@@ -359,20 +383,22 @@ pub fn Span.returned_pieces(self) -> Map<Place, Place> {
 }
 
 // Returns the particles that are carried over the snapshot at `at`, from before a step.
-pub fn Span.visitors(self, at: Int, step: Int) -> Set<u64> {
+pub fn Span.visitors(self, at: Int, step: Int, apart_from: Set<Place> = Set()) -> Set<u64> {
   require step <= @snapshots[at].step
   claim every particle: u64 {
     if result.has(particle) { goes_back(@snapshots, @rows, at, @rows.size, step, particle) }
   }
 
-  var visitors = Set.of(surviving_visitors(@reprieves(), step, @snapshots[at].step))
+  var visitors = Set.of(surviving_visitors(@reprieves(), step, @snapshots[at].step, apart_from))
   for later in at + 1..@rows.size {
     invariant every particle: u64 {
       if visitors.has(particle) { goes_back(@snapshots, @rows, at, @rows.size, step, particle) }
     }
 
     for entry in @rows[later].matches {
-      if entry is some(found) and found.from.step < step { visitors.extend(found.carried) }
+      if entry is some(found) and found.from.step < step and not apart_from.has(found.from) {
+        visitors.extend(found.carried)
+      }
     }
   }
 

@@ -27,6 +27,15 @@ test "a galaxy that's partly seen on its way through a smaller one keeps its own
   expect flybys(history, each("A40", "B40")) != ""
 }
 
+test "a third galaxy with a past of its own still merges, though it was mostly their particles" {
+  history = finished(
+    30,
+    "A:0-99 B:100-199 S:200-229 H:300-999 | A:0-79 S:80-119,200-229 B:120-199 H:300-999"
+      + " | A:0-99 B:100-199 H:200-229,300-999",
+  )
+  expect catalog(history) == "S10 into H20 at 700:70"
+}
+
 // README.md gives this limit.
 test "a blend that has come apart isn't back exactly when its galaxies merge" {
   history = finished(30, "A:0-49 B:50-89 | X:0-89 | A:0-39 B:45-89 | X:0-89")

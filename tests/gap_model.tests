@@ -2,6 +2,7 @@
 // compares the library's answers with those, for any gap.
 
 import random
+import ./plain_debris { unless_debris }
 import ./plain_links { Clump, follow }
 import ./plain_sightings { Galaxies, held, is_most, lowest }
 import ./universes { Group, Universe, random_selection }
@@ -18,7 +19,8 @@ type Model { universe: Universe, clumps: List<Clump>, has_ended: Bool = false }
 fn Model.new(universe: Universe) -> Model {
   galaxies = Galaxies(universe)
   groups = universe.groups().sorted_by(group => (group.id.step, lowest(group)))
-  Model { universe, clumps: groups.map(group => follow(galaxies, group, Int.max_value())) }
+  clumps = groups.map(group => follow(galaxies, group, Int.max_value()))
+  Model { universe, clumps: clumps.map(clump => unless_debris(galaxies, clump)) }
 }
 
 fn Model.main_progenitor(self, group: Group) -> Clump? {

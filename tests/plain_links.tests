@@ -107,8 +107,9 @@ pub data Reprieve {
 
 pub type Reason = weak_link | rejoining | rejoined | survival
 
-// Adds the reprieves that aren't final at a step to those that are.
-pub fn add_open_reprieves(edit galaxies: Galaxies, step: Int) {
+// Adds the reprieves that aren't final at a step to those that are. Returns the links that it
+// judged.
+pub fn add_open_reprieves(edit galaxies: Galaxies, step: Int) -> List<Reprieve> {
   recent = galaxies.universe.groups().filter(group => galaxies.reaches(group.id.step, step))
   clumps =
     recent.sorted_by(it => (it.id.step, lowest(it))).map(group => follow(galaxies, group, step))
@@ -133,6 +134,8 @@ pub fn add_open_reprieves(edit galaxies: Galaxies, step: Int) {
       galaxies.reprieves_by_step.push((step, so_far + [granted]))
     }
   }
+
+  links
 }
 
 fn reprieve(galaxies: Galaxies, link: Reprieve, pasts: Pasts, step: Int) -> Reprieve? {

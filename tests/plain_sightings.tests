@@ -1,6 +1,7 @@
 // The first part of a plain model of the rules in README.md and NOTES.md: which clumps are one
 // galaxy. It shares no code with the library, has no index, and takes all the snapshots at once.
 
+import ./plain_debris { Debris, find_debris }
 import ./plain_links { Reprieve, add_open_reprieves }
 import ./universes { Frame, Group, Universe }
 import /labels { ClumpId }
@@ -47,6 +48,7 @@ pub data Galaxies {
   reprieves_by_step: List<(Int, List<Reprieve>)> = [],
   // The clumps that came back exactly, each with what it came back as.
   exact_returns: List<(Group, Group)> = [],
+  debris_by_step: List<(Int, List<Debris>)> = [],
 }
 
 pub fn Galaxies.new(universe: Universe) -> Galaxies {
@@ -88,7 +90,10 @@ pub fn Galaxies.new(universe: Universe) -> Galaxies {
     })
 
     galaxies.reprieves_by_step.push((frame.step, final))
-    add_open_reprieves(edit galaxies, frame.step)
+    links = add_open_reprieves(edit galaxies, frame.step)
+    debris =
+      find_debris(galaxies, galaxies.pasts(galaxies.reprieves(frame.step) + links), frame.step)
+    galaxies.debris_by_step.push((frame.step, debris))
   }
 
   galaxies
@@ -112,15 +117,17 @@ pub fn Galaxies.previous(self, group: Group, until: Int) -> Group? {
 }
 
 // Its particles, without those of the galaxies that are known to have come out by `until`.
-pub fn Galaxies.own(self, group: Group, until: Int) -> Particles {
+pub fn Galaxies.own(self, group: Group, until: Int, apart_from: [Group] = []) -> Particles {
   var own = group.set()
   for seen in @sightings {
+    if apart_from.has(seen.from) { continue }
     if seen.from.id.step < group.id.step < seen.to.id.step <= until {
       own = own.difference(seen.carried)
     }
   }
 
   for it in @reprieves(until) {
+    if apart_from.has(it.from) { continue }
     if it.from.id.step < group.id.step < it.to.id.step { own = own.difference(it.carried) }
   }
 
@@ -181,6 +188,10 @@ pub fn Galaxies.host_of_part(self, part: Group) -> Group? {
 
 pub fn Galaxies.reprieves(self, until: Int) -> List<Reprieve> {
   @reprieves_by_step.last_where(entry => entry.0 <= until)?.1 else []
+}
+
+pub fn Galaxies.debris(self, until: Int) -> List<Debris> {
+  @debris_by_step.last_where(entry => entry.0 <= until)?.1 else []
 }
 
 // The clump that a piece has brought a quarter of its core back to.
@@ -375,7 +386,7 @@ fn Galaxies.original(self, to: Group) -> Group? {
   earlier = @universe.groups().filter(group => @reaches(group.id.step, to.id.step))
   from = try earlier.last_where(group => group.set() == to.set())
   step = from.id.step
-  was_taken = @own(from, to.id.step) != from.set()
+  was_taken = @own(from, to.id.step, @debris(to.id.step).map(it => it.group)) != from.set()
     or @exact_returns.any(it => it.0.id.step < step < it.1.id.step and it.0.shared(from) > 0)
   if was_taken or @between(step, to.id.step).is_empty() { none } else { from }
 }
