@@ -1,5 +1,6 @@
 // A clump finder may see just a scrap of a satellite on its way into another galaxy.
 
+import random
 import ./scenes { catalog, everything, fate, finished, galaxies, id }
 
 test "a galaxy merges where most of it turns up, and not where its scrap goes" {
@@ -17,4 +18,31 @@ test "it merges once if the scrap turns up there too" {
   history = finished(30, "A:0-99 H:200-399 | S:0-19 H:200-399 | H:0-99,200-399")
   expect history.merger_catalog(everything).map(it => (it.remnant, it.peak_ratio))
     == [(id("H20"), 0.5)]
+}
+
+// What's seen may be in two clumps, and may linger. Then it vanishes, or joins either galaxy.
+test "whatever is seen of less than a quarter of a satellite, it merges once" (seed: u64) {
+  var rng = random.new(seed)
+  (last, unseen, lingers) = (rng.between(1, 23), rng.between(1, 3), rng.below(3))
+  var scene = "A:0-99 H:200-399 G:500-699 | "
+  for at in 0..unseen {
+    cut = rng.between(1, last)
+    if at == 0 or rng.chance(0.7) { scene.add("S:{cut}-{last} ") }
+    if rng.chance(0.3) { scene.add("T:0-{cut - 1} ") }
+    scene.add("H:200-399 G:500-699 | ")
+  }
+
+  host = "H:{rng.between(last + 1, 49)}-99,200-399"
+  scene.add("{host} G:500-699 S:0-{last} | ".repeat(lingers))
+  scene.add(match rng.below(3) {
+    0 => "{host} G:500-699"
+    1 => "{host},0-{last} G:500-699"
+    else => "{host} G:500-699,0-{last}"
+  })
+
+  history = finished(10 * (unseen + max(1, lingers) + rng.below(3)), scene)
+  expect catalog(history) == "A0 into H{10 * unseen + 10} at 200:100"
+  for at, count in galaxies(history) {
+    expect count == if at <= unseen { 3 } else { 2 }
+  }
 }
