@@ -68,6 +68,9 @@ None.
 - A clump that only crosses a galaxy on its way into another merges with the second. If no clump
   ever holds most of it, it goes where its largest share does, and the earliest snapshot wins a tie.
   It's no flyby, so it counts toward the mass of the first, and toward that one's mass ratios.
+- A galaxy that was seen as a scrap stays with that, and doesn't merge, if a quarter of it then comes
+  out of another galaxy as a new clump. If it outweighs the galaxy that it turns up in, it has
+  reemerged, and the other has merged. Its scrap is then a galaxy of its own.
 - Inserting a snapshot can take back a merger.
 - A merger's masses are from each galaxy's last sighting before the remnant. When several fall in at
   once, each is compared with the main progenitor.

@@ -76,3 +76,9 @@ fn clumps_on_the_way(span: Span, back: ExactReturn) -> List<Place> {
 
   clumps
 }
+
+// A galaxy that has fallen into another accounts for its particles until its gap runs out.
+pub fn fallen(span: Span, infallers: [Place]) -> List<Owner> {
+  until = span.snapshots[span.snapshots.size - 1].step
+  infallers.map(place => Owner { place, until })
+}

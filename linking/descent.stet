@@ -1,9 +1,9 @@
 // Chooses the descendants of one snapshot's clumps.
 
-part reprieves
+part infall, reprieves
 
 import ./lines { Lines }
-import ./matching { Row, core_of, is_faint, is_most, is_part_of, without }
+import ./matching { Row, core_of, ever_reemerges, is_faint, is_most, is_part_of, without }
 import ./pieces { hosts_by_part }
 import ./snapshot { Snapshot, has_no_repeats }
 import ./span { Span }
@@ -214,10 +214,10 @@ pub fn choose_descendants(span: Span) -> List<Outcome> {
     is_followed = not scraps.has(index)
       and (not debris.has(place)
         or (next is none and memo.rejoined_as(span, place, own) is not none))
-    link = if next is none and is_followed {
-      link_unmatched(span, 0, index, own, edit memo)
-    } else {
-      next.map(to => Link { to, shared: span.count_held(to, own) })
+    passes_over = sighting is not none and is_infaller(span, place, edit memo)
+    var link = next.map(to => Link { to, shared: span.count_held(to, own) })
+    if (next is none or passes_over) and is_followed {
+      link = link_unmatched(span, 0, index, own, edit memo) else link
     }
 
     prove if is_whole {
@@ -432,8 +432,11 @@ fn is_same_galaxy(span: Span, earlier: Place, later: Place, edit memo: Memo) -> 
 
 // Returns the later clumps that have most of this one's core, unless it's seen again.
 fn absorbers(span: Span, place: Place, edit memo: Memo) -> List<Place> {
-  if memo.next_sighting(span, place) is not none or memo.survivals.has(place) { return [] }
-  if memo.is_scrap(span, place) { return [] }
+  if memo.next_sighting(span, place) is not none and not is_infaller(span, place, edit memo) {
+    return []
+  }
+
+  if memo.survivals.has(place) or memo.is_scrap(span, place) { return [] }
   if memo.rejoined.get(place) is some(joined) { return [joined] }
 
   (at, own) = (span.position(place), memo.own(span, place))

@@ -12,11 +12,13 @@ pub type Lines {
   rematched_at: Map<Place, Int>,
   // The highest in rank of the unmatched clumps that are linked to each one.
   best_linked: Map<Place, Progenitor>,
+  // The clumps whose matches don't count, since those were only scraps of them.
+  pub readonly infallers: Set<Place>,
 }
 
 pub data Progenitor { from: Place, shared: Int }
 
-pub fn Lines.new(span: Span) -> Lines {
+pub fn Lines.new(span: Span, infallers: [Place] = []) -> Lines {
   var rematched_at = Map<Place, Int>()
   for at, row in span.rows {
     for entry in row.matches {
@@ -26,7 +28,7 @@ pub fn Lines.new(span: Span) -> Lines {
     }
   }
 
-  var lines = Lines { span, rematched_at, best_linked: Map() }
+  var lines = Lines { span, rematched_at, best_linked: Map(), infallers: Set.of(infallers) }
   for reprieve in span.reprieves() { lines.add_link(reprieve.from, reprieve.link) }
   lines
 }
@@ -50,7 +52,8 @@ pub fn Lines.see_again(edit self, row: Matches) {
 }
 
 pub fn Lines.main_progenitor(self, place: Place) -> Place? {
-  matched = @span.rows[@span.position(place)].matches[place.index]?.from
+  var matched = @span.rows[@span.position(place)].matches[place.index]?.from
+  if matched is some(from) and @infallers.has(from) { matched = none }
   @unless_moved(matched, place) else @unless_moved(@best_linked.get(place)?.from, place)
 }
 

@@ -650,6 +650,18 @@ fn is_reemergence(before: [u64], skipped: [Snapshot], snapshot: Snapshot, index:
     and not skipped.any(between => brings_host_along(before, between, after))
 }
 
+// Whether the particles reemerge in any of the snapshots that follow theirs.
+pub fn ever_reemerges(before: [u64], later: [Snapshot]) -> Bool {
+  for at, snapshot in later {
+    if lookalike(before, snapshot) is some(index)
+        and is_reemergence(before, later[..at], snapshot, index) {
+      return true
+    }
+  }
+
+  false
+}
+
 // Whether `after` has most of the other particles of the clump that `before` was in.
 fn brings_host_along(before: [u64], between: Snapshot, after: [u64]) -> Bool {
   claim if result {

@@ -92,6 +92,6 @@ fn Span.unconfirmed_line(self, next: [List<Place?>], sighting: Place) -> List<Pl
   }
 }
 
-fn Span.match_at(self, sighting: Place) -> read Match {
+pub fn Span.match_at(self, sighting: Place) -> read Match {
   @rows[@position(sighting)].matches[sighting.index] else panic("a sighting has a match")
 }

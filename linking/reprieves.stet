@@ -43,7 +43,7 @@ pub fn grant_reprieves(span: Span, edit lines: Lines) -> List<Reprieve> {
       is_final = is_a_quarter(span.count_held(link.to, core), core)
       reason = if is_final { Reason.rejoined } else { :rejoining }
       granted.push(Reprieve { from, link, since: parent.step, reason })
-    } else if not rejoined.has((from, link.to)) {
+    } else if not rejoined.has((from, link.to)) and not lines.infallers.has(from) {
       visitors = visitors_by_step.get_or_insert_by(
         from.step,
         () => Set.of(surviving_visitors(granted, from.step, from.step)),
@@ -65,17 +65,7 @@ fn survive(span: Span, lines: Lines, from: Place, own: [u64]) -> Reprieve? {
 
   at = span.position(from)
   core = core_of(own, span.guests(at, from.index))
-  var remains = List<Link>()
-  for snapshot in span.snapshots[at + 1..] {
-    if not is_within_gap(span.max_gap, from.step, snapshot.step) { break }
-    for index, shared in snapshot.count_by_holder(core) {
-      to = Place { step: snapshot.step, index }
-      if is_left_of(core, shared, snapshot.members[index]) and lines.main_progenitor(to) is none {
-        remains.push(Link { to, shared })
-      }
-    }
-  }
-
+  remains = remains_of(span, from, core).filter(link => lines.main_progenitor(link.to) is none)
   to = try remains.max_by(link => (link.shared, -i128(link.to.step), -link.to.index))?.to
   carried = span.snapshots[span.position(to)].held(to.index, own)
   Reprieve {
@@ -84,6 +74,21 @@ fn survive(span: Span, lines: Lines, from: Place, own: [u64]) -> Reprieve? {
     since: from.step,
     reason: :survival(carried),
   }
+}
+
+// Returns the clumps within the gap that could be what's left of a galaxy.
+fn remains_of(span: Span, from: Place, core: [u64]) -> List<Link> {
+  var remains = List<Link>()
+  for snapshot in span.snapshots[span.position(from) + 1..] {
+    if not is_within_gap(span.max_gap, from.step, snapshot.step) { break }
+    for index, shared in snapshot.count_by_holder(core) {
+      if is_left_of(core, shared, snapshot.members[index]) {
+        remains.push(Link { to: Place { step: snapshot.step, index }, shared })
+      }
+    }
+  }
+
+  remains
 }
 
 // Whether at least a quarter of a core makes up most of a clump.
@@ -128,7 +133,8 @@ fn find_fallers(span: Span, lines: Lines) -> List<Faller> {
   for at in 0..span.snapshots.size - 1 {
     for index, next in span.next_sightings(at) {
       place = Place { step: span.snapshots[at].step, index }
-      if next is not none or returned_pieces.has(place) or memo.rejoined.has(place) { continue }
+      if next is not none and not lines.infallers.has(place) { continue }
+      if returned_pieces.has(place) or memo.rejoined.has(place) { continue }
       if not (span.members(place).any(particle => unclaimed.has(particle)) or lines.is_new(place)) {
         continue
       }

@@ -3,8 +3,8 @@
 
 part lemmas/sound_matches, reclaiming, restoring
 
-import ./debris { Debris, find_debris, passers_by }
-import ./descent { Reprieve, grant_reprieves, surviving_visitors }
+import ./debris { Debris, fallen, find_debris, passers_by }
+import ./descent { Reprieve, find_infallers, grant_reprieves, surviving_visitors }
 import ./lines { Lines }
 import ./matching {
   Auction, has_guests_among, has_same_matches, Branch, Guest, Match, Matches, Row, Seeker,
@@ -81,9 +81,10 @@ pub fn Span.last_row(self) -> Row {
   })
 
   matched = Span { max_gap: @max_gap, snapshots: @snapshots, rows }
-  var lines = Lines(matched)
+  infallers = find_infallers(matched)
+  var lines = Lines(matched, infallers)
   granted = grant_reprieves(matched, edit lines)
-  debris = find_debris(matched, lines, passers_by(matched))
+  debris = find_debris(matched, lines, passers_by(matched) + fallen(matched, infallers))
 
   var row = rows.remove(@rows.size)
   row.reprieves.append(granted)

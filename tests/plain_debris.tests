@@ -8,7 +8,12 @@ import ./universes { Group }
 pub data Debris { group: Group, since: Int }
 
 // Returns all that's known at a step.
-pub fn find_debris(galaxies: Galaxies, pasts: Pasts, step: Int) -> List<Debris> {
+pub fn find_debris(
+  galaxies: Galaxies,
+  pasts: Pasts,
+  infallers: [Group],
+  step: Int,
+) -> List<Debris> {
   var found = galaxies.debris(step).filter(it => not galaxies.reaches(it.since, step))
   passers = passers_by(galaxies, step)
   for group in galaxies.universe.until(step).groups() {
@@ -16,6 +21,7 @@ pub fn find_debris(galaxies: Galaxies, pasts: Pasts, step: Int) -> List<Debris> 
     if pasts.get(group.id) is some(past) and not found.any(it => it.group == past) { continue }
 
     owners = passers.filter(it => is_on_the_way(group, it)).map(it => it.0)
+      + infallers.filter(it => it.id.step < group.id.step and it.shared(group) > 0)
     if is_most(held(group, Set.of(owners.flat_map(it => it.particles))), group.particles.size)
         and owners.map(it => it.id.step).min() is some(since) {
       found.push(Debris { group, since })
@@ -46,6 +52,16 @@ pub fn unless_debris(galaxies: Galaxies, clump: Clump) -> Clump {
   debris = galaxies.debris(until).map(it => it.group)
   if not debris.has(clump.group) { return clump }
 
-  descendant = if clump.has_rejoined { clump.descendant } else { galaxies.next(clump.group, until) }
+  if galaxies.next(clump.group, until) is some(next) {
+    return Clump {
+      group: clump.group,
+      own: clump.own,
+      descendant: next,
+      is_sighting: true,
+      is_scrap: true,
+    }
+  }
+
+  descendant = if clump.has_rejoined { clump.descendant } else { none }
   Clump { ..clump, descendant, is_scrap: true }
 }

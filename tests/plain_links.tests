@@ -1,6 +1,8 @@
 // The second part of the plain model: where each clump goes, as far as is known by some step.
 
-import ./plain_sightings { Galaxies, Particles, Pasts, closest, held, is_most, line_of, lowest }
+import ./plain_sightings {
+  Galaxies, Particles, Pasts, closest, comes_out, held, is_most, line_of, lowest,
+}
 import ./universes { Group }
 
 // If its descendant has less than a tenth of its core, that only stands if it's the main
@@ -24,7 +26,7 @@ pub fn follow(galaxies: Galaxies, group: Group, known_by: Int) -> Clump {
   until = ahead.last()?.step else step
   own = galaxies.own(group, until)
   is_scrap = galaxies.is_scrap(group, until)
-  if galaxies.next(group, until) is some(next) {
+  if next_sighting(galaxies, group, until) is some(next) {
     return Clump { group, own, descendant: next, is_sighting: true, is_scrap }
   }
 
@@ -67,6 +69,29 @@ pub fn follow(galaxies: Galaxies, group: Group, known_by: Int) -> Clump {
   Clump { group, own, descendant, is_sighting: false, is_faint }
 }
 
+fn next_sighting(galaxies: Galaxies, group: Group, until: Int) -> Group? {
+  if is_infaller(galaxies, group, until) { none } else { galaxies.next(group, until) }
+}
+
+// Whether less than a quarter of a galaxy is seen, and most of it turns up in another.
+pub fn is_infaller(galaxies: Galaxies, group: Group, until: Int) -> Bool {
+  (step, line) = (group.id.step, galaxies.onward(group, until + 1))
+  if line.is_empty() or line[0].is_alike or galaxies.is_scrap(group, until) { return false }
+  if line.flat_map(seen => seen.returners).any(older => older.id.step < step) { return false }
+
+  core = galaxies.core(group, galaxies.own(group, until))
+  later = galaxies.between(step, until + 1).flat_map(frame => frame.groups)
+  is_seen = later.any(it => {
+    is_new = galaxies.previous(it, until) is none
+      and it.id.step - step <= galaxies.universe.max_gap
+      and is_most(held(it, core), it.particles.size)
+    (4 * held(it, core) >= core.size and (is_new or line.any(seen => seen.to == it)))
+      or comes_out(group.set(), galaxies.between(step, it.id.step), it)
+  })
+
+  not is_seen and later.any(it => is_most(held(it, core), core.size))
+}
+
 fn survives_as(galaxies: Galaxies, group: Group, until: Int) -> Group? {
   galaxies.reprieves(until).first_where(it => it.from == group and it.reason == :survival)?.to
 }
@@ -85,7 +110,7 @@ fn leads_to(galaxies: Galaxies, from: Group, to: Group, until: Int) -> Bool {
   }
 
   core = galaxies.core(from, galaxies.own(from, until))
-  (galaxies.next(from, until) else survives_as(galaxies, from, until)) is none
+  (next_sighting(galaxies, from, until) else survives_as(galaxies, from, until)) is none
     and not galaxies.is_scrap(from, until)
     and (galaxies.rejoined(from, until).map(it => it == to) else is_most(held(to, core), core.size))
 }
@@ -100,6 +125,8 @@ pub data Reprieve {
   to: Group,
   shared: Int,
   has_a_quarter: Bool,
+  // What an infaller was matched with.
+  scrap: Group?,
   since: Int,
   reason: Reason = :weak_link,
   carried: Particles = Set(),
@@ -109,7 +136,11 @@ pub type Reason = weak_link | rejoining | rejoined | survival
 
 // Adds the reprieves that aren't final at a step to those that are. Returns the links that it
 // judged.
-pub fn add_open_reprieves(edit galaxies: Galaxies, step: Int) -> List<Reprieve> {
+pub fn add_open_reprieves(
+  edit galaxies: Galaxies,
+  infallers: [Group],
+  step: Int,
+) -> List<Reprieve> {
   recent = galaxies.universe.groups().filter(group => galaxies.reaches(group.id.step, step))
   clumps =
     recent.sorted_by(it => (it.id.step, lowest(it))).map(group => follow(galaxies, group, step))
@@ -124,13 +155,14 @@ pub fn add_open_reprieves(edit galaxies: Galaxies, step: Int) -> List<Reprieve> 
         to,
         shared: held(to, clump.own),
         has_a_quarter: 4 * held(to, core) >= core.size,
+        scrap: galaxies.next(clump.group, step),
         since: clump.group.id.step,
       })
     })
 
   for link in links {
     so_far = galaxies.reprieves(step)
-    if reprieve(galaxies, link, galaxies.pasts(so_far + links), step) is some(granted) {
+    if reprieve(galaxies, link, galaxies.pasts(so_far + links, infallers), step) is some(granted) {
       galaxies.reprieves_by_step.push((step, so_far + [granted]))
     }
   }
@@ -152,6 +184,7 @@ fn reprieve(galaxies: Galaxies, link: Reprieve, pasts: Pasts, step: Int) -> Repr
     return none
   }
 
+  if galaxies.next(from, step) is not none { return none }
   own = galaxies.own(from, step)
   core = galaxies.core(from, own)
   remains = universe.until(step).groups().filter(group => {

@@ -2,7 +2,7 @@
 // galaxy. It shares no code with the library, has no index, and takes all the snapshots at once.
 
 import ./plain_debris { Debris, find_debris }
-import ./plain_links { Reprieve, add_open_reprieves }
+import ./plain_links { Reprieve, add_open_reprieves, is_infaller }
 import ./universes { Frame, Group, Universe }
 import /labels { ClumpId }
 
@@ -90,9 +90,13 @@ pub fn Galaxies.new(universe: Universe) -> Galaxies {
     })
 
     galaxies.reprieves_by_step.push((frame.step, final))
-    links = add_open_reprieves(edit galaxies, frame.step)
-    debris =
-      find_debris(galaxies, galaxies.pasts(galaxies.reprieves(frame.step) + links), frame.step)
+    infallers = universe.groups().filter(group => {
+      galaxies.reaches(group.id.step, frame.step) and is_infaller(galaxies, group, frame.step)
+    })
+
+    links = add_open_reprieves(edit galaxies, infallers, frame.step)
+    linked = galaxies.pasts(galaxies.reprieves(frame.step) + links, infallers)
+    debris = find_debris(galaxies, linked, infallers, frame.step)
     galaxies.debris_by_step.push((frame.step, debris))
   }
 
@@ -199,14 +203,15 @@ pub fn Galaxies.rejoined(self, piece: Group, until: Int) -> Group? {
   @reprieves(until).first_where(it => it.from == piece and it.reason == :rejoined)?.to
 }
 
-// Each clump's main progenitor so far, given the links of the unmatched ones.
-pub fn Galaxies.pasts(self, links: [Reprieve]) -> Pasts {
+// Each clump's main progenitor so far, given the links of the unmatched ones and the infallers.
+pub fn Galaxies.pasts(self, links: [Reprieve], infallers: [Group] = []) -> Pasts {
   var pasts = Pasts()
   for link in links.sorted_by(it => (it.shared, it.from.id.step, -lowest(it.from))) {
-    if @next(link.from, Int.max_value()) is none { pasts[link.to.id] = link.from }
+    if @next(link.from, Int.max_value()) == link.scrap { pasts[link.to.id] = link.from }
   }
 
   for seen in @sightings {
+    if infallers.has(seen.from) { continue }
     if @next(seen.from, Int.max_value()) == seen.to { pasts[seen.to.id] = seen.from }
   }
 
@@ -415,7 +420,7 @@ fn is_like(particles: Particles, group: Group) -> Bool {
   is_most(held(group, particles), max(particles.size, group.particles.size))
 }
 
-fn comes_out(particles: Particles, skipped: [Frame], to: Group) -> Bool {
+pub fn comes_out(particles: Particles, skipped: [Frame], to: Group) -> Bool {
   rests = skipped.filter_map(frame => closest(particles, frame)?.set().difference(particles))
   is_like(particles, to) and rests.all(rest => not is_most(held(to, rest), rest.size))
 }
