@@ -53,8 +53,9 @@ pub proof fn only_one_continues(history: History, first: ClumpId, second: ClumpI
 }
 
 // A clump that reemerges within the gap has continued, so it isn't merged, merging or dissolved.
-// Its descendant is the clump that it came back as, unless it had already been seen again.
-// If it's a piece that gave way to its parent's line there, it may have rejoined instead.
+// Its descendant is the clump that it came back as, unless it had already been seen again, or it
+// comes back exactly later on. If it's a piece that gave way to its parent's line there, it may
+// have rejoined instead.
 pub proof fn reemerging_is_not_merging(history: History, before: ClumpId, after: ClumpId) {
   require history.tree.reemerges(history.place_of(before), history.place_of(after))
   claim if history.fate(before) returns fate {
@@ -67,6 +68,7 @@ pub proof fn reemerging_is_not_merging(history: History, before: ClumpId, after:
     next is some(id)
       and (id == after
         or id.step < after.step
+        or history.tree.is_copy(history.place_of(before), history.place_of(id))
         or history.tree.gave_way(history.place_of(before), history.place_of(after)))
   }
 

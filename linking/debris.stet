@@ -5,6 +5,7 @@ import ./matching { is_most }
 import ./returns { ExactReturn }
 import ./snapshot { Snapshot }
 import ./span { Span }
+import ./terms { is_second_hand, was_held, was_mostly_held }
 import ./timeline { Place }
 
 // A clump that's debris. That's final once the gap has run out for the step `since`.
@@ -15,6 +16,8 @@ pub data Owner { place: Place, until: Int }
 
 // Returns the new debris, which is mostly the owners' particles, and has no past but debris.
 pub fn find_debris(span: Span, lines: Lines, owners: [Owner]) -> List<Debris> {
+  claim every debris in result { is_second_hand(span.snapshots, debris.place) }
+
   if owners.is_empty() { return [] }
 
   until_by_owner = Map.of(owners, owner => (owner.place, owner.until))
@@ -36,8 +39,12 @@ pub fn find_debris(span: Span, lines: Lines, owners: [Owner]) -> List<Debris> {
 
 // If most of the particles are accounted for at a step, returns the step of their oldest owner.
 fn owned_since(span: Span, until_by_owner: Map<Place, Int>, particles: [u64], step: Int) -> Int? {
+  claim result is none or was_mostly_held(span.snapshots, step, particles)
+
   var owned = 0, since = step
-  for particle in particles {
+  for done, particle in particles {
+    invariant owned <= particles[..done].count(it => was_held(span.snapshots, step, it))
+
     oldest = span.snapshots.first_where(snapshot => {
       snapshot.step < step
         and snapshot.holder(particle) is some(index)

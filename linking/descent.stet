@@ -3,13 +3,15 @@
 part infall, reprieves
 
 import ./lines { Lines }
-import ./matching { Row, core_of, ever_reemerges, is_faint, is_most, is_part_of, without }
+import ./matching {
+  Row, core_of, ever_reemerges, is_faint, is_most, is_part_of, never_comes_back, without,
+}
 import ./pieces { hosts_by_part }
 import ./snapshot { Snapshot, has_no_repeats }
 import ./span { Span }
 import ./terms {
-  could_be_scrap, goes_back, has_returned, has_returned_as, is_carried, is_clump, is_guest,
-  is_sound_reprieve, is_unmatched, is_seen, is_seen_as, is_visitor,
+  could_be_scrap, goes_back, has_returned, has_returned_as, is_carried, is_clump, is_debris,
+  is_guest, is_sound_reprieve, is_unmatched, is_seen, is_seen_as, is_visitor,
 }
 import ./timeline { Place, is_within_gap }
 
@@ -31,7 +33,8 @@ pub data Outcome {
 // Whether a link is one that this clump may have, given the snapshots before the position `end`.
 // It goes to the clump's next sighting, or if there's none, to a clump that has some of it. It's
 // only missing if all that later clumps have of it are visitors and guests, or if it's a scrap.
-// A piece that gave way to its parent's line goes where that did.
+// A piece that gave way to its parent's line goes where that did. A clump that never comes back may
+// pass over its sighting.
 pub spec fn is_allowed(
   snapshots: [Snapshot],
   rows: [Row],
@@ -48,27 +51,37 @@ pub spec fn is_allowed(
   members = snapshots[at].members[index]
   if is_seen(snapshots, rows, at, index, end) {
     link is some(chosen)
-      and not chosen.is_faint
-      and is_seen_as(snapshots, rows, at, index, end, chosen.to)
+      and ((not chosen.is_faint and is_seen_as(snapshots, rows, at, index, end, chosen.to))
+        or (never_comes_back(members, snapshots[at + 1..end])
+          and has_some(snapshots, at, end, chosen.to, members)))
   } else if has_returned(snapshots, rows, at, index, end) {
     link is some(chosen) and not chosen.is_faint and any piece: Place {
       is_clump(piece, snapshots[at], index)
         and has_returned_as(snapshots, rows, at, end, piece, chosen.to)
     }
   } else if link is some(chosen) {
-    any later in at + 1..end {
-      snapshots[later].step == chosen.to.step and snapshots[later].shares(chosen.to.index, members)
-    }
+    has_some(snapshots, at, end, chosen.to, members)
   } else {
-    could_be_scrap(snapshots, rows, at, index, end) or every particle in members {
-      is_visitor(snapshots, rows, at, end, particle)
-        or is_guest(rows[at].matches[index], particle)
-        or every later in at + 1..end { snapshots[later].holder(particle) is none }
-    }
+    could_be_scrap(snapshots, rows, at, index, end)
+      or is_debris(rows[end - 1], snapshots[at].step, index)
+      or every particle in members {
+        is_visitor(snapshots, rows, at, end, particle)
+          or is_guest(rows[at].matches[index], particle)
+          or every later in at + 1..end { snapshots[later].holder(particle) is none }
+      }
   }
 }
 
-// Whether an unmatched clump's link was judged by a core that lacks only its visitors and guests.
+// Whether `to` is between the two positions, and has some of the particles.
+spec fn has_some(snapshots: [Snapshot], at: Int, end: Int, to: Place, particles: [u64]) -> Bool {
+  any later in at + 1..end {
+    0 <= later < snapshots.size
+      and snapshots[later].step == to.step
+      and snapshots[later].shares(to.index, particles)
+  }
+}
+
+// Whether a link that no match made was judged by a core that lacks only its visitors and guests.
 pub spec fn is_weighed(span: Span, index: Int, link: Link?) -> Bool {
   opaque
   (snapshots, rows) = (span.snapshots, span.rows)
@@ -76,12 +89,15 @@ pub spec fn is_weighed(span: Span, index: Int, link: Link?) -> Bool {
     return false
   }
 
-  if is_seen(snapshots, rows, 0, index, rows.size)
-      or has_returned(snapshots, rows, 0, index, rows.size) {
+  chosen = link else return true
+  if is_seen(snapshots, rows, 0, index, rows.size) {
+    if not chosen.is_faint and is_seen_as(snapshots, rows, 0, index, rows.size, chosen.to) {
+      return true
+    }
+  } else if has_returned(snapshots, rows, 0, index, rows.size) {
     return true
   }
 
-  chosen = link else return true
   members = snapshots[0].members[index]
   any core: List<u64> {
     is_part_of(core, members)
@@ -218,6 +234,11 @@ pub fn choose_descendants(span: Span) -> List<Outcome> {
     var link = next.map(to => Link { to, shared: span.count_held(to, own) })
     if (next is none or passes_over) and is_followed {
       link = link_unmatched(span, 0, index, own, edit memo) else link
+    }
+
+    prove span.position(place) == 0
+    prove if is_whole and debris.has(place) {
+      is_debris(span.rows[span.rows.size - 1], place.step, index)
     }
 
     prove if is_whole {

@@ -19,6 +19,10 @@ pub fn find_infallers(span: Span) -> List<Place> {
 // Whether a clump is matched, though no quarter of its core is ever seen again as itself, and most
 // of that turns up in another clump.
 fn is_infaller(span: Span, place: Place, edit memo: Memo) -> Bool {
+  claim if result {
+    never_comes_back(span.members(place), span.snapshots[span.position(place) + 1..])
+  }
+
   sighting = memo.next_sighting(span, place) else return false
   if span.match_at(sighting).is_alike or memo.is_scrap(span, place) { return false }
 

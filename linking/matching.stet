@@ -49,6 +49,13 @@ pub spec fn comes_back(before: [u64], skipped: [Snapshot], after: [u64]) -> Bool
     }
 }
 
+pub spec fn never_comes_back(before: [u64], later: [Snapshot]) -> Bool {
+  opaque
+  every at, snapshot in later {
+    every after in snapshot.members { not comes_back(before, later[..at], after) }
+  }
+}
+
 // Whether no clump of the snapshots has more than half of this one, and is more than half made of
 // it.
 pub spec fn has_no_lookalike(clump: [u64], snapshots: [Snapshot]) -> Bool {
@@ -59,6 +66,12 @@ pub spec fn has_no_lookalike(clump: [u64], snapshots: [Snapshot]) -> Bool {
 
 pub spec fn are_alike(first: [u64], second: [u64]) -> Bool {
   2 * first.count(particle => second.has(particle)) > max(first.size, second.size)
+}
+
+// Whether two clumps have just the same particles.
+pub spec fn are_same(first: [u64], second: [u64]) -> Bool {
+  opaque
+  is_part_of(first, second) and is_part_of(second, first)
 }
 
 pub spec fn leaves_behind(before: [u64], host: [u64], after: [u64]) -> Bool {
@@ -652,7 +665,13 @@ fn is_reemergence(before: [u64], skipped: [Snapshot], snapshot: Snapshot, index:
 
 // Whether the particles reemerge in any of the snapshots that follow theirs.
 pub fn ever_reemerges(before: [u64], later: [Snapshot]) -> Bool {
+  claim result or never_comes_back(before, later)
+
   for at, snapshot in later {
+    invariant every done in 0..at {
+      every after in later[done].members { not comes_back(before, later[..done], after) }
+    }
+
     if lookalike(before, snapshot) is some(index)
         and is_reemergence(before, later[..at], snapshot, index) {
       return true

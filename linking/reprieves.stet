@@ -124,7 +124,8 @@ pub fn surviving_visitors(
 // reprieved, since they aren't new, and share no particle with a clump that has no past.
 fn find_fallers(span: Span, lines: Lines) -> List<Faller> {
   claim every faller in result {
-    is_unmatched(span.snapshots, span.rows, faller.place, faller.own)
+    lines.infallers.has(faller.place)
+      or is_unmatched(span.snapshots, span.rows, faller.place, faller.own)
   }
 
   returned_pieces = span.returned_pieces()
@@ -142,7 +143,7 @@ fn find_fallers(span: Span, lines: Lines) -> List<Faller> {
       if memo.is_scrap(span, place) { continue }
 
       own = memo.own(span, place)
-      prove is_unmatched(span.snapshots, span.rows, place, own)
+      prove next is not none or is_unmatched(span.snapshots, span.rows, place, own)
       link = link_unmatched(span, at, index, own, edit memo) else continue
       fallers.push(Faller { place, own, link })
     }

@@ -4,6 +4,10 @@ part of span
 
 // Has the last word on the last snapshot's row. The returns have to be oldest first.
 fn Span.restore_lines(self, edit row: Matches, exact_returns: [ExactReturn]) {
+  proved require @accepts(row), every back in exact_returns { back.is_in(self) }
+  claim @accepts(row) and @adds_only_rematches(old row, row)
+  claim @keeps_older_returns(old row, row)
+
   if exact_returns.is_empty() { return }
 
   next = List.filled_by(@rows.size, at => @next_sightings(at))
@@ -13,6 +17,11 @@ fn Span.restore_lines(self, edit row: Matches, exact_returns: [ExactReturn]) {
   }
 
   for back in exact_returns {
+    invariant @accepts(row)
+    invariant @adds_only_rematches(old row, row)
+    invariant @keeps_older_returns(old row, row)
+
+    spec before = row
     (from, to) = (back.from, back.to.index)
     sighting = next[@position(from)][from.index] else continue
     sightings = @unconfirmed_line(next, sighting)
@@ -23,6 +32,7 @@ fn Span.restore_lines(self, edit row: Matches, exact_returns: [ExactReturn]) {
       if index == to {
         // Its line got here anyway, so the sightings in between stand.
         found.back_from = from.step
+        proof confirmed_is_sound(self, before, row)
         continue
       }
     }
@@ -30,6 +40,32 @@ fn Span.restore_lines(self, edit row: Matches, exact_returns: [ExactReturn]) {
     seeker = @seeker(@position(from), from.index, visitors: Set())
     comeback = seeker.return_as(@snapshots[@rows.size], to, seeker.members)
     row[to] = Match { ..comeback, abandons: Branch { first_seen: sighting.step, sightings } }
+    proof restored_is_sound(self, before, row, @position(from), to)
+  }
+}
+
+// Whether each clump that had reemerged keeps its match, unless an older one has it back.
+spec fn Span.keeps_older_returns(self, before: Matches, after: Matches) -> Bool {
+  before.size == after.size and every index, entry in before {
+    if entry is some(found) {
+      after[index] is some(kept)
+        and ((kept.from == found.from
+            and kept.rejoined_by == found.rejoined_by
+            and (found.back_from is none or kept.back_from is not none))
+          or (@is_restored(kept.from, index)
+            and (found.back_from is none or kept.from.step < found.from.step)
+            and if found.rejoined_by is some(piece) { kept.from.step < piece.step }
+            and kept.back_from is not none))
+    }
+  }
+}
+
+// Whether a clump was already seen again, and has exactly the particles of the last one at `to`.
+pub spec fn Span.is_restored(self, from: Place, to: Int) -> Bool {
+  last = @snapshots.get(@rows.size) else return false
+  0 <= to < last.members.size and any at in 0..@rows.size {
+    is_clump(from, @snapshots[at], from.index)
+      and are_same(@snapshots[at].members[from.index], last.members[to])
   }
 }
 

@@ -1,6 +1,9 @@
 // Finds the galaxies that come back with exactly the particles that they had.
 
+import ./matching { are_same, part_is_all }
+import ./snapshot { has_no_repeats }
 import ./span { Span }
+import ./terms { is_clump }
 import ./timeline { Place }
 
 // Two clumps with the same particles. No snapshot in between has such a clump, and there's at
@@ -9,9 +12,20 @@ pub data ExactReturn { from: Place, to: Place }
 
 pub fn ExactReturn.skips(self, step: Int) -> Bool { @from.step < step < @to.step }
 
+// Whether a return is between two such clumps, and ends in the span's last snapshot.
+pub spec fn ExactReturn.is_in(self, span: Span) -> Bool {
+  last = span.snapshots.get(span.rows.size) else return false
+  is_clump(@to, last, @to.index) and any at in 0..span.rows.size {
+    is_clump(@from, span.snapshots[at], @from.index)
+      and are_same(span.snapshots[at].members[@from.index], last.members[@to.index])
+  }
+}
+
 // Returns those that end in the span's last snapshot. It leaves out a clump if an older galaxy has
 // taken some of it back, since that was a blend or a wrong division, which has only been repeated.
 pub fn find_exact_returns(span: Span) -> List<ExactReturn> {
+  claim every back in result { back.is_in(span) }
+
   last = span.snapshots[span.rows.size]
   var found = List<ExactReturn>(), borrowed_by_step = Map<Int, Set<u64>>()
   for index, members in last.members {
@@ -28,8 +42,18 @@ pub fn find_exact_returns(span: Span) -> List<ExactReturn> {
 }
 
 fn latest_copy(span: Span, members: [u64]) -> Place? {
+  proved require has_no_repeats(members)
+  claim if result is some(from) {
+    any at in 0..span.rows.size {
+      is_clump(from, span.snapshots[at], from.index)
+        and are_same(span.snapshots[at].members[from.index], members)
+    }
+  }
+
   for snapshot in reverse span.snapshots[..span.rows.size] {
-    if snapshot.find(members) is some(index) { return Place { step: snapshot.step, index } }
+    index = snapshot.find(members) else continue
+    proof part_is_all(members, snapshot.members[index])
+    return Place { step: snapshot.step, index }
   }
 
   none

@@ -148,6 +148,12 @@ pub fn Snapshot.count_held(self, index: Int, particles: [u64]) -> Int {
 
 // Returns the index of the clump that has just these particles, which mustn't repeat.
 pub fn Snapshot.find(self, particles: [u64]) -> Int? {
+  claim if result is some(index) {
+    @shares(index, particles)
+      and @members[index].size == particles.size
+      and every particle in particles { @members[index].has(particle) }
+  }
+
   index = try @holder(try particles.first())
   clump = @members[index]
   is_same = clump == particles

@@ -8,14 +8,14 @@ import ./descent { Reprieve, find_infallers, grant_reprieves, surviving_visitors
 import ./lines { Lines }
 import ./matching {
   Auction, has_guests_among, has_same_matches, Branch, Guest, Match, Matches, Row, Seeker,
-  are_apart, comes_back, has_match, is_first_back,
+  are_apart, are_same, comes_back, has_match, is_first_back, is_one_to_one, is_part_of,
 }
 import ./pieces { hosts_by_part }
 import ./returns { ExactReturn, find_exact_returns }
 import ./snapshot { Snapshot }
 import ./terms {
   goes_back, is_return_of, is_sound_reprieve, has_returned_as, is_abandoned, is_clump, is_guest,
-  is_seen, is_seen_as, is_sighting_in, is_sound, is_visitor, keeps_age,
+  is_second_hand, is_seen, is_seen_as, is_sighting_in, is_sound, is_visitor, keeps_age,
 }
 import ./timeline { Place, Timeline, is_within_gap }
 
@@ -68,6 +68,11 @@ pub fn Span.last_row(self) -> Row {
   claim every reprieve in result.reprieves {
     is_sound_reprieve(@snapshots, @rows, reprieve)
       or (@rows.size > 0 and @rows[@rows.size - 1].reprieves.has(reprieve))
+  }
+
+  claim every debris in result.debris {
+    is_second_hand(@snapshots, debris.place)
+      or (@rows.size > 0 and @rows[@rows.size - 1].debris.has(debris))
   }
 
   exact_returns = find_exact_returns(self)
@@ -125,6 +130,7 @@ fn Span.final_debris(self) -> List<Debris> {
 
 // Matches the last snapshot's clumps with those that haven't been seen again in the others.
 fn Span.match_last(self, exact_returns: [ExactReturn]) -> Matches {
+  proved require every back in exact_returns { back.is_in(self) }
   claim is_sound(@snapshots, @rows, 0, @rows.size, result)
   claim @keeps_ages(result)
   claim @has_returns(result)
@@ -156,7 +162,9 @@ fn Span.match_last(self, exact_returns: [ExactReturn]) -> Matches {
   var matches = auction.yield_to_parents(row, lines)
   proof heirs_are_sound(self, seekers, auction, row, matches)
 
+  spec yielded = matches
   @restore_lines(edit matches, exact_returns)
+  proof reclaimed_are_allowed(self, seekers, auction, yielded, matches)
 
   spec without_guests = matches
   rejoined.extend(auction.rejoining(matches, lines))
@@ -165,12 +173,16 @@ fn Span.match_last(self, exact_returns: [ExactReturn]) -> Matches {
   matches
 }
 
-// Whether each clump that comes back is matched, or has given way to its parent's line.
+// Whether each clump that comes back is matched, or has given way to its parent's line, or to an
+// older clump that's back exactly.
 pub spec fn Span.has_returns(self, row: Matches) -> Bool {
   every at, snapshot in @snapshots {
     every index in 0..snapshot.members.size {
       every to, entry in row {
-        if @has_return(at, index, to) { is_return_of(entry, snapshot, index) }
+        if @has_return(at, index, to) {
+          is_return_of(entry, snapshot, index)
+            or (entry?.from is some(from) and from.step < snapshot.step and @is_restored(from, to))
+        }
       }
     }
   }

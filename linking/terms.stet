@@ -2,7 +2,9 @@
 // be a span or the whole timeline, and name a clump by a position in that run and an index.
 
 import ./descent { Reprieve }
-import ./matching { Match, Matches, Row, are_alike, has_no_lookalike, is_one_to_one, is_part_of }
+import ./matching {
+  Match, Matches, Row, are_alike, are_same, has_no_lookalike, is_one_to_one, is_part_of,
+}
 import ./snapshot { Snapshot }
 import ./timeline { Place }
 
@@ -27,7 +29,7 @@ pub spec fn is_clump(place: Place, snapshot: Snapshot, index: Int) -> Bool {
 }
 
 // Whether the row for the snapshot at `at` only matches clumps from `start` on that were missing,
-// or had no lookalike, each at most once, and only takes their particles to be visitors or guests.
+// or may match again, each at most once, and only takes their particles to be visitors or guests.
 pub spec fn is_sound(
   snapshots: [Snapshot],
   rows: [Row],
@@ -73,7 +75,7 @@ pub spec fn is_sound(
 }
 
 // Whether the clump `to` at `later` is the first to be like this one, apart from any visitors and
-// guests.
+// guests, or else has exactly its particles.
 spec fn may_match_again(
   snapshots: [Snapshot],
   rows: [Row],
@@ -85,6 +87,7 @@ spec fn may_match_again(
   if not (0 <= at < later < snapshots.size and at < rows.size) { return false }
   clump = snapshots[at].members.get(index) else return false
   after = snapshots[later].members.get(to) else return false
+  if are_same(clump, after) { return true }
   has_no_lookalike(clump, snapshots[at + 1..later])
     and (are_alike(clump, after) or any particle in clump {
       is_visitor(snapshots, rows, at, later, particle)
@@ -205,6 +208,31 @@ pub spec fn could_be_scrap(
       and 2 * members.count(particle => goes_back(snapshots, rows, at, end, step, particle))
         > members.size
   }
+}
+
+// Whether more than half of a clump was in older clumps.
+pub spec fn is_second_hand(snapshots: [Snapshot], place: Place) -> Bool {
+  opaque
+  any snapshot in snapshots {
+    is_clump(place, snapshot, place.index)
+      and was_mostly_held(snapshots, place.step, snapshot.members[place.index])
+  }
+}
+
+pub spec fn was_mostly_held(snapshots: [Snapshot], step: Int, particles: [u64]) -> Bool {
+  2 * particles.count(particle => was_held(snapshots, step, particle)) > particles.size
+}
+
+// Whether a clump had the particle before a step.
+pub spec fn was_held(snapshots: [Snapshot], step: Int, particle: u64) -> Bool {
+  any snapshot in snapshots {
+    snapshot.step < step and snapshot.holder(particle) is not none
+  }
+}
+
+// Whether a row takes a clump for debris.
+pub spec fn is_debris(row: Row, step: Int, index: Int) -> Bool {
+  any debris in row.debris { debris.place.step == step and debris.place.index == index }
 }
 
 // Whether the clump at `to`, which is before the position `end`, is a new sighting of this one.

@@ -13,15 +13,16 @@ import ./descent {
 }
 import ./lines { Progenitor }
 import ./matching {
-  Row, are_alike, are_apart, comes_back, is_most, is_part_of, majority_is_top, part_is_smaller,
-  rank,
+  Row, are_alike, are_apart, are_same, comes_back, is_most, is_part_of, majority_is_top,
+  never_comes_back, part_is_smaller, rank, shared_both_ways,
 }
 import ./sightings { Sightings, are_current, is_current, rows_are_determined, rows_are_kept }
 import ./snapshot { BadSnapshot, Snapshot, has_no_repeats }
 import ./span { Span, span_after, span_before }
 import ./terms {
-  could_be_scrap, is_clump, has_returned, has_returned_as, is_carried, is_return_of,
-  is_sound_reprieve, is_guest, is_seen, is_sighting_in, is_sound, is_visitor,
+  could_be_scrap, is_clump, is_debris, is_second_hand, was_held, has_returned, has_returned_as,
+  is_carried, is_return_of, is_sound_reprieve, is_guest, is_seen, is_seen_as, is_sighting_in,
+  is_sound, is_visitor,
 }
 import ./timeline { Place, Timeline, are_in_order, is_within_gap, reach_is_kept }
 
@@ -131,6 +132,12 @@ pub spec fn Tree.could_be_scrap(self, place: Place) -> Bool {
         @timeline.reach_end(at),
       )
   }
+}
+
+// Whether the linking took a clump for debris, and more than half of it was in older clumps.
+pub spec fn Tree.could_be_debris(self, place: Place) -> Bool {
+  is_second_hand(@timeline.snapshots, place)
+    and any row in @sightings.rows { is_debris(row, place.step, place.index) }
 }
 
 // Whether another clump carries on the line that this one would have joined, and no clump in reach
@@ -422,7 +429,7 @@ fn Tree.link(self, place: Place) -> Link? {
           or @gave_way(place, link.to)
       }
   } else {
-    @has_vanished(place) or @could_be_scrap(place)
+    @has_vanished(place) or @could_be_scrap(place) or @could_be_debris(place)
   }
 
   at = @timeline.position(place)
@@ -437,7 +444,7 @@ pub fn Tree.descendant(self, place: Place) -> Place? {
   claim if result is some(to) {
     @can_link(place, to)
   } else {
-    @has_vanished(place) or @could_be_scrap(place) or @is_stray(place)
+    @has_vanished(place) or @could_be_scrap(place) or @could_be_debris(place) or @is_stray(place)
   }
 
   link = try @link(place)
@@ -616,6 +623,10 @@ fn Tree.is_piece_of(self, place: Place, joined: Place) -> Bool {
 
 // Whether one recent line began as a piece of another, and still has time to rejoin it at `step`.
 fn Tree.split_from(self, piece: [Place], line: [Place], step: Int) -> Bool {
+  claim result == any parent in line {
+    step - parent.step <= @timeline.max_gap and @is_parent(parent, piece[piece.size - 1])
+  }
+
   first = piece[piece.size - 1]
   for place in line {
     if is_within_gap(@timeline.max_gap, place.step, step) and @had_most(place, first) {
@@ -629,7 +640,10 @@ fn Tree.split_from(self, piece: [Place], line: [Place], step: Int) -> Bool {
 // Whether `parent` is in the snapshot just before `first`, and had most of it. Comparing their
 // sizes saves a pass over a large galaxy for each small one that joins it.
 fn Tree.had_most(self, parent: Place, first: Place) -> Bool {
+  claim result == @is_parent(parent, first)
+
   members = @timeline.members(first)
+  proof shared_both_ways(members, @timeline.members(parent))
   @timeline.position(parent) + 1 == @timeline.position(first)
     and is_most(@timeline.members(parent).size, members.size)
     and is_most(@timeline.snapshot_of(parent).count_held(parent.index, members), members.size)

@@ -98,6 +98,7 @@ proof fn main_is_final(before: Tree, after: Tree, place: Place) {
 
 proof fn piece_is_final(before: Tree, after: Tree, place: Place, joined: Place) {
   require after.has_appended(before), before.has_final_past(place), before.has_final_past(joined)
+  require before.has_run_out(place.step)
   claim if before.is_piece_of(place, joined) returns first
       and after.is_piece_of(place, joined) returns second {
     first == second
@@ -108,7 +109,17 @@ proof fn piece_is_final(before: Tree, after: Tree, place: Place, joined: Place) 
     before.sightings.rows.size,
   )
 
-  // The answer depends on just these two lines, and on snapshots and rows that are kept.
+  if before.timeline.position(place) returns at { generation_is_final(before, after, at) }
+
+  // Otherwise the answer depends on just these two lines, and on snapshots that are kept.
+  prove every parent: Place {
+    every first: Place {
+      if before.timeline.find(first.step) is not none {
+        before.is_parent(parent, first) == after.is_parent(parent, first)
+      }
+    }
+  }
+
   line_is_final(before, after, place, joined.step)
   line_is_final(before, after, joined, joined.step)
 }

@@ -112,6 +112,29 @@ proof fn survivors_lend(tree: Tree, at: Int, last: Int, particle: u64) {
   }
 }
 
+proof fn debris_is_sound(tree: Tree, last: Int, place: Place) {
+  require 0 <= last < tree.timeline.snapshots.size
+  claim if is_debris(tree.sightings.rows[last], place.step, place.index) {
+    is_second_hand(tree.timeline.snapshots, place)
+  }
+
+  if last > 0 { debris_is_sound(tree, last - 1, place) }
+
+  (snapshots, rows) = (tree.timeline.snapshots, tree.sightings.rows)
+  span = span_before(tree.timeline, rows, last)
+  prove every debris in rows[last].debris {
+    is_second_hand(span.snapshots, debris.place) or (last > 0 and rows[last - 1].debris.has(debris))
+  }
+
+  prove if is_second_hand(span.snapshots, place) { is_second_hand(snapshots, place) } by {
+    prove every particle: u64 {
+      if was_held(span.snapshots, place.step, particle) {
+        was_held(snapshots, place.step, particle)
+      }
+    }
+  }
+}
+
 proof fn link_is_right(tree: Tree, at: Int, place: Place) {
   require 0 <= at < tree.timeline.snapshots.size, tree.timeline.snapshots[at].step == place.step
   require 0 <= place.index < tree.generations[at].outcomes.size
@@ -119,7 +142,7 @@ proof fn link_is_right(tree: Tree, at: Int, place: Place) {
   claim if tree.generations[at].outcomes[place.index].link is some(link) {
     tree.can_link(place, link.to)
   } else {
-    tree.has_vanished(place) or tree.could_be_scrap(place)
+    tree.has_vanished(place) or tree.could_be_scrap(place) or tree.could_be_debris(place)
   }
 
   (snapshots, rows) = (tree.timeline.snapshots, tree.sightings.rows)
@@ -134,6 +157,8 @@ proof fn link_is_right(tree: Tree, at: Int, place: Place) {
     } by {
       row_is_sound(tree, later)
     }
+  } else if is_debris(rows[end - 1], place.step, place.index) {
+    debris_is_sound(tree, end - 1, place)
   } else if not could_be_scrap(snapshots, rows, at, place.index, end) {
     prove every particle in snapshots[at].members[place.index] {
       tree.is_lent(at, particle)

@@ -3,7 +3,7 @@
 part of matching
 
 // The particles that a list without repeats has in a clump are at least as many of the clump's.
-proof fn shared_both_ways(particles: [u64], clump: [u64]) {
+pub proof fn shared_both_ways(particles: [u64], clump: [u64]) {
   require has_no_repeats(particles)
   claim particles.count(particle => clump.has(particle))
     <= clump.count(particle => particles.has(particle))
@@ -21,6 +21,16 @@ pub proof fn part_is_smaller(part: [u64], whole: [u64]) {
   claim part.size <= whole.size
 
   pigeonhole(part, particle => particle, whole)
+}
+
+// If it's just as long, they have the same particles.
+pub proof fn part_is_all(part: [u64], whole: [u64]) {
+  require has_no_repeats(part), is_part_of(part, whole), part.size == whole.size
+  claim are_same(whole, part)
+
+  prove every particle in whole { part.has(particle) } by {
+    if not part.has(particle) { part_is_smaller(part + [particle], whole) }
+  }
 }
 
 proof fn only_one_fills(first: [u64], second: [u64], clump: [u64]) {

@@ -6,11 +6,23 @@ part of tree
 // else it gave way to its parent's line there, and has joined that unless it's seen again.
 pub spec fn Tree.has_come_back(self, from: Place, to: Place) -> Bool {
   any next: Place {
-    (@is_seen_next_as(from, next) and (next == to or next.step < to.step or @gave_way(from, to)))
+    (@is_seen_next_as(from, next)
+        and (next == to or next.step < to.step or @is_copy(from, next) or @gave_way(from, to)))
       or (@gave_way(from, to)
         and @gave_way(from, next)
         and @links_to(from, next)
         and not @has_faint_link(from))
+  }
+}
+
+// Whether two clumps have just the same particles.
+pub spec fn Tree.is_copy(self, from: Place, to: Place) -> Bool {
+  any first in @timeline.snapshots {
+    any second in @timeline.snapshots {
+      is_clump(from, first, from.index)
+        and is_clump(to, second, to.index)
+        and are_same(first.members[from.index], second.members[to.index])
+    }
   }
 }
 
@@ -35,16 +47,26 @@ proof fn is_seen_by_then(tree: Tree, at: Int, later: Int, from: Place, to: Place
   if not is_seen(snapshots, rows, at, from.index, later) { is_matched(tree, at, later, from, to) }
 
   end = tree.timeline.reach_end(at)
+  prove not never_comes_back(snapshots[at].members[from.index], snapshots[at + 1..end]) by {
+    prove identical(snapshots[at + 1..end][..later - at - 1], snapshots[at + 1..later])
+    prove identical(snapshots[at + 1..end][later - at - 1], snapshots[later])
+  }
+
   if tree.gave_way(from, to) {
     link_is_allowed(tree, at, from.index)
     prove has_returned(snapshots, rows, at, from.index, end)
     return
   }
 
-  // Now that it has a lookalike, its match can't be replaced.
+  // Now that it has a lookalike, only its exact return can replace its match.
   prove are_alike(snapshots[at].members[from.index], snapshots[later].members[to.index])
   prove every beyond in later + 1..end {
-    not is_sighting_in(rows[beyond].matches, snapshots[at], from.index)
+    every index, entry in rows[beyond].matches {
+      if entry?.from == from {
+        index < snapshots[beyond].members.size
+          and are_same(snapshots[at].members[from.index], snapshots[beyond].members[index])
+      }
+    }
   } by {
     row_is_sound(tree, beyond)
   }
@@ -59,7 +81,7 @@ proof fn is_seen_by_then(tree: Tree, at: Int, later: Int, from: Place, to: Place
   prove is_seen(snapshots, rows, at, from.index, end)
   if tree.generations[at].outcomes[from.index].link is some(link) {
     prove tree.is_seen_next_as(from, link.to)
-    prove link.to == to or link.to.step < to.step
+    prove link.to == to or link.to.step < to.step or tree.is_copy(from, link.to)
   }
 }
 
@@ -96,4 +118,18 @@ proof fn is_matched(tree: Tree, at: Int, later: Int, from: Place, to: Place) {
   seen_in_span(snapshots, rows, span, start, at - start, from.index, later - start)
   prove span.has_return(at - start, from.index, to.index)
   prove is_current(tree.timeline, rows, later)
+
+  // An older clump that was back exactly would have lent it those particles.
+  if rows[later].matches[to.index]?.from is some(older) and older.step < from.step {
+    prove every earlier in start..at {
+      if is_clump(older, snapshots[earlier], older.index) {
+        not are_same(snapshots[earlier].members[older.index], snapshots[later].members[to.index])
+      }
+    } by {
+      prove tree.is_missing(earlier, older.index, at)
+      prove are_apart(snapshots[earlier].members[older.index], members)
+    }
+
+    prove not span.is_restored(older, to.index)
+  }
 }

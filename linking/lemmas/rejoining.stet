@@ -1,18 +1,41 @@
-// Proves that a piece that rejoins in time is never counted as merged.
+// Proves that a piece that rejoins in time is never counted as merged, and nor is its parent.
 
 part of tree
 
-// Each list has a clump and then its main progenitors. The piece's ends with its first clump, and
-// the other goes from the joined clump back to the parent.
+// The piece's list begins with the clump that joins the other list's first.
 pub proof fn rejoining_is_not_merging(tree: Tree, piece: [Place], line: [Place]) {
-  require tree.is_ancestry(piece), tree.is_ancestry(line)
-  require tree.has_past(piece[piece.size - 1], none),
-    tree.is_parent(line[line.size - 1], piece[piece.size - 1])
+  require tree.is_split(piece, line)
   require tree.links_to(piece[0], line[0]),
     line[0].step - line[line.size - 1].step <= tree.timeline.max_gap
   claim if tree.fate(piece[0]) returns fate { fate is not :merged | :merging }
 
-  step = line[0].step
+  split_is_found(tree, piece, line, line[0].step)
+}
+
+// The same, where it's the parent's line that joins the piece's.
+pub proof fn joining_a_piece_is_not_merging(tree: Tree, piece: [Place], line: [Place]) {
+  require tree.is_split(piece, line)
+  require tree.links_to(line[0], piece[0]),
+    piece[0].step - line[line.size - 1].step <= tree.timeline.max_gap
+  claim if tree.fate(line[0]) returns fate { fate is not :merged | :merging }
+
+  split_is_found(tree, piece, line, piece[0].step)
+}
+
+// Each list has a clump and then its main progenitors. The piece's ends with its first clump, and
+// the other ends with the parent.
+spec fn Tree.is_split(self, piece: [Place], line: [Place]) -> Bool {
+  @is_ancestry(piece)
+    and @is_ancestry(line)
+    and @has_past(piece[piece.size - 1], none)
+    and @is_parent(line[line.size - 1], piece[piece.size - 1])
+}
+
+proof fn split_is_found(tree: Tree, piece: [Place], line: [Place], step: Int) {
+  require tree.is_split(piece, line), step - line[line.size - 1].step <= tree.timeline.max_gap
+  claim if tree.recent_line(piece[0], step) returns recent { recent.last() == piece.last() }
+  claim if tree.recent_line(line[0], step) returns recent { recent.has(line[line.size - 1]) }
+
   if tree.recent_line(piece[0], step) returns recent {
     recent_line_follows(tree, piece, recent, step, piece.size - 1)
     prove recent.size == piece.size
@@ -21,8 +44,6 @@ pub proof fn rejoining_is_not_merging(tree: Tree, piece: [Place], line: [Place])
   if tree.recent_line(line[0], step) returns recent {
     recent_line_follows(tree, line, recent, step, line.size - 1)
   }
-
-  prove if tree.is_piece_of(piece[0], line[0]) returns is_piece { is_piece }
 }
 
 spec fn Tree.is_ancestry(self, line: [Place]) -> Bool {

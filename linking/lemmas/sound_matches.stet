@@ -67,3 +67,47 @@ proof fn guests_are_sound(span: Span, seekers: [Seeker], before: Matches, after:
     }
   }
 }
+
+proof fn confirmed_is_sound(span: Span, before: Matches, after: Matches) {
+  require span.accepts(before), has_same_matches(after, before)
+  require every index, entry in after { identical(entry?.guests, before[index]?.guests) }
+  claim span.accepts(after)
+}
+
+proof fn restored_is_sound(span: Span, before: Matches, after: Matches, at: Int, to: Int) {
+  require span.accepts(before),
+    after.size == before.size,
+    0 <= to < after.size,
+    0 <= at < span.rows.size
+  require every index, entry in after { index == to or identical(entry, before[index]) }
+  require after[to] is some(found)
+    and is_clump(found.from, span.snapshots[at], found.from.index)
+    and is_seen(span.snapshots, span.rows, at, found.from.index, span.rows.size)
+    and are_same(
+      span.snapshots[at].members[found.from.index],
+      span.snapshots[span.rows.size].members[to],
+    )
+    and is_part_of(found.carried, span.snapshots[at].members[found.from.index])
+    and found.guests.size == 0
+    and found.rejoined_by is none
+  claim is_sound(span.snapshots, span.rows, 0, span.rows.size, after)
+
+  restored = after[to] else return
+  members = span.snapshots[at].members[restored.from.index]
+
+  // No other clump has any of its particles, so none can be matched with it.
+  prove every index: Int {
+    span.snapshots[span.rows.size].shares(index, members) == (index == to)
+  }
+
+  prove every index, entry in before { index == to or entry?.from != restored.from }
+  prove is_one_to_one(after)
+  prove every earlier in 0..span.rows.size {
+    every index: Int {
+      if is_sighting_in(after, span.snapshots[earlier], index) {
+        is_sighting_in(before, span.snapshots[earlier], index)
+          or is_seen(span.snapshots, span.rows, earlier, index, span.rows.size)
+      }
+    }
+  }
+}

@@ -20,15 +20,17 @@ proof fn faintness_is_right(tree: Tree, at: Int, place: Place) {
   span = span_after(tree.timeline, rows, at)
   link_is_allowed(tree, at, place.index)
   link = tree.generations[at].outcomes[place.index].link else return
-  if is_seen(snapshots, rows, at, place.index, end)
-      or has_returned(snapshots, rows, at, place.index, end) {
+  if not link.is_faint and (tree.is_seen_next_as(place, link.to) or tree.gave_way(place, link.to)) {
     return
   }
 
   members = snapshots[at].members[place.index]
   prove is_weighed(span, place.index, link)
   seen_in_span(snapshots, rows, span, at, 0, place.index, end - at)
-  prove not has_returned(span.snapshots, span.rows, 0, place.index, end - at)
+  prove is_seen(span.snapshots, span.rows, 0, place.index, end - at)
+    or not has_returned(span.snapshots, span.rows, 0, place.index, end - at)
+  prove link.is_faint
+    or not is_seen_as(span.snapshots, span.rows, 0, place.index, end - at, link.to)
   prove every particle in members {
     if is_visitor(span.snapshots, span.rows, 0, end - at, particle)
         or is_guest(span.rows[0].matches[place.index], particle) {
