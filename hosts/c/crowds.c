@@ -156,4 +156,16 @@ int main(int argc, char **argv) {
 
   // Many visitors come out of remnants whose mergers are already settled.
   expect_linear((Scene){{"aaaabbcc", "......cc", "aaaaaaaa", "aaaaaaaa", "aaaaaacc"}});
+
+  // A cluster splits, with many dwarfs and visitors in its piece.
+  expect_linear((Scene){{"AAAAAAbc", "AAAAAAAA", "AAAABBBB", "AAAAAAAc", "AAAAAAAc"}});
+
+  // Many satellites join a cluster that's new, and so could be a piece of any of them.
+  expect_linear((Scene){{"......bb", "AAAAAAbb", "AAAAAAAA", "AAAAAAAA", "AAAAAAAA"}});
+
+  // Many galaxies pass through a cluster, are divided wrongly, and come out exactly.
+  expect_linear((Scene){{"AAAAAbbb", "AAbbbbbc", "AAAAddAb", "AAAAAbbb", "AAAAAbbb"}});
+
+  // Many satellites are seen as scraps on their way into a cluster.
+  expect_linear((Scene){{"AAAbbbbb", "AAAb....", "AAAbAAAA", "AAAAAAAA", "AAAAAAAA"}});
 }
