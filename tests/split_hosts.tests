@@ -20,6 +20,13 @@ test "a host doesn't lose its past to a dwarf in its piece" {
   expect line(history, "H30") == "H0 H10 H20 H30" and catalog(history) == "S0 into H10 at 190:10"
 }
 
+test "nor does a dwarf take a piece if it was missed or in another piece just before" {
+  before = each("H:0-189", "H:0-119 P:120-199")
+  scene = "H:0-189 S:190-199 | H:0-199 | {before} | Q:0-49,190-199 H:50-189 | H:0-199"
+  history = finished(each(30, 40), scene)
+  expect catalog(history) == "S0 into H10 at 190:10" and fate(history, "Q30") == "rejoined H40"
+}
+
 test "a dwarf that's most of the piece has reemerged" {
   history = finished(30, "H:0-189 S:190-199 | H:0-199 | H:0-184 S:185-199")
   expect line(history, "S20") == "S0 S20" and catalog(history) == ""
