@@ -6,7 +6,7 @@ import ./lines { Lines }
 import ./matching {
   Row, core_of, ever_reemerges, is_faint, is_most, is_part_of, never_comes_back, without,
 }
-import ./pieces { hosts_by_part }
+import ./pieces { Parts }
 import ./snapshot { Snapshot, has_no_repeats }
 import ./span { Span }
 import ./terms {
@@ -141,24 +141,30 @@ pub spec fn are_allowed(span: Span, outcomes: [Outcome]) -> Bool {
 }
 
 // Remembers what many clumps ask about a span, since each answer takes a pass over a large galaxy,
-// or over all of them. The last four are by a snapshot's position.
+// or over all of them. The last three are by a snapshot's position.
 type Memo {
   survivals: Map<Place, Place>,
   // The same, from the later clump to the earlier.
   stripped: Map<Place, Place>,
   rejoined: Map<Place, Place>,
   abandoned: Map<Place, Int>,
+  parts: Parts,
   absorbers: Map<Place, List<Place>> = Map(),
   next_sightings: Map<Int, List<Place?>> = Map(),
   visitors: Map<Int, Set<u64>> = Map(),
   scraps: Map<Int, Set<Int>> = Map(),
-  hosts_by_part: Map<Int, Map<Int, Place>> = Map(),
 }
 
 fn Memo.new(span: Span) -> Memo {
   survivals = span.survivals()
   stripped = Map.of_pairs(survivals.map((from, to) => (to, from)))
-  Memo { survivals, stripped, rejoined: span.rejoined(), abandoned: span.abandoned(0) }
+  Memo {
+    survivals,
+    stripped,
+    rejoined: span.rejoined(),
+    abandoned: span.abandoned(0),
+    parts: Parts(span),
+  }
 }
 
 fn Memo.next_sighting(edit self, span: Span, place: Place) -> Place? {
@@ -183,11 +189,6 @@ fn Memo.rejoined_as(self, span: Span, piece: Place, own: [u64]) -> Place? {
   core = core_of(own, span.guests(span.position(piece), piece.index))
   shared = span.count_held(to, core)
   if to.step > piece.step and shared > 0 and not is_faint(shared, core) { to } else { none }
-}
-
-fn Memo.host_of_part(edit self, span: Span, place: Place) -> Place? {
-  at = span.position(place)
-  @hosts_by_part.get_or_insert_by(at, () => hosts_by_part(span, at)).get(place.index)
 }
 
 // Returns a clump's particles, apart from its visitors.
@@ -445,7 +446,7 @@ fn is_same_galaxy(span: Span, earlier: Place, later: Place, edit memo: Memo) -> 
   var place = later
   while place.step > earlier.step {
     previous = memo.stripped.get(place) else memo.previous_sighting(span, place)
-    place = previous else memo.host_of_part(span, place) else return false
+    place = previous else memo.parts.host_of(place) else return false
   }
 
   place == earlier

@@ -5,6 +5,7 @@ part lemmas/majorities, rejoining
 import ./debris { Debris }
 import ./descent { Reprieve }
 import ./lines { Lines }
+import ./pieces { Parts }
 import ./returns { ExactReturn }
 import ./snapshot { Holding, Snapshot, has_no_repeats }
 import ./timeline { Place, is_within_gap }
@@ -253,8 +254,8 @@ pub fn Auction.new(
   max_gap: u64,
   snapshot: Snapshot,
   seekers: [Seeker],
-  hosts_by_part: Map<Int, Place>,
   rejoined: Set<Place>,
+  edit parts: Parts,
 ) -> Auction {
   proved require seekers.all_distinct(seeker => seeker.place)
   claim result.is_among(snapshot, seekers)
@@ -324,7 +325,7 @@ pub fn Auction.new(
     }
 
     bid = search.bid() else continue
-    has_to_reemerge = rejoined.has(seeker.place) or search.is_still_inside(bid.index, hosts_by_part)
+    has_to_reemerge = rejoined.has(seeker.place) or search.is_still_inside(bid.index, edit parts)
     prove not targets.has(seeker.place)
     spec targets = targets.with_entry(seeker.place, bid.index)
     if bid.has_reemerged {
@@ -534,13 +535,12 @@ fn Search.bid(self) -> Bid? {
   Bid { index: top.index, has_reemerged: false, is_sighting, has_joined, shared, proposal }
 }
 
-// Whether the clump at `index` is a part of the seeker's host, and isn't mostly the seeker. Then
-// it's no sighting of the seeker, even if the host itself goes elsewhere.
-fn Search.is_still_inside(self, index: Int, hosts_by_part: Map<Int, Place>) -> Bool {
-  hosts_by_part.get(index) is some(host)
-    and @seeker.skipped.last() is some(before)
-    and is_most(before.count_held(host.index, @core), @core.size)
+// Whether the seeker has fallen into a galaxy, and the clump at `index` is a part of one, and isn't
+// mostly the seeker. Then it's no sighting of the seeker, even if no other galaxy goes there.
+fn Search.is_still_inside(self, index: Int, edit parts: Parts) -> Bool {
+  @seeker.skipped.any(between => is_most(between.top_holder(@core)?.shared else 0, @core.size))
     and not is_most(@snapshot.count_held(index, @own), @snapshot.members[index].size)
+    and parts.host_of(Place { step: @snapshot.step, index }) is not none
 }
 
 // Whether this much of the core is enough to merge by, and more than any clump has had since.

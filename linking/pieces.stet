@@ -21,25 +21,36 @@ pub fn parent_of(snapshots: [Snapshot], max_gap: u64, first: Place, step: Int) -
   }
 }
 
-// Returns the host that each clump of the snapshot at `at` is a part of, by the clump's index. Most
-// of a part was in the host just before, and at least a tenth of it is the host's core. Without
-// that, it's only guests that have left together.
-pub fn hosts_by_part(span: Span, at: Int) -> Map<Int, Place> {
-  before = span.snapshots.get(at - 1) else return Map()
-  after = span.snapshots[at]
-  var hosts = Map<Int, Place>()
-  for index, members in before.members {
-    guests = span.guests(at - 1, index)
-    if guests.is_empty() { continue }
+// Remembers which clumps are parts of others, since many dwarfs may ask about one large clump.
+pub type Parts {
+  span: read Span,
+  hosts: Map<Place, Place?> = Map(),
+  cores: Map<Place, Set<u64>> = Map(),
+}
 
-    of_core = after.count_by_holder(core_of(members, guests))
-    for part, shared in after.count_by_holder(members) {
-      clump = after.members[part]
-      if is_most(shared, clump.size) and not is_faint(of_core.get(part) else 0, clump) {
-        hosts[part] = Place { step: before.step, index }
-      }
-    }
+pub fn Parts.new(span: Span) -> Parts { Parts { span } }
+
+// Returns the clump that had most of this one just before, if at least a tenth of this one is its
+// core. With less than that, it's only guests that have left together.
+pub fn Parts.host_of(edit self, part: Place) -> Place? {
+  if not @hosts.has(part) {
+    host = @find_host(part)
+    @hosts[part] = host
   }
 
-  hosts
+  @hosts[part]
+}
+
+fn Parts.find_host(edit self, part: Place) -> Place? {
+  (span, at) = (@span, @span.position(part) - 1)
+  members = span.members(part)
+  top = try span.snapshots[at].top_holder(members)
+  if not is_most(top.shared, members.size) { return none }
+
+  host = Place { step: span.snapshots[at].step, index: top.index }
+  core = @cores.get_or_insert_by(
+    host,
+    () => Set.of(core_of(span.members(host), span.guests(at, host.index))),
+  )
+  if is_faint(members.count(particle => core.has(particle)), members) { none } else { host }
 }

@@ -10,7 +10,7 @@ import ./matching {
   Auction, has_guests_among, has_same_matches, Branch, Guest, Match, Matches, Row, Seeker,
   are_apart, are_same, comes_back, has_match, is_first_back, is_one_to_one, is_part_of,
 }
-import ./pieces { hosts_by_part }
+import ./pieces { Parts }
 import ./returns { ExactReturn, find_exact_returns }
 import ./snapshot { Snapshot }
 import ./terms {
@@ -136,9 +136,9 @@ fn Span.match_last(self, exact_returns: [ExactReturn]) -> Matches {
   claim @has_returns(result)
 
   seekers = @seekers(Set.of(exact_returns.map(back => back.from)))
-  hosts = hosts_by_part(self, @rows.size)
+  var parts = Parts(self)
   var rejoined = Set.of(@rejoined().keys() + @returned_pieces().keys())
-  auction = Auction(@max_gap, @snapshots[@rows.size], seekers, hosts, rejoined)
+  auction = Auction(@max_gap, @snapshots[@rows.size], seekers, rejoined, edit parts)
   var row = auction.winners()
   proof winners_are_sound(self, seekers, auction, row)
   prove every turn, seeker in seekers {

@@ -185,7 +185,6 @@ pub fn Galaxies.host_of_part(self, part: Group) -> Group? {
   before = try @universe.frames.last_where(frame => frame.step < part.id.step)
   before.groups.first_where(host => {
     is_most(host.shared(part), part.particles.size)
-      and not @guests(host, part.id.step).is_empty()
       and 10 * held(part, @core(host, host.set())) >= part.particles.size
   })
 }
@@ -303,9 +302,9 @@ fn Galaxies.offers(self, frame: Frame) -> List<Offer> {
     back = @reemerged_as(from, own, from.set().difference(taken), frame)
     to = back else closest(core, frame) else continue
     if back is not none { taken = taken.union(own.intersection(to.set())) }
-    is_inside = @host_of_part(to) is some(host)
-      and host != from
-      and is_most(held(host, core), core.size)
+    since = @between(from.id.step, frame.step).flat_map(between => between.groups)
+    is_inside = @host_of_part(to) is not none
+      and since.any(host => is_most(held(host, core), core.size))
       and not is_most(held(to, own), to.particles.size)
     can_win = back is not none or not (is_inside or @had_rejoined(from, frame.step))
     offers.push(Offer { from, to, own, core, has_reemerged: back is not none, can_win })
