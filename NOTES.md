@@ -37,7 +37,7 @@ None.
 - Two sightings of a small galaxy that share at most half of each are two galaxies, and two mergers,
   if both turn up in a third.
 - A weak link is a past, so its clump is no piece, and no stripped galaxy survives as it. But a galaxy
-  that's inside a host has no such link to that host's piece.
+  that has already fallen into a host has no such link to a piece.
 - A parent's line takes a clump from its piece if it would otherwise merge with that, so a tenth of
   its core can be enough. If a third galaxy brings more than either, both merge with it.
 - If a lone galaxy falls into a piece just as that splits off, and could still come out, the parent's

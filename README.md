@@ -86,8 +86,9 @@ snapshots refuses, with `no_snapshots`, and goes on as before.
 You can still add snapshots. The history relinks as usual, and the run stays ended. But appending
 never takes anything back, so a snapshot that's *later than the last* is refused, with
 `changes_ended_run`, if it would change a merged or dissolved clump's fate, descendant or mass, or an
-entry or a row under any selection. One galaxy that comes out again is enough, so if you may carry
-the simulation on, don't end the run yet. A snapshot before the last is never refused for that.
+entry or a row under any selection. One galaxy that comes out again is enough, so in a busy run that's
+nearly always. If you may carry the simulation on, don't end the run yet. A snapshot before the last
+is never refused for that.
 
 ## Merger rates
 
@@ -142,6 +143,8 @@ missing still counts as a merger, since a piece's parent has to be in the snapsh
   the galaxy that it passed through.
 - A clump is also looked for if it went to one that's *unlike* it, which means that what they share
   is at most half of one of them. If its core reemerges off that line, the link moves there.
+- A clump that comes back within the gap with *exactly* its particles gets its line back, whatever
+  it went to in between.
 - A clump is a *scrap* if more than half of it goes back to galaxies that were hidden before it was
   first seen, or whose link has moved away from it. It never merges, and is called dissolved unless
   it's seen again.
@@ -158,11 +161,26 @@ Identifiers can't always settle these cases, so each has one simple rule, and a 
 - **A brief split.** A galaxy with no past is a *piece* if more than half of its first clump was in
   one clump of the snapshot before, its *parent*. If it joins the parent's line no later than the gap
   after the parent, it has `rejoined`, and that line carries on, whichever brings more. Growth shows
-  the dip, and the piece may still reemerge.
+  the dip, and the piece may still reemerge. Unless it does, it stays rejoined, and the galaxy is
+  followed as if it had never split.
 
   *The limit:* a split that outlasts the gap is a merger, even if the piece keeps rejoining and
-  reemerging. So are two pieces that join each other, a piece of a piece that joins the first
-  galaxy, and a parent of which nothing is left but what a reemerging piece takes along.
+  reemerging. So are two pieces that join each other, and a piece of a piece that joins the first
+  galaxy. If less than a quarter of a piece has rejoined, it can still merge elsewhere. If a piece
+  has the main line, because it reemerged or seemed to have a past, it's the parent that has rejoined.
+- **A dwarf or a visitor in a piece.** A galaxy that has fallen into another doesn't give a piece a
+  past, unless it makes up more than half of it. So the piece rejoins, and the galaxy merges where it
+  fell in, or comes out later.
+
+  *The limit:* that holds even if the piece never rejoins. But if less than a tenth of the piece is
+  the parent's core, it's taken for galaxies that have left together, and those can merge.
+- **A flyby that's divided wrongly.** If two galaxies share a clump, and both come out exactly as they
+  went in, they keep their lines. Any other clump in between that's mostly their particles, and has
+  no past but such clumps, is *debris*. That's a scrap, though it may be called rejoined.
+
+  *The limit:* one particle more or less, and only the other rules apply. They also apply to a clump
+  that an older galaxy has taken particles back from, or whose line an older one has come back on,
+  since that's taken for a blend or a wrong division that was repeated.
 - **A stripped galaxy.** A galaxy that would otherwise merge *survives* as a clump within the gap
   that would otherwise have no past, if at least a quarter of its core makes up more than half of
   that clump. Of several, it takes the one with the most of its core, then the earliest, then the
@@ -178,9 +196,36 @@ Identifiers can't always settle these cases, so each has one simple rule, and a 
 
   *The limit:* a real merger is missed if the clump finder loses over nine tenths of the galaxy. One
   particle still makes a merger for a galaxy of ten, and still carries on a line that no other does.
+- **A scrap on the way in.** If less than a quarter of a galaxy's core is seen, and more than half
+  then turns up in another galaxy within the gap, it merges there. What's seen of it until its gap
+  runs out is debris, which makes no second merger, and isn't counted in the table.
+
+  *The limit:* a galaxy of which a quarter is seen carries on as that, wherever the rest goes. A scrap
+  that outlasts the gap is a new galaxy, and can merge again.
 
 Who has a past is judged from the snapshots up to the end of a stripped galaxy's gap, and which line
 carries on from those up to the joined clump. A link that moves later doesn't reopen either choice.
+
+## Other limits
+
+A poor snapshot can still cause these, with no warning:
+- **A galaxy merges with itself** if a part is missed and then found apart, or if it splits and then
+  passes through another galaxy, unless both come out exactly within the gap.
+- **One merger counts twice** if the satellite splits or changes half of its particles just before,
+  or if under a quarter of it is first seen apart once the rest is in the host.
+- **A ratio is off** if a satellite falls into a piece, or into its host just as that splits, which
+  can make a minor merger major. A merger into a piece is in the catalog, but not in the host's own
+  list. A galaxy that crosses one host, and merges with another, adds to the first one's mass.
+- **A remnant that's partly missed** can pass for the smaller galaxy reemerging. That one then gets
+  the main line, and the merger is late.
+- **A stripped galaxy merges** if what's left of it has a past by a weak link.
+- **A few particles can decide** a line or a merger.
+- **A clump can be called dissolved** though it's unchanged in the next snapshot, if an older clump
+  reemerges as that one.
+
+The gap is in time steps. If you give it in snapshots by mistake, flybys become mergers.
+
+## Time and memory
 
 A million particles in 10,000 galaxies, over 100 snapshots with a gap of 4 snapshots, take 30 to 100
 seconds, depending on the machine, and about 4.3 GB, or 43 bytes for each particle of each snapshot.
@@ -195,12 +240,12 @@ arithmetic that aren't proved safe are checked at run time.
 
 **It isn't proved that a flyby or a brief split never makes a merger.** The rules below for
 reemerging and for pieces each cover one clump's fate, and another clump of the same galaxy can still
-be called merged. [REVIEWS.md](REVIEWS.md) has cases where that happens.
+be called merged. The limits above say when that happens.
 
 The rules use three terms:
 - A snapshot is *in reach* of an earlier one if it's the next, or is within the gap.
-- Two clumps are *matched* if the linking takes them for the same galaxy, and doesn't later move that
-  link. The proofs mostly take its word for which clumps those are.
+- Two clumps are *matched* if the linking takes them for the same galaxy, and doesn't later find
+  the first one reemerging elsewhere. The proofs mostly take its word for which clumps those are.
 - A clump's particle is *borrowed* if an older clump in reach had it, and that one isn't matched by
   then. So a blend or a recent remnant has borrowed particles.
 
@@ -216,7 +261,7 @@ Proved:
   - It's a stray: another clump carries on where it would have gone, and no later clump in reach has
     a tenth of it, apart from borrowed particles.
   - The linking took it for a scrap, and more than half of it was in older clumps. That those
-    particles really go back to hidden galaxies is only tested.
+    particles really go back to hidden galaxies, or that it's really debris, is only tested.
 - **Counts.** The search for the clump that holds the most of some particles counts exactly, and a
   tie goes to the clump with the lowest particle. That descendants and main progenitors are then
   chosen by those counts is only tested.
@@ -234,8 +279,9 @@ Proved:
   mass. That the lists of ancestors, growth and flybys then stay the same, and each merger keeps its
   fields, is only tested.
 - **Pieces.** A piece whose descendant is on its parent's line, within the gap after the parent, is
-  neither merged nor merging. That the parent's line carries on when the two join, and that nothing
-  else is called `rejoined`, is only tested.
+  neither merged nor merging. Nor is a clump of the parent's line whose descendant is on the piece's
+  line by then. It's only tested that the parent's line carries on when the two join, that the piece
+  keeps that descendant, and that nothing else is called `rejoined`.
 - **Strays.** A clump that's merged or merging has at least a tenth of its particles in the remnant.
   That's a tenth of those that it hasn't borrowed, so the exact limit for a host is only tested.
 - **Appending.** Once a clump is merged or dissolved, appending a snapshot doesn't change its fate,
@@ -243,9 +289,9 @@ Proved:
   every call, and the snapshot is refused if it would.
 - **Reemerging.** A clump with no borrowed particle has `continued` if it reemerges within the gap,
   as [described above](#how-clumps-are-linked), with at least one snapshot in between. Its descendant
-  is the clump that it came back as, or an earlier one. If it's an earlier one, nothing is proved of
-  where the line goes next. A piece that comes back as its parent's line joins it is only proved to
-  have `rejoined` or `continued`.
+  is the clump that it came back as, an earlier one, or one with exactly its particles. If it's an
+  earlier one, nothing is proved of where the line goes next. A piece that comes back as its parent's
+  line joins it is only proved to have `rejoined` or `continued`.
 - **Main lines.** A main line ends with its clump, and each entry is the descendant of the one
   before, which has `continued`. No clump has the first entry as its descendant.
 - **Mergers.** In each one that `mergers` or the catalog lists, the secondary has `merged`, and it
@@ -280,6 +326,10 @@ Only tested:
   each galaxy's own mergers agree in every field.
 - That a galaxy keeps its line and its mergers when only scraps of it are seen for a while, as it
   passes through a larger one.
+- That two galaxies that come out exactly keep their lines and don't merge, however they were divided.
+- That a brief split adds no merger, whether a dwarf or a visitor is inside, or the galaxy is
+  stripped afterward.
+- That a satellite merges once, with the right galaxy, when only scraps of it are seen on its way in.
 - That a galaxy that survives stripping isn't merged, or later taken for a scrap.
 - That time grows in proportion to the galaxies, on random histories at two sizes. slow/crowds.sh
   tries more of them than `stet test --scripts` does.

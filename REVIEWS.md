@@ -1,5 +1,7 @@
 # Reviews
 
+Each describes the commit that it names. README.md has the bugs and limits that remain.
+
 ## 2027-01-08, of 07844a3
 
 I called the C release from a caller that isn't committed. These showed nothing wrong:

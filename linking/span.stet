@@ -395,7 +395,8 @@ pub fn Span.returned_pieces(self) -> Map<Place, Place> {
   pieces
 }
 
-// Returns the particles that are carried over the snapshot at `at`, from before a step.
+// Returns the particles that are carried over the snapshot at `at`, from before a step, by any
+// clump but those in `apart_from`.
 pub fn Span.visitors(self, at: Int, step: Int, apart_from: Set<Place> = Set()) -> Set<u64> {
   require step <= @snapshots[at].step
   claim every particle: u64 {

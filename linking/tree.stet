@@ -35,12 +35,13 @@ pub type Fate =
   // It's in another galaxy, but so recently that it may yet come out, or be the main progenitor.
   | merging
   // No clump within the gap has any of its particles, apart from those of galaxies inside it. Or it
-  // was a scrap of a hidden galaxy, which has taken it back. Or it's a stray, which sent less than
-  // a tenth of its core to another galaxy.
+  // was a scrap of a galaxy that has since come back or merged. Or it's a stray, which sent less
+  // than a tenth of its core to another galaxy.
   | dissolved
   // It has no descendant so far, but may yet get one. That includes all of the last snapshot.
   | undecided
-  // It was a piece that had split off from a galaxy, and it joined that again within the gap.
+  // It was a piece that had split off from a galaxy, and it joined that again within the gap. Or
+  // it's that galaxy, in the rare case that the piece has the main line.
   | rejoined
 
 // Why a run can't be ended.
