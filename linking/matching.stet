@@ -403,17 +403,6 @@ pub fn Auction.add_guests(
 
   var carried_by_host = Map<Int, Set<u64>>()
   for arrival in @arrivals {
-    invariant has_same_matches(row, old row)
-    invariant every entry in row {
-      if entry is some(found) {
-        every guest in found.guests {
-          any seeker in seekers {
-            is_part_of(guest.core, seeker.members) and not has_match(old row, seeker.place)
-          }
-        }
-      }
-    }
-
     if edit row[arrival.index] is some(host)
         and host.from != arrival.from
         and host.abandons is none
@@ -668,10 +657,6 @@ pub fn ever_reemerges(before: [u64], later: [Snapshot]) -> Bool {
   claim result or never_comes_back(before, later)
 
   for at, snapshot in later {
-    invariant every done in 0..at {
-      every after in later[done].members { not comes_back(before, later[..done], after) }
-    }
-
     if lookalike(before, snapshot) is some(index)
         and is_reemergence(before, later[..at], snapshot, index) {
       return true

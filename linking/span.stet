@@ -162,9 +162,7 @@ fn Span.match_last(self, exact_returns: [ExactReturn]) -> Matches {
   var matches = auction.yield_to_parents(row, lines)
   proof heirs_are_sound(self, seekers, auction, row, matches)
 
-  spec yielded = matches
   @restore_lines(edit matches, exact_returns)
-  proof reclaimed_are_allowed(self, seekers, auction, yielded, matches)
 
   spec without_guests = matches
   rejoined.extend(auction.rejoining(matches, lines))

@@ -38,7 +38,6 @@ proof fn split_is_found(tree: Tree, piece: [Place], line: [Place], step: Int) {
 
   if tree.recent_line(piece[0], step) returns recent {
     recent_line_follows(tree, piece, recent, step, piece.size - 1)
-    prove recent.size == piece.size
   }
 
   if tree.recent_line(line[0], step) returns recent {

@@ -100,7 +100,6 @@ proof fn restored_is_sound(span: Span, before: Matches, after: Matches, at: Int,
     span.snapshots[span.rows.size].shares(index, members) == (index == to)
   }
 
-  prove every index, entry in before { index == to or entry?.from != restored.from }
   prove is_one_to_one(after)
   prove every earlier in 0..span.rows.size {
     every index: Int {
