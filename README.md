@@ -172,7 +172,7 @@ Identifiers can't always settle these cases, so each has one simple rule, and a 
   past, unless it makes up more than half of it. So the piece rejoins, and the galaxy merges where it
   fell in, or comes out later.
 
-  *The limit:* that holds even if the piece never rejoins. But if less than a tenth of the piece is
+  *The limit:* that holds even if the piece never rejoins. But if less than a quarter of the piece is
   the parent's core, it's taken for galaxies that have left together, and those can merge.
 - **A flyby that's divided wrongly.** If two galaxies share a clump, and both come out exactly as they
   went in, they keep their lines. Any other clump in between that's mostly their particles, and has

@@ -4,7 +4,8 @@ part infall, reprieves
 
 import ./lines { Lines }
 import ./matching {
-  Row, core_of, ever_reemerges, is_faint, is_most, is_part_of, never_comes_back, without,
+  Row, core_of, ever_reemerges, is_a_quarter, is_faint, is_most, is_part_of, never_comes_back,
+  without,
 }
 import ./pieces { Parts }
 import ./snapshot { Snapshot, has_no_repeats }

@@ -697,6 +697,8 @@ fn is_most_of_both(shared: Int, first: [u64], second: [u64]) -> Bool {
 
 pub fn is_most(part: Int, whole: Int) -> Bool { part > whole / 2 }
 
+pub fn is_a_quarter(shared: Int, whole: [u64]) -> Bool { 4 * shared >= whole.size }
+
 // A clump that has less than a tenth of a galaxy's core has only strays of it.
 pub fn is_faint(shared: Int, core: [u64]) -> Bool { 10 * shared < core.size }
 

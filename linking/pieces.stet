@@ -1,6 +1,6 @@
 // Tells which galaxy a new one has split off from.
 
-import ./matching { core_of, is_faint, is_most }
+import ./matching { core_of, is_a_quarter, is_most }
 import ./snapshot { Snapshot }
 import ./span { Span }
 import ./timeline { Place, is_within_gap }
@@ -30,8 +30,9 @@ pub type Parts {
 
 pub fn Parts.new(span: Span) -> Parts { Parts { span } }
 
-// Returns the clump that had most of this one just before, if at least a tenth of this one is its
-// core. With less than that, it's only guests that have left together.
+// Returns the clump that had most of this one just before, if at least a quarter of this one is
+// its core. With less than that, it's only guests that have left together, since a core also has
+// any of their particles that were missed when they were last seen.
 pub fn Parts.host_of(edit self, part: Place) -> Place? {
   if not @hosts.has(part) {
     host = @find_host(part)
@@ -52,5 +53,5 @@ fn Parts.find_host(edit self, part: Place) -> Place? {
     host,
     () => Set.of(core_of(span.members(host), span.guests(at, host.index))),
   )
-  if is_faint(members.count(particle => core.has(particle)), members) { none } else { host }
+  if is_a_quarter(members.count(particle => core.has(particle)), members) { host } else { none }
 }

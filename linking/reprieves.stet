@@ -96,8 +96,6 @@ fn is_left_of(core: [u64], shared: Int, clump: [u64]) -> Bool {
   is_a_quarter(shared, core) and is_most(shared, clump.size)
 }
 
-fn is_a_quarter(shared: Int, core: [u64]) -> Bool { 4 * shared >= core.size }
-
 // Returns the particles that survivors carry from before the step `hidden_by` to after `step`.
 pub fn surviving_visitors(
   reprieves: [Reprieve],

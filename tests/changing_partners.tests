@@ -171,3 +171,14 @@ test "a host doesn't reemerge as a clump that has its guest and only a few of it
 
   expect line(history, "C40") == "C0 X10 C40"
 }
+
+test "two guests that leave together aren't a piece because some of their particles were missed" {
+  history = history_of(30, [
+    "A:0-99 B:100-189 C:200-289",
+    "X:0-299",
+    "A:0-99 Y:100-299",
+    "A:0-99 Y:100-299",
+  ])
+
+  expect line(history, "Y30") == "B0 Y20 Y30" and fate(history, "C0") == "merged Y20"
+}

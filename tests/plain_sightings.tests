@@ -180,12 +180,12 @@ pub fn Galaxies.core(self, group: Group, own: Particles) -> Particles {
   @without_guests(group, own, next.step)
 }
 
-// The host that had most of a clump just before, if a tenth of the clump is that host's core.
+// The host that had most of a clump just before, if a quarter of the clump is that host's core.
 pub fn Galaxies.host_of_part(self, part: Group) -> Group? {
   before = try @universe.frames.last_where(frame => frame.step < part.id.step)
   before.groups.first_where(host => {
     is_most(host.shared(part), part.particles.size)
-      and 10 * held(part, @core(host, host.set())) >= part.particles.size
+      and 4 * held(part, @core(host, host.set())) >= part.particles.size
   })
 }
 

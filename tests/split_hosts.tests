@@ -38,9 +38,9 @@ test "a dwarf has merged where it fell in, even if the piece never rejoins" {
   expect catalog(history) == "S0 into H10 at 190:10" and line(history, "P20") == "P20"
 }
 
-test "dwarfs have left together if less than a tenth of their clump is the host's core" {
+test "dwarfs have left together if less than a quarter of their clump is the host's core" {
   (cut, expected) =
-    each((178, "T0 into P20 at 10:10"), (177, "S0 into H10 at 180:10, T0 into H10 at 180:10"))
+    each((174, "T0 into P20 at 10:10"), (173, "S0 into H10 at 180:10, T0 into H10 at 180:10"))
   history = finished(30, "H:0-179 S:180-189 T:190-199 | H:0-199 | H:0-{cut - 1} P:{cut}-199")
   expect catalog(history) == expected
 }
