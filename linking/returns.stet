@@ -27,12 +27,18 @@ pub fn find_exact_returns(span: Span) -> List<ExactReturn> {
   claim every back in result { back.is_in(span) }
 
   last = span.snapshots[span.rows.size]
-  var found = List<ExactReturn>(), borrowed_by_step = Map<Int, Set<u64>>()
+  left_at = Map.of(span.exact_returns(), back => (back.to, back.from.step))
+  var found = List<ExactReturn>(), borrowed_by_steps = Map<(Int, Int), Set<u64>>()
   for index, members in last.members {
     from = latest_copy(span, members) else continue
     if span.position(from) == span.rows.size - 1 { continue }
 
-    borrowed = borrowed_by_step.get_or_insert_by(from.step, () => borrowed_at(span, from))
+    // If it had come back exactly itself, the clumps in between were no galaxies.
+    hidden_by = left_at.get(from).map(step => step + 1) else from.step
+    borrowed = borrowed_by_steps.get_or_insert_by(
+      (from.step, hidden_by),
+      () => borrowed_at(span, from, hidden_by),
+    )
     if not members.any(particle => borrowed.has(particle)) {
       found.push(ExactReturn { from, to: Place { step: last.step, index } })
     }
@@ -60,8 +66,8 @@ fn latest_copy(span: Span, members: [u64]) -> Place? {
 }
 
 // Returns the particles of a clump's snapshot that older galaxies have taken back.
-fn borrowed_at(span: Span, place: Place) -> Set<u64> {
-  var borrowed = span.visitors(span.position(place), place.step, apart_from: span.debris())
+fn borrowed_at(span: Span, place: Place, hidden_by: Int) -> Set<u64> {
+  var borrowed = span.visitors(span.position(place), hidden_by, apart_from: span.debris())
   for back in span.exact_returns() {
     if back.skips(place.step) { borrowed.extend(span.members(back.to)) }
   }

@@ -36,6 +36,17 @@ test "a third galaxy with a past of its own still merges, though it was mostly t
   expect catalog(history) == "S10 into H20 at 700:70"
 }
 
+// The staged flybys found this. B is out at step 20, and then meets A again.
+test "a wrong division that turns up again doesn't spoil a second flyby" {
+  (apart, wrong) = ("A:0-2 B:3-10", "K:0-6 L:7-10")
+  history = finished(
+    50,
+    "{apart} | M:0-5 N:6-10 | K:0-1 M:2 B:3-10 | {wrong} | {apart} | {wrong} | L:0 K:1-10 | {apart}",
+  )
+  expect catalog(history) == "" and galaxies(history).all(count => count == 2)
+  expect line(history, "A70").starts_with("A0 ") and line(history, "B70").starts_with("B0 ")
+}
+
 // README.md gives this limit.
 test "a blend that has come apart isn't back exactly when its galaxies merge" {
   history = finished(30, "A:0-49 B:50-89 | X:0-89 | A:0-39 B:45-89 | X:0-89")

@@ -390,7 +390,10 @@ fn Galaxies.original(self, to: Group) -> Group? {
   earlier = @universe.groups().filter(group => @reaches(group.id.step, to.id.step))
   from = try earlier.last_where(group => group.set() == to.set())
   step = from.id.step
-  was_taken = @own(from, to.id.step, @debris(to.id.step).map(it => it.group)) != from.set()
+  left_at = @exact_returns.first_where(it => it.1 == from).map(it => it.0.id.step) else step
+  on_its_way = @universe.groups().filter(group => left_at < group.id.step < step)
+  was_taken = @own(from, to.id.step, on_its_way + @debris(to.id.step).map(it => it.group))
+      != from.set()
     or @exact_returns.any(it => it.0.id.step < step < it.1.id.step and it.0.shared(from) > 0)
   if was_taken or @between(step, to.id.step).is_empty() { none } else { from }
 }
