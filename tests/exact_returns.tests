@@ -64,11 +64,18 @@ fn stage(seed: u64) -> Universe {
   while meetings > 0 {
     during = List.filled_by(rng.between(1, max_gap - 1), _ => blend(pair).divide_wrongly(edit rng))
     if not during.any(seen => seen.any(clump => has_some_of_each(clump, pair))) { continue }
+
+    // A galaxy that's whole has come out already, so what's before or after that may be no flyby.
+    if during.any(seen => seen.any(clump => is_one_of(clump, pair))) { continue }
     snapshots += during + List.filled(rng.between(1, 3), pair)
     meetings -= 1
   }
 
   observe_all(max_gap, snapshots, edit rng)
+}
+
+fn is_one_of(clump: Galaxy, pair: [Galaxy]) -> Bool {
+  pair.any(galaxy => galaxy.particles == clump.particles.sorted())
 }
 
 fn has_some_of_each(clump: Galaxy, pair: [Galaxy]) -> Bool {

@@ -48,7 +48,7 @@ test "dwarfs have left together if less than a quarter of their clump is the hos
 // A host of particles 0 to 299 has others inside it, up to `last`. It's whole for `waits`
 // snapshots, and in two for `lasts`. Then it's one again, though it may have lost so much that P
 // brings more.
-data Split { waits: Int, lasts: Int, scene: Text }
+data Split { waits: Int, lasts: Int, lost: Int, scene: Text }
 
 fn Split.random(last: Int, waits: Int, edit rng: random.Rng) -> Split {
   (cut, end, lasts) = (rng.between(200, 259), rng.between(300, last), rng.between(1, 2))
@@ -62,6 +62,7 @@ fn Split.random(last: Int, waits: Int, edit rng: random.Rng) -> Split {
   Split {
     waits,
     lasts,
+    lost,
     scene: "H:0-{last} | ".repeat(waits) + parts.repeat(lasts) + "H:{lost}-{last}",
   }
 }
@@ -113,7 +114,7 @@ test "wherever its visitor is, a host's brief split is no merger" (seed: u64) {
   last = rng.between(303, 339)
   split = Split.random(last, rng.below(3), edit rng)
   back = split.joined_step() + 10
-  scene = "H:0-299 V:300-{last} | {split.scene} | H:1-299 V:301-{last}"
+  scene = "H:0-299 V:300-{last} | {split.scene} | H:{split.lost + 1}-299 V:301-{last}"
   history = finished(back + 10 * rng.below(3), scene)
 
   split.expect_to_rejoin(history)
