@@ -20,4 +20,4 @@ compile scale
 dist/scale 2000 40 4
 
 compile crowds
-dist/crowds 8  # slow/crowds.sh tries more.
+dist/crowds 4  # slow/crowds.sh tries more.
