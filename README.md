@@ -229,7 +229,7 @@ The gap is in time steps. If you give it in snapshots by mistake, flybys become 
 
 A million particles in 10,000 galaxies, over 100 snapshots with a gap of 4 snapshots, take 30 to 100
 seconds, depending on the machine, and about 4.3 GB, or 43 bytes for each particle of each snapshot.
-The catalog of that history takes about half a second, and the table about a second.
+The catalog of that history takes about half a second, and the table a second or two.
 Time grows in proportion to the galaxies, but much faster with the gap, so keep that short. With no
 limit on it, 400 galaxies that merge one by one over 400 snapshots take over a minute.
 
