@@ -8,23 +8,20 @@ None.
 2. Links follow exact counts of shared particles, and a tie always goes the same way.
 3. A clump that reemerges within the allowed gap is never counted as merged, not even while the
    snapshot in which it comes back is still to be appended, unless I've ended the run without that
-   snapshot. README.md gives the one other exception, for a recent remnant.
-4. Renumbering or reordering my clumps changes no answer.
-5. Inserting a snapshot late gives the same history as adding them all in order.
-6. A snapshot that's refused leaves my history as it was.
-7. A piece that rejoins in time, a galaxy that survives stripping, and a stray are never counted as
+   snapshot. Two galaxies that come out exactly as they went in also keep their own lines, and don't
+   merge with each other. README.md's limits give the exceptions, for remnants and blends.
+4. A piece that rejoins in time, a galaxy that survives stripping, and a stray are never counted as
    merged. Nor is such a piece's parent, for joining it.
-8. Appending a snapshot never takes back a merger or a dissolution.
-9. With everything selected, every clump that has merged is the secondary of exactly one entry of the
-   catalog, and no other clump is.
-10. The catalog, the table for rates and each galaxy's own list of mergers agree.
-11. Appending a snapshot never changes or removes a catalog entry or a final row.
-12. Once the run has ended, no merger is pending, and only the last snapshot's clumps are undecided.
-13. Ending changes no descendant, main line, mass or flyby. The only fates that it changes are merging
-    to merged, and undecided to dissolved before the last snapshot.
-14. A history that I haven't ended waits for the gap, as if there were no call to end it.
-15. Two galaxies that come out within the gap exactly as they went in keep their own lines, and don't
-    merge with each other. README.md says which clumps don't count as such a galaxy.
+5. No answer depends on how I number or order my clumps, or on the order in which I add snapshots.
+6. A snapshot that's refused leaves my history as it was.
+7. Appending a snapshot never takes back a merger or a dissolution, and never changes or removes a
+   catalog entry or a final row.
+8. The fates, the catalog, the table for rates and each galaxy's own list of mergers agree. With
+   everything selected, every clump that has merged is the secondary of exactly one entry, and no
+   other clump is.
+9. Ending a run turns merging into merged, and undecided into dissolved before the last snapshot,
+   and changes no other fate, descendant, main line, mass or flyby. From then on no merger is
+   pending, and only the last snapshot's clumps are undecided.
 
 ## Other rules that a user would notice
 "Most" means more than half.
@@ -49,7 +46,7 @@ None.
   unless its link moves.
 - A merger doesn't stay pending while a weak link stands in a survivor's way. If a newer galaxy's
   weak link still gives the clump a past when the stripped galaxy's gap runs out, that has merged,
-  even if the link moves later. There rule 8 outranks rule 7.
+  even if the link moves later. There rule 7 outranks rule 4.
 - If a galaxy's link has moved away, the clumps that it left were first seen at the first clump that
   the link went to, so a galaxy that's hidden later can't make them scraps.
 - Neighboring snapshots are always linked, however far apart. But for a survivor, as for a piece,
@@ -81,7 +78,7 @@ None.
 - A flyby needs the two to be one clump in some snapshot, and is listed once however long it lasts.
   Its host is only a scrap, or a piece that rejoins, if the visitor was in nothing else.
 - A snapshot that's appended after the end is refused if it would change what the end settled, since
-  rules 8 and 11 hold for an ended run too. In a busy run that may be most of those within the gap.
+  rule 7 holds for an ended run too. In a busy run that may be most of those within the gap.
 - A snapshot may have no clumps. It can't be replaced or removed.
 - A merger stays in the catalog and the table if a visitor then comes out of its remnant, and takes
   that below the least mass. That can happen if both galaxies were missing just before the remnant.
