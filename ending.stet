@@ -2,7 +2,7 @@
 
 import ./labels { Labels }
 import ./linking/snapshot { BadSnapshot, Snapshot }
-import ./linking/terms { is_clump }
+import ./linking/terms/rows { is_clump }
 import ./linking/timeline { Place }
 import ./linking/tree { Fate, Tree, appending_takes_nothing_back }
 import ./rates { censuses, is_final_by_gap }

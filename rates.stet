@@ -2,7 +2,7 @@
 
 import ./labels { Labels }
 import ./linking/snapshot { Snapshot }
-import ./linking/terms { is_clump }
+import ./linking/terms/rows { is_clump }
 import ./linking/timeline { Place, Timeline, is_within_gap }
 import ./linking/tree { Fate, Tree }
 import ./peaks { Peaks }

@@ -1,11 +1,10 @@
 // Finds the clumps that are only loose parts of galaxies whose fates are known. They're scraps.
 
+import ./counting { is_most }
 import ./lines { Lines }
-import ./matching { is_most }
 import ./returns { ExactReturn }
-import ./snapshot { Snapshot }
 import ./span { Span }
-import ./terms { is_second_hand, was_held, was_mostly_held }
+import ./terms/rows { is_second_hand, was_held, was_mostly_held }
 import ./timeline { Place }
 
 // A clump that's debris. That's final once the gap has run out for the step `since`.

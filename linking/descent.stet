@@ -2,17 +2,17 @@
 
 part infall, reprieves
 
+import ./counting { is_a_quarter, is_faint, is_most, without }
 import ./lines { Lines }
-import ./matching {
-  Row, core_of, ever_reemerges, is_a_quarter, is_faint, is_most, is_part_of, never_comes_back,
-  without,
-}
+import ./matching { ever_reemerges }
 import ./pieces { Parts }
+import ./row { Row, core_of }
 import ./snapshot { Snapshot, has_no_repeats }
 import ./span { Span }
-import ./terms {
+import ./terms/particles { is_part_of, never_comes_back }
+import ./terms/rows {
   could_be_scrap, goes_back, has_returned, has_returned_as, is_carried, is_clump, is_debris,
-  is_guest, is_sound_reprieve, is_unmatched, is_seen, is_seen_as, is_visitor,
+  is_guest, is_seen, is_seen_as, is_sound_reprieve, is_unmatched, is_visitor,
 }
 import ./timeline { Place, is_within_gap }
 

@@ -1,8 +1,9 @@
 // The galaxies' main lines as things stand, while the last snapshot of a span is being linked.
 
+import ./counting { is_most }
 import ./descent { Link }
-import ./matching { Match, Matches, is_most, rank }
 import ./pieces { parent_of }
+import ./row { Match, Matches, rank }
 import ./span { Span }
 import ./timeline { Place, is_within_gap }
 

@@ -2,12 +2,15 @@
 
 part lemmas/majorities, rejoining
 
-import ./debris { Debris }
-import ./descent { Reprieve }
+import ./counting { is_faint, is_most, is_most_of_both, without }
 import ./lines { Lines }
 import ./pieces { Parts }
-import ./returns { ExactReturn }
+import ./row { Guest, Match, Matches, core_of, rank }
 import ./snapshot { Holding, Snapshot, has_no_repeats }
+import ./terms/particles {
+  are_alike, are_apart, are_same, comes_back, fills, has_no_lookalike, is_part_of, leaves_behind,
+  never_comes_back,
+}
 import ./timeline { Place, is_within_gap }
 
 // An earlier clump that's being looked for.
@@ -22,63 +25,6 @@ pub type Seeker {
   pub readonly skipped: [Snapshot],
 }
   claim is_part_of(@particles, @members) and has_no_repeats(@particles) and has_no_repeats(@members)
-
-pub spec fn is_part_of(part: [u64], whole: [u64]) -> Bool {
-  every particle in part { whole.has(particle) }
-}
-
-pub spec fn are_apart(first: [u64], second: [u64]) -> Bool {
-  every particle in second { not first.has(particle) }
-}
-
-// Whether more than half of a clump is made of these particles.
-spec fn fills(particles: [u64], clump: [u64]) -> Bool {
-  2 * clump.count(particle => particles.has(particle)) > clump.size
-}
-
-// Whether more than half of `before` makes up more than half of `after`, and that has left behind
-// at least half of the rest of each clump that had any of it in between. No code uses this.
-pub spec fn comes_back(before: [u64], skipped: [Snapshot], after: [u64]) -> Bool {
-  shared = before.count(particle => after.has(particle))
-  skipped.size > 0
-    and 2 * shared > before.size
-    and 2 * shared > after.size
-    and every between in skipped {
-      every host in between.members {
-        are_apart(host, before) or leaves_behind(before, host, after)
-      }
-    }
-}
-
-pub spec fn never_comes_back(before: [u64], later: [Snapshot]) -> Bool {
-  opaque
-  every at, snapshot in later {
-    every after in snapshot.members { not comes_back(before, later[..at], after) }
-  }
-}
-
-// Whether no clump of the snapshots has more than half of this one, and is more than half made of
-// it.
-pub spec fn has_no_lookalike(clump: [u64], snapshots: [Snapshot]) -> Bool {
-  every snapshot in snapshots {
-    every other in snapshot.members { not are_alike(clump, other) }
-  }
-}
-
-pub spec fn are_alike(first: [u64], second: [u64]) -> Bool {
-  2 * first.count(particle => second.has(particle)) > max(first.size, second.size)
-}
-
-// Whether two clumps have just the same particles.
-pub spec fn are_same(first: [u64], second: [u64]) -> Bool {
-  opaque
-  is_part_of(first, second) and is_part_of(second, first)
-}
-
-pub spec fn leaves_behind(before: [u64], host: [u64], after: [u64]) -> Bool {
-  brought = after.count(particle => host.has(particle) and not before.has(particle))
-  2 * brought <= host.size - before.count(particle => host.has(particle))
-}
 
 // Whether the seeker has no visitors or guests, and comes back as the clump at `index`.
 pub spec fn Seeker.is_back(self, snapshot: Snapshot, index: Int) -> Bool {
@@ -109,42 +55,6 @@ pub fn Seeker.new(
   place = Place { step: snapshot.step, index }
   members = snapshot.members[index][..]
   Seeker { place, members, particles: without(members, visitors), guests, first_seen, skipped }
-}
-
-// A galaxy that was last seen at `step`, and is now inside another. It may come out, or merge.
-pub data Guest { step: Int, core: List<u64> }
-
-pub data Match {
-  from: Place,
-  // If the match skips snapshots, the particles that its two ends share. They were only visiting
-  // whichever clumps held them in between.
-  carried: List<u64>,
-  // The guests of the later clump.
-  guests: List<Guest>,
-  // The galaxy's first sighting, for as long as an earlier snapshot is in reach.
-  first_seen: Place?,
-  // Whether the two ends are mostly the same. If not, the earlier one may still reemerge elsewhere.
-  is_alike: Bool,
-  // The step of the clump on this line that has reemerged here, if one has.
-  back_from: Int?,
-  // If this replaces an earlier match, the sightings that that one led to.
-  abandons: Branch? = none,
-  // A piece of this galaxy that would otherwise have reemerged here.
-  rejoined_by: Place? = none,
-}
-
-// Sightings that their galaxy has left, and the step of the first.
-pub data Branch { first_seen: Int, sightings: List<Place> }
-
-// Has an entry for each clump of a snapshot.
-pub type Matches = List<Match?>
-
-// What's decided on the strength of a snapshot and those before it.
-pub data Row {
-  exact_returns: List<ExactReturn> = [],
-  matches: Matches = [],
-  reprieves: List<Reprieve> = [],
-  debris: List<Debris> = [],
 }
 
 pub spec fn has_match(row: Matches, from: Place) -> Bool {
@@ -428,11 +338,6 @@ fn Bid.beats(self, later: Bid) -> Bool {
   rank(@proposal.from, @shared) > rank(later.proposal.from, later.shared)
 }
 
-// Of several clumps that lead to the same one, the highest in rank carries on its galaxy's line.
-// That's the one that shares the most, then the one seen last, then the one with the lowest
-// particle.
-pub fn rank(from: Place, shared: Int) -> (Int, Int, Int) { (shared, from.step, -from.index) }
-
 // One seeker, as it's looked for in a snapshot.
 type Search {
   max_gap: u64,
@@ -456,21 +361,6 @@ fn Search.new(max_gap: u64, snapshot: Snapshot, seeker: Seeker, taken_back: Set<
   own = without(seeker.particles, taken_back)
   core = core_of(own, seeker.guests)
   Search { max_gap, snapshot, seeker, taken_back, top: snapshot.top_holder(core), own, core }
-}
-
-// A host's core is what's left without its guests, and it goes where that does. If it followed its
-// guests, even when they outweigh it, it would lose its line as soon as they came out.
-pub fn core_of(own: [u64], guests: [Guest]) -> List<u64> {
-  claim is_part_of(result, own)
-  claim if has_no_repeats(own) { has_no_repeats(result) }
-  claim if every guest in guests { are_apart(guest.core, own) } { result == own }
-  claim every particle in own {
-    result.has(particle) or any guest in guests { guest.core.has(particle) }
-  }
-
-  if guests.is_empty() { return own.list() }
-  core = without(own, Set.of(guests.flat_map(guest => guest.core)))
-  if core.is_empty() { own.list() } else { core }
 }
 
 fn Search.has_core(self, index: Int) -> Bool {
@@ -689,26 +579,4 @@ fn brings_host_along(before: [u64], between: Snapshot, after: [u64]) -> Bool {
 fn dominates_a_clump(particles: [u64], snapshot: Snapshot) -> Bool {
   snapshot.count_by_holder(particles)
     .any((index, shared) => is_most(shared, snapshot.members[index].size))
-}
-
-fn is_most_of_both(shared: Int, first: [u64], second: [u64]) -> Bool {
-  is_most(shared, max(first.size, second.size))
-}
-
-pub fn is_most(part: Int, whole: Int) -> Bool { part > whole / 2 }
-
-pub fn is_a_quarter(shared: Int, whole: [u64]) -> Bool { 4 * shared >= whole.size }
-
-// A clump that has less than a tenth of a galaxy's core has only strays of it.
-pub fn is_faint(shared: Int, core: [u64]) -> Bool { 10 * shared < core.size }
-
-pub fn without(particles: [u64], excluded: Set<u64>) -> List<u64> {
-  claim every particle: u64 {
-    result.has(particle) == (particles.has(particle) and not excluded.has(particle))
-  }
-
-  claim if has_no_repeats(particles) { has_no_repeats(result) }
-  claim if particles.all(particle => not excluded.has(particle)) { result == particles }
-
-  particles.filter(particle => not excluded.has(particle))
 }

@@ -1,6 +1,7 @@
 // Tells which galaxy a new one has split off from.
 
-import ./matching { core_of, is_a_quarter, is_most }
+import ./counting { is_a_quarter, is_most }
+import ./row { core_of }
 import ./snapshot { Snapshot }
 import ./span { Span }
 import ./timeline { Place, is_within_gap }

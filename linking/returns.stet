@@ -1,9 +1,10 @@
 // Finds the galaxies that come back with exactly the particles that they had.
 
-import ./matching { are_same, part_is_all }
+import ./matching { part_is_all }
 import ./snapshot { has_no_repeats }
 import ./span { Span }
-import ./terms { is_clump }
+import ./terms/particles { are_same }
+import ./terms/rows { is_clump }
 import ./timeline { Place }
 
 // Two clumps with the same particles. No snapshot in between has such a clump, and there's at

@@ -2,7 +2,7 @@
 
 part lemmas/current_rows
 
-import ./matching { Row }
+import ./row { Row }
 import ./span { Span, span_before }
 import ./timeline { Place, Timeline, reach_is_kept }
 

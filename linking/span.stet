@@ -7,15 +7,16 @@ import ./debris { Debris, fallen, find_debris, passers_by }
 import ./descent { Reprieve, find_infallers, grant_reprieves, surviving_visitors }
 import ./lines { Lines }
 import ./matching {
-  Auction, has_guests_among, has_same_matches, Branch, Guest, Match, Matches, Row, Seeker,
-  are_apart, are_same, comes_back, has_match, is_first_back, is_one_to_one, is_part_of,
+  Auction, Seeker, has_guests_among, has_match, has_same_matches, is_first_back, is_one_to_one,
 }
 import ./pieces { Parts }
 import ./returns { ExactReturn, find_exact_returns }
+import ./row { Branch, Guest, Match, Matches, Row }
 import ./snapshot { Snapshot }
-import ./terms {
-  goes_back, is_return_of, is_sound_reprieve, has_returned_as, is_abandoned, is_clump, is_guest,
-  is_second_hand, is_seen, is_seen_as, is_sighting_in, is_sound, is_visitor, keeps_age,
+import ./terms/particles { are_apart, are_same, comes_back, is_part_of }
+import ./terms/rows {
+  goes_back, has_returned_as, is_abandoned, is_clump, is_guest, is_return_of, is_second_hand,
+  is_seen, is_seen_as, is_sighting_in, is_sound, is_sound_reprieve, is_visitor, keeps_age,
 }
 import ./timeline { Place, Timeline, is_within_gap }
 

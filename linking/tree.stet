@@ -8,21 +8,23 @@ part lemmas/rejoining
 part lemmas/relinking
 part lemmas/strays
 
+import ./counting { is_most }
 import ./descent {
   Link, Outcome, are_allowed, choose_descendants, find_masses, is_allowed, is_judged_by, is_weighed,
 }
 import ./lines { Progenitor }
-import ./matching {
-  Row, are_alike, are_apart, are_same, comes_back, is_most, is_part_of, majority_is_top,
-  never_comes_back, part_is_smaller, rank, shared_both_ways,
-}
+import ./matching { part_is_smaller, shared_both_ways }
+import ./row { Row, rank }
 import ./sightings { Sightings, are_current, is_current, rows_are_determined, rows_are_kept }
 import ./snapshot { BadSnapshot, Snapshot, has_no_repeats }
 import ./span { Span, span_after, span_before }
-import ./terms {
-  could_be_scrap, is_clump, is_debris, is_second_hand, was_held, has_returned, has_returned_as,
-  is_carried, is_return_of, is_sound_reprieve, is_guest, is_seen, is_seen_as, is_sighting_in,
-  is_sound, is_visitor,
+import ./terms/particles {
+  are_alike, are_apart, are_same, comes_back, is_part_of, never_comes_back,
+}
+import ./terms/rows {
+  could_be_scrap, has_returned, has_returned_as, is_carried, is_clump, is_debris, is_guest,
+  is_second_hand, is_seen, is_seen_as, is_sighting_in, is_sound, is_sound_reprieve, is_visitor,
+  was_held,
 }
 import ./timeline { Place, Timeline, are_in_order, is_within_gap, reach_is_kept }
 

@@ -1,12 +1,12 @@
 // The terms in which claims describe matches. They take a run of snapshots and its rows, which may
 // be a span or the whole timeline, and name a clump by a position in that run and an index.
 
-import ./descent { Reprieve }
-import ./matching {
-  Match, Matches, Row, are_alike, are_same, has_no_lookalike, is_one_to_one, is_part_of,
-}
-import ./snapshot { Snapshot }
-import ./timeline { Place }
+import /linking/descent { Reprieve }
+import /linking/matching { is_one_to_one }
+import /linking/row { Match, Matches, Row }
+import /linking/snapshot { Snapshot }
+import ./particles { are_alike, are_same, has_no_lookalike, is_part_of }
+import /linking/timeline { Place }
 
 // Whether a clump has been seen again before the position `end`.
 pub spec fn is_seen(snapshots: [Snapshot], rows: [Row], at: Int, index: Int, end: Int) -> Bool {
