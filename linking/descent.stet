@@ -4,9 +4,9 @@ part infall, reprieves
 
 import ./counting { is_a_quarter, is_faint, is_most, without }
 import ./lines { Lines }
-import ./matching { ever_reemerges }
 import ./pieces { Parts }
 import ./row { Row, core_of }
+import ./search { ever_reemerges }
 import ./snapshot { Snapshot, has_no_repeats }
 import ./span { Span }
 import ./terms/particles { is_part_of, never_comes_back }

@@ -1,6 +1,6 @@
 // Finds the galaxies that come back with exactly the particles that they had.
 
-import ./matching { part_is_all }
+import ./lemmas/majorities { part_is_all }
 import ./snapshot { has_no_repeats }
 import ./span { Span }
 import ./terms/particles { are_same }

@@ -3,15 +3,14 @@
 
 part lemmas/sound_matches, reclaiming, restoring
 
+import ./auction { Auction, has_guests_among, has_match, has_same_matches, is_one_to_one }
 import ./debris { Debris, fallen, find_debris, passers_by }
 import ./descent { Reprieve, find_infallers, grant_reprieves, surviving_visitors }
 import ./lines { Lines }
-import ./matching {
-  Auction, Seeker, has_guests_among, has_match, has_same_matches, is_first_back, is_one_to_one,
-}
 import ./pieces { Parts }
 import ./returns { ExactReturn, find_exact_returns }
 import ./row { Branch, Guest, Match, Matches, Row }
+import ./search { Seeker, is_first_back }
 import ./snapshot { Snapshot }
 import ./terms/particles { are_apart, are_same, comes_back, is_part_of }
 import ./terms/rows {

@@ -12,8 +12,8 @@ import ./counting { is_most }
 import ./descent {
   Link, Outcome, are_allowed, choose_descendants, find_masses, is_allowed, is_judged_by, is_weighed,
 }
+import ./lemmas/majorities { part_is_smaller, shared_both_ways }
 import ./lines { Progenitor }
-import ./matching { part_is_smaller, shared_both_ways }
 import ./row { Row, rank }
 import ./sightings { Sightings, are_current, is_current, rows_are_determined, rows_are_kept }
 import ./snapshot { BadSnapshot, Snapshot, has_no_repeats }

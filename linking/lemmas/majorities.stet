@@ -1,6 +1,7 @@
 // Lemmas about how many particles two clumps share.
 
-part of matching
+import /linking/snapshot { Snapshot, has_no_repeats }
+import /linking/terms/particles { are_apart, are_same, fills, is_part_of }
 
 // The particles that a list without repeats has in a clump are at least as many of the clump's.
 pub proof fn shared_both_ways(particles: [u64], clump: [u64]) {
@@ -33,12 +34,12 @@ pub proof fn part_is_all(part: [u64], whole: [u64]) {
   }
 }
 
-proof fn only_one_fills(first: [u64], second: [u64], clump: [u64]) {
+pub proof fn only_one_fills(first: [u64], second: [u64], clump: [u64]) {
   require are_apart(first, second)
   claim not (fills(first, clump) and fills(second, clump))
 }
 
-proof fn whole_fills(part: [u64], whole: [u64], clump: [u64]) {
+pub proof fn whole_fills(part: [u64], whole: [u64], clump: [u64]) {
   require is_part_of(part, whole), fills(part, clump)
   claim fills(whole, clump)
 }

@@ -1,8 +1,8 @@
 // The terms in which claims describe matches. They take a run of snapshots and its rows, which may
 // be a span or the whole timeline, and name a clump by a position in that run and an index.
 
+import /linking/auction { is_one_to_one }
 import /linking/descent { Reprieve }
-import /linking/matching { is_one_to_one }
 import /linking/row { Match, Matches, Row }
 import /linking/snapshot { Snapshot }
 import ./particles { are_alike, are_same, has_no_lookalike, is_part_of }

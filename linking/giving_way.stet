@@ -1,6 +1,6 @@
 // Keeps a piece from taking over the galaxy that it rejoins.
 
-part of matching
+part of auction
 
 // Where a piece has won a clump that its parent's line has joined too, gives the clump to that
 // line, which may be a piece in its turn.
