@@ -1,6 +1,6 @@
 // Decides which earlier clump, if any, each clump of one snapshot is a new sighting of.
 
-part giving_way
+part giving_way, terms/auction
 
 import ./counting { without }
 import ./lemmas/majorities { only_one_fills, shared_both_ways }
@@ -10,20 +10,8 @@ import ./row { Guest, Match, Matches, rank }
 import ./search { Bid, Search, Seeker, is_first_back }
 import ./snapshot { Snapshot }
 import ./terms/particles { fills, is_part_of }
+import ./terms/rows { has_match, has_same_matches }
 import ./timeline { Place }
-
-pub spec fn has_match(row: Matches, from: Place) -> Bool {
-  any entry in row { entry is some(found) and found.from == from }
-}
-
-// Whether no earlier clump is matched twice.
-pub spec fn is_one_to_one(row: Matches) -> Bool {
-  every later in 0..row.size {
-    every earlier in 0..later {
-      if row[earlier] is some(first) and row[later] is some(second) { first.from != second.from }
-    }
-  }
-}
 
 // The bids for a snapshot's clumps.
 pub type Auction {
@@ -38,62 +26,6 @@ pub type Auction {
 
 // Most of this seeker's core is in the clump at `index`. If it isn't the host, it's a guest.
 data Arrival { from: Place, index: Int, core: List<u64> }
-
-// Whether a match is one that a seeker proposed for the clump at `index`.
-spec fn is_offer(
-  targets: SpecMap<Place, Int>,
-  snapshot: Snapshot,
-  seekers: [Seeker],
-  found: Match,
-  index: Int,
-) -> Bool {
-  targets.get(found.from) == index
-    and found.guests.size == 0
-    and any seeker in seekers { seeker.could_make(found, snapshot, index) }
-}
-
-pub spec fn Auction.has_offer(
-  self,
-  snapshot: Snapshot,
-  seekers: [Seeker],
-  found: Match,
-  index: Int,
-) -> Bool {
-  is_offer(@targets, snapshot, seekers, found, index)
-}
-
-// Whether all the bids are those of these seekers.
-pub spec fn Auction.is_among(self, snapshot: Snapshot, seekers: [Seeker]) -> Bool {
-  @best.size == snapshot.members.size
-    and (every index, entry in @best {
-      if entry is some(bid) { @has_offer(snapshot, seekers, bid.proposal, index) }
-    })
-    and (every bid in @joiners { @has_offer(snapshot, seekers, bid.proposal, bid.index) })
-    and every arrival in @arrivals {
-      @targets.get(arrival.from) == arrival.index and any seeker in seekers {
-        seeker.place == arrival.from and is_part_of(arrival.core, seeker.members)
-      }
-    }
-}
-
-// Whether no seeker is matched with a clump that it didn't bid for, and there are no guests yet.
-pub spec fn Auction.allows(self, seekers: [Seeker], row: Matches) -> Bool {
-  every index, entry in row {
-    if entry is some(found) {
-      found.guests.size == 0 and every seeker in seekers {
-        if seeker.place == found.from { @targets.get(found.from) == index }
-      }
-    }
-  }
-}
-
-pub spec fn Auction.has_return(self, from: Place, index: Int) -> Bool {
-  0 <= index < @best.size
-    and @best[index] is some(bid)
-    and bid.is_sighting
-    and bid.proposal.back_from is not none
-    and bid.proposal.from == from
-}
 
 // Each seeker bids for one clump, and each clump takes its best bid. The seekers have to be oldest
 // first, so that one that reemerges has taken its particles back before its host bids.
@@ -193,34 +125,6 @@ pub fn Auction.new(
 // Returns the matches that the best bids make, without their guests.
 pub fn Auction.winners(self) -> Matches {
   @best.map(entry => if entry is some(bid) and bid.is_sighting { some(bid.proposal) } else { none })
-}
-
-// Whether each guest has only the particles of a seeker that wasn't matched.
-pub spec fn has_guests_among(row: Matches, seekers: [Seeker]) -> Bool {
-  every entry in row {
-    if entry is some(found) {
-      every guest in found.guests {
-        any seeker in seekers {
-          is_part_of(guest.core, seeker.members) and not has_match(row, seeker.place)
-        }
-      }
-    }
-  }
-}
-
-pub spec fn has_same_matches(row: Matches, other: Matches) -> Bool {
-  row.size == other.size and every index in 0..row.size {
-    if row[index] is some(found) {
-      other[index] is some(same)
-        and same.from == found.from
-        and same.carried == found.carried
-        and same.first_seen == found.first_seen
-        and same.abandons == found.abandons
-        and same.rejoined_by == found.rejoined_by
-    } else {
-      other[index] is none
-    }
-  }
 }
 
 // A piece that has rejoined isn't a guest, so that its parent is followed as if it had never split.

@@ -17,16 +17,6 @@ pub fn Auction.yield_to_parents(self, row: Matches, lines: Lines) -> Matches {
   })
 }
 
-// Whether a joiner has taken the place of a match, and names it if it had reemerged.
-pub spec fn Auction.is_heir(self, entry: Match?, before: Match?, index: Int) -> Bool {
-  entry is some(heir)
-    and heir.rejoined_by == (if before?.back_from is none { none } else { before?.from })
-    and any bid in @joiners {
-      bid.index == index
-        and identical(heir, Match { ..bid.proposal, rejoined_by: heir.rejoined_by })
-    }
-}
-
 fn Auction.heir(self, entry: Match?, index: Int, rivals: [Bid], lines: Lines) -> Match? {
   proved require every rival in rivals { rival.index == index and @joiners.has(rival) }
   claim result is none or @is_heir(result, entry, index)

@@ -43,43 +43,6 @@ fn Span.reclaim_lines(self, edit row: Matches) {
   }
 }
 
-// Whether each clump that had reemerged still has its match.
-spec fn keeps_returns(before: Matches, after: Matches) -> Bool {
-  before.size == after.size and every index, entry in before {
-    if entry is some(found) and found.back_from is not none {
-      after[index] is some(kept) and kept.from == found.from and kept.back_from is not none
-    }
-  }
-}
-
-// Whether each new match is of a clump that was already seen again, and has no guests.
-spec fn Span.adds_only_rematches(self, before: Matches, after: Matches) -> Bool {
-  before.size == after.size and every index, entry in after {
-    if entry is some(found) {
-      (before[index] is some(kept)
-          and kept.from == found.from
-          and kept.guests.size == found.guests.size)
-        or (found.guests.size == 0 and any at in 0..@rows.size {
-          found.from.step == @snapshots[at].step
-            and is_seen(@snapshots, @rows, at, found.from.index, @rows.size)
-        })
-    }
-  }
-}
-
-// Whether the row has no second match for this clump, or for any after it.
-spec fn Span.reclaims_only_before(self, row: Matches, at: Int, index: Int) -> Bool {
-  every entry in row {
-    every earlier in at..@rows.size {
-      if entry is some(found)
-          and found.from.step == @snapshots[earlier].step
-          and is_seen(@snapshots, @rows, earlier, found.from.index, @rows.size) {
-        earlier == at and found.from.index < index
-      }
-    }
-  }
-}
-
 // Returns a sighting and those that follow it, unless an older clump of the line has come back
 // since. Otherwise that one's scrap could later leave with the galaxy's past.
 fn Span.unconfirmed_line(self, next: [List<Place?>], sighting: Place) -> List<Place> {

@@ -44,31 +44,6 @@ fn Span.restore_lines(self, edit row: Matches, exact_returns: [ExactReturn]) {
   }
 }
 
-// Whether each clump that had reemerged keeps its match, unless an older one has it back.
-spec fn Span.keeps_older_returns(self, before: Matches, after: Matches) -> Bool {
-  before.size == after.size and every index, entry in before {
-    if entry is some(found) {
-      after[index] is some(kept)
-        and ((kept.from == found.from
-            and kept.rejoined_by == found.rejoined_by
-            and (found.back_from is none or kept.back_from is not none))
-          or (@is_restored(kept.from, index)
-            and (found.back_from is none or kept.from.step < found.from.step)
-            and if found.rejoined_by is some(piece) { kept.from.step < piece.step }
-            and kept.back_from is not none))
-    }
-  }
-}
-
-// Whether a clump was already seen again, and has exactly the particles of the last one at `to`.
-pub spec fn Span.is_restored(self, from: Place, to: Int) -> Bool {
-  last = @snapshots.get(@rows.size) else return false
-  0 <= to < last.members.size and any at in 0..@rows.size {
-    is_clump(from, @snapshots[at], from.index)
-      and are_same(@snapshots[at].members[from.index], last.members[to])
-  }
-}
-
 // Whether a clump that's no later than `step` has reemerged here.
 fn has_come_back_from(entry: Match?, step: Int) -> Bool {
   found = entry else return false

@@ -1,9 +1,9 @@
 // A run of snapshots with their matches. Each decision is given just the span that it may depend
 // on, so it only has to be made again when something in that span changes.
 
-part lemmas/sound_matches, reclaiming, restoring
+part lemmas/sound_matches, reclaiming, restoring, terms/span
 
-import ./auction { Auction, has_guests_among, has_match, has_same_matches, is_one_to_one }
+import ./auction { Auction, has_guests_among }
 import ./debris { Debris, fallen, find_debris, passers_by }
 import ./descent { Reprieve, find_infallers, grant_reprieves, surviving_visitors }
 import ./lines { Lines }
@@ -14,8 +14,9 @@ import ./search { Seeker, is_first_back }
 import ./snapshot { Snapshot }
 import ./terms/particles { are_apart, are_same, comes_back, is_part_of }
 import ./terms/rows {
-  goes_back, has_returned_as, is_abandoned, is_clump, is_guest, is_return_of, is_second_hand,
-  is_seen, is_seen_as, is_sighting_in, is_sound, is_sound_reprieve, is_visitor, keeps_age,
+  goes_back, has_match, has_returned_as, has_same_matches, is_abandoned, is_clump, is_guest,
+  is_one_to_one, is_return_of, is_second_hand, is_seen, is_seen_as, is_sighting_in, is_sound,
+  is_sound_reprieve, is_visitor, keeps_age,
 }
 import ./timeline { Place, Timeline, is_within_gap }
 
@@ -169,104 +170,6 @@ fn Span.match_last(self, exact_returns: [ExactReturn]) -> Matches {
   auction.add_guests(edit matches, rejoined, proof_only(seekers))
   proof guests_are_sound(self, seekers, without_guests, matches)
   matches
-}
-
-// Whether each clump that comes back is matched, or has given way to its parent's line, or to an
-// older clump that's back exactly.
-pub spec fn Span.has_returns(self, row: Matches) -> Bool {
-  every at, snapshot in @snapshots {
-    every index in 0..snapshot.members.size {
-      every to, entry in row {
-        if @has_return(at, index, to) {
-          is_return_of(entry, snapshot, index)
-            or (entry?.from is some(from) and from.step < snapshot.step and @is_restored(from, to))
-        }
-      }
-    }
-  }
-}
-
-// Whether no match makes a galaxy younger, and each branch begins with a sighting of the clump that
-// left it.
-pub spec fn Span.keeps_ages(self, row: Matches) -> Bool {
-  every entry in row {
-    if entry is some(found) {
-      keeps_age(@snapshots, @rows, found.from, found.first_seen?.step)
-        and if found.abandons is some(branch) {
-          any at, earlier in @rows {
-            @snapshots[at].step == branch.first_seen and has_match(earlier.matches, found.from)
-          }
-        }
-    }
-  }
-}
-
-// Whether a missing clump comes back as the last snapshot's clump at `to`. It has no visitors or
-// guests, and no older clump that's missing has any of its particles.
-pub spec fn Span.has_return(self, at: Int, index: Int, to: Int) -> Bool {
-  last = @rows.size
-  if not (0 <= at < last < @snapshots.size and 0 <= to < @snapshots[last].members.size) {
-    return false
-  }
-
-  if not (0 <= index < min(@snapshots[at].members.size, @rows[at].matches.size)) { return false }
-  members = @snapshots[at].members[index]
-  not is_seen(@snapshots, @rows, at, index, last)
-    and comes_back(members, @snapshots[at + 1..last], @snapshots[last].members[to])
-    and (every particle in members {
-      not is_visitor(@snapshots, @rows, at, last, particle)
-        and not is_guest(@rows[at].matches[index], particle)
-    })
-    and every earlier in 0..at {
-      every other, clump in @snapshots[earlier].members {
-        is_seen(@snapshots, @rows, earlier, other, last) or are_apart(clump, members)
-      }
-    }
-}
-
-proof fn returner_is_first(span: Span, seekers: [Seeker], turn: Int, at: Int, to: Int) {
-  require are_oldest_first(seekers), 0 <= turn < seekers.size
-  require every seeker in seekers {
-    any earlier in 0..span.rows.size { span.is_seeker(seeker, earlier, seeker.place.index) }
-  }
-
-  require span.is_seeker(seekers[turn], at, seekers[turn].place.index),
-    span.has_return(at, seekers[turn].place.index, to)
-  claim is_first_back(seekers, turn, span.snapshots[span.rows.size], to)
-}
-
-// Whether a seeker stands for this clump, which is missing.
-spec fn Span.is_seeker(self, seeker: Seeker, at: Int, index: Int) -> Bool {
-  0 <= at < @rows.size
-    and is_clump(seeker.place, @snapshots[at], index)
-    and seeker.members == @snapshots[at].members[index]
-    and not is_seen(@snapshots, @rows, at, index, @rows.size)
-    and keeps_age(@snapshots, @rows, seeker.place, seeker.first_seen?.step)
-    and identical(seeker.skipped, @snapshots[at + 1..@rows.size])
-    and (seeker.particles == seeker.members
-      or any particle in seeker.members { is_visitor(@snapshots, @rows, at, @rows.size, particle) })
-    and every guest in seeker.guests {
-      every particle in guest.core {
-        index < @rows[at].matches.size and is_guest(@rows[at].matches[index], particle)
-      }
-    }
-}
-
-spec fn Span.is_listed(self, seekers: [Seeker], at: Int, index: Int) -> Bool {
-  is_seen(@snapshots, @rows, at, index, @rows.size)
-    or any seeker in seekers { @is_seeker(seeker, at, index) }
-}
-
-spec fn is_before(first: Place, step: Int, index: Int) -> Bool {
-  first.step < step or (first.step == step and first.index < index)
-}
-
-spec fn are_oldest_first(seekers: [Seeker]) -> Bool {
-  every later in 0..seekers.size {
-    every earlier in 0..later {
-      is_before(seekers[earlier].place, seekers[later].place.step, seekers[later].place.index)
-    }
-  }
 }
 
 // A clump that's back exactly is looked for whole.

@@ -1,7 +1,6 @@
 // The terms in which claims describe matches. They take a run of snapshots and its rows, which may
 // be a span or the whole timeline, and name a clump by a position in that run and an index.
 
-import /linking/auction { is_one_to_one }
 import /linking/descent { Reprieve }
 import /linking/row { Match, Matches, Row }
 import /linking/snapshot { Snapshot }
@@ -26,6 +25,34 @@ pub spec fn is_sighting_in(row: Matches, snapshot: Snapshot, index: Int) -> Bool
 
 pub spec fn is_clump(place: Place, snapshot: Snapshot, index: Int) -> Bool {
   place.step == snapshot.step and place.index == index and 0 <= index < snapshot.members.size
+}
+
+pub spec fn has_match(row: Matches, from: Place) -> Bool {
+  any entry in row { entry is some(found) and found.from == from }
+}
+
+// Whether no earlier clump is matched twice.
+pub spec fn is_one_to_one(row: Matches) -> Bool {
+  every later in 0..row.size {
+    every earlier in 0..later {
+      if row[earlier] is some(first) and row[later] is some(second) { first.from != second.from }
+    }
+  }
+}
+
+pub spec fn has_same_matches(row: Matches, other: Matches) -> Bool {
+  row.size == other.size and every index in 0..row.size {
+    if row[index] is some(found) {
+      other[index] is some(same)
+        and same.from == found.from
+        and same.carried == found.carried
+        and same.first_seen == found.first_seen
+        and same.abandons == found.abandons
+        and same.rejoined_by == found.rejoined_by
+    } else {
+      other[index] is none
+    }
+  }
 }
 
 // Whether the row for the snapshot at `at` only matches clumps from `start` on that were missing,
