@@ -241,7 +241,7 @@ fn real_hosts(tree: Tree, visitor: Place) -> List<Place> {
 // This doesn't ask for a fate, which would take a pass over a large piece for each of its visitors.
 fn will_rejoin(tree: Tree, place: Place) -> Bool {
   var last = place
-  while not tree.outcome(last).has_rejoined {
+  while not tree.outcome(last).has_rejoined_for_good {
     next = tree.descendant(last) else return false
     if tree.main_progenitor(next) != last { return false }
     if not is_within_gap(tree.timeline.max_gap, place.step, next.step) { return false }

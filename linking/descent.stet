@@ -5,14 +5,15 @@ part infall, reprieves, terms/descent
 import ./counting { is_a_quarter, is_faint, is_most, without }
 import ./lines { Lines }
 import ./pieces { Parts }
+import ./rejoins { Rejoins }
 import ./row { Row, core_of }
 import ./search { ever_reemerges }
 import ./snapshot { Snapshot, has_no_repeats }
 import ./span { Span }
 import ./terms/particles { is_part_of, never_comes_back }
 import ./terms/rows {
-  could_be_scrap, goes_back, has_returned, has_returned_as, is_carried, is_clump, is_debris,
-  is_guest, is_seen, is_seen_as, is_sound_reprieve, is_unmatched, is_visitor,
+  could_be_scrap, gave_way_at, goes_back, has_given_way, is_carried, is_clump, is_debris, is_guest,
+  is_seen, is_seen_as, is_sound_reprieve, is_unmatched, is_visitor,
 }
 import ./timeline { Place, is_within_gap }
 
@@ -27,8 +28,8 @@ pub data Outcome {
   link: Link?,
   hosts: List<Place>,
   is_scrap: Bool,
-  // Whether it has rejoined for good, even if other links have moved since.
-  has_rejoined: Bool,
+  // Whether its link is one of the `Rejoins`, which stand even if other links have moved since.
+  has_rejoined_for_good: Bool,
 } where mass > 0
 
 // Remembers what many clumps ask about a span, since each answer takes a pass over a large galaxy,
@@ -37,7 +38,7 @@ type Memo {
   survivals: Map<Place, Place>,
   // The same, from the later clump to the earlier.
   stripped: Map<Place, Place>,
-  rejoined: Map<Place, Place>,
+  rejoins: Rejoins,
   abandoned: Map<Place, Int>,
   parts: Parts,
   absorbers: Map<Place, List<Place>> = Map(),
@@ -52,7 +53,7 @@ fn Memo.new(span: Span) -> Memo {
   Memo {
     survivals,
     stripped,
-    rejoined: span.rejoined(),
+    rejoins: Rejoins(span),
     abandoned: span.abandoned(0),
     parts: Parts(span),
   }
@@ -76,7 +77,7 @@ fn Memo.is_scrap(edit self, span: Span, place: Place) -> Bool {
 
 // Returns the clump that a piece has rejoined, unless too little of what it brought was its own.
 fn Memo.rejoined_as(self, span: Span, piece: Place, own: [u64]) -> Place? {
-  to = try @rejoined.get(piece)
+  to = try @rejoins.by_reprieve.get(piece)
   core = core_of(own, span.guests(span.position(piece), piece.index))
   shared = span.count_held(to, core)
   if to.step > piece.step and shared > 0 and not is_faint(shared, core) { to } else { none }
@@ -98,7 +99,6 @@ pub fn choose_descendants(span: Span) -> List<Outcome> {
     and span.rows[0].matches.size == span.snapshots[0].members.size
   visitors = span.visitors(0, span.snapshots[0].step)
   (scraps, debris) = (find_scraps(span, 0), span.debris())
-  returned_pieces = span.returned_pieces()
   var memo = Memo(span), outcomes = List<Outcome>()
   for index, sighting in span.next_sightings(0) {
     invariant outcomes.size == index
@@ -115,7 +115,7 @@ pub fn choose_descendants(span: Span) -> List<Outcome> {
     place = Place { step: span.snapshots[0].step, index }
     members = span.snapshots[0].members[index]
     own = without(members, visitors)
-    next = sighting else returned_pieces.get(place)
+    next = sighting else memo.rejoins.by_giving_way.get(place)
     is_scrap = scraps.has(index) or debris.has(place)
 
     // Debris may rejoin, but it can't merge.
@@ -141,9 +141,8 @@ pub fn choose_descendants(span: Span) -> List<Outcome> {
 
     mass = mass_of(members, own)
     hosts = link.map(chosen => find_hosts(span, own, chosen.to)) else []
-    has_rejoined = link is some(chosen)
-      and (memo.rejoined.get(place) == chosen.to or returned_pieces.get(place) == chosen.to)
-    outcomes.push(Outcome { mass, link, hosts, is_scrap, has_rejoined })
+    has_rejoined_for_good = link is some(chosen) and memo.rejoins.has_link(place, chosen.to)
+    outcomes.push(Outcome { mass, link, hosts, is_scrap, has_rejoined_for_good })
   }
 
   outcomes
@@ -336,7 +335,7 @@ fn absorbers(span: Span, place: Place, edit memo: Memo) -> List<Place> {
   }
 
   if memo.survivals.has(place) or memo.is_scrap(span, place) { return [] }
-  if memo.rejoined.get(place) is some(joined) { return [joined] }
+  if memo.rejoins.by_reprieve.get(place) is some(joined) { return [joined] }
 
   (at, own) = (span.position(place), memo.own(span, place))
   holders_of_most(core_of(own, span.guests(at, place.index)), span.snapshots[at + 1..])

@@ -4,7 +4,7 @@ part of auction
 
 // Where a piece has won a clump that its parent's line has joined too, gives the clump to that
 // line, which may be a piece in its turn.
-pub fn Auction.yield_to_parents(self, row: Matches, lines: Lines) -> Matches {
+pub fn Auction.give_way_to_parents(self, row: Matches, lines: Lines) -> Matches {
   claim result.size == row.size
   claim every index, entry in result {
     identical(entry, row[index]) or @is_heir(entry, row[index], index)
@@ -31,7 +31,7 @@ fn Auction.heir(self, entry: Match?, index: Int, rivals: [Bid], lines: Lines) ->
     heir = older
   }
 
-  Match { ..heir, rejoined_by: if entry?.back_from is none { none } else { entry?.from } }
+  Match { ..heir, gave_way: if entry?.back_from is none { none } else { entry?.from } }
 }
 
 fn best_of_line(parent: Place, piece: Match, rivals: [Bid], lines: Lines) -> Match? {
@@ -45,7 +45,7 @@ fn best_of_line(parent: Place, piece: Match, rivals: [Bid], lines: Lines) -> Mat
 }
 
 // Returns the arrivals that are joining their parents' lines.
-pub fn Auction.rejoining(self, row: Matches, lines: Lines) -> List<Place> {
+pub fn Auction.arriving_pieces(self, row: Matches, lines: Lines) -> List<Place> {
   @arrivals
     .filter(arrival => {
       row[arrival.index] is some(host)

@@ -10,10 +10,10 @@ pub type Reason =
   // It carries on a line that no match does.
   | weak_link
   // It's a piece, and the link is to its parent's line.
-  | rejoining
+  | rejoined_for_now
   // The same, with at least a quarter of its core. That's final at once, since whatever becomes of
   // those particles afterward happens to the parent.
-  | rejoined
+  | rejoined_for_good
   // It carries on as what's left of it, which has these particles. They were only visiting
   // whichever clumps held them in between.
   | survival(List<u64>)
@@ -30,8 +30,9 @@ pub fn grant_reprieves(span: Span, edit lines: Lines) -> List<Reprieve> {
   for faller in fallers { lines.add_link(faller.place, faller.link) }
 
   // These pieces' parents are no longer in the span.
-  rejoined =
-    Set.of(span.reprieves().filter(it => it.reason is :rejoining).map(it => (it.from, it.link.to)))
+  rejoined_for_now = Set.of(
+    span.reprieves().filter(it => it.reason is :rejoined_for_now).map(it => (it.from, it.link.to))
+  )
 
   var granted = List<Reprieve>(), visitors_by_step = Map<Int, Set<u64>>()
   for faller in fallers {
@@ -41,9 +42,9 @@ pub fn grant_reprieves(span: Span, edit lines: Lines) -> List<Reprieve> {
     } else if lines.parent(from) is some(parent) and lines.descends_from(link.to, parent) {
       core = core_of(faller.own, span.guests(span.position(from), from.index))
       is_final = is_a_quarter(span.count_held(link.to, core), core)
-      reason = if is_final { Reason.rejoined } else { :rejoining }
+      reason = if is_final { Reason.rejoined_for_good } else { :rejoined_for_now }
       granted.push(Reprieve { from, link, since: parent.step, reason })
-    } else if not rejoined.has((from, link.to)) and not lines.infallers.has(from) {
+    } else if not rejoined_for_now.has((from, link.to)) and not lines.infallers.has(from) {
       visitors = visitors_by_step.get_or_insert_by(
         from.step,
         () => Set.of(surviving_visitors(granted, from.step, from.step)),
@@ -126,14 +127,13 @@ fn find_fallers(span: Span, lines: Lines) -> List<Faller> {
       or is_unmatched(span.snapshots, span.rows, faller.place, faller.own)
   }
 
-  returned_pieces = span.returned_pieces()
   unclaimed = lines.particles_with_no_past()
   var memo = Memo(span), fallers = List<Faller>()
   for at in 0..span.snapshots.size - 1 {
     for index, next in span.next_sightings(at) {
       place = Place { step: span.snapshots[at].step, index }
       if next is not none and not lines.infallers.has(place) { continue }
-      if returned_pieces.has(place) or memo.rejoined.has(place) { continue }
+      if memo.rejoins.has(place) { continue }
       if not (span.members(place).any(particle => unclaimed.has(particle)) or lines.is_new(place)) {
         continue
       }

@@ -48,7 +48,7 @@ fn Span.restore_lines(self, edit row: Matches, exact_returns: [ExactReturn]) {
 fn has_come_back_from(entry: Match?, step: Int) -> Bool {
   found = entry else return false
   (found.back_from is not none and found.from.step <= step)
-    or (found.rejoined_by is some(piece) and piece.step <= step)
+    or (found.gave_way is some(piece) and piece.step <= step)
 }
 
 // Returns the index at which a line of sightings reaches the row, if it still does.

@@ -34,8 +34,8 @@ pub data Match {
   back_from: Int?,
   // If this replaces an earlier match, the sightings that that one led to.
   abandons: Branch? = none,
-  // A piece of this galaxy that would otherwise have reemerged here.
-  rejoined_by: Place? = none,
+  // A piece of this galaxy that would have reemerged here, but gave way to this line.
+  gave_way: Place? = none,
 }
 
 // A galaxy that was last seen at `step`, and is now inside another. It may come out, or merge.

@@ -88,6 +88,6 @@ pub fn Sightings.previous(self, timeline: Timeline, place: Place) -> Place? {
   @rows[timeline.position(place)].matches[place.index]?.from
 }
 
-pub fn Sightings.rejoined_by(self, timeline: Timeline, place: Place) -> Place? {
-  @rows[timeline.position(place)].matches[place.index]?.rejoined_by
+pub fn Sightings.gave_way(self, timeline: Timeline, place: Place) -> Place? {
+  @rows[timeline.position(place)].matches[place.index]?.gave_way
 }

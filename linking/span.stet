@@ -8,15 +8,16 @@ import ./debris { Debris, fallen, find_debris, passers_by }
 import ./descent { Reprieve, find_infallers, grant_reprieves, surviving_visitors }
 import ./lines { Lines }
 import ./pieces { Parts }
+import ./rejoins { Rejoins }
 import ./returns { ExactReturn, find_exact_returns }
 import ./row { Branch, Guest, Match, Matches, Row }
 import ./search { Seeker, is_first_back }
 import ./snapshot { Snapshot }
 import ./terms/particles { are_apart, are_same, comes_back, is_part_of }
 import ./terms/rows {
-  goes_back, has_match, has_returned_as, has_same_matches, is_abandoned, is_clump, is_guest,
-  is_one_to_one, is_return_of, is_second_hand, is_seen, is_seen_as, is_sighting_in, is_sound,
-  is_sound_reprieve, is_visitor, keeps_age,
+  goes_back, has_match, has_same_matches, is_abandoned, is_clump, is_guest, is_one_to_one,
+  is_return_of, is_second_hand, is_seen, is_seen_as, is_sighting_in, is_sound, is_sound_reprieve,
+  is_visitor, keeps_age,
 }
 import ./timeline { Place, Timeline, is_within_gap }
 
@@ -111,7 +112,12 @@ fn Span.final_reprieves(self, matches: Matches) -> List<Reprieve> {
   seen_again = Set.of(matches.filter_map(entry => entry?.from))
   start = @snapshots[0].step
   @reprieves().filter(it => {
-    stands = if it.reason is :rejoined { not seen_again.has(it.from) } else { it.since < start }
+    stands = if it.reason is :rejoined_for_good {
+      not seen_again.has(it.from)
+    } else {
+      it.since < start
+    }
+
     stands and is_within_gap(@max_gap, it.link.to.step, start)
   })
 }
@@ -138,7 +144,7 @@ fn Span.match_last(self, exact_returns: [ExactReturn]) -> Matches {
 
   seekers = @seekers(Set.of(exact_returns.map(back => back.from)))
   var parts = Parts(self)
-  var rejoined = Set.of(@rejoined().keys() + @returned_pieces().keys())
+  var rejoined = Rejoins(self).pieces()
   auction = Auction(@max_gap, @snapshots[@rows.size], seekers, rejoined, edit parts)
   var row = auction.winners()
   proof winners_are_sound(self, seekers, auction, row)
@@ -160,13 +166,13 @@ fn Span.match_last(self, exact_returns: [ExactReturn]) -> Matches {
 
   var lines = Lines(self)
   lines.see_again(row)
-  var matches = auction.yield_to_parents(row, lines)
+  var matches = auction.give_way_to_parents(row, lines)
   proof heirs_are_sound(self, seekers, auction, row, matches)
 
   @restore_lines(edit matches, exact_returns)
 
   spec without_guests = matches
-  rejoined.extend(auction.rejoining(matches, lines))
+  rejoined.extend(auction.arriving_pieces(matches, lines))
   auction.add_guests(edit matches, rejoined, proof_only(seekers))
   proof guests_are_sound(self, seekers, without_guests, matches)
   matches
@@ -256,44 +262,6 @@ pub fn Span.next_sightings(self, at: Int) -> List<Place?> {
 // Returns the clump that each stripped galaxy carries on as.
 pub fn Span.survivals(self) -> Map<Place, Place> {
   Map.of(@reprieves().filter(it => it.reason is :survival(_)), it => (it.from, it.link.to))
-}
-
-// Returns the clump that each piece has rejoined for good, unless it reemerges.
-pub fn Span.rejoined(self) -> Map<Place, Place> {
-  Map.of(@reprieves().filter(it => it.reason is :rejoined), it => (it.from, it.link.to))
-}
-
-// Returns the pieces that would have reemerged but for their parents' lines, and where.
-pub fn Span.returned_pieces(self) -> Map<Place, Place> {
-  claim every piece: Place {
-    if result.get(piece) is some(to) {
-      has_returned_as(@snapshots, @rows, 0, @rows.size, piece, to)
-    } else {
-      every later in 1..@rows.size {
-        every entry in @rows[later].matches { entry?.rejoined_by != piece }
-      }
-    }
-  }
-
-  var pieces = Map<Place, Place>()
-  for at in 1..@rows.size {
-    for index, entry in @rows[at].matches {
-      invariant every known: Place {
-        if pieces.get(known) is some(to) {
-          has_returned_as(@snapshots, @rows, 0, @rows.size, known, to)
-        } else {
-          (every later in 1..at {
-            every done in @rows[later].matches { done?.rejoined_by != known }
-          }) and every done in 0..index { @rows[at].matches[done]?.rejoined_by != known }
-        }
-      }
-
-      piece = entry?.rejoined_by else continue
-      if not pieces.has(piece) { pieces[piece] = Place { step: @snapshots[at].step, index } }
-    }
-  }
-
-  pieces
 }
 
 // Returns the particles that are carried over the snapshot at `at`, from before a step, by any

@@ -23,7 +23,7 @@ import ./terms/particles {
   are_alike, are_apart, are_same, comes_back, is_part_of, never_comes_back,
 }
 import ./terms/rows {
-  could_be_scrap, has_returned, has_returned_as, is_carried, is_clump, is_debris, is_guest,
+  could_be_scrap, gave_way_at, has_given_way, is_carried, is_clump, is_debris, is_guest,
   is_second_hand, is_seen, is_seen_as, is_sighting_in, is_sound, is_sound_reprieve, is_visitor,
   was_held,
 }
@@ -376,7 +376,7 @@ pub fn Tree.fate(self, place: Place) -> Fate {
       and result
         == if main == place {
           :continued
-        } else if not link.is_faint and @is_piece_of(place, link.to) {
+        } else if not link.is_faint and @is_rejoin(place, link.to) {
           :rejoined
         } else if @has_ended or (@has_run_out(place.step) and @is_settled(main, link.to)) {
           if link.is_faint { :dissolved } else { :merged }
@@ -401,17 +401,18 @@ pub fn Tree.fate(self, place: Place) -> Fate {
     return if is_pending { :undecided } else { :dissolved }
   }
 
-  if @is_piece_of(place, link.to) { return :rejoined }
+  if @is_rejoin(place, link.to) { return :rejoined }
   if is_pending { :merging } else { :merged }
 }
 
-// Whether a clump's galaxy split off from the main line of `joined`, within the gap before that.
-// It can also be the other way around, if the piece carried on while it seemed to have a past.
-fn Tree.is_piece_of(self, place: Place, joined: Place) -> Bool {
+// Whether a clump's link to `joined` reunites a piece with its parent's line, in any of the ways
+// that rejoins.stet lists. The clump is usually the piece. It's the parent if the piece has the
+// main line, because that reemerged or seemed to have a past.
+fn Tree.is_rejoin(self, place: Place, joined: Place) -> Bool {
   claim if @gave_way(place, joined) { result }
 
-  if @sightings.rejoined_by(@timeline, joined) == place { return true }
-  if @outcome(place).has_rejoined { return true }
+  if @sightings.gave_way(@timeline, joined) == place { return true }
+  if @outcome(place).has_rejoined_for_good { return true }
 
   (side, main) = (@recent_line(place, joined.step), @recent_line(joined, joined.step))
   @split_from(side, main, joined.step) or @split_from(main, side, joined.step)

@@ -55,7 +55,7 @@ fn Model.fate_while_running(self, clump: Clump) -> Fate {
 
   main = @main_progenitor(descendant) else panic("the clump itself is a progenitor")
   if main == clump { return :continued }
-  if clump.has_rejoined { return :rejoined }
+  if clump.has_rejoined_for_good { return :rejoined }
   may_be_replaced = not main.is_sighting
     and @universe.frames.any(frame => frame.step < descendant.id.step and @is_open(frame.step))
   is_pending = @is_open(clump.group.id.step) or @is_open(main.group.id.step) or may_be_replaced
@@ -170,7 +170,7 @@ fn Model.rows(self, selection: Selection) -> List<RateRow> {
 
 fn Model.will_rejoin(self, clump: Clump) -> Bool {
   @clumps.any(last => {
-    last.has_rejoined
+    last.has_rejoined_for_good
       and last.group.id.step - clump.group.id.step <= @universe.max_gap
       and @line(last).has(clump)
   })

@@ -62,6 +62,6 @@ pub fn unless_debris(galaxies: Galaxies, clump: Clump) -> Clump {
     }
   }
 
-  descendant = if clump.has_rejoined { clump.descendant } else { none }
+  descendant = if clump.has_rejoined_for_good { clump.descendant } else { none }
   Clump { ..clump, descendant, is_scrap: true }
 }

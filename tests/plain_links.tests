@@ -14,8 +14,7 @@ pub data Clump {
   is_sighting: Bool,
   is_scrap: Bool = false,
   is_faint: Bool = false,
-  // Whether it's a piece that has rejoined for good.
-  has_rejoined: Bool = false,
+  has_rejoined_for_good: Bool = false,
 }
 
 pub fn follow(galaxies: Galaxies, group: Group, known_by: Int) -> Clump {
@@ -30,14 +29,14 @@ pub fn follow(galaxies: Galaxies, group: Group, known_by: Int) -> Clump {
     return Clump { group, own, descendant: next, is_sighting: true, is_scrap }
   }
 
-  if galaxies.sightings.first_where(seen => seen.rejoined_by == group) is some(seen) {
+  if galaxies.sightings.first_where(seen => seen.gave_way == group) is some(seen) {
     return Clump {
       group,
       own,
       descendant: seen.to,
       is_sighting: false,
       is_scrap,
-      has_rejoined: true,
+      has_rejoined_for_good: true,
     }
   }
 
@@ -48,7 +47,7 @@ pub fn follow(galaxies: Galaxies, group: Group, known_by: Int) -> Clump {
   core = galaxies.core(group, own)
   if galaxies.rejoined(group, until) is some(joined)
       and 10 * held(joined, core) >= max(1, core.size) {
-    return Clump { group, own, descendant: joined, is_sighting: false, has_rejoined: true }
+    return Clump { group, own, descendant: joined, is_sighting: false, has_rejoined_for_good: true }
   }
 
   if survives_as(galaxies, group, until) is some(remains) {
@@ -132,7 +131,7 @@ pub data Reprieve {
   carried: Particles = Set(),
 }
 
-pub type Reason = weak_link | rejoining | rejoined | survival
+pub type Reason = weak_link | rejoined_for_now | rejoined_for_good | survival
 
 // Adds the reprieves that aren't final at a step to those that are. Returns the links that it
 // judged.
@@ -145,7 +144,7 @@ pub fn add_open_reprieves(
   clumps =
     recent.sorted_by(it => (it.id.step, lowest(it))).map(group => follow(galaxies, group, step))
   links = clumps
-    .filter(clump => not clump.is_sighting and not clump.has_rejoined)
+    .filter(clump => not clump.is_sighting and not clump.has_rejoined_for_good)
     .filter(clump => galaxies.rejoined(clump.group, step) is none)
     .filter_map(clump => {
       to = try clump.descendant
@@ -175,12 +174,12 @@ fn reprieve(galaxies: Galaxies, link: Reprieve, pasts: Pasts, step: Int) -> Repr
   if pasts.get(link.to.id) == from { return link }
   if universe.parent(line_of(from, pasts)[0], step) is some(parent)
       and line_of(link.to, pasts).has(parent) {
-    reason = if link.has_a_quarter { Reason.rejoined } else { :rejoining }
+    reason = if link.has_a_quarter { Reason.rejoined_for_good } else { :rejoined_for_now }
     return Reprieve { ..link, since: parent.id.step, reason }
   }
 
   if galaxies.reprieves(step)
-      .any(it => it.reason == :rejoining and it.from == from and it.to == link.to) {
+      .any(it => it.reason == :rejoined_for_now and it.from == from and it.to == link.to) {
     return none
   }
 

@@ -28,7 +28,7 @@ pub data Sighting {
   abandons: List<Group> = [],
   // The clumps that have reemerged as `to`.
   returners: List<Group>,
-  rejoined_by: Group? = none,
+  gave_way: Group? = none,
 }
 
 pub data Guest { from: Group, core: Particles }
@@ -74,7 +74,7 @@ pub fn Galaxies.new(universe: Universe) -> Galaxies {
       parent = galaxies.parent(piece, pasts) else galaxies.possible_parent(piece, pasts)
       var heir = galaxies.heir(piece, parent, offers, pasts)
       if heir == piece { continue }
-      if not piece.returners.is_empty() { heir.rejoined_by = piece.from }
+      if not piece.returners.is_empty() { heir.gave_way = piece.from }
       galaxies.sightings.retain(seen => seen.to != heir.to)
       galaxies.sightings.push(heir)
     }
@@ -85,7 +85,7 @@ pub fn Galaxies.new(universe: Universe) -> Galaxies {
 
     galaxies.absorb_pieces(frame.step, pasts)
     final = galaxies.reprieves(frame.step).filter(it => match it.reason {
-      :rejoined => galaxies.next(it.from, frame.step) is none
+      :rejoined_for_good => galaxies.next(it.from, frame.step) is none
       else => not galaxies.reaches(it.since, frame.step)
     })
 
@@ -199,7 +199,7 @@ pub fn Galaxies.debris(self, until: Int) -> List<Debris> {
 
 // The clump that a piece has brought a quarter of its core back to.
 pub fn Galaxies.rejoined(self, piece: Group, until: Int) -> Group? {
-  @reprieves(until).first_where(it => it.from == piece and it.reason == :rejoined)?.to
+  @reprieves(until).first_where(it => it.from == piece and it.reason == :rejoined_for_good)?.to
 }
 
 // Each clump's main progenitor so far, given the links of the unmatched ones and the infallers.
@@ -274,7 +274,7 @@ fn Galaxies.heir(
 
 fn Galaxies.had_rejoined(self, piece: Group, step: Int) -> Bool {
   @rejoined(piece, step - 1) is not none
-    or @sightings.any(seen => seen.rejoined_by == piece and seen.to.id.step < step)
+    or @sightings.any(seen => seen.gave_way == piece and seen.to.id.step < step)
 }
 
 // A piece that has rejoined, or is doing so at this step, isn't a guest.
@@ -406,7 +406,7 @@ fn Galaxies.restore(edit self, from: Group, to: Group) {
 
   if edit @sightings.first_where(seen => seen.to == to) is some(rival) {
     if not rival.returners.is_empty() and rival.from.id.step <= from.id.step { return }
-    if rival.rejoined_by is some(piece) and piece.id.step <= from.id.step { return }
+    if rival.gave_way is some(piece) and piece.id.step <= from.id.step { return }
     if now.any(seen => seen.to == to) {
       rival.returners.push(from)
       return

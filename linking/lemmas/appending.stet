@@ -34,7 +34,7 @@ pub proof fn appending_takes_nothing_back(before: Tree, after: Tree, place: Plac
       and before.is_settled(main, link.to) {
     main_is_final(before, after, link.to)
     prove after.has_run_out(place.step) and after.is_settled(main, link.to)
-    piece_is_final(before, after, place, link.to)
+    rejoin_is_final(before, after, place, link.to)
   }
 }
 
@@ -96,11 +96,11 @@ proof fn main_is_final(before: Tree, after: Tree, place: Place) {
   }
 }
 
-proof fn piece_is_final(before: Tree, after: Tree, place: Place, joined: Place) {
+proof fn rejoin_is_final(before: Tree, after: Tree, place: Place, joined: Place) {
   require after.has_appended(before), before.has_final_past(place), before.has_final_past(joined)
   require before.has_run_out(place.step)
-  claim if before.is_piece_of(place, joined) returns first
-      and after.is_piece_of(place, joined) returns second {
+  claim if before.is_rejoin(place, joined) returns first
+      and after.is_rejoin(place, joined) returns second {
     first == second
   }
 

@@ -28,14 +28,14 @@ pub proof fn ending_settles_fates(running: Tree, ended: Tree, place: Place) {
   }
 
   if running.link(place) returns found and found is some(link) {
-    piece_is_kept(running, ended, place, link.to)
+    rejoin_is_kept(running, ended, place, link.to)
   }
 }
 
-proof fn piece_is_kept(running: Tree, ended: Tree, place: Place, joined: Place) {
+proof fn rejoin_is_kept(running: Tree, ended: Tree, place: Place, joined: Place) {
   require ended.is_end_of(running)
-  claim if running.is_piece_of(place, joined) returns first
-      and ended.is_piece_of(place, joined) returns second {
+  claim if running.is_rejoin(place, joined) returns first
+      and ended.is_rejoin(place, joined) returns second {
     first == second
   }
 }

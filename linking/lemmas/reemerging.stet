@@ -54,7 +54,7 @@ proof fn is_seen_by_then(tree: Tree, at: Int, later: Int, from: Place, to: Place
 
   if tree.gave_way(from, to) {
     link_is_allowed(tree, at, from.index)
-    prove has_returned(snapshots, rows, at, from.index, end)
+    prove has_given_way(snapshots, rows, at, from.index, end)
     return
   }
 
@@ -101,7 +101,7 @@ proof fn is_matched(tree: Tree, at: Int, later: Int, from: Place, to: Place) {
   require not is_seen(tree.timeline.snapshots, tree.sightings.rows, at, from.index, later)
   claim to.index < tree.sightings.rows[later].matches.size
     and tree.sightings.rows[later].matches[to.index] is some(found)
-    and (found.from == from or found.rejoined_by == from)
+    and (found.from == from or found.gave_way == from)
 
   (snapshots, rows) = (tree.timeline.snapshots, tree.sightings.rows)
   start = tree.timeline.reach_start(later)

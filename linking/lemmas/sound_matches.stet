@@ -100,7 +100,7 @@ proof fn restored_is_sound(span: Span, before: Matches, after: Matches, at: Int,
     )
     and is_part_of(found.carried, span.snapshots[at].members[found.from.index])
     and found.guests.size == 0
-    and found.rejoined_by is none
+    and found.gave_way is none
   claim is_sound(span.snapshots, span.rows, 0, span.rows.size, after)
 
   restored = after[to] else return

@@ -28,7 +28,7 @@ proof fn faintness_is_right(tree: Tree, at: Int, place: Place) {
   prove is_weighed(span, place.index, link)
   seen_in_span(snapshots, rows, span, at, 0, place.index, end - at)
   prove is_seen(span.snapshots, span.rows, 0, place.index, end - at)
-    or not has_returned(span.snapshots, span.rows, 0, place.index, end - at)
+    or not has_given_way(span.snapshots, span.rows, 0, place.index, end - at)
   prove link.is_faint
     or not is_seen_as(span.snapshots, span.rows, 0, place.index, end - at, link.to)
   prove every particle in members {

@@ -74,9 +74,8 @@ pub spec fn has_guests_among(row: Matches, seekers: [Seeker]) -> Bool {
 // Whether a joiner has taken the place of a match, and names it if it had reemerged.
 pub spec fn Auction.is_heir(self, entry: Match?, before: Match?, index: Int) -> Bool {
   entry is some(heir)
-    and heir.rejoined_by == (if before?.back_from is none { none } else { before?.from })
+    and heir.gave_way == (if before?.back_from is none { none } else { before?.from })
     and any bid in @joiners {
-      bid.index == index
-        and identical(heir, Match { ..bid.proposal, rejoined_by: heir.rejoined_by })
+      bid.index == index and identical(heir, Match { ..bid.proposal, gave_way: heir.gave_way })
     }
 }

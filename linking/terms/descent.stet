@@ -26,10 +26,10 @@ pub spec fn is_allowed(
       and ((not chosen.is_faint and is_seen_as(snapshots, rows, at, index, end, chosen.to))
         or (never_comes_back(members, snapshots[at + 1..end])
           and has_some(snapshots, at, end, chosen.to, members)))
-  } else if has_returned(snapshots, rows, at, index, end) {
+  } else if has_given_way(snapshots, rows, at, index, end) {
     link is some(chosen) and not chosen.is_faint and any piece: Place {
       is_clump(piece, snapshots[at], index)
-        and has_returned_as(snapshots, rows, at, end, piece, chosen.to)
+        and gave_way_at(snapshots, rows, at, end, piece, chosen.to)
     }
   } else if link is some(chosen) {
     has_some(snapshots, at, end, chosen.to, members)
@@ -66,7 +66,7 @@ pub spec fn is_weighed(span: Span, index: Int, link: Link?) -> Bool {
     if not chosen.is_faint and is_seen_as(snapshots, rows, 0, index, rows.size, chosen.to) {
       return true
     }
-  } else if has_returned(snapshots, rows, 0, index, rows.size) {
+  } else if has_given_way(snapshots, rows, 0, index, rows.size) {
     return true
   }
 

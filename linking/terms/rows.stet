@@ -48,7 +48,7 @@ pub spec fn has_same_matches(row: Matches, other: Matches) -> Bool {
         and same.carried == found.carried
         and same.first_seen == found.first_seen
         and same.abandons == found.abandons
-        and same.rejoined_by == found.rejoined_by
+        and same.gave_way == found.gave_way
     } else {
       other[index] is none
     }
@@ -79,7 +79,7 @@ pub spec fn is_sound(
       }
     })
     and (every index, entry in row {
-      if entry?.rejoined_by is some(piece) {
+      if entry?.gave_way is some(piece) {
         any earlier in start..at {
           is_clump(piece, snapshots[earlier], piece.index)
             and snapshots[at].shares(index, snapshots[earlier].members[piece.index])
@@ -286,11 +286,11 @@ pub spec fn is_seen_as(
 pub spec fn is_return_of(entry: Match?, snapshot: Snapshot, index: Int) -> Bool {
   entry is some(found)
     and (is_clump(found.from, snapshot, index)
-      or (found.rejoined_by is some(piece) and is_clump(piece, snapshot, index)))
+      or (found.gave_way is some(piece) and is_clump(piece, snapshot, index)))
 }
 
 // Whether a piece gave way to its parent's line at `to`, which is between the two positions.
-pub spec fn has_returned_as(
+pub spec fn gave_way_at(
   snapshots: [Snapshot],
   rows: [Row],
   at: Int,
@@ -302,11 +302,11 @@ pub spec fn has_returned_as(
     0 <= later < min(rows.size, snapshots.size)
       and snapshots[later].step == to.step
       and 0 <= to.index < rows[later].matches.size
-      and rows[later].matches[to.index]?.rejoined_by == piece
+      and rows[later].matches[to.index]?.gave_way == piece
   }
 }
 
-pub spec fn has_returned(
+pub spec fn has_given_way(
   snapshots: [Snapshot],
   rows: [Row],
   at: Int,
@@ -315,7 +315,7 @@ pub spec fn has_returned(
 ) -> Bool {
   any later in at + 1..end {
     0 <= at < snapshots.size and later < rows.size and any entry in rows[later].matches {
-      entry?.rejoined_by is some(piece) and is_clump(piece, snapshots[at], index)
+      entry?.gave_way is some(piece) and is_clump(piece, snapshots[at], index)
     }
   }
 }

@@ -28,7 +28,7 @@ pub spec fn Seeker.could_make(self, found: Match, snapshot: Snapshot, index: Int
   found.from == @place
     and found.first_seen == @first_seen
     and found.abandons is none
-    and found.rejoined_by is none
+    and found.gave_way is none
     and snapshot.shares(index, @members)
     and is_part_of(found.carried, @members)
 }

@@ -132,11 +132,11 @@ spec fn Span.keeps_older_returns(self, before: Matches, after: Matches) -> Bool 
     if entry is some(found) {
       after[index] is some(kept)
         and ((kept.from == found.from
-            and kept.rejoined_by == found.rejoined_by
+            and kept.gave_way == found.gave_way
             and (found.back_from is none or kept.back_from is not none))
           or (@is_restored(kept.from, index)
             and (found.back_from is none or kept.from.step < found.from.step)
-            and if found.rejoined_by is some(piece) { kept.from.step < piece.step }
+            and if found.gave_way is some(piece) { kept.from.step < piece.step }
             and kept.back_from is not none))
     }
   }

@@ -110,7 +110,7 @@ spec fn Tree.unlent(self, at: Int, members: [u64]) -> [u64] {
 
 // Whether a piece would have reemerged as `to`, but for its parent's line.
 pub spec fn Tree.gave_way(self, piece: Place, to: Place) -> Bool {
-  has_returned_as(@timeline.snapshots, @sightings.rows, 0, @sightings.rows.size, piece, to)
+  gave_way_at(@timeline.snapshots, @sightings.rows, 0, @sightings.rows.size, piece, to)
 }
 
 // Whether `to` has at least a tenth as many of the particles of `from` as weren't lent to it.
