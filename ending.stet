@@ -40,6 +40,15 @@ pub fn append(edit tree: Tree, labels: Labels, take snapshot: Snapshot) fails Ba
   } by {
     appending_takes_nothing_back(before, tree, place)
   }
+
+  // Any more recent clump that had merged or dissolved is among the verdicts that were compared.
+  prove every place: Place {
+    if not before.is_long_past(place.step)
+        and before.fate(place) returns was
+        and was is :merged | :dissolved {
+      is_listed(before, place, settled)
+    }
+  }
 }
 
 data Verdict { place: Place, fate: Fate, descendant: Place?, mass: Int }

@@ -2,7 +2,7 @@
 
 import ./counting { is_most }
 import ./descent { Link }
-import ./pieces { parent_of }
+import ./pieces { parent_in }
 import ./row { Match, Matches, rank }
 import ./span { Span }
 import ./timeline { Place, is_within_gap }
@@ -62,11 +62,21 @@ fn Lines.unless_moved(self, from: Place?, to: Place) -> Place? {
   if @rematched_at.get(try from) is some(step) and step > to.step { none } else { from }
 }
 
-// Returns a clump and then its main progenitors, as far as one that's more than the gap ago.
 fn Lines.recent_line(self, place: Place) -> List<Place> {
+  walk_back(place, @span.max_gap, @now(), clump => @main_progenitor(clump))
+}
+
+// Returns a clump and then its main progenitors, as far as one that's more than the gap before
+// `step`. `Lines` gives those as they stand so far, and `Tree` gives the final ones.
+pub fn walk_back(
+  place: Place,
+  max_gap: u64,
+  step: Int,
+  main_progenitor: fn(Place) -> Place?,
+) -> List<Place> {
   var line: List<Place> = [place]
-  while is_within_gap(@span.max_gap, line[line.size - 1].step, @now())
-      and @main_progenitor(line[line.size - 1]) is some(previous) {
+  while is_within_gap(max_gap, line[line.size - 1].step, step)
+      and main_progenitor(line[line.size - 1]) is some(previous) {
     line.push(previous)
   }
 
@@ -95,7 +105,12 @@ pub fn Lines.particles_with_no_past(self) -> Set<u64> {
 // Returns the parent of a clump's galaxy, if that's a piece which still has time to rejoin.
 pub fn Lines.parent(self, place: Place) -> Place? {
   line = @recent_line(place)
-  parent_of(@span.snapshots, @span.max_gap, line[line.size - 1], @now())
+  @parent_of(line[line.size - 1])
+}
+
+fn Lines.parent_of(self, first: Place) -> Place? {
+  if first.step <= @span.snapshots[0].step { return none }
+  parent_in(@span.snapshots[@span.position(first) - 1], @span.members(first), @span.max_gap, @now())
 }
 
 // Returns the parent that a match's galaxy would have, but for an unlike galaxy that fell into it
@@ -112,7 +127,7 @@ pub fn Lines.possible_parent(self, latest: Match) -> Place? {
     if not found.is_alike
         and found.guests.is_empty()
         and not is_most(@span.count_held(found.from, members), members.size)
-        and parent_of(@span.snapshots, @span.max_gap, place, @now()) is some(parent) {
+        and @parent_of(place) is some(parent) {
       return parent
     }
   }

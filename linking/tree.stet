@@ -14,7 +14,8 @@ import ./descent {
   Link, Outcome, are_allowed, choose_descendants, find_masses, is_allowed, is_judged_by, is_weighed,
 }
 import ./lemmas/majorities { part_is_smaller, shared_both_ways }
-import ./lines { Progenitor }
+import ./lines { Progenitor, walk_back }
+import ./pieces { parent_in }
 import ./row { Row, rank }
 import ./sightings { Sightings, are_current, is_current, rows_are_determined, rows_are_kept }
 import ./snapshot { BadSnapshot, Snapshot, has_no_repeats }
@@ -27,7 +28,7 @@ import ./terms/rows {
   is_second_hand, is_seen, is_seen_as, is_sighting_in, is_sound, is_sound_reprieve, is_visitor,
   was_held,
 }
-import ./timeline { Place, Timeline, are_in_order, is_within_gap, reach_is_kept }
+import ./timeline { Place, Timeline, are_in_order, reach_is_kept }
 
 // What became of a clump.
 pub type Fate =
@@ -425,39 +426,35 @@ fn Tree.split_from(self, piece: [Place], line: [Place], step: Int) -> Bool {
   }
 
   first = piece[piece.size - 1]
-  for place in line {
-    if is_within_gap(@timeline.max_gap, place.step, step) and @had_most(place, first) {
-      return true
-    }
-  }
-
-  false
+  line.any(place => @is_large_enough(place, first))
+    and @parent_of(first, step) is some(parent)
+    and line.has(parent)
 }
 
-// Whether `parent` is in the snapshot just before `first`, and had most of it. Comparing their
-// sizes saves a pass over a large galaxy for each small one that joins it.
-fn Tree.had_most(self, parent: Place, first: Place) -> Bool {
-  claim result == @is_parent(parent, first)
+// Whether a clump is old and large enough to be the parent of `first`. Asking that first saves a
+// pass over a large galaxy for each small one that joins it.
+fn Tree.is_large_enough(self, parent: Place, first: Place) -> Bool {
+  claim if @is_parent(parent, first) { result }
 
+  if parent.step >= first.step { return false }
   members = @timeline.members(first)
   proof shared_both_ways(members, @timeline.members(parent))
-  @timeline.position(parent) + 1 == @timeline.position(first)
-    and is_most(@timeline.members(parent).size, members.size)
-    and is_most(@timeline.snapshot_of(parent).count_held(parent.index, members), members.size)
+  is_most(@timeline.members(parent).size, members.size)
 }
 
-// Returns a clump and then its main progenitors, as far as one that's more than the gap before
-// `step`.
+fn Tree.parent_of(self, first: Place, step: Int) -> Place? {
+  claim every parent: Place {
+    (result == parent) == (step - parent.step <= @timeline.max_gap and @is_parent(parent, first))
+  }
+
+  before = try @timeline.snapshots.get(@timeline.position(first) - 1)
+  parent_in(before, @timeline.members(first), @timeline.max_gap, step)
+}
+
 fn Tree.recent_line(self, place: Place, step: Int) -> List<Place> {
   claim @is_recent_line(result, step) and result[0] == place
 
-  var line: List<Place> = [place]
-  while is_within_gap(@timeline.max_gap, line[line.size - 1].step, step)
-      and @main_progenitor(line[line.size - 1]) is some(previous) {
-    line.push(previous)
-  }
-
-  line
+  walk_back(place, @timeline.max_gap, step, clump => @main_progenitor(clump))
 }
 
 // Until its gap has run out, a main progenitor's mass and descendant can change. If it wasn't
