@@ -3,11 +3,12 @@
 import ./labels { Labels }
 import ./linking/snapshot { Snapshot }
 import ./linking/terms/rows { is_clump }
-import ./linking/timeline { Place, Timeline, is_within_gap }
+import ./linking/timeline { Place, Timeline }
 import ./linking/tree { Fate, Tree }
 import ./peaks { Peaks }
 import ./reports { Merger, are_ordered, are_complete, is_merger, mergers_into }
 import ./selection { Selection }
+import ./splits { is_counted_elsewhere }
 
 pub fn catalog(tree: Tree, labels: Labels, selection: Selection) -> List<Merger> {
   claim every listed in result {
@@ -239,26 +240,7 @@ fn galaxy_masses(tree: Tree, at: Int, min_mass: Int) -> List<Int> {
 fn is_galaxy(tree: Tree, place: Place, step: Int) -> Bool {
   (place.step == step or (tree.descendant(place) is some(later) and later.step > step))
     and not tree.outcome(place).is_scrap
-    and not goes_on_to_rejoin(tree, place, step)
-}
-
-// Whether a clump is on the main line of a piece that has rejoined within the gap after a step.
-// A piece's line is only longer than that if it gained a past after it gave way to its parent's.
-// Leaving out that past would change rows that are final.
-fn goes_on_to_rejoin(tree: Tree, place: Place, step: Int) -> Bool {
-  var last = place
-  while tree.descendant(last) is some(next)
-      and is_within_gap(tree.timeline.max_gap, step, next.step) {
-    fate = tree.fate(last)
-    if fate != :continued {
-      // A parent that rejoins its own piece is still the galaxy until that piece's line begins.
-      return fate == :rejoined and tree.ancestor_by(next, step) is not none
-    }
-
-    last = next
-  }
-
-  false
+    and not is_counted_elsewhere(tree, place, step)
 }
 
 // A piece has a gap in which to rejoin, and then another in which to reemerge.

@@ -1,9 +1,10 @@
 // What happened along a galaxy's main line, in terms of the simulation's own labels.
 
 import ./labels { ClumpId, Labels }
-import ./linking/timeline { Place, is_within_gap }
+import ./linking/timeline { Place }
 import ./linking/tree { Fate, Tree }
 import ./peaks { Peaks }
+import ./splits { is_piece_of_host }
 
 // A galaxy's size in one snapshot, in particles.
 pub data Growth {
@@ -234,19 +235,7 @@ fn flyby(tree: Tree, labels: Labels, host: Place, visitor: Place) -> Flyby? {
 // all.
 fn real_hosts(tree: Tree, visitor: Place) -> List<Place> {
   hosts = tree.outcome(visitor).hosts
-  galaxies = hosts.filter(host => not tree.outcome(host).is_scrap and not will_rejoin(tree, host))
+  galaxies =
+    hosts.filter(host => not tree.outcome(host).is_scrap and not is_piece_of_host(tree, host))
   if galaxies.is_empty() { hosts.first_items(1).list() } else { galaxies }
-}
-
-// This doesn't ask for a fate, which would take a pass over a large piece for each of its visitors.
-fn will_rejoin(tree: Tree, place: Place) -> Bool {
-  var last = place
-  while not tree.outcome(last).has_rejoined_for_good {
-    next = tree.descendant(last) else return false
-    if tree.main_progenitor(next) != last { return false }
-    if not is_within_gap(tree.timeline.max_gap, place.step, next.step) { return false }
-    last = next
-  }
-
-  true
 }
