@@ -6,7 +6,7 @@ import ./counting { is_a_quarter, is_faint, is_most, without }
 import ./lines { Lines }
 import ./pieces { Parts }
 import ./rejoins { Rejoins }
-import ./row { Row, core_of }
+import ./row { Row }
 import ./search { ever_reemerges }
 import ./snapshot { Snapshot, has_no_repeats }
 import ./span { Span }
@@ -78,7 +78,7 @@ fn Memo.is_scrap(edit self, span: Span, place: Place) -> Bool {
 // Returns the clump that a piece has rejoined, unless too little of what it brought was its own.
 fn Memo.rejoined_as(self, span: Span, piece: Place, own: [u64]) -> Place? {
   to = try @rejoins.by_reprieve.get(piece)
-  core = core_of(own, span.guests(span.position(piece), piece.index))
+  core = span.core(piece, own)
   shared = span.count_held(to, core)
   if to.step > piece.step and shared > 0 and not is_faint(shared, core) { to } else { none }
 }
@@ -125,7 +125,7 @@ pub fn choose_descendants(span: Span) -> List<Outcome> {
     passes_over = sighting is not none and is_infaller(span, place, edit memo)
     var link = next.map(to => Link { to, shared: span.count_held(to, own) })
     if (next is none or passes_over) and is_followed {
-      link = link_unmatched(span, 0, index, own, edit memo) else link
+      link = link_by_core(span, 0, index, own, edit memo) else link
     }
 
     prove span.position(place) == 0
@@ -236,9 +236,10 @@ fn follow(particles: [u64], snapshots: [Snapshot]) -> List<Link> {
   trail
 }
 
-// Links a clump to what it has rejoined or survives as, or else to where it ends up. The first two
-// are checked again, so that the claims needn't trust the rows.
-fn link_unmatched(span: Span, at: Int, index: Int, own: [u64], edit memo: Memo) -> Link? {
+// Links a clump by where its core goes, whatever it was matched with. That's to what it has
+// rejoined or survives as, or else to where it ends up. The first two are checked again, so that
+// the claims needn't trust the rows.
+fn link_by_core(span: Span, at: Int, index: Int, own: [u64], edit memo: Memo) -> Link? {
   claim if result is some(link) {
     any later in at + 1..span.snapshots.size {
       span.snapshots[later].step == link.to.step
@@ -265,7 +266,7 @@ fn link_unmatched(span: Span, at: Int, index: Int, own: [u64], edit memo: Memo) 
   }
 
   place = Place { step: span.snapshots[at].step, index }
-  core = core_of(own, span.guests(at, index))
+  core = span.core(place, own)
   if memo.rejoined_as(span, place, own) is some(to) {
     return Link { to, shared: span.count_held(to, own) }
   }
@@ -337,8 +338,8 @@ fn absorbers(span: Span, place: Place, edit memo: Memo) -> List<Place> {
   if memo.survivals.has(place) or memo.is_scrap(span, place) { return [] }
   if memo.rejoins.by_reprieve.get(place) is some(joined) { return [joined] }
 
-  (at, own) = (span.position(place), memo.own(span, place))
-  holders_of_most(core_of(own, span.guests(at, place.index)), span.snapshots[at + 1..])
+  core = span.core(place, memo.own(span, place))
+  holders_of_most(core, span.snapshots[span.position(place) + 1..])
 }
 
 // A clump that has nothing else isn't a host.

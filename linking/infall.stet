@@ -27,7 +27,7 @@ fn is_infaller(span: Span, place: Place, edit memo: Memo) -> Bool {
   if span.match_at(sighting).is_alike or memo.is_scrap(span, place) { return false }
 
   at = span.position(place)
-  core = core_of(memo.own(span, place), span.guests(at, place.index))
+  core = span.core(place, memo.own(span, place))
   later = span.snapshots[at + 1..]
   leads_only_to_scraps(span, place, core, edit memo)
     and not holders_of_most(core, later).is_empty()

@@ -11,7 +11,7 @@ pub type Lines {
   span: read Span,
   // The step of a clump's latest match, where that may have replaced another link.
   rematched_at: Map<Place, Int>,
-  // The highest in rank of the unmatched clumps that are linked to each one.
+  // The highest in rank of the clumps that are linked to each one by their cores.
   best_linked: Map<Place, Progenitor>,
   // The clumps whose matches don't count, since those were only scraps of them.
   pub readonly infallers: Set<Place>,

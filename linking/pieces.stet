@@ -2,7 +2,6 @@
 
 import ./counting { is_a_quarter, is_most }
 import ./lemmas/majorities { majority_is_top }
-import ./row { core_of }
 import ./snapshot { Snapshot }
 import ./span { Span }
 import ./terms/rows { is_clump }
@@ -56,12 +55,9 @@ pub fn Parts.host_of(edit self, part: Place) -> Place? {
 }
 
 fn Parts.find_host(edit self, part: Place) -> Place? {
-  (span, at) = (@span, @span.position(part) - 1)
+  span = @span
   members = span.members(part)
-  host = try source_in(span.snapshots[at], members)
-  core = @cores.get_or_insert_by(
-    host,
-    () => Set.of(core_of(span.members(host), span.guests(at, host.index))),
-  )
+  host = try source_in(span.snapshots[span.position(part) - 1], members)
+  core = @cores.get_or_insert_by(host, () => Set.of(span.core(host, span.members(host))))
   if is_a_quarter(members.count(particle => core.has(particle)), members) { host } else { none }
 }

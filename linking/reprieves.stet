@@ -1,9 +1,10 @@
-// Decides which unmatched clumps don't merge after all. Each row decides that afresh for the clumps
-// in its reach, so that later matching can build on it.
+// Decides which of the clumps that are linked by their cores don't merge after all. Those are the
+// clumps with no match, and the infallers, whose matches don't count. Each row decides afresh for
+// the clumps in its reach, so that later matching can build on it.
 
 part of descent
 
-// A link that's no merger. It's final once the gap has run out for the step `since`.
+// A link by a core that's no merger. It's final once the gap has run out for the step `since`.
 pub data Reprieve { from: Place, link: Link, since: Int, reason: Reason }
 
 pub type Reason =
@@ -18,16 +19,16 @@ pub type Reason =
   // whichever clumps held them in between.
   | survival(List<u64>)
 
-// An unmatched clump, and the link by which it would merge.
-data Faller { place: Place, own: List<u64>, link: Link }
+// A clump that may get a reprieve, and the link by which it would merge without one.
+data Candidate { place: Place, own: List<u64>, link: Link }
 
 // Returns the reprieves that aren't final yet. The span's last row has to have just those that are.
-// The lines gain the links of the unmatched clumps.
+// The lines gain the candidates' links.
 pub fn grant_reprieves(span: Span, edit lines: Lines) -> List<Reprieve> {
   claim every reprieve in result { is_sound_reprieve(span.snapshots, span.rows, reprieve) }
 
-  fallers = find_fallers(span, lines)
-  for faller in fallers { lines.add_link(faller.place, faller.link) }
+  candidates = find_candidates(span, lines)
+  for candidate in candidates { lines.add_link(candidate.place, candidate.link) }
 
   // These pieces' parents are no longer in the span.
   rejoined_for_now = Set.of(
@@ -35,12 +36,12 @@ pub fn grant_reprieves(span: Span, edit lines: Lines) -> List<Reprieve> {
   )
 
   var granted = List<Reprieve>(), visitors_by_step = Map<Int, Set<u64>>()
-  for faller in fallers {
-    (from, link) = (faller.place, faller.link)
+  for candidate in candidates {
+    (from, link) = (candidate.place, candidate.link)
     if lines.main_progenitor(link.to) == from {
       granted.push(Reprieve { from, link, since: from.step, reason: :weak_link })
     } else if lines.parent(from) is some(parent) and lines.descends_from(link.to, parent) {
-      core = core_of(faller.own, span.guests(span.position(from), from.index))
+      core = span.core(from, candidate.own)
       is_final = is_a_quarter(span.count_held(link.to, core), core)
       reason = if is_final { Reason.rejoined_for_good } else { :rejoined_for_now }
       granted.push(Reprieve { from, link, since: parent.step, reason })
@@ -49,7 +50,7 @@ pub fn grant_reprieves(span: Span, edit lines: Lines) -> List<Reprieve> {
         from.step,
         () => Set.of(surviving_visitors(granted, from.step, from.step)),
       )
-      survival = survive(span, lines, from, without(faller.own, visitors)) else continue
+      survival = survive(span, lines, from, without(candidate.own, visitors)) else continue
       lines.add_link(from, survival.link)
       granted.push(survival)
     }
@@ -64,8 +65,7 @@ fn survive(span: Span, lines: Lines, from: Place, own: [u64]) -> Reprieve? {
   proved require is_unmatched(span.snapshots, span.rows, from, own)
   claim if result is some(reprieve) { is_sound_reprieve(span.snapshots, span.rows, reprieve) }
 
-  at = span.position(from)
-  core = core_of(own, span.guests(at, from.index))
+  core = span.core(from, own)
   remains = remains_of(span, from, core).filter(link => lines.main_progenitor(link.to) is none)
   to = try remains.max_by(link => (link.shared, -i128(link.to.step), -link.to.index))?.to
   carried = span.snapshots[span.position(to)].held(to.index, own)
@@ -121,14 +121,14 @@ pub fn surviving_visitors(
 
 // Returns them oldest first. Following one is slow, so this leaves out those that can't be
 // reprieved, since they aren't new, and share no particle with a clump that has no past.
-fn find_fallers(span: Span, lines: Lines) -> List<Faller> {
-  claim every faller in result {
-    lines.infallers.has(faller.place)
-      or is_unmatched(span.snapshots, span.rows, faller.place, faller.own)
+fn find_candidates(span: Span, lines: Lines) -> List<Candidate> {
+  claim every candidate in result {
+    lines.infallers.has(candidate.place)
+      or is_unmatched(span.snapshots, span.rows, candidate.place, candidate.own)
   }
 
   unclaimed = lines.particles_with_no_past()
-  var memo = Memo(span), fallers = List<Faller>()
+  var memo = Memo(span), candidates = List<Candidate>()
   for at in 0..span.snapshots.size - 1 {
     for index, next in span.next_sightings(at) {
       place = Place { step: span.snapshots[at].step, index }
@@ -142,10 +142,10 @@ fn find_fallers(span: Span, lines: Lines) -> List<Faller> {
 
       own = memo.own(span, place)
       prove next is not none or is_unmatched(span.snapshots, span.rows, place, own)
-      link = link_unmatched(span, at, index, own, edit memo) else continue
-      fallers.push(Faller { place, own, link })
+      link = link_by_core(span, at, index, own, edit memo) else continue
+      candidates.push(Candidate { place, own, link })
     }
   }
 
-  fallers
+  candidates
 }

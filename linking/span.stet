@@ -10,7 +10,7 @@ import ./lines { Lines }
 import ./pieces { Parts }
 import ./rejoins { Rejoins }
 import ./returns { ExactReturn, find_exact_returns }
-import ./row { Branch, Guest, Match, Matches, Row }
+import ./row { Branch, Guest, Match, Matches, Row, core_of }
 import ./search { Seeker, is_first_back }
 import ./snapshot { Snapshot }
 import ./terms/particles { are_apart, are_same, comes_back, is_part_of }
@@ -298,6 +298,11 @@ pub fn Span.guests(self, at: Int, index: Int) -> List<Guest> {
   found = @rows[at].matches[index] else return []
   next = @snapshots.get(at + 1) else return []
   found.guests.filter(guest => is_within_gap(@max_gap, guest.step, next.step))
+}
+
+// Returns what's left of some of a clump's particles without its guests.
+pub fn Span.core(self, place: Place, own: [u64]) -> List<u64> {
+  core_of(own, @guests(@position(place), place.index))
 }
 
 // Returns the first sighting of a clump's galaxy, unless that was long ago.
