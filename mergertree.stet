@@ -181,7 +181,7 @@ export fn History.descendant(self, id: ClumpId) -> ClumpId? fails Unknown {
 
   claim if succeeds and result is none {
     @tree.has_vanished(@place_of(id))
-      or @tree.could_be_scrap(@place_of(id))
+      or @tree.could_be_taken_back(@place_of(id))
       or @tree.could_be_debris(@place_of(id))
       or @tree.is_stray(@place_of(id))
   }

@@ -1,6 +1,6 @@
 // Chooses the descendants of one snapshot's clumps.
 
-part infall, reprieves, terms/descent
+part infall, reprieves, scraps, terms/descent
 
 import ./counting { is_a_quarter, is_faint, is_most, without }
 import ./lines { Lines }
@@ -9,11 +9,11 @@ import ./rejoins { Rejoins }
 import ./row { Row }
 import ./search { ever_reemerges }
 import ./snapshot { Snapshot, has_no_repeats }
-import ./span { Span }
+import ./span { Span, are_given_way }
 import ./terms/particles { is_part_of, never_comes_back }
 import ./terms/rows {
-  could_be_scrap, gave_way_at, goes_back, has_given_way, is_carried, is_clump, is_debris, is_guest,
-  is_seen, is_seen_as, is_sound_reprieve, is_unmatched, is_visitor,
+  could_be_taken_back, gave_way_at, goes_back, has_given_way, is_carried, is_clump, is_debris,
+  is_guest, is_seen, is_seen_as, is_sound_reprieve, is_unmatched, is_visitor,
 }
 import ./timeline { Place, is_within_gap }
 
@@ -27,6 +27,7 @@ pub data Outcome {
   mass: Int,
   link: Link?,
   hosts: List<Place>,
+  // Whether it's a scrap of either kind.
   is_scrap: Bool,
   // Whether its link is one of the `Rejoins`, which stand even if other links have moved since.
   has_rejoined_for_good: Bool,
@@ -44,7 +45,7 @@ type Memo {
   absorbers: Map<Place, List<Place>> = Map(),
   next_sightings: Map<Int, List<Place?>> = Map(),
   visitors: Map<Int, Set<u64>> = Map(),
-  scraps: Map<Int, Set<Int>> = Map(),
+  taken_back: Map<Int, Set<Int>> = Map(),
 }
 
 fn Memo.new(span: Span) -> Memo {
@@ -70,9 +71,9 @@ fn Memo.previous_sighting(self, span: Span, place: Place) -> Place? {
   span.rows[span.position(place)].matches[place.index]?.from
 }
 
-fn Memo.is_scrap(edit self, span: Span, place: Place) -> Bool {
+fn Memo.is_taken_back(edit self, span: Span, place: Place) -> Bool {
   at = span.position(place)
-  @scraps.get_or_insert_by(at, () => find_scraps(span, at)).has(place.index)
+  @taken_back.get_or_insert_by(at, () => find_taken_back(span, at)).has(place.index)
 }
 
 // Returns the clump that a piece has rejoined, unless too little of what it brought was its own.
@@ -95,13 +96,12 @@ fn Memo.own(edit self, span: Span, place: Place) -> List<u64> {
 pub fn choose_descendants(span: Span) -> List<Outcome> {
   claim are_allowed(span, result)
 
-  spec is_whole = span.rows.size == span.snapshots.size
-    and span.rows[0].matches.size == span.snapshots[0].members.size
+  spec is_whole = has_all_rows(span)
   visitors = span.visitors(0, span.snapshots[0].step)
-  (scraps, debris) = (find_scraps(span, 0), span.debris())
+  (taken_back, debris) = (find_taken_back(span, 0), span.debris())
   var memo = Memo(span), outcomes = List<Outcome>()
   for index, sighting in span.next_sightings(0) {
-    invariant outcomes.size == index
+    invariant outcomes.size == index and are_given_way(span, memo.rejoins.by_giving_way)
     invariant if is_whole {
       every done, outcome in outcomes {
         is_allowed(span.snapshots, span.rows, 0, done, span.rows.size, outcome.link)
@@ -115,37 +115,63 @@ pub fn choose_descendants(span: Span) -> List<Outcome> {
     place = Place { step: span.snapshots[0].step, index }
     members = span.snapshots[0].members[index]
     own = without(members, visitors)
-    next = sighting else memo.rejoins.by_giving_way.get(place)
-    is_scrap = scraps.has(index) or debris.has(place)
+    scrap = scrap_kind(place, taken_back, debris)
+    link = choose_link(span, index, own, sighting, scrap, edit memo)
 
-    // Debris may rejoin, but it can't merge.
-    is_followed = not scraps.has(index)
-      and (not debris.has(place)
-        or (next is none and memo.rejoined_as(span, place, own) is not none))
-    passes_over = sighting is not none and is_infaller(span, place, edit memo)
-    var link = next.map(to => Link { to, shared: span.count_held(to, own) })
-    if (next is none or passes_over) and is_followed {
-      link = link_by_core(span, 0, index, own, edit memo) else link
-    }
-
-    prove span.position(place) == 0
-    prove if is_whole and debris.has(place) {
-      is_debris(span.rows[span.rows.size - 1], place.step, index)
-    }
-
-    prove if is_whole {
-      is_allowed(span.snapshots, span.rows, 0, index, span.rows.size, link)
-    }
-
-    prove if is_whole { is_weighed(span, index, link) }
+    prove if is_whole and scrap is not none { could_be_scrap(span, index) }
 
     mass = mass_of(members, own)
     hosts = link.map(chosen => find_hosts(span, own, chosen.to)) else []
     has_rejoined_for_good = link is some(chosen) and memo.rejoins.has_link(place, chosen.to)
-    outcomes.push(Outcome { mass, link, hosts, is_scrap, has_rejoined_for_good })
+    outcomes.push(Outcome { mass, link, hosts, is_scrap: scrap is not none, has_rejoined_for_good })
   }
 
   outcomes
+}
+
+// Chooses the link of a clump in the span's first snapshot. The first rule that applies wins.
+fn choose_link(
+  span: Span,
+  index: Int,
+  own: [u64],
+  sighting: Place?,
+  scrap: Scrap?,
+  edit memo: Memo,
+) -> Link? {
+  proved require is_known(span, index, own, sighting)
+  proved require are_given_way(span, memo.rejoins.by_giving_way)
+  claim if has_all_rows(span) { is_weighed(span, index, result) }
+  claim if has_all_rows(span) and (scrap is none or could_be_scrap(span, index)) {
+    is_allowed(span.snapshots, span.rows, 0, index, span.rows.size, result)
+  }
+
+  place = Place { step: span.snapshots[0].step, index }
+  prove span.position(place) == 0
+
+  // A clump goes where it's seen again, unless it's a galaxy that was on its way into another.
+  if sighting is some(seen) {
+    if scrap is none
+        and is_infaller(span, place, edit memo)
+        and link_by_core(span, 0, index, own, edit memo) is some(link) {
+      return link
+    }
+
+    return link_to(span, seen, own)
+  }
+
+  // A piece that gave way to its parent's line goes where that did.
+  if memo.rejoins.by_giving_way.get(place) is some(joined) { return link_to(span, joined, own) }
+
+  // A scrap goes nowhere, unless it's debris that has rejoined.
+  if scrap is some(:taken_back) { return none }
+  if scrap is some(:debris) and memo.rejoined_as(span, place, own) is none { return none }
+
+  // Any other clump follows its core.
+  link_by_core(span, 0, index, own, edit memo)
+}
+
+fn link_to(span: Span, to: Place, own: [u64]) -> Link {
+  Link { to, shared: span.count_held(to, own) }
 }
 
 // A clump with nothing but visitors is a loose piece of a missing galaxy, and not a host.
@@ -157,54 +183,6 @@ fn mass_of(members: [u64], own: [u64]) -> Int {
 pub fn find_masses(span: Span) -> List<Int> {
   visitors = span.visitors(0, span.snapshots[0].step)
   span.snapshots[0].members.map(members => mass_of(members, without(members, visitors)))
-}
-
-// Returns the clumps of the snapshot at `at` that mostly go back to galaxies that were hidden
-// before they were first seen. Those were never galaxies of their own, so they don't merge,
-// wherever the rest of their particles go.
-fn find_scraps(span: Span, at: Int) -> Set<Int> {
-  claim every index: Int {
-    if result.has(index) {
-      could_be_scrap(span.snapshots, span.rows, at, index, span.rows.size)
-    }
-  }
-
-  abandoned = span.abandoned(at)
-  survivors = Set.of(span.survivals().values())
-  var scraps = Set<Int>(), visitors_by_step = Map<Int, Set<u64>>()
-  for index, members in span.snapshots[at].members {
-    invariant every done: Int {
-      if scraps.has(done) {
-        could_be_scrap(span.snapshots, span.rows, at, done, span.rows.size)
-      }
-    }
-
-    invariant every step: Int {
-      every particle: u64 {
-        if visitors_by_step.get(step) is some(known) and known.has(particle) {
-          goes_back(span.snapshots, span.rows, at, span.rows.size, step, particle)
-        }
-      }
-    }
-
-    // A galaxy that has left a clump's line has taken its past along, and a survivor has brought
-    // one.
-    place = Place { step: span.snapshots[at].step, index }
-    var first_seen = span.first_seen(at, index)
-    if first_seen is some(first) and survivors.has(first) { first_seen = none }
-    step = abandoned.get(place) else first_seen?.step else continue
-    visitors = visitors_by_step.get_or_insert_by(step, () => span.visitors(at, step))
-    if is_most(members.count(particle => visitors.has(particle)), members.size) {
-      prove members.size
-        < 2 * members.count(
-          particle => goes_back(span.snapshots, span.rows, at, span.rows.size, step, particle)
-        )
-      prove could_be_scrap(span.snapshots, span.rows, at, index, span.rows.size)
-      scraps.add(index)
-    }
-  }
-
-  scraps
 }
 
 // Returns the clump that holds the most of the particles, in each of the snapshots.
@@ -267,14 +245,12 @@ fn link_by_core(span: Span, at: Int, index: Int, own: [u64], edit memo: Memo) ->
 
   place = Place { step: span.snapshots[at].step, index }
   core = span.core(place, own)
-  if memo.rejoined_as(span, place, own) is some(to) {
-    return Link { to, shared: span.count_held(to, own) }
-  }
+  if memo.rejoined_as(span, place, own) is some(to) { return link_to(span, to, own) }
 
   if memo.survivals.get(place) is some(to)
       and to.step > place.step
       and is_left_of(core, span.count_held(to, core), span.members(to)) {
-    return Link { to, shared: span.count_held(to, own) }
+    return link_to(span, to, own)
   }
 
   absorber = try choose_absorber(span, at, core, edit memo)
@@ -335,7 +311,7 @@ fn absorbers(span: Span, place: Place, edit memo: Memo) -> List<Place> {
     return []
   }
 
-  if memo.survivals.has(place) or memo.is_scrap(span, place) { return [] }
+  if memo.survivals.has(place) or memo.is_taken_back(span, place) { return [] }
   if memo.rejoins.by_reprieve.get(place) is some(joined) { return [joined] }
 
   core = span.core(place, memo.own(span, place))

@@ -1,5 +1,5 @@
-// Finds the galaxies that were matched with just a scrap of themselves, on their way into another.
-// They're linked as if that hadn't been seen.
+// Finds the infallers, which are galaxies that were matched with just a small part of themselves on
+// their way into another. They're linked as if that hadn't been seen, and it becomes debris.
 
 part of descent
 
@@ -24,12 +24,12 @@ fn is_infaller(span: Span, place: Place, edit memo: Memo) -> Bool {
   }
 
   sighting = memo.next_sighting(span, place) else return false
-  if span.match_at(sighting).is_alike or memo.is_scrap(span, place) { return false }
+  if span.match_at(sighting).is_alike or memo.is_taken_back(span, place) { return false }
 
   at = span.position(place)
   core = span.core(place, memo.own(span, place))
   later = span.snapshots[at + 1..]
-  leads_only_to_scraps(span, place, core, edit memo)
+  leads_only_to_small_parts(span, place, core, edit memo)
     and not holders_of_most(core, later).is_empty()
     and remains_of(span, place, core).all(link => memo.previous_sighting(span, link.to) is not none)
     and not ever_reemerges(span.snapshots[at].members[place.index], later)
@@ -37,7 +37,7 @@ fn is_infaller(span: Span, place: Place, edit memo: Memo) -> Bool {
 
 // Whether each later sighting has less than a quarter of the core, and none is an older galaxy's
 // comeback.
-fn leads_only_to_scraps(span: Span, place: Place, core: [u64], edit memo: Memo) -> Bool {
+fn leads_only_to_small_parts(span: Span, place: Place, core: [u64], edit memo: Memo) -> Bool {
   var last = place
   while memo.next_sighting(span, last) is some(next) {
     if is_a_quarter(span.count_held(next, core), core) { return false }

@@ -13,7 +13,7 @@ pub type Lines {
   rematched_at: Map<Place, Int>,
   // The highest in rank of the clumps that are linked to each one by their cores.
   best_linked: Map<Place, Progenitor>,
-  // The clumps whose matches don't count, since those were only scraps of them.
+  // The clumps whose matches don't count, since those were only small parts of them.
   pub readonly infallers: Set<Place>,
 }
 

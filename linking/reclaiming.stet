@@ -1,5 +1,5 @@
 // Gives a galaxy its line back, if it was matched with something unlike it and then reemerges. That
-// was a scrap of it, or a clump that it was hiding in.
+// was a part of it, or a clump that it was hiding in.
 
 part of span
 
@@ -44,7 +44,7 @@ fn Span.reclaim_lines(self, edit row: Matches) {
 }
 
 // Returns a sighting and those that follow it, unless an older clump of the line has come back
-// since. Otherwise that one's scrap could later leave with the galaxy's past.
+// since. Otherwise a part of that one could later leave with the galaxy's past.
 fn Span.unconfirmed_line(self, next: [List<Place?>], sighting: Place) -> List<Place> {
   doubted = @match_at(sighting)
   var line = List<Place>(), end = sighting

@@ -13,7 +13,7 @@
 // to build on, and `Outcome.has_rejoined_for_good` keeps its answer for the queries. The fate
 // `rejoined` covers all four, so `Tree.is_rejoin` also looks at the final lines.
 
-import ./span { Span }
+import ./span { Span, are_given_way }
 import ./terms/rows { gave_way_at }
 import ./timeline { Place }
 
@@ -24,6 +24,8 @@ pub type Rejoins {
 }
 
 pub fn Rejoins.new(span: Span) -> Rejoins {
+  claim are_given_way(span, result.by_giving_way)
+
   reprieves = span.reprieves().filter(it => it.reason is :rejoined_for_good)
   Rejoins {
     by_giving_way: find_given_way(span),
@@ -43,15 +45,7 @@ pub fn Rejoins.has_link(self, piece: Place, to: Place) -> Bool {
 
 // Returns each piece that gave way, with the first clump at which it did.
 fn find_given_way(span: Span) -> Map<Place, Place> {
-  claim every piece: Place {
-    if result.get(piece) is some(to) {
-      gave_way_at(span.snapshots, span.rows, 0, span.rows.size, piece, to)
-    } else {
-      every later in 1..span.rows.size {
-        every entry in span.rows[later].matches { entry?.gave_way != piece }
-      }
-    }
-  }
+  claim are_given_way(span, result)
 
   var pieces = Map<Place, Place>()
   for at in 1..span.rows.size {

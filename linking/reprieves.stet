@@ -138,7 +138,7 @@ fn find_candidates(span: Span, lines: Lines) -> List<Candidate> {
         continue
       }
 
-      if memo.is_scrap(span, place) { continue }
+      if memo.is_taken_back(span, place) { continue }
 
       own = memo.own(span, place)
       prove next is not none or is_unmatched(span.snapshots, span.rows, place, own)

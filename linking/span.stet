@@ -15,9 +15,9 @@ import ./search { Seeker, is_first_back }
 import ./snapshot { Snapshot }
 import ./terms/particles { are_apart, are_same, comes_back, is_part_of }
 import ./terms/rows {
-  goes_back, has_match, has_same_matches, is_abandoned, is_clump, is_guest, is_one_to_one,
-  is_return_of, is_second_hand, is_seen, is_seen_as, is_sighting_in, is_sound, is_sound_reprieve,
-  is_visitor, keeps_age,
+  gave_way_at, goes_back, has_match, has_same_matches, is_abandoned, is_clump, is_guest,
+  is_one_to_one, is_return_of, is_second_hand, is_seen, is_seen_as, is_sighting_in, is_sound,
+  is_sound_reprieve, is_visitor, keeps_age,
 }
 import ./timeline { Place, Timeline, is_within_gap }
 

@@ -24,7 +24,7 @@ import ./terms/particles {
   are_alike, are_apart, are_same, comes_back, is_part_of, never_comes_back,
 }
 import ./terms/rows {
-  could_be_scrap, gave_way_at, has_given_way, is_carried, is_clump, is_debris, is_guest,
+  could_be_taken_back, gave_way_at, has_given_way, is_carried, is_clump, is_debris, is_guest,
   is_second_hand, is_seen, is_seen_as, is_sighting_in, is_sound, is_sound_reprieve, is_visitor,
   was_held,
 }
@@ -226,7 +226,7 @@ fn Tree.link(self, place: Place) -> Link? {
           or @gave_way(place, link.to)
       }
   } else {
-    @has_vanished(place) or @could_be_scrap(place) or @could_be_debris(place)
+    @has_vanished(place) or @could_be_taken_back(place) or @could_be_debris(place)
   }
 
   at = @timeline.position(place)
@@ -241,7 +241,10 @@ pub fn Tree.descendant(self, place: Place) -> Place? {
   claim if result is some(to) {
     @can_link(place, to)
   } else {
-    @has_vanished(place) or @could_be_scrap(place) or @could_be_debris(place) or @is_stray(place)
+    @has_vanished(place)
+      or @could_be_taken_back(place)
+      or @could_be_debris(place)
+      or @is_stray(place)
   }
 
   link = try @link(place)

@@ -142,7 +142,7 @@ proof fn link_is_right(tree: Tree, at: Int, place: Place) {
   claim if tree.generations[at].outcomes[place.index].link is some(link) {
     tree.can_link(place, link.to)
   } else {
-    tree.has_vanished(place) or tree.could_be_scrap(place) or tree.could_be_debris(place)
+    tree.has_vanished(place) or tree.could_be_taken_back(place) or tree.could_be_debris(place)
   }
 
   (snapshots, rows) = (tree.timeline.snapshots, tree.sightings.rows)
@@ -159,7 +159,7 @@ proof fn link_is_right(tree: Tree, at: Int, place: Place) {
     }
   } else if is_debris(rows[end - 1], place.step, place.index) {
     debris_is_sound(tree, end - 1, place)
-  } else if not could_be_scrap(snapshots, rows, at, place.index, end) {
+  } else if not could_be_taken_back(snapshots, rows, at, place.index, end) {
     prove every particle in snapshots[at].members[place.index] {
       tree.is_lent(at, particle)
         or every later in at + 1..end { snapshots[later].holder(particle) is none }

@@ -34,7 +34,7 @@ pub spec fn is_allowed(
   } else if link is some(chosen) {
     has_some(snapshots, at, end, chosen.to, members)
   } else {
-    could_be_scrap(snapshots, rows, at, index, end)
+    could_be_taken_back(snapshots, rows, at, index, end)
       or is_debris(rows[end - 1], snapshots[at].step, index)
       or every particle in members {
         is_visitor(snapshots, rows, at, end, particle)
@@ -110,6 +110,35 @@ pub spec fn are_allowed(span: Span, outcomes: [Outcome]) -> Bool {
           and is_weighed(span, index, outcome.link)
       }
     }
+}
+
+// Whether every snapshot of the span has been matched.
+spec fn has_all_rows(span: Span) -> Bool {
+  span.rows.size == span.snapshots.size
+    and span.rows[0].matches.size == span.snapshots[0].members.size
+}
+
+// Whether these are the own particles and the next sighting of a clump in the first snapshot.
+spec fn is_known(span: Span, index: Int, own: [u64], sighting: Place?) -> Bool {
+  (snapshots, rows) = (span.snapshots, span.rows)
+  members = snapshots[0].members.get(index) else return false
+  is_part_of(own, members)
+    and has_no_repeats(own)
+    and (every particle in members {
+      own.has(particle) or is_visitor(snapshots, rows, 0, rows.size, particle)
+    })
+    and if sighting is some(to) {
+      is_seen_as(snapshots, rows, 0, index, rows.size, to)
+    } else {
+      not is_seen(snapshots, rows, 0, index, rows.size)
+    }
+}
+
+// Whether a clump of the first snapshot could be a scrap of either kind.
+spec fn could_be_scrap(span: Span, index: Int) -> Bool {
+  could_be_taken_back(span.snapshots, span.rows, 0, index, span.rows.size)
+    or (span.rows.size > 0
+      and is_debris(span.rows[span.rows.size - 1], span.snapshots[0].step, index))
 }
 
 spec fn is_share(snapshots: [Snapshot], link: Link, particles: [u64]) -> Bool {

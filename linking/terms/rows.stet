@@ -219,7 +219,7 @@ pub spec fn is_abandoned(rows: [Row], step: Int, index: Int, first_seen: Int) ->
 
 // Whether more than half of a clump goes back to galaxies that were hidden before it was first
 // seen. If its galaxy has left it, that one's sightings don't count.
-pub spec fn could_be_scrap(
+pub spec fn could_be_taken_back(
   snapshots: [Snapshot],
   rows: [Row],
   at: Int,

@@ -150,3 +150,16 @@ pub spec fn Span.is_restored(self, from: Place, to: Int) -> Bool {
       and are_same(@snapshots[at].members[from.index], last.members[to])
   }
 }
+
+// Whether these are all the pieces that gave way in the span, each with a clump at which it did.
+pub spec fn are_given_way(span: Span, pieces: Map<Place, Place>) -> Bool {
+  every piece: Place {
+    if pieces.get(piece) is some(to) {
+      gave_way_at(span.snapshots, span.rows, 0, span.rows.size, piece, to)
+    } else {
+      every later in 1..span.rows.size {
+        every entry in span.rows[later].matches { entry?.gave_way != piece }
+      }
+    }
+  }
+}

@@ -63,10 +63,10 @@ pub spec fn Tree.has_vanished(self, place: Place) -> Bool {
 }
 
 // Whether most of a clump goes back to galaxies that were hidden before it was first seen.
-pub spec fn Tree.could_be_scrap(self, place: Place) -> Bool {
+pub spec fn Tree.could_be_taken_back(self, place: Place) -> Bool {
   any at, snapshot in @timeline.snapshots {
     snapshot.step == place.step
-      and could_be_scrap(
+      and could_be_taken_back(
         @timeline.snapshots,
         @sightings.rows,
         at,
