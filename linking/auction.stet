@@ -40,7 +40,9 @@ pub fn Auction.new(
   claim result.is_among(snapshot, seekers)
   claim every at, seeker in seekers {
     every index in 0..snapshot.members.size {
-      if is_first_back(seekers, at, snapshot, index) { result.has_return(seeker.place, index) }
+      if is_first_back(seekers, at, snapshot, index) {
+        result.is_won_by_reemerging(seeker.place, index)
+      }
     }
   }
 
@@ -83,7 +85,7 @@ pub fn Auction.new(
           entry is some(bid)
             and bid.has_reemerged
             and bid.is_sighting
-            and bid.proposal.back_from is not none
+            and bid.proposal.reemerged_from is not none
             and bid.proposal.from == seekers[at].place
         }
       }

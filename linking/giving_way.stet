@@ -31,7 +31,7 @@ fn Auction.heir(self, entry: Match?, index: Int, rivals: [Bid], lines: Lines) ->
     heir = older
   }
 
-  Match { ..heir, gave_way: if entry?.back_from is none { none } else { entry?.from } }
+  Match { ..heir, gave_way: if entry?.reemerged_from is none { none } else { entry?.from } }
 }
 
 fn best_of_line(parent: Place, piece: Match, rivals: [Bid], lines: Lines) -> Match? {

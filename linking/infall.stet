@@ -35,13 +35,13 @@ fn is_infaller(span: Span, place: Place, edit memo: Memo) -> Bool {
     and not ever_reemerges(span.snapshots[at].members[place.index], later)
 }
 
-// Whether each later sighting has less than a quarter of the core, and none is an older galaxy's
-// comeback.
+// Whether each later sighting has less than a quarter of the core, and no older galaxy has
+// reemerged as it.
 fn leads_only_to_small_parts(span: Span, place: Place, core: [u64], edit memo: Memo) -> Bool {
   var last = place
   while memo.next_sighting(span, last) is some(next) {
     if is_a_quarter(span.count_held(next, core), core) { return false }
-    if span.match_at(next).back_from is some(step) and step < place.step { return false }
+    if span.match_at(next).reemerged_from is some(step) and step < place.step { return false }
     last = next
   }
 

@@ -116,11 +116,11 @@ fn Lines.parent_of(self, first: Place) -> Place? {
 // Returns the parent that a match's galaxy would have, but for an unlike galaxy that fell into it
 // as it split off. That one may be a visitor, and take its past away again.
 pub fn Lines.possible_parent(self, latest: Match) -> Place? {
-  if latest.back_from is not none { return none }
+  if latest.reemerged_from is not none { return none }
   line = @recent_line(latest.from)
   for place in line[..line.size - 1] {
     found = try @span.rows[@span.position(place)].matches[place.index]
-    if found.back_from is not none { return none }
+    if found.reemerged_from is not none { return none }
     if not is_within_gap(@span.max_gap, found.from.step, @now()) { return none }
 
     members = @span.members(place)
@@ -144,7 +144,7 @@ pub fn Lines.descends_from(self, place: Place, parent: Place) -> Bool {
 pub fn Lines.gives_way(self, piece: Match, parent: Place, rival: Place) -> Bool {
   @descends_from(rival, parent)
     and not @went_into(rival, piece.from)
-    and not (piece.back_from is not none and @went_into(piece.from, rival))
+    and not (piece.reemerged_from is not none and @went_into(piece.from, rival))
 }
 
 fn Lines.went_into(self, place: Place, host: Place) -> Bool {

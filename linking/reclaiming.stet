@@ -6,7 +6,7 @@ part of span
 // A clump's new match replaces its earlier one.
 fn Span.reclaim_lines(self, edit row: Matches) {
   proved require is_sound(@snapshots, @rows, 0, @rows.size, row), @reclaims_only_before(row, 0, 0)
-  claim is_sound(@snapshots, @rows, 0, @rows.size, row) and keeps_returns(old row, row)
+  claim is_sound(@snapshots, @rows, 0, @rows.size, row) and keeps_reemerged(old row, row)
   claim @adds_only_rematches(old row, row)
   claim if @keeps_ages(old row) { @keeps_ages(row) }
 
@@ -15,12 +15,12 @@ fn Span.reclaim_lines(self, edit row: Matches) {
   visitors = List.filled_by(last, at => @visitors(at, @snapshots[at].step))
   var confirmed = Set<Place>()
   for at in 0..last - 1 {
-    invariant is_sound(@snapshots, @rows, 0, last, row) and keeps_returns(old row, row)
+    invariant is_sound(@snapshots, @rows, 0, last, row) and keeps_reemerged(old row, row)
     invariant @reclaims_only_before(row, at, 0)
     invariant @adds_only_rematches(old row, row)
 
     for index, seen in next[at] {
-      invariant is_sound(@snapshots, @rows, 0, last, row) and keeps_returns(old row, row)
+      invariant is_sound(@snapshots, @rows, 0, last, row) and keeps_reemerged(old row, row)
       invariant @reclaims_only_before(row, at, index)
       invariant @adds_only_rematches(old row, row)
 
@@ -30,14 +30,14 @@ fn Span.reclaim_lines(self, edit row: Matches) {
       end = sightings.last() else continue
       if confirmed.has(end) { continue }
       seeker = @seeker(at, index, visitors[at])
-      (to, comeback) = seeker.comeback(@snapshots[last]) else continue
+      (to, reemerged) = seeker.find_reemergence(@snapshots[last]) else continue
 
       if edit row[to] is some(found) and found.from == end {
         // Its line got here anyway, so the sightings in between stand.
-        found.back_from = seeker.place.step
+        found.reemerged_from = seeker.place.step
         confirmed.add(end)
-      } else if row[to]?.back_from is none {
-        row[to] = Match { ..comeback, abandons: Branch { first_seen: sighting.step, sightings } }
+      } else if row[to]?.reemerged_from is none {
+        row[to] = Match { ..reemerged, abandons: Branch { first_seen: sighting.step, sightings } }
       }
     }
   }
@@ -49,7 +49,7 @@ fn Span.unconfirmed_line(self, next: [List<Place?>], sighting: Place) -> List<Pl
   doubted = @match_at(sighting)
   var line = List<Place>(), end = sighting
   loop {
-    if @match_at(end).back_from is some(step) and step < doubted.from.step { return [] }
+    if @match_at(end).reemerged_from is some(step) and step < doubted.from.step { return [] }
     line.push(end)
     end = next[@position(end)][end.index] else return line
   }

@@ -56,7 +56,7 @@ fn Search.belongs_to_another(self, index: Int) -> Bool {
 
 // For a clump that already has a match. Returns the index that its core reemerges at, and the match
 // for that, unless something like it has been seen in between.
-pub fn Seeker.comeback(self, snapshot: Snapshot) -> (Int, Match)? {
+pub fn Seeker.find_reemergence(self, snapshot: Snapshot) -> (Int, Match)? {
   claim if result is some((index, found)) {
     @could_make(found, snapshot, index)
       and found.guests.size == 0
@@ -68,7 +68,7 @@ pub fn Seeker.comeback(self, snapshot: Snapshot) -> (Int, Match)? {
   if @skipped.any(between => lookalike(core, between) is not none) { return none }
   if @skipped.any(between => lookalike(@members, between) is not none) { return none }
   if not is_reemergence(core, @skipped, snapshot, index) { return none }
-  (index, @return_as(snapshot, index, @particles))
+  (index, @reemerge_as(snapshot, index, @particles))
 }
 
 // Whether the particles reemerge in any of the snapshots that follow theirs.

@@ -31,7 +31,7 @@ pub data Match {
   // Whether the two ends are mostly the same. If not, the earlier one may still reemerge elsewhere.
   is_alike: Bool,
   // The step of the clump on this line that has reemerged here, if one has.
-  back_from: Int?,
+  reemerged_from: Int?,
   // If this replaces an earlier match, the sightings that that one led to.
   abandons: Branch? = none,
   // A piece of this galaxy that would have reemerged here, but gave way to this line.

@@ -41,14 +41,14 @@ pub fn Seeker.new(
   Seeker { place, members, particles: without(members, visitors), guests, first_seen, skipped }
 }
 
-pub fn Seeker.return_as(self, snapshot: Snapshot, index: Int, own: [u64]) -> Match {
+pub fn Seeker.reemerge_as(self, snapshot: Snapshot, index: Int, own: [u64]) -> Match {
   Match {
     from: @place,
     carried: snapshot.held(index, own),
     guests: [],
     first_seen: @first_seen,
     is_alike: true,
-    back_from: @place.step,
+    reemerged_from: @place.step,
   }
 }
 
@@ -105,7 +105,7 @@ pub fn Search.bid(self) -> Bid? {
 
   claim if result is some(bid) and bid.has_reemerged {
     bid.is_sighting
-      and bid.proposal.back_from is not none
+      and bid.proposal.reemerged_from is not none
       and fills(@seeker.members, @snapshot.members[bid.index])
   }
 
@@ -116,7 +116,7 @@ pub fn Search.bid(self) -> Bid? {
   }
 
   if @reemergence() is some(index) {
-    proposal = @seeker.return_as(@snapshot, index, @own)
+    proposal = @seeker.reemerge_as(@snapshot, index, @own)
     shared = proposal.carried.size
     return Bid { index, has_reemerged: true, is_sighting: true, has_joined: true, shared, proposal }
   }
@@ -138,7 +138,7 @@ pub fn Search.bid(self) -> Bid? {
     guests: [],
     first_seen: @seeker.first_seen,
     is_alike: is_most_of_both(top.shared, @core, clump) or is_most_of_both(brought, @own, clump),
-    back_from: none,
+    reemerged_from: none,
   }
 
   has_joined = has_core or @is_largest_share(top.shared)

@@ -16,8 +16,8 @@ import ./snapshot { Snapshot }
 import ./terms/particles { are_apart, are_same, comes_back, is_part_of }
 import ./terms/rows {
   gave_way_at, goes_back, has_match, has_same_matches, is_abandoned, is_clump, is_guest,
-  is_one_to_one, is_return_of, is_second_hand, is_seen, is_seen_as, is_sighting_in, is_sound,
-  is_sound_reprieve, is_visitor, keeps_age,
+  is_matched_or_gave_way, is_one_to_one, is_second_hand, is_seen, is_seen_as, is_sighting_in,
+  is_sound, is_sound_reprieve, is_visitor, keeps_age,
 }
 import ./timeline { Place, Timeline, is_within_gap }
 
@@ -66,7 +66,7 @@ pub fn Span.cut_to(self, size: Int) -> Span {
 // Works out the row of the last snapshot. Each of its fields depends on those before it.
 pub fn Span.last_row(self) -> Row {
   claim is_sound(@snapshots, @rows, 0, @rows.size, result.matches) and @keeps_ages(result.matches)
-  claim @has_returns(result.matches)
+  claim @keeps_reemerging_clumps(result.matches)
   claim every reprieve in result.reprieves {
     is_sound_reprieve(@snapshots, @rows, reprieve)
       or (@rows.size > 0 and @rows[@rows.size - 1].reprieves.has(reprieve))
@@ -140,7 +140,7 @@ fn Span.match_last(self, exact_returns: [ExactReturn]) -> Matches {
   proved require every back in exact_returns { back.is_in(self) }
   claim is_sound(@snapshots, @rows, 0, @rows.size, result)
   claim @keeps_ages(result)
-  claim @has_returns(result)
+  claim @keeps_reemerging_clumps(result)
 
   seekers = @seekers(Set.of(exact_returns.map(back => back.from)))
   var parts = Parts(self)
@@ -151,13 +151,14 @@ fn Span.match_last(self, exact_returns: [ExactReturn]) -> Matches {
   prove every turn, seeker in seekers {
     every at in 0..@rows.size {
       every to in 0..row.size {
-        if @is_seeker(seeker, at, seeker.place.index) and @has_return(at, seeker.place.index, to) {
+        if @is_seeker(seeker, at, seeker.place.index)
+            and @reemerges_as(at, seeker.place.index, to) {
           is_first_back(seekers, turn, @snapshots[@rows.size], to)
         }
       }
     }
   } by {
-    returner_is_first(self, seekers, turn, at, to)
+    reemerging_is_first(self, seekers, turn, at, to)
   }
 
   spec won = row

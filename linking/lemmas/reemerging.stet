@@ -4,7 +4,7 @@ part of tree
 
 // Whether a clump goes to the one that it came back as, unless it had already been seen again. Or
 // else it gave way to its parent's line there, and has joined that unless it's seen again.
-pub spec fn Tree.has_come_back(self, from: Place, to: Place) -> Bool {
+pub spec fn Tree.keeps_line(self, from: Place, to: Place) -> Bool {
   any next: Place {
     (@is_seen_next_as(from, next)
         and (next == to or next.step < to.step or @is_copy(from, next) or @gave_way(from, to)))
@@ -28,11 +28,11 @@ pub spec fn Tree.is_copy(self, from: Place, to: Place) -> Bool {
 
 pub proof fn reemerging_keeps_line(tree: Tree, from: Place, to: Place) {
   require tree.reemerges(from, to)
-  claim tree.has_come_back(from, to)
+  claim tree.keeps_line(from, to)
 
   prove every at in 0..tree.timeline.snapshots.size {
     every later in 0..tree.timeline.snapshots.size {
-      if tree.reemerges_between(at, later, from, to) { tree.has_come_back(from, to) }
+      if tree.reemerges_between(at, later, from, to) { tree.keeps_line(from, to) }
     }
   } by {
     is_seen_by_then(tree, at, later, from, to)
@@ -41,7 +41,7 @@ pub proof fn reemerging_keeps_line(tree: Tree, from: Place, to: Place) {
 
 proof fn is_seen_by_then(tree: Tree, at: Int, later: Int, from: Place, to: Place) {
   require tree.reemerges_between(at, later, from, to)
-  claim tree.has_come_back(from, to)
+  claim tree.keeps_line(from, to)
 
   (snapshots, rows) = (tree.timeline.snapshots, tree.sightings.rows)
   if not is_seen(snapshots, rows, at, from.index, later) { is_matched(tree, at, later, from, to) }
@@ -116,7 +116,7 @@ proof fn is_matched(tree: Tree, at: Int, later: Int, from: Place, to: Place) {
   }
 
   seen_in_span(snapshots, rows, span, start, at - start, from.index, later - start)
-  prove span.has_return(at - start, from.index, to.index)
+  prove span.reemerges_as(at - start, from.index, to.index)
   prove is_current(tree.timeline, rows, later)
 
   // An older clump that was back exactly would have lent it those particles.

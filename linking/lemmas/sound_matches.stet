@@ -23,14 +23,14 @@ proof fn winners_are_sound(span: Span, seekers: [Seeker], auction: Auction, row:
   claim span.accepts(row) and auction.allows(seekers, row) and span.reclaims_only_before(row, 0, 0)
 }
 
-proof fn returner_is_first(span: Span, seekers: [Seeker], turn: Int, at: Int, to: Int) {
+proof fn reemerging_is_first(span: Span, seekers: [Seeker], turn: Int, at: Int, to: Int) {
   require are_oldest_first(seekers), 0 <= turn < seekers.size
   require every seeker in seekers {
     any earlier in 0..span.rows.size { span.is_seeker(seeker, earlier, seeker.place.index) }
   }
 
   require span.is_seeker(seekers[turn], at, seekers[turn].place.index),
-    span.has_return(at, seekers[turn].place.index, to)
+    span.reemerges_as(at, seekers[turn].place.index, to)
   claim is_first_back(seekers, turn, span.snapshots[span.rows.size], to)
 }
 

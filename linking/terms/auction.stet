@@ -50,11 +50,12 @@ pub spec fn Auction.allows(self, seekers: [Seeker], row: Matches) -> Bool {
   }
 }
 
-pub spec fn Auction.has_return(self, from: Place, index: Int) -> Bool {
+// Whether the best bid for the clump at `index` is that of `from`, which reemerges there.
+pub spec fn Auction.is_won_by_reemerging(self, from: Place, index: Int) -> Bool {
   0 <= index < @best.size
     and @best[index] is some(bid)
     and bid.is_sighting
-    and bid.proposal.back_from is not none
+    and bid.proposal.reemerged_from is not none
     and bid.proposal.from == from
 }
 
@@ -74,7 +75,7 @@ pub spec fn has_guests_among(row: Matches, seekers: [Seeker]) -> Bool {
 // Whether a joiner has taken the place of a match, and names it if it had reemerged.
 pub spec fn Auction.is_heir(self, entry: Match?, before: Match?, index: Int) -> Bool {
   entry is some(heir)
-    and heir.gave_way == (if before?.back_from is none { none } else { before?.from })
+    and heir.gave_way == (if before?.reemerged_from is none { none } else { before?.from })
     and any bid in @joiners {
       bid.index == index and identical(heir, Match { ..bid.proposal, gave_way: heir.gave_way })
     }

@@ -283,7 +283,7 @@ pub spec fn is_seen_as(
 }
 
 // Whether a clump is matched here, or would have been but for its parent's line.
-pub spec fn is_return_of(entry: Match?, snapshot: Snapshot, index: Int) -> Bool {
+pub spec fn is_matched_or_gave_way(entry: Match?, snapshot: Snapshot, index: Int) -> Bool {
   entry is some(found)
     and (is_clump(found.from, snapshot, index)
       or (found.gave_way is some(piece) and is_clump(piece, snapshot, index)))

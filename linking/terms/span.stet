@@ -4,12 +4,12 @@ part of span
 
 // Whether each clump that comes back is matched, or has given way to its parent's line, or to an
 // older clump that's back exactly.
-pub spec fn Span.has_returns(self, row: Matches) -> Bool {
+pub spec fn Span.keeps_reemerging_clumps(self, row: Matches) -> Bool {
   every at, snapshot in @snapshots {
     every index in 0..snapshot.members.size {
       every to, entry in row {
-        if @has_return(at, index, to) {
-          is_return_of(entry, snapshot, index)
+        if @reemerges_as(at, index, to) {
+          is_matched_or_gave_way(entry, snapshot, index)
             or (entry?.from is some(from) and from.step < snapshot.step and @is_restored(from, to))
         }
       }
@@ -34,7 +34,7 @@ pub spec fn Span.keeps_ages(self, row: Matches) -> Bool {
 
 // Whether a missing clump comes back as the last snapshot's clump at `to`. It has no visitors or
 // guests, and no older clump that's missing has any of its particles.
-pub spec fn Span.has_return(self, at: Int, index: Int, to: Int) -> Bool {
+pub spec fn Span.reemerges_as(self, at: Int, index: Int, to: Int) -> Bool {
   last = @rows.size
   if not (0 <= at < last < @snapshots.size and 0 <= to < @snapshots[last].members.size) {
     return false
@@ -90,10 +90,10 @@ spec fn are_oldest_first(seekers: [Seeker]) -> Bool {
 }
 
 // Whether each clump that had reemerged still has its match.
-spec fn keeps_returns(before: Matches, after: Matches) -> Bool {
+spec fn keeps_reemerged(before: Matches, after: Matches) -> Bool {
   before.size == after.size and every index, entry in before {
-    if entry is some(found) and found.back_from is not none {
-      after[index] is some(kept) and kept.from == found.from and kept.back_from is not none
+    if entry is some(found) and found.reemerged_from is not none {
+      after[index] is some(kept) and kept.from == found.from and kept.reemerged_from is not none
     }
   }
 }
@@ -127,17 +127,17 @@ spec fn Span.reclaims_only_before(self, row: Matches, at: Int, index: Int) -> Bo
 }
 
 // Whether each clump that had reemerged keeps its match, unless an older one has it back.
-spec fn Span.keeps_older_returns(self, before: Matches, after: Matches) -> Bool {
+spec fn Span.keeps_older_reemerged(self, before: Matches, after: Matches) -> Bool {
   before.size == after.size and every index, entry in before {
     if entry is some(found) {
       after[index] is some(kept)
         and ((kept.from == found.from
             and kept.gave_way == found.gave_way
-            and (found.back_from is none or kept.back_from is not none))
+            and (found.reemerged_from is none or kept.reemerged_from is not none))
           or (@is_restored(kept.from, index)
-            and (found.back_from is none or kept.from.step < found.from.step)
+            and (found.reemerged_from is none or kept.from.step < found.from.step)
             and if found.gave_way is some(piece) { kept.from.step < piece.step }
-            and kept.back_from is not none))
+            and kept.reemerged_from is not none))
     }
   }
 }
