@@ -1,7 +1,7 @@
 // A run of snapshots with their matches. Each decision is given just the span that it may depend
 // on, so it only has to be made again when something in that span changes.
 
-part lemmas/sound_matches, reclaiming, restoring, terms/span
+part lemmas/sound_matches, giving_back, terms/span
 
 import ./auction { Auction, has_guests_among }
 import ./debris { Debris, fallen, find_debris, passers_by }
@@ -334,6 +334,10 @@ pub fn Span.position(self, place: Place) -> Int {
   at = @snapshots.partition_point(snapshot => snapshot.step < place.step)
   if @snapshots[at].step != place.step { panic("a place is in one of the span's snapshots") }
   at
+}
+
+pub fn Span.match_at(self, sighting: Place) -> read Match {
+  @rows[@position(sighting)].matches[sighting.index] else panic("a sighting has a match")
 }
 
 pub fn Span.members(self, place: Place) -> [u64] {
