@@ -1,4 +1,4 @@
-// Decides which earlier clump, if any, each clump of one snapshot is a new sighting of.
+// Gives each clump of a snapshot to the best of the seekers that bid for it.
 
 part giving_way, terms/auction
 
