@@ -53,7 +53,7 @@ pub fn unlabeled(step: Int, clumps: [Clump]) -> Snapshot fails BadSnapshot {
 }
 
 // The labels of one snapshot's clumps.
-pub type Catalog { label_by_index: List<Int>, index_by_label: Map<Int, Int> }
+pub type SnapshotLabels { label_by_index: List<Int>, index_by_label: Map<Int, Int> }
   // Each clump has one label, and each label has one clump.
   claim every index, label in @label_by_index { @index_by_label.get(label) == index }
   claim every label: Int {
@@ -61,7 +61,7 @@ pub type Catalog { label_by_index: List<Int>, index_by_label: Map<Int, Int> }
   }
 
 // The snapshot has to be the one that was made from these clumps.
-pub fn Catalog.new(snapshot: Snapshot, clumps: [Clump]) -> Catalog {
+pub fn SnapshotLabels.new(snapshot: Snapshot, clumps: [Clump]) -> SnapshotLabels {
   proved require are_well_formed(clumps), is_permutation(snapshot.members, particles_of(clumps))
   claim result.label_by_index.size == snapshot.members.size
   claim every label: Int {
@@ -114,22 +114,22 @@ pub fn Catalog.new(snapshot: Snapshot, clumps: [Clump]) -> Catalog {
     index_by_label[clump.label] = index
   }
 
-  Catalog { label_by_index, index_by_label }
+  SnapshotLabels { label_by_index, index_by_label }
 }
 
-// Has a catalog for each snapshot, by its step.
-pub type Labels { catalogs: Map<Int, Catalog> }
+// The labels of all the snapshots.
+pub type Labels { by_step: Map<Int, SnapshotLabels> }
 
-pub fn Labels.new() -> Labels { Labels { catalogs: Map() } }
+pub fn Labels.new() -> Labels { Labels { by_step: Map() } }
 
-pub fn Labels.add(edit self, step: Int, take catalog: Catalog) { @catalogs[step] = catalog }
+pub fn Labels.add(edit self, step: Int, take labels: SnapshotLabels) { @by_step[step] = labels }
 
 // How many clumps have labels at a step, if there's a snapshot there.
-pub spec fn Labels.count_at(self, step: Int) -> Int? { @catalogs.get(step)?.label_by_index.size }
+pub spec fn Labels.count_at(self, step: Int) -> Int? { @by_step.get(step)?.label_by_index.size }
 
 pub spec fn Labels.index_of(self, id: ClumpId) -> Int? {
-  catalog = try @catalogs.get(id.step)
-  catalog.index_by_label.get(id.label)
+  labels = try @by_step.get(id.step)
+  labels.index_by_label.get(id.label)
 }
 
 pub spec fn Labels.place_of(self, id: ClumpId) -> Place {
@@ -143,13 +143,13 @@ pub fn Labels.locate(self, id: ClumpId) -> Place fails Unknown {
     @count_at(id.step) is some(count) and 0 <= result.index < count
   }
 
-  catalog = @catalogs.get(id.step) else fail :step
-  index = catalog.index_by_label.get(id.label) else fail :label
+  labels = @by_step.get(id.step) else fail :step
+  index = labels.index_by_label.get(id.label) else fail :label
   Place { step: id.step, index }
 }
 
 pub fn Labels.id_of(self, place: Place) -> ClumpId {
   claim result.step == place.step and @index_of(result) == place.index
 
-  ClumpId { step: place.step, label: @catalogs[place.step].label_by_index[place.index] }
+  ClumpId { step: place.step, label: @by_step[place.step].label_by_index[place.index] }
 }

@@ -5,7 +5,7 @@ fn two_clumps(first: [u64], second: [u64]) -> Snapshot {
 test "a label names its clump, wherever the snapshot puts that" {
   clumps = [Clump { label: 7, particles: [5, 6] }, Clump { label: -3, particles: [9, 2] }]
   var labels = Labels()
-  labels.add(4, Catalog(unlabeled(4, clumps), clumps))
+  labels.add(4, SnapshotLabels(unlabeled(4, clumps), clumps))
   expect [0, 1].map(index => labels.id_of(Place { step: 4, index }).label) == [-3, 7]
   expect labels.locate(ClumpId { step: 4, label: 7 }) == Place { step: 4, index: 1 }
   expect labels.locate(ClumpId { step: 4, label: 0 }) fails :label

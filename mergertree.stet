@@ -4,7 +4,7 @@ part rules
 
 import ./ending
 import ./labels {
-  Catalog, Clump, ClumpId, Labels, Unknown, are_well_formed, particles_of, unlabeled,
+  Clump, ClumpId, Labels, SnapshotLabels, Unknown, are_well_formed, particles_of, unlabeled,
 }
 import ./linking/snapshot { BadSnapshot, order_is_ignored }
 import ./linking/timeline { Place }
@@ -96,14 +96,14 @@ export fn History.add_snapshot(edit self, step: Int, clumps: [Clump]) fails BadS
   }
 
   snapshot = unlabeled(step, clumps)
-  catalog = Catalog(snapshot, clumps)
+  new_labels = SnapshotLabels(snapshot, clumps)
   if @tree.is_past_end(step) {
     ending.append(edit @tree, @labels, snapshot)
   } else {
     @tree.insert(snapshot)
   }
 
-  @labels.add(step, catalog)
+  @labels.add(step, new_labels)
 }
 
 // Says that the simulation has stopped, so that nothing waits for the gap any more. What's merging
