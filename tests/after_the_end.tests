@@ -2,14 +2,14 @@
 
 import random
 import ./rules { expect_same }
-import ./scenes { add, catalog, ended_history_of, everything, fate, history_of, id }
+import ./scenes { add, catalog, everything, fate, id, play }
 import ./universes { Frame, Group, Universe }
 import /labels { ClumpId }
 import /mergertree { History }
 import /selection { Selection }
 
 test "a snapshot that takes nothing back is appended, and the run stays ended" {
-  var history = ended_history_of(30, ["A:0-99 B:100-149 C:200-219", "A:0-149 C:200-219 D:300-309"])
+  var history = play(30, "A:0-99 B:100-149 C:200-219 | A:0-149 C:200-219 D:300-309", :ended)
   add(edit history, 20, "A:0-149,200-219")
   expect catalog(history) == "B0 into A10 at 100:50, C10 into A20 at 150:20"
   expect fate(history, "A10") == "continued A20" and fate(history, "D10") == "dissolved"
@@ -20,7 +20,7 @@ test "a snapshot that takes nothing back is appended, and the run stays ended" {
 test "one in which a merged or dissolved galaxy comes back is refused, and changes nothing" {
   (last, expected) = each(("A:0-149", "merged A10"), ("A:0-99", "dissolved"))
   apart = "A:0-99 B:100-149"
-  var history = ended_history_of(20, [apart, last])
+  var history = play(20, "{apart} | {last}", :ended)
   (entries, rows) = (catalog(history), history.rate_table(everything))
 
   expect add(edit history, 20, apart) fails :changes_ended_run(20)
@@ -34,49 +34,53 @@ test "one in which a merged or dissolved galaxy comes back is refused, and chang
 }
 
 test "so is one in which a piece rejoins that a row has counted as a galaxy" {
-  var history = ended_history_of(20, ["A:0-99", "A:0-59 B:60-99"])
+  var history = play(20, "A:0-99 | A:0-59 B:60-99", :ended)
   expect add(edit history, 20, "A:0-99") fails :changes_ended_run(20)
   expect history.rate_table(everything).map(row => row.galaxies) == [1, 2]
 }
 
 test "a dissolution isn't taken back, even if a piece of the same mass would keep its row the same" {
-  var history = ended_history_of(20, ["A:0-99 C:200-239", "A:0-59 B:60-99"])
+  var history = play(20, "A:0-99 C:200-239 | A:0-59 B:60-99", :ended)
   expect add(edit history, 20, "A:0-99 C:200-239") fails :changes_ended_run(20)
 }
 
 // A comes out of X as Q rejoins P, so there would still be three galaxies, but lighter ones.
 test "a row can't change for any least mass" {
-  var history = ended_history_of(20, ["A:0-9 P:100-199", "X:0-9,20-39 P:100-159 Q:160-199"])
+  var history = play(20, "A:0-9 P:100-199 | X:0-9,20-39 P:100-159 Q:160-199", :ended)
   expect add(edit history, 20, "A:0-9 X:20-39 P:100-199") fails :changes_ended_run(20)
 }
 
 // Random universes found this, and the next.
 test "an entry can't change, even if its secondary and the rows wouldn't" {
-  var history = ended_history_of(60, [
-    "A:9,11,13,16,24 B:0-2,4-6,12,14,15,18,21,22 C:3,7,8,10,17,19,20,23,25,26",
-    "A:7,9,11,13,16,24 B:1,2,4,12,14,22 C:0,5,6,8,10,15,18,20,21,23,25,26 D:3,17,19",
-    "A:3,7,9,11,13,16,17,19,24 B:4,12,14,22 C:0,5,6,8,10,15,18,20,21,23,25,26 E:1,2",
-  ])
+  var history = play(
+    60,
+    """
+      A:9,11,13,16,24 B:0-2,4-6,12,14,15,18,21,22 C:3,7,8,10,17,19,20,23,25,26 |
+      A:7,9,11,13,16,24 B:1,2,4,12,14,22 C:0,5,6,8,10,15,18,20,21,23,25,26 D:3,17,19 |
+      A:3,7,9,11,13,16,17,19,24 B:4,12,14,22 C:0,5,6,8,10,15,18,20,21,23,25,26 E:1,2
+      """,
+    :ended,
+  )
 
   next = "A:0-2,5-9,11,13,15,16,18,20,21,23-26 B:4,10,12,14,22"
   expect add(edit history, 40, next) fails :changes_ended_run(40)
 }
 
 test "other galaxies may stand in a row, if they have the same masses" {
-  var history = history_of(50, ["A:0 B:1,4", "A:0 C:2,3 B:1 D:4"])
+  var history = play(50, "A:0 B:1,4 | A:0 C:2,3 B:1 D:4")
   add(edit history, 30, "A:0 B:1,3 C:2 D:4")
   history.end_run()
   expect add(edit history, 50, "A:0 C:2,3 B:1") succeeds
 }
 
 test "a dissolved galaxy may turn out to be a stray, since that changes no answer" {
-  var history = ended_history_of(20, ["A:0-99 B:100-149", "A:0-99"])
+  var history = play(20, "A:0-99 B:100-149 | A:0-99", :ended)
   add(edit history, 20, "A:0-103")
   expect fate(history, "B0") == "dissolved"
 }
 
 test "a snapshot that's badly formed is refused for that first" {
-  var history = ended_history_of(20, ["A:0-99 B:100-149", "A:0-149"])
+  var history = play(20, "A:0-99 B:100-149 | A:0-149", :ended)
   expect add(edit history, 20, "A:0-99 B:99-149") fails :repeated_particle(99)
 }
 

@@ -1,6 +1,6 @@
 // Once a run has ended, nothing waits for the gap.
 
-import ./scenes { add, catalog, ended_history_of, everything, fate, history_of, id }
+import ./scenes { add, catalog, everything, fate, id, play }
 import /mergertree { History }
 import /rates { RateRow }
 import /selection { Selection }
@@ -10,7 +10,7 @@ fn final_row(step: Int, galaxies: Int, mergers: Int = 0) -> RateRow {
 }
 
 test "a clump that's merging at the end has merged, however large the gap" {
-  var history = history_of(each(20, u64.max_value()), ["A:0-99 B:100-149", "A:0-149"])
+  var history = play(each(20, u64.max_value()), "A:0-99 B:100-149 | A:0-149")
   expect fate(history, "B0") == "merging A10"
   pending = history.pending_mergers(id("A10"))
 
@@ -29,8 +29,8 @@ test "a clump that's merging at the end has merged, however large the gap" {
 }
 
 test "a missing galaxy or a stray has dissolved at the end, but a final galaxy stays undecided" {
-  var history =
-    history_of(each(20, u64.max_value()), ["A:0-99 B:100-149", each("A:0-99", "A:0-103")])
+  last = each("A:0-99", "A:0-103")
+  var history = play(each(20, u64.max_value()), "A:0-99 B:100-149 | {last}")
   expect fate(history, "B0") == "undecided"
 
   history.end_run()
@@ -39,9 +39,9 @@ test "a missing galaxy or a stray has dissolved at the end, but a final galaxy s
 }
 
 test "the end makes no merger of a piece or a visitor" {
-  scene = ["A:0-99 V:200-229", "A:0-59,200-229 B:60-99", "A:0-99 V:200-229"]
-  ended = ended_history_of(20, scene)
-  for history in [history_of(20, scene), ended] {
+  scene = "A:0-99 V:200-229 | A:0-59,200-229 B:60-99 | A:0-99 V:200-229"
+  ended = play(20, scene, :ended)
+  for history in [play(20, scene), ended] {
     expect fate(history, "B10") == "rejoined A20" and fate(history, "V0") == "continued V20"
     expect catalog(history) == ""
   }
@@ -51,7 +51,7 @@ test "the end makes no merger of a piece or a visitor" {
 
 test "a merger that the end settles is listed, selected and counted like any other" {
   between = "A:0-249 C:250-269"
-  var history = history_of(30, ["A:0-199 B:200-249 C:250-269", between, between, "A:0-269"])
+  var history = play(30, "A:0-199 B:200-249 C:250-269 | {between} | {between} | A:0-269")
   expect catalog(history) == "B0 into A10 at 200:50"
 
   history.end_run()
@@ -67,7 +67,7 @@ test "a merger that the end settles is listed, selected and counted like any oth
 }
 
 test "a snapshot that's inserted after the end is linked as usual, and the run stays ended" {
-  var history = history_of(30, ["A:0-99 B:100-149"])
+  var history = play(30, "A:0-99 B:100-149")
   add(edit history, 20, "A:0-149")
   history.end_run()
   expect catalog(history) == "B0 into A20 at 100:50"
@@ -91,9 +91,9 @@ test "a history with no snapshots refuses to end, and goes on as before" {
 }
 
 test "a history whose only snapshot has no clumps can be ended" {
-  expect ended_history_of(20, [""]).rate_table(everything) == [final_row(0, galaxies: 0)]
+  expect play(20, "", :ended).rate_table(everything) == [final_row(0, galaxies: 0)]
 }
 
 test "if the last snapshot has no clumps, no galaxy is final" {
-  expect fate(ended_history_of(20, ["A:0-99", ""]), "A0") == "dissolved"
+  expect fate(play(20, "A:0-99 |", :ended), "A0") == "dissolved"
 }

@@ -1,55 +1,80 @@
 // Galaxies that come out exactly as they went in, however they were divided in between.
 
 import random
-import ./scenes { catalog, finished, flybys, galaxies, line }
+import ./scenes { catalog, flybys, galaxies, line, play }
 import ./staging { Galaxy, blend, observe_all }
 import ./universes { Universe }
 import /labels { ClumpId }
 
 test "a flyby is no merger if the boundary between the two was drawn wrongly" {
-  history = finished(
-    30,
-    each(
-      "A:0-19 B:20-99 | A:0-54 B:55-99 | X:0-99 | A:0-19 B:20-99",
-      "A:0-39 B:40-99 | A:0-68 B:69-99 | A:0-32 B:33-99 | A:0-39 B:40-99",
-    ),
+  scene = each(
+    "A:0-19 B:20-99 | A:0-54 B:55-99 | X:0-99 | A:0-19 B:20-99",
+    "A:0-39 B:40-99 | A:0-68 B:69-99 | A:0-32 B:33-99 | A:0-39 B:40-99",
   )
 
+  history = play(30, scene, :settled)
   expect catalog(history) == "" and galaxies(history).all(count => count == 2)
   expect line(history, "A30").starts_with("A0 ") and line(history, "B30").starts_with("B0 ")
 }
 
 test "a galaxy that's partly seen on its way through a smaller one keeps its own past" {
   apart = "A:0-99 B:200-249"
-  history = finished(40, "{apart} | A:0-39 B:200-249 | X:0-39,200-249 | X:0-99,200-249 | {apart}")
+  history = play(
+    40,
+    """
+      {apart} |
+      A:0-39 B:200-249 |
+      X:0-39,200-249 |
+      X:0-99,200-249 |
+      {apart}
+      """,
+    :settled,
+  )
+
   expect catalog(history) == "" and galaxies(history).all(count => count == 2)
   expect line(history, "A40").starts_with("A0 ") and line(history, "B40").starts_with("B0 ")
   expect flybys(history, each("A40", "B40")) != ""
 }
 
 test "a third galaxy with a past of its own still merges, though it was mostly their particles" {
-  history = finished(
+  history = play(
     30,
-    "A:0-99 B:100-199 S:200-229 H:300-999 | A:0-79 S:80-119,200-229 B:120-199 H:300-999"
-      + " | A:0-99 B:100-199 H:200-229,300-999",
+    """
+      A:0-99 B:100-199 S:200-229 H:300-999 |
+      A:0-79 S:80-119,200-229 B:120-199 H:300-999 |
+      A:0-99 B:100-199 H:200-229,300-999
+      """,
+    :settled,
   )
+
   expect catalog(history) == "S10 into H20 at 700:70"
 }
 
 // The staged flybys found this. B is out at step 20, and then meets A again.
 test "a wrong division that turns up again doesn't spoil a second flyby" {
   (apart, wrong) = ("A:0-2 B:3-10", "K:0-6 L:7-10")
-  history = finished(
+  history = play(
     50,
-    "{apart} | M:0-5 N:6-10 | K:0-1 M:2 B:3-10 | {wrong} | {apart} | {wrong} | L:0 K:1-10 | {apart}",
+    """
+      {apart} |
+      M:0-5 N:6-10 |
+      K:0-1 M:2 B:3-10 |
+      {wrong} |
+      {apart} |
+      {wrong} |
+      L:0 K:1-10 |
+      {apart}
+      """,
+    :settled,
   )
+
   expect catalog(history) == "" and galaxies(history).all(count => count == 2)
   expect line(history, "A70").starts_with("A0 ") and line(history, "B70").starts_with("B0 ")
 }
 
 // README.md gives this limit.
 test "a blend that has come apart isn't back exactly when its galaxies merge" {
-  history = finished(30, "A:0-49 B:50-89 | X:0-89 | A:0-39 B:45-89 | X:0-89")
+  history = play(30, "A:0-49 B:50-89 | X:0-89 | A:0-39 B:45-89 | X:0-89", :settled)
   expect catalog(history) == "A20 into X30 at 45:40"
 }
 

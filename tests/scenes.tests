@@ -1,5 +1,6 @@
-// A short way to write histories. The snapshot "A:0-9,20 B:10-19" has two clumps, which are labeled
-// by letters, and "B30" is the clump B at step 30.
+// A short way to write histories. A scene has snapshots at steps 0, 10, 20 and so on, with "|"
+// between them. The snapshot "A:0-9,20 B:10-19" has two clumps, which are labeled by letters, and
+// "B30" is the clump B at step 30.
 
 import /labels { Clump, ClumpId }
 import /mergertree { History }
@@ -11,6 +12,32 @@ pub const everything = Selection {
   last_step: Int.max_value(),
   min_mass: 0,
   min_ratio: 0.0,
+}
+
+// What happens after a scene's last snapshot.
+pub type Finish =
+  | running
+  | ended
+  // The run goes on, with that snapshot this many more times.
+  | repeated(Size)
+  // Nothing is left to wait for. The test is run for each way to get there, which are to end the
+  // run, and to repeat that snapshot ten more times.
+  | settled
+
+// Returns the history of a scene.
+pub fn play(max_gap: u64, scene: Str, finish: Finish = :running) -> History {
+  var history = History(max_gap)
+  snapshots = scene.split('|').list()
+  for at, snapshot in snapshots { add(edit history, 10 * at, snapshot) }
+
+  way = if finish == :settled { each(Finish.ended, Finish.repeated(10)) } else { finish }
+  if way == :ended { history.end_run() }
+  if way is :repeated(times) {
+    last = snapshots.size - 1
+    for at in last + 1..=last + times { add(edit history, 10 * at, snapshots[last]) }
+  }
+
+  history
 }
 
 // Takes the snapshots to be at steps 0, 10, 20 and so on.
@@ -26,21 +53,6 @@ pub fn settled_history_of(max_gap: u64, snapshots: [Str]) -> History {
   last = snapshots.size - 1
   for at in last + 1..=last + 3 { add(edit history, 10 * at, snapshots[last]) }
   history
-}
-
-// The same as `history_of`, with the run ended.
-pub fn ended_history_of(max_gap: u64, snapshots: [Str]) -> History {
-  var history = history_of(max_gap, snapshots)
-  history.end_run()
-  history
-}
-
-// Takes snapshots with "|" between them. It tries both ways to settle them, which are to end the
-// run, and to repeat the last one ten more times.
-pub fn finished(max_gap: Int, scene: Str) -> History {
-  snapshots = scene.split('|').list()
-  if each(true, false) { return ended_history_of(u64(max_gap), snapshots) }
-  history_of(u64(max_gap), snapshots + List.filled(10, snapshots[snapshots.size - 1]))
 }
 
 pub fn add(edit history: History, step: Int, snapshot: Str) {

@@ -1,7 +1,7 @@
 // A galaxy may briefly split while a dwarf or a visitor is inside it.
 
 import random
-import ./scenes { catalog, everything, fate, finished, flybys, galaxies, id, line }
+import ./scenes { catalog, everything, fate, flybys, galaxies, id, line, play }
 import /mergertree { History }
 
 test "a dwarf in a piece has merged where it fell in, and the piece rejoins" {
@@ -10,38 +10,38 @@ test "a dwarf in a piece has merged where it fell in, and the piece rejoins" {
     ("H:0-179 S:180-189 T:190-199", "S0 into H10 at 180:10, T0 into H10 at 180:10", 3),
   )
 
-  history = finished(30, "{first} | H:0-199 | H:0-119 P:120-199 | H:0-199")
+  history = play(30, "{first} | H:0-199 | H:0-119 P:120-199 | H:0-199", :settled)
   expect catalog(history) == expected and fate(history, "P20") == "rejoined H30"
   expect flybys(history, "H30") == "" and galaxies(history).starts_with([count, 1, 1, 1])
 }
 
 test "a host doesn't lose its past to a dwarf in its piece" {
-  history = finished(30, "H:0-189 S:190-199 | H:0-199 | H:0-104 P:105-199 | H:20-199")
+  history = play(30, "H:0-189 S:190-199 | H:0-199 | H:0-104 P:105-199 | H:20-199", :settled)
   expect line(history, "H30") == "H0 H10 H20 H30" and catalog(history) == "S0 into H10 at 190:10"
 }
 
 test "nor does a dwarf take a piece if it was missed or in another piece just before" {
   before = each("H:0-189", "H:0-119 P:120-199")
   scene = "H:0-189 S:190-199 | H:0-199 | {before} | Q:0-49,190-199 H:50-189 | H:0-199"
-  history = finished(each(30, 40), scene)
+  history = play(each(30, 40), scene, :settled)
   expect catalog(history) == "S0 into H10 at 190:10" and fate(history, "Q30") == "rejoined H40"
 }
 
 test "a dwarf that's most of the piece has reemerged" {
-  history = finished(30, "H:0-189 S:190-199 | H:0-199 | H:0-184 S:185-199")
+  history = play(30, "H:0-189 S:190-199 | H:0-199 | H:0-184 S:185-199", :settled)
   expect line(history, "S20") == "S0 S20" and catalog(history) == ""
 }
 
 // README.md gives these two limits.
 test "a dwarf has merged where it fell in, even if the piece never rejoins" {
-  history = finished(30, "H:0-189 S:190-199 | H:0-199 | H:0-179 P:180-199")
+  history = play(30, "H:0-189 S:190-199 | H:0-199 | H:0-179 P:180-199", :settled)
   expect catalog(history) == "S0 into H10 at 190:10" and line(history, "P20") == "P20"
 }
 
 test "dwarfs have left together if less than a quarter of their clump is the host's core" {
   (cut, expected) =
     each((174, "T0 into P20 at 10:10"), (173, "S0 into H10 at 180:10, T0 into H10 at 180:10"))
-  history = finished(30, "H:0-179 S:180-189 T:190-199 | H:0-199 | H:0-{cut - 1} P:{cut}-199")
+  history = play(30, "H:0-179 S:180-189 T:190-199 | H:0-199 | H:0-{cut - 1} P:{cut}-199", :settled)
   expect catalog(history) == expected
 }
 
@@ -86,7 +86,7 @@ test "wherever its dwarfs are, a host's brief split changes none of its mergers"
   }
 
   split = Split.random(last, rng.between(1, 3), edit rng)
-  history = finished(10 * rng.between(split.lasts + 1, 6), "{first} | {split.scene}")
+  history = play(u64(10 * rng.between(split.lasts + 1, 6)), "{first} | {split.scene}", :settled)
   split.expect_to_rejoin(history)
   expect history.merger_catalog(everything).map(it => (it.secondary, it.remnant))
     == dwarfs.map(dwarf => (id("{dwarf}0"), id("H10")))
@@ -96,7 +96,7 @@ test "wherever its dwarfs are, a host's brief split changes none of its mergers"
 
 test "a piece with a visitor in it rejoins, and its parent's line carries on" {
   (apart, blend) = ("H:0-99 V:200-229", "H:0-99,200-229")
-  history = finished(40, "{apart} | {blend} | H:0-59 P:60-99,200-229 | {blend} | {apart}")
+  history = play(40, "{apart} | {blend} | H:0-59 P:60-99,200-229 | {blend} | {apart}", :settled)
   expect catalog(history) == "" and fate(history, "P20") == "rejoined H30"
   expect line(history, "H40") == "H0 H10 H20 H30 H40" and line(history, "V40") == "V0 V40"
   expect flybys(history, each("H40", "V40")) == "V0 through H10"
@@ -104,7 +104,7 @@ test "a piece with a visitor in it rejoins, and its parent's line carries on" {
 }
 
 test "the parent's line also carries on if what fell in as it split turns out to stay" {
-  history = finished(30, "H:0-199 S:200-219 | H:0-104 P:105-219 | H:0-219")
+  history = play(30, "H:0-199 S:200-219 | H:0-104 P:105-219 | H:0-219", :settled)
   expect line(history, "H20") == "H0 H10 H20" and catalog(history) == "P10 into H20 at 105:115"
 }
 
@@ -115,7 +115,7 @@ test "wherever its visitor is, a host's brief split is no merger" (seed: u64) {
   split = Split.random(last, rng.below(3), edit rng)
   back = split.joined_step() + 10
   scene = "H:0-299 V:300-{last} | {split.scene} | H:{split.lost + 1}-299 V:301-{last}"
-  history = finished(back + 10 * rng.below(3), scene)
+  history = play(u64(back + 10 * rng.below(3)), scene, :settled)
 
   split.expect_to_rejoin(history)
   expect catalog(history) == "" and galaxies(history).all(count => count == 2)
@@ -126,6 +126,6 @@ test "wherever its visitor is, a host's brief split is no merger" (seed: u64) {
 
 test "a flyby is listed once, even if the visitor's particles are missed on the way" {
   (apart, blend) = ("H:0-99 V:200-229", "H:0-99,200-229")
-  history = finished(40, "{apart} | {blend} | H:0-99 | {blend} | {apart}")
+  history = play(40, "{apart} | {blend} | H:0-99 | {blend} | {apart}", :settled)
   expect flybys(history, each("H40", "V40")) == "V0 through H10"
 }
