@@ -1,16 +1,20 @@
 // The list of a whole history's mergers.
 
-import ./scenes { add, catalog, everything, history_of, id, masses, settled_history_of }
+import ./scenes { add, catalog, everything, id, masses, play }
 import /mergertree { History }
 import /selection { Selection }
 
 fn stripped_satellite() -> History {
-  settled_history_of(20, [
-    "A:0-999 B:1000-1499",
-    "A:0-1199 B:1200-1499",
-    "A:0-1339 B:1340-1499",
-    "A:0-1499",
-  ])
+  play(
+    20,
+    """
+      A:0-999 B:1000-1499 |
+      A:0-1199 B:1200-1499 |
+      A:0-1339 B:1340-1499 |
+      A:0-1499
+      """,
+    :repeated(3),
+  )
 }
 
 test "a merger is selected right up to each limit, and not past it" {
@@ -30,26 +34,33 @@ test "a merger is selected right up to each limit, and not past it" {
 }
 
 test "a piece or a visitor makes no entry" {
-  split = settled_history_of(20, ["A:0-99 S:100-119", "A:0-59 B:60-99 S:100-119", "A:0-119"])
+  split = play(20, "A:0-99 S:100-119 | A:0-59 B:60-99 S:100-119 | A:0-119", :repeated(3))
   expect catalog(split) == "S10 into A20 at 60:20"
 
-  visited = settled_history_of(20, [
-    "A:0-399 B:400-499 V:500-549",
-    "A:0-399 B:400-549",
-    "A:0-399 B:400-479 V:500-549",
-    "A:0-479 V:500-549",
-  ])
+  visited = play(
+    20,
+    """
+      A:0-399 B:400-499 V:500-549 |
+      A:0-399 B:400-549 |
+      A:0-399 B:400-479 V:500-549 |
+      A:0-479 V:500-549
+      """,
+    :repeated(3),
+  )
 
   expect catalog(visited) == "B20 into A30 at 400:80"
 }
 
 test "the catalog has the mergers of side branches, and of galaxies that dissolved" {
-  history = settled_history_of(20, [
-    "Z:0-99 Y:100-149 B:200-239 C:240-249",
-    "Z:0-149 B:200-249",
-    "Z:0-149,200-249",
-    "",
-  ])
+  history = play(
+    20,
+    """
+      Z:0-99 Y:100-149 B:200-239 C:240-249 |
+      Z:0-149 B:200-249 |
+      Z:0-149,200-249 |
+      """,
+    :repeated(3),
+  )
 
   expect catalog(history) == "Y0 into Z10 at 100:50, C0 into B10 at 40:10, B10 into Z20 at 150:50"
   expect history.merger_catalog(everything).map(it => it.peak_ratio) == [0.5, 0.25, 1.0 / 3.0]
@@ -58,31 +69,39 @@ test "the catalog has the mergers of side branches, and of galaxies that dissolv
 }
 
 test "it has a merger into a piece, or into a newer galaxy" {
-  piece = settled_history_of(30, [
-    "A:0-99 S:100-109",
-    "A:0-59 B:60-99 S:100-109",
-    "A:0-59 B:60-109",
-    "A:0-109",
-  ])
+  piece = play(
+    30,
+    """
+      A:0-99 S:100-109 |
+      A:0-59 B:60-99 S:100-109 |
+      A:0-59 B:60-109 |
+      A:0-109
+      """,
+    :repeated(3),
+  )
 
   expect catalog(piece) == "S10 into B20 at 40:10"
 
-  newer = settled_history_of(20, ["B:0-99", "B:0-59 A:200-279", "A:0-59,200-279"])
+  newer = play(20, "B:0-99 | B:0-59 A:200-279 | A:0-59,200-279", :repeated(3))
   expect catalog(newer) == "B10 into A20 at 80:60"
 }
 
 test "a remnant's secondaries are in order of step, and then of lowest particle" {
-  history = settled_history_of(20, [
-    "A:0-99 B:130-134 C:110-129 D:100-109",
-    "A:0-99 C:110-129 D:100-109",
-    "A:0-134",
-  ])
+  history = play(
+    20,
+    """
+      A:0-99 B:130-134 C:110-129 D:100-109 |
+      A:0-99 C:110-129 D:100-109 |
+      A:0-134
+      """,
+    :repeated(3),
+  )
 
   expect catalog(history) == "B0 into A20 at 100:5, D10 into A20 at 100:10, C10 into A20 at 100:20"
 }
 
 test "a pending merger isn't in the catalog" {
-  var history = history_of(20, ["A:0-99 B:100-149", "A:0-149"])
+  var history = play(20, "A:0-99 B:100-149 | A:0-149")
   expect catalog(history) == ""
 
   add(edit history, 20, "A:0-149")
@@ -93,7 +112,7 @@ test "a pending merger isn't in the catalog" {
 test "an entry stays selected when a visitor comes out of its remnant" {
   (first, blend, parted) = ("A:0-99 B:100-149 V:200-229", "A:0-149,200-229", "A:0-149 V:200-229")
   heavy = Selection { ..everything, min_mass: 180 }
-  var history = history_of(30, [first, "V:200-229", blend, blend])
+  var history = play(30, "{first} | V:200-229 | {blend} | {blend}")
   expect catalog(history, heavy) == "B0 into A20 at 100:50"
 
   add(edit history, 40, parted)
@@ -103,7 +122,7 @@ test "an entry stays selected when a visitor comes out of its remnant" {
   expect catalog(history, Selection { ..everything, min_mass: 181 }) == ""
 
   // If it's out by the time the merger is settled, it never counts.
-  sooner = settled_history_of(30, [first, "V:200-229", blend, parted])
+  sooner = play(30, "{first} | V:200-229 | {blend} | {parted}", :repeated(3))
   expect catalog(sooner, Selection { ..everything, min_mass: 151 }) == ""
 }
 
