@@ -33,17 +33,14 @@ test "a primary that begins after the secondary's peak is taken at its first clu
 }
 
 test "a visitor doesn't raise a peak" {
-  history = play(
-    20,
+  scene = """
+    A:0-399 B:400-499 V:500-549 |
+    A:0-399 B:400-549 |
+    A:0-399 B:400-479 V:500-549 |
+    A:0-479 V:500-549
     """
-      A:0-399 B:400-499 V:500-549 |
-      A:0-399 B:400-549 |
-      A:0-399 B:400-479 V:500-549 |
-      A:0-479 V:500-549
-      """,
-    :repeated(3),
-  )
 
+  history = play(20, scene, :repeated(3))
   expect mergers(history, "A30") == "B20 into A30 at 400:80"
   expect describe(history.mergers(id("A30"))) == ["A10 (400), B10 (100), 0.25"]
 }

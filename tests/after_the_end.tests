@@ -52,16 +52,13 @@ test "a row can't change for any least mass" {
 
 // Random universes found this, and the next.
 test "an entry can't change, even if its secondary and the rows wouldn't" {
-  var history = play(
-    60,
+  scene = """
+    A:9,11,13,16,24 B:0-2,4-6,12,14,15,18,21,22 C:3,7,8,10,17,19,20,23,25,26 |
+    A:7,9,11,13,16,24 B:1,2,4,12,14,22 C:0,5,6,8,10,15,18,20,21,23,25,26 D:3,17,19 |
+    A:3,7,9,11,13,16,17,19,24 B:4,12,14,22 C:0,5,6,8,10,15,18,20,21,23,25,26 E:1,2
     """
-      A:9,11,13,16,24 B:0-2,4-6,12,14,15,18,21,22 C:3,7,8,10,17,19,20,23,25,26 |
-      A:7,9,11,13,16,24 B:1,2,4,12,14,22 C:0,5,6,8,10,15,18,20,21,23,25,26 D:3,17,19 |
-      A:3,7,9,11,13,16,17,19,24 B:4,12,14,22 C:0,5,6,8,10,15,18,20,21,23,25,26 E:1,2
-      """,
-    :ended,
-  )
 
+  var history = play(60, scene, :ended)
   next = "A:0-2,5-9,11,13,15,16,18,20,21,23-26 B:4,10,12,14,22"
   expect add(edit history, 40, next) fails :changes_ended_run(40)
 }

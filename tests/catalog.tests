@@ -5,16 +5,14 @@ import /mergertree { History }
 import /selection { Selection }
 
 fn stripped_satellite() -> History {
-  play(
-    20,
+  scene = """
+    A:0-999 B:1000-1499 |
+    A:0-1199 B:1200-1499 |
+    A:0-1339 B:1340-1499 |
+    A:0-1499
     """
-      A:0-999 B:1000-1499 |
-      A:0-1199 B:1200-1499 |
-      A:0-1339 B:1340-1499 |
-      A:0-1499
-      """,
-    :repeated(3),
-  )
+
+  play(20, scene, :repeated(3))
 }
 
 test "a merger is selected right up to each limit, and not past it" {
@@ -37,31 +35,25 @@ test "a piece or a visitor makes no entry" {
   split = play(20, "A:0-99 S:100-119 | A:0-59 B:60-99 S:100-119 | A:0-119", :repeated(3))
   expect catalog(split) == "S10 into A20 at 60:20"
 
-  visited = play(
-    20,
+  scene = """
+    A:0-399 B:400-499 V:500-549 |
+    A:0-399 B:400-549 |
+    A:0-399 B:400-479 V:500-549 |
+    A:0-479 V:500-549
     """
-      A:0-399 B:400-499 V:500-549 |
-      A:0-399 B:400-549 |
-      A:0-399 B:400-479 V:500-549 |
-      A:0-479 V:500-549
-      """,
-    :repeated(3),
-  )
 
+  visited = play(20, scene, :repeated(3))
   expect catalog(visited) == "B20 into A30 at 400:80"
 }
 
 test "the catalog has the mergers of side branches, and of galaxies that dissolved" {
-  history = play(
-    20,
+  scene = """
+    Z:0-99 Y:100-149 B:200-239 C:240-249 |
+    Z:0-149 B:200-249 |
+    Z:0-149,200-249 |
     """
-      Z:0-99 Y:100-149 B:200-239 C:240-249 |
-      Z:0-149 B:200-249 |
-      Z:0-149,200-249 |
-      """,
-    :repeated(3),
-  )
 
+  history = play(20, scene, :repeated(3))
   expect catalog(history) == "Y0 into Z10 at 100:50, C0 into B10 at 40:10, B10 into Z20 at 150:50"
   expect history.merger_catalog(everything).map(it => it.peak_ratio) == [0.5, 0.25, 1.0 / 3.0]
   expect catalog(history, Selection { ..everything, min_ratio: 1.0 / 3.0 })
@@ -69,17 +61,14 @@ test "the catalog has the mergers of side branches, and of galaxies that dissolv
 }
 
 test "it has a merger into a piece, or into a newer galaxy" {
-  piece = play(
-    30,
+  scene = """
+    A:0-99 S:100-109 |
+    A:0-59 B:60-99 S:100-109 |
+    A:0-59 B:60-109 |
+    A:0-109
     """
-      A:0-99 S:100-109 |
-      A:0-59 B:60-99 S:100-109 |
-      A:0-59 B:60-109 |
-      A:0-109
-      """,
-    :repeated(3),
-  )
 
+  piece = play(30, scene, :repeated(3))
   expect catalog(piece) == "S10 into B20 at 40:10"
 
   newer = play(20, "B:0-99 | B:0-59 A:200-279 | A:0-59,200-279", :repeated(3))
@@ -87,16 +76,13 @@ test "it has a merger into a piece, or into a newer galaxy" {
 }
 
 test "a remnant's secondaries are in order of step, and then of lowest particle" {
-  history = play(
-    20,
+  scene = """
+    A:0-99 B:130-134 C:110-129 D:100-109 |
+    A:0-99 C:110-129 D:100-109 |
+    A:0-134
     """
-      A:0-99 B:130-134 C:110-129 D:100-109 |
-      A:0-99 C:110-129 D:100-109 |
-      A:0-134
-      """,
-    :repeated(3),
-  )
 
+  history = play(20, scene, :repeated(3))
   expect catalog(history) == "B0 into A20 at 100:5, D10 into A20 at 100:10, C10 into A20 at 100:20"
 }
 

@@ -19,55 +19,46 @@ test "a flyby is no merger if the boundary between the two was drawn wrongly" {
 
 test "a galaxy that's partly seen on its way through a smaller one keeps its own past" {
   apart = "A:0-99 B:200-249"
-  history = play(
-    40,
+  scene = """
+    {apart} |
+    A:0-39 B:200-249 |
+    X:0-39,200-249 |
+    X:0-99,200-249 |
+    {apart}
     """
-      {apart} |
-      A:0-39 B:200-249 |
-      X:0-39,200-249 |
-      X:0-99,200-249 |
-      {apart}
-      """,
-    :settled,
-  )
 
+  history = play(40, scene, :settled)
   expect catalog(history) == "" and galaxies(history).all(count => count == 2)
   expect line(history, "A40").starts_with("A0 ") and line(history, "B40").starts_with("B0 ")
   expect flybys(history, each("A40", "B40")) != ""
 }
 
 test "a third galaxy with a past of its own still merges, though it was mostly their particles" {
-  history = play(
-    30,
+  scene = """
+    A:0-99 B:100-199 S:200-229 H:300-999 |
+    A:0-79 S:80-119,200-229 B:120-199 H:300-999 |
+    A:0-99 B:100-199 H:200-229,300-999
     """
-      A:0-99 B:100-199 S:200-229 H:300-999 |
-      A:0-79 S:80-119,200-229 B:120-199 H:300-999 |
-      A:0-99 B:100-199 H:200-229,300-999
-      """,
-    :settled,
-  )
 
+  history = play(30, scene, :settled)
   expect catalog(history) == "S10 into H20 at 700:70"
 }
 
 // The staged flybys found this. B is out at step 20, and then meets A again.
 test "a wrong division that turns up again doesn't spoil a second flyby" {
   (apart, wrong) = ("A:0-2 B:3-10", "K:0-6 L:7-10")
-  history = play(
-    50,
+  scene = """
+    {apart} |
+    M:0-5 N:6-10 |
+    K:0-1 M:2 B:3-10 |
+    {wrong} |
+    {apart} |
+    {wrong} |
+    L:0 K:1-10 |
+    {apart}
     """
-      {apart} |
-      M:0-5 N:6-10 |
-      K:0-1 M:2 B:3-10 |
-      {wrong} |
-      {apart} |
-      {wrong} |
-      L:0 K:1-10 |
-      {apart}
-      """,
-    :settled,
-  )
 
+  history = play(50, scene, :settled)
   expect catalog(history) == "" and galaxies(history).all(count => count == 2)
   expect line(history, "A70").starts_with("A0 ") and line(history, "B70").starts_with("B0 ")
 }

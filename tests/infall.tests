@@ -5,16 +5,13 @@ import ./scenes { catalog, everything, fate, galaxies, id, line, play }
 
 test "a galaxy merges where most of it turns up, and not where its scrap goes" {
   (third, afterward) = each(("", ""), ("G:500-699", "G:0-19,500-699"))
-  history = play(
-    30,
+  scene = """
+    A:0-99 H:200-399 {third} |
+    S:0-19 H:200-399 {third} |
+    H:20-99,200-399 {afterward}
     """
-      A:0-99 H:200-399 {third} |
-      S:0-19 H:200-399 {third} |
-      H:20-99,200-399 {afterward}
-      """,
-    :settled,
-  )
 
+  history = play(30, scene, :settled)
   expect catalog(history) == "A0 into H20 at 200:100" and fate(history, "S10") == "dissolved"
   expect history.merger_catalog(everything)[0].peak_ratio == 0.5
   expect galaxies(history).starts_with(if third == "" { [2, 2, 1] } else { [3, 3, 2] })
@@ -35,17 +32,14 @@ test "it hasn't merged if it comes out again, or a quarter of it does" {
 }
 
 test "a dwarf that it had just swallowed merged with it, and not with its host" {
-  history = play(
-    30,
+  scene = """
+    A:0-89 D:90-99 H:200-399 |
+    A:0-99 H:200-399 |
+    S:0-19 H:200-399 |
+    H:20-99,200-399
     """
-      A:0-89 D:90-99 H:200-399 |
-      A:0-99 H:200-399 |
-      S:0-19 H:200-399 |
-      H:20-99,200-399
-      """,
-    :settled,
-  )
 
+  history = play(30, scene, :settled)
   expect catalog(history) == "D0 into A10 at 90:10, A10 into H30 at 200:100"
 }
 

@@ -28,16 +28,13 @@ test "a satellite that splits just before it merges counts twice" {
 }
 
 test "a galaxy that crosses one host, and merges with another, adds to the first one's mass" {
-  history = play(
-    30,
+  scene = """
+    A:0-99 B:100-149 C:200-599 D:700-724 |
+    A:0-149 C:200-599 D:700-724 |
+    A:0-99,700-724 C:100-149,200-599
     """
-      A:0-99 B:100-149 C:200-599 D:700-724 |
-      A:0-149 C:200-599 D:700-724 |
-      A:0-99,700-724 C:100-149,200-599
-      """,
-    :settled,
-  )
 
+  history = play(30, scene, :settled)
   expect catalog(history) == "D10 into A20 at 150:25, B0 into C20 at 400:50"
   expect masses(history, "A20") == [100, 150, 125] and flybys(history, "A20") == ""
 }
@@ -53,17 +50,14 @@ test "a remnant that's partly missed can pass for the smaller galaxy reemerging"
 }
 
 test "a merger into a piece is measured against the piece, and isn't in the host's own list" {
-  history = play(
-    30,
+  scene = """
+    H:0-99 S:200-219 |
+    H:0-59 P:60-99 S:200-219 |
+    H:0-59 P:60-99,200-219 |
+    H:0-99,200-219
     """
-      H:0-99 S:200-219 |
-      H:0-59 P:60-99 S:200-219 |
-      H:0-59 P:60-99,200-219 |
-      H:0-99,200-219
-      """,
-    :settled,
-  )
 
+  history = play(30, scene, :settled)
   expect catalog(history) == "S10 into P20 at 40:20" and peak_ratios(history) == [0.5]
   expect fate(history, "P20") == "rejoined H30" and mergers(history, "H30") == ""
 }

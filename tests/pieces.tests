@@ -108,17 +108,14 @@ test "a parent's line that's already inside a piece doesn't take it over later" 
 }
 
 test "a parent has rejoined its piece, if that carried on by a past that it has lost since" {
-  history = play(
-    30,
+  scene = """
+    A:0-99 Q:300-399 |
+    A:0-54 B:55-99,300 |
+    A:15-99 |
+    A:15-99 Q:301-399
     """
-      A:0-99 Q:300-399 |
-      A:0-54 B:55-99,300 |
-      A:15-99 |
-      A:15-99 Q:301-399
-      """,
-    :settled,
-  )
 
+  history = play(30, scene, :settled)
   expect catalog(history) == "" and fate(history, "A10") == "rejoined A20"
   expect line(history, "A30") == "B10 A20 A30" and galaxies(history).all(count => count == 2)
 }

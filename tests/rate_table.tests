@@ -40,17 +40,14 @@ test "a piece that gains a past as it rejoins doesn't change the rows that were 
 }
 
 test "a hidden galaxy counts at the mass that it had, and its host counts without it" {
-  history = play(
-    20,
+  scene = """
+    A:0-399 B:400-499 V:500-549 |
+    A:0-399 B:400-549 |
+    A:0-399 B:400-479 V:500-549 |
+    A:0-479 V:500-549
     """
-      A:0-399 B:400-499 V:500-549 |
-      A:0-399 B:400-549 |
-      A:0-399 B:400-479 V:500-549 |
-      A:0-479 V:500-549
-      """,
-    :repeated(3),
-  )
 
+  history = play(20, scene, :repeated(3))
   early = Selection { ..everything, first_step: 0, last_step: 30 }
   expect galaxies(history, early) == [3, 3, 3, 2]
   expect galaxies(history, Selection { ..early, min_mass: 100 }) == [2, 2, 1, 1]
@@ -65,16 +62,13 @@ test "a missing galaxy counts if it goes on to merge, but not if it's a stray" {
 }
 
 test "an empty snapshot has a row, and a least ratio leaves out no galaxy" {
-  history = play(
-    20,
+  scene = """
+    Z:0-99 Y:100-149 B:200-239 C:240-249 |
+    Z:0-149 B:200-249 |
+    Z:0-149,200-249 |
     """
-      Z:0-99 Y:100-149 B:200-239 C:240-249 |
-      Z:0-149 B:200-249 |
-      Z:0-149,200-249 |
-      """,
-    :repeated(3),
-  )
 
+  history = play(20, scene, :repeated(3))
   major = Selection { ..everything, min_ratio: 0.3 }
   expect galaxies(history, each(everything, major)) == [4, 2, 1, 0, 0, 0, 0]
   expect mergers(history) == [0, 2, 1, 0, 0, 0, 0]
@@ -98,17 +92,14 @@ test "a row's merger is pending at first, and the row is final after twice the g
 }
 
 test "a scrap isn't a galaxy" {
-  history = play(
-    30,
+  scene = """
+    A:0-999 B:1000-1099 |
+    A:0-1099 |
+    A:0-1059 F:1060-1099 |
+    A:0-999 B:1000-1099
     """
-      A:0-999 B:1000-1099 |
-      A:0-1099 |
-      A:0-1059 F:1060-1099 |
-      A:0-999 B:1000-1099
-      """,
-    :repeated(3),
-  )
 
+  history = play(30, scene, :repeated(3))
   expect catalog(history) == "" and galaxies(history) == [2; 7]
 }
 
