@@ -1,7 +1,7 @@
 // A clump finder may see just a scrap of a galaxy that's hidden.
 
 import random
-import ./scenes { add, fate, history_of, id, line, mergers, settled_history_of }
+import ./scenes { add, fate, id, line, mergers, play }
 import ./staging { Finder, Galaxy, blend }
 import ./universes { Frame, Universe }
 import /labels { ClumpId }
@@ -78,12 +78,8 @@ test "a clump is a scrap exactly if the galaxy in it was hidden before it was fi
 }
 
 test "a galaxy whose center is seen as it passes through another hasn't merged" {
-  history = history_of(20, [
-    "B:0-99 H:200-999",
-    "F:0-29,200 H:30-99,201-999",
-    each("B:0-99 H:200-999", "B:0-99,200 H:201-999"),
-    "B:0-99 H:200-999",
-  ])
+  between = each("B:0-99 H:200-999", "B:0-99,200 H:201-999")
+  history = play(20, "B:0-99 H:200-999 | F:0-29,200 H:30-99,201-999 | {between} | B:0-99 H:200-999")
 
   expect line(history, "B30") == "B0 B20 B30" and fate(history, "F10") == "dissolved"
   expect history.mergers(id("B30")).is_empty() and history.mergers(id("H30")).is_empty()
@@ -91,84 +87,96 @@ test "a galaxy whose center is seen as it passes through another hasn't merged" 
 
 test "a galaxy with a past of its own can merge, though most of its clump was a scrap" {
   last = "B:0-99 H:100-119,200-999"
-  history =
-    history_of(20, ["B:0-99 S:100-119 H:200-999", "S:0-29,100-119 H:30-99,200-999", last, last])
+  history = play(20, """
+    B:0-99 S:100-119 H:200-999 |
+    S:0-29,100-119 H:30-99,200-999 |
+    {last} |
+    {last}
+    """)
+
   expect fate(history, "S10") == "merged H20"
 }
 
 test "a galaxy isn't a scrap of one that was only hidden after it was first seen" {
-  history = settled_history_of(30, [
-    "B:0-99 H:200-999",
-    "B:0-99 S:100-119 H:200-999",
-    "S:0-29,100-119 H:30-99,200-999",
-    "B:0-99 H:100-119,200-999",
-  ])
+  scene = """
+    B:0-99 H:200-999 |
+    B:0-99 S:100-119 H:200-999 |
+    S:0-29,100-119 H:30-99,200-999 |
+    B:0-99 H:100-119,200-999
+    """
 
+  history = play(30, scene, :repeated(3))
   expect fate(history, "S20") == "merged H30"
     and mergers(history, "H60") == "S20 into H30 at 800:20"
 }
 
 test "nor is it a scrap of that one because a third galaxy has left its line" {
-  history = settled_history_of(30, [
-    "A:0-9 B:100-199 H:300-999",
-    "X:0-9,20-39 B:100-199 H:300-999",
-    "X:0-9,20-39,100-139 H:140-199,300-999",
-    "A:0-9 B:100-199 H:20-39,300-999",
-  ])
+  scene = """
+    A:0-9 B:100-199 H:300-999 |
+    X:0-9,20-39 B:100-199 H:300-999 |
+    X:0-9,20-39,100-139 H:140-199,300-999 |
+    A:0-9 B:100-199 H:20-39,300-999
+    """
 
+  history = play(30, scene, :repeated(3))
   expect mergers(history, "H60") == "X20 into H30 at 700:20"
 }
 
 test "a galaxy that comes back doesn't merge along with its scrap" {
   last = "A:0-97 H:98-99,200-499"
-  history = history_of(20, ["A:0-99 H:200-499", "F:98-99 H:200-499", last, last])
+  history = play(20, "A:0-99 H:200-499 | F:98-99 H:200-499 | {last} | {last}")
   expect line(history, "A30") == "A0 A20 A30" and line(history, "F10") == "F10"
 }
 
 test "a galaxy that comes back hasn't merged into a satellite that outweighed its scrap" {
   last = "A:0-99,200-209"
-  history = history_of(20, ["A:0-99 S:200-209", "F:95-99 S:200-209", last, last])
+  history = play(20, "A:0-99 S:200-209 | F:95-99 S:200-209 | {last} | {last}")
   expect line(history, "A30") == "A0 A20 A30" and fate(history, "F10") == "dissolved"
   expect history.mergers(id("A30")).map(merger => merger.mass_ratio) == [0.1]
 }
 
 test "a dwarf that picks up a scrap of a missing giant doesn't become that giant" {
-  history =
-    history_of(20, ["A:0-999 S:2000-2019", "S:970-999,2000-2019", "A:0-969 S:970-999,2000-2019"])
+  history = play(20, "A:0-999 S:2000-2019 | S:970-999,2000-2019 | A:0-969 S:970-999,2000-2019")
   expect line(history, "A20") == "A0 A20" and line(history, "S20") == "S0 S10 S20"
 }
 
 test "a scrap stays on the line if the galaxy comes back around it, or never does" {
-  history = history_of(30, ["A:0-99", "F:0-39", each("A:0-99", "A:0-44")])
+  last = each("A:0-99", "A:0-44")
+  history = play(30, "A:0-99 | F:0-39 | {last}")
   expect line(history, "A20") == "A0 F10 A20"
 }
 
 test "a scrap that leaves again doesn't take the galaxy's past with it" {
-  history = history_of(each(20, 30), ["A:0-99", "F:0-9", "A:0-99", "A:10-99 F:0-9"])
+  history = play(each(20, 30), "A:0-99 | F:0-9 | A:0-99 | A:10-99 F:0-9")
   expect line(history, "A30") == "A0 F10 A20 A30"
 }
 
 test "a scrap that its galaxy has left doesn't merge by a stray particle" {
   last = "A:0-99,200-209 H:300-999"
-  history =
-    history_of(20, ["A:0-99 S:200-209 H:300-999", "F:95-99,300 S:200-209 H:301-999", last, last])
+  history = play(20, """
+    A:0-99 S:200-209 H:300-999 |
+    F:95-99,300 S:200-209 H:301-999 |
+    {last} |
+    {last}
+    """)
 
   expect fate(history, "F10") == "dissolved"
 }
 
 test "a galaxy that's stripped doesn't merge into a scrap that it had taken back" {
-  history = history_of(30, [
-    "A:0-99 H:200-999",
-    "F:0-39 H:40-99,200-999",
-    "A:0-99 H:200-999",
-    each("A:0-59 H:60-99,200-999", "H:0-99,200-999"),
-    "A:0-59 H:60-99,200-999",
-  ])
+  between = each("A:0-59 H:60-99,200-999", "H:0-99,200-999")
+  history = play(30, """
+    A:0-99 H:200-999 |
+    F:0-39 H:40-99,200-999 |
+    A:0-99 H:200-999 |
+    {between} |
+    A:0-59 H:60-99,200-999
+    """)
 
   expect line(history, "A40").starts_with("A0 A20") and fate(history, "F10") == "dissolved"
 }
 
 test "a scrap can't take the galaxy's past in the very snapshot in which that comes back" {
-  history = history_of(30, ["A:0-99", "F:0-9", "X:0-39", "A:10-99 F:0-9"])
+  history = play(30, "A:0-99 | F:0-9 | X:0-39 | A:10-99 F:0-9")
   expect line(history, "A30") == "A0 F10 X20 A30"
 }
