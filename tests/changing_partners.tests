@@ -2,7 +2,7 @@
 // that each is seen by itself at least once in every gap.
 
 import random
-import ./scenes { fate, history_of, line }
+import ./scenes { fate, line, play }
 import ./staging { Finder, Galaxy, blend, make_galaxies }
 import ./universes { Frame, Universe }
 import /labels { ClumpId }
@@ -80,105 +80,101 @@ test "galaxies that change partners keep their lines, and only real mergers coun
 
 // These are the cases that the staged cluster found, and others like them.
 test "a blend that came apart doesn't take its galaxies back when they meet again" {
-  history = history_of(40, [
-    "A:0-98 C:100-198 D:200-399",
-    "X:0-98,100-198 D:200-399",
-    "C:100-198 D:0-98,200-399",
-    "X:0-98,100-198 D:200-399",
-    "A:0-98 C:100-198 D:200-399",
-  ])
+  history = play(40, """
+    A:0-98 C:100-198 D:200-399 |
+    X:0-98,100-198 D:200-399 |
+    C:100-198 D:0-98,200-399 |
+    X:0-98,100-198 D:200-399 |
+    A:0-98 C:100-198 D:200-399
+    """)
 
   expect line(history, "A40") == "A0 X10 A40" and line(history, "C40") == "C0 C20 X30 C40"
 }
 
 test "a host doesn't follow its guests when it leaves them for another galaxy" {
-  history = history_of(30, [
-    "A:0-99 B:100-189 C:200-289 D:300-599",
-    "X:0-189,200-289 D:300-599",
-    "Y:100-189,200-289 D:0-99,300-599",
-    "A:0-99 B:100-189 C:200-289 D:300-599",
-  ])
+  history = play(30, """
+    A:0-99 B:100-189 C:200-289 D:300-599 |
+    X:0-189,200-289 D:300-599 |
+    Y:100-189,200-289 D:0-99,300-599 |
+    A:0-99 B:100-189 C:200-289 D:300-599
+    """)
 
   expect line(history, "A30") == "A0 X10 A30" and line(history, "B30") == "B0 Y20 B30"
 }
 
 test "a host doesn't follow its guests when it goes missing" {
-  history = history_of(30, [
-    "A:0-99 B:100-189 C:200-289",
-    "X:0-189,200-289",
-    each("Y:100-189,200-289", "Y:99-189,200-289"),
-    "A:0-99 B:100-189 C:200-289",
-  ])
+  between = each("Y:100-189,200-289", "Y:99-189,200-289")
+  history = play(30, """
+    A:0-99 B:100-189 C:200-289 |
+    X:0-189,200-289 |
+    {between} |
+    A:0-99 B:100-189 C:200-289
+    """)
 
   expect line(history, "A30") == "A0 X10 A30" and line(history, "B30") == "B0 Y20 B30"
 }
 
 test "two galaxies that blend after leaving others don't make a merger" {
-  history = history_of(30, [
-    "A:0-299 B:300-399 C:400-498 D:500-598",
-    "A:0-299 B:300-498,900-901 D:500-598",
-    "A:0-299,400-498 B:300-399,500-598,902",
-    "A:0-299 B:300-399,902 C:400-498 D:500-598",
-  ])
+  history = play(30, """
+    A:0-299 B:300-399 C:400-498 D:500-598 |
+    A:0-299 B:300-498,900-901 D:500-598 |
+    A:0-299,400-498 B:300-399,500-598,902 |
+    A:0-299 B:300-399,902 C:400-498 D:500-598
+    """)
 
   expect line(history, "B30") == "B0 B10 B20 B30" and line(history, "D30") == "D0 D10 D30"
 }
 
 test "a galaxy that comes out hasn't merged, though its guest left to merge with another" {
-  history = history_of(30, [
-    "C:0-99 E:100-198 A:200-599 D:600-899",
-    "C:0-99 A:100-198,200-599 D:600-899",
-    "C:0-198 A:200-599 D:600-899",
-    "A:100-198,200-599 D:0-99,600-899",
-    "C:0-89 A:100-198,200-599 D:90-99,600-899",
-  ])
+  history = play(30, """
+    C:0-99 E:100-198 A:200-599 D:600-899 |
+    C:0-99 A:100-198,200-599 D:600-899 |
+    C:0-198 A:200-599 D:600-899 |
+    A:100-198,200-599 D:0-99,600-899 |
+    C:0-89 A:100-198,200-599 D:90-99,600-899
+    """)
 
   expect line(history, "C40") == "C0 C10 C20 C40"
 }
 
 test "a host and its guest can part, and merge with different galaxies" {
   last = "C:100-198,200-499 D:0-97,500-699"
-  history = history_of(30, [
-    "A:0-99 B:100-198 C:200-499 D:500-699",
-    "X:0-198 C:200-499 D:500-699",
-    last,
-    last,
-    last,
-  ])
+  history = play(30, """
+    A:0-99 B:100-198 C:200-499 D:500-699 |
+    X:0-198 C:200-499 D:500-699 |
+    {last} |
+    {last} |
+    {last}
+    """)
 
   expect fate(history, "X10") == "merged D20" and fate(history, "B0") == "merged C20"
 }
 
 test "a remnant can reemerge without the galaxy that it began as, once the others have merged" {
-  history = history_of(20, [
-    "A:0-99 B:100-189 C:200-279 H:300-999",
-    "X:0-189,200-279 H:300-999",
-    "H:0-189,200-279,300-999",
-    "Y:100-189,200-279 H:0-99,300-999",
-  ])
+  history = play(20, """
+    A:0-99 B:100-189 C:200-279 H:300-999 |
+    X:0-189,200-279 H:300-999 |
+    H:0-189,200-279,300-999 |
+    Y:100-189,200-279 H:0-99,300-999
+    """)
 
   expect fate(history, "X10") == "continued Y30"
 }
 
 test "a host doesn't reemerge as a clump that has its guest and only a few of its own particles" {
-  history = history_of(40, [
-    "C:0-99 A:100-198 D:200-298",
-    "X:0-198 D:200-298",
-    "D:200-298",
-    "Y:97-298",
-    "C:0-99 A:100-198 D:200-298",
-  ])
+  history = play(40, """
+    C:0-99 A:100-198 D:200-298 |
+    X:0-198 D:200-298 |
+    D:200-298 |
+    Y:97-298 |
+    C:0-99 A:100-198 D:200-298
+    """)
 
   expect line(history, "C40") == "C0 X10 C40"
 }
 
 test "two guests that leave together aren't a piece because some of their particles were missed" {
-  history = history_of(30, [
-    "A:0-99 B:100-189 C:200-289",
-    "X:0-299",
-    "A:0-99 Y:100-299",
-    "A:0-99 Y:100-299",
-  ])
+  history = play(30, "A:0-99 B:100-189 C:200-289 | X:0-299 | A:0-99 Y:100-299 | A:0-99 Y:100-299")
 
   expect line(history, "Y30") == "B0 Y20 Y30" and fate(history, "C0") == "merged Y20"
 }

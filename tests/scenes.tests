@@ -40,21 +40,6 @@ pub fn play(max_gap: u64, scene: Str, finish: Finish = :running) -> History {
   history
 }
 
-// Takes the snapshots to be at steps 0, 10, 20 and so on.
-pub fn history_of(max_gap: u64, snapshots: [Str]) -> History {
-  var history = History(max_gap)
-  for at, snapshot in snapshots { add(edit history, 10 * at, snapshot) }
-  history
-}
-
-// The same, with the last snapshot repeated three more times.
-pub fn settled_history_of(max_gap: u64, snapshots: [Str]) -> History {
-  var history = history_of(max_gap, snapshots)
-  last = snapshots.size - 1
-  for at in last + 1..=last + 3 { add(edit history, 10 * at, snapshots[last]) }
-  history
-}
-
 pub fn add(edit history: History, step: Int, snapshot: Str) {
   clumps = snapshot.words().map(word => (Int(word[0]), parse_particles(word[2..])))
   history.add_snapshot(step, clumps.map(clump => Clump { label: clump.0, particles: clump.1 }))
