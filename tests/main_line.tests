@@ -17,8 +17,8 @@ test "ties go to the clump with the lowest particle" {
 }
 
 test "a disappearance is bridged up to the gap, and no further" {
-  expect line(play(30, "A:0-9 | |  | A:0-9"), "A30") == "A0 A30"
-  expect line(play(29, "A:0-9 | |  | A:0-9"), "A30") == "A30"
+  expect line(play(30, "A:0-9 | | | A:0-9"), "A30") == "A0 A30"
+  expect line(play(29, "A:0-9 | | | A:0-9"), "A30") == "A30"
 }
 
 test "a stray particle doesn't end the search for a missing galaxy" {

@@ -74,19 +74,8 @@ test "a survivor is no piece of the galaxy that it came out of, even if it outwe
   (last, expected) =
     each(("A:0-1099", "B20 into A30 at 1075:25"), ("A:0-9,1075-1099", "A20 into A30 at 25:30"))
   before = if last == "A:0-1099" { "A:0-1074 B:1075-1099" } else { "A:0-29 B:1075-1099" }
-  expect mergers(
-    play(
-      20,
-      """
-        {apart} |
-        A:0-1099 |
-        {before} |
-        {last}
-        """,
-      :repeated(3),
-    ),
-    "A30",
-  ) == expected
+  history = play(20, "{apart} | A:0-1099 | {before} | {last}", :repeated(3))
+  expect mergers(history, "A30") == expected
 }
 
 test "a piece of a stripped galaxy rejoins what's left of it, whichever brings more" {

@@ -1,17 +1,19 @@
-// The last part of the plain model, which works out every answer from the links. The test
-// compares the library's answers with those, for any gap.
+// This folder is a plain model of the rules in README.md and NOTES.md, for any gap. It shares no
+// code with the library, has no index, and takes all the snapshots at once. It has four parts:
+// sightings.tests, links.tests, debris.tests, and this one, which works out every answer from the
+// links. The tests at its end compare the library's answers with those.
 
 import random
-import ./plain_debris { unless_debris }
-import ./plain_links { Clump, follow }
-import ./plain_sightings { Galaxies, held, is_most, lowest }
-import ./universes { Group, Universe, random_selection }
+import ./debris { unless_debris }
+import ./links { Clump, follow }
+import ./sightings { Galaxies, held, is_most, lowest }
 import /labels { ClumpId }
 import /linking/tree { Fate }
 import /mergertree { History }
 import /rates { RateRow }
 import /reports { Flyby, Growth, Merger }
 import /selection { Selection }
+import /tests/universes { Group, Universe, random_selection }
 
 // Its clumps are in order of step, and then of lowest particle, as the library's lists are.
 type Model { universe: Universe, clumps: List<Clump>, has_ended: Bool = false }

@@ -1,9 +1,9 @@
 // The second part of the plain model: where each clump goes, as far as is known by some step.
 
-import ./plain_sightings {
+import ./sightings {
   Galaxies, Particles, Pasts, closest, comes_out, held, is_most, line_of, lowest,
 }
-import ./universes { Group }
+import /tests/universes { Group }
 
 // If its descendant has less than a tenth of its core, that only stands if it's the main
 // progenitor.

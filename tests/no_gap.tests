@@ -1,16 +1,13 @@
-// With no gap, the rules are short enough to state plainly. This compares the library with them.
+// With no gap, the rules fit in a few lines. This compares the library with those. It's kept apart
+// from the full model in model/, which is long enough to share a mistake with the library.
 
 import random
 import ./universes { Frame, Group, Universe }
 
-fn shared(first: Group, second: Group) -> Int {
-  first.particles.count(particle => second.particles.has(particle))
-}
-
 // The candidate that shares the most particles, or of those that tie, has the lowest particle.
 fn closest(group: Group, candidates: [Group]) -> Group? {
-  sharing = candidates.filter(other => shared(group, other) > 0)
-  sharing.sorted_by(other => (-shared(group, other), other.particles.sorted()[0])).first()
+  sharing = candidates.filter(other => group.shared(other) > 0)
+  sharing.sorted_by(other => (-group.shared(other), other.particles.sorted()[0])).first()
 }
 
 fn progenitors(group: Group, before: Frame, now: Frame) -> List<Group> {
@@ -30,7 +27,7 @@ test "with no gap, links and mergers are those of the plain rules" (seed: u64) {
 
       rivals = progenitors(descendant, frames[at - 1], frames[at])
       main = closest(descendant, rivals) else panic("the group itself is a progenitor")
-      if main != group and 10 * shared(group, descendant) < group.particles.size {
+      if main != group and 10 * group.shared(descendant) < group.particles.size {
         expect history.descendant(group.id) is none and history.fate(group.id) == :dissolved
         continue
       }

@@ -1,10 +1,9 @@
-// The first part of a plain model of the rules in README.md and NOTES.md: which clumps are one
-// galaxy. It shares no code with the library, has no index, and takes all the snapshots at once.
+// The first part of the plain model: which clumps are one galaxy.
 
-import ./plain_debris { Debris, find_debris }
-import ./plain_links { Reprieve, add_open_reprieves, is_infaller }
-import ./universes { Frame, Group, Universe }
+import ./debris { Debris, find_debris }
+import ./links { Reprieve, add_open_reprieves, is_infaller }
 import /labels { ClumpId }
+import /tests/universes { Frame, Group, Universe }
 
 pub type Particles = Set<u64>
 pub type Pasts = Map<ClumpId, Group>

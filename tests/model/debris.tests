@@ -1,8 +1,8 @@
 // The third part of the plain model: which clumps are only debris of galaxies with known fates.
 
-import ./plain_links { Clump }
-import ./plain_sightings { Galaxies, Pasts, held, is_most }
-import ./universes { Group }
+import ./links { Clump }
+import ./sightings { Galaxies, Pasts, held, is_most }
+import /tests/universes { Group }
 
 // That's final once `since` is out of reach.
 pub data Debris { group: Group, since: Int }
