@@ -2,14 +2,10 @@
 
 import random
 import ./scenes { add, fate, id, line, mergers, play }
-import ./staging { Finder, Galaxy, blend }
+import ./staging { Finder, Galaxy, blend, make_galaxy }
 import ./universes { Frame, Universe }
 import /labels { ClumpId }
 import /mergertree { History }
-
-fn make_galaxy(label: Int, mass: Size) -> Galaxy {
-  Galaxy { label, particles: List.filled_by(mass, at => u64(8 * at + label)) }
-}
 
 // A traveler is inside a giant for a few snapshots, each of which may show a scrap of it. A
 // satellite may join it on the way, and that's the only merger. Later it may be stripped.

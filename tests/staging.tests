@@ -6,11 +6,19 @@ import /labels { ClumpId }
 
 pub data Galaxy { label: Int, particles: List<u64> }
 
+const galaxy_count = 8
+
+// The galaxies' particles are interleaved, so those with different labels share none.
+pub fn make_galaxy(label: Int, mass: Size) -> Galaxy {
+  require 0 <= label < galaxy_count
+
+  Galaxy { label, particles: List.filled_by(mass, at => u64(galaxy_count * at + label)) }
+}
+
 // Many are of nearly equal mass, which is where lines are most easily swapped.
 pub fn make_galaxies(edit rng: random.Rng) -> List<Galaxy> {
-  List.filled_by(8, label => {
-    mass = if rng.chance(0.6) { rng.between(99, 101) } else { rng.between(40, 300) }
-    Galaxy { label, particles: List.filled_by(mass, at => u64(8 * at + label)) }
+  List.filled_by(galaxy_count, label => {
+    make_galaxy(label, if rng.chance(0.6) { rng.between(99, 101) } else { rng.between(40, 300) })
   })
 }
 
