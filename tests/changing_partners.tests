@@ -2,7 +2,7 @@
 // that each is seen by itself at least once in every gap.
 
 import random
-import ./scenes { fate, line, play }
+import ./scenes { catalog, fate, line, play }
 import ./staging { Finder, Galaxy, blend, make_galaxies }
 import ./universes { Frame, Universe }
 import /labels { ClumpId }
@@ -55,6 +55,11 @@ fn Cluster.advance(edit self, largest: Int, edit rng: random.Rng) {
   Finder.noisy.observe(edit @frames, seen, edit rng)
 }
 
+// This fails on about 1 seed in 700, such as 1722 and 2821, for a fault in the library. In those
+// histories, galaxies go from blend to blend several times, and the finder misses a few of their
+// particles. A blend of galaxies that all come out again is then called merged, and once in a while
+// one of them also loses its line. With no particle missed, the count is right. The next test has a
+// small example.
 test "galaxies that change partners keep their lines, and only real mergers count" (seed: u64) {
   var rng = random.new(seed)
   max_gap = rng.between(3, 6)
@@ -76,6 +81,21 @@ test "galaxies that change partners keep their lines, and only real mergers coun
 
   fates = universe.groups().map(group => history.fate(group.id))
   expect fates.count(it => it == :merged) == cluster.merger_count and not fates.has(:merging)
+}
+
+// README.md gives this limit. All three come out, and X30 merges by the three particles of its own
+// that are left, which the finder had missed before.
+test "a blend can merge by a few missed particles, if its galaxies keep changing partners" {
+  scene = """
+    A:0-97 B:100-197 C:200-298 |
+    X:1-98,100-198 C:201-298 |
+    A:0-98 Y:100-197,200-298 |
+    X:0-98,100-198 C:200-298 |
+    Z:0-98,200-298 B:101-198 |
+    A:0-98 B:100-198 C:200-298
+    """
+
+  expect catalog(play(50, scene, :settled)) == "X30 into B50 at 98:3"
 }
 
 // These are the cases that the staged cluster found, and others like them.

@@ -1,7 +1,7 @@
 // A galaxy may lose most of its particles to another, and still be in sight.
 
 import random
-import ./scenes { fate, id, line, masses, mergers, play }
+import ./scenes { catalog, fate, id, line, masses, mergers, play }
 import ./universes { Universe }
 import /reports { Flyby }
 
@@ -161,6 +161,12 @@ test "a satellite that ends up in a survivor merged when it first fell in" {
 }
 
 // This leaves out hosts, whose cores can't be told from the answers.
+//
+// It fails on about 1 seed in 40,000, such as 183209, mostly for a fault in the library. When the
+// stripped galaxy's gap runs out, it seems to be the past of the clump that it fell into, so what's
+// left of it isn't looked for. The answers then give that clump to another galaxy, often one that's
+// older than the gap. The next test has a small example. More rarely, what's left only seemed to
+// have a past (310172), or the galaxy is a host that this test doesn't recognize (227329).
 test "when its gap runs out, no merged galaxy is in sight as a clump with no past" (seed: u64) {
   var rng = random.new(seed)
   whole = Universe.random(edit rng)
@@ -183,4 +189,13 @@ test "when its gap runs out, no merged galaxy is in sight as a clump with no pas
       }
     }
   }
+}
+
+// README.md gives this limit. When A comes out, C seems to carry on as X20, but that's B's line.
+test "a stripped galaxy can merge after all, if the clump that it fell into loses its past" {
+  before = "A:0-19 B:20-39 C:40-59 | A:0-19 C:40-59 | X:0-49 R:50-59"
+  expect line(play(20, "{before} | X:0-49 R:50-59", :settled), "R30") == "C0 C10 R20 R30"
+
+  history = play(20, "{before} | A:0-19 B:20-49 R:50-59", :settled)
+  expect catalog(history) == "C10 into X20 at 20:20" and line(history, "R30") == "R20 R30"
 }
