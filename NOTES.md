@@ -1,7 +1,10 @@
 # Notes
 
 ## Open questions about the spec
-None.
+- Should two rare faults be mended, though that would change some answers? A stripped galaxy can
+  merge while a quarter of it is still in sight, which strains rule 4, and a blend can merge though
+  all of its galaxies come out. For now README.md gives both as limits, and the last test of
+  tests/stripping.tests and the second of tests/changing_partners.tests show today's answers.
 
 ## Rules that must always hold
 1. A clump has at most one descendant, and that is in a later snapshot.
@@ -24,17 +27,9 @@ None.
    pending, and only the last snapshot's clumps are undecided.
 
 ## Other rules that a user would notice
-"Most" means more than half.
-- The gap is in the simulation's time steps between two sightings, and not in snapshots.
-- A mass is a count of particles, so ratios are off if the particles differ in mass.
-- Clumps can't be nested. A particle is in at most one clump of a snapshot.
+These use README.md's words.
 - If two clumps have come back as the same one, the older has reemerged, and takes its particles
-  back. The rest of the newer can still merge, unless it's a scrap. So a galaxy that vanishes, all
-  but a scrap that was seen before, merges into that scrap, if that's a tenth of it.
-- Two sightings of a small galaxy that share at most half of each are two galaxies, and two mergers,
-  if both turn up in a third.
-- A weak link is a past, so its clump is no piece, and no stripped galaxy survives as it. But a galaxy
-  that has already fallen into a host has no such link to a piece.
+  back. The rest of the newer can still merge, unless it's a scrap.
 - A parent's line takes a clump from its piece if it would otherwise merge with that, so a tenth of
   its core can be enough. If a third galaxy brings more than either, both merge with it.
 - If a lone galaxy falls into a piece just as that splits off, and could still come out, the parent's
@@ -49,26 +44,19 @@ None.
   even if the link moves later. There rule 7 outranks rule 4.
 - If a galaxy's link has moved away, the clumps that it left were first seen at the first clump that
   the link went to, so a galaxy that's hidden later can't make them scraps.
-- Neighboring snapshots are always linked, however far apart. But for a survivor, as for a piece,
-  even the next snapshot has to be within the gap, or else a stripped galaxy merges twice.
-- A link that's most of neither clump is only kept if nothing better turns up within the gap.
 - A galaxy that more than doubles, and then comes out as it was, has passed through a new galaxy.
 - If a galaxy's line gets from an unlike clump to where it reemerges, that clump stays on the line.
 - A galaxy that comes back exactly goes straight there from its last such clump, unless its line gets
   there anyway.
 - If two progenitors share equally, the one seen later is the main one, and then the one with the
   lowest particle.
-- A host goes where its core does, which is what's left without the galaxies that are inside it and
-  could still come out. That holds even if they outweigh it, and if it's missing or joins another.
-  If none of its core is seen again, it has dissolved, whatever becomes of them. A recent remnant is
-  a host too, but a galaxy isn't the host of a piece that has rejoined it.
+- A host goes where its core does even if the galaxies inside it outweigh that, and if it's missing
+  or joins another. If none of its core is seen again, it has dissolved, whatever becomes of them. A
+  recent remnant is a host too, but a galaxy isn't the host of a piece that has rejoined it.
 - A clump that only crosses a galaxy on its way into another merges with the second. If no clump
   ever holds most of it, it goes where its largest share does, and the earliest snapshot wins a tie.
-  It's no flyby, so it counts toward the mass of the first, and toward that one's mass ratios.
-- A galaxy that was seen as a scrap stays with that, and doesn't merge, if a quarter of it then comes
-  out of another galaxy as a new clump. If it outweighs the galaxy that it turns up in, it has
-  reemerged, and the other has merged. Its scrap is then a galaxy of its own.
-- Inserting a snapshot can take back a merger.
+- A galaxy of which only a small part was seen stays with that, and doesn't merge, if a quarter of it
+  then comes out of another galaxy as a new clump.
 - A merger's masses are from each galaxy's last sighting before the remnant. When several fall in at
   once, each is compared with the main progenitor.
 - In the table, a galaxy that goes missing and then merges counts until its remnant, but a stray
@@ -76,11 +64,8 @@ None.
 - A clump whose particles all go back to a missing galaxy keeps its full mass, and doesn't merge.
   It can come back too, but not as a clump that's mostly the same as one seen since.
 - A flyby needs the two to be one clump in some snapshot, and is listed once however long it lasts.
-  Its host is only a scrap, or a piece that rejoins, if the visitor was in nothing else.
-- A snapshot that's appended after the end is refused if it would change what the end settled, since
-  rule 7 holds for an ended run too. In a busy run that may be most of those within the gap.
+  Its host is only a scrap, or a piece that rejoins, if the visitor was in nothing else. README.md's
+  limits give the exception.
 - A snapshot may have no clumps. It can't be replaced or removed.
-- A merger stays in the catalog and the table if a visitor then comes out of its remnant, and takes
-  that below the least mass. That can happen if both galaxies were missing just before the remnant.
-- A rejoined piece's line is only left out of the table in the rows within the gap before it rejoins,
-  even if it has gained an old galaxy's whole past by a weak link.
+- A rejoined piece can gain an old galaxy's whole past by a weak link. That past still counts in the
+  rows that are more than the gap before it rejoins.
