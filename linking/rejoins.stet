@@ -3,11 +3,12 @@
 //
 // 1. It would have reemerged as a clump, but gave way to its parent's line there. The matching
 //    finds that, and records it in `Match.gave_way`.
-// 2. It has no match, and at least a quarter of its core goes to its parent's line. It then gets a
-//    reprieve, for the reason `rejoined_for_good`.
+// 2. It's linked by its core, and at least a quarter of that goes to its parent's line. It then
+//    gets a reprieve, for the reason `rejoined_for_good`.
 // 3. The same, with less than a quarter. The reason is then `rejoined_for_now`, which only keeps it
 //    from surviving as another clump. Its link can still move.
-// 4. The rows show none of that, but the final lines do, since links have moved.
+// 4. The rows show none of that, but the final lines do. Either links have moved since, or the
+//    piece has the main line, and it's the parent that joins it.
 //
 // The first two are for good, unless the piece reemerges. `Rejoins` has just those, for the linking
 // to build on, and `Outcome.has_rejoined_for_good` keeps its answer for the queries. The fate

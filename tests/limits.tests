@@ -62,7 +62,7 @@ test "a merger into a piece is measured against the piece, and isn't in the host
   expect fate(history, "P20") == "rejoined H30" and mergers(history, "H30") == ""
 }
 
-test "a galaxy that was seen as a scrap has reemerged, if it outweighs the one it turns up in" {
+test "a galaxy that was partly seen has reemerged, if it outweighs the one that it turns up in" {
   history = play(30, "A:0-99 H:200-249 | S:0-19 H:200-249 | S:0-19 H:20-99,200-249", :settled)
   expect line(history, "H20") == "A0 H20" and line(history, "S20") == "S10 S20"
   expect catalog(history) == "H10 into H20 at 100:50"
