@@ -15,7 +15,8 @@
    merge with each other. README.md's limits give the exceptions, for remnants and blends.
 4. A piece that rejoins in time, a galaxy that survives stripping, and a stray are never counted as
    merged. Nor is such a piece's parent, for joining it.
-5. No answer depends on how I number or order my clumps, or on the order in which I add snapshots.
+5. Renumbering or reordering my clumps changes no answer, and inserting a snapshot late gives the
+   same history as adding them all in order.
 6. A snapshot that's refused leaves my history as it was.
 7. Appending a snapshot never takes back a merger or a dissolution, and never changes or removes a
    catalog entry or a final row.
@@ -32,11 +33,12 @@ These use README.md's words.
   back. The rest of the newer can still merge, unless it's a scrap.
 - A parent's line takes a clump from its piece if it would otherwise merge with that, so a tenth of
   its core can be enough. If a third galaxy brings more than either, both merge with it.
-- If a lone galaxy falls into a piece just as that splits off, and could still come out, the parent's
-  line carries on when the two join. If it never comes out, the piece is on its line, and has merged.
+- If a lone galaxy falls into a piece just as that splits off, and could still come out, the
+  parent's line carries on when the two join. If it never comes out, the piece is on its line, and
+  has merged.
 - A hidden piece that comes back as its parent's line joins it has rejoined, and not reemerged.
-- A piece that has rejoined doesn't survive as a later clump, since it wouldn't have merged. It stays
-  rejoined even if other links move, unless it turns out to be a scrap.
+- A piece that has rejoined doesn't survive as a later clump, since it wouldn't have merged. It
+  stays rejoined even if other links move, unless it turns out to be a scrap.
 - If two galaxies could survive as the same clump, the older does. A survivor is never a scrap,
   unless its link moves.
 - A merger doesn't stay pending while a weak link stands in a survivor's way. If a newer galaxy's
@@ -46,8 +48,8 @@ These use README.md's words.
   the link went to, so a galaxy that's hidden later can't make them scraps.
 - A galaxy that more than doubles, and then comes out as it was, has passed through a new galaxy.
 - If a galaxy's line gets from an unlike clump to where it reemerges, that clump stays on the line.
-- A galaxy that comes back exactly goes straight there from its last such clump, unless its line gets
-  there anyway.
+- A galaxy that comes back exactly goes straight there from its last such clump, unless its line
+  gets there anyway.
 - If two progenitors share equally, the one seen later is the main one, and then the one with the
   lowest particle.
 - A host goes where its core does even if the galaxies inside it outweigh that, and if it's missing
@@ -55,8 +57,8 @@ These use README.md's words.
   recent remnant is a host too, but a galaxy isn't the host of a piece that has rejoined it.
 - A clump that only crosses a galaxy on its way into another merges with the second. If no clump
   ever holds most of it, it goes where its largest share does, and the earliest snapshot wins a tie.
-- A galaxy of which only a small part was seen stays with that, and doesn't merge, if a quarter of it
-  then comes out of another galaxy as a new clump.
+- A galaxy of which only a small part was seen stays with that, and doesn't merge, if a quarter of
+  it then comes out of another galaxy as a new clump.
 - A merger's masses are from each galaxy's last sighting before the remnant. When several fall in at
   once, each is compared with the main progenitor.
 - In the table, a galaxy that goes missing and then merges counts until its remnant, but a stray

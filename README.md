@@ -11,8 +11,8 @@ If you're new to it, read the next three sections. The rest is fine print, on
 
 ## List a run's mergers and their rates
 
-The main job has three steps: add the snapshots, end the run, and ask for the mergers and their rates.
-Save this as example.c, in the project's top folder.
+The main job has three steps: add the snapshots, end the run, and ask for the mergers and their
+rates. Save this as example.c, in the project's top folder.
 
 ```c
 #include "mergertree.h"
@@ -105,9 +105,10 @@ These things are proved:
 - The catalog lists no clump as merging twice. With everything selected, it leaves none out.
 - A snapshot that's refused changes nothing.
 
-Most of the rest is only tested, against a plain model and on staged encounters whose truth is known.
-That includes which clump becomes the descendant, that real mergers are found, the masses and ratios,
-the table's counts, and that no call panics. [The details](#proofs-and-tests-in-detail) are at the end.
+Most of the rest is only tested, against a plain model and on staged encounters whose truth is
+known. That includes which clump becomes the descendant, that real mergers are found, the masses and
+ratios, the table's counts, and that no call panics. [The details](#proofs-and-tests-in-detail) are
+at the end.
 
 **It isn't proved that a flyby or a brief split never makes a merger.** If your clump finder divides
 the particles badly, either can make one, with no warning. Read [the limits](#limits) before you
@@ -129,13 +130,13 @@ trust a rate.
 - A *weak link* joins two clumps that share at most half of each. It's only kept if nothing better
   turns up within the gap, but it does give the later clump a past.
 - A *scrap* is a clump that the library takes for loose particles of other galaxies, and not for a
-  galaxy of its own. It never merges, and isn't counted. It's called dissolved, unless it's seen again
-  or rejoins the galaxy that it split from.
+  galaxy of its own. It never merges, and isn't counted. It's called dissolved, unless it's seen
+  again or rejoins the galaxy that it split from.
 
 ## Calls
 
-Each name begins with `mergertree_History_`, and dist/c/mergertree.h has the details. You name a clump
-by its snapshot's time step and your label for it.
+Each name begins with `mergertree_History_`, and dist/c/mergertree.h has the details. You name a
+clump by its snapshot's time step and your label for it.
 
 | Call | What it does |
 |-|-|
@@ -159,10 +160,10 @@ history, but not while one adds to it or ends it.
 
 Call `end_run` when your simulation stops. From then on nothing waits for the gap, however large:
 
-- A clump that was `merging` has `merged`. Its merger leaves the pending list, and is listed, selected
-  and counted like any other.
-- A clump that was `undecided` has `dissolved`, unless it's in the last snapshot. Those are the run's
-  final galaxies, and stay undecided.
+- A clump that was `merging` has `merged`. Its merger leaves the pending list, and is listed,
+  selected and counted like any other.
+- A clump that was `undecided` has `dissolved`, unless it's in the last snapshot. Those are the
+  run's final galaxies, and stay undecided.
 - Every row of the table is final.
 
 No descendant, main line, mass or flyby changes, and ending again does nothing. A history with no
@@ -170,15 +171,15 @@ snapshots refuses, with `no_snapshots`, and goes on as before.
 
 You can still add snapshots. The history relinks as usual, and the run stays ended. But appending
 never takes anything back, so a snapshot that's later than the last is refused, with
-`changes_ended_run`, if it would change a merged or dissolved clump's fate, descendant or mass, or an
-entry or a row under any selection. A snapshot before the last is never refused for that, so
+`changes_ended_run`, if it would change a merged or dissolved clump's fate, descendant or mass, or
+an entry or a row under any selection. A snapshot before the last is never refused for that, so
 inserting one can take back a merger, as it can in any run.
 
 ### The catalog and the table
 
-For the peak ratio, the secondary's peak is the heaviest clump of its main line. The primary's is the
-heaviest of its own line up to that step, or its first clump if it begins later. The latest wins a
-tie, and the ratio is the smaller mass divided by the larger.
+For the peak ratio, the secondary's peak is the heaviest clump of its main line. The primary's is
+the heaviest of its own line up to that step, or its first clump if it begins later. The latest wins
+a tie, and the ratio is the smaller mass divided by the larger.
 
 A *selection* picks the mergers whose remnant is in a range of steps, ends included, and has a least
 mass, and whose peak ratio is at least a least ratio. It's refused for `reversed_steps`, or else a
@@ -187,8 +188,8 @@ mass, and whose peak ratio is at least a least ratio. It's refused for `reversed
 - The table has a row for each snapshot in the range, oldest first. A row is *final* once there's a
   snapshot at least twice the gap after it, or the run has ended. Then appending doesn't change it.
 - A row's galaxies are those with the least mass, among its clumps and the earlier ones whose
-  descendant comes after it, which count at the mass that they had. It leaves out scraps, and the main
-  line of a clump that split off and has rejoined, as far back as the gap.
+  descendant comes after it, which count at the mass that they had. It leaves out scraps, and the
+  main line of a clump that split off and has rejoined, as far back as the gap.
 - The catalog is in order of the remnant's step and lowest particle, and then of the secondary's.
   Appending never changes or removes an entry.
 
@@ -200,9 +201,9 @@ mass, and whose peak ratio is at least a least ratio. It's refused for `reversed
   between clumps of a snapshot goes to the one with the lowest particle identifier, and never by
   label.
 - A clump that has vanished, or fallen into another, is looked for until the gap runs out. It has
-  *reemerged* if most of it makes up most of a clump, and that clump has left behind at least half of
-  the rest of each clump that hid it. It then gets that clump ahead of any rival, but for a parent's
-  line that it's rejoining. If it passed through another galaxy, it was a visitor there.
+  *reemerged* if most of it makes up most of a clump, and that clump has left behind at least half
+  of the rest of each clump that hid it. It then gets that clump ahead of any rival, but for a
+  parent's line that it's rejoining. If it passed through another galaxy, it was a visitor there.
 - A clump is also looked for if it went to one that's *unlike* it, which means that what they share
   is at most half of one of them. If its core reemerges off that line, the link moves there.
 - A clump that comes back within the gap with exactly its particles gets its line back, whatever it
@@ -212,29 +213,29 @@ mass, and whose peak ratio is at least a least ratio. It's refused for `reversed
 
 Identifiers can't always settle what's a merger, so each of these cases has one simple rule.
 
-- **A brief split is no merger.** A galaxy with no past is a *piece* if most of its first clump was in
-  one clump of the snapshot before, its *parent*. If it joins the parent's line no later than the gap
-  after the parent, it has `rejoined`, and that line carries on, whichever brings more. Growth shows
-  the dip, and the piece may still reemerge. Unless it does, it stays rejoined, and the galaxy is
-  followed as if it had never split. If the piece has the main line, because it reemerged or seemed
-  to have a past, it's the parent that has rejoined.
+- **A brief split is no merger.** A galaxy with no past is a *piece* if most of its first clump was
+  in one clump of the snapshot before, its *parent*. If it joins the parent's line no later than the
+  gap after the parent, it has `rejoined`, and that line carries on, whichever brings more. Growth
+  shows the dip, and the piece may still reemerge. Unless it does, it stays rejoined, and the galaxy
+  is followed as if it had never split. If the piece has the main line, because it reemerged or
+  seemed to have a past, it's the parent that has rejoined.
 - **A dwarf or a visitor doesn't take over a piece.** A galaxy that has fallen into another doesn't
   give a piece a past, unless it makes up most of it. So the piece rejoins, and the galaxy merges
   where it fell in, or comes out later.
 - **A flyby that's divided wrongly is no merger.** If two galaxies share a clump, and both come out
   exactly as they went in, they keep their lines. Any other clump in between that's mostly their
   particles, and has no past but such clumps, is a scrap.
-- **A stripped galaxy survives.** A galaxy that would otherwise merge *survives* as a clump within the
-  gap that would otherwise have no past, if at least a quarter of its core makes up most of that
+- **A stripped galaxy survives.** A galaxy that would otherwise merge *survives* as a clump within
+  the gap that would otherwise have no past, if at least a quarter of its core makes up most of that
   clump. Of several, it takes the one with the largest share, then the earliest, then the one with
   the lowest particle. That clump is no piece, and flybys and visitors are as for reemerging, which
   comes first.
 - **A few particles are no merger.** A galaxy only merges if the remnant has at least a tenth of its
-  core, with any gap. Otherwise it's a *stray*, and has no descendant. It's `undecided` for as long as
-  the merger would have been pending, and then `dissolved`.
+  core, with any gap. Otherwise it's a *stray*, and has no descendant. It's `undecided` for as long
+  as the merger would have been pending, and then `dissolved`.
 - **A satellite that's partly seen on its way in merges once.** If less than a quarter of a galaxy's
-  core is seen, and most of it then turns up in another galaxy within the gap, it merges there. What's
-  seen of it until its gap runs out is a scrap.
+  core is seen, and most of it then turns up in another galaxy within the gap, it merges there.
+  What's seen of it until its gap runs out is a scrap.
 
 Who has a past is judged from the snapshots up to the end of a stripped galaxy's gap, and which line
 carries on from those up to the joined clump. A link that moves later doesn't reopen either choice.
@@ -257,20 +258,20 @@ The library gives no warning when a history meets one of these.
 
 ### Mergers that didn't happen
 
-- A split that outlasts the gap is a merger, even if the piece keeps rejoining and reemerging. So are
-  two pieces that join each other, and a piece of a piece that joins the first galaxy.
+- A split that outlasts the gap is a merger, even if the piece keeps rejoining and reemerging. So
+  are two pieces that join each other, and a piece of a piece that joins the first galaxy.
 - A split just after a galaxy was missing is a merger, since a piece's parent has to be in the
-  snapshot before. So is one just after it was hidden in another galaxy, unless both come out exactly
-  within the gap.
-- A galaxy merges with itself if a part is missed and then found apart. It also does if it splits and
-  then passes through another galaxy, unless both come out exactly within the gap.
+  snapshot before. So is one just after it was hidden in another galaxy, unless both come out
+  exactly within the gap.
+- A galaxy merges with itself if a part is missed and then found apart. It also does if it splits
+  and then passes through another galaxy, unless both come out exactly within the gap.
 - If less than a quarter of a piece has rejoined, it can still merge elsewhere.
 - If less than a quarter of a piece is the parent's core, it's taken for galaxies that have left
   together, and those can merge with each other.
-- The rule for a flyby that's divided wrongly needs exactly the same particles. With one more or less,
-  only the other rules apply. It also leaves out a clump that an older galaxy has taken particles back
-  from, or whose line an older one has come back on, since that's taken for a blend or a wrong
-  division that was repeated.
+- The rule for a flyby that's divided wrongly needs exactly the same particles. With one more or
+  less, only the other rules apply. It also leaves out a clump that an older galaxy has taken
+  particles back from, or whose line an older one has come back on, since that's taken for a blend
+  or a wrong division that was repeated.
 - Identifiers can't tell a recent remnant from a blend. So if most of such a remnant comes out of a
   third galaxy, but most of its core stays behind, it counts as merged, and another of its galaxies
   carries on.
@@ -282,7 +283,8 @@ The library gives no warning when a history meets one of these.
 - A dwarf that's in a piece has merged where it fell in, even if the piece never rejoins.
 - One merger counts twice if the satellite splits just before, or if its last two sightings share at
   most half of each. It also does if under a quarter of the satellite is first seen apart once the
-  rest is in the host, or if what's seen of it on its way in outlasts the gap, and so is a new galaxy.
+  rest is in the host, or if what's seen of it on its way in outlasts the gap, and so is a new
+  galaxy.
 
 ### Mergers that are missed
 
@@ -298,15 +300,16 @@ The library gives no warning when a history meets one of these.
   make a minor merger major.
 - A galaxy that crosses one host, and merges with another, makes no flyby, so it adds to the first
   one's mass and skews its ratios.
-- In rare cases a visitor comes out of a remnant after its merger is listed, which needs both galaxies
-  to have been missing just before. The merger then stays selected at the remnant's earlier mass.
+- In rare cases a visitor comes out of a remnant after its merger is listed, which needs both
+  galaxies to have been missing just before. The merger then stays selected at the remnant's earlier
+  mass.
 - A remnant that's partly missed can pass for the smaller galaxy reemerging. That one then gets the
   main line, and the merger is late.
-- If a small part of a galaxy is seen, and the rest then outweighs the galaxy that it turns up in, it
-  has reemerged there. The other galaxy has merged, and the small part is a galaxy of its own.
-- A few particles can decide a line or a merger. One particle makes a merger for a galaxy of ten, and
-  carries on a line that no other does. A galaxy that vanishes, all but a tenth that joins a smaller
-  clump, can merge into that clump.
+- If a small part of a galaxy is seen, and the rest then outweighs the galaxy that it turns up in,
+  it has reemerged there. The other galaxy has merged, and the small part is a galaxy of its own.
+- A few particles can decide a line or a merger. One particle makes a merger for a galaxy of ten,
+  and carries on a line that no other does. A galaxy that vanishes, all but a tenth that joins a
+  smaller clump, can merge into that clump.
 - A clump can be called dissolved though it's unchanged in the next snapshot, if an older clump
   reemerges as that one.
 - A piece of which less than a quarter rejoins can be a flyby's host, and the flyby can then be
@@ -319,8 +322,8 @@ seconds, depending on the machine, and about 4.3 GB, or 43 bytes for each partic
 The catalog of that history takes about half a second, and the table a second or two. Running out of
 memory aborts the process.
 
-Time grows in proportion to the galaxies, but much faster with the gap. With no limit on the gap, 400
-galaxies that merge one by one over 400 snapshots take over a minute.
+Time grows in proportion to the galaxies, but much faster with the gap. With no limit on the gap,
+400 galaxies that merge one by one over 400 snapshots take over a minute.
 
 ## Proofs and tests in detail
 
@@ -342,8 +345,8 @@ The proofs use three more words:
 - **Input.** A snapshot is accepted exactly when it has a new step, no empty clump, and no repeated
   label or particle, except that one after the last of an ended run may still be refused. Which of
   those are refused is only tested. Each label of an accepted snapshot names just the particles that
-  you gave it, and the other snapshots keep theirs. A refused snapshot changes nothing. A query fails
-  exactly when its id names no clump.
+  you gave it, and the other snapshots keep theirs. A refused snapshot changes nothing. A query
+  fails exactly when its id names no clump.
 - **Descendants.** A clump has at most one descendant, which is in a later snapshot in reach, and
   shares a particle with it. If it has none, then one of these holds:
   - No later clump in reach has any of its particles, apart from borrowed ones.
@@ -377,20 +380,20 @@ The proofs use three more words:
   its descendant or its mass. For the last two gaps of an ended run, that's because it's checked on
   every call, and the snapshot is refused if it would.
 - **Reemerging.** A clump with no borrowed particle has `continued` if it reemerges within the gap,
-  as [described above](#how-clumps-are-linked), with at least one snapshot in between. Its descendant
-  is the clump that it came back as, an earlier one, or one with exactly its particles. If it's an
-  earlier one, nothing is proved of where the line goes next. A piece that comes back as its parent's
-  line joins it is only proved to have `rejoined` or `continued`.
+  as [described above](#how-clumps-are-linked), with at least one snapshot in between. Its
+  descendant is the clump that it came back as, an earlier one, or one with exactly its particles.
+  If it's an earlier one, nothing is proved of where the line goes next. A piece that comes back as
+  its parent's line joins it is only proved to have `rejoined` or `continued`.
 - **Main lines.** A main line ends with its clump, and each entry is the descendant of the one
   before, which has `continued`. No clump has the first entry as its descendant.
 - **Mergers.** In each one that `mergers` or the catalog lists, the secondary has `merged`, and it
-  and the primary have the remnant as their descendant. That the primary is the one that continued is
-  only tested. `mergers` lists every clump that has merged into the main line. That it lists no
+  and the primary have the remnant as their descendant. That the primary is the one that continued
+  is only tested. `mergers` lists every clump that has merged into the main line. That it lists no
   others, and none twice, is only tested.
-- **The catalog.** Each entry's step and peak ratio meet the selection. The entries are in order, and
-  no clump is the secondary of two. With a least mass and ratio of 0, every clump that has merged in
-  the range is the secondary of one. Which entries a greater least mass or ratio leaves out is only
-  tested.
+- **The catalog.** Each entry's step and peak ratio meet the selection. The entries are in order,
+  and no clump is the secondary of two. With a least mass and ratio of 0, every clump that has
+  merged in the range is the secondary of one. Which entries a greater least mass or ratio leaves
+  out is only tested.
 - **The table.** It has one row for each snapshot in the range, oldest first, which is called final
   exactly when the run has ended, or there's a snapshot at least twice the gap after it. Its counts
   are only tested.
@@ -406,20 +409,21 @@ lists then agree is only tested, on random histories, as is shuffling the partic
 
 - Blends and recent remnants keep their lines too, if their cores come out, and real mergers are
   found. The tests stage encounters with known outcomes, and observe them with noise. Where galaxies
-  change partners they check the lines and the number of mergers, and elsewhere also the time of each
-  merger.
+  change partners they check the lines and the number of mergers, and elsewhere also the time of
+  each merger.
 - The matches, descendants, masses, peaks, ratios, growth and flybys follow the rules, beyond what's
   proved above. Every answer is compared with a plain model on random histories, ended or not, with
   gaps of up to 7 steps. The masses and the table's counts are also compared with the true ones in
   staged encounters.
-- Appending never changes a catalog entry or a final row. The catalog, the table and each galaxy's own
-  mergers agree in every field.
+- Appending never changes a catalog entry or a final row. The catalog, the table and each galaxy's
+  own mergers agree in every field.
 - A galaxy keeps its line and its mergers when only small parts of it are seen for a while, as it
   passes through a larger one.
 - Two galaxies that come out exactly keep their lines and don't merge, however they were divided.
 - A brief split adds no merger, whether a dwarf or a visitor is inside, or the galaxy is stripped
   afterward.
-- A satellite merges once, with the right galaxy, when only small parts of it are seen on its way in.
+- A satellite merges once, with the right galaxy, when only small parts of it are seen on its way
+  in.
 - A galaxy that survives stripping isn't merged, or later taken for a scrap.
 - Time grows in proportion to the galaxies, on random histories at two sizes. slow/crowds.sh tries
   more of them than `stet test --scripts` does.
@@ -427,7 +431,7 @@ lists then agree is only tested, on random histories, as is shuffling the partic
   threads. The example at the top prints what's shown.
 
 Two of the random tests fail on rare seeds, when they draw one of the limits above. They're the test
-of changing partners, about once in 700 seeds, and that of stripped galaxies, about once in 40,000. A
-comment beside each says what defeats it.
+of changing partners, about once in 700 seeds, and that of stripped galaxies, about once in 40,000.
+A comment beside each says what defeats it.
 
 To change the library, start with [AGENTS.md](AGENTS.md).

@@ -12,9 +12,9 @@ This folder turns snapshots into links and fates. It never sees a label, and nam
    sightings.stet redoes later rows for as long as they change. `Span.last_row`, in span.stet, fills
    in a row in this order:
    - returns.stet finds the clumps that are back with exactly their particles.
-   - matching.stet matches each clump with an earlier sighting, and explains its passes. Each earlier
-     clump bids (search.stet, reemergence.stet), the best bids win (auction.stet), and four passes
-     amend the result (giving_back.stet, giving_way.stet).
+   - matching.stet matches each clump with an earlier sighting, and explains its passes. Each
+     earlier clump bids (search.stet, reemergence.stet), the best bids win (auction.stet), and four
+     passes amend the result (giving_back.stet, giving_way.stet).
    - infall.stet finds the galaxies whose matches don't count.
    - reprieves.stet decides which of the remaining links are no mergers.
    - debris.stet finds the clumps that are only loose parts of those galaxies, or of a flyby's.
@@ -29,11 +29,12 @@ That's why the order in which snapshots are added doesn't matter.
 
 Several stages share these:
 - lines.stet has the main lines as they stand while a row is being worked out.
-- pieces.stet finds the clump that another split off from, and rejoins.stet explains the ways in which
-  a piece can rejoin.
+- pieces.stet finds the clump that another split off from, and rejoins.stet explains the ways in
+  which a piece can rejoin.
 - counting.stet has the halves, quarters and tenths.
 
-terms/ has the spec functions that the claims use, and lemmas/ has their proofs. Neither is compiled.
+terms/ has the spec functions that the claims use, and lemmas/ has their proofs. Neither is
+compiled.
 
 ## Words that only the code uses
 
