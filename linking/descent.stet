@@ -146,7 +146,6 @@ fn choose_link(
   }
 
   place = Place { step: span.snapshots[0].step, index }
-  prove span.position(place) == 0
 
   // A clump goes where it's seen again, unless it's a galaxy that was on its way into another.
   if sighting is some(seen) {

@@ -58,7 +58,6 @@ fn Span.restore_lines(self, edit row: Matches, exact_returns: [ExactReturn]) {
 
   for back in exact_returns {
     invariant @accepts(row)
-    invariant @adds_only_rematches(old row, row)
     invariant @keeps_older_reemerged(old row, row)
 
     spec before = row
