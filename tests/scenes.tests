@@ -49,7 +49,11 @@ fn parse_particles(ranges: Str) -> List<u64> {
   var particles = List<u64>()
   for range in ranges.split(',') {
     (first, last) = range.cut('-')
-    for particle in number(first)..=number(last else first) { particles.push(u64(particle)) }
+    end = number(last else first)
+
+    // Thorough testing damages scenes, and a huge range would just use up time and memory.
+    if end > 10_000 { panic("a scene has too many particles") }
+    for particle in number(first)..=end { particles.push(u64(particle)) }
   }
 
   particles
